@@ -1,0 +1,19 @@
+# Notes
+
+## Open questions
+SPEC.md leaves these open. Each has the answer that the package gives today.
+- **How large is a coordinate?** Any 32-bit signed number. That holds the whole world in ten-millionths of a degree, which is about a centimeter.
+- **What if a hole overlaps another hole, or sticks out of its outline?** The hole wins. A point strictly within any hole is outside that polygon, even if it lies on another of the polygon's rings, and the part of a hole's edge that's outside the outline is no boundary.
+- **What if two polygons of one reserve overlap?** A point in either is in the reserve. It's flagged if it's on the boundary of either, even where the other covers it.
+
+## Rules that must always hold
+1. An observation is tagged with exactly the reserves that an exact test against the full outlines gives, each of them once.
+2. A point on a boundary counts as inside and is flagged, and no other point is flagged.
+3. A point within a hole is outside.
+4. No coordinate is so large, and no point so near an edge, that the answer is rounded or overflows.
+5. Splitting stops at the depth limit however many borders meet, and the answers there are still exact.
+6. Short of that limit, a lookup tests only a few edges, all of which pass through its cell.
+
+## Other rules
+- A ring that crosses itself encloses the points from which a ray crosses it an odd number of times.
+- A ring with no area, such as a single point or a line, is all boundary. An empty ring encloses nothing.
