@@ -1,0 +1,84 @@
+// Exact tests on points, edges and square cells. North is up and east is right.
+
+must not panic
+
+pub data Point { x: i32, y: i32 }
+
+// A cell is 2^scale points wide.
+pub type Scale = Int where 0 <= it <= 32
+
+// A square of points, which includes all four of its sides. Its corner is the southwest one.
+pub data Cell { corner: Point, scale: Scale }
+  where corner.x + (1 << scale) <= 1 << 31 and corner.y + (1 << scale) <= 1 << 31
+
+// Bit 0 is set for the eastern quarters of a cell, and bit 1 for the northern ones.
+pub type Quarter = Int where 0 <= it < 4
+
+// Returns the smallest cell that holds both points.
+pub fn Cell.around(low: Point, high: Point) -> Cell {
+  require low.x <= high.x, low.y <= high.y
+  claim result.holds(low) and result.holds(high)
+
+  scale = max(Int(high.x) - low.x, Int(high.y) - low.y).bit_width()
+
+  // Near the end of the range, the cell grows to the southwest so that all of its points exist.
+  last_corner = (1 << 31) - (1 << scale)
+  x = min(Int(low.x), last_corner)
+  y = min(Int(low.y), last_corner)
+  Cell { corner: Point { x: i32(x), y: i32(y) }, scale }
+}
+
+pub fn Cell.far_corner(self) -> Point {
+  reach = (1 << @scale) - 1
+  Point { x: i32(@corner.x + reach), y: i32(@corner.y + reach) }
+}
+
+pub fn Cell.holds(self, point: Point) -> Bool {
+  far = @far_corner()
+  @corner.x <= point.x <= far.x and @corner.y <= point.y <= far.y
+}
+
+pub fn Cell.quarter(self, quarter: Quarter) -> Cell {
+  require @scale > 0
+
+  half = 1 << (@scale - 1)
+  x = @corner.x + if quarter % 2 == 1 { half } else { 0 }
+  y = @corner.y + if quarter >= 2 { half } else { 0 }
+  Cell { corner: Point { x: i32(x), y: i32(y) }, scale: @scale - 1 }
+}
+
+// Whether any part of the edge from a to b is in the cell.
+pub fn Cell.meets(self, a: Point, b: Point) -> Bool {
+  low = @corner
+  high = @far_corner()
+  if max(a.x, b.x) < low.x or min(a.x, b.x) > high.x { return false }
+  if max(a.y, b.y) < low.y or min(a.y, b.y) > high.y { return false }
+
+  // The edge misses if even the corner that's farthest to its left is on its right, or vice versa.
+  (left_x, right_x) = if a.y < b.y { (low.x, high.x) } else { (high.x, low.x) }
+  (left_y, right_y) = if a.x < b.x { (high.y, low.y) } else { (low.y, high.y) }
+  side(a, b, Point { x: left_x, y: left_y }) >= 0
+    and side(a, b, Point { x: right_x, y: right_y }) <= 0
+}
+
+// Positive if the point is left of the line from a to b, negative if it's right, and 0 if it's on
+// it.
+pub fn side(a: Point, b: Point, point: Point) -> i128 {
+  i128(Int(b.x) - a.x) * (Int(point.y) - a.y) - i128(Int(b.y) - a.y) * (Int(point.x) - a.x)
+}
+
+pub fn is_on_edge(a: Point, b: Point, point: Point) -> Bool {
+  min(a.x, b.x) <= point.x <= max(a.x, b.x)
+    and min(a.y, b.y) <= point.y <= max(a.y, b.y)
+    and side(a, b, point) == 0
+}
+
+// Whether the edge crosses the ray that goes west from the point. A vertex that's level with the
+// ray counts as south of it, so the ray never runs along an edge or through a vertex.
+pub fn crosses_ray(a: Point, b: Point, point: Point) -> Bool {
+  if a.y <= point.y {
+    point.y < b.y and side(a, b, point) < 0
+  } else {
+    b.y <= point.y and side(a, b, point) > 0
+  }
+}
