@@ -1,0 +1,89 @@
+// Decides which polygons hold a point, from just the edges that pass through its cell.
+//
+// A ring *admits* a point if it's an outline with the point inside, or a hole with the point
+// outside. A polygon holds the points that each of its rings admits or touches. Rings are counted
+// separately, so that two holes that overlap don't cancel out.
+//
+// A ring admits a point if it admits the cell's corner and is crossed an even number of times on
+// the way from there, or if neither is so. The way has two halves: the corner's ray to the west,
+// and the point's. The builder counts the corner's half in advance, so a lookup only counts its
+// own.
+
+import ./geometry { Cell, Point, crosses_ray, is_on_edge }
+
+pub const max_edge_count = 0xffff
+
+// The largest thing that a run is the last part of, in its cell.
+pub type Ending = nothing | ring | polygon
+
+// Consecutive edges of one ring. A cell's runs are in order of reserve, polygon and ring.
+pub data Run {
+  start: u32,  // The position of its first vertex.
+  reserve: u32,
+  edge_count: u16,
+  // For a ring's first run, whether the ring admits the cell's corner, flipped for each time that
+  // the corner's ray crosses the ring's runs. It's false for the others.
+  parity: Bool = false,
+  ends: Ending = :nothing,
+}
+
+// Returns the run's vertices, of which there's one more than it has edges.
+pub fn Run.path(self, vertices: [Point]) -> [Point] {
+  from vertices
+
+  vertices[Int(@start)..Int(@start) + @edge_count + 1]
+}
+
+pub data Crossings { is_odd: Bool, touches: Bool }
+
+// Counts how often a path crosses the ray that goes west from a point in the cell, and notices if
+// it touches the point.
+pub inline fn count_crossings(path: [Point], cell: Cell, point: Point) -> Crossings {
+  require not path.is_empty()
+
+  var is_odd =
+    tail_crosses_ray(path[0], cell, point) != tail_crosses_ray(path[path.size - 1], cell, point)
+  var touches = false
+  for i in 1..path.size {
+    (a, b) = (path[i - 1], path[i])
+    if min(a.y, b.y) <= point.y <= max(a.y, b.y) {
+      is_odd = is_odd != crosses_ray(a, b, point)
+      touches = touches | is_on_edge(a, b, point)
+    }
+  }
+
+  Crossings { is_odd, touches }
+}
+
+// The rest of a ring may cross the ray too, west of the cell. To stand in for it, each end of a
+// path that's west of the cell gets a tail that goes north forever.
+fn tail_crosses_ray(end: Point, cell: Cell, point: Point) -> Bool {
+  (end.x < cell.corner.x) & (end.y <= point.y)
+}
+
+// Calls `visit` for each polygon that holds the point, with its reserve and whether the point is on
+// its boundary.
+pub inline fn each_holder(
+  runs: [Run],
+  vertices: [Point],
+  cell: Cell,
+  point: Point,
+  visit: fn(u32, Bool),
+) {
+  var is_admitted = false, touches_ring = false
+  var is_held = true, touches_polygon = false
+  for run in runs {
+    crossings = count_crossings(run.path(vertices), cell, point)
+    is_admitted = is_admitted != (run.parity != crossings.is_odd)
+    touches_ring = touches_ring | crossings.touches
+    if run.ends is :nothing { continue }
+
+    is_held = is_held & (is_admitted | touches_ring)
+    touches_polygon = touches_polygon | touches_ring
+    (is_admitted, touches_ring) = (false, false)
+    if run.ends is :ring { continue }
+
+    if is_held { visit(run.reserve, touches_polygon) }
+    (is_held, touches_polygon) = (true, false)
+  }
+}

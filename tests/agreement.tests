@@ -1,0 +1,43 @@
+// Compares the index with the exact test against the full outlines.
+
+import random { Rng }
+import reserves { Index, Point }
+import ./plain
+import ./shapes { at, scribbles }
+
+// With so few points, vertices and edges often fall on each other and on the sides of cells.
+test "every point of a small map gets the exact answer" (seed: Int) {
+  var rng = random.new(seed)
+  width = rng.between(1, 20)
+  origin =
+    rng.choice([-7, Int(i32.min_value()) + 1, i32.max_value() - width]) else panic("no origin")
+  map = scribbles(
+    edit rng,
+    (edit dice) => at(origin + dice.below(width), origin + dice.below(width)),
+  )
+  index = Index(map)
+  for x in origin - 1..=origin + width {
+    for y in origin - 1..=origin + width {
+      expect index.find(at(x, y)) == plain.find(map, at(x, y))
+    }
+  }
+}
+
+// Returns a point within one step of a coarse grid that spans the whole range.
+fn near_grid(edit rng: Rng) -> Point {
+  [x, y] = List.filled_by(2, _ => {
+    (rng.between(-4, 4) * (1 << 29) + rng.between(-1, 1)).clamp(i32.min_value(), i32.max_value())
+  }) else panic("two were made")
+
+  at(x, y)
+}
+
+test "points on and beside the longest edges get the exact answer" (seed: Int) {
+  var rng = random.new(seed)
+  map = scribbles(edit rng, near_grid)
+  index = Index(map)
+  for _ in 0..300 {
+    point = near_grid(edit rng)
+    expect index.find(point) == plain.find(map, point)
+  }
+}

@@ -1,0 +1,66 @@
+import reserves { Index, Polygon, Reserve }
+import ./shapes { at, box, inside, on_boundary }
+
+test "a point gets each reserve that contains it, in the order given" {
+  index = Index([Reserve(box(4, 4, 20, 20)), Reserve(box(30, 0, 40, 9)), Reserve(box(0, 0, 9, 9))])
+  expect index.find(at(5, 5)) == [inside(0), inside(2)]
+  expect index.find(at(9, 5)) == [inside(0), on_boundary(2)]
+  expect index.find(at(25, 5)) == [] and index.find(at(-1, 5)) == []
+}
+
+test "every side and corner is flagged, whichever way the ring goes and whether or not it's closed" {
+  ring = box(0, 0, 8, 8)
+  index = Index([Reserve(each(ring, ring.reversed(), ring + [at(0, 0)]))])
+  point = at(each(0, 4, 8), each(0, 4, 8))
+  expect index.find(point) == [if point == at(4, 4) { inside(0) } else { on_boundary(0) }]
+}
+
+test "a hole is outside, its edge is a boundary, and an island in it is inside" {
+  shore = Polygon { outline: box(0, 0, 20, 20), holes: [box(4, 4, 16, 16)] }
+  index = Index([Reserve { polygons: [shore, Polygon { outline: box(8, 8, 12, 12) }] }])
+  expect index.find(at(2, 10)) == [inside(0)]
+  expect index.find(at(4, 10)) == [on_boundary(0)]
+  expect index.find(at(6, 10)) == []
+  expect index.find(at(10, 10)) == [inside(0)]
+}
+
+test "holes that overlap or stick out add no land" {
+  index = Index([Reserve(box(0, 0, 20, 20), [box(2, 2, 10, 10), box(6, 6, 30, 14)])])
+  expect index.find(each(at(8, 8), at(10, 8), at(20, 10), at(25, 10), at(30, 10))) == []
+}
+
+test "a reserve whose polygons overlap is listed once" {
+  polygons = [box(0, 0, 10, 10), box(5, 5, 15, 15)].map(outline => Polygon { outline })
+  index = Index([Reserve { polygons }])
+  expect index.find(at(7, 7)) == [inside(0)]
+  expect index.find(each(at(10, 7), at(5, 7))) == [on_boundary(0)]
+}
+
+test "a ring with no area is all boundary, and an empty one is nothing" {
+  index = Index([Reserve([]), Reserve([at(2, 2)]), Reserve([at(0, 0), at(6, 6)], [[]])])
+  expect index.find(at(2, 2)) == [on_boundary(1), on_boundary(2)]
+  expect index.find(at(2, 3)) == []
+  expect Index([]).find(at(0, 0)) == []
+}
+
+test "a ring that winds around a point twice leaves it out" {
+  index = Index([Reserve([at(10, 20), at(16, 0), at(0, 13), at(20, 13), at(4, 0)])])
+  expect index.find(at(10, 9)) == [] and index.find(at(10, 15)) == [inside(0)]
+}
+
+test "one step decides the answer beside an edge that spans the whole range" {
+  (least, most) = (Int(i32.min_value()), Int(i32.max_value()))
+  index = Index([Reserve([at(least, least), at(most, most - 1), at(most, least)])])
+  expect index.find(at(most - 1, most - 2)) == [inside(0)]
+  expect index.find(at(most, most - 1)) == [on_boundary(0)]
+  expect index.find(each(at(least + 1, least + 1), at(most, most))) == []
+}
+
+test "a ring may have more edges than one run can" {
+  teeth = List.filled_by(70_001, x => at(x, 10 + 2 * (x % 2)))
+  index = Index([Reserve(box(-5, -5, 70_005, 20), [teeth + [at(70_000, 0), at(0, 0)]])])
+  for x in [1, 65_533, 65_535, 65_537, 69_999] {
+    expect index.find(at(x, 11)) == [] and index.find(at(x, 12)) == [on_boundary(0)]
+    expect index.find(at(x + 1, 11)) == [inside(0)]
+  }
+}

@@ -1,0 +1,57 @@
+// The exact test against the full outlines, written from SPEC.md. It shares no code with the index,
+// and goes about it differently: its ray goes north, and it compares heights as fractions.
+
+import reserves { Match, Point, Polygon, Reserve }
+
+type Place = outside | inside | boundary
+
+pub fn find(all: [Reserve], point: Point) -> List<Match> {
+  var matches = List<Match>()
+  for number, reserve in all {
+    var is_inside = false, is_on_boundary = false
+    for polygon in reserve.polygons {
+      place = place_in_polygon(polygon, point)
+      if place != :outside { is_inside = true }
+      if place == :boundary { is_on_boundary = true }
+    }
+
+    if is_inside { matches.push(Match { reserve: u32(number), is_on_boundary }) }
+  }
+
+  matches
+}
+
+fn place_in_polygon(polygon: Polygon, point: Point) -> Place {
+  var place = place_in_ring(polygon.outline, point)
+  if place == :outside { return :outside }
+  for hole in polygon.holes {
+    match place_in_ring(hole, point) {
+      :inside => return :outside
+      :boundary => place = :boundary
+      :outside => {}
+    }
+  }
+
+  place
+}
+
+fn place_in_ring(ring: [Point], point: Point) -> Place {
+  var edges_above = 0
+  for i, here in ring {
+    next = ring[if i + 1 == ring.size { 0 } else { i + 1 }]
+    (west, east) = if here.x <= next.x { (here, next) } else { (next, here) }
+    if point.x < west.x or point.x > east.x { continue }
+    if west.x == east.x {
+      if min(west.y, east.y) <= point.y <= max(west.y, east.y) { return :boundary }
+      continue
+    }
+
+    // The heights of the edge and the point, each multiplied by the edge's width.
+    edge_height = i128(west.y) * (Int(east.x) - point.x) + i128(east.y) * (Int(point.x) - west.x)
+    point_height = i128(point.y) * (Int(east.x) - west.x)
+    if edge_height == point_height { return :boundary }
+    if edge_height > point_height and point.x > west.x { edges_above += 1 }
+  }
+
+  if edges_above % 2 == 1 { :inside } else { :outside }
+}
