@@ -47,6 +47,15 @@ pub fn Cell.quarter(self, quarter: Quarter) -> Cell {
   Cell { corner: Point { x: i32(x), y: i32(y) }, scale: @scale - 1 }
 }
 
+// Returns the cell of the given scale that holds a point, of those that splitting this one makes.
+pub fn Cell.part_holding(self, point: Point, scale: Scale) -> Cell {
+  require @holds(point), scale <= @scale
+
+  x = point.x - (Int(point.x) - @corner.x) % (1 << scale)
+  y = point.y - (Int(point.y) - @corner.y) % (1 << scale)
+  Cell { corner: Point { x: i32(x), y: i32(y) }, scale }
+}
+
 // Whether any part of the edge from a to b is in the cell.
 pub fn Cell.meets(self, a: Point, b: Point) -> Bool {
   low = @corner
