@@ -2,38 +2,34 @@
 
 pub module
 
-import ./core/geometry { Cell }
+import ./core/building
+import ./core/cell_tree { CellTree }
+import ./core/contents { Contents, Leaf }
+import ./core/geometry
 import ./core/ids
 import ./core/outlines { Outlines }
-import ./core/runs { Run }
 
 pub type Point = geometry.Point
 pub type Polygon = outlines.Polygon
 pub type Reserve = outlines.Reserve
+pub type Match = contents.Match
+pub type Options = building.Options
 pub type TooLarge = ids.TooLarge
 
-// A reserve that contains a point. It's named by its position in the list that the index was given.
-pub data Match { reserve: u32, is_on_boundary: Bool }
+pub type Index { tree: CellTree<Leaf>, contents: Contents }
 
-pub type Index { root: Cell, vertices: List<Point>, runs: List<Run> }
-
-pub fn Index.new(reserves: [Reserve]) -> Index fails TooLarge {
-  all = Outlines.new(reserves)
-  Index { root: all.extent(), vertices: all.vertices, runs: all.runs }
+pub fn Index.new(reserves: [Reserve], options: Options = Options {}) -> Index fails TooLarge {
+  (tree, lists) = building.build(Outlines.new(reserves), options)
+  Index { tree, contents: lists }
 }
 
 // Returns the reserves that contain a point, in the order that they were given.
 pub fn Index.find(self, point: Point) -> List<Match> {
   var matches = List<Match>()
-  if not @root.holds(point) { return matches }
-
-  runs.each_holder(@runs, @vertices, @root, point, (reserve, is_on_boundary) => {
-    if edit matches.last() is some(last) and last.reserve == reserve {
-      last.is_on_boundary = last.is_on_boundary or is_on_boundary
-    } else {
-      matches.push(Match { reserve, is_on_boundary })
-    }
-  })
+  if @tree.root.holds(point) {
+    (cell, position) = @tree.locate(point)
+    @contents.add_matches(@tree.leaves[position], cell, point, edit matches)
+  }
 
   matches
 }

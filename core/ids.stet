@@ -5,8 +5,17 @@ pub data TooLarge {}
 
 TooLarge is Shown {
   fn text(self) -> Text {
-    "the index would need more than 2^32 reserves, vertices or cells"
+    "the index would need 2^32 or more reserves, vertices or cells"
   }
 }
 
-pub fn to_id(position: Size) -> u32 fails TooLarge { u32.of(position) else fail TooLarge {} }
+// This isn't the number of anything, and sorts after all that are.
+pub const no_id: u32 = 0xffff_ffff
+
+pub fn to_id(position: Size) -> u32 fails TooLarge {
+  claim fails == (position >= no_id)
+  claim if succeeds { result == position }
+
+  if position >= no_id { fail TooLarge {} }
+  u32(position)
+}

@@ -14,7 +14,7 @@ import ./geometry { Cell, Point, crosses_ray, is_on_edge }
 pub const max_edge_count = 0xffff
 
 // The largest thing that a run is the last part of, in its cell.
-pub type Ending = nothing | ring | polygon
+pub type Ending = nothing | ring | polygon | cell
 
 // Consecutive edges of one ring. A cell's runs are in order of reserve, polygon and ring.
 pub data Run {
@@ -62,7 +62,7 @@ fn tail_crosses_ray(end: Point, cell: Cell, point: Point) -> Bool {
 }
 
 // Calls `visit` for each polygon that holds the point, with its reserve and whether the point is on
-// its boundary.
+// its boundary. It stops at the run that ends the cell.
 pub inline fn each_holder(
   runs: [Run],
   vertices: [Point],
@@ -84,6 +84,8 @@ pub inline fn each_holder(
     if run.ends is :ring { continue }
 
     if is_held { visit(run.reserve, touches_polygon) }
+    if run.ends is :cell { return }
+
     (is_held, touches_polygon) = (true, false)
   }
 }

@@ -1,9 +1,9 @@
 // Compares the index with the exact test against the full outlines.
 
 import random { Rng }
-import reserves { Index, Point }
+import reserves { Index, Options, Point, Reserve }
 import ./plain
-import ./shapes { at, scribbles }
+import ./shapes { at, box, scribbles }
 
 // With so few points, vertices and edges often fall on each other and on the sides of cells.
 test "every point of a small map gets the exact answer" (seed: Int) {
@@ -15,7 +15,7 @@ test "every point of a small map gets the exact answer" (seed: Int) {
     edit rng,
     (edit dice) => at(origin + dice.below(width), origin + dice.below(width)),
   )
-  index = Index(map)
+  index = Index(map, Options { max_edges: rng.below(10), max_depth: rng.below(7) })
   for x in origin - 1..=origin + width {
     for y in origin - 1..=origin + width {
       expect index.find(at(x, y)) == plain.find(map, at(x, y))
@@ -35,9 +35,23 @@ fn near_grid(edit rng: Rng) -> Point {
 test "points on and beside the longest edges get the exact answer" (seed: Int) {
   var rng = random.new(seed)
   map = scribbles(edit rng, near_grid)
-  index = Index(map)
+  index = Index(map, Options { max_edges: rng.below(10), max_depth: rng.below(8) })
   for _ in 0..300 {
     point = near_grid(edit rng)
     expect index.find(point) == plain.find(map, point)
+  }
+}
+
+// Only the cells beside a vertex have two edges, so the tree is narrow as well as deep.
+test "a tree of the greatest depth gets the exact answer" (a: Point, b: Point) {
+  (least, most) = (Int(i32.min_value()), Int(i32.max_value()))
+  map = [Reserve([a]), Reserve([b]), Reserve([b]), Reserve(box(least, least, most, most))]
+  index = Index(map, Options { max_edges: 1, max_depth: 99 })
+  for vertex in [a, b, at(least, least), at(most, most)] {
+    for x in max(Int(vertex.x) - 2, least)..=min(Int(vertex.x) + 2, most) {
+      for y in max(Int(vertex.y) - 2, least)..=min(Int(vertex.y) + 2, most) {
+        expect index.find(at(x, y)) == plain.find(map, at(x, y))
+      }
+    }
   }
 }
