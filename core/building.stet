@@ -4,7 +4,8 @@ import ./cell_tree { CellTree, Draft }
 import ./clipping { Clipped }
 import ./contents { Contents, Leaf }
 import ./geometry { Cell, Point }
-import ./ids { TooLarge, no_id, to_id }
+import ./ids { TooLarge, no_id }
+import ./list_pool { ListPool }
 import ./outlines { Outlines }
 import ./runs { Run }
 
@@ -23,23 +24,18 @@ fn should_split(cell: Cell, depth: Int, edge_count: Int, options: Options) -> Bo
 pub fn build(take outlines: Outlines, options: Options) -> (CellTree<Leaf>, Contents)
     fails TooLarge {
   root = outlines.extent()
-  var builder = Builder { options, draft: Draft<Leaf>.new(root) }
+  var builder = Builder { options, draft: Draft(root), coverings: ListPool(), runs: ListPool() }
   builder.add_cell(root, Clipped { runs: outlines.runs }, outlines.vertices)
   contents = Contents {
     vertices: outlines.vertices,
-    coverings: builder.coverings,
-    runs: builder.runs,
+    coverings: builder.coverings.finish(),
+    runs: builder.runs.finish(),
   }
 
   (builder.draft.finish(), contents)
 }
 
-type Builder {
-  options: Options,
-  draft: Draft<Leaf>,
-  coverings: List<u32> = [],
-  runs: List<Run> = [],
-}
+type Builder { options: Options, draft: Draft<Leaf>, coverings: ListPool<u32>, runs: ListPool<Run> }
 
 fn Builder.add_cell(edit self, cell: Cell, clipped: Clipped, vertices: [Point]) fails TooLarge {
   decreases cell.scale
@@ -58,13 +54,13 @@ fn Builder.add_cell(edit self, cell: Cell, clipped: Clipped, vertices: [Point]) 
 }
 
 fn Builder.add_leaf(edit self, cell: Cell, clipped: Clipped) fails TooLarge {
-  var leaf = Leaf { first_covering: to_id(@coverings.size), first_run: no_id }
-  @coverings.extend(clipped.covering)
-  @coverings.push(no_id)
+  var leaf = Leaf { first_covering: @coverings.add(clipped.covering + [no_id]), first_run: no_id }
+
+  // Leaves along a long edge have the same runs, so those are shared too.
   if not clipped.runs.is_empty() {
-    leaf.first_run = to_id(@runs.size)
-    @runs.extend(clipped.runs)
-    @runs[@runs.size - 1].ends = :cell
+    var marked = copy clipped.runs
+    marked[marked.size - 1].ends = :cell
+    leaf.first_run = @runs.add(marked)
   }
 
   @draft.add_leaf(cell, leaf)
