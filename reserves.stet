@@ -2,6 +2,7 @@
 
 pub module
 
+import parallel
 import ./core/building
 import ./core/cell_tree { CellTree }
 import ./core/contents { Contents, Leaf }
@@ -32,4 +33,42 @@ pub fn Index.find(self, point: Point) -> List<Match> {
   }
 
   matches
+}
+
+// Finds the reserves of many points at once, on all cores.
+pub fn Index.tag(self, points: [Point]) -> Tags {
+  batches = parallel.map(points.chunks(batch_size).list(), batch => @tag_batch(batch))
+  Tags { size: points.size, batches }
+}
+
+fn Index.tag_batch(self, points: [Point]) -> Batch {
+  var batch = Batch { bounds: [0], matches: [] }
+  batch.bounds.reserve_exact(points.size)
+  for point in points {
+    if @tree.root.holds(point) {
+      (cell, position) = @tree.locate(point)
+      @contents.add_matches(@tree.leaves[position], cell, point, edit batch.matches)
+    }
+
+    batch.bounds.push(batch.matches.size)
+  }
+
+  batch
+}
+
+// The reserves of each of a list of points.
+pub type Tags { pub readonly size: Size, batches: List<Batch> }
+
+const batch_size = 4096
+
+// The matches of point i are those from bounds[i] up to bounds[i + 1].
+type Batch { bounds: List<Size>, matches: List<Match> }
+
+// Returns what `find` does for the point at this position.
+pub fn Tags.at(self, position: Int) -> [Match] {
+  require 0 <= position < @size
+
+  batch = @batches[position / batch_size]
+  within = position % batch_size
+  batch.matches[batch.bounds[within]..batch.bounds[within + 1]]
 }

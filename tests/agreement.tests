@@ -55,3 +55,13 @@ test "a tree of the greatest depth gets the exact answer" (a: Point, b: Point) {
     }
   }
 }
+
+test "tagging many points gives each its exact answer, on both sides of a batch's end" {
+  count = each(0, 1, 4095, 4096, 4097, 8300)
+  var rng = random.new(count)
+  map = scribbles(edit rng, (edit dice) => at(dice.below(30), dice.below(30)))
+  points = List.filled_by(count, _ => at(rng.between(-3, 35), rng.between(-3, 35)))
+  tags = Index(map, Options { max_edges: 4 }).tag(points)
+  expect tags.size == count
+  for i, point in points { expect tags.at(i) == plain.find(map, point) }
+}
