@@ -4,7 +4,7 @@ pub module
 
 import parallel
 import ./core/building
-import ./core/cell_tree { CellTree }
+import ./core/cell_tree { CellTree, Location }
 import ./core/contents { Contents, Leaf }
 import ./core/geometry
 import ./core/ids
@@ -27,12 +27,13 @@ pub fn Index.new(reserves: [Reserve], options: Options = Options {}) -> Index fa
 // Returns the reserves that contain a point, in the order that they were given.
 pub fn Index.find(self, point: Point) -> List<Match> {
   var matches = List<Match>()
-  if @tree.root.holds(point) {
-    (cell, position) = @tree.locate(point)
-    @contents.add_matches(@tree.leaves[position], cell, point, edit matches)
-  }
-
+  if @tree.locate(point) is some(location) { @add_matches(location, point, edit matches) }
   matches
+}
+
+inline fn Index.add_matches(self, location: Location, point: Point, edit out: List<Match>) {
+  cell = @tree.root.part_holding(point, location.scale)
+  @contents.add_matches(@tree.leaves[location.position], cell, point, edit out)
 }
 
 // Finds the reserves of many points at once, on all cores.
@@ -41,19 +42,35 @@ pub fn Index.tag(self, points: [Point]) -> Tags {
   Tags { size: points.size, batches }
 }
 
-fn Index.tag_batch(self, points: [Point]) -> Batch {
+simd fn Index.tag_batch(self, points: [Point]) -> Batch {
   var batch = Batch { bounds: [0], matches: [] }
   batch.bounds.reserve_exact(points.size)
-  for point in points {
-    if @tree.root.holds(point) {
-      (cell, position) = @tree.locate(point)
-      @contents.add_matches(@tree.leaves[position], cell, point, edit batch.matches)
+  for group in points.chunks(cell_tree.group_size) {
+    locations = @tree.locate_group(group)
+    @prefetch(locations)
+    for i, point in group {
+      if locations[i] is some(location) { @add_matches(location, point, edit batch.matches) }
+      batch.bounds.push(batch.matches.size)
     }
-
-    batch.bounds.push(batch.matches.size)
   }
 
   batch
+}
+
+// A lookup mostly waits for memory: its leaf, then the leaf's lists, and then the runs' vertices.
+// This asks for each of those for a whole group, before it needs any of them.
+inline fn Index.prefetch(self, locations: [Location?]) {
+  for found in locations {
+    if found is some(location) { @tree.leaves.prefetch(location.position) }
+  }
+
+  for found in locations {
+    if found is some(location) { @contents.prefetch_lists(@tree.leaves[location.position]) }
+  }
+
+  for found in locations {
+    if found is some(location) { @contents.prefetch_vertices(@tree.leaves[location.position]) }
+  }
 }
 
 // The reserves of each of a list of points.

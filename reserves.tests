@@ -9,8 +9,9 @@ import ./tests/shapes { at, box, scribbles }
 
 // Returns the leaf that holds a point, and the runs that a lookup there goes through.
 fn Index.leaf_at(self, point: Point) -> (Cell, List<Run>) {
-  (cell, position) = @tree.locate(point)
-  first = @tree.leaves[position].first_run
+  location = @tree.locate(point) else panic("the point is off the map")
+  cell = @tree.root.part_holding(point, location.scale)
+  first = @tree.leaves[location.position].first_run
   if first == no_id { return (cell, []) }
   rest = @contents.runs[first..]
   (cell, rest[..(rest.find_where(run => run.ends is :cell) else panic("no last run")) + 1].list())

@@ -4,7 +4,7 @@
 // level by level, so there are no pointers: if n split cells come before a cell, then its quarters
 // start at number 4n + 1, or if it's a leaf, its value comes n places before its number.
 
-import ./geometry { Cell, Point }
+import ./geometry { Cell, Point, Scale }
 import ./ids { TooLarge, to_id }
 
 // The bits of 32 cells. The count is kept beside them, so a step down the tree takes one load.
@@ -16,23 +16,66 @@ pub type CellTree<T: Plain> {
   pub readonly leaves: List<T>,
 }
 
-// Returns the leaf that holds a point, and its position in `leaves`.
-pub inline fn CellTree.locate(self, point: Point) -> (Cell, Size) {
-  require @root.holds(point)
+// A leaf's position in `leaves`, and how wide it is.
+pub data Location { position: Size, scale: Scale }
 
-  x = Int(point.x) - @root.corner.x
-  y = Int(point.y) - @root.corner.y
+// Finds the leaf that holds a point, or returns none if the point is outside the tree.
+pub inline fn CellTree.locate(self, point: Point) -> Location? {
+  if not @root.holds(point) { return none }
+
   var number = 0, scale = @root.scale
   loop {
-    block = @blocks[number >> 5]
-    bit = u32(1) << (number & 31)
-    splits_before = Int(block.splits_before) + (block.bits & (bit - 1)).count_ones()
-    if block.bits & bit == 0 {
-      return (@root.part_holding(point, scale), number - splits_before)
+    step = @step(number, scale, point)
+    if not step.is_split { return Location { position: step.position, scale } }
+    (number, scale) = (step.quarter_number, scale - 1)
+  }
+}
+
+pub const group_size = 128
+
+// Does what `locate` does, for each of a group of points. They go down the tree together, a level
+// at a time, so that their loads from memory overlap and no branch depends on one.
+pub inline fn CellTree.locate_group(self, points: [Point]) -> [Location?; group_size] {
+  require points.size <= group_size
+
+  var locations: [Location?; group_size] = [none; group_size]
+  var descents = [Descent { which: 0, number: 0 }; group_size], count = 0
+  for which, point in points {
+    descents[count].which = which
+    count += Int(@root.holds(point))
+  }
+
+  for scale in reverse 0..=@root.scale {
+    var kept = 0
+    for i in 0..count {
+      Descent { which, number } = descents[i]
+      step = @step(number, scale, points[which])
+      locations[which] = Location { position: step.position, scale }
+      descents[kept] = Descent { which, number: step.quarter_number }
+      kept += Int(step.is_split)
     }
 
-    scale -= 1
-    number = 4 * splits_before + 1 + ((x >> scale) & 1) + 2 * ((y >> scale) & 1)
+    count = kept
+    if count == 0 { break }
+  }
+
+  locations
+}
+
+// One of a group's points, and the number of the cell that it has reached.
+type Descent { which: Int, number: Int }
+
+// `quarter_number` only means something if the cell is split, and `position` if it isn't.
+type Step { is_split: Bool, quarter_number: Int, position: Size }
+
+inline fn CellTree.step(self, number: Int, scale: Scale, point: Point) -> Step {
+  block = @blocks[number >> 5]
+  bit = u32(1) << (number & 31)
+  splits_before = Int(block.splits_before) + (block.bits & (bit - 1)).count_ones()
+  Step {
+    is_split: block.bits & bit != 0,
+    quarter_number: 4 * splits_before + 1 + @root.quarter_toward(point, scale),
+    position: number - splits_before,
   }
 }
 

@@ -7,16 +7,21 @@ fn grow(edit draft: Draft<Cell>, cell: Cell, edit rng: Rng) {
   for quarter in 0..4 { grow(edit draft, cell.quarter(quarter), edit rng) }
 }
 
-test "every point is led to the leaf that holds it" (seed: Int) {
+test "every point is led to the leaf that holds it, alone or in a group" (seed: Int) {
   root = Cell { corner: Point { x: -5, y: 3 }, scale: 5 }
   var draft = Draft<Cell>.new(root), rng = random.new(seed)
   grow(edit draft, root, edit rng)
   tree = draft.finish()
-  for x in -5..27 {
-    for y in 3..35 {
-      point = Point { x: i32(x), y: i32(y) }
-      (cell, position) = tree.locate(point)
-      expect cell.holds(point) and tree.leaves[position] == cell
+  for x in -6..28 {
+    column = List.filled_by(34, i => Point { x: i32(x), y: i32(2 + i) })
+    together = tree.locate_group(column)
+    for i, point in column {
+      expect together[i] == tree.locate(point)
+      expect (together[i] is none) == not root.holds(point)
+      if together[i] is some(location) {
+        cell = tree.leaves[location.position]
+        expect cell.holds(point) and cell == root.part_holding(point, location.scale)
+      }
     }
   }
 }

@@ -49,3 +49,22 @@ pub inline fn Contents.add_matches(
     next += 1
   }
 }
+
+pub inline fn Contents.prefetch_lists(self, leaf: Leaf) {
+  @coverings.prefetch(leaf.first_covering)
+  if leaf.first_run != no_id {
+    @runs.prefetch(leaf.first_run)
+    @runs.prefetch(Int(leaf.first_run) + 2)
+  }
+}
+
+pub inline fn Contents.prefetch_vertices(self, leaf: Leaf) {
+  if leaf.first_run == no_id { return }
+
+  for run in @runs[leaf.first_run..] {
+    @vertices.prefetch(run.start)
+    @vertices.prefetch(Int(run.start) + run.edge_count / 2)
+    @vertices.prefetch(Int(run.start) + run.edge_count)
+    if run.ends is :cell { return }
+  }
+}

@@ -51,9 +51,17 @@ pub fn Cell.quarter(self, quarter: Quarter) -> Cell {
 pub fn Cell.part_holding(self, point: Point, scale: Scale) -> Cell {
   require @holds(point), scale <= @scale
 
-  x = point.x - (Int(point.x) - @corner.x) % (1 << scale)
-  y = point.y - (Int(point.y) - @corner.y) % (1 << scale)
+  x = @corner.x + (((Int(point.x) - @corner.x) >> scale) << scale)
+  y = @corner.y + (((Int(point.y) - @corner.y) >> scale) << scale)
   Cell { corner: Point { x: i32(x), y: i32(y) }, scale }
+}
+
+// Returns which quarter of `part_holding(point, scale)` the point is in.
+pub fn Cell.quarter_toward(self, point: Point, scale: Scale) -> Quarter {
+  // The offsets are doubled so that a scale of 0 needs no test.
+  east = (2 * (Int(point.x) - @corner.x)) >> scale
+  north = (2 * (Int(point.y) - @corner.y)) >> scale
+  (east & 1) + 2 * (north & 1)
 }
 
 // Whether any part of the edge from a to b is in the cell.
