@@ -14,7 +14,16 @@ pub type CellTree<T: Plain> {
   pub readonly root: Cell,
   blocks: List<Block>,
   pub readonly leaves: List<T>,
+  // A grid of squares of `grid_scale`, row by row, which lets a descent skip the top of the tree.
+  shortcuts: List<Shortcut>,
+  grid_scale: Scale,
 }
+
+// The smallest cell of the tree that holds a whole square of the grid.
+type Shortcut { number: u32, scale: u8 }
+
+// The grid is as fine as it can be with this many leaves for each square, so it adds little memory.
+const leaves_per_shortcut = 8
 
 // A leaf's position in `leaves`, and how wide it is.
 pub data Location { position: Size, scale: Scale }
@@ -23,7 +32,8 @@ pub data Location { position: Size, scale: Scale }
 pub inline fn CellTree.locate(self, point: Point) -> Location? {
   if not @root.holds(point) { return none }
 
-  var number = 0, scale = @root.scale
+  start = @shortcut(point)
+  var number = Int(start.number), scale = Int(start.scale)
   loop {
     step = @step(number, scale, point)
     if not step.is_split { return Location { position: step.position, scale } }
@@ -39,31 +49,51 @@ pub inline fn CellTree.locate_group(self, points: [Point]) -> [Location?; group_
   require points.size <= group_size
 
   var locations: [Location?; group_size] = [none; group_size]
-  var descents = [Descent { which: 0, number: 0 }; group_size], count = 0
+  var descents = [Descent { which: 0, number: 0, scale: 0 }; group_size], count = 0
   for which, point in points {
-    descents[count].which = which
-    count += Int(@root.holds(point))
+    if not @root.holds(point) { continue }
+    start = @shortcut(point)
+    descents[count] = Descent { which, number: start.number, scale: start.scale }
+    count += 1
   }
 
-  for scale in reverse 0..=@root.scale {
+  while count > 0 {
     var kept = 0
     for i in 0..count {
-      Descent { which, number } = descents[i]
+      Descent { which, number, scale } = descents[i]
       step = @step(number, scale, points[which])
       locations[which] = Location { position: step.position, scale }
-      descents[kept] = Descent { which, number: step.quarter_number }
+      descents[kept] = Descent { which, number: step.quarter_number, scale: scale - 1 }
       kept += Int(step.is_split)
     }
 
     count = kept
-    if count == 0 { break }
   }
 
   locations
 }
 
-// One of a group's points, and the number of the cell that it has reached.
-type Descent { which: Int, number: Int }
+// One of a group's points, and the cell that it has reached.
+type Descent { which: Int, number: Int, scale: Int }
+
+inline fn CellTree.shortcut(self, point: Point) -> Shortcut {
+  column = (Int(point.x) - @root.corner.x) >> @grid_scale
+  row = (Int(point.y) - @root.corner.y) >> @grid_scale
+  @shortcuts[(row << (@root.scale - @grid_scale)) + column]
+}
+
+fn CellTree.make_shortcut(self, column: Int, row: Int) -> Shortcut {
+  x = @root.corner.x + (column << @grid_scale)
+  y = @root.corner.y + (row << @grid_scale)
+  var number = 0, scale = @root.scale
+  while scale > @grid_scale {
+    step = @step(number, scale, Point { x: i32(x), y: i32(y) })
+    if not step.is_split { break }
+    (number, scale) = (step.quarter_number, scale - 1)
+  }
+
+  Shortcut { number: u32(number), scale: u8(scale) }
+}
 
 // `quarter_number` only means something if the cell is split, and `position` if it isn't.
 type Step { is_split: Bool, quarter_number: Int, position: Size }
@@ -117,5 +147,16 @@ pub fn Draft.finish(take self) -> CellTree<T> fails TooLarge {
   }
 
   blocks.shrink_to_fit()
-  CellTree { root: @root, blocks, leaves }
+  grid_depth = max((leaves.size / leaves_per_shortcut).bit_width() - 1, 0) / 2
+  width = 1 << grid_depth
+  var tree = CellTree {
+    root: @root,
+    blocks,
+    leaves,
+    shortcuts: [],
+    grid_scale: @root.scale - grid_depth,
+  }
+
+  tree.shortcuts = List.filled_by(width * width, i => tree.make_shortcut(i % width, i / width))
+  tree
 }
