@@ -1,7 +1,7 @@
 // Divides the map into quarters until each cell holds few edges.
 
 import ./cell_tree { CellTree, Draft }
-import ./clipping { Clipped }
+import ./clipping { Clipped, Piece }
 import ./contents { Contents, Leaf }
 import ./geometry { Cell, Point }
 import ./ids { TooLarge, no_id }
@@ -25,7 +25,8 @@ pub fn build(take outlines: Outlines, options: Options) -> (CellTree<Leaf>, Cont
     fails TooLarge {
   root = outlines.extent()
   var builder = Builder { options, draft: Draft(root), coverings: ListPool(), runs: ListPool() }
-  builder.add_cell(root, Clipped { runs: outlines.runs }, outlines.vertices)
+  pieces = outlines.runs.map(run => Piece(run, outlines.vertices))
+  builder.add_cell(root, Clipped { pieces }, outlines.vertices)
   contents = Contents {
     vertices: outlines.vertices,
     coverings: builder.coverings.finish(),
@@ -57,8 +58,8 @@ fn Builder.add_leaf(edit self, cell: Cell, clipped: Clipped) fails TooLarge {
   var leaf = Leaf { first_covering: @coverings.add(clipped.covering + [no_id]), first_run: no_id }
 
   // Leaves along a long edge have the same runs, so those are shared too.
-  if not clipped.runs.is_empty() {
-    var marked = copy clipped.runs
+  if not clipped.pieces.is_empty() {
+    var marked = clipped.pieces.map(piece => piece.run)
     marked[marked.size - 1].ends = :cell
     leaf.first_run = @runs.add(marked)
   }

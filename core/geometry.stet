@@ -4,6 +4,35 @@ must not panic
 
 pub data Point { x: i32, y: i32 }
 
+// A rectangle, from its southwest corner to its northeast one.
+pub data Bounds { low: Point, high: Point }
+
+// Returns the smallest rectangle that holds all of the points.
+pub simd fn Bounds.of_points(points: [Point]) -> Bounds {
+  require not points.is_empty()
+  claim every point in points { result.holds(point) }
+
+  var west = points[0].x, south = points[0].y
+  var east = west, north = south
+  for point in points {
+    (west, east) = (min(west, point.x), max(east, point.x))
+    (south, north) = (min(south, point.y), max(north, point.y))
+  }
+
+  Bounds { low: Point { x: west, y: south }, high: Point { x: east, y: north } }
+}
+
+pub fn Bounds.holds(self, point: Point) -> Bool {
+  @low.x <= point.x <= @high.x and @low.y <= point.y <= @high.y
+}
+
+pub fn Bounds.overlaps(self, other: Bounds) -> Bool {
+  @low.x <= other.high.x
+    and other.low.x <= @high.x
+    and @low.y <= other.high.y
+    and other.low.y <= @high.y
+}
+
 // A cell is 2^scale points wide.
 pub type Scale = Int where 0 <= it <= 32
 
@@ -28,15 +57,12 @@ pub fn Cell.around(low: Point, high: Point) -> Cell {
   Cell { corner: Point { x: i32(x), y: i32(y) }, scale }
 }
 
-pub fn Cell.far_corner(self) -> Point {
+pub fn Cell.bounds(self) -> Bounds {
   reach = (1 << @scale) - 1
-  Point { x: i32(@corner.x + reach), y: i32(@corner.y + reach) }
+  Bounds { low: @corner, high: Point { x: i32(@corner.x + reach), y: i32(@corner.y + reach) } }
 }
 
-pub fn Cell.holds(self, point: Point) -> Bool {
-  far = @far_corner()
-  @corner.x <= point.x <= far.x and @corner.y <= point.y <= far.y
-}
+pub fn Cell.holds(self, point: Point) -> Bool { @bounds().holds(point) }
 
 pub fn Cell.quarter(self, quarter: Quarter) -> Cell {
   require @scale > 0
@@ -65,11 +91,11 @@ pub fn Cell.quarter_toward(self, point: Point, scale: Scale) -> Quarter {
 }
 
 // Whether any part of the edge from a to b is in the cell.
-pub fn Cell.meets(self, a: Point, b: Point) -> Bool {
-  low = @corner
-  high = @far_corner()
+pub inline fn Cell.meets(self, a: Point, b: Point) -> Bool {
+  Bounds { low, high } = @bounds()
   if max(a.x, b.x) < low.x or min(a.x, b.x) > high.x { return false }
   if max(a.y, b.y) < low.y or min(a.y, b.y) > high.y { return false }
+  if @holds(a) { return true }
 
   // The edge misses if even the corner that's farthest to its left is on its right, or vice versa.
   (left_x, right_x) = if a.y < b.y { (low.x, high.x) } else { (high.x, low.x) }

@@ -1,6 +1,6 @@
 // Reserves as callers give them, and the flat form in which an index keeps them.
 
-import ./geometry { Cell, Point }
+import ./geometry { Bounds, Cell, Point }
 import ./ids { TooLarge, to_id }
 import ./runs { Run }
 
@@ -30,14 +30,9 @@ pub fn Outlines.new(reserves: [Reserve]) -> Outlines fails TooLarge {
 
 // Returns a cell that holds every vertex.
 pub fn Outlines.extent(self) -> Cell {
-  var low = @vertices.first() else Point { x: 0, y: 0 }
-  var high = low
-  for vertex in @vertices {
-    low = Point { x: min(low.x, vertex.x), y: min(low.y, vertex.y) }
-    high = Point { x: max(high.x, vertex.x), y: max(high.y, vertex.y) }
-  }
-
-  Cell.around(low, high)
+  if @vertices.is_empty() { return Cell { corner: Point { x: 0, y: 0 }, scale: 0 } }
+  bounds = Bounds.of_points(@vertices)
+  Cell.around(bounds.low, bounds.high)
 }
 
 fn Outlines.add_polygon(edit self, polygon: Polygon, reserve: u32) fails TooLarge {

@@ -41,8 +41,7 @@ pub data Crossings { is_odd: Bool, touches: Bool }
 pub inline fn count_crossings(path: [Point], cell: Cell, point: Point) -> Crossings {
   require not path.is_empty()
 
-  var is_odd =
-    tail_crosses_ray(path[0], cell, point) != tail_crosses_ray(path[path.size - 1], cell, point)
+  var is_odd = one_tail_crosses(path, cell, point)
   var touches = false
   for i in 1..path.size {
     (a, b) = (path[i - 1], path[i])
@@ -57,6 +56,12 @@ pub inline fn count_crossings(path: [Point], cell: Cell, point: Point) -> Crossi
 
 // The rest of a ring may cross the ray too, west of the cell. To stand in for it, each end of a
 // path that's west of the cell gets a tail that goes north forever.
+pub fn one_tail_crosses(path: [Point], cell: Cell, point: Point) -> Bool {
+  require not path.is_empty()
+
+  tail_crosses_ray(path[0], cell, point) != tail_crosses_ray(path[path.size - 1], cell, point)
+}
+
 fn tail_crosses_ray(end: Point, cell: Cell, point: Point) -> Bool {
   (end.x < cell.corner.x) & (end.y <= point.y)
 }
