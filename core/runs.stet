@@ -40,10 +40,16 @@ pub data Crossings { is_odd: Bool, touches: Bool }
 // it touches the point.
 pub inline fn count_crossings(path: [Point], cell: Cell, point: Point) -> Crossings {
   require not path.is_empty()
+  claim result.is_odd == flips_up_to(path, path.size - 1, cell, point)
+  claim result.touches == any i in 1..path.size { is_on_edge(path[i - 1], path[i], point) }
 
   var is_odd = one_tail_crosses(path, cell, point)
   var touches = false
   for i in 1..path.size {
+    invariant (is_odd != flips_up_to(path, i - 1, cell, point))
+      == one_tail_crosses(path[i - 1..], cell, point)
+    invariant touches == any j in 1..i { is_on_edge(path[j - 1], path[j], point) }
+
     (a, b) = (path[i - 1], path[i])
     if min(a.y, b.y) <= point.y <= max(a.y, b.y) {
       is_odd = is_odd != crosses_ray(a, b, point)
@@ -93,4 +99,17 @@ pub inline fn each_holder(
 
     (is_held, touches_polygon) = (true, false)
   }
+}
+
+// What an edge adds to a point's count. Where two edges join, their tails cancel, so a path only
+// has those at its ends and a whole ring has none. proved.stet shows why a cell's own edges are
+// enough.
+pub spec fn flips(cell: Cell, a: Point, b: Point, point: Point) -> Bool {
+  crosses_ray(a, b, point) != (tail_crosses_ray(a, cell, point) != tail_crosses_ray(b, cell, point))
+}
+
+// Whether an odd number of the edges up to the vertex at `last` flip the count.
+spec fn flips_up_to(path: [Point], last: Int, cell: Cell, point: Point) -> Bool {
+  if last <= 0 or last >= path.size { return false }
+  flips_up_to(path, last - 1, cell, point) != flips(cell, path[last - 1], path[last], point)
 }
