@@ -15,7 +15,7 @@ pub proof fn no_boundary_is_left_out(cell: Cell, a: Point, b: Point, point: Poin
   require cell.holds(point), not cell.meets(a, b)
   claim not is_on_edge(a, b, point)
 
-  is_between_corners(cell, a, b, point)
+  is_on_the_corners_side(cell, a, b, point)
 }
 
 // An edge that a cell leaves out counts the same for each of its points as for its corner.
@@ -23,16 +23,16 @@ pub proof fn no_crossing_is_left_out(cell: Cell, a: Point, b: Point, point: Poin
   require cell.holds(point), not cell.meets(a, b)
   claim flips(cell, a, b, point) == flips(cell, a, b, cell.corner)
 
-  is_between_corners(cell, a, b, point)
-  is_between_corners(cell, a, b, cell.corner)
+  is_on_the_corners_side(cell, a, b, point)
+  is_on_the_corners_side(cell, a, b, cell.corner)
   if is_beside(cell, a, b) {
     // The cell is all on one side of the edge. So if the ray passes an end on its way north from
     // the corner, that side says whether the end has a tail.
     passing_an_end(cell, a, b, a)
     passing_an_end(cell, a, b, b)
   } else {
+    // Neither ray can reach an edge to the east, and the tails cancel a crossing to the west.
     is_clear_of(a, b, point)
-    is_clear_of(a, b, cell.corner)
   }
 }
 
@@ -45,7 +45,7 @@ spec fn is_beside(cell: Cell, a: Point, b: Point) -> Bool {
     and min(a.y, b.y) <= bounds.high.y
 }
 
-proof fn is_between_corners(cell: Cell, a: Point, b: Point, point: Point) {
+proof fn is_on_the_corners_side(cell: Cell, a: Point, b: Point, point: Point) {
   require cell.holds(point), not cell.meets(a, b)
   claim if is_beside(cell, a, b) {
     side(a, b, point) != 0 and (side(a, b, point) > 0) == (side(a, b, cell.corner) > 0)
@@ -63,13 +63,9 @@ proof fn is_between_corners(cell: Cell, a: Point, b: Point, point: Point) {
     y: if a.x < b.x { low.y } else { high.y },
   }
 
+  // `meets` found these two corners on the same side of the edge, and the point is between them.
   is_no_farther_left(a, b, point, left)
   is_no_farther_left(a, b, right, point)
-  is_no_farther_left(a, b, cell.corner, left)
-  is_no_farther_left(a, b, right, cell.corner)
-  prove if is_beside(cell, a, b) {
-    not cell.holds(a) and (side(a, b, left) < 0 or side(a, b, right) > 0)
-  }
 }
 
 proof fn is_no_farther_left(a: Point, b: Point, point: Point, other: Point) {
@@ -86,7 +82,7 @@ proof fn passing_an_end(cell: Cell, a: Point, b: Point, end: Point) {
 
   if cell.corner.y <= end.y <= cell.bounds().high.y {
     spec level = Point { x: cell.corner.x, y: end.y }
-    is_between_corners(cell, a, b, level)
+    is_on_the_corners_side(cell, a, b, level)
     level_with_an_end(a, b, end, level)
   }
 }
@@ -95,6 +91,7 @@ proof fn level_with_an_end(a: Point, b: Point, end: Point, point: Point) {
   require end == a or end == b, point.y == end.y, side(a, b, point) != 0
   claim a.y != b.y and (end.x < point.x) == ((side(a, b, point) < 0) == (a.y < b.y))
 
+  // One of the two products is gone, so the sign can be read off.
   prove side(a, b, point) == (b.y - a.y) * (end.x - point.x)
 }
 

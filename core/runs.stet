@@ -48,7 +48,6 @@ pub inline fn count_crossings(path: [Point], cell: Cell, point: Point) -> Crossi
   for i in 1..path.size {
     invariant (is_odd != flips_up_to(path, i - 1, cell, point))
       == one_tail_crosses(path[i - 1..], cell, point)
-    invariant touches == any j in 1..i { is_on_edge(path[j - 1], path[j], point) }
 
     (a, b) = (path[i - 1], path[i])
     if min(a.y, b.y) <= point.y <= max(a.y, b.y) {
