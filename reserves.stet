@@ -17,8 +17,10 @@ pub type Match = contents.Match
 pub type Options = building.Options
 pub type TooLarge = ids.TooLarge
 
+// A tree of cells over some reserves, with its own copy of their outlines. It never changes.
 pub type Index { tree: CellTree<Leaf>, contents: Contents }
 
+// Builds an index. Any outlines are accepted, even ones that are flat, tangled or overlapping.
 pub fn Index.new(reserves: [Reserve], options: Options = Options {}) -> Index fails TooLarge {
   (tree, lists) = building.build(Outlines.new(reserves), options)
   Index { tree, contents: lists }
