@@ -1,42 +1,52 @@
-// Times the index on 50,000 reserves and 10 million observations.
+// Times a conservation group's whole job, as TICKET.md describes it.
 
 import bytes
 import random
-import reserves { Index, Point }
+import reserves { Index, Match }
+import ./observations
 import ./world
-
-const observation_count = 10_000_000
 
 fn main() {
   var rng = random.new(1)
-  all = world.make_reserves(50_000, edit rng)
+  all = world.make_reserves(100_000, edit rng)
+  points = observations.make(all, 50_000_000, edit rng)
+  later_points = observations.make(all, 5_000_000, edit rng)
+
+  start = Clock.monotonic()
+  index = Index(all)
+  built = Clock.monotonic()
+  tags = index.tag(points)
+  tagged = Clock.monotonic()
+
+  var checksum: u64 = 0
+  for i in 0..tags.size { checksum = mix(checksum, tags.at(i)) }
+  read_back = Clock.monotonic()
+  for point in later_points { checksum = mix(checksum, index.find(point)) }
+  end = Clock.monotonic()
+
   vertex_count = all.sum(reserve => {
     reserve.polygons.sum(polygon => polygon.outline.size + polygon.holes.sum(hole => hole.size))
   })
 
-  start = Clock.monotonic()
-  index = Index(all)
-  elapsed = Clock.monotonic() - start
-  size = bytes.memory_size(index) else panic("an index is only numbers")
+  Console.print("{vertex_count.with_commas()} vertices, checksum {checksum.hex(16)}")
   Console.print(
-    "{vertex_count.with_commas()} vertices: {size.with_commas()} bytes, built in {elapsed.ms()} ms"
+    "build {(built - start).ms()} ms, tag {(tagged - built).ms()} ms, "
+      + "read {(read_back - tagged).ms()} ms, find {(end - read_back).ms()} ms, "
+      + "in all {(end - start).ms()} ms"
   )
+  Console.print(
+    "index {megabytes(bytes.memory_size(index))} MB, tags {megabytes(bytes.memory_size(tags))} MB"
+  )
+}
 
-  for (name, spread) in [("scattered", 20_000_000), ("beside borders", 1000)] {
-    time_lookups(name, index, world.make_observations(all, observation_count, spread, edit rng))
+// Adds one observation's reserves to a checksum, so that two builds' answers can be compared.
+fn mix(checksum: u64, matches: [Match]) -> u64 {
+  var mixed = checksum *% 3
+  for found in matches {
+    mixed = mixed.rotate_left(7) +% (2 * u64(found.reserve) + u64(found.is_on_boundary))
   }
+
+  mixed
 }
 
-fn time_lookups(name: Str, index: Index, points: [Point]) {
-  start = Clock.monotonic()
-  found = points.sum(point => index.find(point).size)
-  middle = Clock.monotonic()
-  tags = index.tag(points)
-  end = Clock.monotonic()
-
-  var tagged = 0
-  for i in 0..tags.size { tagged += tags.at(i).size }
-  Console.print(
-    "{name}: find {found} in {(middle - start).ms()} ms, tag {tagged} in {(end - middle).ms()} ms"
-  )
-}
+fn megabytes(size: Int?) -> Int { (size else panic("it's only numbers")) / 1_000_000 }

@@ -2,15 +2,16 @@
 
 import random
 import reserves { Index }
+import ../bench/observations
 import ../bench/world
 import ../tests/plain
 
 fn main() {
   var rng = random.new(2)
-  all = world.make_reserves(20_000, edit rng)
+  all = world.make_reserves(15_000, edit rng)
   index = Index(all)
-  for spread in [0, 1000, 20_000_000] {
-    points = world.make_observations(all, 1_000_000, spread, edit rng)
+  vertices = all.flat_map(reserve => reserve.polygons[0].outline)
+  for points in [observations.make(all, 2_000_000, edit rng), rng.sample(vertices, 1_000_000)] {
     tags = index.tag(points)
     for i, point in points {
       if tags.at(i) != index.find(point) { panic("tag and find differ at {point}") }
