@@ -8,12 +8,13 @@ import ./core/cell_tree { CellTree, Location }
 import ./core/contents { Contents, Leaf }
 import ./core/geometry
 import ./core/ids
+import ./core/lists
 import ./core/outlines { Outlines }
 
 pub type Point = geometry.Point
 pub type Polygon = outlines.Polygon
 pub type Reserve = outlines.Reserve
-pub type Match = contents.Match
+pub type Match = lists.Match
 pub type Options = building.Options
 pub type TooLarge = ids.TooLarge
 
@@ -22,20 +23,20 @@ pub type Index { tree: CellTree<Leaf>, contents: Contents }
 
 // Builds an index. Any outlines are accepted, even ones that are flat, tangled or overlapping.
 pub fn Index.new(reserves: [Reserve], options: Options = Options {}) -> Index fails TooLarge {
-  (tree, lists) = building.build(Outlines.new(reserves), options)
-  Index { tree, contents: lists }
+  (tree, held) = building.build(Outlines.new(reserves), options)
+  Index { tree, contents: held }
 }
 
 // Returns the reserves that contain a point, in the order that they were given.
 pub fn Index.find(self, point: Point) -> List<Match> {
   var matches = List<Match>()
-  if @tree.locate(point) is some(location) { @add_matches(location, point, edit matches) }
+  if @tree.locate(point) is some(location) { @set_matches(location, point, edit matches) }
   matches
 }
 
-inline fn Index.add_matches(self, location: Location, point: Point, edit out: List<Match>) {
+inline fn Index.set_matches(self, location: Location, point: Point, edit out: List<Match>) {
   cell = @tree.root.part_holding(point, location.scale)
-  @contents.add_matches(@tree.leaves[location.position], cell, point, edit out)
+  @contents.find(@tree.leaves[location.position], cell, point, edit out)
 }
 
 // Finds the reserves of many points at once, on all cores.
@@ -45,13 +46,17 @@ pub fn Index.tag(self, points: [Point]) -> Tags {
 }
 
 simd fn Index.tag_batch(self, points: [Point]) -> Batch {
-  var batch = Batch { bounds: [0], matches: [] }
+  var batch = Batch { bounds: [0], matches: [] }, matches = List<Match>()
   batch.bounds.reserve_exact(points.size)
   for group in points.chunks(cell_tree.group_size) {
     locations = @tree.locate_group(group)
     @prefetch(locations)
     for i, point in group {
-      if locations[i] is some(location) { @add_matches(location, point, edit batch.matches) }
+      if locations[i] is some(location) {
+        @set_matches(location, point, edit matches)
+        batch.matches.extend(matches)
+      }
+
       batch.bounds.push(batch.matches.size)
     }
   }

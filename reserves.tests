@@ -62,18 +62,23 @@ test "splitting stops at the depth limit where forty reserves meet" {
 }
 
 test "leaves that are covered by the same reserves share one list" {
-  map = [Reserve(box(0, 0, 600, 600)), Reserve(box(300, 300, 1000, 1000))]
+  map = [Reserve(box(0, 0, 600, 600)), Reserve([]), Reserve(box(300, 300, 1000, 1000))]
   index = Index(map, Options { max_edges: 0, max_depth: 6 })
   expect index.tree.leaves.size > 500
-  lists = index.contents.coverings.split_where(id => id == no_id).map(ids => ids.list())
-  expect lists[..lists.size - 1].sorted() == [[], [0], [0, 1], [1]]
+
+  // The table begins with each reserve by itself.
+  expect index.contents.lists.map(found => found.reserve) == [0, 1, 2, 0, 2]
 }
 
 test "the leaves along a border that many reserves have in common share their runs" {
-  map = List.filled(20, Reserve(box(0, 0, 1_000_000, 1_000_000)))
+  // Each has a hole of its own, or they'd be kept as one polygon.
+  map = List.filled_by(20, i => Reserve(box(0, 0, 1_000_000, 1_000_000), [
+    [at(500_000, 500_000 + i)],
+  ]))
   index = Index(map, Options { max_depth: 7 })
   expect index.tree.leaves.size > 1000
 
   // There's a list for each side and each corner, and the one at the ring's start is in two pieces.
-  expect index.contents.runs.size == 20 * 9
+  // The holes have one too.
+  expect index.contents.runs.size == 20 * 10
 }

@@ -1,11 +1,12 @@
 // Divides the map into quarters until each cell holds few edges.
 
 import ./cell_tree { CellTree, Draft }
-import ./clipping { Clipped, Piece }
+import ./clipping { Clipped }
 import ./contents { Contents, Leaf }
 import ./geometry { Cell, Point }
 import ./ids { TooLarge, no_id }
 import ./list_pool { ListPool }
+import ./lists { NewLists }
 import ./outlines { Outlines }
 import ./runs { Run }
 
@@ -24,21 +25,26 @@ fn should_split(cell: Cell, depth: Int, edge_count: Int, options: Options) -> Bo
 pub fn build(take outlines: Outlines, options: Options) -> (CellTree<Leaf>, Contents)
     fails TooLarge {
   root = outlines.extent()
-  var builder = Builder { options, draft: Draft(root), coverings: ListPool(), runs: ListPool() }
-  pieces = outlines.runs.map(run => Piece(run, outlines.vertices))
-  builder.add_cell(root, Clipped { pieces }, outlines.vertices)
+  var builder = Builder {
+    options,
+    draft: Draft(root),
+    coverings: NewLists(outlines.lists.size),
+    runs: ListPool(),
+  }
+
+  builder.add_cell(root, Clipped.whole(outlines), outlines)
   contents = Contents {
     vertices: outlines.vertices,
-    coverings: builder.coverings.finish(),
+    lists: outlines.lists + builder.coverings.finish(),
     runs: builder.runs.finish(),
   }
 
   (builder.draft.finish(), contents)
 }
 
-type Builder { options: Options, draft: Draft<Leaf>, coverings: ListPool<u32>, runs: ListPool<Run> }
+type Builder { options: Options, draft: Draft<Leaf>, coverings: NewLists, runs: ListPool<Run> }
 
-fn Builder.add_cell(edit self, cell: Cell, clipped: Clipped, vertices: [Point]) fails TooLarge {
+fn Builder.add_cell(edit self, cell: Cell, clipped: Clipped, outlines: Outlines) fails TooLarge {
   decreases cell.scale
 
   if not should_split(cell, @draft.depth_of(cell), clipped.edge_count(), @options) {
@@ -49,13 +55,13 @@ fn Builder.add_cell(edit self, cell: Cell, clipped: Clipped, vertices: [Point]) 
   var in_quarter = Clipped {}
   for quarter in 0..4 {
     part = cell.quarter(quarter)
-    in_quarter.clip(clipped, cell, part, vertices)
-    @add_cell(part, in_quarter, vertices)
+    in_quarter.clip(clipped, cell, part, outlines)
+    @add_cell(part, in_quarter, outlines)
   }
 }
 
 fn Builder.add_leaf(edit self, cell: Cell, clipped: Clipped) fails TooLarge {
-  var leaf = Leaf { first_covering: @coverings.add(clipped.covering + [no_id]), first_run: no_id }
+  var leaf = Leaf { covering: @coverings.add(clipped.covering), first_run: no_id }
 
   // Leaves along a long edge have the same runs, so those are shared too.
   if not clipped.pieces.is_empty() {

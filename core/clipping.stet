@@ -1,12 +1,14 @@
 // Works out what's in one quarter of a cell, from what's in the whole.
 
 import ./geometry { Bounds, Cell, Point }
+import ./lists { Match }
+import ./outlines { Outlines }
 import ./runs { Run, count_crossings, one_tail_crosses }
 
 // The polygons that a cell has any part of.
 pub data Clipped {
   // The reserves with a polygon that covers all of the cell, in order.
-  covering: List<u32> = [],
+  covering: List<Match> = [],
   // The edges in the cell, of the polygons whose boundary it's on.
   pieces: List<Piece> = [],
 }
@@ -27,8 +29,33 @@ fn Piece.crosses_ray(self, cell: Cell, point: Point, vertices: [Point]) -> Bool 
   count_crossings(path, cell, point).is_odd
 }
 
+// Returns the contents of a cell that holds every vertex.
+pub fn Clipped.whole(outlines: Outlines) -> Clipped {
+  var pieces = List<Piece>()
+  for shape in outlines.shapes {
+    for number, ring in shape.rings.of(outlines.rings) {
+      last = Int(ring.start) + ring.count - 1
+      for start in Int(ring.start)..last by runs.max_edge_count {
+        // A whole ring is crossed an even number of times from a point outside it, which a hole
+        // admits.
+        parity = number > 0 and start == ring.start
+        edge_count = u16(min(last - start, runs.max_edge_count))
+        run = Run { start: u32(start), edge_count, reserves: shape.reserves, parity }
+        pieces.push(Piece(run, outlines.vertices))
+      }
+
+      pieces[pieces.size - 1].run.ends = :ring
+    }
+
+    pieces[pieces.size - 1].run.ends = :polygon
+  }
+
+  Clipped { pieces }
+}
+
 // Replaces the contents with those of `part`, which is a part of the cell that `whole` describes.
-pub fn Clipped.clip(edit self, whole: Clipped, cell: Cell, part: Cell, vertices: [Point]) {
+pub fn Clipped.clip(edit self, whole: Clipped, cell: Cell, part: Cell, outlines: Outlines) {
+  vertices = outlines.vertices[..]
   @covering.clear()
   @covering.extend(whole.covering)
   @pieces.clear()
@@ -56,7 +83,7 @@ pub fn Clipped.clip(edit self, whole: Clipped, cell: Cell, part: Cell, vertices:
       } else if @pieces.size > polygon_start {
         @pieces[@pieces.size - 1].run.ends = :polygon
       } else {
-        @covering.push(run.reserve)
+        @covering.extend(run.reserves.of(outlines.lists))
       }
 
       (polygon_start, is_ruled_out) = (@pieces.size, false)
@@ -65,10 +92,7 @@ pub fn Clipped.clip(edit self, whole: Clipped, cell: Cell, part: Cell, vertices:
     (ring_start, admits_corner) = (@pieces.size, false)
   }
 
-  if @covering.size > whole.covering.size {
-    @covering.sort()
-    @covering.dedup()
-  }
+  if @covering.size > whole.covering.size { lists.tidy(edit @covering) }
 }
 
 pub fn Clipped.edge_count(self) -> Int { @pieces.sum(piece => Int(piece.run.edge_count)) }
@@ -88,7 +112,7 @@ fn Clipped.add_edges_in(edit self, cell: Cell, piece: Piece, vertices: [Point]) 
     while at < run.edge_count and cell.meets(path[at], path[at + 1]) { at += 1 }
     if at > first {
       start = run.start + u32(first)
-      stretch = Run { start, reserve: run.reserve, edge_count: u16(at - first) }
+      stretch = Run { start, reserves: run.reserves, edge_count: u16(at - first) }
       @pieces.push(Piece(stretch, vertices))
     }
 

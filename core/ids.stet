@@ -19,3 +19,17 @@ pub fn to_id(position: Size) -> u32 fails TooLarge {
   if position >= no_id { fail TooLarge {} }
   u32(position)
 }
+
+// Some consecutive items of a list.
+pub data Span { start: u32 = 0, count: u32 = 0 }
+
+pub fn Span.new(start: Size, count: Size) -> Span fails TooLarge {
+  _ = to_id(start + count)
+  Span { start: u32(start), count: u32(count) }
+}
+
+pub inline fn Span.of<T>(self, items: [T]) -> [T] {
+  from items
+
+  items[Int(@start)..Int(@start) + @count]
+}

@@ -1,4 +1,4 @@
-// Lists stored end to end, with only one copy of each. A list has to mark its own end.
+// Lists stored end to end, with only one copy of each.
 
 import ./ids { TooLarge, to_id }
 

@@ -1,8 +1,9 @@
 // Reserves as callers give them, and the flat form in which an index keeps them.
 
+import parallel
 import ./geometry { Bounds, Cell, Point }
-import ./ids { TooLarge, to_id }
-import ./runs { Run }
+import ./ids { Span, TooLarge, to_id }
+import ./lists { Match, NewLists }
 
 // Each ring is closed for you, may go in either direction, and may repeat its first point at its
 // end.
@@ -16,49 +17,176 @@ pub fn Reserve.new(take outline: List<Point>, take holes: List<List<Point>> = []
   Reserve { polygons: [Polygon { outline, holes }] }
 }
 
-// Every ring's vertices, one ring after another, and the runs that make up those rings.
-pub data Outlines { vertices: List<Point> = [], runs: List<Run> = [] }
+// A polygon, and all of the reserves that have it. Its first ring is its outline.
+pub data Shape { bounds: Bounds, reserves: Span, rings: Span }
+
+pub data Outlines {
+  shapes: List<Shape>,
+  // Each ring's vertices, the last of which repeats the first.
+  rings: List<Span>,
+  vertices: List<Point>,
+  lists: List<Match>,
+}
+
+// How many reserves or polygons a core takes at a time.
+const batch_size = 256
 
 pub fn Outlines.new(reserves: [Reserve]) -> Outlines fails TooLarge {
-  var outlines = Outlines {}
-  for number, reserve in reserves {
-    for polygon in reserve.polygons { outlines.add_polygon(polygon, to_id(number)) }
+  var table = lists.new_table(reserves.size)
+  listings = parallel
+    .filled_by(reserves.size.ceil_div(batch_size), batch => list_polygons(reserves, batch))
+    .flatten()
+
+  var new_lists = NewLists(table.size)
+  plans = plan_shapes(listings, find_originals(listings, reserves), edit new_lists)
+  table.append(new_lists.finish())
+
+  batches = plans.chunks(batch_size).list()
+  var starts: List<Int> = [0]
+  for i, batch in batches {
+    starts.push(starts[i] + batch.sum(plan => plan.listing.vertex_count))
   }
 
-  outlines
+  var vertices = List.filled(to_id(starts[batches.size]), Point { x: 0, y: 0 })
+  copied = parallel.map_parts(edit vertices, starts, (i, edit part) => {
+    copy_shapes(batches[i], reserves, starts[i], edit part)
+  })
+
+  Outlines {
+    shapes: copied.flat_map(part => part.shapes),
+    rings: copied.flat_map(part => part.rings),
+    vertices,
+    lists: table,
+  }
 }
 
 // Returns a cell that holds every vertex.
 pub fn Outlines.extent(self) -> Cell {
-  if @vertices.is_empty() { return Cell { corner: Point { x: 0, y: 0 }, scale: 0 } }
-  bounds = Bounds.of_points(@vertices)
+  if @shapes.is_empty() { return Cell { corner: Point { x: 0, y: 0 }, scale: 0 } }
+  var bounds = @shapes[0].bounds
+  for shape in @shapes { bounds = bounds.joined(shape.bounds) }
   Cell.around(bounds.low, bounds.high)
 }
 
-fn Outlines.add_polygon(edit self, polygon: Polygon, reserve: u32) fails TooLarge {
-  if polygon.outline.is_empty() { return }
+// One polygon of one reserve.
+type Listing { reserve: u32, part: Size, fingerprint: u64, ring_count: Size, vertex_count: Size }
 
-  @add_ring(polygon.outline, reserve, is_hole: false)
-  for hole in polygon.holes {
-    if not hole.is_empty() { @add_ring(hole, reserve, is_hole: true) }
-  }
+fn Listing.polygon(self, reserves: [Reserve]) -> read Polygon {
+  from reserves
 
-  @runs[@runs.size - 1].ends = :polygon
+  reserves[@reserve].polygons[@part]
 }
 
-fn Outlines.add_ring(edit self, ring: [Point], reserve: u32, is_hole: Bool) fails TooLarge {
-  require not ring.is_empty()
-
-  first = @vertices.size
-  @vertices.extend(ring)
-  if ring.size == 1 or ring[0] != ring[ring.size - 1] { @vertices.push(ring[0]) }
-  last = Int(to_id(@vertices.size - 1))
-
-  // A whole ring is crossed an even number of times from a point outside it, which a hole admits.
-  for start in first..last by runs.max_edge_count {
-    edge_count = u16(min(last - start, runs.max_edge_count))
-    @runs.push(Run { start: u32(start), edge_count, reserve, parity: is_hole and start == first })
+fn list_polygons(reserves: [Reserve], batch: Size) -> List<Listing> {
+  var listings = List<Listing>()
+  for i, reserve in reserves.chunk_up_to(batch, batch_size) {
+    for part, polygon in reserve.polygons {
+      if polygon.outline.is_empty() { continue }
+      vertex_count = closed_size(polygon.outline) + polygon.holes.sum(hole => closed_size(hole))
+      listings.push(Listing {
+        reserve: u32(batch * batch_size + i),
+        part,
+        fingerprint: fingerprint(polygon.outline, vertex_count),
+        ring_count: 1 + polygon.holes.count(hole => not hole.is_empty()),
+        vertex_count,
+      })
+    }
   }
 
-  @runs[@runs.size - 1].ends = :ring
+  listings
+}
+
+fn closed_size(ring: [Point]) -> Size {
+  if ring.is_empty() { return 0 }
+  ring.size + Int(ring.size == 1 or ring[0] != ring[ring.size - 1])
+}
+
+// This only samples the outline, so a match is no more than a reason to compare two polygons.
+fn fingerprint(outline: [Point], vertex_count: Size) -> u64 {
+  var hash = u64(vertex_count)
+  for vertex in [outline[0], outline[outline.size / 2], outline[outline.size - 1]] {
+    both = (u64(u32.wrap(vertex.x)) << 32) | u64(u32.wrap(vertex.y))
+    hash = (hash.rotate_left(29) ^ both) *% 0x9e37_79b9_7f4a_7c15
+  }
+
+  hash
+}
+
+// Returns, for each listing, an earlier one with the same polygon, or else its own position. Only
+// the first with its fingerprint is tried, since a repeat that's missed changes no answer.
+fn find_originals(listings: [Listing], reserves: [Reserve]) -> List<u32> fails TooLarge {
+  var firsts = Map<u64, u32>()
+  firsts.reserve(listings.size)
+  var originals =
+    List.filled_by(listings.size, i => { firsts.get_or_insert(listings[i].fingerprint, to_id(i)) })
+
+  originals.parallel_chunks(batch_size, (start, edit batch) => {
+    for i, edit original in batch {
+      own = start + i
+      if original == own { continue }
+      if listings[original].polygon(reserves) != listings[own].polygon(reserves) {
+        original = u32(own)
+      }
+    }
+  })
+
+  originals
+}
+
+// A shape whose vertices haven't been copied yet.
+type Plan { listing: Listing, reserves: Span, rings: Span }
+
+fn plan_shapes(listings: [Listing], originals: [u32], edit new_lists: NewLists) -> List<Plan>
+    fails TooLarge {
+  // Each original heads a chain of its repeats, in order. The first listing can't be a repeat, so 0
+  // ends a chain.
+  var next = List.filled(listings.size, u32(0))
+  for i, original in reverse originals {
+    if original != i { (next[i], next[original]) = (next[original], u32(i)) }
+  }
+
+  var plans = List<Plan>(), owners = List<Match>(), ring_count = 0
+  plans.reserve_exact(listings.size)
+  for i, listing in listings {
+    if originals[i] != i { continue }
+    owners.clear()
+    owners.push(lists.inside(listing.reserve))
+    var repeat = next[i]
+    while repeat != 0 {
+      owners.push(lists.inside(listings[repeat].reserve))
+      repeat = next[repeat]
+    }
+
+    owners.dedup()
+    rings = Span(ring_count, listing.ring_count)
+    plans.push(Plan { listing, reserves: new_lists.add(owners), rings })
+    ring_count += listing.ring_count
+  }
+
+  plans
+}
+
+type Copied { shapes: List<Shape> = [], rings: List<Span> = [] }
+
+// Fills the part of the vertices that begins at `start`.
+fn copy_shapes(plans: [Plan], reserves: [Reserve], start: Size, edit part: [Point]) -> Copied {
+  var copied = Copied {}, at = 0
+  for plan in plans {
+    polygon = plan.listing.polygon(reserves)
+    first = at
+    for number in 0..=polygon.holes.size {
+      ring = if number == 0 { polygon.outline[..] } else { polygon.holes[number - 1][..] }
+      if ring.is_empty() { continue }
+      size = closed_size(ring)
+      part[at..at + ring.size].copy_from(ring)
+      part[at + size - 1] = ring[0]
+      copied.rings.push(Span { start: u32(start + at), count: u32(size) })
+      at += size
+    }
+
+    bounds = Bounds.of_points(part[first..at])
+    copied.shapes.push(Shape { bounds, reserves: plan.reserves, rings: plan.rings })
+  }
+
+  copied
 }

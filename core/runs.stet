@@ -10,16 +10,17 @@
 // own.
 
 import ./geometry { Cell, Point, crosses_ray, is_on_edge }
+import ./ids { Span }
 
 pub const max_edge_count = 0xffff
 
 // The largest thing that a run is the last part of, in its cell.
 pub type Ending = nothing | ring | polygon | cell
 
-// Consecutive edges of one ring. A cell's runs are in order of reserve, polygon and ring.
+// Consecutive edges of one ring. A cell's runs are grouped by polygon, and then by ring.
 pub data Run {
   start: u32,  // The position of its first vertex.
-  reserve: u32,
+  reserves: Span,
   edge_count: u16,
   // For a ring's first run, whether the ring admits the cell's corner, flipped for each time that
   // the corner's ray crosses the ring's runs. It's false for the others.
@@ -71,14 +72,14 @@ fn tail_crosses_ray(end: Point, cell: Cell, point: Point) -> Bool {
   (end.x < cell.corner.x) & (end.y <= point.y)
 }
 
-// Calls `visit` for each polygon that holds the point, with its reserve and whether the point is on
-// its boundary. It stops at the run that ends the cell.
+// Calls `visit` for each polygon that holds the point, with its reserves and whether the point is
+// on its boundary. It stops at the run that ends the cell.
 pub inline fn each_holder(
   runs: [Run],
   vertices: [Point],
   cell: Cell,
   point: Point,
-  visit: fn(u32, Bool),
+  visit: fn(Span, Bool),
 ) {
   var is_admitted = false, touches_ring = false
   var is_held = true, touches_polygon = false
@@ -93,7 +94,7 @@ pub inline fn each_holder(
     (is_admitted, touches_ring) = (false, false)
     if run.ends is :ring { continue }
 
-    if is_held { visit(run.reserve, touches_polygon) }
+    if is_held { visit(run.reserves, touches_polygon) }
     if run.ends is :cell { return }
 
     (is_held, touches_polygon) = (true, false)

@@ -1,0 +1,45 @@
+// Lists of reserves, which are kept end to end in one table, ready to be given out as answers.
+//
+// The table begins with every reserve in order. So a list of one reserve, or of consecutive ones,
+// is in it from the start, and its span says which they are without the table being read.
+
+import ./ids { Span, TooLarge, to_id }
+import ./list_pool { ListPool }
+
+// A reserve that contains a point. It's named by its position in the list that the index was given.
+pub data Match { reserve: u32, is_on_boundary: Bool }
+
+pub fn inside(reserve: u32) -> Match { Match { reserve, is_on_boundary: false } }
+
+pub fn new_table(reserve_count: Size) -> List<Match> fails TooLarge {
+  List.filled_by(to_id(reserve_count), reserve => inside(u32(reserve)))
+}
+
+// Lists that are to go after the first `table_size` matches of the table.
+pub type NewLists { table_size: Size, pool: ListPool<Match> }
+
+pub fn NewLists.new(table_size: Size) -> NewLists { NewLists { table_size, pool: ListPool() } }
+
+// Returns where a list will be in the table. Its reserves have to be in order, and each there once.
+pub fn NewLists.add(edit self, list: [Match]) -> Span fails TooLarge {
+  if list.is_empty() { return Span {} }
+  first = list[0].reserve
+  if list[list.size - 1].reserve - first == list.size - 1 { return Span(first, list.size) }
+  Span(@table_size + @pool.add(list), list.size)
+}
+
+pub fn NewLists.finish(take self) -> List<Match> { @pool.finish() }
+
+// Puts matches in order of reserve. A reserve that's there several times is left there once, and is
+// flagged if any of them was.
+pub fn tidy(edit matches: List<Match>) {
+  var is_tidy = true
+  for i in 1..matches.size {
+    is_tidy = is_tidy & (matches[i - 1].reserve < matches[i].reserve)
+  }
+
+  if is_tidy { return }
+
+  matches.sort_by(found => 2 * Int(found.reserve) - Int(found.is_on_boundary))
+  matches.dedup_by(found => found.reserve)
+}

@@ -1,0 +1,26 @@
+test "each list is found again at its span, and only new ones that have gaps are stored" {
+  var lists = NewLists(5)
+  given: List<List<u32>> = [[], [3], [1, 2, 3], [0, 4], [1, 2, 4], [0, 4]]
+  spans = given.map(reserves => lists.add(reserves.map(inside)))
+  table = new_table(5) + lists.finish()
+  expect spans.map(span => span.of(table).map(found => found.reserve)) == given
+  expect table.size == 5 + 2 + 3
+}
+
+test "a tidy list has each reserve once and in order, flagged if it ever was" (
+  given: List<(u8, Bool)>,
+) {
+  var matches =
+    given.map(((number, is_on_boundary)) => Match { reserve: number % 32, is_on_boundary })
+  var expected = List<Match>()
+  for reserve in 0..32 {
+    own = matches.filter(found => found.reserve == reserve)
+    is_on_boundary = own.any(found => found.is_on_boundary)
+    if not own.is_empty() {
+      expected.push(Match { reserve: u32(reserve), is_on_boundary })
+    }
+  }
+
+  tidy(edit matches)
+  expect matches == expected
+}
