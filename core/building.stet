@@ -1,7 +1,7 @@
 // Divides the map into quarters until each cell holds few edges.
 
 import ./cell_tree { CellTree, Draft }
-import ./clipping { Clipped }
+import ./clipping { Clipped, Halves }
 import ./contents { Contents, Leaf }
 import ./geometry { Cell, Point }
 import ./ids { TooLarge, no_id }
@@ -32,7 +32,8 @@ pub fn build(take outlines: Outlines, options: Options) -> (CellTree<Leaf>, Cont
     runs: ListPool(),
   }
 
-  builder.add_cell(root, Clipped.whole(outlines), outlines)
+  var whole = Clipped { shapes: outlines.shapes }
+  builder.add_cell(root, edit whole, outlines)
   contents = Contents {
     vertices: outlines.vertices,
     lists: outlines.lists + builder.coverings.finish(),
@@ -42,22 +43,33 @@ pub fn build(take outlines: Outlines, options: Options) -> (CellTree<Leaf>, Cont
   (builder.draft.finish(), contents)
 }
 
-type Builder { options: Options, draft: Draft<Leaf>, coverings: NewLists, runs: ListPool<Run> }
+type Builder {
+  options: Options,
+  draft: Draft<Leaf>,
+  coverings: NewLists,
+  runs: ListPool<Run>,
+  // Scratch space from cells that are finished, which saves allocating it for each.
+  spares: List<(Clipped, List<Halves>)> = [],
+}
 
-fn Builder.add_cell(edit self, cell: Cell, clipped: Clipped, outlines: Outlines) fails TooLarge {
+fn Builder.add_cell(edit self, cell: Cell, edit clipped: Clipped, outlines: Outlines)
+    fails TooLarge {
   decreases cell.scale
 
   if not should_split(cell, @draft.depth_of(cell), clipped.edge_count(), @options) {
+    clipped.cut_up(outlines, _ => true)
     return @add_leaf(cell, clipped)
   }
 
   @draft.add_split(cell)
-  var in_quarter = Clipped {}
+  var (in_quarter, halves) = @spares.pop() else (Clipped {}, [])
+  clipped.halve(cell, outlines, edit halves)
   for quarter in 0..4 {
-    part = cell.quarter(quarter)
-    in_quarter.clip(clipped, cell, part, outlines)
-    @add_cell(part, in_quarter, outlines)
+    in_quarter.clip(clipped, halves, cell, quarter, outlines)
+    @add_cell(cell.quarter(quarter), edit in_quarter, outlines)
   }
+
+  @spares.push((in_quarter, halves))
 }
 
 fn Builder.add_leaf(edit self, cell: Cell, clipped: Clipped) fails TooLarge {
@@ -65,7 +77,7 @@ fn Builder.add_leaf(edit self, cell: Cell, clipped: Clipped) fails TooLarge {
 
   // Leaves along a long edge have the same runs, so those are shared too.
   if not clipped.pieces.is_empty() {
-    var marked = clipped.pieces.map(piece => piece.run)
+    var marked = clipped.runs()
     marked[marked.size - 1].ends = :cell
     leaf.first_run = @runs.add(marked)
   }

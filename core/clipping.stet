@@ -1,132 +1,174 @@
 // Works out what's in one quarter of a cell, from what's in the whole.
 
-import ./geometry { Bounds, Cell, Point }
+import masks
+import ./geometry { Cell, Point, Quarter }
+import ./ids { Span }
 import ./lists { Match }
-import ./outlines { Outlines }
-import ./runs { Run, count_crossings, one_tail_crosses }
+import ./outlines { Outlines, Shape }
+import ./runs { Ending, Run, flips }
+import ./sides { Sides, each_bit, each_run, is_odd, loose_ends, row_size }
 
 // The polygons that a cell has any part of.
 pub data Clipped {
   // The reserves with a polygon that covers all of the cell, in order.
   covering: List<Match> = [],
-  // The edges in the cell, of the polygons whose boundary it's on.
+  // Polygons that are wholly in the cell. Most go down many levels before their edges are read.
+  shapes: List<Shape> = [],
+  // The edges in the cell, of the other polygons whose boundary it's on.
   pieces: List<Piece> = [],
 }
 
-// Most runs are wholly in one quarter of a cell, which their bounds show without reading their
-// edges.
-pub data Piece { run: Run, bounds: Bounds }
-
-pub fn Piece.new(run: Run, vertices: [Point]) -> Piece {
-  Piece { run, bounds: Bounds.of_points(run.path(vertices)) }
+// The edges of one row of a ring that meet a cell. The last three fields are as in a Run.
+pub data Piece {
+  start: u32,
+  edges: u64,
+  sides: Sides = Sides {},
+  reserves: Span,
+  parity: Bool = false,
+  ends: Ending = :nothing,
 }
 
-// Whether it crosses the ray from a point of the cell an odd number of times.
-fn Piece.crosses_ray(self, cell: Cell, point: Point, vertices: [Point]) -> Bool {
-  if point.y < @bounds.low.y or point.x < @bounds.low.x { return false }
-  path = @run.path(vertices)
-  if point.y > @bounds.high.y { return one_tail_crosses(path, cell, point) }
-  count_crossings(path, cell, point).is_odd
+// The vertices of a piece that are west and south of its cell's middle.
+pub data Halves { west: u64, south: u64 }
+
+pub fn Clipped.edge_count(self) -> Int {
+  @shapes.sum(shape => Int(shape.edge_count)) + @pieces.sum(piece => piece.edges.count_ones())
 }
 
-// Returns the contents of a cell that holds every vertex.
-pub fn Clipped.whole(outlines: Outlines) -> Clipped {
-  var pieces = List<Piece>()
-  for shape in outlines.shapes {
-    for number, ring in shape.rings.of(outlines.rings) {
-      last = Int(ring.start) + ring.count - 1
-      for start in Int(ring.start)..last by runs.max_edge_count {
-        // A whole ring is crossed an even number of times from a point outside it, which a hole
-        // admits.
-        parity = number > 0 and start == ring.start
-        edge_count = u16(min(last - start, runs.max_edge_count))
-        run = Run { start: u32(start), edge_count, reserves: shape.reserves, parity }
-        pieces.push(Piece(run, outlines.vertices))
-      }
+// Turns the shapes that pass a test into pieces.
+pub inline fn Clipped.cut_up(edit self, outlines: Outlines, should_cut: fn(Shape) -> Bool) {
+  @shapes.retain(shape => {
+    if not should_cut(shape) { return true }
+    add_pieces(shape, outlines, edit @pieces)
+    false
+  })
+}
 
-      pieces[pieces.size - 1].run.ends = :ring
+fn add_pieces(shape: Shape, outlines: Outlines, edit pieces: List<Piece>) {
+  for number, ring in shape.rings.of(outlines.rings) {
+    last = Int(ring.start) + ring.count - 1
+    for start in Int(ring.start)..last by row_size - 1 {
+      edges = (u64(1) << min(last - start, row_size - 1)) - 1
+      pieces.push(Piece { start: u32(start), edges, reserves: shape.reserves })
     }
 
-    pieces[pieces.size - 1].run.ends = :polygon
+    // A whole ring is crossed an even number of times from a point outside it, which a hole admits.
+    end_ring(edit pieces[pieces.size - 1], parity: number > 0)
   }
 
-  Clipped { pieces }
+  pieces[pieces.size - 1].ends = :polygon
 }
 
-// Replaces the contents with those of `part`, which is a part of the cell that `whole` describes.
-pub fn Clipped.clip(edit self, whole: Clipped, cell: Cell, part: Cell, outlines: Outlines) {
-  vertices = outlines.vertices[..]
+fn end_ring(edit last: Piece, parity: Bool) { (last.parity, last.ends) = (parity, :ring) }
+
+// Gets ready to clip each quarter of the cell, and sets `halves` for each piece.
+pub simd fn Clipped.halve(edit self, cell: Cell, outlines: Outlines, edit halves: List<Halves>) {
+  middle = cell.quarter(3).corner
+  @cut_up(outlines, shape => shape.bounds.straddles(middle))
+  halves.clear()
+  for piece in @pieces {
+    row = outlines.vertices[Int(piece.start)..Int(piece.start) + row_size]
+    halves.push(Halves {
+      west: masks.bitmask_x64(i => row[i].x < middle.x),
+      south: masks.bitmask_x64(i => row[i].y < middle.y),
+    })
+  }
+}
+
+// Replaces the contents with those of one quarter of the cell that `whole` describes.
+pub simd fn Clipped.clip(
+  edit self,
+  whole: Clipped,
+  halves: [Halves],
+  cell: Cell,
+  quarter: Quarter,
+  outlines: Outlines,
+) {
+  part = cell.quarter(quarter)
   @covering.clear()
   @covering.extend(whole.covering)
+  @shapes.clear()
+  for shape in whole.shapes {
+    if cell.quarter_toward(shape.bounds.low, cell.scale) == quarter { @shapes.push(shape) }
+  }
+
   @pieces.clear()
-
-  var ring_start = 0, admits_corner = false
+  var ring_start = 0, parity = false
   var polygon_start = 0, is_ruled_out = false
-  for piece in whole.pieces {
-    run = piece.run
-
-    // The new corner is a point of the old cell, so its status is found as any point's is.
-    admits_corner = admits_corner != (run.parity != piece.crosses_ray(cell, part.corner, vertices))
-    @add_edges_in(part, piece, vertices)
-    if run.ends is :nothing { continue }
+  for i, piece in whole.pieces {
+    clipped = piece.clip(halves[i].sides_of(quarter, piece.sides), part, outlines.vertices)
+    parity = parity != clipped.parity
+    if clipped.edges != 0 { @pieces.push(Piece { ..clipped, parity: false }) }
+    if piece.ends is :nothing { continue }
 
     // A ring that misses the part admits all of it or none of it.
     if @pieces.size > ring_start {
-      end_ring(edit @pieces[ring_start..], admits_corner, part, vertices)
-    } else if not admits_corner {
+      end_ring(edit @pieces[@pieces.size - 1], parity)
+    } else if not parity {
       is_ruled_out = true
     }
 
-    if run.ends is :polygon {
+    if piece.ends is :polygon {
       if is_ruled_out {
         @pieces.truncate(polygon_start)
       } else if @pieces.size > polygon_start {
-        @pieces[@pieces.size - 1].run.ends = :polygon
+        @pieces[@pieces.size - 1].ends = :polygon
       } else {
-        @covering.extend(run.reserves.of(outlines.lists))
+        @covering.extend(piece.reserves.of(outlines.lists))
       }
 
       (polygon_start, is_ruled_out) = (@pieces.size, false)
     }
 
-    (ring_start, admits_corner) = (@pieces.size, false)
+    (ring_start, parity) = (@pieces.size, false)
   }
 
   if @covering.size > whole.covering.size { lists.tidy(edit @covering) }
 }
 
-pub fn Clipped.edge_count(self) -> Int { @pieces.sum(piece => Int(piece.run.edge_count)) }
-
-// Adds each stretch of a run whose edges meet the cell.
-fn Clipped.add_edges_in(edit self, cell: Cell, piece: Piece, vertices: [Point]) {
-  Piece { run, bounds } = piece
-  if not cell.bounds().overlaps(bounds) { return }
-  if cell.holds(bounds.low) and cell.holds(bounds.high) {
-    return @pieces.push(Piece { run: Run { ..run, parity: false, ends: :nothing }, bounds })
-  }
-
-  path = run.path(vertices)
-  var at = 0
-  while at < run.edge_count {
-    first = at
-    while at < run.edge_count and cell.meets(path[at], path[at + 1]) { at += 1 }
-    if at > first {
-      start = run.start + u32(first)
-      stretch = Run { start, reserves: run.reserves, edge_count: u16(at - first) }
-      @pieces.push(Piece(stretch, vertices))
-    }
-
-    at += 1
-  }
+// A quarter has two of its sides from the whole cell, and two from the lines through its middle.
+inline fn Halves.sides_of(self, quarter: Quarter, whole: Sides) -> Sides {
+  (west, east) = if quarter % 2 == 0 { (whole.west, ~@west) } else { (@west, whole.east) }
+  (south, north) = if quarter < 2 { (whole.south, ~@south) } else { (@south, whole.north) }
+  Sides { west, east, south, north }
 }
 
-// Gives a ring's runs in a cell the corner's status, and the corner's half of each later count.
-fn end_ring(edit ring: [Piece], admits_corner: Bool, cell: Cell, vertices: [Point]) {
-  var parity = admits_corner
-  for piece in ring {
-    parity = parity != piece.crosses_ray(cell, cell.corner, vertices)
+// Returns what's left of the piece in a part of its cell. An edge that's left out counts the same
+// for all of the part as for its corner, so that count goes into the parity.
+inline fn Piece.clip(self, sides: Sides, part: Cell, vertices: [Point]) -> Piece {
+  var edges = @edges & ~sides.beyond()
+
+  // An end that's south of the cell gets a tail once it's west of the part.
+  new_tails = loose_ends(@edges) & @sides.south & sides.west & ~@sides.west
+  var parity = @parity != is_odd((@edges & sides.passing_under()) ^ new_tails)
+
+  // An edge with neither end in the part may still cut across it.
+  each_bit(edges & ~(sides.inside() | (sides.inside() >> 1)), i => {
+    (a, b) = (vertices[@start + i], vertices[@start + i + 1])
+    if not part.meets(a, b) {
+      edges ^= u64(1) << i
+      parity = parity != flips(part, a, b, part.corner)
+    }
+  })
+
+  Piece { start: @start, edges, sides, reserves: @reserves, parity }
+}
+
+// Returns the runs of a cell whose shapes have all been cut up.
+pub fn Clipped.runs(self) -> List<Run> {
+  var found = List<Run>()
+  for piece in @pieces {
+    each_run(piece.edges, (first, count) => {
+      found.push(Run {
+        start: piece.start + u32(first),
+        edge_count: u16(count),
+        reserves: piece.reserves,
+      })
+    })
+
+    edit last = found[found.size - 1]
+    (last.parity, last.ends) = (piece.parity, piece.ends)
   }
 
-  ring[0].run.parity = parity
-  ring[ring.size - 1].run.ends = :ring
+  found
 }

@@ -4,6 +4,7 @@ import parallel
 import ./geometry { Bounds, Cell, Point }
 import ./ids { Span, TooLarge, to_id }
 import ./lists { Match, NewLists }
+import ./sides { row_size }
 
 // Each ring is closed for you, may go in either direction, and may repeat its first point at its
 // end.
@@ -18,12 +19,13 @@ pub fn Reserve.new(take outline: List<Point>, take holes: List<List<Point>> = []
 }
 
 // A polygon, and all of the reserves that have it. Its first ring is its outline.
-pub data Shape { bounds: Bounds, reserves: Span, rings: Span }
+pub data Shape { bounds: Bounds, reserves: Span, rings: Span, edge_count: u32 }
 
 pub data Outlines {
   shapes: List<Shape>,
   // Each ring's vertices, the last of which repeats the first.
   rings: List<Span>,
+  // There's room at the end to read a whole row from any vertex.
   vertices: List<Point>,
   lists: List<Match>,
 }
@@ -47,7 +49,7 @@ pub fn Outlines.new(reserves: [Reserve]) -> Outlines fails TooLarge {
     starts.push(starts[i] + batch.sum(plan => plan.listing.vertex_count))
   }
 
-  var vertices = List.filled(to_id(starts[batches.size]), Point { x: 0, y: 0 })
+  var vertices = List.filled(to_id(starts[batches.size]) + row_size, Point { x: 0, y: 0 })
   copied = parallel.map_parts(edit vertices, starts, (i, edit part) => {
     copy_shapes(batches[i], reserves, starts[i], edit part)
   })
@@ -184,8 +186,9 @@ fn copy_shapes(plans: [Plan], reserves: [Reserve], start: Size, edit part: [Poin
       at += size
     }
 
+    edge_count = u32(plan.listing.vertex_count - plan.listing.ring_count)
     bounds = Bounds.of_points(part[first..at])
-    copied.shapes.push(Shape { bounds, reserves: plan.reserves, rings: plan.rings })
+    copied.shapes.push(Shape { bounds, reserves: plan.reserves, rings: plan.rings, edge_count })
   }
 
   copied

@@ -12,8 +12,6 @@
 import ./geometry { Cell, Point, crosses_ray, is_on_edge }
 import ./ids { Span }
 
-pub const max_edge_count = 0xffff
-
 // The largest thing that a run is the last part of, in its cell.
 pub type Ending = nothing | ring | polygon | cell
 
@@ -22,7 +20,7 @@ pub data Run {
   start: u32,  // The position of its first vertex.
   reserves: Span,
   edge_count: u16,
-  // For a ring's first run, whether the ring admits the cell's corner, flipped for each time that
+  // For a ring's last run, whether the ring admits the cell's corner, flipped for each time that
   // the corner's ray crosses the ring's runs. It's false for the others.
   parity: Bool = false,
   ends: Ending = :nothing,
@@ -62,7 +60,7 @@ pub inline fn count_crossings(path: [Point], cell: Cell, point: Point) -> Crossi
 
 // The rest of a ring may cross the ray too, west of the cell. To stand in for it, each end of a
 // path that's west of the cell gets a tail that goes north forever.
-pub fn one_tail_crosses(path: [Point], cell: Cell, point: Point) -> Bool {
+fn one_tail_crosses(path: [Point], cell: Cell, point: Point) -> Bool {
   require not path.is_empty()
 
   tail_crosses_ray(path[0], cell, point) != tail_crosses_ray(path[path.size - 1], cell, point)
@@ -104,7 +102,7 @@ pub inline fn each_holder(
 // What an edge adds to a point's count. Where two edges join, their tails cancel, so a path only
 // has those at its ends and a whole ring has none. proved.stet shows why a cell's own edges are
 // enough.
-pub spec fn flips(cell: Cell, a: Point, b: Point, point: Point) -> Bool {
+pub fn flips(cell: Cell, a: Point, b: Point, point: Point) -> Bool {
   crosses_ray(a, b, point) != (tail_crosses_ray(a, cell, point) != tail_crosses_ray(b, cell, point))
 }
 

@@ -1,0 +1,41 @@
+// Tests up to 63 edges against a rectangle at once, with a bit for each.
+//
+// A *row* is 64 vertices. In a mask of vertices, bit i is for vertex i, and in a mask of edges it's
+// for the edge from vertex i to the next.
+
+pub const row_size = 64
+
+// The vertices of a row that are beyond each side of a rectangle.
+pub data Sides { west: u64 = 0, east: u64 = 0, south: u64 = 0, north: u64 = 0 }
+
+pub inline fn Sides.inside(self) -> u64 { ~(@west | @east | @south | @north) }
+
+// The edges that are wholly beyond one side, and so miss the rectangle.
+pub inline fn Sides.beyond(self) -> u64 {
+  both_ends(@west) | both_ends(@east) | both_ends(@south) | both_ends(@north)
+}
+
+// The edges that pass under the rectangle's southwest corner. Of the edges that are `beyond` the
+// rectangle, these are the ones that flip the count of a point in it (see runs.stet).
+pub inline fn Sides.passing_under(self) -> u64 { both_ends(@south) & (@west ^ (@west >> 1)) }
+
+inline fn both_ends(vertices: u64) -> u64 { vertices & (vertices >> 1) }
+
+// The vertices at which a run of these edges starts or stops.
+pub inline fn loose_ends(edges: u64) -> u64 { edges ^ (edges <<% 1) }
+
+pub inline fn is_odd(mask: u64) -> Bool { mask.count_ones() % 2 == 1 }
+
+// Calls `visit` with the position of each bit that's set, from the lowest up.
+pub inline fn each_bit(mask: u64, visit: fn(Int)) {
+  var rest = mask
+  while rest != 0 {
+    visit(rest.trailing_zeros())
+    rest &= rest - 1
+  }
+}
+
+// Calls `visit` with the first edge and the number of edges of each run.
+pub inline fn each_run(edges: u64, visit: fn(Int, Int)) {
+  each_bit(edges & ~(edges <<% 1), first => visit(first, (~(edges >> first)).trailing_zeros()))
+}
