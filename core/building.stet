@@ -57,8 +57,7 @@ fn Builder.add_cell(edit self, cell: Cell, edit clipped: Clipped, outlines: Outl
   decreases cell.scale
 
   if not should_split(cell, @draft.depth_of(cell), clipped.edge_count(), @options) {
-    clipped.cut_up(outlines, _ => true)
-    return @add_leaf(cell, clipped)
+    return @add_leaf(cell, edit clipped, outlines)
   }
 
   @draft.add_split(cell)
@@ -72,12 +71,14 @@ fn Builder.add_cell(edit self, cell: Cell, edit clipped: Clipped, outlines: Outl
   @spares.push((in_quarter, halves))
 }
 
-fn Builder.add_leaf(edit self, cell: Cell, clipped: Clipped) fails TooLarge {
+fn Builder.add_leaf(edit self, cell: Cell, edit clipped: Clipped, outlines: Outlines)
+    fails TooLarge {
   var leaf = Leaf { covering: @coverings.add(clipped.covering), first_run: no_id }
 
   // Leaves along a long edge have the same runs, so those are shared too.
-  if not clipped.pieces.is_empty() {
-    var marked = clipped.runs()
+  var marked = List<Run>()
+  clipped.list_runs(outlines, edit marked)
+  if not marked.is_empty() {
     marked[marked.size - 1].ends = :cell
     leaf.first_run = @runs.add(marked)
   }

@@ -36,7 +36,7 @@ pub fn Clipped.edge_count(self) -> Int {
 }
 
 // Turns the shapes that pass a test into pieces.
-pub inline fn Clipped.cut_up(edit self, outlines: Outlines, should_cut: fn(Shape) -> Bool) {
+inline fn Clipped.cut_up(edit self, outlines: Outlines, should_cut: fn(Shape) -> Bool) {
   @shapes.retain(shape => {
     if not should_cut(shape) { return true }
     add_pieces(shape, outlines, edit @pieces)
@@ -154,21 +154,21 @@ inline fn Piece.clip(self, sides: Sides, part: Cell, vertices: [Point]) -> Piece
   Piece { start: @start, edges, sides, reserves: @reserves, parity }
 }
 
-// Returns the runs of a cell whose shapes have all been cut up.
-pub fn Clipped.runs(self) -> List<Run> {
-  var found = List<Run>()
+// Sets `out` to the runs in the cell.
+pub simd fn Clipped.list_runs(edit self, outlines: Outlines, edit out: List<Run>) {
+  @cut_up(outlines, _ => true)
+  out.clear()
   for piece in @pieces {
     each_run(piece.edges, (first, count) => {
-      found.push(Run {
-        start: piece.start + u32(first),
-        edge_count: u16(count),
-        reserves: piece.reserves,
-      })
+      start = piece.start + u32(first)
+      if first == 0 and edit out.last() is some(last) and last.can_join(start, count) {
+        last.edge_count += u16(count)
+      } else {
+        out.push(Run { start, edge_count: u16(count), reserves: piece.reserves })
+      }
     })
 
-    edit last = found[found.size - 1]
+    edit last = out[out.size - 1]
     (last.parity, last.ends) = (piece.parity, piece.ends)
   }
-
-  found
 }

@@ -33,3 +33,22 @@ pub inline fn Span.of<T>(self, items: [T]) -> [T] {
 
   items[Int(@start)..Int(@start) + @count]
 }
+
+// A short span that starts early in its list, in 31 bits. Its count is in the low ones.
+pub type Packed = u32
+
+pub const count_bits = 6
+
+// No span is packed with this count, so it can stand for something else.
+pub const count_mask = (1 << count_bits) - 1
+
+pub inline fn Span.packed(self) -> Packed? {
+  claim if result is some(packed) { Span.unpack(packed) == self and packed < 1 << 31 }
+
+  if @count >= count_mask or @start >= 1 << (31 - count_bits) { return none }
+  (@start << count_bits) + @count
+}
+
+pub inline fn Span.unpack(packed: Packed) -> Span {
+  Span { start: packed >> count_bits, count: packed & count_mask }
+}

@@ -26,6 +26,11 @@ pub data Run {
   ends: Ending = :nothing,
 }
 
+// Whether it can take in the edges from `start` on, which needs them to carry on from its own.
+pub fn Run.can_join(self, start: u32, edge_count: Int) -> Bool {
+  Int(@start) + @edge_count == start and @edge_count + edge_count <= u16.max_value()
+}
+
 // Returns the run's vertices, of which there's one more than it has edges.
 pub fn Run.path(self, vertices: [Point]) -> [Point] {
   from vertices

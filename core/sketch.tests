@@ -1,0 +1,59 @@
+import random
+import ./clipping { Clipped, Halves }
+import ./outlines { Outlines }
+import ../tests/shapes { at, scribbles }
+
+test "the groups that have a bit, or an odd number of them" (mask: u64, ends: u64) {
+  var with_any: u64 = 0, with_odd: u64 = 0, count = 0
+  for slot in 0..64 {
+    count += Int((mask >> slot) & 1)
+    if (ends >> slot) & 1 == 0 { continue }
+    with_any |= u64(count > 0) << slot
+    with_odd |= u64(count % 2) << slot
+    count = 0
+  }
+
+  expect groups_with(mask, ends) == with_any and odd_groups(mask, ends) == with_odd
+}
+
+// The vertices and points crowd around a few places, so that many of them share a pixel.
+test "a sketch finds the same polygons as the runs that it was drawn from" (seed: Int) {
+  var rng = random.new(seed)
+  (step, jitter) = (1 << rng.between(1, 26), 1 << rng.below(4))
+  places = List.filled_by(400, _ => {
+    at(rng.below(9) * step + rng.below(jitter), rng.below(9) * step + rng.below(jitter))
+  })
+
+  map = Outlines(scribbles(edit rng, (edit dice) => places[dice.below(places.size)]))
+  var cell = map.extent(), clipped = Clipped { shapes: map.shapes }
+  for _ in 0..min(cell.scale, 4) {
+    var halves = List<Halves>(), in_quarter = Clipped {}
+    quarter = rng.below(4)
+    clipped.halve(cell, map, edit halves)
+    in_quarter.clip(clipped, halves, cell, quarter, map)
+    (cell, clipped) = (cell.quarter(quarter), in_quarter)
+
+    var found = List<Run>(), bytes = [u8(0xaa); max_size]
+    clipped.list_runs(map, edit found)
+    if not has_room_for(found) { continue }
+    expect draw(cell, Span {}, found, map.vertices, edit bytes) is not none
+    sketch = Sketch { bytes }
+    for point in places.filter(point => cell.holds(point)) {
+      var expected = List<(Span, Bool)>(), given = List<(Span, Bool)>()
+      runs.each_holder(
+        found,
+        map.vertices,
+        cell,
+        point,
+        (span, is_on) => expected.push((span, is_on)),
+      )
+      var tally = sketch.tally(cell, point)
+      sketch.settle(edit tally, point, map.vertices)
+      each_bit(sketch.holders(tally), slot => {
+        given.push((Span.unpack(sketch.reserves(slot)), (sketch.touched(tally) >> slot) & 1 == 1))
+      })
+
+      expect given == expected
+    }
+  }
+}
