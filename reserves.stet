@@ -4,10 +4,10 @@ pub module
 
 import parallel
 import ./core/building
-import ./core/cell_tree { CellTree, Location }
-import ./core/contents { Contents, Leaf }
+import ./core/cell_tree { CellTree, Place }
 import ./core/geometry
 import ./core/ids
+import ./core/leaves { Contents }
 import ./core/lists
 import ./core/outlines { Outlines }
 
@@ -19,7 +19,7 @@ pub type Options = building.Options
 pub type TooLarge = ids.TooLarge
 
 // A tree of cells over some reserves, with its own copy of their outlines. It never changes.
-pub type Index { tree: CellTree<Leaf>, contents: Contents }
+pub type Index { tree: CellTree, contents: Contents }
 
 // Builds an index. Any outlines are accepted, even ones that are flat, tangled or overlapping.
 pub fn Index.new(reserves: [Reserve], options: Options = Options {}) -> Index fails TooLarge {
@@ -28,15 +28,15 @@ pub fn Index.new(reserves: [Reserve], options: Options = Options {}) -> Index fa
 }
 
 // Returns the reserves that contain a point, in the order that they were given.
-pub fn Index.find(self, point: Point) -> List<Match> {
+pub simd fn Index.find(self, point: Point) -> List<Match> {
   var matches = List<Match>()
-  if @tree.locate(point) is some(location) { @set_matches(location, point, edit matches) }
+  if @tree.root().holds(point) { @add_matches(@tree.locate(point), point, edit matches) }
   matches
 }
 
-inline fn Index.set_matches(self, location: Location, point: Point, edit out: List<Match>) {
-  cell = @tree.root.part_holding(point, location.scale)
-  @contents.find(@tree.leaves[location.position], cell, point, edit out)
+inline fn Index.add_matches(self, leaf: Place, point: Point, edit out: List<Match>) {
+  cell = @tree.root().part_holding(point, leaf.scale)
+  @contents.find(@tree.bytes[@tree.start_of(leaf)..], cell, point, edit out)
 }
 
 // Finds the reserves of many points at once, on all cores.
@@ -48,15 +48,19 @@ pub fn Index.tag(self, points: [Point]) -> Tags {
 simd fn Index.tag_batch(self, points: [Point]) -> Batch {
   var batch = Batch { bounds: [0], matches: [] }, matches = List<Match>()
   batch.bounds.reserve_exact(points.size)
-  for group in points.chunks(cell_tree.group_size) {
-    locations = @tree.locate_group(group)
-    @prefetch(locations)
+  for group in points.chunks(group_size) {
+    var found: [Place?; group_size] = [none; group_size]
     for i, point in group {
-      if locations[i] is some(location) {
-        @set_matches(location, point, edit matches)
-        batch.matches.extend(matches)
-      }
+      if not @tree.root().holds(point) { continue }
+      leaf = @tree.locate(point)
+      found[i] = leaf
+      for line in 0..3 { @tree.bytes.prefetch(@tree.start_of(leaf) + 64 * line) }
+    }
 
+    for i, point in group {
+      matches.clear()
+      if found[i] is some(leaf) { @add_matches(leaf, point, edit matches) }
+      batch.matches.extend(matches)
       batch.bounds.push(batch.matches.size)
     }
   }
@@ -64,21 +68,8 @@ simd fn Index.tag_batch(self, points: [Point]) -> Batch {
   batch
 }
 
-// A lookup mostly waits for memory: its leaf, then the leaf's lists, and then the runs' vertices.
-// This asks for each of those for a whole group, before it needs any of them.
-inline fn Index.prefetch(self, locations: [Location?]) {
-  for found in locations {
-    if found is some(location) { @tree.leaves.prefetch(location.position) }
-  }
-
-  for found in locations {
-    if found is some(location) { @contents.prefetch_lists(@tree.leaves[location.position]) }
-  }
-
-  for found in locations {
-    if found is some(location) { @contents.prefetch_vertices(@tree.leaves[location.position]) }
-  }
-}
+// A lookup mostly waits for its leaf, so this many are asked for before any is needed.
+const group_size = 128
 
 // The reserves of each of a list of points.
 pub type Tags { pub readonly size: Size, batches: List<Batch> }

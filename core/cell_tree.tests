@@ -1,44 +1,65 @@
 import random { Rng }
 
-// Splits cells at random, and stores each leaf as its own value.
-fn grow(edit draft: Draft<Cell>, cell: Cell, edit rng: Rng) {
-  if cell.scale == 0 or rng.below(4) == 0 { return draft.add_leaf(cell, cell) }
+// Splits cells at random, and fills each leaf with its position in `leaves`.
+fn grow(edit draft: Draft, cell: Cell, edit leaves: List<(Cell, Size)>, edit rng: Rng) {
+  if cell.scale == 0 or rng.below(4) == 0 {
+    size = 2 * rng.between(1, max_leaf_size / 2)
+    var bytes = [u8(0); max_leaf_size]
+    for at in 0..size by 2 { bytes.store_le16(at, u16(leaves.size)) }
+    leaves.push((cell, size))
+    return draft.add_leaf(cell, bytes, size)
+  }
+
   draft.add_split(cell)
-  for quarter in 0..4 { grow(edit draft, cell.quarter(quarter), edit rng) }
+  for quarter in 0..4 {
+    grow(edit draft, cell.quarter(quarter), edit leaves, edit rng)
+  }
 }
 
-test "every point is led to the leaf that holds it, alone or in a group" (seed: Int) {
+test "every point is led to the leaf that holds it, and to all of that leaf's bytes" (seed: Int) {
   root = Cell { corner: Point { x: -5, y: 3 }, scale: 5 }
-  var draft = Draft<Cell>.new(root), rng = random.new(seed)
-  grow(edit draft, root, edit rng)
+  var draft = Draft(root), leaves = List<(Cell, Size)>(), rng = random.new(seed)
+  grow(edit draft, root, edit leaves, edit rng)
   tree = draft.finish()
-  for x in -6..28 {
-    column = List.filled_by(34, i => Point { x: i32(x), y: i32(2 + i) })
-    together = tree.locate_group(column)
-    for i, point in column {
-      expect together[i] == tree.locate(point)
-      expect (together[i] is none) == not root.holds(point)
-      if together[i] is some(location) {
-        cell = tree.leaves[location.position]
-        expect cell.holds(point) and cell == root.part_holding(point, location.scale)
-      }
+  for x in -5..27 {
+    for y in 3..35 {
+      point = Point { x: i32(x), y: i32(y) }
+      place = tree.locate(point)
+      bytes = tree.bytes[tree.start_of(place)..]
+      (cell, size) = leaves[bytes.load_le16(0)]
+      expect cell.holds(point) and cell == root.part_holding(point, place.scale)
+      expect bytes.size >= max_leaf_size and bytes.load_le16(size - 2) == bytes.load_le16(0)
     }
   }
 }
 
+fn Draft.add_filled(edit self, cell: Cell, byte: u8, size: Size) {
+  @add_leaf(cell, [byte; max_leaf_size], size)
+}
+
 test "the bits, worked by hand" {
   root = Cell { corner: Point { x: 0, y: 0 }, scale: 2 }
-  var draft = Draft<Int>.new(root)
+  var draft = Draft(root)
   draft.add_split(root)
-  draft.add_leaf(root.quarter(0), 10)
+  draft.add_filled(root.quarter(0), 10, 1)
   draft.add_split(root.quarter(1))
   for quarter in 0..4 {
-    draft.add_leaf(root.quarter(1).quarter(quarter), 20 + quarter)
+    draft.add_filled(root.quarter(1).quarter(quarter), u8(20 + quarter), 32)
   }
 
-  draft.add_leaf(root.quarter(2), 12)
-  draft.add_leaf(root.quarter(3), 13)
+  draft.add_filled(root.quarter(2), 12, 33)
+  draft.add_filled(root.quarter(3), 13, 160)
   tree = draft.finish()
-  expect tree.blocks == [Block { bits: 0b0000_0010_1, splits_before: 0 }]
-  expect tree.leaves == [10, 12, 13, 20, 21, 22, 23]
+  expect tree.blocks == [
+    Block {
+      ones: 0b1111_1001_0,
+      twos: 0b0100_0,
+      fours: 0b1000_0,
+      splits_before: 0,
+      units_before: 0,
+    },
+  ]
+
+  expect tree.bytes.chunks(32).map(part => part[0])[..12]
+    == [10, 12, 12, 13, 13, 13, 13, 13, 20, 21, 22, 23]
 }

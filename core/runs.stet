@@ -13,7 +13,7 @@ import ./geometry { Cell, Point, crosses_ray, is_on_edge }
 import ./ids { Span }
 
 // The largest thing that a run is the last part of, in its cell.
-pub type Ending = nothing | ring | polygon | cell
+pub type Ending = nothing | ring | polygon
 
 // Consecutive edges of one ring. A cell's runs are grouped by polygon, and then by ring.
 pub data Run {
@@ -76,7 +76,7 @@ fn tail_crosses_ray(end: Point, cell: Cell, point: Point) -> Bool {
 }
 
 // Calls `visit` for each polygon that holds the point, with its reserves and whether the point is
-// on its boundary. It stops at the run that ends the cell.
+// on its boundary.
 pub inline fn each_holder(
   runs: [Run],
   vertices: [Point],
@@ -98,8 +98,6 @@ pub inline fn each_holder(
     if run.ends is :ring { continue }
 
     if is_held { visit(run.reserves, touches_polygon) }
-    if run.ends is :cell { return }
-
     (is_held, touches_polygon) = (true, false)
   }
 }

@@ -132,7 +132,7 @@ pub inline fn Sketch.vertex(self, slot: Int) -> Int {
   @bytes.load_le32(starts_at + 4 * run_ends.count_ones()) + slot - run_ends.bit_width()
 }
 
-inline fn Sketch.edges(self) -> u64 { @bytes.load_le64(edges_at) }
+pub inline fn Sketch.edges(self) -> u64 { @bytes.load_le64(edges_at) }
 inline fn Sketch.marks(self) -> u64 { @bytes.load_le64(marks_at) }
 inline fn Sketch.slot_count(self) -> Int { @marks().bit_width() }
 inline fn Sketch.ring_ends(self) -> u64 { @marks() & ~@edges() }
