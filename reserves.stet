@@ -4,11 +4,10 @@ pub module
 
 import parallel
 import ./core/building
-import ./core/cell_tree { CellTree, Place }
 import ./core/geometry
 import ./core/ids
-import ./core/leaves { Contents }
 import ./core/lists
+import ./core/lookup { Contents }
 import ./core/outlines { Outlines }
 
 pub type Point = geometry.Point
@@ -19,24 +18,18 @@ pub type Options = building.Options
 pub type TooLarge = ids.TooLarge
 
 // A tree of cells over some reserves, with its own copy of their outlines. It never changes.
-pub type Index { tree: CellTree, contents: Contents }
+pub type Index { contents: Contents }
 
 // Builds an index. Any outlines are accepted, even ones that are flat, tangled or overlapping.
 pub fn Index.new(reserves: [Reserve], options: Options = Options {}) -> Index fails TooLarge {
-  (tree, held) = building.build(Outlines.new(reserves), options)
-  Index { tree, contents: held }
+  Index { contents: building.build(Outlines.new(reserves), options) }
 }
 
 // Returns the reserves that contain a point, in the order that they were given.
 pub simd fn Index.find(self, point: Point) -> List<Match> {
   var matches = List<Match>()
-  if @tree.root().holds(point) { @add_matches(@tree.locate(point), point, edit matches) }
+  @contents.find(point, edit matches)
   matches
-}
-
-inline fn Index.add_matches(self, leaf: Place, point: Point, edit out: List<Match>) {
-  cell = @tree.root().part_holding(point, leaf.scale)
-  @contents.find(@tree.bytes[@tree.start_of(leaf)..], cell, point, edit out)
 }
 
 // Finds the reserves of many points at once, on all cores.
@@ -49,17 +42,10 @@ simd fn Index.tag_batch(self, points: [Point]) -> Batch {
   var batch = Batch { bounds: [0], matches: [] }, matches = List<Match>()
   batch.bounds.reserve_exact(points.size)
   for group in points.chunks(group_size) {
-    var found: [Place?; group_size] = [none; group_size]
-    for i, point in group {
-      if not @tree.root().holds(point) { continue }
-      leaf = @tree.locate(point)
-      found[i] = leaf
-      for line in 0..3 { @tree.bytes.prefetch(@tree.start_of(leaf) + 64 * line) }
-    }
-
-    for i, point in group {
+    for point in group { @contents.prefetch(point) }
+    for point in group {
       matches.clear()
-      if found[i] is some(leaf) { @add_matches(leaf, point, edit matches) }
+      @contents.find(point, edit matches)
       batch.matches.extend(matches)
       batch.bounds.push(batch.matches.size)
     }

@@ -2,7 +2,7 @@
 
 import random
 import ./core/geometry { Cell }
-import ./core/leaves { Listed, is_listed }
+import ./core/listed { Listed, is_listed }
 import ./core/sides { each_bit }
 import ./core/sketch { Sketch }
 import ./tests/plain
@@ -10,8 +10,9 @@ import ./tests/shapes { at, box, scribbles }
 
 // Returns the leaf that holds a point, and the edges that a lookup there tests.
 fn Index.leaf_at(self, point: Point) -> (Cell, List<(Point, Point)>) {
-  leaf = @tree.locate(point)
-  bytes = @tree.bytes[@tree.start_of(leaf)..]
+  tree = @contents.tree
+  leaf = tree.locate(point)
+  bytes = tree.bytes[tree.start_of(leaf)..]
   var starts = List<Int>()
   if is_listed(bytes) {
     for run in Listed.read(bytes).runs.of(@contents.runs) {
@@ -23,7 +24,7 @@ fn Index.leaf_at(self, point: Point) -> (Cell, List<(Point, Point)>) {
   }
 
   edges = starts.map(start => (@contents.vertices[start], @contents.vertices[start + 1]))
-  (@tree.root().part_holding(point, leaf.scale), edges)
+  (tree.root.part_holding(point, leaf.scale), edges)
 }
 
 // Counts the leaves in a cell, by looking up their corners.
@@ -34,13 +35,13 @@ fn Index.leaves_in(self, cell: Cell) -> Int {
   List.filled_by(4, quarter => @leaves_in(cell.quarter(quarter))).sum()
 }
 
-fn Index.leaf_count(self) -> Int { @leaves_in(@tree.root()) }
+fn Index.leaf_count(self) -> Int { @leaves_in(@contents.tree.root) }
 
 test "a leaf has only its own edges, and few of them unless it's at the depth limit" (seed: Int) {
   var rng = random.new(seed)
   options = Options { max_edges: rng.below(12), max_depth: rng.below(7) }
   index = Index(scribbles(edit rng, (edit dice) => at(dice.below(200), dice.below(200))), options)
-  root = index.tree.root()
+  root = index.contents.tree.root
   for _ in 0..200 {
     point =
       at(root.corner.x + rng.below(1 << root.scale), root.corner.y + rng.below(1 << root.scale))
@@ -65,7 +66,7 @@ test "splitting stops at the depth limit where forty reserves meet" {
   map = List.filled_by(40, i => Reserve([hub, rim[i], rim[i + 1]]))
   index = Index(map)
   (cell, _) = index.leaf_at(hub)
-  expect index.tree.root().scale - cell.scale == 16
+  expect index.contents.tree.root.scale - cell.scale == 16
   expect index.find(hub).count(found => found.is_on_boundary) == 40
   for x in -9..=9 {
     for y in -9..=9 {
@@ -95,4 +96,28 @@ test "the leaves along a border that many reserves have in common share their ru
   // There's a list for each side and each corner, and the one at the ring's start is in two pieces.
   // The holes have one too.
   expect index.contents.runs.size == 60 * 10
+}
+
+test "a map of many tiles gets the exact answers, from lists that each tile made for itself" {
+  // Each row of sites is under a sea of its own, and the reserves that overlap aren't consecutive.
+  seas = List.filled_by(4, row => Reserve(box(-9, 900 * row - 9, 3600, 900 * row + 880)))
+  sites = List.filled_by(16, i => {
+    (x, y) = (900 * (i % 4), 900 * (i / 4))
+    Reserve(
+      List.filled_by(700, k => at(x + k, y + 9 * (k % 2))) + [at(x + 700, y + 700), at(x, y + 700)]
+    )
+  })
+
+  map = seas + [Reserve([])] + sites
+
+  // The second of these makes leaves that have too many edges to be sketched.
+  index = Index(map, Options { max_edges: each(8, 200) })
+
+  var rng = random.new(1)
+  points = List.filled_by(300, _ => at(rng.between(-20, 3620), rng.between(-20, 3620)))
+  tags = index.tag(points)
+  for i, point in points {
+    expected = plain.find(map, point)
+    expect index.find(point) == expected and tags.at(i) == expected
+  }
 }

@@ -1,16 +1,18 @@
 // Divides the map into quarters until each cell holds few edges.
 
-import ./cell_tree { CellTree, Draft, max_leaf_size }
+import parallel
+import ./cell_tree { CellTree, Draft, Subtree, max_leaf_size }
 import ./clipping { Clipped, Halves }
 import ./geometry { Cell }
-import ./ids { Span, TooLarge }
-import ./leaves { Contents, Listed }
+import ./ids { Span, TooLarge, to_id }
+import ./listed { Listed, is_listed }
 import ./list_pool { ListPool }
-import ./lists { NewLists }
+import ./lists { Match, NewLists }
+import ./lookup { Contents }
 import ./outlines { Outlines }
 import ./runs { Run }
 import ./sides { row_size }
-import ./sketch
+import ./sketch { Sketch }
 
 // These trade an index's size against its speed. They never change an answer.
 pub data Options {
@@ -23,18 +25,87 @@ pub data Options {
 
 fn Options.may_split(self, cell: Cell, depth: Int) -> Bool { depth < @max_depth and cell.scale > 0 }
 
-pub fn build(take outlines: Outlines, options: Options) -> (CellTree, Contents) fails TooLarge {
+// A cell with no more edges than this is one tile, as more would cost more than they saved.
+const tile_edges = 2048
+
+// The top grid is as fine as it can be with this many vertices for each square.
+const vertices_per_square = 32
+
+pub fn build(take outlines: Outlines, options: Options) -> Contents fails TooLarge {
   root = outlines.extent()
-  var builder = Builder { options, draft: Draft(root), coverings: NewLists(outlines.lists.size) }
-  var whole = Clipped { shapes: outlines.shapes }
-  builder.add_cell(root, 0, edit whole, outlines)
-  contents = Contents {
-    vertices: outlines.vertices,
-    lists: outlines.lists + builder.coverings.finish(),
-    runs: builder.listed_runs.finish(),
+  top_depth = cell_tree.grid_depth(root, outlines.vertices.size / vertices_per_square)
+  var whole = Clipped { shapes: outlines.shapes.take() }
+  built = build_tiles(root, 0, top_depth, edit whole, outlines, options)
+
+  // Each tile was built as if its lists came straight after the shapes', and its runs first.
+  var table = take outlines.lists, all_runs = List<Run>()
+  var subtrees = List<Subtree>(), moves = List<(u32, u32)>()
+  shapes_end = table.size
+  for tile in take built {
+    moves.push((to_id(table.size - shapes_end), to_id(all_runs.size)))
+    table.extend(tile.coverings)
+    all_runs.extend(tile.runs)
+    subtrees.push(tile.subtree)
   }
 
-  (builder.draft.finish(), contents)
+  _ = to_id(max(table.size, all_runs.size))
+  table.shrink_to_fit()
+  all_runs.shrink_to_fit()
+  tree = CellTree(root, top_depth, subtrees, (tile, edit leaf) => {
+    move_spans(edit leaf, shapes_end, lists_by: moves[tile].0, runs_by: moves[tile].1)
+  })
+
+  Contents { tree, vertices: outlines.vertices, lists: table, runs: all_runs }
+}
+
+fn move_spans(edit leaf: [u8], shapes_end: Size, lists_by: u32, runs_by: u32) {
+  if is_listed(leaf) {
+    var spans = Listed.read(leaf)
+    if spans.covering.start >= shapes_end { spans.covering.start += lists_by }
+    spans.runs.start += runs_by
+    _ = spans.write(edit leaf)
+  } else {
+    start = Sketch { bytes: leaf }.covering().start
+    if start >= shapes_end { sketch.move_covering(edit leaf, to: start + lists_by) }
+  }
+}
+
+type BuiltTile { subtree: Subtree, coverings: List<Match>, runs: List<Run> }
+
+// Builds the tiles in a cell, on all cores.
+fn build_tiles(
+  cell: Cell,
+  depth: Int,
+  top_depth: Int,
+  edit clipped: Clipped,
+  outlines: Outlines,
+  options: Options,
+) -> List<BuiltTile> fails TooLarge {
+  decreases cell.scale
+
+  is_crowded = clipped.edge_count() > max(tile_edges, options.max_edges)
+  if not (is_crowded and depth < top_depth and options.may_split(cell, depth)) {
+    var builder = Builder { options, draft: Draft(cell), coverings: NewLists(outlines.lists.size) }
+    builder.add_cell(cell, depth, edit clipped, outlines)
+    return [
+      BuiltTile {
+        subtree: builder.draft.finish(),
+        coverings: builder.coverings.finish(),
+        runs: builder.listed_runs.finish(),
+      },
+    ]
+  }
+
+  var halves = List<Halves>(), built = List<BuiltTile>()
+  clipped.halve(cell, outlines, edit halves)
+  quarters = parallel.filled_by(4, quarter => {
+    var in_quarter = Clipped {}
+    in_quarter.clip(clipped, halves, cell, quarter, outlines)
+    build_tiles(cell.quarter(quarter), depth + 1, top_depth, edit in_quarter, outlines, options)
+  })
+
+  for tiles in take quarters { built.append(tiles) }
+  built
 }
 
 type Builder {
@@ -80,7 +151,7 @@ fn Builder.add_leaf(edit self, cell: Cell, covering: Span, fits: Bool, outlines:
   }
 
   // Leaves along a long edge have the same runs, so those are shared too.
-  listed = Listed { covering, runs: Span(@listed_runs.add(@runs), @runs.size) }
-  size = listed.write(edit bytes)
+  spans = Listed { covering, runs: Span(@listed_runs.add(@runs), @runs.size) }
+  size = spans.write(edit bytes)
   @draft.add_leaf(cell, bytes, size)
 }

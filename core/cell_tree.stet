@@ -1,68 +1,112 @@
 // A square that's divided into quarters, again and again, with a few bytes in each undivided cell.
 //
-// The shape takes three bits for each cell, which give its size in units of 32 bytes, or 0 if it's
-// split. The cells are numbered level by level, so there are no pointers: if n split cells come
-// before a cell, then its quarters start at number 4n + 1, or if it's a leaf, its bytes come after
-// the sizes of the cells before it. That's small enough to stay in the cache, so a lookup usually
-// waits for memory just once, to read its leaf.
+// The top few levels are flattened into a grid. Each cell where they stop is a *tile*, with a tree
+// of its own. So tiles can be built side by side, and a crowded one gets finer shortcuts than the
+// empty sea around it.
+//
+// A tile's shape takes three bits for each cell, which give its size in units of 32 bytes, or 0 if
+// it's split. The cells are numbered level by level, so there are no pointers: if n split cells
+// come before a cell, then its quarters start at number 4n + 1, or if it's a leaf, its bytes come
+// after the sizes of the cells before it. That's small enough to stay in the cache, so a lookup
+// usually waits for memory just once, to read its leaf.
 
+import parallel
 import ./geometry { Cell, Point }
-import ./grid { Grid }
 import ./ids { TooLarge, to_id }
 
 const unit = 32
 
 pub const max_leaf_size = 7 * unit
 
-// The sizes of 64 cells, with a mask for each of the three bits. The counts are kept beside them,
-// so a step down the tree reads one cache line.
-type Block { ones: u64 = 0, twos: u64 = 0, fours: u64 = 0, splits_before: u32, units_before: u32 }
-
-inline fn Block.splits(self) -> u64 { ~(@ones | @twos | @fours) }
-
-// Adds up the sizes of some of the cells.
-inline fn Block.units(self, cells: u64) -> Int {
-  (@ones & cells).count_ones()
-    + 2 * (@twos & cells).count_ones()
-    + 4 * (@fours & cells).count_ones()
-}
-
+// The tiles' lists are kept end to end, since only a long list gets huge pages. Without those,
+// lookups take nearly twice as long.
 pub type CellTree {
+  pub readonly root: Cell,
+  // The position of the tile that holds each square of `top`.
+  top: Grid,
+  squares: List<u32>,
+  tiles: List<Tile>,
+  // The smallest cell that holds all of each square of a tile's grid, as 64 times its number in the
+  // tile plus its scale.
+  shortcuts: List<u32>,
   blocks: List<Block>,
   // There's room at the end to read `max_leaf_size` bytes from the start of any leaf.
   pub readonly bytes: List<u8>,
-  // This lets a descent skip the top of the tree. Each square has the smallest cell that holds all
-  // of it, as 64 times its number plus its scale.
-  shortcuts: Grid,
 }
 
-// The grid is as fine as it can be with this many cells for each square, so it adds little memory.
-const cells_per_shortcut = 8
+type Tile { grid: Grid, first_shortcut: u32 = 0, first_number: u32 = 0 }
+
+// A cell that has been quartered `depth` times, into squares of `scale`. They go row by row.
+type Grid { corner: Point, depth: u8, scale: u8 }
 
 // The cells down to this depth have numbers that fit in a shortcut.
 const max_grid_depth = 12
 
+// Returns the depth of the finest grid that has no more than this many squares, or else 0.
+pub fn grid_depth(cell: Cell, squares: Size) -> Size {
+  min(max(squares.bit_width() - 1, 0) / 2, min(cell.scale, max_grid_depth))
+}
+
+fn Grid.new(cell: Cell, depth: Size) -> Grid {
+  Grid { corner: cell.corner, depth: u8(depth), scale: u8(cell.scale - depth) }
+}
+
+fn Grid.new_squares(self) -> List<u32> { List.filled(1 << (2 * @depth), 0) }
+
+inline fn Grid.position(self, point: Point) -> Int {
+  column = (Int(point.x) - @corner.x) >> @scale
+  row = (Int(point.y) - @corner.y) >> @scale
+  (row << @depth) + column
+}
+
+// Sets the squares in a cell.
+fn Grid.fill(self, edit squares: [u32], cell: Cell, value: u32) {
+  width = 1 << (cell.scale - @scale)
+  for row in 0..width {
+    start = @position(cell.corner) + (row << @depth)
+    squares[start..start + width].fill(value)
+  }
+}
+
+// The sizes of 64 cells, with a mask for each of the three bits. What the cells before them add up
+// to is kept beside them, so a step down the tree reads one cache line.
+type Block { ones: u64 = 0, twos: u64 = 0, fours: u64 = 0, first_quarter: u32, first_unit: u32 }
+
 // A cell of the tree.
 pub data Place { number: Int, scale: Int }
 
-pub inline fn CellTree.root(self) -> Cell { @shortcuts.cell }
+inline fn Block.splits(self) -> u64 { ~(@ones | @twos | @fours) }
+inline fn Block.is_split(self, place: Place) -> Bool { (@splits() >> (place.number & 63)) & 1 == 1 }
+
+inline fn Block.quarter(self, place: Place, quarter: Int) -> Place {
+  number = @first_quarter + 4 * (@splits() & earlier(place)).count_ones() + quarter
+  Place { number, scale: place.scale - 1 }
+}
+
+inline fn Block.start_of(self, leaf: Place) -> Size {
+  ones = (@ones & earlier(leaf)).count_ones()
+  twos = (@twos & earlier(leaf)).count_ones()
+  fours = (@fours & earlier(leaf)).count_ones()
+  unit * (@first_unit + ones + 2 * twos + 4 * fours)
+}
+
+// The cells that come before one in its block.
+inline fn earlier(place: Place) -> u64 { (u64(1) << (place.number & 63)) - 1 }
 
 // Returns a cell that holds a point of the root, and is close above the point's leaf.
 pub inline fn CellTree.shortcut(self, point: Point) -> Place {
-  shortcut = Int(@shortcuts.at(point))
-  Place { number: shortcut >> 6, scale: shortcut & 63 }
+  tile = @tiles[@squares[@top.position(point)]]
+  shortcut = Int(@shortcuts[tile.first_shortcut + tile.grid.position(point)])
+  Place { number: tile.first_number + (shortcut >> 6), scale: shortcut & 63 }
 }
 
 pub inline fn CellTree.is_split(self, place: Place) -> Bool {
-  (@blocks[place.number >> 6].splits() >> (place.number & 63)) & 1 == 1
+  @blocks[place.number >> 6].is_split(place)
 }
 
 // Returns the quarter of a split cell that holds a point.
 pub inline fn CellTree.quarter(self, place: Place, point: Point) -> Place {
-  block = @blocks[place.number >> 6]
-  splits_before = Int(block.splits_before) + (block.splits() & earlier(place)).count_ones()
-  number = 4 * splits_before + 1 + @root().quarter_toward(point, place.scale)
-  Place { number, scale: place.scale - 1 }
+  @blocks[place.number >> 6].quarter(place, @root.quarter_toward(point, place.scale))
 }
 
 // Returns the leaf that holds a point of the root.
@@ -74,38 +118,18 @@ pub inline fn CellTree.locate(self, point: Point) -> Place {
 
 // Returns where a leaf's bytes start.
 pub inline fn CellTree.start_of(self, leaf: Place) -> Size {
-  block = @blocks[leaf.number >> 6]
-  unit * (block.units_before + block.units(earlier(leaf)))
+  @blocks[leaf.number >> 6].start_of(leaf)
 }
 
-// The cells that come before one in its block.
-inline fn earlier(place: Place) -> u64 { (u64(1) << (place.number & 63)) - 1 }
-
-// Sets the shortcuts in a cell.
-fn CellTree.add_shortcuts(edit self, cell: Cell, place: Place) {
-  decreases cell.scale
-
-  if cell.scale > @shortcuts.scale and @is_split(place) {
-    for quarter in 0..4 {
-      part = cell.quarter(quarter)
-      @add_shortcuts(part, @quarter(place, part.corner))
-    }
-
-    return
-  }
-
-  @shortcuts.fill(cell, u32(64 * place.number + place.scale))
-}
-
-// Collects a tree's cells in depth-first order, with the quarters of each split cell in order.
-pub type Draft { root: Cell, levels: List<Level> }
+// Collects a tile's cells in depth-first order, with the quarters of each split cell in order.
+pub type Draft { cell: Cell, levels: List<Level> }
 
 type Level { sizes: List<u8> = [], bytes: List<u8> = [] }
 
-pub fn Draft.new(root: Cell) -> Draft { Draft { root, levels: [] } }
+pub fn Draft.new(cell: Cell) -> Draft { Draft { cell, levels: [] } }
 
 fn Draft.level(edit self, cell: Cell) -> edit Level {
-  depth = @root.scale - cell.scale
+  depth = @cell.scale - cell.scale
   if depth == @levels.size { @levels.push(Level {}) }
   @levels[depth]
 }
@@ -125,32 +149,99 @@ pub fn Draft.add_leaf(edit self, cell: Cell, bytes: [u8; max_leaf_size], size: S
   level.bytes.extend(bytes[..size.round_up(unit)])
 }
 
-pub fn Draft.finish(self) -> CellTree fails TooLarge {
-  cell_count = @levels.sum(level => level.sizes.size)
-  var blocks = List<Block>(), bytes = List<u8>()
-  blocks.reserve_exact(cell_count.ceil_div(64))
-  bytes.reserve_exact(@levels.sum(level => level.bytes.size) + max_leaf_size)
-  var number = 0, splits = 0, units = 0
-  for level in @levels {
-    bytes.extend(level.bytes)
-    for size in level.sizes {
-      if number % 64 == 0 {
-        blocks.push(Block { splits_before: to_id(splits), units_before: to_id(units) })
-      }
+// A finished tile, whose cells and units are numbered from 0 until it's joined to the others.
+pub type Subtree {
+  cell: Cell,
+  grid: Grid,
+  shortcuts: List<u32>,
+  blocks: List<Block>,
+  sizes: List<u8>,
+  bytes: List<u8>,
+}
 
-      edit block = blocks[number / 64]
-      block.ones |= u64(size & 1) << (number % 64)
-      block.twos |= u64((size >> 1) & 1) << (number % 64)
-      block.fours |= u64(size >> 2) << (number % 64)
-      splits += Int(size == 0)
-      units += size
-      number += 1
-    }
+// A tile's grid is as fine as it can be with this many cells for each square.
+const cells_per_shortcut = 8
+
+pub fn Draft.finish(self) -> Subtree fails TooLarge {
+  var sizes = List<u8>(), bytes = List<u8>(), blocks = List<Block>()
+  bytes.reserve_exact(@levels.sum(level => level.bytes.size))
+  for level in @levels {
+    sizes.extend(level.sizes)
+    bytes.extend(level.bytes)
   }
 
-  bytes.grow_by(max_leaf_size, 0)
-  grid_depth = min(max((cell_count / cells_per_shortcut).bit_width() - 1, 0) / 2, max_grid_depth)
-  var tree = CellTree { blocks, bytes, shortcuts: Grid(@root, grid_depth) }
-  tree.add_shortcuts(@root, Place { number: 0, scale: @root.scale })
-  tree
+  var first_quarter = 1, first_unit = 0
+  for some_sizes in sizes.chunks(64) {
+    var block = Block { first_quarter: to_id(first_quarter), first_unit: to_id(first_unit) }
+    for i, size in some_sizes {
+      block.ones |= u64(size & 1) << i
+      block.twos |= u64((size >> 1) & 1) << i
+      block.fours |= u64(size >> 2) << i
+      first_quarter += 4 * Int(size == 0)
+      first_unit += size
+    }
+
+    blocks.push(block)
+  }
+
+  grid = Grid(@cell, grid_depth(@cell, sizes.size / cells_per_shortcut))
+  var subtree = Subtree { cell: @cell, grid, shortcuts: grid.new_squares(), blocks, sizes, bytes }
+  subtree.add_shortcuts(@cell, Place { number: 0, scale: @cell.scale })
+  subtree
+}
+
+fn Subtree.add_shortcuts(edit self, cell: Cell, place: Place) {
+  decreases cell.scale
+
+  block = @blocks[place.number >> 6]
+  if cell.scale <= @grid.scale or not block.is_split(place) {
+    return @grid.fill(edit @shortcuts, cell, u32(64 * place.number + place.scale))
+  }
+
+  for quarter in 0..4 {
+    @add_shortcuts(cell.quarter(quarter), block.quarter(place, quarter))
+  }
+}
+
+// Joins tiles that make up the root, and are no deeper than `depth`. `amend` may change each leaf,
+// and is told its tile's position.
+pub fn CellTree.new(
+  root: Cell,
+  depth: Size,
+  subtrees: [Subtree],
+  amend: pure fn(Int, edit [u8]),
+) -> CellTree fails TooLarge {
+  top = Grid(root, depth)
+  var squares = top.new_squares(), tiles = List<Tile>(), starts: List<Int> = [0]
+  var shortcuts = List<u32>(), blocks = List<Block>()
+  shortcuts.reserve_exact(subtrees.sum(subtree => subtree.shortcuts.size))
+  blocks.reserve_exact(subtrees.sum(subtree => subtree.blocks.size))
+  for i, subtree in subtrees {
+    first_number = to_id(64 * blocks.size)
+    top.fill(edit squares, subtree.cell, to_id(i))
+    tiles.push(Tile { grid: subtree.grid, first_shortcut: to_id(shortcuts.size), first_number })
+    shortcuts.extend(subtree.shortcuts)
+    for block in subtree.blocks {
+      first_quarter = to_id(Int(first_number) + block.first_quarter)
+      blocks.push(Block {
+        ..block,
+        first_quarter,
+        first_unit: to_id(starts[i] / unit + block.first_unit),
+      })
+    }
+
+    starts.push(starts[i] + subtree.bytes.size)
+  }
+
+  var bytes = List.filled(starts[subtrees.size] + max_leaf_size, u8(0))
+  parallel.parts(edit bytes, starts, (i, edit part) => {
+    part.copy_from(subtrees[i].bytes)
+    var start = 0
+    for size in subtrees[i].sizes {
+      if size > 0 { amend(i, edit part[start..start + unit * size]) }
+      start += unit * size
+    }
+  })
+
+  CellTree { root, top, squares, tiles, shortcuts, blocks, bytes }
 }

@@ -3,7 +3,7 @@ import random { Rng }
 // Splits cells at random, and fills each leaf with its position in `leaves`.
 fn grow(edit draft: Draft, cell: Cell, edit leaves: List<(Cell, Size)>, edit rng: Rng) {
   if cell.scale == 0 or rng.below(4) == 0 {
-    size = 2 * rng.between(1, max_leaf_size / 2)
+    size = 2 * rng.between(3, max_leaf_size / 2)
     var bytes = [u8(0); max_leaf_size]
     for at in 0..size by 2 { bytes.store_le16(at, u16(leaves.size)) }
     leaves.push((cell, size))
@@ -18,9 +18,16 @@ fn grow(edit draft: Draft, cell: Cell, edit leaves: List<(Cell, Size)>, edit rng
 
 test "every point is led to the leaf that holds it, and to all of that leaf's bytes" (seed: Int) {
   root = Cell { corner: Point { x: -5, y: 3 }, scale: 5 }
-  var draft = Draft(root), leaves = List<(Cell, Size)>(), rng = random.new(seed)
-  grow(edit draft, root, edit leaves, edit rng)
-  tree = draft.finish()
+  var leaves = List<(Cell, Size)>(), rng = random.new(seed)
+  tiles =
+    List.filled_by(3, i => root.quarter(i)) + List.filled_by(4, i => root.quarter(3).quarter(i))
+  subtrees = tiles.map(tile => {
+    var draft = Draft(tile)
+    grow(edit draft, tile, edit leaves, edit rng)
+    draft.finish()
+  })
+
+  tree = CellTree(root, 2, subtrees, (tile, edit leaf) => { leaf[2] = u8(tile) })
   for x in -5..27 {
     for y in 3..35 {
       point = Point { x: i32(x), y: i32(y) }
@@ -28,6 +35,7 @@ test "every point is led to the leaf that holds it, and to all of that leaf's by
       bytes = tree.bytes[tree.start_of(place)..]
       (cell, size) = leaves[bytes.load_le16(0)]
       expect cell.holds(point) and cell == root.part_holding(point, place.scale)
+      expect tiles[bytes[2]].holds(point)
       expect bytes.size >= max_leaf_size and bytes.load_le16(size - 2) == bytes.load_le16(0)
     }
   }
@@ -51,13 +59,7 @@ test "the bits, worked by hand" {
   draft.add_filled(root.quarter(3), 13, 160)
   tree = draft.finish()
   expect tree.blocks == [
-    Block {
-      ones: 0b1111_1001_0,
-      twos: 0b0100_0,
-      fours: 0b1000_0,
-      splits_before: 0,
-      units_before: 0,
-    },
+    Block { ones: 0b1111_1001_0, twos: 0b0100_0, fours: 0b1000_0, first_quarter: 1, first_unit: 0 },
   ]
 
   expect tree.bytes.chunks(32).map(part => part[0])[..12]

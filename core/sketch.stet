@@ -8,7 +8,7 @@
 // - A mask of the edges.
 // - A mask with the last slot of each ring, and the last but one of each polygon.
 // - A mask that's odd within a ring's slots if the ring's count starts out odd.
-// - The reserves that cover the cell, as a packed span.
+// - The reserves that cover the cell, as a start in four bytes and a count in one.
 // - Each slot's column of pixels, and then each slot's row.
 // - Each polygon's reserves, as a packed span.
 // - The position of each run's first vertex.
@@ -23,7 +23,7 @@ const edges_at = 0
 const marks_at = 8
 const parities_at = 16
 const covering_at = 24
-const pixels_at = 28
+const pixels_at = 29
 
 pub const max_size = 224
 
@@ -72,6 +72,8 @@ pub simd fn draw(
 ) -> Size? {
   require out.size == max_size
 
+  if covering.count >= ids.count_mask { return none }
+
   (across, up) = rulers(cell)
   var columns = [u8(0); row_size + 16], rows = [u8(0); row_size + 16], slots = 0
   var edges: u64 = 0, marks: u64 = 0, parities: u64 = 0
@@ -96,7 +98,8 @@ pub simd fn draw(
   out.store_le64(edges_at, edges)
   out.store_le64(marks_at, marks)
   out.store_le64(parities_at, parities ^ (loose_ends(edges) & southwest))
-  out.store_le32(covering_at, try covering.packed())
+  out.store_le32(covering_at, covering.start)
+  out[covering_at + 4] = u8(covering.count)
   out[pixels_at..pixels_at + row_size].copy_from(columns[..row_size])
   out[pixels_at + slots..pixels_at + slots + row_size].copy_from(rows[..row_size])
 
@@ -114,10 +117,14 @@ pub simd fn draw(
   size
 }
 
+pub fn move_covering(edit bytes: [u8], to: u32) { bytes.store_le32(covering_at, to) }
+
 // The bytes from a sketch's start on.
 pub data Sketch { bytes: [u8] }
 
-pub inline fn Sketch.covering(self) -> Packed { @bytes.load_le32(covering_at) }
+pub inline fn Sketch.covering(self) -> Span {
+  Span { start: @bytes.load_le32(covering_at), count: @bytes[covering_at + 4] }
+}
 
 // Returns the reserves of the polygon that ends at a slot.
 pub inline fn Sketch.reserves(self, slot: Int) -> Packed {

@@ -1,0 +1,29 @@
+// Nearly every leaf is a sketch. One whose runs or lists of reserves are too long for that is
+// *listed*: it just says where they are, and a lookup goes through its edges one by one.
+
+import ./ids { Span }
+
+// The reserves that cover all of a listed leaf, and the runs that pass through it.
+pub data Listed { covering: Span, runs: Span }
+
+// No sketch starts like this, since the last slot of a row can't have an edge.
+const listed_mark: u64 = 1 << 63
+
+// Returns the number of bytes that it wrote.
+pub fn Listed.write(self, edit out: [u8]) -> Size {
+  out.store_le64(0, listed_mark)
+  for i, number in [@covering.start, @covering.count, @runs.start, @runs.count] {
+    out.store_le32(8 + 4 * i, number)
+  }
+
+  24
+}
+
+pub inline fn is_listed(leaf: [u8]) -> Bool { leaf.load_le64(0) == listed_mark }
+
+pub inline fn Listed.read(leaf: [u8]) -> Listed {
+  Listed {
+    covering: Span { start: leaf.load_le32(8), count: leaf.load_le32(12) },
+    runs: Span { start: leaf.load_le32(16), count: leaf.load_le32(20) },
+  }
+}
