@@ -27,6 +27,8 @@ fn Index.leaf_at(self, point: Point) -> (Cell, List<(Point, Point)>) {
   (tree.root.part_holding(point, leaf.scale), edges)
 }
 
+fn Index.depth_at(self, point: Point) -> Int { @contents.tree.root.scale - @leaf_at(point).0.scale }
+
 // Counts the leaves in a cell, by looking up their corners.
 fn Index.leaves_in(self, cell: Cell) -> Int {
   decreases cell.scale
@@ -65,12 +67,26 @@ test "splitting stops at the depth limit where forty reserves meet" {
   rim = List.filled_by(41, i => at((i - 20) * 100_000_000, -2_000_000_000))
   map = List.filled_by(40, i => Reserve([hub, rim[i], rim[i + 1]]))
   index = Index(map)
-  (cell, _) = index.leaf_at(hub)
-  expect index.contents.tree.root.scale - cell.scale == 16
+  expect index.depth_at(hub) == 16
   expect index.find(hub).count(found => found.is_on_boundary) == 40
   for x in -9..=9 {
     for y in -9..=9 {
       point = at(hub.x + x, hub.y + y)
+      expect index.find(point) == plain.find(map, point)
+    }
+  }
+}
+
+test "a finely surveyed site is split until its leaves have few edges, or to the greatest depth" {
+  world = Reserve(box(-2_000_000_000, -2_000_000_000, 2_000_000_000, 2_000_000_000))
+  fence = List.filled_by(500, i => at(100 * i, 100 * (i % 2)))
+  knot = List.filled_by(500, i => at(-1_000_000 + i % 3, i % 5))
+  map = [world, Reserve(fence), Reserve(knot)]
+  index = Index(map)
+  expect index.depth_at(fence[250]) > 16 and index.leaf_at(fence[250]).1.size <= 56
+  expect index.depth_at(knot[0]) == 24
+  for vertex in fence[240..260] + knot[..15] {
+    for point in [vertex, at(vertex.x + 1, vertex.y), at(vertex.x, vertex.y + 1)] {
       expect index.find(point) == plain.find(map, point)
     }
   }

@@ -20,10 +20,17 @@ pub data Options {
   // too many separate stretches to be tested all at once.
   max_edges: Size = 56,
   // A cell that took this many splits to make isn't split again, however many edges it has.
-  max_depth: Size = 16,
+  max_depth: Size = 24,
+  // Nor is one at this depth, if most of its edges start outside it. Splitting doesn't separate
+  // long borders that run together, and each level doubles the cells along them.
+  long_edge_depth: Size = 16,
 }
 
-fn Options.may_split(self, cell: Cell, depth: Int) -> Bool { depth < @max_depth and cell.scale > 0 }
+fn Options.may_split(self, cell: Cell, depth: Int, clipped: Clipped) -> Bool {
+  depth < @max_depth
+    and cell.scale > 0
+    and (depth < @long_edge_depth or 2 * clipped.vertex_count() > clipped.edge_count())
+}
 
 // A cell with no more edges than this is one tile, as more would cost more than they saved.
 const tile_edges = 2048
@@ -84,7 +91,7 @@ fn build_tiles(
   decreases cell.scale
 
   is_crowded = clipped.edge_count() > max(tile_edges, options.max_edges)
-  if not (is_crowded and depth < top_depth and options.may_split(cell, depth)) {
+  if not (is_crowded and depth < top_depth and options.may_split(cell, depth, clipped)) {
     var builder = Builder { options, draft: Draft(cell), coverings: NewLists(outlines.lists.size) }
     builder.add_cell(cell, depth, edit clipped, outlines)
     return [
@@ -122,7 +129,7 @@ fn Builder.add_cell(edit self, cell: Cell, depth: Int, edit clipped: Clipped, ou
     fails TooLarge {
   decreases cell.scale
 
-  may_split = @options.may_split(cell, depth)
+  may_split = @options.may_split(cell, depth, clipped)
   if not may_split or clipped.edge_count() <= @options.max_edges {
     clipped.list_runs(outlines, edit @runs)
     fits = sketch.has_room_for(@runs)

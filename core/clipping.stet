@@ -35,6 +35,12 @@ pub fn Clipped.edge_count(self) -> Int {
   @shapes.sum(shape => Int(shape.edge_count)) + @pieces.sum(piece => piece.edges.count_ones())
 }
 
+// The number of edges that start in the cell.
+pub fn Clipped.vertex_count(self) -> Int {
+  @shapes.sum(shape => Int(shape.edge_count))
+    + @pieces.sum(piece => (piece.edges & piece.sides.inside()).count_ones())
+}
+
 // Turns the shapes that pass a test into pieces.
 inline fn Clipped.cut_up(edit self, outlines: Outlines, should_cut: fn(Shape) -> Bool) {
   @shapes.retain(shape => {

@@ -46,7 +46,7 @@ test "points on and beside the longest edges get the exact answer" (seed: Int) {
 test "a tree of the greatest depth gets the exact answer" (a: Point, b: Point) {
   (least, most) = (Int(i32.min_value()), Int(i32.max_value()))
   map = [Reserve([a]), Reserve([b]), Reserve([b]), Reserve(box(least, least, most, most))]
-  index = Index(map, Options { max_edges: 1, max_depth: 99 })
+  index = Index(map, Options { max_edges: 1, max_depth: 99, long_edge_depth: 99 })
   for vertex in [a, b, at(least, least), at(most, most)] {
     for x in max(Int(vertex.x) - 2, least)..=min(Int(vertex.x) + 2, most) {
       for y in max(Int(vertex.y) - 2, least)..=min(Int(vertex.y) + 2, most) {
