@@ -42,12 +42,14 @@ pub const count_bits = 6
 // No span is packed with this count, so it can stand for something else.
 pub const count_mask = (1 << count_bits) - 1
 
-pub inline fn Span.packed(self) -> Packed? {
-  claim if result is some(packed) { Span.unpack(packed) == self and packed < 1 << 31 }
+pub const max_packed_start = 1 << (31 - count_bits)
 
-  if @count >= count_mask or @start >= 1 << (31 - count_bits) { return none }
-  (@start << count_bits) + @count
+pub inline fn pack(start: Size, count: Size) -> Packed? {
+  if count >= count_mask or start >= max_packed_start { return none }
+  u32((start << count_bits) + count)
 }
+
+pub inline fn Span.packed(self) -> Packed? { pack(@start, @count) }
 
 pub inline fn Span.unpack(packed: Packed) -> Span {
   Span { start: packed >> count_bits, count: packed & count_mask }

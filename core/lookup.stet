@@ -12,7 +12,7 @@ import ./sketch { Sketch }
 pub data Contents {
   tree: CellTree,
   vertices: List<Point>,
-  lists: List<Match>,
+  lists: Frozen<List<Match>>,
   // The runs of the listed leaves.
   runs: List<Run>,
 }
@@ -43,13 +43,6 @@ pub inline fn Contents.find(self, point: Point, edit out: List<Match>) {
   lists.tidy(edit out)
 }
 
-pub inline fn Contents.prefetch(self, point: Point) {
-  if not @tree.root.holds(point) { return }
-
-  start = @tree.start_of(@tree.locate(point))
-  for line in 0..3 { @tree.bytes.prefetch(start + 64 * line) }
-}
-
-inline fn Contents.add(self, reserves: Span, is_on_boundary: Bool, edit out: List<Match>) {
-  for found in reserves.of(@lists) { out.push(Match { ..found, is_on_boundary }) }
+pub inline fn Contents.add(self, reserves: Span, is_on_boundary: Bool, edit out: List<Match>) {
+  for found in reserves.of(@lists.value) { out.push(Match { ..found, is_on_boundary }) }
 }

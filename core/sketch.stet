@@ -132,6 +132,21 @@ pub inline fn Sketch.reserves(self, slot: Int) -> Packed {
   @bytes.load_le32(pixels_at + 2 * @slot_count() + 4 * earlier.count_ones())
 }
 
+pub inline fn Sketch.packed_covering(self) -> Packed {
+  (@covering().start <<% ids.count_bits) | @covering().count
+}
+
+// Returns the reserves of the first of some polygons, or none if there are no polygons.
+pub inline fn Sketch.first_reserves(self, polygons: u64) -> Packed {
+  earlier = @polygon_ends() & ((polygons ^ (polygons -% 1)) >> 1)
+  packed = @bytes.load_le32(pixels_at + 2 * @slot_count() + 4 * earlier.count_ones())
+  packed * u32(polygons != 0)
+}
+
+pub inline fn prefetch(bytes: [u8], start: Size) {
+  for line in 0..3 { bytes.prefetch(start + 64 * line) }
+}
+
 // Returns the position of a slot's vertex, among all of the index's.
 pub inline fn Sketch.vertex(self, slot: Int) -> Int {
   starts_at = pixels_at + 2 * @slot_count() + 4 * @polygon_ends().count_ones()
