@@ -27,11 +27,7 @@ pub fn Index.new(reserves: [Reserve], options: Options = Options {}) -> Index fa
 }
 
 // Returns the reserves that contain a point, in the order that they were given.
-pub simd fn Index.find(self, point: Point) -> List<Match> {
-  var matches = List<Match>()
-  @contents.find(point, edit matches)
-  matches
-}
+pub simd fn Index.find(self, point: Point) -> List<Match> { @contents.find(point) }
 
 // Finds the reserves of many points at once, on all cores.
 pub fn Index.tag(self, points: [Point]) -> Tags {

@@ -11,7 +11,7 @@ import ./tests/shapes { at, box, scribbles }
 // Returns the leaf that holds a point, and the edges that a lookup there tests.
 fn Index.leaf_at(self, point: Point) -> (Cell, List<(Point, Point)>) {
   tree = @contents.tree
-  leaf = tree.locate(point)
+  leaf = tree.locate(tree.root.offset_of(point))
   bytes = tree.bytes[tree.start_of(leaf)..]
   var starts = List<Int>()
   if is_listed(bytes) {
@@ -19,8 +19,8 @@ fn Index.leaf_at(self, point: Point) -> (Cell, List<(Point, Point)>) {
       for i in 0..Int(run.edge_count) { starts.push(run.start + i) }
     }
   } else {
-    drawn = Sketch { bytes }
-    each_bit(drawn.edges(), slot => starts.push(drawn.vertex(slot)))
+    drawn = Sketch.at(bytes, 0)
+    each_bit(drawn.slots().edges, slot => starts.push(drawn.vertex(slot)))
   }
 
   edges = starts.map(start => (@contents.vertices[start], @contents.vertices[start + 1]))

@@ -12,7 +12,7 @@ import ./lookup { Contents }
 import ./outlines { Outlines }
 import ./runs { Run }
 import ./sides { row_size }
-import ./sketch { Sketch }
+import ./sketch
 
 // These trade an index's size against its speed. They never change an answer.
 pub data Options {
@@ -72,8 +72,7 @@ fn move_spans(edit leaf: [u8], shapes_end: Size, lists_by: u32, runs_by: u32) {
     spans.runs.start += runs_by
     _ = spans.write(edit leaf)
   } else {
-    start = Sketch { bytes: leaf }.covering().start
-    if start >= shapes_end { sketch.move_covering(edit leaf, to: start + lists_by) }
+    sketch.move_covering(edit leaf, shapes_end, lists_by)
   }
 }
 

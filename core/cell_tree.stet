@@ -11,7 +11,7 @@
 // usually waits for memory just once, to read its leaf.
 
 import parallel
-import ./geometry { Cell, Point }
+import ./geometry { Cell, Offset }
 import ./ids { TooLarge, to_id }
 
 const unit = 32
@@ -34,10 +34,11 @@ pub type CellTree {
   pub readonly bytes: List<u8>,
 }
 
-type Tile { grid: Grid, first_shortcut: u32 = 0, first_number: u32 = 0 }
+// `origin` is where the shortcuts would start if the grid went on to the root's corner.
+type Tile { origin: Int, first_number: u32, grid: Grid }
 
 // A cell that has been quartered `depth` times, into squares of `scale`. They go row by row.
-type Grid { corner: Point, depth: u8, scale: u8 }
+type Grid { depth: u8 where it <= max_grid_depth, scale: u8 where it <= 32 }
 
 // The cells down to this depth have numbers that fit in a shortcut.
 const max_grid_depth = 12
@@ -48,22 +49,20 @@ pub fn grid_depth(cell: Cell, squares: Size) -> Size {
 }
 
 fn Grid.new(cell: Cell, depth: Size) -> Grid {
-  Grid { corner: cell.corner, depth: u8(depth), scale: u8(cell.scale - depth) }
+  Grid { depth: u8(depth), scale: u8(cell.scale - depth) }
 }
 
 fn Grid.new_squares(self) -> List<u32> { List.filled(1 << (2 * @depth), 0) }
 
-inline fn Grid.position(self, point: Point) -> Int {
-  column = (Int(point.x) - @corner.x) >> @scale
-  row = (Int(point.y) - @corner.y) >> @scale
-  (row << @depth) + column
+inline fn Grid.position(self, offset: Offset) -> Int {
+  ((Int(offset.y) >> @scale) << @depth) + (Int(offset.x) >> @scale)
 }
 
-// Sets the squares in a cell.
-fn Grid.fill(self, edit squares: [u32], cell: Cell, value: u32) {
-  width = 1 << (cell.scale - @scale)
+// Sets the squares in a part of the grid's cell.
+fn Grid.fill(self, edit squares: [u32], whole: Cell, part: Cell, value: u32) {
+  width = 1 << (part.scale - @scale)
   for row in 0..width {
-    start = @position(cell.corner) + (row << @depth)
+    start = @position(whole.offset_of(part.corner)) + (row << @depth)
     squares[start..start + width].fill(value)
   }
 }
@@ -72,54 +71,67 @@ fn Grid.fill(self, edit squares: [u32], cell: Cell, value: u32) {
 // to is kept beside them, so a step down the tree reads one cache line.
 type Block { ones: u64 = 0, twos: u64 = 0, fours: u64 = 0, first_quarter: u32, first_unit: u32 }
 
-// A cell of the tree.
-pub data Place { number: Int, scale: Int }
-
 inline fn Block.splits(self) -> u64 { ~(@ones | @twos | @fours) }
-inline fn Block.is_split(self, place: Place) -> Bool { (@splits() >> (place.number & 63)) & 1 == 1 }
+inline fn Block.is_split(self, number: u32) -> Bool { (@splits() >> (number & 63)) & 1 == 1 }
 
-inline fn Block.quarter(self, place: Place, quarter: Int) -> Place {
-  number = @first_quarter + 4 * (@splits() & earlier(place)).count_ones() + quarter
-  Place { number, scale: place.scale - 1 }
+inline fn Block.first_quarter_of(self, number: u32) -> Int {
+  Int(@first_quarter) + 4 * (@splits() & earlier(number)).count_ones()
 }
 
-inline fn Block.start_of(self, leaf: Place) -> Size {
-  ones = (@ones & earlier(leaf)).count_ones()
-  twos = (@twos & earlier(leaf)).count_ones()
-  fours = (@fours & earlier(leaf)).count_ones()
-  unit * (@first_unit + ones + 2 * twos + 4 * fours)
+inline fn Block.start_of(self, number: u32) -> Size {
+  ones = (@ones & earlier(number)).count_ones()
+  twos = (@twos & earlier(number)).count_ones()
+  fours = (@fours & earlier(number)).count_ones()
+  unit * (Int(@first_unit) + ones + 2 * twos + 4 * fours)
 }
 
 // The cells that come before one in its block.
-inline fn earlier(place: Place) -> u64 { (u64(1) << (place.number & 63)) - 1 }
+inline fn earlier(number: u32) -> u64 { (u64(1) << (number & 63)) - 1 }
+
+// A cell of the tree.
+pub data Place { number: u32 = 0, scale: u32 where it <= 32 = 0 }
 
 // Returns a cell that holds a point of the root, and is close above the point's leaf.
-pub inline fn CellTree.shortcut(self, point: Point) -> Place {
-  tile = @tiles[@squares[@top.position(point)]]
-  shortcut = Int(@shortcuts[tile.first_shortcut + tile.grid.position(point)])
+pub inline fn CellTree.shortcut(self, offset: Offset) -> Place {
+  tile = @tiles[@squares[@top.position(offset)]]
+  shortcut = @shortcuts[tile.origin + tile.grid.position(offset)]
   Place { number: tile.first_number + (shortcut >> 6), scale: shortcut & 63 }
 }
 
 pub inline fn CellTree.is_split(self, place: Place) -> Bool {
-  @blocks[place.number >> 6].is_split(place)
+  @blocks[place.number >> 6].is_split(place.number)
 }
 
 // Returns the quarter of a split cell that holds a point.
-pub inline fn CellTree.quarter(self, place: Place, point: Point) -> Place {
-  @blocks[place.number >> 6].quarter(place, @root.quarter_toward(point, place.scale))
+pub inline fn CellTree.quarter(self, place: Place, offset: Offset) -> Place {
+  first = @blocks[place.number >> 6].first_quarter_of(place.number)
+  Place { number: u32(first + offset.quarter(place.scale)), scale: place.scale - 1 }
+}
+
+pub inline fn CellTree.prefetch(self, place: Place) { @blocks.prefetch(place.number >> 6) }
+
+// Does the same with no branch, or returns the cell itself if it's a leaf.
+pub inline fn CellTree.quarter_or_self(self, place: Place, offset: Offset) -> Place {
+  is_split = @is_split(place)
+  first = @blocks[place.number >> 6].first_quarter_of(place.number)
+  number = if is_split { first + offset.quarter(place.scale) } else { place.number }
+  Place { number: u32(number), scale: place.scale - u32(is_split) }
 }
 
 // Returns the leaf that holds a point of the root.
-pub inline fn CellTree.locate(self, point: Point) -> Place {
-  var place = @shortcut(point)
-  while @is_split(place) { place = @quarter(place, point) }
+pub inline fn CellTree.locate(self, offset: Offset) -> Place {
+  var place = @shortcut(offset)
+  while @is_split(place) { place = @quarter(place, offset) }
   place
 }
 
 // Returns where a leaf's bytes start.
 pub inline fn CellTree.start_of(self, leaf: Place) -> Size {
-  @blocks[leaf.number >> 6].start_of(leaf)
+  @blocks[leaf.number >> 6].start_of(leaf.number)
 }
+
+// Returns where there are `max_leaf_size` zeros.
+pub inline fn CellTree.blank_start(self) -> Size { @bytes.size - max_leaf_size }
 
 // Collects a tile's cells in depth-first order, with the quarters of each split cell in order.
 pub type Draft { cell: Cell, levels: List<Level> }
@@ -186,20 +198,20 @@ pub fn Draft.finish(self) -> Subtree fails TooLarge {
 
   grid = Grid(@cell, grid_depth(@cell, sizes.size / cells_per_shortcut))
   var subtree = Subtree { cell: @cell, grid, shortcuts: grid.new_squares(), blocks, sizes, bytes }
-  subtree.add_shortcuts(@cell, Place { number: 0, scale: @cell.scale })
+  subtree.add_shortcuts(@cell, 0)
   subtree
 }
 
-fn Subtree.add_shortcuts(edit self, cell: Cell, place: Place) {
+fn Subtree.add_shortcuts(edit self, cell: Cell, number: u32) {
   decreases cell.scale
 
-  block = @blocks[place.number >> 6]
-  if cell.scale <= @grid.scale or not block.is_split(place) {
-    return @grid.fill(edit @shortcuts, cell, u32(64 * place.number + place.scale))
+  block = @blocks[number >> 6]
+  if cell.scale <= @grid.scale or not block.is_split(number) {
+    return @grid.fill(edit @shortcuts, @cell, cell, 64 * number + u32(cell.scale))
   }
 
   for quarter in 0..4 {
-    @add_shortcuts(cell.quarter(quarter), block.quarter(place, quarter))
+    @add_shortcuts(cell.quarter(quarter), u32(block.first_quarter_of(number) + quarter))
   }
 }
 
@@ -218,8 +230,9 @@ pub fn CellTree.new(
   blocks.reserve_exact(subtrees.sum(subtree => subtree.blocks.size))
   for i, subtree in subtrees {
     first_number = to_id(64 * blocks.size)
-    top.fill(edit squares, subtree.cell, to_id(i))
-    tiles.push(Tile { grid: subtree.grid, first_shortcut: to_id(shortcuts.size), first_number })
+    top.fill(edit squares, root, subtree.cell, to_id(i))
+    origin = shortcuts.size - subtree.grid.position(root.offset_of(subtree.cell.corner))
+    tiles.push(Tile { origin, first_number, grid: subtree.grid })
     shortcuts.extend(subtree.shortcuts)
     for block in subtree.blocks {
       first_quarter = to_id(Int(first_number) + block.first_quarter)
@@ -233,6 +246,7 @@ pub fn CellTree.new(
     starts.push(starts[i] + subtree.bytes.size)
   }
 
+  _ = to_id(64 * blocks.size)
   var bytes = List.filled(starts[subtrees.size] + max_leaf_size, u8(0))
   parallel.parts(edit bytes, starts, (i, edit part) => {
     part.copy_from(subtrees[i].bytes)

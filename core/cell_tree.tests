@@ -1,4 +1,5 @@
 import random { Rng }
+import ./geometry { Point }
 
 // Splits cells at random, and fills each leaf with its position in `leaves`.
 fn grow(edit draft: Draft, cell: Cell, edit leaves: List<(Cell, Size)>, edit rng: Rng) {
@@ -31,7 +32,7 @@ test "every point is led to the leaf that holds it, and to all of that leaf's by
   for x in -5..27 {
     for y in 3..35 {
       point = Point { x: i32(x), y: i32(y) }
-      place = tree.locate(point)
+      place = tree.locate(root.offset_of(point))
       bytes = tree.bytes[tree.start_of(place)..]
       (cell, size) = leaves[bytes.load_le16(0)]
       expect cell.holds(point) and cell == root.part_holding(point, place.scale)

@@ -95,7 +95,7 @@ pub simd fn Clipped.clip(
   @covering.extend(whole.covering)
   @shapes.clear()
   for shape in whole.shapes {
-    if cell.quarter_toward(shape.bounds.low, cell.scale) == quarter { @shapes.push(shape) }
+    if cell.offset_of(shape.bounds.low).quarter(cell.scale) == quarter { @shapes.push(shape) }
   }
 
   @pieces.clear()

@@ -69,6 +69,31 @@ pub fn Cell.bounds(self) -> Bounds {
 
 pub fn Cell.holds(self, point: Point) -> Bool { @bounds().holds(point) }
 
+// How far a point is east and north of a cell's corner.
+pub data Offset { x: u32, y: u32 }
+
+// Returns the offset of a point of the cell. For any other point, `reaches` is false of the result.
+pub inline fn Cell.offset_of(self, point: Point) -> Offset {
+  claim @reaches(result) == @holds(point)
+  claim if @holds(point) {
+    result.x == point.x - @corner.x and result.y == point.y - @corner.y
+  }
+
+  Offset { x: u32.wrap(point.x -% @corner.x), y: u32.wrap(point.y -% @corner.y) }
+}
+
+pub inline fn Cell.reaches(self, offset: Offset) -> Bool { max(offset.x, offset.y) < 1 << @scale }
+
+// Its bit width is the scale of the smallest cell that holds both points, of those that splitting
+// makes.
+pub inline fn Offset.apart(self, other: Offset) -> Int { (@x ^ other.x) | (@y ^ other.y) }
+
+// Returns which quarter a point is in, of the cell of this scale that holds it.
+pub inline fn Offset.quarter(self, scale: Scale) -> Quarter {
+  // The offsets are doubled so that a scale of 0 needs no test.
+  (((2 * Int(@x)) >> scale) & 1) + (((4 * Int(@y)) >> scale) & 2)
+}
+
 pub fn Cell.quarter(self, quarter: Quarter) -> Cell {
   require @scale > 0
 
@@ -85,14 +110,6 @@ pub fn Cell.part_holding(self, point: Point, scale: Scale) -> Cell {
   x = @corner.x + (((Int(point.x) - @corner.x) >> scale) << scale)
   y = @corner.y + (((Int(point.y) - @corner.y) >> scale) << scale)
   Cell { corner: Point { x: i32(x), y: i32(y) }, scale }
-}
-
-// Returns which quarter of `part_holding(point, scale)` the point is in.
-pub fn Cell.quarter_toward(self, point: Point, scale: Scale) -> Quarter {
-  // The offsets are doubled so that a scale of 0 needs no test.
-  east = (2 * (Int(point.x) - @corner.x)) >> scale
-  north = (2 * (Int(point.y) - @corner.y)) >> scale
-  (east & 1) + 2 * (north & 1)
 }
 
 // Whether any part of the edge from a to b is in the cell.
@@ -129,4 +146,14 @@ pub fn crosses_ray(a: Point, b: Point, point: Point) -> Bool {
   } else {
     b.y <= point.y and side(a, b, point) > 0
   }
+}
+
+// Returns what `crosses_ray` and `is_on_edge` do, with one `side` and no branch that's hard to
+// predict.
+pub inline fn test_edge(a: Point, b: Point, point: Point) -> (Bool, Bool) {
+  claim result == (crosses_ray(a, b, point), is_on_edge(a, b, point))
+
+  turn = side(a, b, point)
+  if turn == 0 { return (false, is_on_edge(a, b, point)) }
+  (((a.y <= point.y) != (b.y <= point.y)) & ((turn < 0) == (a.y <= point.y)), false)
 }

@@ -7,7 +7,7 @@ import ./ids { Span }
 pub data Listed { covering: Span, runs: Span }
 
 // No sketch starts like this, since the last slot of a row can't have an edge.
-const listed_mark: u64 = 1 << 63
+pub const listed_mark: u64 = 1 << 63
 
 // Returns the number of bytes that it wrote.
 pub fn Listed.write(self, edit out: [u8]) -> Size {

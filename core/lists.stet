@@ -33,12 +33,22 @@ pub fn NewLists.finish(take self) -> List<Match> { @pool.finish() }
 // Puts matches in order of reserve. A reserve that's there several times is left there once, and is
 // flagged if any of them was.
 pub fn tidy(edit matches: List<Match>) {
-  var is_tidy = true
-  for i in 1..matches.size {
-    is_tidy = is_tidy & (matches[i - 1].reserve < matches[i].reserve)
+  // A short list is sorted by insertion, which gives up at a repeat.
+  var sorted = 1
+  while sorted < matches.size {
+    found = matches[sorted]
+    var at = sorted
+    while at > 0 and matches[at - 1].reserve > found.reserve {
+      matches[at] = matches[at - 1]
+      at -= 1
+    }
+
+    matches[at] = found
+    if sorted - at > 32 or (at > 0 and matches[at - 1].reserve == found.reserve) { break }
+    sorted += 1
   }
 
-  if is_tidy { return }
+  if sorted >= matches.size { return }
 
   matches.sort_by(found => 2 * Int(found.reserve) - Int(found.is_on_boundary))
   matches.dedup_by(found => found.reserve)

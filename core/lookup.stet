@@ -1,13 +1,13 @@
 // What an index holds, and the answer that it gives for one point.
 
+import hint
 import ./cell_tree { CellTree }
-import ./geometry { Point }
-import ./ids { Span }
+import ./geometry { Cell, Point, Scale }
+import ./ids { Span, no_id }
 import ./listed { Listed, is_listed }
-import ./lists { Match }
+import ./lists { Match, inside }
 import ./runs { Run }
-import ./sides { each_bit }
-import ./sketch { Sketch }
+import ./sketch { Sketch, pixel_at }
 
 pub data Contents {
   tree: CellTree,
@@ -17,32 +17,88 @@ pub data Contents {
   runs: List<Run>,
 }
 
-// Adds the reserves that contain a point to an empty list, in order.
-pub inline fn Contents.find(self, point: Point, edit out: List<Match>) {
-  if not @tree.root.holds(point) { return }
+// Returns the reserves that contain a point, in order.
+//
+// The fewer instructions that this takes, the sooner the processor can run ahead to the caller's
+// next lookup while it waits for this one's leaf. So all but the commonest case is kept out of
+// line.
+pub inline fn Contents.find(self, point: Point) -> List<Match> {
+  offset = @tree.root.offset_of(point)
+  if not @tree.root.reaches(offset) { return [] }
 
-  place = @tree.locate(point)
-  leaf = @tree.bytes[@tree.start_of(place)..]
-  cell = @tree.root.part_holding(point, place.scale)
-  if is_listed(leaf) {
-    spans = Listed.read(leaf)
-    @add(spans.covering, false, edit out)
-    runs.each_holder(spans.runs.of(@runs), @vertices, cell, point, (reserves, is_on_boundary) => {
-      @add(reserves, is_on_boundary, edit out)
-    })
-  } else {
-    drawn = Sketch { bytes: leaf }
-    var tally = drawn.tally(cell, point)
-    drawn.settle(edit tally, point, @vertices)
-    @add(drawn.covering(), false, edit out)
-    each_bit(drawn.holders(tally), slot => {
-      @add(Span.unpack(drawn.reserves(slot)), (drawn.touched(tally) >> slot) & 1 == 1, edit out)
-    })
+  place = @tree.locate(offset)
+  start = @tree.start_of(place)
+  sketch.prefetch(@tree.bytes, start)
+  drawn = Sketch.at(@tree.bytes, start)
+  (column, row) = (pixel_at(offset.x, place.scale), pixel_at(offset.y, place.scale))
+  view = drawn.view(column, row)
+  if view.unsure() != 0 { return @find_near_edge(drawn, place.scale, point) }
+  @list(drawn, view.slots.holders(view.tally()))
+}
+
+simd fn Contents.find_near_edge(self, drawn: Sketch, scale: Scale, point: Point) -> List<Match> {
+  hint.no_inline()
+  if is_listed(drawn.bytes) {
+    return @find_listed(Listed.read(drawn.bytes), @tree.root.part_holding(point, scale), point)
   }
 
-  lists.tidy(edit out)
+  offset = @tree.root.offset_of(point)
+  view = drawn.view(pixel_at(offset.x, scale), pixel_at(offset.y, scale))
+  tally = drawn.exact_tally(view, point, @vertices)
+  holders = view.slots.holders(tally)
+  if tally.touches == 0 {
+    @list(drawn, holders)
+  } else {
+    @merge(drawn, holders, view.slots.touched(tally))
+  }
+}
+
+// Returns the reserves that cover a sketch's cell or have one of these polygons.
+inline fn Contents.list(self, drawn: Sketch, holders: u64) -> List<Match> {
+  covering = drawn.covering()
+  first = Span.unpack(drawn.reserves(holders) * u32(holders != 0))
+  if (holders & (holders -% 1)) | ((covering.count | first.count) >> 1) != 0 {
+    return @merge(drawn, holders, 0)
+  }
+
+  // There are at most two, and their spans say which they are.
+  a = if covering.count == 0 { no_id } else { covering.start }
+  b = if (first.count == 0) | (first.start == a) { no_id } else { first.start }
+  var matches: List<Match> = [inside(min(a, b)), inside(max(a, b))]
+  matches.truncate(Int(a != no_id) + Int(b != no_id))
+  matches
+}
+
+simd fn Contents.merge(self, drawn: Sketch, holders: u64, touched: u64) -> List<Match> {
+  hint.no_inline()
+  var matches = List<Match>(), rest = holders
+  matches.reserve(12)
+  @add(drawn.covering(), false, edit matches)
+  while rest != 0 {
+    others = rest & (rest - 1)
+    @add(Span.unpack(drawn.reserves(rest)), touched & (rest ^ others) != 0, edit matches)
+    rest = others
+  }
+
+  lists.tidy(edit matches)
+  matches
+}
+
+fn Contents.find_listed(self, leaf: Listed, cell: Cell, point: Point) -> List<Match> {
+  var matches = List<Match>()
+  @add(leaf.covering, false, edit matches)
+  runs.each_holder(leaf.runs.of(@runs), @vertices, cell, point, (reserves, is_on_boundary) => {
+    @add(reserves, is_on_boundary, edit matches)
+  })
+
+  lists.tidy(edit matches)
+  matches
 }
 
 pub inline fn Contents.add(self, reserves: Span, is_on_boundary: Bool, edit out: List<Match>) {
+  if reserves.count == 1 {
+    return out.push(Match { reserve: reserves.start, is_on_boundary })
+  }
+
   for found in reserves.of(@lists.value) { out.push(Match { ..found, is_on_boundary }) }
 }

@@ -26,6 +26,8 @@ pub inline fn loose_ends(edges: u64) -> u64 { edges ^ (edges <<% 1) }
 
 pub inline fn is_odd(mask: u64) -> Bool { mask.count_ones() % 2 == 1 }
 
+pub inline fn all_but_first(mask: u64) -> u64 { mask & (mask -% 1) }
+
 // Calls `visit` with the position of each bit that's set, from the lowest up.
 pub inline fn each_bit(mask: u64, visit: fn(Int)) {
   var rest = mask

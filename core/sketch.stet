@@ -1,4 +1,4 @@
-// A leaf's runs, drawn on a grid of 254 by 254 pixels so that they fit in two or three cache lines.
+// A leaf's runs, drawn on a grid of 255 by 255 pixels so that they fit in two or three cache lines.
 //
 // A lookup compares the point's pixel with every vertex's at once. An edge that's wholly to one
 // side of that pixel counts the same for every point in it, so that's exact. Only the other edges,
@@ -14,7 +14,7 @@
 // - The position of each run's first vertex.
 
 import masks
-import ./geometry { Cell, Point, crosses_ray, is_on_edge }
+import ./geometry { Bounds, Cell, Point, Scale }
 import ./ids { Packed, Span }
 import ./runs { Run }
 import ./sides { Sides, each_bit, loose_ends, row_size }
@@ -27,33 +27,28 @@ const pixels_at = 29
 
 pub const max_size = 224
 
-// A sketch is read and written in whole rows, which may go this far past its start.
-pub const reach = pixels_at + 2 * row_size
+// A column or a row of pixels. What's before the cell has the lowest, and the cell has the others.
+// All that an answer needs of them is that, and that they keep their places' order.
+pub type Pixel = i8
 
-// The pixels of everything that's before the cell, and everything after it.
-const before: i8 = -128
-const after: i8 = 127
+const before: Pixel = -128
+const last_pixel: Pixel = 127
 
-// Maps one coordinate to pixels. All that an answer needs of this is that it keeps their order, and
-// that it gives `before` for just what's before the cell.
-type Ruler { low: i32, high: i32, shift: u32 }
-
-inline fn rulers(cell: Cell) -> (Ruler, Ruler) {
-  bounds = cell.bounds()
-  shift = u32(max(cell.scale - 8, 0))
-  (
-    Ruler { low: bounds.low.x, high: bounds.high.x, shift },
-    Ruler { low: bounds.low.y, high: bounds.high.y, shift },
-  )
+// Returns the pixel of a place in a cell, from its offset in that cell or any that holds it.
+pub inline fn pixel_at(offset: u32, scale: Scale) -> Pixel {
+  i8(max(((Int(offset) << 8) >> scale) & 255, 1) - 128)
 }
 
-inline fn Ruler.pixel(self, place: i32) -> i8 {
-  if place < @low { before } else if place > @high { after } else { @pixel_within(place) }
-}
-
-inline fn Ruler.pixel_within(self, place: i32) -> i8 {
-  offset = u32.wrap(place -% @low) >> (@shift & 31)
-  i8(i32(offset.clamp(1, 254)) - 128)
+// Does what `pixel_at` does, in 32-bit lanes, for a vertex that may be outside the cell.
+inline fn vertex_pixel(place: i32, low: i32, high: i32, scale: Scale) -> Pixel {
+  share = u32.wrap(place -% low) <<% ((32 - scale) & 31)
+  if place < low {
+    before
+  } else if place > high {
+    last_pixel
+  } else {
+    i8(i32(max(share >> 24, 1)) - 128)
+  }
 }
 
 pub fn has_room_for(runs: [Run]) -> Bool {
@@ -74,7 +69,7 @@ pub simd fn draw(
 
   if covering.count >= ids.count_mask { return none }
 
-  (across, up) = rulers(cell)
+  Bounds { low, high } = cell.bounds()
   var columns = [u8(0); row_size + 16], rows = [u8(0); row_size + 16], slots = 0
   var edges: u64 = 0, marks: u64 = 0, parities: u64 = 0
   for run in runs {
@@ -82,8 +77,13 @@ pub simd fn draw(
       some_vertices = vertices[run.start + done..run.start + done + 16]
       edit some_columns = columns[slots + done..slots + done + 16]
       edit some_rows = rows[slots + done..slots + done + 16]
-      for i in 0..16 { some_columns[i] = u8.wrap(across.pixel(some_vertices[i].x)) }
-      for i in 0..16 { some_rows[i] = u8.wrap(up.pixel(some_vertices[i].y)) }
+      for i in 0..16 {
+        some_columns[i] = u8.wrap(vertex_pixel(some_vertices[i].x, low.x, high.x, cell.scale))
+      }
+
+      for i in 0..16 {
+        some_rows[i] = u8.wrap(vertex_pixel(some_vertices[i].y, low.y, high.y, cell.scale))
+      }
     }
 
     last = u64(1) << (slots + run.edge_count)
@@ -117,106 +117,122 @@ pub simd fn draw(
   size
 }
 
-pub fn move_covering(edit bytes: [u8], to: u32) { bytes.store_le32(covering_at, to) }
+// Moves the span of a sketch's covering reserves along, unless it starts before `first_moved`.
+pub fn move_covering(edit bytes: [u8], first_moved: Size, distance: u32) {
+  start = bytes.load_le32(covering_at)
+  if start >= first_moved { bytes.store_le32(covering_at, start + distance) }
+}
 
-// The bytes from a sketch's start on.
-pub data Sketch { bytes: [u8] }
+// The bytes from a sketch's start on. If they're all zeros, it's of a cell with nothing in it.
+pub data Sketch { bytes: [u8] } where bytes.size == max_size
+
+pub inline fn Sketch.at(bytes: [u8], start: Size) -> Sketch {
+  from bytes
+
+  Sketch { bytes: bytes[start..start + max_size] }
+}
+
+// Asks for the cache lines that most sketches have.
+pub inline fn prefetch(bytes: [u8], start: Size) {
+  for line in 0..3 { bytes.prefetch(start + 64 * line) }
+}
 
 pub inline fn Sketch.covering(self) -> Span {
   Span { start: @bytes.load_le32(covering_at), count: @bytes[covering_at + 4] }
 }
 
-// Returns the reserves of the polygon that ends at a slot.
-pub inline fn Sketch.reserves(self, slot: Int) -> Packed {
-  earlier = @polygon_ends() & ((u64(1) << slot) - 1)
-  @bytes.load_le32(pixels_at + 2 * @slot_count() + 4 * earlier.count_ones())
+pub inline fn Sketch.slots(self) -> Slots {
+  Slots { edges: @bytes.load_le64(edges_at), marks: @bytes.load_le64(marks_at) }
 }
 
-pub inline fn Sketch.packed_covering(self) -> Packed {
-  (@covering().start <<% ids.count_bits) | @covering().count
-}
+// Returns where the polygons' reserves start, among the bytes.
+pub inline fn Sketch.reserves_at(self) -> Size { pixels_at + 2 * @slots().count() }
 
-// Returns the reserves of the first of some polygons, or none if there are no polygons.
-pub inline fn Sketch.first_reserves(self, polygons: u64) -> Packed {
-  earlier = @polygon_ends() & ((polygons ^ (polygons -% 1)) >> 1)
-  packed = @bytes.load_le32(pixels_at + 2 * @slot_count() + 4 * earlier.count_ones())
-  packed * u32(polygons != 0)
-}
-
-pub inline fn prefetch(bytes: [u8], start: Size) {
-  for line in 0..3 { bytes.prefetch(start + 64 * line) }
+// Returns the reserves of the first of some polygons, which are given by their last slots.
+pub inline fn Sketch.reserves(self, polygons: u64) -> Packed {
+  @bytes.load_le32(@reserves_at() + 4 * @slots().polygons_before(polygons).count_ones())
 }
 
 // Returns the position of a slot's vertex, among all of the index's.
 pub inline fn Sketch.vertex(self, slot: Int) -> Int {
-  starts_at = pixels_at + 2 * @slot_count() + 4 * @polygon_ends().count_ones()
-  run_ends = ~@edges() & ((u64(1) << slot) - 1)
-  @bytes.load_le32(starts_at + 4 * run_ends.count_ones()) + slot - run_ends.bit_width()
+  starts_at = @reserves_at() + 4 * @slots().polygon_ends().count_ones()
+  run_ends = ~@slots().edges & ((u64(1) << slot) - 1)
+  Int(@bytes.load_le32(starts_at + 4 * run_ends.count_ones())) + slot - run_ends.bit_width()
 }
 
-pub inline fn Sketch.edges(self) -> u64 { @bytes.load_le64(edges_at) }
-inline fn Sketch.marks(self) -> u64 { @bytes.load_le64(marks_at) }
-inline fn Sketch.slot_count(self) -> Int { @marks().bit_width() }
-inline fn Sketch.ring_ends(self) -> u64 { @marks() & ~@edges() }
-inline fn Sketch.polygon_ends(self) -> u64 { (@marks() & @edges()) <<% 1 }
-
-// A point's count of crossings, with a bit for each.
-pub data Tally {
-  flips: u64,
-  // The edges that are too near the point for the pixels to say, and so aren't counted yet.
-  unsure: u64,
-  // The slots that are west of the point's pixel.
-  west: u64,
-  // The edges that the point is on.
-  touches: u64 = 0,
-}
-
-// Counts what the pixels show, for a point of the cell.
-pub inline fn Sketch.tally(self, cell: Cell, point: Point) -> Tally {
-  (across, up) = rulers(cell)
-  (column, row) = (across.pixel_within(point.x), up.pixel_within(point.y))
-  bytes = @bytes[..reach]
-  columns = bytes[pixels_at..pixels_at + row_size]
-  rows = bytes[pixels_at + @slot_count()..pixels_at + @slot_count() + row_size]
-  sides = Sides {
-    west: masks.bitmask_x64(i => i8.wrap(columns[i]) < column),
-    east: masks.bitmask_x64(i => i8.wrap(columns[i]) > column),
-    south: masks.bitmask_x64(i => i8.wrap(rows[i]) < row),
-    north: masks.bitmask_x64(i => i8.wrap(rows[i]) > row),
-  }
-
-  // This is one more step of clipping, from the cell to the pixel.
-  edges = @edges()
-  tails = loose_ends(edges) & masks.bitmask_x64(i => i8.wrap(rows[i]) == before) & sides.west
-  Tally {
-    flips: bytes.load_le64(parities_at) ^ (edges & sides.passing_under()) ^ tails,
-    unsure: edges & ~sides.beyond(),
-    west: sides.west,
+// Compares every slot with a point's pixel.
+pub inline fn Sketch.view(self, column: Pixel, row: Pixel) -> View {
+  slots = @slots()
+  columns = @bytes[pixels_at..pixels_at + row_size]
+  rows = @bytes[pixels_at + slots.count()..pixels_at + slots.count() + row_size]
+  View {
+    slots,
+    parities: @bytes.load_le64(parities_at),
+    sides: Sides {
+      west: masks.bitmask_x64(i => i8.wrap(columns[i]) < column),
+      east: masks.bitmask_x64(i => i8.wrap(columns[i]) > column),
+      south: masks.bitmask_x64(i => i8.wrap(rows[i]) < row),
+      north: masks.bitmask_x64(i => i8.wrap(rows[i]) > row),
+    },
+    south_of_cell: masks.bitmask_x64(i => i8.wrap(rows[i]) == before),
   }
 }
 
-// Counts the edges that the pixels left unsure, from their real vertices.
-pub inline fn Sketch.settle(self, edit tally: Tally, point: Point, vertices: [Point]) {
-  each_bit(tally.unsure, slot => {
-    (a, b) = (vertices[@vertex(slot)], vertices[@vertex(slot) + 1])
-    a_has_tail = ((tally.west >> slot) & 1 == 1) & (a.y <= point.y)
-    b_has_tail = ((tally.west >> slot) & 2 == 2) & (b.y <= point.y)
-    tally.flips ^= u64(crosses_ray(a, b, point) != (a_has_tail != b_has_tail)) << slot
-    tally.touches |= u64(is_on_edge(a, b, point)) << slot
+// A sketch as it's seen from one pixel.
+pub data View {
+  slots: Slots = Slots {},
+  parities: u64 = 0,
+  sides: Sides = Sides {},
+  south_of_cell: u64 = 0,
+}
+
+// The edges that are too near the pixel to count the same for all of it.
+pub inline fn View.unsure(self) -> u64 { @slots.edges & ~@sides.beyond() }
+
+// A point's count, with a bit for each thing that flips it and for each edge that the point is on.
+pub data Tally { flips: u64, touches: u64 = 0 }
+
+// Counts all but the unsure edges. This is one more step of clipping, from the cell to the pixel.
+pub inline fn View.tally(self) -> Tally {
+  tails = loose_ends(@slots.edges) & @south_of_cell & @sides.west
+  Tally { flips: @parities ^ (@slots.edges & @sides.passing_under()) ^ tails }
+}
+
+// Counts every edge for a point of the pixel. The unsure ones need their real vertices.
+pub inline fn Sketch.exact_tally(self, view: View, point: Point, vertices: [Point]) -> Tally {
+  var tally = view.tally()
+  each_bit(view.unsure(), slot => {
+    [a, b] = vertices[@vertex(slot)..@vertex(slot) + 2] else panic("an edge has two ends")
+    tails = (view.sides.west >> slot) & (u64(a.y <= point.y) + 2 * u64(b.y <= point.y))
+    (crosses, touches) = geometry.test_edge(a, b, point)
+    tally.flips ^= ((u64(crosses) ^ tails ^ (tails >> 1)) & 1) << slot
+    if touches { tally.touches |= u64(1) << slot }
   })
 
-  tally.unsure = 0
+  tally
 }
 
-// Returns the last slot of each polygon that holds the point, once its tally is settled.
-pub inline fn Sketch.holders(self, tally: Tally) -> u64 {
+// How a sketch's slots make up edges, rings and polygons.
+pub data Slots { edges: u64 = 0, marks: u64 = 0 }
+
+inline fn Slots.count(self) -> Int { @marks.bit_width() }
+inline fn Slots.ring_ends(self) -> u64 { @marks & ~@edges }
+inline fn Slots.polygon_ends(self) -> u64 { (@marks & @edges) <<% 1 }
+
+// Returns the polygons that come before the first of some, or all of them if there aren't any.
+pub inline fn Slots.polygons_before(self, polygons: u64) -> u64 {
+  @polygon_ends() & ~polygons & (polygons -% 1)
+}
+
+// Returns the last slot of each polygon that holds the point.
+pub inline fn Slots.holders(self, tally: Tally) -> u64 {
   (rings, polygons) = (@ring_ends(), @polygon_ends())
   admitting = odd_groups(tally.flips, rings) | groups_with(tally.touches, rings)
   polygons & ~groups_with(rings & ~admitting, polygons)
 }
 
 // Returns the last slot of each polygon that has the point on one of its rings.
-pub inline fn Sketch.touched(self, tally: Tally) -> u64 {
+pub inline fn Slots.touched(self, tally: Tally) -> u64 {
   groups_with(tally.touches, @polygon_ends())
 }
 

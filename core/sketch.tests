@@ -47,10 +47,14 @@ test "a sketch finds the same polygons as the runs that it was drawn from" (seed
         point,
         (span, is_on) => expected.push((span, is_on)),
       )
-      var tally = sketch.tally(cell, point)
-      sketch.settle(edit tally, point, map.vertices)
-      each_bit(sketch.holders(tally), slot => {
-        given.push((Span.unpack(sketch.reserves(slot)), (sketch.touched(tally) >> slot) & 1 == 1))
+      offset = map.extent().offset_of(point)
+      view = sketch.view(pixel_at(offset.x, cell.scale), pixel_at(offset.y, cell.scale))
+      tally = sketch.exact_tally(view, point, map.vertices)
+      each_bit(view.slots.holders(tally), slot => {
+        polygon = u64(1) << slot
+        given.push(
+          (Span.unpack(sketch.reserves(polygon)), view.slots.touched(tally) & polygon != 0)
+        )
       })
 
       expect given == expected

@@ -5,14 +5,18 @@
 // stage are gathered into a list with no branch.
 
 import parallel
+import parallel
+import cpu/simd512
 import ./answers { Answers, OwnLists, Word }
-import ./cell_tree { CellTree, Place }
 import ./geometry { Point }
-import ./ids { Span }
+import ./group { Chosen, Each, GroupSize, group_size }
+import ./ids { Packed, Span }
 import ./listed { is_listed }
 import ./lists { Match }
+import ./locating { Located }
 import ./lookup { Contents }
-import ./sketch { Sketch, Tally }
+import ./sides { Sides }
+import ./sketch { Pixel, Sketch, Slots, View, pixel_at }
 import ./unions { Union, Unions }
 
 // There are enough parts to keep the cores evenly busy. More would each store the same unions
@@ -34,250 +38,211 @@ pub fn tag(contents: Contents, points: [Point]) -> Answers {
   Answers(words, part_bits, contents.lists, parts)
 }
 
-const group_size = 512
-
-// How many points ahead of the one being tested a leaf is asked for.
-const lead = 16
-
-// One of a group's points, and the cell that it has reached.
-type Descent { which: u32 = 0, number: u32 = 0, scale: u32 = 0 }
-
-// One of a group's points, and its leaf.
-type Visit { which: u32 = 0, scale: u32 = 0, start: Size = 0 }
-
-// A point that needs real vertices.
-type Doubt { visit: Visit = Visit {}, tally: Tally = Tally { flips: 0, unsure: 0, west: 0 } }
-
-// A point that's in more than one list of reserves.
-type Overlap { visit: Visit = Visit {}, holders: u64 = 0 }
-
-type Tagger {
-  own: OwnLists = OwnLists(),
-  unions: Unions = Unions(),
-  // The rest is scratch space for a group.
-  descents: List<Descent>,
-  leaves: List<Descent>,
-  visits: List<Visit>,
-  doubts: List<Doubt>,
-  overlaps: List<Overlap>,
-  keys: List<Union>,
-  matches: List<Match> = [],
-}
+// Fewer points than this aren't worth setting up a group for.
+const min_group_size = 16
 
 fn tag_part(contents: Contents, points: [Point], edit words: [Word]) -> OwnLists {
-  room = min(points.size, group_size)
-  var tagger = Tagger {
-    descents: List.filled(room, Descent {}),
-    leaves: List.filled(room, Descent {}),
-    visits: List.filled(room, Visit {}),
-    doubts: List.filled(room, Doubt {}),
-    overlaps: List.filled(room + 1, Overlap {}),
-    keys: List.filled(room, Union { first: 0, second: 0, third: 0 }),
+  var own = OwnLists()
+  if points.size < min_group_size {
+    for i, point in points { words[i] = find_alone(contents, point, edit own) }
+    return own
   }
 
+  var stages = Stages {}, chosen = Chosen {}, unions = Unions()
   for start in 0..points.size by group_size {
     end = min(start + group_size, points.size)
-    tagger.tag_group(contents, points[start..end], edit words[start..end])
-  }
-
-  tagger.own
-}
-
-fn Tagger.tag_group(edit self, contents: Contents, points: [Point], edit words: [Word]) {
-  count = descend(contents.tree, points, edit @descents, edit @leaves, edit @visits)
-  (doubt_count, sure_overlaps) =
-    test_leaves(contents, points, @visits[..count], edit words, edit @doubts, edit @overlaps)
-  overlap_count = @settle(contents, points, doubt_count, sure_overlaps, edit words)
-  @unite(contents, points, overlap_count, edit words)
-}
-
-// Sets a visit for each point that's on the map, and returns how many there are.
-simd fn descend(
-  tree: CellTree,
-  points: [Point],
-  edit descents: [Descent],
-  edit leaves: [Descent],
-  edit visits: [Visit],
-) -> Size {
-  var count = 0
-  for which, point in points {
-    if not tree.root.holds(point) { continue }
-    place = tree.shortcut(point)
-    descents[count] = Descent {
-      which: u32(which),
-      number: u32(place.number),
-      scale: u32(place.scale),
+    some_points = points[start..end]
+    edit some_words = words[start..end]
+    stages.located.set(contents.tree, some_points)
+    stages.view_leaves(contents.tree.bytes, some_points.size, points[end..])
+    stages.find_holders(some_points.size, edit chosen)
+    stages.settle_doubts(contents, some_points, edit chosen)
+    stages.set_words(contents.tree.bytes, edit some_words, edit chosen)
+    stages.unite(contents, edit chosen, edit unions, edit own, edit some_words)
+    for i in stages.rare {
+      some_words[i] = find_alone(contents, some_points[i], edit own)
     }
 
-    count += 1
+    stages.rare.clear()
   }
 
-  var left = count, done = 0
-  while left > 0 {
-    var kept = 0
-    for i in 0..left {
-      descent = descents[i]
-      place = Place { number: descent.number, scale: descent.scale }
-      is_split = tree.is_split(place)
-      next = tree.quarter(place, points[descent.which])
-      leaves[done] = descent
-      descents[kept] = Descent {
-        ..descent,
-        number: u32.wrap(next.number),
-        scale: u32.wrap(next.scale),
-      }
+  own
+}
 
-      kept += Int(is_split)
-      done += Int(not is_split)
+simd fn find_alone(contents: Contents, point: Point, edit own: OwnLists) -> Word {
+  own.add(contents.find(point))
+}
+
+// What the stages have found out about each of a group's points. Each fact has an array of its own,
+// so that the loops over them are vectorized.
+type Stages {
+  located: Located = Located(),
+  columns: Each<Pixel> = [0; group_size],
+  rows: Each<Pixel> = [0; group_size],
+  views: Views = Views {},
+  covering_starts: Each<u32> = [0; group_size],
+  covering_counts: Each<u32> = [0; group_size],
+  // Where the leaf has its polygons' reserves, among all of the tree's bytes.
+  reserves_at: Each<Size> = [0; group_size],
+  holders: Each<u64> = [0; group_size],
+  // The polygons that come before the first holder, and that holder's reserves.
+  passed: Each<u64> = [0; group_size],
+  first_reserves: Each<Packed> = [0; group_size],
+  unions: Each<Union> = [Union {}; group_size],
+  // The points that are to be chosen for the next stage.
+  flags: Each<u8> = [0; group_size],
+  // The points that no stage handles, such as those on a boundary.
+  rare: List<u8> = [],
+}
+
+type Views {
+  edges: Each<u64> = [0; group_size],
+  marks: Each<u64> = [0; group_size],
+  parities: Each<u64> = [0; group_size],
+  west: Each<u64> = [0; group_size],
+  east: Each<u64> = [0; group_size],
+  south: Each<u64> = [0; group_size],
+  north: Each<u64> = [0; group_size],
+  south_of_cell: Each<u64> = [0; group_size],
+}
+
+inline fn Views.set(edit self, i: Int, view: View) {
+  (@edges[i], @marks[i]) = (view.slots.edges, view.slots.marks)
+  (@west[i], @east[i]) = (view.sides.west, view.sides.east)
+  (@south[i], @north[i]) = (view.sides.south, view.sides.north)
+  (@parities[i], @south_of_cell[i]) = (view.parities, view.south_of_cell)
+}
+
+inline fn Views.at(self, i: Int) -> View {
+  View {
+    slots: Slots { edges: @edges[i], marks: @marks[i] },
+    parities: @parities[i],
+    sides: Sides { west: @west[i], east: @east[i], south: @south[i], north: @north[i] },
+    south_of_cell: @south_of_cell[i],
+  }
+}
+
+// How many points ahead of the one being viewed a leaf is asked for.
+const lead = 16
+
+// Reads each point's leaf. Meanwhile it asks for the next group's points.
+simd fn Stages.view_leaves(edit self, bytes: [u8], size: GroupSize, next_points: [Point]) {
+  for i in 0..lead { sketch.prefetch(bytes, @located.starts[i]) }
+  for i in 0..size {
+    @columns[i] = pixel_at(@located.offsets[i].x, @located.leaves[i].scale)
+    @rows[i] = pixel_at(@located.offsets[i].y, @located.leaves[i].scale)
+  }
+
+  for i in 0..size {
+    sketch.prefetch(bytes, @located.starts[(i + lead) % group_size])
+    next_points.prefetch(i)
+    drawn = Sketch.at(bytes, @located.starts[i])
+    @views.set(i, drawn.view(@columns[i], @rows[i]))
+    (@covering_starts[i], @covering_counts[i]) = (drawn.covering().start, drawn.covering().count)
+    @reserves_at[i] = @located.starts[i] + drawn.reserves_at()
+  }
+}
+
+inline fn Stages.set_holders(edit self, i: Int, slots: Slots, holders: u64) {
+  (@holders[i], @passed[i]) = (holders, slots.polygons_before(holders))
+}
+
+// Goes by the pixels alone, and chooses the points for which that may be wrong.
+simd fn Stages.find_holders(edit self, size: GroupSize, edit chosen: Chosen) {
+  simd512.enable()
+  for i in 0..size {
+    view = @views.at(i)
+    @set_holders(i, view.slots, view.slots.holders(view.tally()))
+    @flags[i] = u8((view.unsure() != 0) | (@covering_starts[i] >= ids.max_packed_start))
+  }
+
+  chosen.set(@flags, size)
+}
+
+simd fn Stages.settle_doubts(edit self, contents: Contents, points: [Point], edit chosen: Chosen) {
+  (bytes, vertices) = (contents.tree.bytes[..], contents.vertices[..])
+  chosen.retain(i => {
+    drawn = Sketch.at(bytes, @located.starts[i])
+    if is_listed(drawn.bytes) or @covering_starts[i] >= ids.max_packed_start {
+      @rare.push(i)
+      @holders[i] = 0
+      return false
     }
 
-    left = kept
-  }
+    // There are usually one or two unsure edges.
+    unsure = @views.at(i).unsure()
+    vertices.prefetch(drawn.vertex(unsure.trailing_zeros()) + 1)
+    vertices.prefetch(drawn.vertex(unsure.bit_width() - 1))
+    true
+  })
 
-  for i, leaf in leaves[..count] {
-    visits[i] = Visit {
-      which: leaf.which,
-      scale: leaf.scale,
-      start: tree.start_of(Place { number: leaf.number, scale: leaf.scale }),
-    }
+  for i in chosen.all() {
+    view = @views.at(i)
+    tally = Sketch.at(bytes, @located.starts[i]).exact_tally(view, points[i], vertices)
+    if tally.touches != 0 { @rare.push(i) }
+    @set_holders(i, view.slots, if tally.touches == 0 { view.slots.holders(tally) } else { 0 })
   }
-
-  count
 }
 
-simd fn test_leaves(
-  contents: Contents,
-  points: [Point],
-  visits: [Visit],
-  edit words: [Word],
-  edit doubts: [Doubt],
-  edit overlaps: [Overlap],
-) -> (Size, Size) {
-  bytes = contents.tree.bytes[..]
-  root = contents.tree.root
-  for visit in visits.first_items(lead) { sketch.prefetch(bytes, visit.start) }
+inline fn Stages.covering(self, i: Int) -> Packed {
+  (@covering_starts[i] <<% ids.count_bits) | @covering_counts[i]
+}
 
-  var doubt_count = 0, overlap_count = 0
-  for i, visit in visits {
-    sketch.prefetch(bytes, visits[min(i + lead, visits.size - 1)].start)
-    point = points[visit.which]
-    drawn = Sketch { bytes: bytes[visit.start..visit.start + sketch.max_size] }
-    tally = drawn.tally(root.part_holding(point, visit.scale), point)
-    is_sure = (tally.unsure == 0)
-      & (not is_listed(drawn.bytes))
-      & (drawn.covering().start < ids.max_packed_start)
-    doubts[doubt_count] = Doubt { visit, tally }
-    doubt_count += Int(not is_sure)
+// Sets the word of each point that's in at most one list of reserves, and chooses the others.
+simd fn Stages.set_words(edit self, bytes: [u8], edit words: [Word], edit chosen: Chosen) {
+  require words.size <= group_size
 
-    holders = drawn.holders(tally)
-    (word, is_single) = single_word(drawn, holders)
-    words[visit.which] = word
-    overlaps[overlap_count] = Overlap { visit, holders }
-    overlap_count += Int(is_sure & (not is_single))
+  simd512.enable()
+  for i in 0..words.size {
+    @first_reserves[i] = bytes.load_le32(@reserves_at[i] + 4 * @passed[i].count_ones())
   }
 
-  (doubt_count, overlap_count)
+  for i in 0..words.size {
+    holders = @holders[i]
+    words[i] = if holders == 0 { @covering(i) } else { @first_reserves[i] }
+    @flags[i] = u8((holders != 0) & ((@covering(i) != 0) | (sides.all_but_first(holders) != 0)))
+  }
+
+  chosen.set(@flags, words.size)
 }
 
-// Returns a point's word, and whether that's right, which it is unless the point is in two lists.
-inline fn single_word(drawn: Sketch, holders: u64) -> (Word, Bool) {
-  covering = drawn.packed_covering()
-  first = drawn.first_reserves(holders)
-  (covering | first, (holders & (holders -% 1) == 0) & ((covering == 0) | (holders == 0)))
-}
-
-simd fn Tagger.settle(
+simd fn Stages.unite(
   edit self,
   contents: Contents,
-  points: [Point],
-  doubt_count: Size,
-  sure_overlaps: Size,
-  edit words: [Word],
-) -> Size {
-  bytes = contents.tree.bytes[..]
-  vertices = contents.vertices[..]
-  for doubt in @doubts[..doubt_count] {
-    drawn = Sketch { bytes: bytes[doubt.visit.start..doubt.visit.start + sketch.max_size] }
-    if is_listed(drawn.bytes) or doubt.tally.unsure == 0 { continue }
-    vertices.prefetch(drawn.vertex(doubt.tally.unsure.trailing_zeros()) + 1)
-    vertices.prefetch(drawn.vertex(doubt.tally.unsure.bit_width() - 1))
-  }
-
-  var overlap_count = sure_overlaps
-  for i in 0..doubt_count {
-    visit = @doubts[i].visit
-    var tally = copy @doubts[i].tally
-    point = points[visit.which]
-    drawn = Sketch { bytes: bytes[visit.start..visit.start + sketch.max_size] }
-    if is_listed(drawn.bytes) or drawn.covering().start >= ids.max_packed_start {
-      words[visit.which] = @find_alone(contents, point)
-      continue
-    }
-
-    drawn.settle(edit tally, point, vertices)
-    if tally.touches != 0 {
-      words[visit.which] = @find_alone(contents, point)
-      continue
-    }
-
-    holders = drawn.holders(tally)
-    (word, is_single) = single_word(drawn, holders)
-    words[visit.which] = word
-    @overlaps[overlap_count] = Overlap { visit, holders }
-    overlap_count += Int(not is_single)
-  }
-
-  overlap_count
-}
-
-simd fn Tagger.unite(
-  edit self,
-  contents: Contents,
-  points: [Point],
-  count: Size,
+  edit chosen: Chosen,
+  edit known: Unions,
+  edit own: OwnLists,
   edit words: [Word],
 ) {
-  if count == 0 { return }
+  if chosen.count == 0 { return }
 
   bytes = contents.tree.bytes[..]
-  @unions.make_room(count)
-  var kept = 0
-  for i in 0..count {
-    Overlap { visit, holders } = @overlaps[i]
-    drawn = Sketch { bytes: bytes[visit.start..visit.start + sketch.max_size] }
-    others = holders & (holders - 1)
-    if others & (others -% 1) != 0 {
-      words[visit.which] = @find_alone(contents, points[visit.which])
-      continue
+  known.make_room(chosen.count)
+  chosen.retain(i => {
+    others = sides.all_but_first(@holders[i])
+    if sides.all_but_first(others) != 0 {
+      @rare.push(i)
+      return false
     }
 
-    union = Union {
-      first: drawn.packed_covering(),
-      second: drawn.first_reserves(holders),
-      third: drawn.first_reserves(others),
-    }
+    passed = @views.at(i).slots.polygons_before(others).count_ones()
+    other_reserves = bytes.load_le32(@reserves_at[i] + 4 * passed) * u32(others != 0)
+    @unions[i] = Union { first: @covering(i), second: @first_reserves[i], third: other_reserves }
+    known.prefetch(@unions[i])
+    true
+  })
 
-    @unions.prefetch(union)
-    (@keys[kept], @overlaps[kept].visit.which) = (union, visit.which)
-    kept += 1
-  }
-
-  for i in 0..kept {
-    union = @keys[i]
-    words[@overlaps[i].visit.which] = @unions.get_or_add(union, () => {
-      @matches.clear()
+  var matches = List<Match>()
+  for i in chosen.all() {
+    union = @unions[i]
+    words[i] = known.get_or_add(union, () => {
+      matches.clear()
       for list in [union.first, union.second, union.third] {
-        contents.add(Span.unpack(list), false, edit @matches)
+        contents.add(Span.unpack(list), false, edit matches)
       }
 
-      lists.tidy(edit @matches)
-      @own.add(@matches)
+      lists.tidy(edit matches)
+      own.add(matches)
     })
   }
-}
-
-simd fn Tagger.find_alone(edit self, contents: Contents, point: Point) -> Word {
-  @matches.clear()
-  contents.find(point, edit @matches)
-  @own.add(@matches)
 }

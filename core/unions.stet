@@ -4,13 +4,13 @@ import ./answers { Word }
 import ./ids { Packed }
 
 // Two or three lists. The first two aren't both empty, so no union is all zeros.
-pub data Union { first: Packed, second: Packed, third: Packed }
+pub data Union { first: Packed = 0, second: Packed = 0, third: Packed = 0 }
 
 // A hash table with linear probing. Unlike a Map, it can be asked to fetch an entry in advance.
 pub type Unions { entries: List<Entry> = [], shift: Int = 64, count: Size = 0 }
 
 // It's free if its word is 0, which is the word of the empty list.
-type Entry { union: Union = Union { first: 0, second: 0, third: 0 }, word: Word = 0 }
+type Entry { union: Union = Union {}, word: Word = 0 }
 
 pub fn Unions.new() -> Unions { Unions {} }
 
