@@ -5,6 +5,9 @@
 
 pub const row_size = 64
 
+// A position in a row.
+pub type Slot = Int where 0 <= it < row_size
+
 // The vertices of a row that are beyond each side of a rectangle.
 pub data Sides { west: u64 = 0, east: u64 = 0, south: u64 = 0, north: u64 = 0 }
 
@@ -29,7 +32,7 @@ pub inline fn is_odd(mask: u64) -> Bool { mask.count_ones() % 2 == 1 }
 pub inline fn all_but_first(mask: u64) -> u64 { mask & (mask -% 1) }
 
 // Calls `visit` with the position of each bit that's set, from the lowest up.
-pub inline fn each_bit(mask: u64, visit: fn(Int)) {
+pub inline fn each_bit(mask: u64, visit: fn(Slot)) {
   var rest = mask
   while rest != 0 {
     visit(rest.trailing_zeros())

@@ -17,7 +17,7 @@ import masks
 import ./geometry { Bounds, Cell, Point, Scale }
 import ./ids { Packed, Span }
 import ./runs { Run }
-import ./sides { Sides, each_bit, loose_ends, row_size }
+import ./sides { Sides, Slot, each_bit, loose_ends, row_size }
 
 const edges_at = 0
 const marks_at = 8
@@ -154,7 +154,7 @@ pub inline fn Sketch.reserves(self, polygons: u64) -> Packed {
 }
 
 // Returns the position of a slot's vertex, among all of the index's.
-pub inline fn Sketch.vertex(self, slot: Int) -> Int {
+pub inline fn Sketch.vertex(self, slot: Slot) -> Int {
   starts_at = @reserves_at() + 4 * @slots().polygon_ends().count_ones()
   run_ends = ~@slots().edges & ((u64(1) << slot) - 1)
   Int(@bytes.load_le32(starts_at + 4 * run_ends.count_ones())) + slot - run_ends.bit_width()
@@ -202,14 +202,29 @@ pub inline fn View.tally(self) -> Tally {
 pub inline fn Sketch.exact_tally(self, view: View, point: Point, vertices: [Point]) -> Tally {
   var tally = view.tally()
   each_bit(view.unsure(), slot => {
-    [a, b] = vertices[@vertex(slot)..@vertex(slot) + 2] else panic("an edge has two ends")
-    tails = (view.sides.west >> slot) & (u64(a.y <= point.y) + 2 * u64(b.y <= point.y))
-    (crosses, touches) = geometry.test_edge(a, b, point)
-    tally.flips ^= ((u64(crosses) ^ tails ^ (tails >> 1)) & 1) << slot
-    if touches { tally.touches |= u64(1) << slot }
+    edge = test_unsure_edge(vertices, @vertex(slot), view.sides.west, slot, point)
+    tally = Tally { flips: tally.flips ^ edge.flips, touches: tally.touches | edge.touches }
   })
 
   tally
+}
+
+// Counts the edge at a slot, given its first vertex and the slots that are west of the point's
+// pixel.
+pub inline fn test_unsure_edge(
+  vertices: [Point],
+  vertex: Int,
+  west: u64,
+  slot: Slot,
+  point: Point,
+) -> Tally {
+  (a, b) = (vertices[vertex], vertices[vertex + 1])
+  tails = (west >> slot) & (u64(a.y <= point.y) + 2 * u64(b.y <= point.y))
+  (crosses, touches) = geometry.test_edge(a, b, point)
+  Tally {
+    flips: ((u64(crosses) ^ tails ^ (tails >> 1)) & 1) << slot,
+    touches: u64(touches) << slot,
+  }
 }
 
 // How a sketch's slots make up edges, rings and polygons.

@@ -15,7 +15,7 @@ import ./listed { is_listed }
 import ./lists { Match }
 import ./locating { Located }
 import ./lookup { Contents }
-import ./sides { Sides }
+import ./sides { Sides, Slot, each_bit }
 import ./sketch { Pixel, Sketch, Slots, View, pixel_at }
 import ./unions { Union, Unions }
 
@@ -55,8 +55,8 @@ fn tag_part(contents: Contents, points: [Point], edit words: [Word]) -> OwnLists
     edit some_words = words[start..end]
     stages.located.set(contents.tree, some_points)
     stages.view_leaves(contents.tree.bytes, some_points.size, points[end..])
-    stages.find_holders(some_points.size, edit chosen)
-    stages.settle_doubts(contents, some_points, edit chosen)
+    stages.find_doubts(contents, some_points.size, edit chosen)
+    stages.find_holders(contents.vertices, some_points)
     stages.set_words(contents.tree.bytes, edit some_words, edit chosen)
     stages.unite(contents, edit chosen, edit unions, edit own, edit some_words)
     for i in stages.rare {
@@ -84,6 +84,8 @@ type Stages {
   covering_counts: Each<u32> = [0; group_size],
   // Where the leaf has its polygons' reserves, among all of the tree's bytes.
   reserves_at: Each<Size> = [0; group_size],
+  unsure: Each<u64> = [0; group_size],
+  doubts: List<Doubt> = [],
   holders: Each<u64> = [0; group_size],
   // The polygons that come before the first holder, and that holder's reserves.
   passed: Each<u64> = [0; group_size],
@@ -94,6 +96,9 @@ type Stages {
   // The points that no stage handles, such as those on a boundary.
   rare: List<u8> = [],
 }
+
+// An unsure edge of the point at a position.
+type Doubt { vertex: Int, slot: Slot, position: u8 }
 
 type Views {
   edges: Each<u64> = [0; group_size],
@@ -143,44 +148,54 @@ simd fn Stages.view_leaves(edit self, bytes: [u8], size: GroupSize, next_points:
   }
 }
 
-inline fn Stages.set_holders(edit self, i: Int, slots: Slots, holders: u64) {
-  (@holders[i], @passed[i]) = (holders, slots.polygons_before(holders))
-}
-
-// Goes by the pixels alone, and chooses the points for which that may be wrong.
-simd fn Stages.find_holders(edit self, size: GroupSize, edit chosen: Chosen) {
+// Lists the unsure edges, and asks for their vertices.
+simd fn Stages.find_doubts(edit self, contents: Contents, size: GroupSize, edit chosen: Chosen) {
   simd512.enable()
   for i in 0..size {
-    view = @views.at(i)
-    @set_holders(i, view.slots, view.slots.holders(view.tally()))
-    @flags[i] = u8((view.unsure() != 0) | (@covering_starts[i] >= ids.max_packed_start))
+    @unsure[i] = @views.at(i).unsure()
+    @flags[i] = u8((@unsure[i] != 0) | (@covering_starts[i] >= ids.max_packed_start))
   }
 
   chosen.set(@flags, size)
-}
-
-simd fn Stages.settle_doubts(edit self, contents: Contents, points: [Point], edit chosen: Chosen) {
+  @doubts.clear()
   (bytes, vertices) = (contents.tree.bytes[..], contents.vertices[..])
-  chosen.retain(i => {
+  for i in chosen.all() {
     drawn = Sketch.at(bytes, @located.starts[i])
     if is_listed(drawn.bytes) or @covering_starts[i] >= ids.max_packed_start {
+      // With no polygons, it's left alone by the other stages.
+      @views.marks[i] = 0
       @rare.push(i)
-      @holders[i] = 0
-      return false
+      continue
     }
 
-    // There are usually one or two unsure edges.
-    unsure = @views.at(i).unsure()
-    vertices.prefetch(drawn.vertex(unsure.trailing_zeros()) + 1)
-    vertices.prefetch(drawn.vertex(unsure.bit_width() - 1))
-    true
-  })
+    each_bit(@unsure[i], slot => {
+      vertex = drawn.vertex(slot)
+      vertices.prefetch(vertex)
+      vertices.prefetch(vertex + 1)
+      @doubts.push(Doubt { vertex, slot, position: i })
+    })
+  }
+}
 
-  for i in chosen.all() {
+// Counts the unsure edges into the views' parities, and then finds who holds each point.
+simd fn Stages.find_holders(edit self, vertices: [Point], points: [Point]) {
+  require points.size <= group_size
+
+  simd512.enable()
+  for doubt in @doubts {
+    i = doubt.position
+    edge = sketch.test_unsure_edge(vertices, doubt.vertex, @views.west[i], doubt.slot, points[i])
+    @views.parities[i] ^= edge.flips
+    if edge.touches != 0 and @views.marks[i] != 0 {
+      @views.marks[i] = 0
+      @rare.push(i)
+    }
+  }
+
+  for i in 0..points.size {
     view = @views.at(i)
-    tally = Sketch.at(bytes, @located.starts[i]).exact_tally(view, points[i], vertices)
-    if tally.touches != 0 { @rare.push(i) }
-    @set_holders(i, view.slots, if tally.touches == 0 { view.slots.holders(tally) } else { 0 })
+    @holders[i] = view.slots.holders(view.tally())
+    @passed[i] = view.slots.polygons_before(@holders[i])
   }
 }
 
