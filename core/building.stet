@@ -7,7 +7,7 @@ import ./geometry { Cell }
 import ./ids { Span, TooLarge, to_id }
 import ./listed { Listed, is_listed }
 import ./list_pool { ListPool }
-import ./lists { Match, NewLists }
+import ./lists { Match, NewLists, tidy }
 import ./lookup { Contents }
 import ./outlines { Outlines }
 import ./runs { Run }
@@ -32,6 +32,11 @@ fn Options.may_split(self, cell: Cell, depth: Int, clipped: Clipped) -> Bool {
     and (depth < @long_edge_depth or 2 * clipped.vertex_count() > clipped.edge_count())
 }
 
+// Whether a cell with few enough edges is split anyway, if they don't fit in a sketch.
+fn Options.splits_to_fit(self, edge_count: Int) -> Bool {
+  @max_edges < row_size and edge_count > 16
+}
+
 // A cell with no more edges than this is one tile, as more would cost more than they saved.
 const tile_edges = 2048
 
@@ -50,7 +55,7 @@ pub fn build(take outlines: Outlines, options: Options) -> Contents fails TooLar
   shapes_end = table.size
   for tile in take built {
     moves.push((to_id(table.size - shapes_end), to_id(all_runs.size)))
-    table.extend(tile.coverings)
+    table.extend(tile.lists)
     all_runs.extend(tile.runs)
     subtrees.push(tile.subtree)
   }
@@ -72,11 +77,11 @@ fn move_spans(edit leaf: [u8], shapes_end: Size, lists_by: u32, runs_by: u32) {
     spans.runs.start += runs_by
     _ = spans.write(edit leaf)
   } else {
-    sketch.move_covering(edit leaf, shapes_end, lists_by)
+    sketch.move_lists(edit leaf, shapes_end, lists_by)
   }
 }
 
-type BuiltTile { subtree: Subtree, coverings: List<Match>, runs: List<Run> }
+type BuiltTile { subtree: Subtree, lists: List<Match>, runs: List<Run> }
 
 // Builds the tiles in a cell, on all cores.
 fn build_tiles(
@@ -91,12 +96,12 @@ fn build_tiles(
 
   is_crowded = clipped.edge_count() > max(tile_edges, options.max_edges)
   if not (is_crowded and depth < top_depth and options.may_split(cell, depth, clipped)) {
-    var builder = Builder { options, draft: Draft(cell), coverings: NewLists(outlines.lists.size) }
+    var builder = Builder { options, draft: Draft(cell), lists: NewLists(outlines.lists.size) }
     builder.add_cell(cell, depth, edit clipped, outlines)
     return [
       BuiltTile {
         subtree: builder.draft.finish(),
-        coverings: builder.coverings.finish(),
+        lists: builder.lists.finish(),
         runs: builder.listed_runs.finish(),
       },
     ]
@@ -117,10 +122,13 @@ fn build_tiles(
 type Builder {
   options: Options,
   draft: Draft,
-  coverings: NewLists,
+  lists: NewLists,
+  known_unions: Map<(Span, Span), Span> = Map(),
   listed_runs: ListPool<Run> = ListPool(),
   // The rest is scratch space, which saves allocating it for each cell.
   runs: List<Run> = [],
+  unions: List<Span> = [],
+  matches: List<Match> = [],
   spares: List<(Clipped, List<Halves>)> = [],
 }
 
@@ -131,9 +139,9 @@ fn Builder.add_cell(edit self, cell: Cell, depth: Int, edit clipped: Clipped, ou
   may_split = @options.may_split(cell, depth, clipped)
   if not may_split or clipped.edge_count() <= @options.max_edges {
     clipped.list_runs(outlines, edit @runs)
-    fits = sketch.has_room_for(@runs)
-    if fits or not may_split or @options.max_edges >= row_size {
-      return @add_leaf(cell, @coverings.add(clipped.covering), fits, outlines)
+    fits = sketch.has_room_for(clipped.covering.size, @runs)
+    if fits or not may_split or not @options.splits_to_fit(clipped.edge_count()) {
+      return @add_leaf(cell, clipped.covering, fits, outlines)
     }
   }
 
@@ -149,15 +157,30 @@ fn Builder.add_cell(edit self, cell: Cell, depth: Int, edit clipped: Clipped, ou
 }
 
 // Adds the leaf whose runs are in `runs`.
-fn Builder.add_leaf(edit self, cell: Cell, covering: Span, fits: Bool, outlines: Outlines)
+fn Builder.add_leaf(edit self, cell: Cell, covered_by: [Match], fits: Bool, outlines: Outlines)
     fails TooLarge {
+  covering = @lists.add(covered_by)
   var bytes = [u8(0); max_leaf_size]
-  if fits and sketch.draw(cell, covering, @runs, outlines.vertices, edit bytes) is some(size) {
+  if not (fits and sketch.can_name(covering.count, @runs)) {
+    // Leaves along a long edge have the same runs, so those are shared too.
+    size = Listed { covering, runs: Span(@listed_runs.add(@runs), @runs.size) }.write(edit bytes)
     return @draft.add_leaf(cell, bytes, size)
   }
 
-  // Leaves along a long edge have the same runs, so those are shared too.
-  spans = Listed { covering, runs: Span(@listed_runs.add(@runs), @runs.size) }
-  size = spans.write(edit bytes)
+  @unions.clear()
+  if sketch.has_unions(covering.count) {
+    for run in @runs {
+      if run.ends is not :polygon { continue }
+      @unions.push(@known_unions.get_or_insert_by((covering, run.reserves), () => {
+        @matches.clear()
+        @matches.extend(covered_by)
+        @matches.extend(run.reserves.of(outlines.lists))
+        tidy(edit @matches)
+        @lists.add(@matches)
+      }))
+    }
+  }
+
+  size = sketch.draw(cell, @runs, covering, @unions, outlines.vertices, edit bytes)
   @draft.add_leaf(cell, bytes, size)
 }

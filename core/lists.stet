@@ -33,23 +33,25 @@ pub fn NewLists.finish(take self) -> List<Match> { @pool.finish() }
 // Puts matches in order of reserve. A reserve that's there several times is left there once, and is
 // flagged if any of them was.
 pub fn tidy(edit matches: List<Match>) {
-  // A short list is sorted by insertion, which gives up at a repeat.
-  var sorted = 1
-  while sorted < matches.size {
-    found = matches[sorted]
-    var at = sorted
-    while at > 0 and matches[at - 1].reserve > found.reserve {
-      matches[at] = matches[at - 1]
-      at -= 1
-    }
-
-    matches[at] = found
-    if sorted - at > 32 or (at > 0 and matches[at - 1].reserve == found.reserve) { break }
-    sorted += 1
+  if matches.size > 64 and not matches.is_sorted_by(found => found.reserve) {
+    matches.sort_by(found => found.reserve)
   }
 
-  if sorted >= matches.size { return }
+  // The rest is an insertion sort that leaves out repeats.
+  var kept = 0
+  for i in 0..matches.size {
+    found = matches[i]
+    var at = kept
+    while at > 0 and matches[at - 1].reserve > found.reserve { at -= 1 }
+    if at > 0 and matches[at - 1].reserve == found.reserve {
+      if found.is_on_boundary { matches[at - 1].is_on_boundary = true }
+      continue
+    }
 
-  matches.sort_by(found => 2 * Int(found.reserve) - Int(found.is_on_boundary))
-  matches.dedup_by(found => found.reserve)
+    for later in reverse at..kept { matches[later + 1] = matches[later] }
+    matches[at] = found
+    kept += 1
+  }
+
+  matches.truncate(kept)
 }

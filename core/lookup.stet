@@ -3,10 +3,11 @@
 import hint
 import ./cell_tree { CellTree }
 import ./geometry { Cell, Point, Scale }
-import ./ids { Span, no_id }
+import ./ids { Span }
 import ./listed { Listed, is_listed }
 import ./lists { Match, inside }
 import ./runs { Run }
+import ./sides { all_but_first, each_bit }
 import ./sketch { Sketch, pixel_at }
 
 pub data Contents {
@@ -55,30 +56,25 @@ simd fn Contents.find_near_edge(self, drawn: Sketch, scale: Scale, point: Point)
 
 // Returns the reserves that cover a sketch's cell or have one of these polygons.
 inline fn Contents.list(self, drawn: Sketch, holders: u64) -> List<Match> {
-  covering = drawn.covering()
-  first = Span.unpack(drawn.reserves(holders) * u32(holders != 0))
-  if (holders & (holders -% 1)) | ((covering.count | first.count) >> 1) != 0 {
-    return @merge(drawn, holders, 0)
-  }
+  entry = drawn.entry(holders)
+  if (all_but_first(holders) != 0) | (not entry.is_whole()) { return @merge(drawn, holders, 0) }
+  if entry.size > 1 { return entry.span().of(@lists.value).list() }
 
-  // There are at most two, and their spans say which they are.
-  a = if covering.count == 0 { no_id } else { covering.start }
-  b = if (first.count == 0) | (first.start == a) { no_id } else { first.start }
-  var matches: List<Match> = [inside(min(a, b)), inside(max(a, b))]
-  matches.truncate(Int(a != no_id) + Int(b != no_id))
+  // A list of one reserve starts at that reserve. Whether there is one can't be predicted.
+  var matches: List<Match> = [inside(entry.start)]
+  matches.truncate(entry.size)
   matches
 }
 
 simd fn Contents.merge(self, drawn: Sketch, holders: u64, touched: u64) -> List<Match> {
   hint.no_inline()
-  var matches = List<Match>(), rest = holders
+  var matches = List<Match>()
   matches.reserve(12)
-  @add(drawn.covering(), false, edit matches)
-  while rest != 0 {
-    others = rest & (rest - 1)
-    @add(Span.unpack(drawn.reserves(rest)), touched & (rest ^ others) != 0, edit matches)
-    rest = others
-  }
+  @add(drawn.entry(0).span(), false, edit matches)
+  each_bit(holders, slot => {
+    polygon = u64(1) << slot
+    @add(drawn.own_reserves(polygon), touched & polygon != 0, edit matches)
+  })
 
   lists.tidy(edit matches)
   matches

@@ -8,22 +8,21 @@
 // - A mask of the edges.
 // - A mask with the last slot of each ring, and the last but one of each polygon.
 // - A mask that's odd within a ring's slots if the ring's count starts out odd.
-// - The reserves that cover the cell, as a start in four bytes and a count in one.
 // - Each slot's column of pixels, and then each slot's row.
-// - Each polygon's reserves, as a packed span.
+// - An Entry for the reserves that cover the cell, and one for a point in each polygon.
 // - The position of each run's first vertex.
+// - If the sketch `has_unions`, an Entry for each polygon's own reserves, for its boundary.
 
 import masks
 import ./geometry { Bounds, Cell, Point, Scale }
-import ./ids { Packed, Span }
+import ./ids { Span }
 import ./runs { Run }
 import ./sides { Sides, Slot, each_bit, loose_ends, row_size }
 
 const edges_at = 0
 const marks_at = 8
 const parities_at = 16
-const covering_at = 24
-const pixels_at = 29
+const pixels_at = 24
 
 pub const max_size = 224
 
@@ -51,23 +50,58 @@ inline fn vertex_pixel(place: i32, low: i32, high: i32, scale: Scale) -> Pixel {
   }
 }
 
-pub fn has_room_for(runs: [Run]) -> Bool {
-  slots = runs.sum(run => Int(run.edge_count) + 1)
-  polygons = runs.count(run => run.ends is :polygon)
-  slots <= row_size and pixels_at + 2 * slots + 4 * (polygons + runs.size) <= max_size
+// A span of the table of lists, in five bytes. The top bit of `size` is set if the list leaves out
+// the reserves that cover the cell, and so isn't a whole answer.
+pub data Entry { start: u32, size: u8 }
+
+pub const entry_size = 5
+
+const partial_bit: u8 = 128
+
+pub inline fn Entry.is_whole(self) -> Bool { @size < partial_bit }
+pub inline fn Entry.span(self) -> Span { Span { start: @start, count: @size % partial_bit } }
+
+pub inline fn Entry.read(bytes: [u8], at: Int) -> Entry {
+  Entry { start: bytes.load_le32(at), size: bytes[at + 4] }
 }
 
-// Draws a cell's runs and returns the sketch's size, or none if a list of reserves can't be packed.
+// Writes an entry at `size`, and moves that past it.
+inline fn add_entry(edit out: [u8], edit size: Size, span: Span, is_whole: Bool) {
+  out.store_le32(size, span.start)
+  out[size + 4] = u8(span.count) + if is_whole { 0 } else { partial_bit }
+  size += entry_size
+}
+
+// More covering reserves than this would take too much room, if they were repeated for each
+// polygon.
+const max_repeated = 12
+
+// Whether a sketch gives each polygon a list of its own reserves together with the covering ones.
+pub inline fn has_unions(covering_count: Size) -> Bool { 1 <= covering_count <= max_repeated }
+
+pub fn has_room_for(covering_count: Size, runs: [Run]) -> Bool {
+  slots = runs.sum(run => Int(run.edge_count) + 1)
+  polygons = runs.count(run => run.ends is :polygon)
+  entries = 1 + polygons * (1 + Int(has_unions(covering_count)))
+  slots <= row_size and pixels_at + 2 * slots + entry_size * entries + 4 * runs.size <= max_size
+}
+
+// Whether each list of reserves is short enough for an entry.
+pub fn can_name(covering_count: Size, runs: [Run]) -> Bool {
+  covering_count < partial_bit and runs.all(run => run.reserves.count < partial_bit - max_repeated)
+}
+
+// Draws a cell's runs, and returns the sketch's size. If it `has_unions`, there's one for each
+// polygon.
 pub simd fn draw(
   cell: Cell,
-  covering: Span,
   runs: [Run],
+  covering: Span,
+  unions: [Span],
   vertices: [Point],
   edit out: [u8],
-) -> Size? {
+) -> Size {
   require out.size == max_size
-
-  if covering.count >= ids.count_mask { return none }
 
   Bounds { low, high } = cell.bounds()
   var columns = [u8(0); row_size + 16], rows = [u8(0); row_size + 16], slots = 0
@@ -98,15 +132,14 @@ pub simd fn draw(
   out.store_le64(edges_at, edges)
   out.store_le64(marks_at, marks)
   out.store_le64(parities_at, parities ^ (loose_ends(edges) & southwest))
-  out.store_le32(covering_at, covering.start)
-  out[covering_at + 4] = u8(covering.count)
   out[pixels_at..pixels_at + row_size].copy_from(columns[..row_size])
   out[pixels_at + slots..pixels_at + slots + row_size].copy_from(rows[..row_size])
 
-  var size = pixels_at + 2 * slots
-  for run in runs {
-    out.store_le32(size, try run.reserves.packed())
-    size += 4 * Int(run.ends is :polygon)
+  var size: Size = pixels_at + 2 * slots
+  add_entry(edit out, edit size, covering, is_whole: true)
+  for union in unions { add_entry(edit out, edit size, union, is_whole: true) }
+  if unions.is_empty() {
+    add_own_entries(edit out, edit size, runs, is_whole: covering.count == 0)
   }
 
   for run in runs {
@@ -114,13 +147,24 @@ pub simd fn draw(
     size += 4
   }
 
+  if not unions.is_empty() { add_own_entries(edit out, edit size, runs, is_whole: false) }
   size
 }
 
-// Moves the span of a sketch's covering reserves along, unless it starts before `first_moved`.
-pub fn move_covering(edit bytes: [u8], first_moved: Size, distance: u32) {
-  start = bytes.load_le32(covering_at)
-  if start >= first_moved { bytes.store_le32(covering_at, start + distance) }
+inline fn add_own_entries(edit out: [u8], edit size: Size, runs: [Run], is_whole: Bool) {
+  for run in runs {
+    if run.ends is :polygon { add_entry(edit out, edit size, run.reserves, is_whole) }
+  }
+}
+
+// Moves the spans of a sketch's lists along, apart from those that start before `first_moved`.
+pub fn move_lists(edit bytes: [u8], first_moved: Size, distance: u32) {
+  slots = Slots { edges: bytes.load_le64(edges_at), marks: bytes.load_le64(marks_at) }
+  for number in 0..=slots.polygon_ends().count_ones() {
+    at = slots.entries_at() + entry_size * number
+    start = bytes.load_le32(at)
+    if start >= first_moved { bytes.store_le32(at, start + distance) }
+  }
 }
 
 // The bytes from a sketch's start on. If they're all zeros, it's of a cell with nothing in it.
@@ -137,27 +181,36 @@ pub inline fn prefetch(bytes: [u8], start: Size) {
   for line in 0..3 { bytes.prefetch(start + 64 * line) }
 }
 
-pub inline fn Sketch.covering(self) -> Span {
-  Span { start: @bytes.load_le32(covering_at), count: @bytes[covering_at + 4] }
-}
-
 pub inline fn Sketch.slots(self) -> Slots {
   Slots { edges: @bytes.load_le64(edges_at), marks: @bytes.load_le64(marks_at) }
 }
 
-// Returns where the polygons' reserves start, among the bytes.
-pub inline fn Sketch.reserves_at(self) -> Size { pixels_at + 2 * @slots().count() }
+// Returns the entry of the first of some polygons, which are given by their last slots. For none,
+// it's the entry of the covering reserves.
+pub inline fn Sketch.entry(self, polygons: u64) -> Entry {
+  slots = @slots()
+  Entry.read(
+    @bytes,
+    slots.entries_at() + entry_size * slots.polygons_through(polygons).count_ones(),
+  )
+}
 
-// Returns the reserves of the first of some polygons, which are given by their last slots.
-pub inline fn Sketch.reserves(self, polygons: u64) -> Packed {
-  @bytes.load_le32(@reserves_at() + 4 * @slots().polygons_before(polygons).count_ones())
+// Returns the reserves that have the first of some polygons.
+pub inline fn Sketch.own_reserves(self, polygons: u64) -> Span {
+  if not has_unions(@entry(0).size) { return @entry(polygons).span() }
+
+  slots = @slots()
+  run_count = slots.count() - slots.edges.count_ones()
+  number = slots.polygons_through(polygons).count_ones() - 1
+  Entry.read(@bytes, slots.starts_at() + 4 * run_count + entry_size * number).span()
 }
 
 // Returns the position of a slot's vertex, among all of the index's.
 pub inline fn Sketch.vertex(self, slot: Slot) -> Int {
-  starts_at = @reserves_at() + 4 * @slots().polygon_ends().count_ones()
   run_ends = ~@slots().edges & ((u64(1) << slot) - 1)
-  Int(@bytes.load_le32(starts_at + 4 * run_ends.count_ones())) + slot - run_ends.bit_width()
+  Int(@bytes.load_le32(@slots().starts_at() + 4 * run_ends.count_ones()))
+    + slot
+    - run_ends.bit_width()
 }
 
 // Compares every slot with a point's pixel.
@@ -234,9 +287,15 @@ inline fn Slots.count(self) -> Int { @marks.bit_width() }
 inline fn Slots.ring_ends(self) -> u64 { @marks & ~@edges }
 inline fn Slots.polygon_ends(self) -> u64 { (@marks & @edges) <<% 1 }
 
-// Returns the polygons that come before the first of some, or all of them if there aren't any.
-pub inline fn Slots.polygons_before(self, polygons: u64) -> u64 {
-  @polygon_ends() & ~polygons & (polygons -% 1)
+pub inline fn Slots.entries_at(self) -> Size { pixels_at + 2 * @count() }
+
+inline fn Slots.starts_at(self) -> Size {
+  @entries_at() + entry_size * (1 + @polygon_ends().count_ones())
+}
+
+// Returns the polygons up to and including the first of some, or none if there aren't any.
+pub inline fn Slots.polygons_through(self, polygons: u64) -> u64 {
+  if polygons == 0 { 0 } else { @polygon_ends() & (polygons ^ (polygons - 1)) }
 }
 
 // Returns the last slot of each polygon that holds the point.

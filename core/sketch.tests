@@ -35,8 +35,8 @@ test "a sketch finds the same polygons as the runs that it was drawn from" (seed
 
     var found = List<Run>(), bytes = [u8(0xaa); max_size]
     clipped.list_runs(map, edit found)
-    if not has_room_for(found) { continue }
-    expect draw(cell, Span {}, found, map.vertices, edit bytes) is not none
+    if not has_room_for(0, found) { continue }
+    _ = draw(cell, found, Span {}, [], map.vertices, edit bytes)
     sketch = Sketch { bytes }
     for point in places.filter(point => cell.holds(point)) {
       var expected = List<(Span, Bool)>(), given = List<(Span, Bool)>()
@@ -52,9 +52,7 @@ test "a sketch finds the same polygons as the runs that it was drawn from" (seed
       tally = sketch.exact_tally(view, point, map.vertices)
       each_bit(view.slots.holders(tally), slot => {
         polygon = u64(1) << slot
-        given.push(
-          (Span.unpack(sketch.reserves(polygon)), view.slots.touched(tally) & polygon != 0)
-        )
+        given.push((sketch.own_reserves(polygon), view.slots.touched(tally) & polygon != 0))
       })
 
       expect given == expected

@@ -15,8 +15,8 @@ import ./listed { is_listed }
 import ./lists { Match }
 import ./locating { Located }
 import ./lookup { Contents }
-import ./sides { Sides, Slot, each_bit }
-import ./sketch { Pixel, Sketch, Slots, View, pixel_at }
+import ./sides { Sides, Slot, all_but_first, each_bit }
+import ./sketch { Entry, Pixel, Sketch, Slots, View, pixel_at }
 import ./unions { Union, Unions }
 
 // There are enough parts to keep the cores evenly busy. More would each store the same unions
@@ -59,11 +59,7 @@ fn tag_part(contents: Contents, points: [Point], edit words: [Word]) -> OwnLists
     stages.find_holders(contents.vertices, some_points)
     stages.set_words(contents.tree.bytes, edit some_words, edit chosen)
     stages.unite(contents, edit chosen, edit unions, edit own, edit some_words)
-    for i in stages.rare {
-      some_words[i] = find_alone(contents, some_points[i], edit own)
-    }
-
-    stages.rare.clear()
+    stages.find_rare(contents, some_points, edit chosen, edit own, edit some_words)
   }
 
   own
@@ -80,21 +76,20 @@ type Stages {
   columns: Each<Pixel> = [0; group_size],
   rows: Each<Pixel> = [0; group_size],
   views: Views = Views {},
-  covering_starts: Each<u32> = [0; group_size],
-  covering_counts: Each<u32> = [0; group_size],
-  // Where the leaf has its polygons' reserves, among all of the tree's bytes.
-  reserves_at: Each<Size> = [0; group_size],
+  // Where the leaf's entries start, among all of the tree's bytes.
+  entries_at: Each<Size> = [0; group_size],
   unsure: Each<u64> = [0; group_size],
   doubts: List<Doubt> = [],
   holders: Each<u64> = [0; group_size],
-  // The polygons that come before the first holder, and that holder's reserves.
-  passed: Each<u64> = [0; group_size],
-  first_reserves: Each<Packed> = [0; group_size],
+  // The polygons up to the first holder, and the two parts of that holder's entry.
+  through: Each<u64> = [0; group_size],
+  entry_starts: Each<u32> = [0; group_size],
+  entry_sizes: Each<u8> = [0; group_size],
   unions: Each<Union> = [Union {}; group_size],
   // The points that are to be chosen for the next stage.
   flags: Each<u8> = [0; group_size],
   // The points that no stage handles, such as those on a boundary.
-  rare: List<u8> = [],
+  is_rare: Each<u8> = [0; group_size],
 }
 
 // An unsure edge of the point at a position.
@@ -143,8 +138,7 @@ simd fn Stages.view_leaves(edit self, bytes: [u8], size: GroupSize, next_points:
     next_points.prefetch(i)
     drawn = Sketch.at(bytes, @located.starts[i])
     @views.set(i, drawn.view(@columns[i], @rows[i]))
-    (@covering_starts[i], @covering_counts[i]) = (drawn.covering().start, drawn.covering().count)
-    @reserves_at[i] = @located.starts[i] + drawn.reserves_at()
+    @entries_at[i] = @located.starts[i] + drawn.slots().entries_at()
   }
 }
 
@@ -153,7 +147,7 @@ simd fn Stages.find_doubts(edit self, contents: Contents, size: GroupSize, edit 
   simd512.enable()
   for i in 0..size {
     @unsure[i] = @views.at(i).unsure()
-    @flags[i] = u8((@unsure[i] != 0) | (@covering_starts[i] >= ids.max_packed_start))
+    @flags[i] = u8(@unsure[i] != 0)
   }
 
   chosen.set(@flags, size)
@@ -161,10 +155,8 @@ simd fn Stages.find_doubts(edit self, contents: Contents, size: GroupSize, edit 
   (bytes, vertices) = (contents.tree.bytes[..], contents.vertices[..])
   for i in chosen.all() {
     drawn = Sketch.at(bytes, @located.starts[i])
-    if is_listed(drawn.bytes) or @covering_starts[i] >= ids.max_packed_start {
-      // With no polygons, it's left alone by the other stages.
-      @views.marks[i] = 0
-      @rare.push(i)
+    if is_listed(drawn.bytes) {
+      @is_rare[i] = 1
       continue
     }
 
@@ -186,41 +178,40 @@ simd fn Stages.find_holders(edit self, vertices: [Point], points: [Point]) {
     i = doubt.position
     edge = sketch.test_unsure_edge(vertices, doubt.vertex, @views.west[i], doubt.slot, points[i])
     @views.parities[i] ^= edge.flips
-    if edge.touches != 0 and @views.marks[i] != 0 {
-      @views.marks[i] = 0
-      @rare.push(i)
-    }
+    if edge.touches != 0 { @is_rare[i] = 1 }
   }
 
   for i in 0..points.size {
     view = @views.at(i)
     @holders[i] = view.slots.holders(view.tally())
-    @passed[i] = view.slots.polygons_before(@holders[i])
+    @through[i] = view.slots.polygons_through(@holders[i])
   }
 }
 
-inline fn Stages.covering(self, i: Int) -> Packed {
-  (@covering_starts[i] <<% ids.count_bits) | @covering_counts[i]
-}
+// Returns an entry as a word, or none if it isn't a whole answer or can't be packed.
+inline fn word_of(entry: Entry) -> Word? { ids.pack(entry.start, entry.size) }
 
-// Sets the word of each point that's in at most one list of reserves, and chooses the others.
+// Sets the word of each point that has one entry for its answer, and chooses the others.
 simd fn Stages.set_words(edit self, bytes: [u8], edit words: [Word], edit chosen: Chosen) {
   require words.size <= group_size
 
   simd512.enable()
   for i in 0..words.size {
-    @first_reserves[i] = bytes.load_le32(@reserves_at[i] + 4 * @passed[i].count_ones())
+    entry = Entry.read(bytes, @entries_at[i] + sketch.entry_size * @through[i].count_ones())
+    (@entry_starts[i], @entry_sizes[i]) = (entry.start, entry.size)
   }
 
   for i in 0..words.size {
-    holders = @holders[i]
-    words[i] = if holders == 0 { @covering(i) } else { @first_reserves[i] }
-    @flags[i] = u8((holders != 0) & ((@covering(i) != 0) | (sides.all_but_first(holders) != 0)))
+    word = word_of(Entry { start: @entry_starts[i], size: @entry_sizes[i] })
+    words[i] = word else 0
+    @flags[i] = u8((word is none) | (all_but_first(@holders[i]) != 0))
   }
 
   chosen.set(@flags, words.size)
 }
 
+// Sets the word of each chosen point that's in two or three polygons. With two, the third list is
+// the covering one, which the others have already.
 simd fn Stages.unite(
   edit self,
   contents: Contents,
@@ -234,17 +225,20 @@ simd fn Stages.unite(
   bytes = contents.tree.bytes[..]
   known.make_room(chosen.count)
   chosen.retain(i => {
-    others = sides.all_but_first(@holders[i])
-    if sides.all_but_first(others) != 0 {
-      @rare.push(i)
-      return false
+    drawn = Sketch.at(bytes, @located.starts[i])
+    second = all_but_first(@holders[i])
+    third = all_but_first(second)
+    words_of =
+      (word_of(drawn.entry(@holders[i])), word_of(drawn.entry(second)), word_of(drawn.entry(third)))
+
+    if second != 0 and all_but_first(third) == 0 and words_of is (some(a), some(b), some(c)) {
+      @unions[i] = Union { first: a, second: b, third: c }
+      known.prefetch(@unions[i])
+      return true
     }
 
-    passed = @views.at(i).slots.polygons_before(others).count_ones()
-    other_reserves = bytes.load_le32(@reserves_at[i] + 4 * passed) * u32(others != 0)
-    @unions[i] = Union { first: @covering(i), second: @first_reserves[i], third: other_reserves }
-    known.prefetch(@unions[i])
-    true
+    @is_rare[i] = 1
+    false
   })
 
   var matches = List<Match>()
@@ -259,5 +253,19 @@ simd fn Stages.unite(
       lists.tidy(edit matches)
       own.add(matches)
     })
+  }
+}
+
+simd fn Stages.find_rare(
+  edit self,
+  contents: Contents,
+  points: [Point],
+  edit chosen: Chosen,
+  edit own: OwnLists,
+  edit words: [Word],
+) {
+  chosen.set(@is_rare, points.size)
+  for i in chosen.all() {
+    (words[i], @is_rare[i]) = (find_alone(contents, points[i], edit own), 0)
   }
 }

@@ -65,3 +65,57 @@ test "tagging many points gives each its exact answer, on both sides of a batch'
   expect tags.size == count
   for i, point in points { expect tags.at(i) == plain.find(map, point) }
 }
+
+// The counts are on both sides of where a leaf stops repeating its covering reserves, where a list
+// stops fitting in a tag's word, and where it stops fitting in a leaf.
+test "a pile of any height gets the exact answer, under a few sites or as one of them" {
+  height = each(1, 11, 12, 61, 62, 63, 115, 116, 126, 127, 300)
+  pile = each(box(0, 0, 64, 64), box(20, 20, 44, 44))
+
+  // The empty reserves keep the others' numbers from being consecutive.
+  var map = List.filled_by(2 * height, i => Reserve(if i % 2 == 0 { pile } else { [] }))
+  for i in 0..5 {
+    map.insert(2, Reserve([at(22 + i, 22), at(41, 24 + 2 * i), at(23, 42 - i)]))
+  }
+
+  map.push(Reserve(box(-64, -64, 128, 128)))
+
+  index = Index(map, Options { max_edges: 12 })
+  points = List.filled_by(196, i => at(18 + 2 * (i % 14), 18 + 2 * (i / 14)))
+  tags = index.tag(points)
+  for i, point in points {
+    expected = plain.find(map, point)
+    expect index.find(point) == expected and tags.at(i) == expected
+  }
+}
+
+// A pixel is many points wide here, and the points are a step from a vertex or an edge's middle.
+test "tracks and scattered points beside ragged borders get the exact answer" (seed: Int) {
+  var rng = random.new(seed)
+  step = 1 << rng.between(4, 27)
+  var places = List<Point>()
+  map = scribbles(edit rng, (edit dice) => {
+    places.push(
+      at(dice.between(-8, 8) * step + dice.below(3), dice.between(-8, 8) * step + dice.below(3))
+    )
+    places[places.size - 1]
+  })
+
+  var points = List<Point>()
+  for i in 1..places.size {
+    (a, b) = (places[i - 1], places[i])
+    middle = at((Int(a.x) + b.x) / 2, (Int(a.y) + b.y) / 2)
+    for near in [a, middle] {
+      for _ in 0..rng.between(1, 5) {
+        points.push(at(near.x + rng.between(-1, 1), near.y + rng.between(-1, 1)))
+      }
+    }
+  }
+
+  index = Index(map, Options { max_edges: rng.between(8, 70), max_depth: rng.below(7) })
+  tags = index.tag(points)
+  for i, point in points {
+    expected = plain.find(map, point)
+    expect index.find(point) == expected and tags.at(i) == expected
+  }
+}
