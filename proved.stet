@@ -36,6 +36,22 @@ pub proof fn no_crossing_is_left_out(cell: Cell, a: Point, b: Point, point: Poin
   }
 }
 
+// The masks in core/sides.stet go by this: an edge that's wholly beyond one side of a cell misses
+// it, and flips the count of each of its points just if it passes under the corner.
+pub proof fn an_edge_beyond_a_side_counts_by_its_ends(
+  cell: Cell,
+  a: Point,
+  b: Point,
+  point: Point,
+) {
+  require cell.holds(point), not is_beside(cell, a, b)
+  claim not cell.meets(a, b)
+  claim flips(cell, a, b, point)
+    == (max(a.y, b.y) < cell.corner.y and (a.x < cell.corner.x) != (b.x < cell.corner.x))
+
+  is_clear_of(a, b, point)
+}
+
 // Whether the smallest rectangle around the edge overlaps the cell.
 spec fn is_beside(cell: Cell, a: Point, b: Point) -> Bool {
   bounds = cell.bounds()

@@ -40,6 +40,12 @@ pub inline fn pixel_at(offset: u32, scale: Scale) -> Pixel {
 
 // Does what `pixel_at` does, in 32-bit lanes, for a vertex that may be outside the cell.
 inline fn vertex_pixel(place: i32, low: i32, high: i32, scale: Scale) -> Pixel {
+  claim if low <= place <= high and high - low < 1 << scale {
+    result == pixel_at(u32(place - low), scale)
+  }
+
+  claim (result == before) == (place < low)
+
   share = u32.wrap(place -% low) <<% ((32 - scale) & 31)
   if place < low {
     before
