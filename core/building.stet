@@ -16,8 +16,8 @@ import ./sketch
 
 // These trade an index's size against its speed. They never change an answer.
 pub data Options {
-  // A cell with more edges than this is split. If it's under 64, so is a cell whose edges are in
-  // too many separate stretches to be tested all at once.
+  // A cell with more edges than this is split. If it's under 64, so is a cell with over 16 edges
+  // that are in too many separate stretches to be tested all at once.
   max_edges: Size = 56,
   // A cell that took this many splits to make isn't split again, however many edges it has.
   max_depth: Size = 24,
@@ -32,7 +32,8 @@ fn Options.may_split(self, cell: Cell, depth: Int, clipped: Clipped) -> Bool {
     and (depth < @long_edge_depth or 2 * clipped.vertex_count() > clipped.edge_count())
 }
 
-// Whether a cell with few enough edges is split anyway, if they don't fit in a sketch.
+// Whether a cell with few enough edges is split anyway, if they don't fit in a sketch. Up to 16
+// are quick enough one by one, and may be long ones that no split would separate.
 fn Options.splits_to_fit(self, edge_count: Int) -> Bool {
   @max_edges < row_size and edge_count > 16
 }

@@ -9,8 +9,8 @@ TooLarge is Shown {
   }
 }
 
-// This isn't the number of anything, and sorts after all that are.
-pub const no_id: u32 = 0xffff_ffff
+// This isn't the number of anything, so one more than any position still fits.
+const no_id: u32 = 0xffff_ffff
 
 pub fn to_id(position: Size) -> u32 fails TooLarge {
   claim fails == (position >= no_id)
@@ -45,11 +45,13 @@ pub const count_mask = (1 << count_bits) - 1
 pub const max_packed_start = 1 << (31 - count_bits)
 
 pub inline fn pack(start: Size, count: Size) -> Packed? {
+  claim if result is some(packed) {
+    packed < 1 << 31 and Span.unpack(packed).start == start and Span.unpack(packed).count == count
+  }
+
   if count >= count_mask or start >= max_packed_start { return none }
   u32((start << count_bits) + count)
 }
-
-pub inline fn Span.packed(self) -> Packed? { pack(@start, @count) }
 
 pub inline fn Span.unpack(packed: Packed) -> Span {
   Span { start: packed >> count_bits, count: packed & count_mask }

@@ -6,8 +6,9 @@ import ./ids { Span }
 // The reserves that cover all of a listed leaf, and the runs that pass through it.
 pub data Listed { covering: Span, runs: Span }
 
-// No sketch starts like this, since the last slot of a row can't have an edge.
-pub const listed_mark: u64 = 1 << 63
+// No sketch starts like this, since the last slot of a row can't have an edge. Read as a sketch,
+// it's an edge that's always unsure, so a lookup needn't ask about it until then.
+const listed_mark: u64 = 1 << 63
 
 // Returns the number of bytes that it wrote.
 pub fn Listed.write(self, edit out: [u8]) -> Size {

@@ -1,6 +1,5 @@
 // What an index holds, and the answer that it gives for one point.
 
-import hint
 import ./cell_tree { CellTree }
 import ./geometry { Cell, Point, Scale }
 import ./ids { Span }
@@ -38,7 +37,6 @@ pub inline fn Contents.find(self, point: Point) -> List<Match> {
 }
 
 simd fn Contents.find_near_edge(self, drawn: Sketch, scale: Scale, point: Point) -> List<Match> {
-  hint.no_inline()
   if is_listed(drawn.bytes) {
     return @find_listed(Listed.read(drawn.bytes), @tree.root.part_holding(point, scale), point)
   }
@@ -67,7 +65,6 @@ inline fn Contents.list(self, drawn: Sketch, holders: u64) -> List<Match> {
 }
 
 simd fn Contents.merge(self, drawn: Sketch, holders: u64, touched: u64) -> List<Match> {
-  hint.no_inline()
   var matches = List<Match>()
   matches.reserve(12)
   @add(drawn.entry(0).span(), false, edit matches)

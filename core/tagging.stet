@@ -5,12 +5,11 @@
 // stage are gathered into a list with no branch.
 
 import parallel
-import parallel
 import cpu/simd512
 import ./answers { Answers, OwnLists, Word }
 import ./geometry { Point }
 import ./group { Chosen, Each, GroupSize, group_size }
-import ./ids { Packed, Span }
+import ./ids { Span }
 import ./listed { is_listed }
 import ./lists { Match }
 import ./locating { Located }
