@@ -98,7 +98,7 @@ test "leaves that are covered by the same reserves share one list" {
   expect index.leaf_count() > 500
 
   // The table begins with each reserve by itself.
-  expect index.contents.lists.value.map(found => found.reserve) == [0, 1, 2, 0, 2]
+  expect index.contents.lists.map(found => found.reserve) == [0, 1, 2, 0, 2]
 }
 
 test "the leaves along a border that many reserves have in common share their runs" {

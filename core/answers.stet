@@ -30,28 +30,35 @@ pub fn OwnLists.add(edit self, list: [Match]) -> Word {
   own_bit | u32((@unpacked.size - 1) << count_bits) | count_mask
 }
 
-// A part can't have more points than there are positions in a word.
-pub const max_part_bits = 31 - count_bits
+// Copies in the lists of the index's table that these words name, so that they no longer need it.
+pub fn OwnLists.adopt(edit self, shared: [Match], edit words: [Word]) {
+  for edit word in words {
+    if word & own_bit == 0 { word = @add(Span.unpack(word).of(shared)) }
+  }
+}
+
+// A word has to have room for two positions in `unpacked` for each point of a part.
+pub const max_part_bits = 30 - count_bits
 
 pub type Answers {
   words: List<Word>,
   // Each part has 2^part_bits points.
   part_bits: Size,
-  // The index's table, and then each part's.
-  tables: List<Frozen<List<Match>>>,
+  // A copy of the index's table if any word needs it, and then each part's.
+  tables: List<List<Match>>,
   unpacked: List<List<(Size, Size)>>,
 }
 
 pub fn Answers.new(
   take words: List<Word>,
   part_bits: Size,
-  take shared: Frozen<List<Match>>,
+  take shared: List<Match>,
   take parts: List<OwnLists>,
 ) -> Answers {
   var answers = Answers { words, part_bits, tables: [shared], unpacked: [] }
   for part in take parts {
     OwnLists { table, unpacked } = take part
-    answers.tables.push(Frozen.of(table))
+    answers.tables.push(table)
     answers.unpacked.push(unpacked)
   }
 
@@ -62,7 +69,7 @@ pub inline fn Answers.at(self, position: Size) -> [Match] {
   (word, part) = (@words[position], position >> @part_bits)
 
   // This has no branch, since it would go either way.
-  table = @tables[(part + 1) * Int(word >> 31)].value[..]
+  table = @tables[(part + 1) * Int(word >> 31)][..]
   span = Span.unpack(word & ~own_bit)
   if span.count != count_mask { return span.of(table) }
 

@@ -9,6 +9,6 @@ test "a word leads to its list, in the index's table or its own part's, however 
     parts.push(own)
   }
 
-  answers = Answers(words, 2, Frozen.of(shared), parts)
+  answers = Answers(words, 2, shared, parts)
   for i, list in expected { expect answers.at(i) == list }
 }

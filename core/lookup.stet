@@ -12,7 +12,7 @@ import ./sketch { Sketch, pixel_at }
 pub data Contents {
   tree: CellTree,
   vertices: List<Point>,
-  lists: Frozen<List<Match>>,
+  lists: List<Match>,
   // The runs of the listed leaves.
   runs: List<Run>,
 }
@@ -56,7 +56,7 @@ simd fn Contents.find_near_edge(self, drawn: Sketch, scale: Scale, point: Point)
 inline fn Contents.list(self, drawn: Sketch, holders: u64) -> List<Match> {
   entry = drawn.entry(holders)
   if (all_but_first(holders) != 0) | (not entry.is_whole()) { return @merge(drawn, holders, 0) }
-  if entry.size > 1 { return entry.span().of(@lists.value).list() }
+  if entry.size > 1 { return entry.span().of(@lists).list() }
 
   // A list of one reserve starts at that reserve. Whether there is one can't be predicted.
   var matches: List<Match> = [inside(entry.start)]
@@ -93,5 +93,5 @@ pub inline fn Contents.add(self, reserves: Span, is_on_boundary: Bool, edit out:
     return out.push(Match { reserve: reserves.start, is_on_boundary })
   }
 
-  for found in reserves.of(@lists.value) { out.push(Match { ..found, is_on_boundary }) }
+  for found in reserves.of(@lists) { out.push(Match { ..found, is_on_boundary }) }
 }

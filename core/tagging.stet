@@ -30,11 +30,17 @@ pub fn tag(contents: Contents, points: [Point]) -> Answers {
     part => min(part << part_bits, points.size),
   )
   var words = List.filled(points.size, Word(0))
+
+  // The answers outlive the index, so they copy its table, or for a few points just their own
+  // lists. Sharing it as a Frozen would keep callers from making an index a constant.
+  copies_table = points.size >= contents.lists.size / 4
   parts = parallel.map_parts(edit words, bounds, (part, edit part_words) => {
-    tag_part(contents, points[bounds[part]..bounds[part + 1]], edit part_words)
+    var own = tag_part(contents, points[bounds[part]..bounds[part + 1]], edit part_words)
+    if not copies_table { own.adopt(contents.lists, edit part_words) }
+    own
   })
 
-  Answers(words, part_bits, contents.lists, parts)
+  Answers(words, part_bits, if copies_table { contents.lists } else { [] }, parts)
 }
 
 // Fewer points than this aren't worth setting up a group for.

@@ -1,4 +1,4 @@
-import reserves { Index, Polygon, Reserve }
+import reserves { Index, Match, Polygon, Reserve }
 import ./shapes { at, box, inside, on_boundary }
 
 test "a point gets each reserve that contains it, in the order given" {
@@ -62,5 +62,32 @@ test "a ring may have more edges than one run can" {
   for x in [1, 65_533, 65_535, 65_537, 69_999] {
     expect index.find(at(x, 11)) == [] and index.find(at(x, 12)) == [on_boundary(0)]
     expect index.find(at(x + 1, 11)) == [inside(0)]
+  }
+}
+
+fn two_boxes() -> Index {
+  Index([Reserve(box(0, 0, 9, 9)), Reserve(box(5, 5, 20, 20))]) catch _ { panic("it's small") }
+}
+
+const built_in = two_boxes()
+const tagged_in = built_in.tag(List.filled_by(20, i => at(i, 7)))
+
+test "an index and its tags can be constants" {
+  expect built_in.find(at(7, 7)) == [inside(0), inside(1)]
+  expect tagged_in.at(9) == [on_boundary(0), inside(1)]
+}
+
+test "a few points' tags outlive a large index" {
+  points = List.filled_by(each(3, 40), i => at(5 * i + 2, 2))
+  tags = Index(List.filled_by(400, i => Reserve(box(10 * (i % 200), 0, 10 * (i % 200) + 4, 4))))
+    .tag(points)
+  for i in 0..points.size {
+    expected: List<Match> = if i % 2 == 0 {
+      [inside(u32(i / 2)), inside(u32(i / 2 + 200))]
+    } else {
+      []
+    }
+
+    expect tags.at(i) == expected
   }
 }
