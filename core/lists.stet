@@ -33,13 +33,20 @@ pub fn NewLists.finish(take self) -> List<Match> { @pool.finish() }
 // Puts matches in order of reserve. A reserve that's there several times is left there once, and is
 // flagged if any of them was.
 pub fn tidy(edit matches: List<Match>) {
-  if matches.size > 64 and not matches.is_sorted_by(found => found.reserve) {
+  var tidy_size = min(matches.size, 1)
+  while tidy_size < matches.size and matches[tidy_size - 1].reserve < matches[tidy_size].reserve {
+    tidy_size += 1
+  }
+
+  if tidy_size == matches.size { return }
+  if matches.size > 64 {
     matches.sort_by(found => found.reserve)
+    tidy_size = 1
   }
 
   // The rest is an insertion sort that leaves out repeats.
-  var kept = 0
-  for i in 0..matches.size {
+  var kept = tidy_size
+  for i in tidy_size..matches.size {
     found = matches[i]
     var at = kept
     while at > 0 and matches[at - 1].reserve > found.reserve { at -= 1 }

@@ -66,7 +66,7 @@ inline fn Contents.list(self, drawn: Sketch, holders: u64) -> List<Match> {
 
 simd fn Contents.merge(self, drawn: Sketch, holders: u64, touched: u64) -> List<Match> {
   var matches = List<Match>()
-  matches.reserve(12)
+  matches.reserve(drawn.entry(0).span().count + 12)
   @add(drawn.entry(0).span(), false, edit matches)
   each_bit(holders, slot => {
     polygon = u64(1) << slot
@@ -79,6 +79,7 @@ simd fn Contents.merge(self, drawn: Sketch, holders: u64, touched: u64) -> List<
 
 fn Contents.find_listed(self, leaf: Listed, cell: Cell, point: Point) -> List<Match> {
   var matches = List<Match>()
+  matches.reserve(Int(leaf.covering.count) + leaf.runs.count / 2)
   @add(leaf.covering, false, edit matches)
   runs.each_holder(leaf.runs.of(@runs), @vertices, cell, point, (reserves, is_on_boundary) => {
     @add(reserves, is_on_boundary, edit matches)
@@ -93,5 +94,8 @@ pub inline fn Contents.add(self, reserves: Span, is_on_boundary: Bool, edit out:
     return out.push(Match { reserve: reserves.start, is_on_boundary })
   }
 
-  for found in reserves.of(@lists) { out.push(Match { ..found, is_on_boundary }) }
+  out.extend(reserves.of(@lists))
+  if is_on_boundary {
+    for edit found in out.last_items(reserves.count) { found.is_on_boundary = true }
+  }
 }
