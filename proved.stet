@@ -48,8 +48,6 @@ pub proof fn an_edge_beyond_a_side_counts_by_its_ends(
   claim not cell.meets(a, b)
   claim flips(cell, a, b, point)
     == (max(a.y, b.y) < cell.corner.y and (a.x < cell.corner.x) != (b.x < cell.corner.x))
-
-  is_clear_of(a, b, point)
 }
 
 // Whether the smallest rectangle around the edge overlaps the cell.

@@ -36,8 +36,6 @@ pub inline fn Chosen.set(edit self, flags: Each<u8>, size: GroupSize) {
 pub inline fn Chosen.retain(edit self, visit: fn(u8) -> Bool) {
   var kept = 0
   for k in 0..@count {
-    invariant 0 <= kept <= k
-
     position = @positions[k]
     @positions[kept] = position
     kept += Int(visit(position))

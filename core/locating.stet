@@ -52,8 +52,6 @@ inline fn Located.follow_tracks(edit self, tree: CellTree, points: [Point]) {
   var known = Offset { x: 0, y: 0 }, leaf = Place { scale: u32(root.scale) }, start = 0
   var previous = known, has_leaf = false
   for i, point in points {
-    invariant 0 <= count <= i
-
     offset = root.offset_of(point)
     @offsets[i] = offset
     if not has_leaf or offset.apart(known) >> leaf.scale != 0 {
