@@ -1,4 +1,4 @@
-import reserves { Index, Match, Polygon, Reserve }
+import reserves { Index, Match, Options, Polygon, Reserve }
 import ./shapes { at, box, inside, on_boundary }
 
 test "a point gets each reserve that contains it, in the order given" {
@@ -57,8 +57,10 @@ test "one step decides the answer beside an edge that spans the whole range" {
 }
 
 test "a ring may have more edges than one run can" {
+  // With a depth of 0, the whole ring is in one leaf.
+  options = each(Options {}, Options { max_depth: 0 })
   teeth = List.filled_by(70_001, x => at(x, 10 + 2 * (x % 2)))
-  index = Index([Reserve(box(-5, -5, 70_005, 20), [teeth + [at(70_000, 0), at(0, 0)]])])
+  index = Index([Reserve(box(-5, -5, 70_005, 20), [teeth + [at(70_000, 0), at(0, 0)]])], options)
   for x in [1, 65_533, 65_535, 65_537, 69_999] {
     expect index.find(at(x, 11)) == [] and index.find(at(x, 12)) == [on_boundary(0)]
     expect index.find(at(x + 1, 11)) == [inside(0)]
