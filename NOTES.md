@@ -11,9 +11,10 @@ SPEC.md leaves these open. Each has the answer that the package gives today.
 2. A point on a boundary counts as inside and is flagged, and no other point is flagged.
 3. A point within a hole is outside.
 4. No coordinate is so large, and no point so near an edge, that the answer is rounded or overflows.
-5. Splitting stops at the depth limit however many borders meet, and the answers there are still exact.
-6. Short of that limit, a lookup tests only a few edges, all of which pass through its cell.
+5. Splitting stops at `max_depth` however many borders meet, and the answers there are still exact. Where most of a cell's edges start outside it, the limit is `long_edge_depth` if that's less.
+6. Short of those limits, a lookup tests only a few edges, all of which pass through its cell.
 
 ## Other rules
+- Tags stay valid after their index is dropped, and an index or its tags can be a constant.
 - A ring that crosses itself encloses the points from which a ray crosses it an odd number of times.
 - A ring with no area, such as a single point or a line, is all boundary. An empty ring encloses nothing.
