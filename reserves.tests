@@ -6,7 +6,7 @@ import ./core/listed { Listed, is_listed }
 import ./core/sides { each_bit }
 import ./core/sketch { Sketch }
 import ./tests/plain
-import ./tests/shapes { at, box, scribbles }
+import ./tests/shapes { at, box, landscape, scribbles, sightings }
 
 // Returns the leaf that holds a point, and the edges that a lookup there tests.
 fn Index.leaf_at(self, point: Point) -> (Cell, List<(Point, Point)>) {
@@ -135,5 +135,26 @@ test "a map of many tiles gets the exact answers, from lists that each tile made
   for i, point in points {
     expected = plain.find(map, point)
     expect index.find(point) == expected and tags.at(i) == expected
+  }
+}
+
+test "long rings in several tiles get the exact answer, from `find` and from `tag`" (seed: Int) {
+  var rng = random.new(seed)
+  map = landscape(edit rng, 2200)
+  options = Options {
+    max_edges: [12, 30, 56, 56, 63, 64, 200][rng.below(7)],
+    max_depth: rng.between(1, 32),
+    long_edge_depth: rng.between(1, 8),
+  }
+
+  index = Index(map, options)
+  expect index.contents.tree.tile_count() > 1
+
+  // The exact test reads every vertex, so it only gets a sample.
+  points = sightings(edit rng, map, 1000)
+  tags = index.tag(points)
+  for i, point in points {
+    expect tags.at(i) == index.find(point)
+    if i % 5 == 0 { expect tags.at(i) == plain.find(map, point) }
   }
 }

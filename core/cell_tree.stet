@@ -34,6 +34,8 @@ pub type CellTree {
   pub readonly bytes: List<u8>,
 }
 
+pub fn CellTree.tile_count(self) -> Size { @tiles.size }
+
 // `origin` is where the shortcuts would start if the grid went on to the root's corner.
 type Tile { origin: Int, first_number: u32, grid: Grid }
 

@@ -3,7 +3,7 @@
 import random { Rng }
 import reserves { Index, Options, Point, Reserve }
 import ./plain
-import ./shapes { at, box, scribbles }
+import ./shapes { at, box, scribbles, wander }
 
 // With so few points, vertices and edges often fall on each other and on the sides of cells.
 test "every point of a small map gets the exact answer" (seed: Int) {
@@ -20,6 +20,20 @@ test "every point of a small map gets the exact answer" (seed: Int) {
     for y in origin - 1..=origin + width {
       expect index.find(at(x, y)) == plain.find(map, at(x, y))
     }
+  }
+}
+
+// A ring is clipped a row of 63 edges at a time, and here the rows often end on a side of a cell.
+test "every point beside a long ring and its long hole gets the exact answer" (seed: Int) {
+  var rng = random.new(seed)
+  rings = List.filled_by(2, _ => wander(edit rng, at(0, 0), 1, rng.between(60, 135)))
+  map = [Reserve(rings[0], [rings[1]]), Reserve(rings[1])]
+  index = Index(map, Options { max_edges: rng.below(70), long_edge_depth: rng.below(6) })
+  points = List.filled_by(17 * 17, i => at(i % 17 - 8, i / 17 - 8))
+  tags = index.tag(points)
+  for i, point in points {
+    expected = plain.find(map, point)
+    expect index.find(point) == expected and tags.at(i) == expected
   }
 }
 
