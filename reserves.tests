@@ -6,7 +6,7 @@ import ./core/listed { Listed, is_listed }
 import ./core/sides { each_bit }
 import ./core/sketch { Sketch }
 import ./tests/plain
-import ./tests/shapes { at, box, landscape, scribbles, sightings }
+import ./tests/shapes { at, box, landscape, near, scribbles, sightings, wander }
 
 // Returns the leaf that holds a point, and the edges that a lookup there tests.
 fn Index.leaf_at(self, point: Point) -> (Cell, List<(Point, Point)>) {
@@ -56,10 +56,75 @@ test "a leaf has only its own edges, and few of them unless it's at the depth li
   }
 }
 
+// Returns the edges of a map that has no holes, no repeated polygon and no ring that's closed
+// already.
+fn edges_of(map: [Reserve]) -> List<(Point, Point)> {
+  map.flat_map(reserve => {
+    ring = reserve.polygons[0].outline
+    List.filled_by(ring.size, i => (ring[i], ring[(i + 1) % ring.size]))
+  })
+}
+
+// Goes down to a point's leaf, and works out from the outlines whether each cell should be split.
+fn Index.check_splits(self, all_edges: [(Point, Point)], options: Options, point: Point) {
+  root = @contents.tree.root
+  (leaf, tested) = @leaf_at(point)
+  var edges = copy all_edges
+  for depth in 0..=root.scale - leaf.scale {
+    cell = root.part_holding(point, root.scale - depth)
+    edges.retain(((a, b)) => cell.meets(a, b))
+    most_start_inside = 2 * edges.count(((a, _)) => cell.holds(a)) > edges.size
+    is_at_limit = cell.scale == 0
+      or depth >= options.max_depth
+      or (depth >= options.long_edge_depth and not most_start_inside)
+
+    if cell == leaf {
+      expect is_at_limit or edges.size <= options.max_edges
+      expect tested.size == edges.size and edges.all(edge => tested.has(edge))
+    } else {
+      expect not is_at_limit
+      expect edges.size > options.max_edges or (options.max_edges < 64 and edges.size > 16)
+    }
+  }
+}
+
+// There are knots of every size at one place, and long edges that end there. The largest of these
+// maps have several tiles.
+test "a cell is split just as the options say, at any depth" (seed: Int) {
+  var rng = random.new(seed)
+  hub = near(edit rng, at(0, 0), 1 << 30)
+  rings = List.filled_by(rng.between(2, 12), _ => {
+    stride = 1 << rng.below(28)
+    var ring = wander(edit rng, hub, stride, rng.between(2, 1 << rng.between(2, 10)))
+    ring.push(near(edit rng, hub, stride << rng.below(9)))
+    if ring[0] == ring[ring.size - 1] { ring[0].x ^= 1 }
+    ring
+  })
+
+  map = rings.map(ring => Reserve(ring))
+  options = Options {
+    max_edges: rng.between(4, 80),
+    max_depth: rng.below(40),
+    long_edge_depth: rng.below(10),
+  }
+
+  index = Index(map, options)
+  edges = edges_of(map)
+  for point in sightings(edit rng, map, 30) + [hub] {
+    if index.contents.tree.root.holds(point) { index.check_splits(edges, options, point) }
+  }
+}
+
 test "a cell that has few edges isn't split" {
   map = [Reserve(box(0, 0, 100, 100))]
   expect Index(map, Options { max_edges: 4 }).leaf_count() == 1
   expect Index(map, Options { max_edges: 3 }).leaf_count() == 4
+}
+
+test "half of a cell's edges aren't most of them" {
+  // Each quarter has two edges, one of which starts in it.
+  options = Options { max_edges: 1, long_edge_depth: 0 }
+  expect Index([Reserve(box(0, 0, 100, 100))], options).leaf_count() == 4
 }
 
 test "splitting stops at the depth limit where forty reserves meet" {
