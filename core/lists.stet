@@ -30,11 +30,34 @@ pub fn NewLists.add(edit self, list: [Match]) -> Span fails TooLarge {
 
 pub fn NewLists.finish(take self) -> List<Match> { @pool.finish() }
 
+// Whether the reserves are in order, and so each is there once.
+pub spec fn is_tidy(matches: [Match]) -> Bool {
+  every j in 0..matches.size {
+    every i in 0..j { matches[i].reserve < matches[j].reserve }
+  }
+}
+
+pub spec fn names(matches: [Match], reserve: u32) -> Bool {
+  any found in matches { found.reserve == reserve }
+}
+
+pub spec fn flags(matches: [Match], reserve: u32) -> Bool {
+  any found in matches { found.reserve == reserve and found.is_on_boundary }
+}
+
 // Puts matches in order of reserve. A reserve that's there several times is left there once, and is
 // flagged if any of them was.
 pub fn tidy(edit matches: List<Match>) {
+  claim is_tidy(matches)
+  claim every reserve: u32 { names(matches, reserve) == names(old matches, reserve) }
+  claim every reserve: u32 { flags(matches, reserve) == flags(old matches, reserve) }
+  claim never panics
+  claim terminates
+
   var tidy_size = min(matches.size, 1)
   while tidy_size < matches.size and matches[tidy_size - 1].reserve < matches[tidy_size].reserve {
+    invariant is_tidy(matches[..tidy_size])
+
     tidy_size += 1
   }
 
@@ -45,20 +68,60 @@ pub fn tidy(edit matches: List<Match>) {
   }
 
   // The rest is an insertion sort that leaves out repeats.
+  spec given = matches
   var kept = tidy_size
   for i in tidy_size..matches.size {
-    found = matches[i]
-    var at = kept
-    while at > 0 and matches[at - 1].reserve > found.reserve { at -= 1 }
-    if at > 0 and matches[at - 1].reserve == found.reserve {
-      if found.is_on_boundary { matches[at - 1].is_on_boundary = true }
-      continue
+    invariant kept <= i and matches.size == given.size
+    invariant every k in i..matches.size { matches[k] == given[k] }
+    invariant is_tidy(matches[..kept])
+    invariant every reserve: u32 {
+      names(matches[..kept], reserve) == names(given[..i], reserve)
     }
 
-    for later in reverse at..kept { matches[later + 1] = matches[later] }
-    matches[at] = found
-    kept += 1
+    invariant every reserve: u32 {
+      flags(matches[..kept], reserve) == flags(given[..i], reserve)
+    }
+
+    kept = insert(edit matches, kept, matches[i])
   }
 
   matches.truncate(kept)
+}
+
+// Adds a match to the first `kept`, which are tidy, and returns how many there are then.
+inline fn insert(edit matches: [Match], kept: Size, found: Match) -> Size {
+  require kept < matches.size
+  proved require is_tidy(matches[..kept])
+  claim kept <= result <= kept + 1
+  claim every k in kept + 1..matches.size { matches[k] == (old matches)[k] }
+  claim is_tidy(matches[..result])
+  claim every reserve: u32 {
+    names(matches[..result], reserve)
+      == (names((old matches)[..kept], reserve) or reserve == found.reserve)
+  }
+
+  claim every reserve: u32 {
+    flags(matches[..result], reserve)
+      == (flags((old matches)[..kept], reserve)
+        or (reserve == found.reserve and found.is_on_boundary))
+  }
+
+  var at = kept
+  while at > 0 and matches[at - 1].reserve > found.reserve { at -= 1 }
+  if at > 0 and matches[at - 1].reserve == found.reserve {
+    if found.is_on_boundary { matches[at - 1].is_on_boundary = true }
+    return kept
+  }
+
+  for later in reverse at..kept {
+    invariant every k in 0..matches.size {
+      matches[k] == (old matches)[if later < k <= kept { k - 1 } else { k }]
+    }
+
+    matches[later + 1] = matches[later]
+  }
+
+  matches[at] = found
+  prove matches[..kept + 1] == (old matches)[..at] + [found] + (old matches)[at..kept]
+  kept + 1
 }
