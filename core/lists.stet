@@ -45,6 +45,47 @@ pub spec fn flags(matches: [Match], reserve: u32) -> Bool {
   any found in matches { found.reserve == reserve and found.is_on_boundary }
 }
 
+// Whether a list of the table has a reserve.
+pub spec fn owns(table: [Match], list: Span, reserve: u32) -> Bool {
+  opaque
+
+  list.start + list.count <= table.size
+    and names(table[list.start..list.start + list.count], reserve)
+}
+
+// Whether a span is one that `NewLists.add` could have returned.
+pub spec fn is_list(table: [Match], list: Span) -> Bool {
+  opaque
+
+  if list.start + list.count > table.size { return false }
+  matches = table[list.start..list.start + list.count]
+  is_tidy(matches)
+    and (every found in matches { not found.is_on_boundary })
+    and (list.count != 1 or matches[0].reserve == list.start)
+}
+
+// Adds the reserves of one of the table's lists.
+pub inline fn add(table: [Match], list: Span, is_on_boundary: Bool, edit out: List<Match>) {
+  claim if is_list(table, list) {
+    every reserve: u32 {
+      names(out, reserve) == (names(old out, reserve) or owns(table, list, reserve))
+        and flags(out, reserve)
+          == (flags(old out, reserve) or (is_on_boundary and owns(table, list, reserve)))
+    }
+  }
+
+  proof { unfold is_list(table, list) }
+  spec before = out
+  if list.count == 1 {
+    return out.push(Match { reserve: list.start, is_on_boundary })
+  }
+
+  out.extend(list.of(table))
+  if is_on_boundary {
+    for edit found in out.last_items(list.count) { found.is_on_boundary = true }
+  }
+}
+
 // Puts matches in order of reserve. A reserve that's there several times is left there once, and is
 // flagged if any of them was.
 pub fn tidy(edit matches: List<Match>) {

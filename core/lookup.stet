@@ -2,7 +2,6 @@
 
 import ./cell_tree { CellTree }
 import ./geometry { Cell, Point, Scale }
-import ./ids { Span }
 import ./listed { Listed, is_listed }
 import ./lists { Match, inside }
 import ./runs { Run }
@@ -67,10 +66,10 @@ inline fn Contents.list(self, drawn: Sketch, holders: u64) -> List<Match> {
 simd fn Contents.merge(self, drawn: Sketch, holders: u64, touched: u64) -> List<Match> {
   var matches = List<Match>()
   matches.reserve(drawn.entry(0).span().count + 12)
-  @add(drawn.entry(0).span(), false, edit matches)
+  lists.add(@lists, drawn.entry(0).span(), false, edit matches)
   each_bit(holders, slot => {
     polygon = u64(1) << slot
-    @add(drawn.own_reserves(polygon), touched & polygon != 0, edit matches)
+    lists.add(@lists, drawn.own_reserves(polygon), touched & polygon != 0, edit matches)
   })
 
   lists.tidy(edit matches)
@@ -80,22 +79,8 @@ simd fn Contents.merge(self, drawn: Sketch, holders: u64, touched: u64) -> List<
 fn Contents.find_listed(self, leaf: Listed, cell: Cell, point: Point) -> List<Match> {
   var matches = List<Match>()
   matches.reserve(Int(leaf.covering.count) + leaf.runs.count / 2)
-  @add(leaf.covering, false, edit matches)
-  runs.each_holder(leaf.runs.of(@runs), @vertices, cell, point, (reserves, is_on_boundary) => {
-    @add(reserves, is_on_boundary, edit matches)
-  })
-
+  lists.add(@lists, leaf.covering, false, edit matches)
+  runs.add_holders(leaf.runs.of(@runs), @vertices, @lists, cell, point, edit matches)
   lists.tidy(edit matches)
   matches
-}
-
-pub inline fn Contents.add(self, reserves: Span, is_on_boundary: Bool, edit out: List<Match>) {
-  if reserves.count == 1 {
-    return out.push(Match { reserve: reserves.start, is_on_boundary })
-  }
-
-  out.extend(reserves.of(@lists))
-  if is_on_boundary {
-    for edit found in out.last_items(reserves.count) { found.is_on_boundary = true }
-  }
 }

@@ -9,8 +9,10 @@
 // and the point's. The builder counts the corner's half in advance, so a lookup only counts its
 // own.
 
+import ./counting { Probe, Reading }
 import ./geometry { Cell, Point, crosses_ray, is_on_edge }
 import ./ids { Span }
+import ./lists { Match, flags, is_list, names }
 
 // The largest thing that a run is the last part of, in its cell.
 pub type Ending = nothing | ring | polygon
@@ -71,23 +73,65 @@ fn one_tail_crosses(path: [Point], cell: Cell, point: Point) -> Bool {
   tail_crosses_ray(path[0], cell, point) != tail_crosses_ray(path[path.size - 1], cell, point)
 }
 
-fn tail_crosses_ray(end: Point, cell: Cell, point: Point) -> Bool {
+pub fn tail_crosses_ray(end: Point, cell: Cell, point: Point) -> Bool {
   (end.x < cell.corner.x) & (end.y <= point.y)
 }
 
-// Calls `visit` for each polygon that holds the point, with its reserves and whether the point is
-// on its boundary.
-pub inline fn each_holder(
+// What a probe reads from the first `count` of a cell's runs.
+pub spec fn read_runs(runs: [Run], count: Int, probe: Probe) -> Reading {
+  if count <= 0 or count > runs.size { return Reading {} }
+  run = runs[count - 1]
+  read_runs(runs, count - 1, probe)
+    .add(probe.stretch(run.start, run.start + run.edge_count))
+    .close(run.parity, run.ends, probe.asks_about(run.reserves))
+}
+
+// Adds the reserves of each polygon that holds the point, and flags them if it's on its boundary.
+pub inline fn add_holders(
   runs: [Run],
   vertices: [Point],
+  table: [Match],
   cell: Cell,
   point: Point,
-  visit: fn(Span, Bool),
+  edit out: List<Match>,
 ) {
+  spec are_listed = cell.holds(point) and every run in runs { is_list(table, run.reserves) }
+
+  claim if are_listed {
+    every reserve: u32 {
+      reading = read_runs(runs, runs.size, Probe { vertices, table, cell, point, reserve })
+      names(out, reserve) == (names(old out, reserve) or reading.is_found)
+        and flags(out, reserve) == (flags(old out, reserve) or reading.is_flagged)
+    }
+  }
+
   var is_admitted = false, touches_ring = false
   var is_held = true, touches_polygon = false
-  for run in runs {
+  for i, run in runs {
+    invariant if are_listed {
+      every reserve: u32 {
+        reading = read_runs(runs, i, Probe { vertices, table, cell, point, reserve })
+        reading.ring == Crossings { is_odd: is_admitted, touches: touches_ring }
+          and reading.is_held == is_held
+          and reading.touches == touches_polygon
+          and names(out, reserve) == (names(old out, reserve) or reading.is_found)
+          and flags(out, reserve) == (flags(old out, reserve) or reading.is_flagged)
+      }
+    }
+
     crossings = count_crossings(run.path(vertices), cell, point)
+    prove every reserve: u32 {
+      Probe { vertices, table, cell, point, reserve }.stretch(run.start, run.start + run.edge_count)
+        == crossings
+    } by {
+      a_path_is_a_stretch(
+        Probe { vertices, table, cell, point, reserve },
+        run.path(vertices),
+        run.start,
+        run.edge_count,
+      )
+    }
+
     is_admitted = is_admitted != (run.parity != crossings.is_odd)
     touches_ring = touches_ring | crossings.touches
     if run.ends is :nothing { continue }
@@ -97,13 +141,13 @@ pub inline fn each_holder(
     (is_admitted, touches_ring) = (false, false)
     if run.ends is :ring { continue }
 
-    if is_held { visit(run.reserves, touches_polygon) }
+    if is_held { lists.add(table, run.reserves, touches_polygon, edit out) }
     (is_held, touches_polygon) = (true, false)
   }
 }
 
 // What an edge adds to a point's count. Where two edges join, their tails cancel, so a path only
-// has those at its ends and a whole ring has none. proved.stet shows why a cell's own edges are
+// has those at its ends and a whole ring has none. laws.stet shows why a cell's own edges are
 // enough.
 pub fn flips(cell: Cell, a: Point, b: Point, point: Point) -> Bool {
   crosses_ray(a, b, point) != (tail_crosses_ray(a, cell, point) != tail_crosses_ray(b, cell, point))
@@ -113,4 +157,19 @@ pub fn flips(cell: Cell, a: Point, b: Point, point: Point) -> Bool {
 spec fn flips_up_to(path: [Point], last: Int, cell: Cell, point: Point) -> Bool {
   if last <= 0 or last >= path.size { return false }
   flips_up_to(path, last - 1, cell, point) != flips(cell, path[last - 1], path[last], point)
+}
+
+proof fn a_path_is_a_stretch(probe: Probe, path: [Point], start: Int, last: Int) {
+  require probe.tails.is_empty(), 0 <= last < path.size
+  require every i in 0..path.size { path[i] == probe.vertex(start + i) }
+  decreases last
+  claim probe.stretch(start, start + last).is_odd
+    == flips_up_to(path, last, probe.cell, probe.point)
+  claim probe.stretch(start, start + last).touches
+    == any i in 1..last + 1 { is_on_edge(path[i - 1], path[i], probe.point) }
+
+  if last > 0 {
+    a_path_is_a_stretch(probe, path, start, last - 1)
+    unfold probe.edge(start + last - 1)
+  }
 }

@@ -1,5 +1,6 @@
 import random
 import ./clipping { Clipped, Halves }
+import ./lists { Match }
 import ./outlines { Outlines }
 import ../tests/shapes { at, scribbles }
 
@@ -39,20 +40,15 @@ test "a sketch finds the same polygons as the runs that it was drawn from" (seed
     _ = draw(cell, found, Span {}, [], map.vertices, edit bytes)
     sketch = Sketch { bytes }
     for point in places.filter(point => cell.holds(point)) {
-      var expected = List<(Span, Bool)>(), given = List<(Span, Bool)>()
-      runs.each_holder(
-        found,
-        map.vertices,
-        cell,
-        point,
-        (span, is_on) => expected.push((span, is_on)),
-      )
+      var expected = List<Match>(), given = List<Match>()
+      runs.add_holders(found, map.vertices, map.lists, cell, point, edit expected)
       offset = map.extent().offset_of(point)
       view = sketch.view(pixel_at(offset.x, cell.scale), pixel_at(offset.y, cell.scale))
       tally = sketch.exact_tally(view, point, map.vertices)
       each_bit(view.slots.holders(tally), slot => {
         polygon = u64(1) << slot
-        given.push((sketch.own_reserves(polygon), view.slots.touched(tally) & polygon != 0))
+        is_on_boundary = view.slots.touched(tally) & polygon != 0
+        lists.add(map.lists, sketch.own_reserves(polygon), is_on_boundary, edit given)
       })
 
       expect given == expected

@@ -252,7 +252,7 @@ simd fn Stages.unite(
     words[i] = known.get_or_add(union, () => {
       matches.clear()
       for list in [union.first, union.second, union.third] {
-        contents.add(Span.unpack(list), false, edit matches)
+        lists.add(contents.lists, Span.unpack(list), false, edit matches)
       }
 
       lists.tidy(edit matches)

@@ -1,0 +1,117 @@
+// The laws that let a lookup ignore most of the map. This file is only here for its proofs.
+
+import ./geometry { Cell, Point, Quarter, crosses_ray, is_on_edge, side }
+import ./runs { flips }
+
+// Splitting a cell loses no point, and puts none in two quarters.
+pub proof fn quarters_divide_a_cell(cell: Cell, point: Point) {
+  require cell.scale > 0
+  claim range_list(0, 4).count(quarter => cell.quarter(quarter).holds(point))
+    == Int(cell.holds(point))
+}
+
+// No point of a cell is on an edge that the cell leaves out.
+pub proof fn no_boundary_is_left_out(cell: Cell, a: Point, b: Point, point: Point) {
+  require cell.holds(point), not cell.meets(a, b)
+  claim not is_on_edge(a, b, point)
+
+  is_on_the_corners_side(cell, a, b, point)
+}
+
+// An edge that a cell leaves out counts the same for each of its points as for its corner.
+pub proof fn no_crossing_is_left_out(cell: Cell, a: Point, b: Point, point: Point) {
+  require cell.holds(point), not cell.meets(a, b)
+  claim flips(cell, a, b, point) == flips(cell, a, b, cell.corner)
+
+  is_on_the_corners_side(cell, a, b, point)
+  is_on_the_corners_side(cell, a, b, cell.corner)
+  if is_beside(cell, a, b) {
+    // The cell is all on one side of the edge. So if the ray passes an end on its way north from
+    // the corner, that side says whether the end has a tail.
+    passing_an_end(cell, a, b, a)
+    passing_an_end(cell, a, b, b)
+  } else {
+    // Neither ray can reach an edge to the east, and the tails cancel a crossing to the west.
+    is_clear_of(a, b, point)
+  }
+}
+
+// The masks in sides.stet go by this: an edge that's wholly beyond one side of a cell misses
+// it, and flips the count of each of its points just if it passes under the corner.
+pub proof fn an_edge_beyond_a_side_counts_by_its_ends(
+  cell: Cell,
+  a: Point,
+  b: Point,
+  point: Point,
+) {
+  require cell.holds(point), not is_beside(cell, a, b)
+  claim not cell.meets(a, b)
+  claim flips(cell, a, b, point)
+    == (max(a.y, b.y) < cell.corner.y and (a.x < cell.corner.x) != (b.x < cell.corner.x))
+}
+
+// Whether the smallest rectangle around the edge overlaps the cell.
+spec fn is_beside(cell: Cell, a: Point, b: Point) -> Bool {
+  bounds = cell.bounds()
+  max(a.x, b.x) >= bounds.low.x
+    and min(a.x, b.x) <= bounds.high.x
+    and max(a.y, b.y) >= bounds.low.y
+    and min(a.y, b.y) <= bounds.high.y
+}
+
+proof fn is_on_the_corners_side(cell: Cell, a: Point, b: Point, point: Point) {
+  require cell.holds(point), not cell.meets(a, b)
+  claim if is_beside(cell, a, b) {
+    side(a, b, point) != 0 and (side(a, b, point) > 0) == (side(a, b, cell.corner) > 0)
+  }
+
+  spec low = cell.bounds().low
+  spec high = cell.bounds().high
+  spec left = Point {
+    x: if a.y < b.y { low.x } else { high.x },
+    y: if a.x < b.x { high.y } else { low.y },
+  }
+
+  spec right = Point {
+    x: if a.y < b.y { high.x } else { low.x },
+    y: if a.x < b.x { low.y } else { high.y },
+  }
+
+  // `meets` found these two corners on the same side of the edge, and the point is between them.
+  is_no_farther_left(a, b, point, left)
+  is_no_farther_left(a, b, right, point)
+}
+
+proof fn is_no_farther_left(a: Point, b: Point, point: Point, other: Point) {
+  require if a.y < b.y { other.x <= point.x } else { point.x <= other.x }
+  require if a.x < b.x { point.y <= other.y } else { other.y <= point.y }
+  claim side(a, b, point) <= side(a, b, other)
+}
+
+proof fn passing_an_end(cell: Cell, a: Point, b: Point, end: Point) {
+  require is_beside(cell, a, b), not cell.meets(a, b), end == a or end == b
+  claim if cell.corner.y <= end.y <= cell.bounds().high.y {
+    a.y != b.y and (end.x < cell.corner.x) == ((side(a, b, cell.corner) < 0) == (a.y < b.y))
+  }
+
+  if cell.corner.y <= end.y <= cell.bounds().high.y {
+    spec level = Point { x: cell.corner.x, y: end.y }
+    is_on_the_corners_side(cell, a, b, level)
+    level_with_an_end(a, b, end, level)
+  }
+}
+
+proof fn level_with_an_end(a: Point, b: Point, end: Point, point: Point) {
+  require end == a or end == b, point.y == end.y, side(a, b, point) != 0
+  claim a.y != b.y and (end.x < point.x) == ((side(a, b, point) < 0) == (a.y < b.y))
+
+  // One of the two products is gone, so the sign can be read off.
+  prove side(a, b, point) == (b.y - a.y) * (end.x - point.x)
+}
+
+pub proof fn is_clear_of(a: Point, b: Point, point: Point) {
+  claim if point.x < min(a.x, b.x) { not crosses_ray(a, b, point) }
+  claim if point.x > max(a.x, b.x) {
+    crosses_ray(a, b, point) == ((a.y <= point.y) != (b.y <= point.y))
+  }
+}
