@@ -13,10 +13,13 @@
 // - The position of each run's first vertex.
 // - If the sketch `has_unions`, an Entry for each polygon's own reserves, for its boundary.
 
+part proofs/groups
+
 import masks
+import ./counting { Reading }
 import ./geometry { Bounds, Cell, Point, Scale }
 import ./ids { Span }
-import ./runs { Run }
+import ./runs { Crossings, Ending, Run }
 import ./sides { Sides, Slot, each_bit, loose_ends, row_size }
 
 const edges_at = 0
@@ -304,24 +307,88 @@ pub inline fn Slots.polygons_through(self, polygons: u64) -> u64 {
   if polygons == 0 { 0 } else { @polygon_ends() & (polygons ^ (polygons - 1)) }
 }
 
+pub spec fn Slots.ending(self, slot: Int) -> Ending {
+  if has_bit(@polygon_ends(), slot) { return :polygon }
+  if has_bit(@ring_ends(), slot) { :ring } else { :nothing }
+}
+
+// Whether a polygon only ends where a ring does.
+pub spec fn Slots.is_nested(self) -> Bool { @polygon_ends() & ~@ring_ends() == 0 }
+
+pub spec fn Tally.at(self, slot: Int) -> Crossings {
+  Crossings { is_odd: has_bit(@flips, slot), touches: has_bit(@touches, slot) }
+}
+
+// What's read from the first `count` slots of a tally, if they're taken one by one.
+pub spec fn Slots.read(self, tally: Tally, count: Int) -> Reading {
+  if count <= 0 { return Reading {} }
+  @read(tally, count - 1).add(tally.at(count - 1)).close(false, @ending(count - 1), false)
+}
+
+// The same, up to the end of the ring whose last slot this is.
+pub spec fn Slots.read_ring(self, tally: Tally, slot: Int) -> Reading {
+  @read(tally, slot).add(tally.at(slot)).end_ring()
+}
+
 // Returns the last slot of each polygon that holds the point.
 pub inline fn Slots.holders(self, tally: Tally) -> u64 {
+  claim if @is_nested() {
+    every slot in 0..64 {
+      has_bit(result, slot) == (@ending(slot) is :polygon and @read_ring(tally, slot).is_held)
+    }
+  }
+
   (rings, polygons) = (@ring_ends(), @polygon_ends())
   admitting = odd_groups(tally.flips, rings) | groups_with(tally.touches, rings)
+  prove every slot in 0..64 {
+    if @is_nested() and has_bit(rings, slot) {
+      @read_ring(tally, slot).is_held != has_any(rings & ~admitting, polygons, slot)
+    }
+  } by {
+    rings_are_groups(self, tally, rings & ~admitting, slot)
+  }
+
   polygons & ~groups_with(rings & ~admitting, polygons)
 }
 
 // Returns the last slot of each polygon that has the point on one of its rings.
 pub inline fn Slots.touched(self, tally: Tally) -> u64 {
+  claim every slot in 0..64 {
+    has_bit(result, slot) == (@ending(slot) is :polygon and @read_ring(tally, slot).touches)
+  } by {
+    touches_add_up(self, tally, slot)
+  }
+
   groups_with(tally.touches, @polygon_ends())
 }
 
 // These two divide a mask into groups that each stop at one of `ends`, and return some of those
 // ends. Adding to a stretch of ones carries a bit to the end of its group.
-inline fn groups_with(mask: u64, ends: u64) -> u64 { (((mask & ~ends) +% ~ends) | mask) & ends }
+inline fn groups_with(mask: u64, ends: u64) -> u64 {
+  claim every slot in 0..64 {
+    has_bit(result, slot) == (has_bit(ends, slot) and has_any(mask, ends, slot))
+  } by {
+    any_is_carried(mask, ends, mask | (((mask & ~ends) +% ~ends) ^ (mask & ~ends) ^ ~ends), slot)
+  }
+
+  (((mask & ~ends) +% ~ends) | mask) & ends
+}
 
 inline fn odd_groups(mask: u64, ends: u64) -> u64 {
+  claim every slot in 0..64 {
+    has_bit(result, slot) == (has_bit(ends, slot) and has_odd(mask, ends, slot))
+  }
+
   var odd_so_far = mask
-  for step in 0..6 { odd_so_far ^= odd_so_far <<% (1 << step) }
-  (odd_so_far ^ (((odd_so_far & ends) <<% 1) +% ~ends)) & ends
+  for step in 0..6 {
+    invariant odd_so_far ^ (odd_so_far <<% 1)
+      == mask ^ if step < 6 { mask <<% (1 << step) } else { 0 }
+
+    odd_so_far ^= odd_so_far <<% (1 << step)
+  }
+
+  carried = ((odd_so_far & ends) <<% 1) +% ~ends
+  proof the_count_is_carried(odd_so_far, ends, carried ^ ~ends)
+  proof odd_at_the_ends(mask, ends, odd_so_far, carried)
+  (odd_so_far ^ carried) & ends
 }
