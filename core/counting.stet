@@ -5,7 +5,7 @@
 
 import ./geometry { Cell, Point, crosses_ray, is_on_edge }
 import ./ids { Span }
-import ./lists { Match, owns }
+import ./lists { Match, Verdict, owns }
 import ./runs { Crossings, Ending, tail_crosses_ray }
 
 // Asks whether one reserve has one point of a cell.
@@ -97,6 +97,10 @@ pub spec fn Reading.close(self, parity: Bool, ends: Ending, is_asked: Bool) -> R
     :ring => flipped.end_ring()
     :polygon => flipped.end_ring().end_polygon(is_asked)
   }
+}
+
+pub spec fn Reading.verdict_with(self, is_covered: Bool) -> Verdict {
+  Verdict { is_found: is_covered or @is_found, is_flagged: @is_flagged }
 }
 
 pub spec fn Probe.asks_about(self, reserves: Span) -> Bool { owns(@table, reserves, @reserve) }

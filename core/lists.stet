@@ -45,6 +45,13 @@ pub spec fn flags(matches: [Match], reserve: u32) -> Bool {
   any found in matches { found.reserve == reserve and found.is_on_boundary }
 }
 
+// What an answer says about one reserve.
+pub spec data Verdict { is_found: Bool, is_flagged: Bool }
+
+pub spec fn verdict(matches: [Match], reserve: u32) -> Verdict {
+  Verdict { is_found: names(matches, reserve), is_flagged: flags(matches, reserve) }
+}
+
 // Whether a list of the table has a reserve.
 pub spec fn owns(table: [Match], list: Span, reserve: u32) -> Bool {
   opaque
@@ -62,6 +69,12 @@ pub spec fn is_list(table: [Match], list: Span) -> Bool {
   is_tidy(matches)
     and (every found in matches { not found.is_on_boundary })
     and (list.count != 1 or matches[0].reserve == list.start)
+}
+
+pub spec fn is_union(table: [Match], list: Span, a: Span, b: Span) -> Bool {
+  is_list(table, list) and every reserve: u32 {
+    owns(table, list, reserve) == (owns(table, a, reserve) or owns(table, b, reserve))
+  }
 }
 
 // Adds the reserves of one of the table's lists.

@@ -22,6 +22,23 @@ pub inline fn Sides.beyond(self) -> u64 {
 // rectangle, these are the ones that flip the count of a point in it (see runs.stet).
 pub inline fn Sides.passing_under(self) -> u64 { both_ends(@south) & (@west ^ (@west >> 1)) }
 
+// What `beyond` and `passing_under` say of one edge.
+pub spec fn Sides.is_beyond(self, slot: Int) -> Bool {
+  has_both(@west, slot) or has_both(@east, slot) or has_both(@south, slot) or has_both(@north, slot)
+}
+
+pub spec fn Sides.passes_under(self, slot: Int) -> Bool {
+  has_both(@south, slot) and has_bit(@west, slot) != has_bit(@west, slot + 1)
+}
+
+spec fn has_both(vertices: u64, slot: Int) -> Bool {
+  has_bit(vertices, slot) and has_bit(vertices, slot + 1)
+}
+
+pub spec fn bits_below(mask: u64, end: Int) -> u64 {
+  if end <= 0 { 0 } else if end >= row_size { mask } else { mask & ((u64(1) << end) - 1) }
+}
+
 inline fn both_ends(vertices: u64) -> u64 { vertices & (vertices >> 1) }
 
 // The vertices at which a run of these edges starts or stops.

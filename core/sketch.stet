@@ -13,14 +13,16 @@
 // - The position of each run's first vertex.
 // - If the sketch `has_unions`, an Entry for each polygon's own reserves, for its boundary.
 
-part proofs/groups
+part specs/sketch, proofs/groups, proofs/pixels
 
 import masks
-import ./counting { Reading }
-import ./geometry { Bounds, Cell, Point, Scale }
+import ./counting { Probe, Reading, no_crossings, plus }
+import ./geometry { Bounds, Cell, Point, Scale, crosses_ray, is_on_edge }
 import ./ids { Span }
+import ./laws
+import ./lists { Match, Verdict, is_list, is_union, owns }
 import ./runs { Crossings, Ending, Run }
-import ./sides { Sides, Slot, each_bit, loose_ends, row_size }
+import ./sides { Sides, Slot, all_but_first, bits_below, each_bit, loose_ends, row_size }
 
 const edges_at = 0
 const marks_at = 8
@@ -38,6 +40,8 @@ const last_pixel: Pixel = 127
 
 // Returns the pixel of a place in a cell, from its offset in that cell or any that holds it.
 pub inline fn pixel_at(offset: u32, scale: Scale) -> Pixel {
+  claim result == pixel_in(offset % (1 << scale), 0, scale) by { cases scale }
+
   i8(max(((Int(offset) << 8) >> scale) & 255, 1) - 128)
 }
 
@@ -48,6 +52,9 @@ inline fn vertex_pixel(place: i32, low: i32, high: i32, scale: Scale) -> Pixel {
   }
 
   claim (result == before) == (place < low)
+  claim if high - low == (1 << scale) - 1 { result == pixel_in(place, low, scale) } by {
+    cases scale
+  }
 
   share = u32.wrap(place -% low) <<% ((32 - scale) & 31)
   if place < low {
@@ -197,6 +204,10 @@ pub inline fn Sketch.slots(self) -> Slots {
 // Returns the entry of the first of some polygons, which are given by their last slots. For none,
 // it's the entry of the covering reserves.
 pub inline fn Sketch.entry(self, polygons: u64) -> Entry {
+  claim result == @numbered_entry(
+    if polygons == 0 { 0 } else { @slots().polygon_number(polygons.trailing_zeros()) }
+  )
+
   slots = @slots()
   Entry.read(
     @bytes,
@@ -206,6 +217,8 @@ pub inline fn Sketch.entry(self, polygons: u64) -> Entry {
 
 // Returns the reserves that have the first of some polygons.
 pub inline fn Sketch.own_reserves(self, polygons: u64) -> Span {
+  claim if polygons != 0 { result == @owners(polygons.trailing_zeros()) }
+
   if not has_unions(@entry(0).size) { return @entry(polygons).span() }
 
   slots = @slots()
@@ -216,6 +229,8 @@ pub inline fn Sketch.own_reserves(self, polygons: u64) -> Span {
 
 // Returns the position of a slot's vertex, among all of the index's.
 pub inline fn Sketch.vertex(self, slot: Slot) -> Int {
+  claim result == @position(slot)
+
   run_ends = ~@slots().edges & ((u64(1) << slot) - 1)
   Int(@bytes.load_le32(@slots().starts_at() + 4 * run_ends.count_ones()))
     + slot
@@ -224,6 +239,9 @@ pub inline fn Sketch.vertex(self, slot: Slot) -> Int {
 
 // Compares every slot with a point's pixel.
 pub inline fn Sketch.view(self, column: Pixel, row: Pixel) -> View {
+  claim @is_view(result, column, row)
+  claim never panics
+
   slots = @slots()
   columns = @bytes[pixels_at..pixels_at + row_size]
   rows = @bytes[pixels_at + slots.count()..pixels_at + slots.count() + row_size]
@@ -254,6 +272,10 @@ pub inline fn View.unsure(self) -> u64 { @slots.edges & ~@sides.beyond() }
 // A point's count, with a bit for each thing that flips it and for each edge that the point is on.
 pub data Tally { flips: u64, touches: u64 = 0 }
 
+inline fn Tally.plus(self, other: Tally) -> Tally {
+  Tally { flips: @flips ^ other.flips, touches: @touches | other.touches }
+}
+
 // Counts all but the unsure edges. This is one more step of clipping, from the cell to the pixel.
 pub inline fn View.tally(self) -> Tally {
   tails = loose_ends(@slots.edges) & @south_of_cell & @sides.west
@@ -262,10 +284,18 @@ pub inline fn View.tally(self) -> Tally {
 
 // Counts every edge for a point of the pixel. The unsure ones need their real vertices.
 pub inline fn Sketch.exact_tally(self, view: View, point: Point, vertices: [Point]) -> Tally {
+  claim @is_tally(result, view, view.unsure(), point, vertices)
+
   var tally = view.tally()
+  spec var left = view.unsure()
   each_bit(view.unsure(), slot => {
+    invariant left & ~view.unsure() == 0
+    invariant @is_tally(tally, view, view.unsure() & ~left, point, vertices)
+
     edge = test_unsure_edge(vertices, @vertex(slot), view.sides.west, slot, point)
-    tally = Tally { flips: tally.flips ^ edge.flips, touches: tally.touches | edge.touches }
+    proof one_more_is_tested(self, view, tally, edge, left, point, vertices)
+    tally = tally.plus(edge)
+    spec left = all_but_first(left)
   })
 
   tally
@@ -280,6 +310,13 @@ pub inline fn test_unsure_edge(
   slot: Slot,
   point: Point,
 ) -> Tally {
+  claim every k in 0..row_size {
+    result.at(k)
+      == if k == slot { near_edge(vertices, vertex, west, slot, point) } else { no_crossings }
+  } by {
+    unfold near_edge(vertices, vertex, west, slot, point)
+  }
+
   (a, b) = (vertices[vertex], vertices[vertex + 1])
   tails = (west >> slot) & (u64(a.y <= point.y) + 2 * u64(b.y <= point.y))
   (crosses, touches) = geometry.test_edge(a, b, point)
@@ -304,39 +341,20 @@ inline fn Slots.starts_at(self) -> Size {
 
 // Returns the polygons up to and including the first of some, or none if there aren't any.
 pub inline fn Slots.polygons_through(self, polygons: u64) -> u64 {
+  claim result.count_ones()
+    == if polygons == 0 { 0 } else { @polygon_number(polygons.trailing_zeros()) }
+
+  prove if polygons != 0 {
+    @polygon_ends() & (polygons ^ (polygons - 1))
+      == bits_below(@polygon_ends(), polygons.trailing_zeros() + 1)
+  }
+
   if polygons == 0 { 0 } else { @polygon_ends() & (polygons ^ (polygons - 1)) }
-}
-
-pub spec fn Slots.ending(self, slot: Int) -> Ending {
-  if has_bit(@polygon_ends(), slot) { return :polygon }
-  if has_bit(@ring_ends(), slot) { :ring } else { :nothing }
-}
-
-// Whether a polygon only ends where a ring does.
-pub spec fn Slots.is_nested(self) -> Bool { @polygon_ends() & ~@ring_ends() == 0 }
-
-pub spec fn Tally.at(self, slot: Int) -> Crossings {
-  Crossings { is_odd: has_bit(@flips, slot), touches: has_bit(@touches, slot) }
-}
-
-// What's read from the first `count` slots of a tally, if they're taken one by one.
-pub spec fn Slots.read(self, tally: Tally, count: Int) -> Reading {
-  if count <= 0 { return Reading {} }
-  @read(tally, count - 1).add(tally.at(count - 1)).close(false, @ending(count - 1), false)
-}
-
-// The same, up to the end of the ring whose last slot this is.
-pub spec fn Slots.read_ring(self, tally: Tally, slot: Int) -> Reading {
-  @read(tally, slot).add(tally.at(slot)).end_ring()
 }
 
 // Returns the last slot of each polygon that holds the point.
 pub inline fn Slots.holders(self, tally: Tally) -> u64 {
-  claim if @is_nested() {
-    every slot in 0..64 {
-      has_bit(result, slot) == (@ending(slot) is :polygon and @read_ring(tally, slot).is_held)
-    }
-  }
+  claim if @is_nested() { @are_holders(result, tally) }
 
   (rings, polygons) = (@ring_ends(), @polygon_ends())
   admitting = odd_groups(tally.flips, rings) | groups_with(tally.touches, rings)
@@ -353,8 +371,10 @@ pub inline fn Slots.holders(self, tally: Tally) -> u64 {
 
 // Returns the last slot of each polygon that has the point on one of its rings.
 pub inline fn Slots.touched(self, tally: Tally) -> u64 {
-  claim every slot in 0..64 {
-    has_bit(result, slot) == (@ending(slot) is :polygon and @read_ring(tally, slot).touches)
+  claim @are_touched(result, tally)
+
+  prove every slot in 0..64 {
+    @read_ring(tally, slot).touches == has_any(tally.touches, @polygon_ends(), slot)
   } by {
     touches_add_up(self, tally, slot)
   }
