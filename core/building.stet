@@ -68,7 +68,13 @@ pub fn build(take outlines: Outlines, options: Options) -> Contents fails TooLar
     move_spans(edit leaf, shapes_end, lists_by: moves[tile].0, runs_by: moves[tile].1)
   })
 
-  Contents { tree, vertices: outlines.vertices, lists: table, runs: all_runs }
+  Contents {
+    tree,
+    vertices: outlines.vertices,
+    lists: table,
+    runs: all_runs,
+    given: outlines.given,
+  }
 }
 
 fn move_spans(edit leaf: [u8], shapes_end: Size, lists_by: u32, runs_by: u32) {

@@ -10,6 +10,8 @@
 // after the sizes of the cells before it. That's small enough to stay in the cache, so a lookup
 // usually waits for memory just once, to read its leaf.
 
+part specs/cell_tree
+
 import parallel
 import ./geometry { Cell, Offset }
 import ./ids { TooLarge, to_id }
@@ -95,17 +97,23 @@ pub data Place { number: u32 = 0, scale: u32 where it <= 32 = 0 }
 
 // Returns a cell that holds a point of the root, and is close above the point's leaf.
 pub inline fn CellTree.shortcut(self, offset: Offset) -> Place {
+  claim result == @shortcut_to(offset)
+
   tile = @tiles[@squares[@top.position(offset)]]
   shortcut = @shortcuts[tile.origin + tile.grid.position(offset)]
   Place { number: tile.first_number + (shortcut >> 6), scale: shortcut & 63 }
 }
 
 pub inline fn CellTree.is_split(self, place: Place) -> Bool {
+  claim result == @block_of(place).is_split(place.number)
+
   @blocks[place.number >> 6].is_split(place.number)
 }
 
 // Returns the quarter of a split cell that holds a point.
 pub inline fn CellTree.quarter(self, place: Place, offset: Offset) -> Place {
+  claim if @is_split(place) { result == @step(place, offset) and place.scale > 0 }
+
   first = @blocks[place.number >> 6].first_quarter_of(place.number)
   Place { number: u32(first + offset.quarter(place.scale)), scale: place.scale - 1 }
 }
@@ -114,6 +122,9 @@ pub inline fn CellTree.prefetch(self, place: Place) { @blocks.prefetch(place.num
 
 // Does the same with no branch, or returns the cell itself if it's a leaf.
 pub inline fn CellTree.quarter_or_self(self, place: Place, offset: Offset) -> Place {
+  claim result == @step(place, offset)
+  claim result.scale == place.scale - Int(@is_split(place))
+
   is_split = @is_split(place)
   first = @blocks[place.number >> 6].first_quarter_of(place.number)
   number = if is_split { first + offset.quarter(place.scale) } else { place.number }
@@ -122,13 +133,22 @@ pub inline fn CellTree.quarter_or_self(self, place: Place, offset: Offset) -> Pl
 
 // Returns the leaf that holds a point of the root.
 pub inline fn CellTree.locate(self, offset: Offset) -> Place {
+  claim result == @leaf_of(offset)
+
   var place = @shortcut(offset)
-  while @is_split(place) { place = @quarter(place, offset) }
+  while @is_split(place) {
+    invariant @leaf_under(place, offset) == @leaf_of(offset)
+
+    place = @quarter(place, offset)
+  }
+
   place
 }
 
 // Returns where a leaf's bytes start.
 pub inline fn CellTree.start_of(self, leaf: Place) -> Size {
+  claim result == @start_at(leaf)
+
   @blocks[leaf.number >> 6].start_of(leaf.number)
 }
 

@@ -21,7 +21,7 @@ pub spec data Probe {
 }
 
 pub spec fn Probe.is_in(self, cell: Cell, vertices: [Point], table: [Match]) -> Bool {
-  @cell == cell and cell.holds(@point) and @vertices == vertices and @table == table
+  @cell == cell and cell.holds(@point) and @vertices == vertices and table.is_prefix_of(@table)
 }
 
 pub spec fn Probe.vertex(self, at: Int) -> Point {
@@ -97,6 +97,10 @@ pub spec fn Reading.close(self, parity: Bool, ends: Ending, is_asked: Bool) -> R
     :ring => flipped.end_ring()
     :polygon => flipped.end_ring().end_polygon(is_asked)
   }
+}
+
+pub spec fn Reading.added_to(self, other: Verdict) -> Verdict {
+  Verdict { is_found: other.is_found or @is_found, is_flagged: other.is_flagged or @is_flagged }
 }
 
 pub spec fn Reading.verdict_with(self, is_covered: Bool) -> Verdict {

@@ -106,7 +106,27 @@ pub fn Cell.quarter(self, quarter: Quarter) -> Cell {
 // Returns the cell of the given scale that holds a point, of those that splitting this one makes.
 pub fn Cell.part_holding(self, point: Point, scale: Scale) -> Cell {
   require @holds(point), scale <= @scale
+  claim result == @part_at(point, scale)
 
+  x = @corner.x + (((Int(point.x) - @corner.x) >> scale) << scale)
+  y = @corner.y + (((Int(point.y) - @corner.y) >> scale) << scale)
+  Cell { corner: Point { x: i32(x), y: i32(y) }, scale }
+}
+
+// The same for proofs, which need it to have a value for any point and scale.
+pub spec fn Cell.part_at(self, point: Point, scale: Scale) -> Cell {
+  opaque
+
+  claim if @holds(point) and scale <= @scale {
+    result.holds(point)
+      and result.scale == scale
+      and point.x - result.corner.x == (point.x - @corner.x) % (1 << scale)
+      and point.y - result.corner.y == (point.y - @corner.y) % (1 << scale)
+  } by {
+    cases scale
+  }
+
+  if not @holds(point) or scale > @scale { return self }
   x = @corner.x + (((Int(point.x) - @corner.x) >> scale) << scale)
   y = @corner.y + (((Int(point.y) - @corner.y) >> scale) << scale)
   Cell { corner: Point { x: i32(x), y: i32(y) }, scale }

@@ -48,27 +48,56 @@ pub spec fn flags(matches: [Match], reserve: u32) -> Bool {
 // What an answer says about one reserve.
 pub spec data Verdict { is_found: Bool, is_flagged: Bool }
 
+pub spec fn Verdict.with_polygon(self, is_held: Bool, is_on_boundary: Bool) -> Verdict {
+  Verdict {
+    is_found: @is_found or is_held,
+    is_flagged: @is_flagged or (is_held and is_on_boundary),
+  }
+}
+
 pub spec fn verdict(matches: [Match], reserve: u32) -> Verdict {
+  opaque
+
+  claim if matches.is_empty() { not result.is_found and not result.is_flagged }
+
   Verdict { is_found: names(matches, reserve), is_flagged: flags(matches, reserve) }
+}
+
+pub spec fn list_at(table: [Match], list: Span) -> [Match] {
+  if list.start + list.count > table.size { [] } else { table[list.start..list.start + list.count] }
 }
 
 // Whether a list of the table has a reserve.
 pub spec fn owns(table: [Match], list: Span, reserve: u32) -> Bool {
   opaque
 
-  list.start + list.count <= table.size
-    and names(table[list.start..list.start + list.count], reserve)
+  names(list_at(table, list), reserve)
 }
 
 // Whether a span is one that `NewLists.add` could have returned.
 pub spec fn is_list(table: [Match], list: Span) -> Bool {
   opaque
 
-  if list.start + list.count > table.size { return false }
-  matches = table[list.start..list.start + list.count]
-  is_tidy(matches)
-    and (every found in matches { not found.is_on_boundary })
-    and (list.count != 1 or matches[0].reserve == list.start)
+  list.start + list.count <= table.size
+    and is_plain(list_at(table, list))
+    and (list.count != 1 or table[list.start].reserve == list.start)
+}
+
+// Whether the matches are tidy, and none is flagged.
+pub spec fn is_plain(matches: [Match]) -> Bool {
+  is_tidy(matches) and every found in matches { not found.is_on_boundary }
+}
+
+pub proof fn a_list_is_an_answer(table: [Match], list: Span) {
+  require is_list(table, list)
+  claim list.start + list.count <= table.size and is_plain(list_at(table, list))
+  claim if list.count == 1 { list_at(table, list) == [inside(list.start)] }
+  claim every reserve: u32 {
+    verdict(list_at(table, list), reserve)
+      == Verdict { is_found: owns(table, list, reserve), is_flagged: false }
+  }
+
+  unfold is_list(table, list)
 }
 
 pub spec fn is_union(table: [Match], list: Span, a: Span, b: Span) -> Bool {
@@ -81,9 +110,8 @@ pub spec fn is_union(table: [Match], list: Span, a: Span, b: Span) -> Bool {
 pub inline fn add(table: [Match], list: Span, is_on_boundary: Bool, edit out: List<Match>) {
   claim if is_list(table, list) {
     every reserve: u32 {
-      names(out, reserve) == (names(old out, reserve) or owns(table, list, reserve))
-        and flags(out, reserve)
-          == (flags(old out, reserve) or (is_on_boundary and owns(table, list, reserve)))
+      verdict(out, reserve)
+        == verdict(old out, reserve).with_polygon(owns(table, list, reserve), is_on_boundary)
     }
   }
 
@@ -103,8 +131,7 @@ pub inline fn add(table: [Match], list: Span, is_on_boundary: Bool, edit out: Li
 // flagged if any of them was.
 pub fn tidy(edit matches: List<Match>) {
   claim is_tidy(matches)
-  claim every reserve: u32 { names(matches, reserve) == names(old matches, reserve) }
-  claim every reserve: u32 { flags(matches, reserve) == flags(old matches, reserve) }
+  claim every reserve: u32 { verdict(matches, reserve) == verdict(old matches, reserve) }
   claim never panics
   claim terminates
 

@@ -1,9 +1,12 @@
 // What an index holds, and the answer that it gives for one point.
 
 import ./cell_tree { CellTree }
+import ./exact { is_answer }
 import ./geometry { Cell, Point, Scale }
+import ./leaves { Tables }
 import ./listed { Listed, is_listed }
-import ./lists { Match, inside }
+import ./lists { Match, inside, is_tidy }
+import ./outlines { Reserve }
 import ./runs { Run }
 import ./sides { all_but_first, each_bit }
 import ./sketch { Sketch, pixel_at }
@@ -14,6 +17,40 @@ pub data Contents {
   lists: List<Match>,
   // The runs of the listed leaves.
   runs: List<Run>,
+  given: ProofOnly<List<Reserve>>,
+}
+
+pub spec fn Contents.tables(self) -> Tables {
+  Tables { vertices: @vertices, lists: @lists, runs: @runs, given: @given }
+}
+
+// Whether each point of the root is led to a leaf that's right for its cell, and no other point is
+// in any reserve.
+pub spec fn Contents.is_exact(self) -> Bool {
+  opaque
+
+  @tree.ends_in_zeros() and every point: Point {
+    if @tree.root.holds(point) {
+      leaf = @tree.leaf_of(@tree.root.offset_of(point))
+      @has_leaf(@tree.start_at(leaf), leaf.scale, point)
+    } else {
+      is_answer([], @given, point)
+    }
+  }
+}
+
+// Whether the bytes at `start` are right for the cell of this scale that holds a point.
+pub spec fn Contents.has_leaf(self, start: Size, scale: Scale, point: Point) -> Bool {
+  start + sketch.max_size <= @tree.bytes.size
+    and @is_leaf(Sketch.at(@tree.bytes, start), scale, point)
+}
+
+pub spec fn Contents.is_leaf(self, drawn: Sketch, scale: Scale, point: Point) -> Bool {
+  opaque
+
+  @tree.root.holds(point)
+    and scale <= @tree.root.scale
+    and @tables().is_leaf(drawn, @tree.root.part_at(point, scale))
 }
 
 // Returns the reserves that contain a point, in order.
@@ -22,6 +59,8 @@ pub data Contents {
 // next lookup while it waits for this one's leaf. So all but the commonest case is kept out of
 // line.
 pub inline fn Contents.find(self, point: Point) -> List<Match> {
+  claim if @is_exact() { is_answer(result, @given, point) }
+
   offset = @tree.root.offset_of(point)
   if not @tree.root.reaches(offset) { return [] }
 
@@ -29,13 +68,24 @@ pub inline fn Contents.find(self, point: Point) -> List<Match> {
   start = @tree.start_of(place)
   sketch.prefetch(@tree.bytes, start)
   drawn = Sketch.at(@tree.bytes, start)
+  proof if @is_exact() { a_point_has_a_leaf(self, point) }
+  prove if @is_exact() { @is_leaf(drawn, place.scale, point) }
+
   (column, row) = (pixel_at(offset.x, place.scale), pixel_at(offset.y, place.scale))
   view = drawn.view(column, row)
   if view.unsure() != 0 { return @find_near_edge(drawn, place.scale, point) }
-  @list(drawn, view.slots.holders(view.tally()))
+  holders = view.slots.holders(view.tally())
+  proof if @is_exact() {
+    unfold @is_leaf(drawn, place.scale, point)
+    leaves.a_sure_view_is_exact(@tables(), drawn, @tree.root, place.scale, point, view, holders)
+  }
+
+  @list(drawn, holders)
 }
 
 simd fn Contents.find_near_edge(self, drawn: Sketch, scale: Scale, point: Point) -> List<Match> {
+  claim if @is_leaf(drawn, scale, point) { is_answer(result, @given, point) }
+
   if is_listed(drawn.bytes) {
     return @find_listed(Listed.read(drawn.bytes), @tree.root.part_holding(point, scale), point)
   }
@@ -44,6 +94,15 @@ simd fn Contents.find_near_edge(self, drawn: Sketch, scale: Scale, point: Point)
   view = drawn.view(pixel_at(offset.x, scale), pixel_at(offset.y, scale))
   tally = drawn.exact_tally(view, point, @vertices)
   holders = view.slots.holders(tally)
+  proof if @is_leaf(drawn, scale, point) {
+    cell = @tree.root.part_at(point, scale)
+    leaves.pixels_of_an_offset(@tree.root, point, scale)
+    prove @tables().is_sketch(drawn, cell)
+    touched = if tally.touches == 0 { 0 } else { view.slots.touched(tally) }
+    if tally.touches == 0 { leaves.nothing_is_touched(view.slots, tally) }
+    leaves.a_tally_is_exact(@tables(), drawn, cell, point, view, tally, holders, touched)
+  }
+
   if tally.touches == 0 {
     @list(drawn, holders)
   } else {
@@ -53,6 +112,16 @@ simd fn Contents.find_near_edge(self, drawn: Sketch, scale: Scale, point: Point)
 
 // Returns the reserves that cover a sketch's cell or have one of these polygons.
 inline fn Contents.list(self, drawn: Sketch, holders: u64) -> List<Match> {
+  claim every point: Point {
+    if @tables().are_exact(drawn, holders, 0, point) { is_answer(result, @given, point) }
+  } by {
+    if all_but_first(holders) == 0 and drawn.first_entry(holders).is_whole() {
+      leaves.a_whole_entry_is_the_answer(@tables(), drawn, holders, point)
+      lists.a_list_is_an_answer(@lists, drawn.first_entry(holders).span())
+      prove result == lists.list_at(@lists, drawn.first_entry(holders).span())
+    }
+  }
+
   entry = drawn.entry(holders)
   if (all_but_first(holders) != 0) | (not entry.is_whole()) { return @merge(drawn, holders, 0) }
   if entry.size > 1 { return entry.span().of(@lists).list() }
@@ -64,12 +133,34 @@ inline fn Contents.list(self, drawn: Sketch, holders: u64) -> List<Match> {
 }
 
 simd fn Contents.merge(self, drawn: Sketch, holders: u64, touched: u64) -> List<Match> {
+  spec are_listed = drawn.has_lists(@lists) and drawn.slots().are_polygons(holders)
+
+  claim is_tidy(result)
+  claim if are_listed {
+    every reserve: u32 {
+      lists.verdict(result, reserve) == drawn.verdict_of(holders, touched, 64, @lists, reserve)
+    }
+  }
+
   var matches = List<Match>()
   matches.reserve(drawn.entry(0).span().count + 12)
   lists.add(@lists, drawn.entry(0).span(), false, edit matches)
+  spec var left = holders
   each_bit(holders, slot => {
+    invariant left & ~holders == 0
+    invariant if are_listed {
+      every reserve: u32 {
+        lists.verdict(matches, reserve)
+          == drawn.verdict_of(holders & ~left, touched, 64, @lists, reserve)
+      }
+    }
+
     polygon = u64(1) << slot
+    prove polygon.trailing_zeros() == slot and (touched & polygon != 0) == has_bit(touched, slot)
+    proof sides.one_bit_is_visited(holders, left, slot)
+    proof sketch.one_more_holder(drawn, holders, left, touched, @lists)
     lists.add(@lists, drawn.own_reserves(polygon), touched & polygon != 0, edit matches)
+    spec left = all_but_first(left)
   })
 
   lists.tidy(edit matches)
@@ -77,10 +168,30 @@ simd fn Contents.merge(self, drawn: Sketch, holders: u64, touched: u64) -> List<
 }
 
 fn Contents.find_listed(self, leaf: Listed, cell: Cell, point: Point) -> List<Match> {
+  claim if cell.holds(point) and @tables().is_listed_leaf(leaf, cell) {
+    is_answer(result, @given, point)
+  }
+
   var matches = List<Match>()
   matches.reserve(Int(leaf.covering.count) + leaf.runs.count / 2)
   lists.add(@lists, leaf.covering, false, edit matches)
   runs.add_holders(leaf.runs.of(@runs), @vertices, @lists, cell, point, edit matches)
   lists.tidy(edit matches)
   matches
+}
+
+pub proof fn a_point_has_a_leaf(contents: Contents, point: Point) {
+  spec tree = contents.tree
+  spec leaf = tree.leaf_of(tree.root.offset_of(point))
+
+  require contents.is_exact()
+
+  claim tree.ends_in_zeros()
+  claim if tree.root.holds(point) {
+    contents.has_leaf(tree.start_at(leaf), leaf.scale, point)
+  } else {
+    is_answer([], contents.given, point)
+  }
+
+  unfold contents.is_exact()
 }

@@ -28,6 +28,7 @@ pub data Outlines {
   // There's room at the end to read a whole row from any vertex.
   vertices: List<Point>,
   lists: List<Match>,
+  given: ProofOnly<List<Reserve>>,
 }
 
 // How many reserves or polygons a core takes at a time.
@@ -59,6 +60,7 @@ pub fn Outlines.new(reserves: [Reserve]) -> Outlines fails TooLarge {
     rings: copied.flat_map(part => part.rings),
     vertices,
     lists: table,
+    given: proof_only(reserves),
   }
 }
 

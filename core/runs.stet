@@ -12,7 +12,7 @@
 import ./counting { Probe, Reading }
 import ./geometry { Cell, Point, crosses_ray, is_on_edge }
 import ./ids { Span }
-import ./lists { Match, flags, is_list, names }
+import ./lists { Match, is_list, verdict }
 
 // The largest thing that a run is the last part of, in its cell.
 pub type Ending = nothing | ring | polygon
@@ -100,8 +100,7 @@ pub inline fn add_holders(
   claim if are_listed {
     every reserve: u32 {
       reading = read_runs(runs, runs.size, Probe { vertices, table, cell, point, reserve })
-      names(out, reserve) == (names(old out, reserve) or reading.is_found)
-        and flags(out, reserve) == (flags(old out, reserve) or reading.is_flagged)
+      verdict(out, reserve) == reading.added_to(verdict(old out, reserve))
     }
   }
 
@@ -114,8 +113,7 @@ pub inline fn add_holders(
         reading.ring == Crossings { is_odd: is_admitted, touches: touches_ring }
           and reading.is_held == is_held
           and reading.touches == touches_polygon
-          and names(out, reserve) == (names(old out, reserve) or reading.is_found)
-          and flags(out, reserve) == (flags(old out, reserve) or reading.is_flagged)
+          and verdict(out, reserve) == reading.added_to(verdict(old out, reserve))
       }
     }
 

@@ -57,6 +57,19 @@ pub inline fn each_bit(mask: u64, visit: fn(Slot)) {
   }
 }
 
+// What one pass of `each_bit` does, if `left` has the bits of a mask that it hasn't visited.
+pub proof fn one_bit_is_visited(mask: u64, left: u64, slot: Int) {
+  require left != 0, left & ~mask == 0, slot == left.trailing_zeros()
+  claim has_bit(mask, slot) and has_bit(left, slot) and all_but_first(left) & ~mask == 0
+  claim every k in 0..row_size {
+    has_bit(all_but_first(left), k) == (k != slot and has_bit(left, k))
+  }
+
+  claim every k in 0..row_size {
+    has_bit(mask & ~all_but_first(left), k) == (k == slot or has_bit(mask & ~left, k))
+  }
+}
+
 // Calls `visit` with the first edge and the number of edges of each run.
 pub inline fn each_run(edges: u64, visit: fn(Int, Int)) {
   each_bit(edges & ~(edges <<% 1), first => visit(first, (~(edges >> first)).trailing_zeros()))

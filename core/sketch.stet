@@ -204,9 +204,7 @@ pub inline fn Sketch.slots(self) -> Slots {
 // Returns the entry of the first of some polygons, which are given by their last slots. For none,
 // it's the entry of the covering reserves.
 pub inline fn Sketch.entry(self, polygons: u64) -> Entry {
-  claim result == @numbered_entry(
-    if polygons == 0 { 0 } else { @slots().polygon_number(polygons.trailing_zeros()) }
-  )
+  claim result == @first_entry(polygons)
 
   slots = @slots()
   Entry.read(

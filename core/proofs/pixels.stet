@@ -202,3 +202,23 @@ pub proof fn one_more_is_tested(
       == (k == slot or has_bit(view.unsure() & ~left, k))
   }
 }
+
+pub proof fn one_more_holder(
+  sketch: Sketch,
+  holders: u64,
+  left: u64,
+  touched: u64,
+  table: [Match],
+) {
+  spec slot = left.trailing_zeros()
+
+  require left != 0, left & ~holders == 0
+
+  claim every reserve: u32 {
+    sketch.verdict_of(holders & ~all_but_first(left), touched, row_size, table, reserve)
+      == sketch.verdict_of(holders & ~left, touched, row_size, table, reserve)
+        .with_polygon(owns(table, sketch.owners(slot), reserve), has_bit(touched, slot))
+  }
+
+  sides.one_bit_is_visited(holders, left, slot)
+}

@@ -54,6 +54,13 @@ pub spec fn Slots.polygon_number(self, slot: Int) -> Int {
   bits_below(@polygon_ends(), slot + 1).count_ones()
 }
 
+// The entry of the first of some polygons, or else of the covering reserves.
+pub spec fn Sketch.first_entry(self, polygons: u64) -> Entry {
+  @numbered_entry(
+    if polygons == 0 { 0 } else { @slots().polygon_number(polygons.trailing_zeros()) }
+  )
+}
+
 pub spec fn Sketch.covering(self) -> Span { @numbered_entry(0).span() }
 
 // The reserves that have the polygon whose last slot this is.
@@ -128,6 +135,8 @@ pub spec fn Sketch.verdict_of(
   table: [Match],
   reserve: u32,
 ) -> Verdict {
+  opaque
+
   Verdict {
     is_found: owns(table, @covering(), reserve) or any slot in 0..count {
       has_bit(holders, slot) and owns(table, @owners(slot), reserve)
@@ -222,5 +231,11 @@ pub spec fn Slots.are_holders(self, holders: u64, tally: Tally) -> Bool {
 pub spec fn Slots.are_touched(self, touched: u64, tally: Tally) -> Bool {
   every slot in 0..row_size {
     has_bit(touched, slot) == (@ending(slot) is :polygon and @read_ring(tally, slot).touches)
+  }
+}
+
+pub spec fn Slots.are_polygons(self, mask: u64) -> Bool {
+  every slot in 0..row_size {
+    if has_bit(mask, slot) { @ending(slot) is :polygon }
   }
 }

@@ -1,0 +1,49 @@
+// The exact test against the full outlines, which is what the proofs mean by a right answer. None
+// of this is compiled. tests/plain.stet is a second version, which shares no formula with it.
+
+import ./geometry { Point, crosses_ray, is_on_edge }
+import ./lists { Match, Verdict, is_tidy }
+import ./outlines { Polygon, Reserve }
+
+// Whether the matches are in order, with each reserve that holds the point once and no others, and
+// flag just those that have it on a boundary.
+pub spec fn is_answer(matches: [Match], reserves: [Reserve], point: Point) -> Bool {
+  is_tidy(matches) and every reserve: u32 {
+    lists.verdict(matches, reserve) == verdict(reserves, point, reserve)
+  }
+}
+
+pub spec fn verdict(reserves: [Reserve], point: Point, reserve: u32) -> Verdict {
+  opaque
+
+  if reserve >= reserves.size { return Verdict { is_found: false, is_flagged: false } }
+  polygons = reserves[reserve].polygons
+  Verdict {
+    is_found: any polygon in polygons { holds(polygon, point) },
+    is_flagged: any polygon in polygons { holds(polygon, point) and borders(polygon, point) },
+  }
+}
+
+pub spec fn holds(polygon: Polygon, point: Point) -> Bool {
+  (encloses(polygon.outline, point) or touches(polygon.outline, point))
+    and every hole in polygon.holes { touches(hole, point) or not encloses(hole, point) }
+}
+
+pub spec fn borders(polygon: Polygon, point: Point) -> Bool {
+  touches(polygon.outline, point) or any hole in polygon.holes { touches(hole, point) }
+}
+
+pub spec fn encloses(ring: [Point], point: Point) -> Bool {
+  range_list(0, ring.size).count(i => crosses_ray(ring[i], after(ring, i), point)) % 2 == 1
+}
+
+pub spec fn touches(ring: [Point], point: Point) -> Bool {
+  any i in 0..ring.size { is_on_edge(ring[i], after(ring, i), point) }
+}
+
+// The vertex that follows the one at a position.
+pub spec fn after(ring: [Point], i: Int) -> Point {
+  require 0 <= i < ring.size
+
+  ring[if i + 1 == ring.size { 0 } else { i + 1 }]
+}

@@ -1,0 +1,158 @@
+// What it means for a leaf's bytes to be right. This file is only here for the proofs.
+
+import ./counting { Probe }
+import ./exact
+import ./geometry { Cell, Point, Scale }
+import ./listed { Listed, is_listed }
+import ./lists { Match, Verdict, is_list }
+import ./outlines { Reserve }
+import ./runs { Run, read_runs }
+import ./sides { all_but_first }
+import ./sketch { Sketch, Slots, Tally, View }
+
+// What a leaf's numbers refer to, and the reserves that its answers are about.
+pub spec data Tables {
+  vertices: List<Point>,
+  lists: List<Match>,
+  runs: List<Run>,
+  given: List<Reserve>,
+}
+
+// Whether reading the leaf's edges one by one gives the exact answer at each point of a cell.
+pub spec fn Tables.is_leaf(self, leaf: Sketch, cell: Cell) -> Bool {
+  opaque
+
+  if is_listed(leaf.bytes) {
+    @is_listed_leaf(Listed.read(leaf.bytes), cell)
+  } else {
+    @is_sketch(leaf, cell)
+  }
+}
+
+pub spec fn Tables.is_sketch(self, leaf: Sketch, cell: Cell) -> Bool {
+  leaf.is_drawn(cell, @vertices) and leaf.has_lists(@lists) and every probe: Probe {
+    if probe.is_in(cell, @vertices, @lists) { leaf.verdict(probe) == @verdict(probe) }
+  }
+}
+
+pub spec fn Tables.is_listed_leaf(self, leaf: Listed, cell: Cell) -> Bool {
+  if leaf.runs.start + leaf.runs.count > @runs.size { return false }
+  runs = @runs[leaf.runs.start..leaf.runs.start + leaf.runs.count]
+  is_list(@lists, leaf.covering)
+    and (every run in runs { is_list(@lists, run.reserves) })
+    and every probe: Probe {
+      if probe.is_in(cell, @vertices, @lists) {
+        read_runs(runs, runs.size, probe).verdict_with(probe.asks_about(leaf.covering))
+          == @verdict(probe)
+      }
+    }
+}
+
+pub spec fn Tables.verdict(self, probe: Probe) -> Verdict {
+  exact.verdict(@given, probe.point, probe.reserve)
+}
+
+// Whether these are the polygons of a sketch that hold a point, and those that have it on a ring.
+pub spec fn Tables.are_exact(self, leaf: Sketch, holders: u64, touched: u64, point: Point) -> Bool {
+  leaf.has_lists(@lists) and leaf.slots().are_polygons(holders) and every reserve: u32 {
+    leaf.verdict_of(holders, touched, 64, @lists, reserve) == exact.verdict(@given, point, reserve)
+  }
+}
+
+// A sketch that's right, and a tally of it at a point, give that point's exact answer.
+pub proof fn a_tally_is_exact(
+  tables: Tables,
+  leaf: Sketch,
+  cell: Cell,
+  point: Point,
+  view: View,
+  tally: Tally,
+  holders: u64,
+  touched: u64,
+) {
+  require tables.is_sketch(leaf, cell), cell.holds(point)
+  require leaf.is_view(view, sketch.column_in(cell, point), sketch.row_in(cell, point))
+  require leaf.is_tally(tally, view, view.unsure(), point, tables.vertices)
+  require view.slots.are_holders(holders, tally), view.slots.are_touched(touched, tally)
+  claim tables.are_exact(leaf, holders, touched, point)
+
+  prove every reserve: u32 {
+    leaf.verdict_of(holders, touched, 64, tables.lists, reserve)
+      == exact.verdict(tables.given, point, reserve)
+  } by {
+    probe = sketch.pixel_probe(tables.vertices, tables.lists, cell, point, reserve)
+    prove leaf.is_seen(view, tally, probe) by { unfold leaf.is_seen(view, tally, probe) }
+    sketch.a_tally_gives_the_verdict(leaf, view, tally, holders, touched, probe, 64)
+    prove leaf.verdict(probe) == tables.verdict(probe)
+  }
+}
+
+pub proof fn nothing_is_touched(slots: Slots, tally: Tally) {
+  require tally.touches == 0
+  claim slots.are_touched(0, tally)
+
+  prove every count in 0..65 {
+    not slots.read(tally, count).touches and not slots.read(tally, count).ring.touches
+  }
+}
+
+// A point's pixel can be found from its offset in the root.
+pub proof fn pixels_of_an_offset(root: Cell, point: Point, scale: Scale) {
+  spec cell = root.part_at(point, scale)
+  spec offset = root.offset_of(point)
+
+  require root.holds(point), scale <= root.scale
+
+  claim cell.holds(point)
+  claim sketch.pixel_at(offset.x, scale) == sketch.column_in(cell, point)
+  claim sketch.pixel_at(offset.y, scale) == sketch.row_in(cell, point)
+
+  prove point.x - cell.corner.x == offset.x % (1 << scale) by { cases scale }
+  prove point.y - cell.corner.y == offset.y % (1 << scale) by { cases scale }
+}
+
+// A view with no unsure edge is of a sketch, and its own tally is enough.
+pub proof fn a_sure_view_is_exact(
+  tables: Tables,
+  leaf: Sketch,
+  root: Cell,
+  scale: Scale,
+  point: Point,
+  view: View,
+  holders: u64,
+) {
+  spec offset = root.offset_of(point)
+  spec cell = root.part_at(point, scale)
+
+  require root.holds(point), scale <= root.scale, tables.is_leaf(leaf, cell), view.unsure() == 0
+  require leaf.is_view(view, sketch.pixel_at(offset.x, scale), sketch.pixel_at(offset.y, scale))
+  require if view.slots.is_nested() { view.slots.are_holders(holders, view.tally()) }
+
+  claim tables.are_exact(leaf, holders, 0, point)
+
+  pixels_of_an_offset(root, point, scale)
+  prove not is_listed(leaf.bytes)
+  unfold tables.is_leaf(leaf, cell)
+  nothing_is_touched(view.slots, view.tally())
+  a_tally_is_exact(tables, leaf, cell, point, view, view.tally(), holders, 0)
+}
+
+// With one holder or none, a whole entry needs nothing added to it.
+pub proof fn a_whole_entry_is_the_answer(tables: Tables, leaf: Sketch, holders: u64, point: Point) {
+  spec list = leaf.first_entry(holders).span()
+
+  require tables.are_exact(leaf, holders, 0, point), all_but_first(holders) == 0
+  require leaf.first_entry(holders).is_whole()
+
+  claim is_list(tables.lists, list)
+  claim exact.is_answer(lists.list_at(tables.lists, list), tables.given, point)
+
+  slot = holders.trailing_zeros()
+  prove every k in 0..64 { has_bit(holders, k) == (k == slot) }
+  prove is_list(tables.lists, list)
+  lists.a_list_is_an_answer(tables.lists, list)
+  prove every reserve: u32 {
+    lists.verdict(lists.list_at(tables.lists, list), reserve)
+      == leaf.verdict_of(holders, 0, 64, tables.lists, reserve)
+  }
+}

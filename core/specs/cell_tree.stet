@@ -1,0 +1,43 @@
+// The way down a tree, as functions that have a value for any tree.
+
+part of cell_tree
+
+// The leaf that a point of the root is led to.
+pub spec fn CellTree.leaf_of(self, offset: Offset) -> Place {
+  @leaf_under(@shortcut_to(offset), offset)
+}
+
+pub spec fn CellTree.leaf_under(self, place: Place, offset: Offset) -> Place {
+  decreases place.scale
+
+  next = @step(place, offset)
+  if next.scale < place.scale { @leaf_under(next, offset) } else { place }
+}
+
+pub spec fn CellTree.step(self, place: Place, offset: Offset) -> Place {
+  block = @block_of(place)
+  if not block.is_split(place.number) or place.scale == 0 { return place }
+  number = block.first_quarter_of(place.number) + offset.quarter(place.scale)
+  Place { number: u32.wrap(number), scale: place.scale - 1 }
+}
+
+pub spec fn CellTree.shortcut_to(self, offset: Offset) -> Place {
+  opaque
+
+  square = @squares.get(@top.position(offset)) else return Place {}
+  tile = @tiles.get(square) else return Place {}
+  at = tile.origin + tile.grid.position(offset)
+  if at < 0 or at >= @shortcuts.size { return Place {} }
+  Place { number: tile.first_number +% (@shortcuts[at] >> 6), scale: min(@shortcuts[at] & 63, 32) }
+}
+
+pub spec fn CellTree.start_at(self, leaf: Place) -> Size { @block_of(leaf).start_of(leaf.number) }
+
+spec fn CellTree.block_of(self, place: Place) -> Block {
+  @blocks.get(place.number >> 6) else Block { first_quarter: 0, first_unit: 0 }
+}
+
+pub spec fn CellTree.ends_in_zeros(self) -> Bool {
+  @bytes.size >= max_leaf_size
+    and every at in @bytes.size - max_leaf_size..@bytes.size { @bytes[at] == 0 }
+}
