@@ -3,7 +3,7 @@
 import random
 import ./core/geometry { Cell }
 import ./core/listed { Listed, is_listed }
-import ./core/sides { each_bit }
+import ./core/sides { Bits }
 import ./core/sketch { Sketch }
 import ./tests/plain
 import ./tests/shapes { at, box, landscape, near, scribbles, sightings, wander }
@@ -20,7 +20,7 @@ fn Index.leaf_at(self, point: Point) -> (Cell, List<(Point, Point)>) {
     }
   } else {
     drawn = Sketch.at(bytes, 0)
-    each_bit(drawn.slots().edges, slot => starts.push(drawn.vertex(slot)))
+    for slot in Bits(drawn.slots().edges) { starts.push(drawn.vertex(slot)) }
   }
 
   edges = starts.map(start => (@contents.vertices[start], @contents.vertices[start + 1]))

@@ -6,7 +6,7 @@ import ./ids { Span }
 import ./lists { Match }
 import ./outlines { Outlines, Shape }
 import ./runs { Ending, Run, flips }
-import ./sides { Sides, each_bit, each_run, is_odd, loose_ends, row_size }
+import ./sides { Bits, Sides, each_run, is_odd, loose_ends, row_size }
 
 // The polygons that a cell has any part of.
 pub data Clipped {
@@ -149,13 +149,13 @@ inline fn Piece.clip(self, sides: Sides, part: Cell, vertices: [Point]) -> Piece
   var parity = @parity != is_odd((@edges & sides.passing_under()) ^ new_tails)
 
   // An edge with neither end in the part may still cut across it.
-  each_bit(edges & ~(sides.inside() | (sides.inside() >> 1)), i => {
+  for i in Bits(edges & ~(sides.inside() | (sides.inside() >> 1))) {
     (a, b) = (vertices[@start + i], vertices[@start + i + 1])
     if not part.meets(a, b) {
       edges ^= u64(1) << i
       parity = parity != flips(part, a, b, part.corner)
     }
-  })
+  }
 
   Piece { start: @start, edges, sides, reserves: @reserves, parity }
 }

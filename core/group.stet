@@ -1,7 +1,7 @@
 // Room for working on a group of points, a stage at a time.
 
 import masks
-import ./sides { each_bit }
+import ./sides { Bits }
 
 // A point's position in its group is a byte, so indexing by one needs no guard.
 pub const group_size = 256
@@ -22,10 +22,10 @@ pub inline fn Chosen.set(edit self, flags: Each<u8>, size: GroupSize) {
   for start in 0..size by 64 {
     row = flags[start..start + 64]
     in_group = u64.max_value() >> max(start + 64 - size, 0)
-    each_bit(masks.bitmask_x64(i => row[i] != 0) & in_group, i => {
+    for i in Bits(masks.bitmask_x64(i => row[i] != 0) & in_group) {
       @positions[count] = u8(start + i)
       count += 1
-    })
+    }
   }
 
   @count = count

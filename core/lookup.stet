@@ -8,7 +8,7 @@ import ./listed { Listed, is_listed }
 import ./lists { Match, inside, is_tidy }
 import ./outlines { Reserve }
 import ./runs { Run }
-import ./sides { all_but_first, each_bit }
+import ./sides { Bits, all_but_first }
 import ./sketch { Sketch, pixel_at }
 
 pub data Contents {
@@ -146,8 +146,8 @@ simd fn Contents.merge(self, drawn: Sketch, holders: u64, touched: u64) -> List<
   matches.reserve(drawn.entry(0).span().count + 12)
   lists.add(@lists, drawn.entry(0).span(), false, edit matches)
   spec var left = holders
-  each_bit(holders, slot => {
-    invariant left & ~holders == 0
+  for slot in Bits(holders) {
+    invariant left == _rest.left and left & ~holders == 0
     invariant if are_listed {
       every reserve: u32 {
         lists.verdict(matches, reserve)
@@ -161,7 +161,7 @@ simd fn Contents.merge(self, drawn: Sketch, holders: u64, touched: u64) -> List<
     proof sketch.one_more_holder(drawn, holders, left, touched, @lists)
     lists.add(@lists, drawn.own_reserves(polygon), touched & polygon != 0, edit matches)
     spec left = all_but_first(left)
-  })
+  }
 
   lists.tidy(edit matches)
   matches

@@ -48,19 +48,25 @@ pub inline fn is_odd(mask: u64) -> Bool { mask.count_ones() % 2 == 1 }
 
 pub inline fn all_but_first(mask: u64) -> u64 { mask & (mask -% 1) }
 
-// Calls `visit` with the position of each bit that's set, from the lowest up.
-pub inline fn each_bit(mask: u64, visit: fn(Slot)) {
-  var rest = mask
-  while rest != 0 {
-    visit(rest.trailing_zeros())
-    rest &= rest - 1
+// The position of each bit that's set, from the lowest up.
+pub data Bits { left: u64 }
+
+pub inline fn Bits.new(mask: u64) -> Bits { Bits { left: mask } }
+
+pub Bits is Iterator {
+  inline fn next(edit self) -> Slot? {
+    if @left == 0 { return none }
+    slot = @left.trailing_zeros()
+    @left = all_but_first(@left)
+    slot
   }
 }
 
-// What one pass of `each_bit` does, if `left` has the bits of a mask that it hasn't visited.
+// What one step of `Bits` does, if `left` has the bits of a mask that it hasn't visited.
 pub proof fn one_bit_is_visited(mask: u64, left: u64, slot: Int) {
   require left != 0, left & ~mask == 0, slot == left.trailing_zeros()
   claim has_bit(mask, slot) and has_bit(left, slot) and all_but_first(left) & ~mask == 0
+  claim every k in 0..slot { not has_bit(left, k) }
   claim every k in 0..row_size {
     has_bit(all_but_first(left), k) == (k != slot and has_bit(left, k))
   }
@@ -72,5 +78,5 @@ pub proof fn one_bit_is_visited(mask: u64, left: u64, slot: Int) {
 
 // Calls `visit` with the first edge and the number of edges of each run.
 pub inline fn each_run(edges: u64, visit: fn(Int, Int)) {
-  each_bit(edges & ~(edges <<% 1), first => visit(first, (~(edges >> first)).trailing_zeros()))
+  for first in Bits(edges & ~(edges <<% 1)) { visit(first, (~(edges >> first)).trailing_zeros()) }
 }

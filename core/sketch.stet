@@ -22,7 +22,7 @@ import ./ids { Span }
 import ./laws
 import ./lists { Match, Verdict, is_list, is_union, owns }
 import ./runs { Crossings, Ending, Run }
-import ./sides { Sides, Slot, all_but_first, bits_below, each_bit, loose_ends, row_size }
+import ./sides { Bits, Sides, Slot, all_but_first, bits_below, loose_ends, row_size }
 
 const edges_at = 0
 const marks_at = 8
@@ -286,15 +286,15 @@ pub inline fn Sketch.exact_tally(self, view: View, point: Point, vertices: [Poin
 
   var tally = view.tally()
   spec var left = view.unsure()
-  each_bit(view.unsure(), slot => {
-    invariant left & ~view.unsure() == 0
+  for slot in Bits(view.unsure()) {
+    invariant left == _rest.left and left & ~view.unsure() == 0
     invariant @is_tally(tally, view, view.unsure() & ~left, point, vertices)
 
     edge = test_unsure_edge(vertices, @vertex(slot), view.sides.west, slot, point)
     proof one_more_is_tested(self, view, tally, edge, left, point, vertices)
     tally = tally.plus(edge)
     spec left = all_but_first(left)
-  })
+  }
 
   tally
 }

@@ -45,11 +45,11 @@ test "a sketch finds the same polygons as the runs that it was drawn from" (seed
       offset = map.extent().offset_of(point)
       view = sketch.view(pixel_at(offset.x, cell.scale), pixel_at(offset.y, cell.scale))
       tally = sketch.exact_tally(view, point, map.vertices)
-      each_bit(view.slots.holders(tally), slot => {
+      for slot in Bits(view.slots.holders(tally)) {
         polygon = u64(1) << slot
         is_on_boundary = view.slots.touched(tally) & polygon != 0
         lists.add(map.lists, sketch.own_reserves(polygon), is_on_boundary, edit given)
-      })
+      }
 
       expect given == expected
     }

@@ -14,7 +14,7 @@ import ./listed { is_listed }
 import ./lists { Match }
 import ./locating { Located }
 import ./lookup { Contents }
-import ./sides { Sides, Slot, all_but_first, each_bit }
+import ./sides { Bits, Sides, Slot, all_but_first }
 import ./sketch { Entry, Pixel, Sketch, Slots, View, pixel_at }
 import ./unions { Union, Unions }
 
@@ -165,12 +165,12 @@ simd fn Stages.find_doubts(edit self, contents: Contents, size: GroupSize, edit 
       continue
     }
 
-    each_bit(@unsure[i], slot => {
+    for slot in Bits(@unsure[i]) {
       vertex = drawn.vertex(slot)
       vertices.prefetch(vertex)
       vertices.prefetch(vertex + 1)
       @doubts.push(Doubt { vertex, slot, position: i })
-    })
+    }
   }
 }
 
