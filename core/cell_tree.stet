@@ -13,7 +13,7 @@
 part specs/cell_tree
 
 import parallel
-import ./geometry { Cell, Offset }
+import ./geometry { Cell, Offset, Point }
 import ./ids { TooLarge, to_id }
 
 const unit = 32

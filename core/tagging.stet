@@ -229,7 +229,9 @@ simd fn Stages.unite(
 
   bytes = contents.tree.bytes[..]
   known.make_room(chosen.count)
-  chosen.retain(i => {
+  var kept = 0
+  for k in 0..chosen.count {
+    i = chosen.positions[k]
     drawn = Sketch.at(bytes, @located.starts[i])
     second = all_but_first(@holders[i])
     third = all_but_first(second)
@@ -239,13 +241,13 @@ simd fn Stages.unite(
     if second != 0 and all_but_first(third) == 0 and words_of is (some(a), some(b), some(c)) {
       @unions[i] = Union { first: a, second: b, third: c }
       known.prefetch(@unions[i])
-      return true
+      chosen.keep_if(edit kept, i, true)
+    } else {
+      @is_rare[i] = 1
     }
+  }
 
-    @is_rare[i] = 1
-    false
-  })
-
+  chosen.count = kept
   var matches = List<Match>()
   for i in chosen.all() {
     union = @unions[i]

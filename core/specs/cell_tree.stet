@@ -41,3 +41,25 @@ pub spec fn CellTree.ends_in_zeros(self) -> Bool {
   @bytes.size >= max_leaf_size
     and every at in @bytes.size - max_leaf_size..@bytes.size { @bytes[at] == 0 }
 }
+
+// Whether a leaf is that of some point of the root that's in the same cell as this one.
+pub spec fn CellTree.is_leaf_near(self, leaf: Place, point: Point) -> Bool {
+  opaque
+
+  any known: Point {
+    @root.holds(known)
+      and leaf == @leaf_of(@root.offset_of(known))
+      and @root.offset_of(point).apart(@root.offset_of(known)) >> leaf.scale == 0
+  }
+}
+
+pub proof fn a_leaf_is_near(tree: CellTree, known: Point, point: Point) {
+  spec leaf = tree.leaf_of(tree.root.offset_of(known))
+
+  require tree.root.holds(known)
+  require tree.root.offset_of(point).apart(tree.root.offset_of(known)) >> leaf.scale == 0
+
+  claim tree.is_leaf_near(leaf, point)
+
+  unfold tree.is_leaf_near(leaf, point)
+}
