@@ -5,7 +5,7 @@
 // reserves overlap.
 
 import ./ids { Packed, Span, count_bits, count_mask }
-import ./lists { Match }
+import ./lists { Match, list_at }
 
 pub type Word = u32
 
@@ -21,19 +21,91 @@ pub type OwnLists {
 
 pub fn OwnLists.new() -> OwnLists { OwnLists {} }
 
+// The list that a word stands for, if the index has this table.
+pub spec fn OwnLists.list(self, word: Word, shared: [Match]) -> [Match]? {
+  opaque
+
+  table = if word >= own_bit { @table } else { shared }
+  span = Span.unpack(word % own_bit)
+  if span.count != count_mask {
+    return if span.start + span.count <= table.size { list_at(table, span) } else { none }
+  }
+
+  if word < own_bit or span.start >= @unpacked.size { return none }
+  (start, end) = @unpacked[span.start]
+  if start <= end <= table.size { table[start..end] } else { none }
+}
+
+// Whether each word that stood for a list in `before` still stands for it.
+pub spec fn OwnLists.keeps(self, before: OwnLists) -> Bool {
+  before.table.is_prefix_of(@table) and before.unpacked.is_prefix_of(@unpacked)
+}
+
+pub proof fn a_word_is_kept(own: OwnLists, before: OwnLists, word: Word, shared: [Match]) {
+  require own.keeps(before), before.list(word, shared) is not none
+  claim own.list(word, shared) == before.list(word, shared)
+
+  unfold own.list(word, shared)
+  unfold before.list(word, shared)
+}
+
+pub proof fn a_packed_span_is_a_word(own: OwnLists, word: Word, shared: [Match]) {
+  spec span = Span.unpack(word)
+
+  require word < own_bit, span.count != count_mask, span.start + span.count <= shared.size
+
+  claim own.list(word, shared) == list_at(shared, span)
+
+  unfold own.list(word, shared)
+}
+
+pub spec fn is_own(word: Word) -> Bool { word >= own_bit }
+
+pub proof fn an_own_word_needs_no_table(own: OwnLists, word: Word, shared: [Match]) {
+  require is_own(word)
+  claim own.list(word, shared) == own.list(word, [])
+
+  unfold own.list(word, shared)
+  unfold own.list(word, [])
+}
+
 pub fn OwnLists.add(edit self, list: [Match]) -> Word {
+  claim is_own(result) and @keeps(old self)
+  claim @list(result, []) == list by { unfold @list(result, []) }
+
   start = @table.size
   @table.extend(list)
-  if ids.pack(start, list.size) is some(packed) { return own_bit | packed }
+  if ids.pack(start, list.size) is some(packed) { return own_bit + packed }
 
   @unpacked.push((start, @table.size))
-  own_bit | u32((@unpacked.size - 1) << count_bits) | count_mask
+  u32(Int(own_bit) + ((@unpacked.size - 1) << count_bits) + count_mask)
 }
 
 // Copies in the lists of the index's table that these words name, so that they no longer need it.
 pub fn OwnLists.adopt(edit self, shared: [Match], edit words: [Word]) {
-  for edit word in words {
-    if word & own_bit == 0 { word = @add(Span.unpack(word).of(shared)) }
+  claim every i in 0..words.size {
+    if (old self).list((old words)[i], shared) is some(list) { @list(words[i], []) == list }
+  }
+
+  for i in 0..words.size {
+    invariant @keeps(old self) and every k in i..words.size { words[k] == (old words)[k] }
+    invariant every k in 0..i {
+      if (old self).list((old words)[k], shared) is some(list) { @list(words[k], []) == list }
+    }
+
+    spec (before, word) = (self, words[i])
+    if words[i] < own_bit { words[i] = @add(Span.unpack(words[i]).of(shared)) }
+    prove every k in 0..i {
+      if before.list(words[k], []) is some(list) { @list(words[k], []) == list }
+    } by {
+      a_word_is_kept(self, before, words[k], [])
+    }
+
+    proof if (old self).list(word, shared) is not none {
+      unfold (old self).list(word, shared)
+      a_word_is_kept(self, old self, word, shared)
+      if is_own(word) { an_own_word_needs_no_table(self, word, shared) }
+    }
   }
 }
 
@@ -55,8 +127,19 @@ pub fn Answers.new(
   take shared: List<Match>,
   take parts: List<OwnLists>,
 ) -> Answers {
+  claim every i, word in words {
+    if part_bits <= max_part_bits and i >> part_bits < parts.size {
+      result.list(i) == parts[i >> part_bits].list(word, shared)
+    }
+  } by {
+    unfold result.list(i)
+  }
+
   var answers = Answers { words, part_bits, tables: [shared], unpacked: [] }
-  for part in take parts {
+  spec given = parts
+  for i, part in take parts {
+    invariant answers.has_parts(old shared, given[..i])
+
     OwnLists { table, unpacked } = take part
     answers.tables.push(table)
     answers.unpacked.push(unpacked)
@@ -65,7 +148,38 @@ pub fn Answers.new(
   answers
 }
 
+spec fn Answers.has_parts(self, shared: [Match], parts: [OwnLists]) -> Bool {
+  @tables.size == parts.size + 1
+    and @unpacked.size == parts.size
+    and @tables[0] == shared
+    and every i, part in parts {
+      @tables[i + 1] == part.table and @unpacked[i] == part.unpacked
+    }
+}
+
+// The list of the point at a position.
+pub spec fn Answers.list(self, position: Int) -> [Match]? {
+  opaque
+
+  if position < 0 or position >= @words.size or @part_bits > max_part_bits { return none }
+  part = position >> @part_bits
+  if part + 1 >= @tables.size or part >= @unpacked.size { return none }
+  OwnLists { table: @tables[part + 1], unpacked: @unpacked[part] }.list(
+    @words[position],
+    @tables[0],
+  )
+}
+
 pub inline fn Answers.at(self, position: Size) -> [Match] {
+  claim if @list(position) is some(list) { result == list } by {
+    unfold @list(position)
+    at = position >> @part_bits
+    unfold OwnLists { table: @tables[at + 1], unpacked: @unpacked[at] }.list(
+      @words[position],
+      @tables[0],
+    )
+  }
+
   (word, part) = (@words[position], position >> @part_bits)
 
   // This has no branch, since it would go either way.

@@ -46,7 +46,10 @@ pub const max_packed_start = 1 << (31 - count_bits)
 
 pub inline fn pack(start: Size, count: Size) -> Packed? {
   claim if result is some(packed) {
-    packed < 1 << 31 and Span.unpack(packed).start == start and Span.unpack(packed).count == count
+    packed < 1 << 31
+      and count < count_mask
+      and Span.unpack(packed).start == start
+      and Span.unpack(packed).count == count
   }
 
   if count >= count_mask or start >= max_packed_start { return none }

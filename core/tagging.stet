@@ -251,15 +251,17 @@ simd fn Stages.unite(
   var matches = List<Match>()
   for i in chosen.all() {
     union = @unions[i]
-    words[i] = known.get_or_add(union, () => {
+    words[i] = known.get(union) else {
       matches.clear()
       for list in [union.first, union.second, union.third] {
         lists.add(contents.lists, Span.unpack(list), false, edit matches)
       }
 
       lists.tidy(edit matches)
-      own.add(matches)
-    })
+      word = own.add(matches)
+      known.add(union, word)
+      word
+    }
   }
 }
 

@@ -21,27 +21,65 @@ inline fn Unions.home(self, union: Union) -> Int {
 
 pub inline fn Unions.prefetch(self, union: Union) { @entries.prefetch(@home(union)) }
 
+pub spec fn Unions.has(self, union: Union, word: Word) -> Bool {
+  word != 0 and @entries.has(Entry { union, word })
+}
+
 // Makes sure that the table stays at most half full, if this many are added.
 pub fn Unions.make_room(edit self, more: Size) {
+  claim every union: Union {
+    every word: Word {
+      if @has(union, word) { (old self).has(union, word) }
+    }
+  }
+
   if 2 * (@count + more) <= @entries.size { return }
 
   bits = (2 * (@count + more)).bit_width()
   before = replace(edit @entries, List.filled(1 << bits, Entry {}))
   (@shift, @count) = (64 - bits, 0)
   for entry in before {
-    if entry.word != 0 { _ = @get_or_add(entry.union, () => entry.word) }
+    invariant every union: Union {
+      every word: Word {
+        if @has(union, word) { (old self).has(union, word) }
+      }
+    }
+
+    if entry.word != 0 { @add(entry.union, entry.word) }
   }
 }
 
-// Returns a union's word, and calls `store` for it if it's new. There has to be room for it.
-pub inline fn Unions.get_or_add(edit self, union: Union, store: fn() -> Word) -> Word {
+pub inline fn Unions.get(self, union: Union) -> Word? {
+  claim if result is some(word) { @has(union, word) }
+
+  entry = @entries[@place_for(union)]
+  if entry.word != 0 { entry.word } else { none }
+}
+
+// Adds a union that's new. There has to be room for it.
+pub fn Unions.add(edit self, union: Union, word: Word) {
+  claim every other: Union {
+    every its_word: Word {
+      if @has(other, its_word) {
+        (old self).has(other, its_word) or (other == union and its_word == word)
+      }
+    }
+  }
+
+  @entries[@place_for(union)] = Entry { union, word }
+  @count += 1
+}
+
+// Returns the position of a union's entry, or else of the free one where it would go.
+inline fn Unions.place_for(self, union: Union) -> Size {
+  claim result < @entries.size and (@entries[result].word == 0 or @entries[result].union == union)
+  claim terminates
+
   var at = @home(union)
-  while @entries[at].word != 0 {
-    if @entries[at].union == union { return @entries[at].word }
+  for _ in 0..@entries.size {
+    if @entries[at].word == 0 or @entries[at].union == union { return at }
     at = (at + 1) & (@entries.size - 1)
   }
 
-  @entries[at] = Entry { union, word: store() }
-  @count += 1
-  @entries[at].word
+  panic("make_room leaves a free entry")
 }

@@ -4,12 +4,12 @@ test "a union is stored once, and found again after the table has grown" {
     for i in 1..500 {
       known.make_room(1)
       union = Union { first: u32(i % 7 + 1), second: u32(i / 7 % 9), third: u32(i / 63) }
-      word = known.get_or_add(union, () => {
+      if known.get(union) is none {
         stored += 1
-        u32(1000 * round + i)
-      })
+        known.add(union, u32(1000 * round + i))
+      }
 
-      expect word == i
+      expect known.get(union) == u32(i)
     }
   }
 
