@@ -1,6 +1,6 @@
 // The laws that let a lookup ignore most of the map. This file is only here for its proofs.
 
-import ./geometry { Cell, Point, Quarter, crosses_ray, is_on_edge, side }
+import ./geometry { Cell, Point, Quarter, Scale, crosses_ray, is_on_edge, side }
 import ./runs { flips }
 
 // Splitting a cell loses no point, and puts none in two quarters.
@@ -8,6 +8,20 @@ pub proof fn quarters_divide_a_cell(cell: Cell, point: Point) {
   require cell.scale > 0
   claim range_list(0, 4).count(quarter => cell.quarter(quarter).holds(point))
     == Int(cell.holds(point))
+}
+
+pub proof fn near_offsets_share_a_cell(root: Cell, known: Point, point: Point, scale: Scale) {
+  spec (ours, theirs) = (root.offset_of(known), root.offset_of(point))
+
+  require root.holds(known), scale <= root.scale, theirs.apart(ours) >> scale == 0
+
+  claim root.holds(point) and root.part_at(point, scale) == root.part_at(known, scale)
+
+  prove Int(ours.x) >> scale == Int(theirs.x) >> scale
+    and Int(ours.y) >> scale == Int(theirs.y) >> scale
+  prove root.reaches(theirs)
+  unfold root.part_at(point, scale)
+  unfold root.part_at(known, scale)
 }
 
 // No point of a cell is on an edge that the cell leaves out.

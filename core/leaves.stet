@@ -3,6 +3,7 @@
 import ./counting { Probe }
 import ./exact
 import ./geometry { Cell, Point, Scale }
+import ./ids { Span }
 import ./listed { Listed, is_listed }
 import ./lists { Match, Verdict, is_list }
 import ./outlines { Reserve }
@@ -154,5 +155,17 @@ pub proof fn a_whole_entry_is_the_answer(tables: Tables, leaf: Sketch, holders: 
   prove every reserve: u32 {
     lists.verdict(lists.list_at(tables.lists, list), reserve)
       == leaf.verdict_of(holders, 0, 64, tables.lists, reserve)
+  }
+}
+
+pub proof fn a_blank_leaf_has_nothing(tables: Tables, leaf: Sketch, point: Point) {
+  require exact.is_answer([], tables.given, point), every byte in leaf.bytes { byte == 0 }
+  claim leaf.slots() == Slots {} and tables.are_exact(leaf, 0, 0, point)
+
+  prove leaf.slots() == Slots {}
+  prove leaf.covering() == Span {}
+  prove is_list(tables.lists, Span {})
+  prove every reserve: u32 {
+    leaf.verdict_of(0, 0, 64, tables.lists, reserve) == lists.verdict([], reserve)
   }
 }

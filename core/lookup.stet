@@ -1,8 +1,9 @@
 // What an index holds, and the answer that it gives for one point.
 
-import ./cell_tree { CellTree }
+import ./cell_tree { CellTree, Place }
 import ./exact { is_answer }
 import ./geometry { Cell, Point, Scale }
+import ./laws
 import ./leaves { Tables }
 import ./listed { Listed, is_listed }
 import ./lists { Match, inside, is_tidy }
@@ -194,4 +195,28 @@ pub proof fn a_point_has_a_leaf(contents: Contents, point: Point) {
   }
 
   unfold contents.is_exact()
+}
+
+// A leaf is right for all of its cell, so a point can use the one that a neighbor was led to.
+pub proof fn a_near_leaf_will_do(contents: Contents, leaf: Place, point: Point) {
+  spec (tree, root) = (contents.tree, contents.tree.root)
+
+  require contents.is_exact(), tree.is_leaf_near(leaf, point)
+
+  claim root.holds(point) and contents.has_leaf(tree.start_at(leaf), leaf.scale, point)
+
+  unfold tree.is_leaf_near(leaf, point)
+  prove every known: Point {
+    if root.holds(known)
+        and leaf == tree.leaf_of(root.offset_of(known))
+        and root.offset_of(point).apart(root.offset_of(known)) >> leaf.scale == 0 {
+      root.holds(point) and contents.has_leaf(tree.start_at(leaf), leaf.scale, point)
+    }
+  } by {
+    a_point_has_a_leaf(contents, known)
+    drawn = Sketch.at(tree.bytes, tree.start_at(leaf))
+    unfold contents.is_leaf(drawn, leaf.scale, known)
+    unfold contents.is_leaf(drawn, leaf.scale, point)
+    laws.near_offsets_share_a_cell(root, known, point, leaf.scale)
+  }
 }

@@ -39,6 +39,41 @@ pub spec fn bits_below(mask: u64, end: Int) -> u64 {
   if end <= 0 { 0 } else if end >= row_size { mask } else { mask & ((u64(1) << end) - 1) }
 }
 
+// The number of bits that a mask has below a position.
+pub spec fn ones_below(mask: u64, end: Int) -> Int {
+  claim 0 <= result <= max(end, 0)
+
+  if end <= 0 { 0 } else { ones_below(mask, end - 1) + Int(has_bit(mask, end - 1)) }
+}
+
+pub proof fn ones_are_counted(mask: u64, end: Int) {
+  require 0 <= end <= row_size
+  decreases end
+  claim bits_below(mask, end).count_ones() == ones_below(mask, end)
+
+  if end > 0 {
+    ones_are_counted(mask, end - 1)
+    one_more_is_counted(mask, end - 1)
+  }
+}
+
+proof fn one_more_is_counted(mask: u64, slot: Int) {
+  require 0 <= slot < row_size
+  claim bits_below(mask, slot + 1).count_ones()
+    == bits_below(mask, slot).count_ones() + Int(has_bit(mask, slot))
+}
+
+pub proof fn ones_add_up(mask: u64, first: Int, end: Int) {
+  require 0 <= first <= end
+  decreases end
+  claim ones_below(mask, first) <= ones_below(mask, end) <= ones_below(mask, first) + end - first
+  claim if every k in first..end { not has_bit(mask, k) } {
+    ones_below(mask, end) == ones_below(mask, first)
+  }
+
+  if end > first { ones_add_up(mask, first, end - 1) }
+}
+
 inline fn both_ends(vertices: u64) -> u64 { vertices & (vertices >> 1) }
 
 // The vertices at which a run of these edges starts or stops.

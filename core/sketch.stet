@@ -339,8 +339,7 @@ inline fn Slots.starts_at(self) -> Size {
 
 // Returns the polygons up to and including the first of some, or none if there aren't any.
 pub inline fn Slots.polygons_through(self, polygons: u64) -> u64 {
-  claim result.count_ones()
-    == if polygons == 0 { 0 } else { @polygon_number(polygons.trailing_zeros()) }
+  claim result.count_ones() == @first_number(polygons)
 
   prove if polygons != 0 {
     @polygon_ends() & (polygons ^ (polygons - 1))

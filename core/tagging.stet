@@ -4,18 +4,23 @@
 // points goes through each stage together: their loads overlap, and the points that need a later
 // stage are gathered into a list with no branch.
 
+part specs/tagging, proofs/stages
+
 import parallel
 import cpu/simd512
 import ./answers { Answers, OwnLists, Word }
+import ./counting { no_crossings }
+import ./exact { is_answer }
 import ./geometry { Point }
 import ./group { Chosen, Each, GroupSize, group_size }
 import ./ids { Span }
+import ./leaves
 import ./listed { is_listed }
-import ./lists { Match }
+import ./lists { Match, Verdict, is_list, owns }
 import ./locating { Located }
 import ./lookup { Contents }
 import ./sides { Bits, Sides, Slot, all_but_first }
-import ./sketch { Entry, Pixel, Sketch, Slots, View, pixel_at }
+import ./sketch { Entry, Pixel, Sketch, Slots, Tally, View, pixel_at }
 import ./unions { Union, Unions }
 
 // There are enough parts to keep the cores evenly busy. More would each store the same unions
@@ -24,6 +29,12 @@ const part_count = 16
 const min_part_bits = 12
 
 pub fn tag(contents: Contents, points: [Point]) -> Answers {
+  claim every i, point in points {
+    if contents.is_exact() {
+      result.list(i) is some(list) and is_answer(list, contents.given, point)
+    }
+  }
+
   part_bits = (points.size / part_count / 2).bit_width().clamp(min_part_bits, answers.max_part_bits)
   bounds = List.filled_by(
     points.size.ceil_div(1 << part_bits) + 1,
@@ -34,44 +45,165 @@ pub fn tag(contents: Contents, points: [Point]) -> Answers {
   // The answers outlive the index, so they copy its table, or for a few points just their own
   // lists. Sharing it as a Frozen would keep callers from making an index a constant.
   copies_table = points.size >= contents.lists.size / 4
+  spec shared = if copies_table { contents.lists } else { [] }
+  spec var made: List<OwnLists> = []
   parts = parallel.map_parts(edit words, bounds, (part, edit part_words) => {
-    var own = tag_part(contents, points[bounds[part]..bounds[part + 1]], edit part_words)
-    if not copies_table { own.adopt(contents.lists, edit part_words) }
+    invariant made.size == part
+    invariant every i in 0..bounds[part] {
+      if contents.is_exact() {
+        i >> part_bits < part
+          and made[i >> part_bits].list(words[i], shared) is some(list)
+          and is_answer(list, contents.given, points[i])
+      }
+    }
+
+    own = tag_and_adopt(
+      contents,
+      points[bounds[part]..bounds[part + 1]],
+      copies_table,
+      edit part_words,
+    )
+    spec made = made + [own]
     own
   })
 
+  prove parts == made
   Answers(words, part_bits, if copies_table { contents.lists } else { [] }, parts)
+}
+
+fn tag_and_adopt(
+  contents: Contents,
+  points: [Point],
+  copies_table: Bool,
+  edit words: [Word],
+) -> OwnLists {
+  require words.size == points.size
+  claim every i, point in points {
+    if contents.is_exact() {
+      result.list(words[i], if copies_table { contents.lists } else { [] }) is some(list)
+        and is_answer(list, contents.given, point)
+    }
+  }
+
+  var own = tag_part(contents, points, edit words)
+  prove every i, point in points {
+    if contents.is_exact() {
+      own.list(words[i], contents.lists) is some(list) and is_answer(list, contents.given, point)
+    }
+  } by {
+    unfold is_tag(words[i], own, contents, point)
+  }
+
+  if not copies_table { own.adopt(contents.lists, edit words) }
+  own
 }
 
 // Fewer points than this aren't worth setting up a group for.
 const min_group_size = 16
 
 fn tag_part(contents: Contents, points: [Point], edit words: [Word]) -> OwnLists {
+  require words.size == points.size
+  claim every i, point in points {
+    if contents.is_exact() { is_tag(words[i], result, contents, point) }
+  }
+
   var own = OwnLists()
   if points.size < min_group_size {
-    for i, point in points { words[i] = find_alone(contents, point, edit own) }
+    for i, point in points {
+      invariant every k in 0..i {
+        if contents.is_exact() { is_tag(words[k], own, contents, points[k]) }
+      }
+
+      spec before = own
+      words[i] = find_alone(contents, point, edit own)
+      proof tags_are_kept(own, before, contents)
+    }
+
     return own
   }
 
   var stages = Stages {}, chosen = Chosen {}, unions = Unions()
+  proof { unfold are_stored(unions, own, contents) }
   for start in 0..points.size by group_size {
+    invariant if contents.is_exact() { are_stored(unions, own, contents) }
+    invariant every k in 0..min(start, points.size) {
+      if contents.is_exact() { is_tag(words[k], own, contents, points[k]) }
+    }
+
     end = min(start + group_size, points.size)
-    some_points = points[start..end]
-    edit some_words = words[start..end]
-    stages.located.set(contents.tree, some_points)
-    stages.view_leaves(contents.tree.bytes, some_points.size, points[end..])
-    stages.find_doubts(contents, some_points.size, edit chosen)
-    stages.find_holders(contents.vertices, some_points)
-    stages.set_words(contents.tree.bytes, edit some_words, edit chosen)
-    stages.unite(contents, edit chosen, edit unions, edit own, edit some_words)
-    stages.find_rare(contents, some_points, edit chosen, edit own, edit some_words)
+    spec before = own
+    stages.tag_group(
+      contents,
+      points[start..end],
+      points[end..],
+      edit chosen,
+      edit unions,
+      edit own,
+      edit words[start..end],
+    )
+    proof tags_are_kept(own, before, contents)
+    prove every k in start..end {
+      if contents.is_exact() { is_tag(words[k], own, contents, points[k]) }
+    } by {
+      prove words[start..end][k - start] == words[k] and points[start..end][k - start] == points[k]
+    }
   }
 
   own
 }
 
+inline fn Stages.tag_group(
+  edit self,
+  contents: Contents,
+  points: [Point],
+  next_points: [Point],
+  edit chosen: Chosen,
+  edit unions: Unions,
+  edit own: OwnLists,
+  edit words: [Word],
+) {
+  spec is_ready = contents.is_exact() and are_stored(old unions, old own, contents)
+
+  require words.size == points.size <= group_size
+  claim own.keeps(old own) and if is_ready { are_stored(unions, own, contents) }
+  claim every i, point in points {
+    if is_ready { is_tag(words[i], own, contents, point) }
+  }
+
+  @located.set(contents.tree, points)
+  @view_leaves(contents, points.size, next_points)
+  @find_doubts(contents, points.size, edit chosen)
+  prove if is_ready {
+    @are_located(contents, points)
+      and @are_viewed(contents, points.size)
+      and @have_doubts(contents, points.size)
+  }
+
+  @find_holders(contents, points)
+  @set_words(contents, proof_only(points), edit words, edit chosen)
+  proof tags_are_kept(own, OwnLists(), contents)
+  prove if is_ready {
+    @have_holders(contents, points) and @have_words(contents, points, words, own, chosen)
+  }
+
+  @unite(contents, proof_only(points), edit chosen, edit unions, edit own, edit words)
+  spec united = own
+  @find_rare(contents, points, edit chosen, edit own, edit words)
+  proof {
+    tags_are_kept(own, united, contents)
+    unfold are_stored(unions, united, contents)
+    unfold are_stored(unions, own, contents)
+  }
+}
+
 simd fn find_alone(contents: Contents, point: Point, edit own: OwnLists) -> Word {
-  own.add(contents.find(point))
+  claim own.keeps(old own)
+  claim if contents.is_exact() { is_tag(result, own, contents, point) }
+
+  matches = contents.find(point)
+  word = own.add(matches)
+  proof a_stored_answer_is_a_tag(word, own, contents, matches)
+  word
 }
 
 // What the stages have found out about each of a group's points. Each fact has an array of its own,
@@ -112,6 +244,8 @@ type Views {
 }
 
 inline fn Views.set(edit self, i: Int, view: View) {
+  claim @at(i) == view and every k in 0..group_size { k == i or @at(k) == (old self).at(k) }
+
   (@edges[i], @marks[i]) = (view.slots.edges, view.slots.marks)
   (@west[i], @east[i]) = (view.sides.west, view.sides.east)
   (@south[i], @north[i]) = (view.sides.south, view.sides.north)
@@ -131,7 +265,10 @@ inline fn Views.at(self, i: Int) -> View {
 const lead = 16
 
 // Reads each point's leaf. Meanwhile it asks for the next group's points.
-simd fn Stages.view_leaves(edit self, bytes: [u8], size: GroupSize, next_points: [Point]) {
+simd fn Stages.view_leaves(edit self, contents: Contents, size: GroupSize, next_points: [Point]) {
+  claim @are_viewed(contents, size)
+
+  bytes = contents.tree.bytes[..]
   for i in 0..lead { sketch.prefetch(bytes, @located.starts[i]) }
   for i in 0..size {
     @columns[i] = pixel_at(@located.offsets[i].x, @located.leaves[i].scale)
@@ -139,18 +276,29 @@ simd fn Stages.view_leaves(edit self, bytes: [u8], size: GroupSize, next_points:
   }
 
   for i in 0..size {
+    invariant @are_viewed(contents, i)
+
     sketch.prefetch(bytes, @located.starts[(i + lead) % group_size])
     next_points.prefetch(i)
     drawn = Sketch.at(bytes, @located.starts[i])
-    @views.set(i, drawn.view(@columns[i], @rows[i]))
+    prove drawn == @leaf(contents, i)
+    view = drawn.view(@columns[i], @rows[i])
+    prove is_view_of(drawn, view, @columns[i], @rows[i])
+    @views.set(i, view)
     @entries_at[i] = @located.starts[i] + drawn.slots().entries_at()
   }
 }
 
 // Lists the unsure edges, and asks for their vertices.
 simd fn Stages.find_doubts(edit self, contents: Contents, size: GroupSize, edit chosen: Chosen) {
+  claim if @are_viewed(contents, size) { @have_doubts(contents, size) }
+
   simd512.enable()
   for i in 0..size {
+    invariant every k in 0..i {
+      @unsure[k] == @views.at(k).unsure() and (@flags[k] != 0) == (@unsure[k] != 0)
+    }
+
     @unsure[i] = @views.at(i).unsure()
     @flags[i] = u8(@unsure[i] != 0)
   }
@@ -158,38 +306,136 @@ simd fn Stages.find_doubts(edit self, contents: Contents, size: GroupSize, edit 
   chosen.set(@flags, size)
   @doubts.clear()
   (bytes, vertices) = (contents.tree.bytes[..], contents.vertices[..])
-  for i in chosen.all() {
+  for k, i in chosen.all() {
+    invariant @have_vertices(contents)
+    invariant every j in 0..k { @has_doubts(contents, chosen.positions[j]) }
+    invariant every p in 0..group_size {
+      doubted(@doubts, p) == 0 or any j in 0..k { chosen.positions[j] == p }
+    }
+
     drawn = Sketch.at(bytes, @located.starts[i])
+    prove drawn == @leaf(contents, i)
     if is_listed(drawn.bytes) {
       @is_rare[i] = 1
       continue
     }
 
+    prove chosen.has(i) and doubted(@doubts, i) == 0
+    spec before = @doubts
     for slot in Bits(@unsure[i]) {
+      invariant @have_vertices(contents)
+      invariant doubted(@doubts, i) == @unsure[i] ^ _rest.left
+      invariant every p in 0..group_size { p == i or doubted(@doubts, p) == doubted(before, p) }
+
       vertex = drawn.vertex(slot)
       vertices.prefetch(vertex)
       vertices.prefetch(vertex + 1)
+      proof a_doubt_is_added(@doubts, Doubt { vertex, slot, position: i })
       @doubts.push(Doubt { vertex, slot, position: i })
     }
+  }
+
+  prove every i in 0..size {
+    if @are_viewed(contents, size) { @has_doubts(contents, i) }
+  } by {
+    (offset, scale) = (@located.offsets[i], @located.leaves[i].scale)
+    a_listed_leaf_is_unsure(
+      @leaf(contents, i),
+      @views.at(i),
+      pixel_at(offset.x, scale),
+      pixel_at(offset.y, scale),
+    )
+    cases chosen.has(i)
   }
 }
 
 // Counts the unsure edges into the views' parities, and then finds who holds each point.
-simd fn Stages.find_holders(edit self, vertices: [Point], points: [Point]) {
+simd fn Stages.find_holders(edit self, contents: Contents, points: [Point]) {
+  spec is_ready = (old self).are_located(contents, points)
+    and (old self).are_viewed(contents, points.size)
+    and (old self).have_doubts(contents, points.size)
+
   require points.size <= group_size
+  claim if is_ready {
+    @have_holders(contents, points) and @have_entries(contents, points.size)
+  }
 
   simd512.enable()
-  for doubt in @doubts {
+  vertices = contents.vertices[..]
+  spec views = @views
+  prove every i, point in points {
+    is_counted(@views.parities[i], @leaf(contents, i), views.at(i), 0, point, vertices)
+  } by {
+    nothing_is_counted(@leaf(contents, i), views.at(i), point, vertices)
+  }
+
+  for k, doubt in @doubts {
+    invariant @views == Views { ..views, parities: @views.parities }
+    invariant every i, point in points {
+      if @is_rare[i] == 0 and @have_vertices(contents) {
+        (old self).is_rare[i] == 0
+          and is_counted(
+            @views.parities[i],
+            @leaf(contents, i),
+            views.at(i),
+            doubted(@doubts[..k], i),
+            point,
+            vertices,
+          )
+      }
+    }
+
     i = doubt.position
     edge = sketch.test_unsure_edge(vertices, doubt.vertex, @views.west[i], doubt.slot, points[i])
+    prove @doubts[..k + 1] == @doubts[..k] + [doubt]
+    proof a_doubt_is_added(@doubts[..k], doubt)
+    proof if @is_rare[i] == 0 and @have_vertices(contents) and edge.touches == 0 {
+      a_doubt_is_counted(
+        @views.parities[i],
+        @leaf(contents, i),
+        views.at(i),
+        doubted(@doubts[..k], i),
+        points[i],
+        vertices,
+        doubt.slot,
+        edge,
+      )
+    }
+
     @views.parities[i] ^= edge.flips
     if edge.touches != 0 { @is_rare[i] = 1 }
   }
 
   for i in 0..points.size {
+    invariant if is_ready {
+      @have_holders(contents, points[..i]) and @have_entries(contents, i)
+    }
+
     view = @views.at(i)
     @holders[i] = view.slots.holders(view.tally())
     @through[i] = view.slots.polygons_through(@holders[i])
+    proof if is_ready {
+      (offset, scale) = (@located.offsets[i], @located.leaves[i].scale)
+      a_listed_leaf_is_unsure(
+        @leaf(contents, i),
+        views.at(i),
+        pixel_at(offset.x, scale),
+        pixel_at(offset.y, scale),
+      )
+      if @is_rare[i] == 0 {
+        prove (old self).has_doubts(contents, i)
+          and view == View { ..views.at(i), parities: view.parities }
+        a_count_gives_the_holders(
+          contents,
+          @located,
+          i,
+          points[i],
+          views.at(i),
+          view.parities,
+          @holders[i],
+        )
+      }
+    }
   }
 }
 
@@ -197,22 +443,51 @@ simd fn Stages.find_holders(edit self, vertices: [Point], points: [Point]) {
 inline fn word_of(entry: Entry) -> Word? { ids.pack(entry.start, entry.size) }
 
 // Sets the word of each point that has one entry for its answer, and chooses the others.
-simd fn Stages.set_words(edit self, bytes: [u8], edit words: [Word], edit chosen: Chosen) {
+simd fn Stages.set_words(
+  edit self,
+  contents: Contents,
+  points: ProofOnly<List<Point>>,
+  edit words: [Word],
+  edit chosen: Chosen,
+) {
+  spec is_ready = (old self).have_holders(contents, points)
+    and (old self).have_entries(contents, points.size)
+    and (old words).size == points.size
+
   require words.size <= group_size
+  claim if is_ready { @have_words(contents, points, words, OwnLists(), chosen) }
 
   simd512.enable()
+  bytes = contents.tree.bytes[..]
   for i in 0..words.size {
+    invariant every k in 0..i {
+      Entry { start: @entry_starts[k], size: @entry_sizes[k] }
+        == sketch.entry_at(bytes, @entries_at[k] + sketch.entry_size * @through[k].count_ones())
+    }
+
     entry = Entry.read(bytes, @entries_at[i] + sketch.entry_size * @through[i].count_ones())
     (@entry_starts[i], @entry_sizes[i]) = (entry.start, entry.size)
   }
 
   for i in 0..words.size {
+    invariant every k in 0..i {
+      if is_ready and @is_rare[k] == 0 and @flags[k] == 0 {
+        is_tag(words[k], OwnLists(), contents, points[k])
+      }
+    }
+
     word = word_of(Entry { start: @entry_starts[i], size: @entry_sizes[i] })
     words[i] = word else 0
     @flags[i] = u8((word is none) | (all_but_first(@holders[i]) != 0))
+    proof if is_ready and @is_rare[i] == 0 and @flags[i] == 0 {
+      unfold are_holders(@holders[i], @leaf(contents, i), contents, points[i])
+      an_entry_is_in_its_leaf(bytes, @located.starts[i], @holders[i])
+      an_entry_is_a_tag(contents, @leaf(contents, i), @holders[i], points[i], words[i])
+    }
   }
 
   chosen.set(@flags, words.size)
+  prove every k in 0..chosen.count { chosen.has(chosen.positions[k]) }
 }
 
 // Sets the word of each chosen point that's in two or three polygons. With two, the third list is
@@ -220,19 +495,46 @@ simd fn Stages.set_words(edit self, bytes: [u8], edit words: [Word], edit chosen
 simd fn Stages.unite(
   edit self,
   contents: Contents,
+  points: ProofOnly<List<Point>>,
   edit chosen: Chosen,
   edit known: Unions,
   edit own: OwnLists,
   edit words: [Word],
 ) {
+  spec is_ready = (old self).have_holders(contents, points)
+    and (old self).have_words(contents, points, old words, old own, old chosen)
+    and are_stored(old known, old own, contents)
+
+  claim own.keeps(old own)
+  claim if is_ready {
+    @have_words(contents, points, words, own, Chosen {}) and are_stored(known, own, contents)
+  }
+
   if chosen.count == 0 { return }
 
   bytes = contents.tree.bytes[..]
   known.make_room(chosen.count)
+  prove if is_ready { are_stored(known, own, contents) }
   var kept = 0
   for k in 0..chosen.count {
+    invariant 0 <= kept <= k and chosen.count == (old chosen).count
+    invariant every j in k..chosen.count { chosen.positions[j] == (old chosen).positions[j] }
+    invariant every p in 0..group_size { @is_rare[p] != 0 or (old self).is_rare[p] == 0 }
+    invariant every j in 0..k {
+      p = (old chosen).positions[j]
+      @is_rare[p] != 0 or any n in 0..kept { chosen.positions[n] == p }
+    }
+
+    invariant every j in 0..kept {
+      p = chosen.positions[j]
+      if is_ready {
+        p < points.size and (@is_rare[p] != 0 or is_union_for(@unions[p], contents, points[p]))
+      }
+    }
+
     i = chosen.positions[k]
     drawn = Sketch.at(bytes, @located.starts[i])
+    prove drawn == @leaf(contents, i)
     second = all_but_first(@holders[i])
     third = all_but_first(second)
     words_of =
@@ -240,6 +542,10 @@ simd fn Stages.unite(
 
     if second != 0 and all_but_first(third) == 0 and words_of is (some(a), some(b), some(c)) {
       @unions[i] = Union { first: a, second: b, third: c }
+      proof if is_ready and @is_rare[i] == 0 {
+        three_entries_are_a_union(contents, drawn, @holders[i], points[i], @unions[i])
+      }
+
       known.prefetch(@unions[i])
       chosen.keep_if(edit kept, i, true)
     } else {
@@ -249,20 +555,59 @@ simd fn Stages.unite(
 
   chosen.count = kept
   var matches = List<Match>()
-  for i in chosen.all() {
-    union = @unions[i]
-    words[i] = known.get(union) else {
-      matches.clear()
-      for list in [union.first, union.second, union.third] {
-        lists.add(contents.lists, Span.unpack(list), false, edit matches)
+  for k, i in chosen.all() {
+    invariant own.keeps(old own) and if is_ready { are_stored(known, own, contents) }
+    invariant every p, point in points {
+      if is_ready and @is_rare[p] == 0 {
+        is_tag(words[p], own, contents, point) or any j in k..kept { chosen.positions[j] == p }
       }
-
-      lists.tidy(edit matches)
-      word = own.add(matches)
-      known.add(union, word)
-      word
     }
+
+    spec before = own
+    words[i] = word_for(@unions[i], contents, edit known, edit own, edit matches)
+    proof tags_are_kept(own, before, contents)
   }
+}
+
+// Returns a union's word, after storing its list if it's new. `matches` is scratch space.
+inline fn word_for(
+  union: Union,
+  contents: Contents,
+  edit known: Unions,
+  edit own: OwnLists,
+  edit matches: List<Match>,
+) -> Word {
+  spec were_stored = are_stored(old known, old own, contents)
+
+  claim own.keeps(old own)
+  claim if were_stored { are_stored(known, own, contents) }
+  claim every point: Point {
+    if were_stored and is_union_for(union, contents, point) { is_tag(result, own, contents, point) }
+  }
+
+  proof { unfold are_stored(known, own, contents) }
+  if known.get(union) is some(word) { return word }
+
+  matches.clear()
+  lists.add(contents.lists, Span.unpack(union.first), false, edit matches)
+  lists.add(contents.lists, Span.unpack(union.second), false, edit matches)
+  lists.add(contents.lists, Span.unpack(union.third), false, edit matches)
+  lists.tidy(edit matches)
+  prove every point: Point {
+    if is_union_for(union, contents, point) { is_answer(matches, contents.given, point) }
+  } by {
+    unfold is_union_for(union, contents, point)
+  }
+
+  word = own.add(matches)
+  known.add(union, word)
+  proof {
+    tags_are_kept(own, old own, contents)
+    a_stored_answer_is_a_tag(word, own, contents, matches)
+    unfold are_stored(known, own, contents)
+  }
+
+  word
 }
 
 simd fn Stages.find_rare(
@@ -273,8 +618,26 @@ simd fn Stages.find_rare(
   edit own: OwnLists,
   edit words: [Word],
 ) {
+  spec is_ready =
+    contents.is_exact() and (old self).have_words(contents, points, old words, old own, Chosen {})
+
+  claim own.keeps(old own)
+  claim every i, point in points {
+    if is_ready { is_tag(words[i], own, contents, point) }
+  }
+
   chosen.set(@is_rare, points.size)
-  for i in chosen.all() {
+  for k, i in chosen.all() {
+    invariant own.keeps(old own)
+    invariant every p, point in points {
+      if is_ready {
+        is_tag(words[p], own, contents, point)
+          or any j in k..chosen.count { chosen.positions[j] == p }
+      }
+    }
+
+    spec before = own
     (words[i], @is_rare[i]) = (find_alone(contents, points[i], edit own), 0)
+    proof tags_are_kept(own, before, contents)
   }
 }

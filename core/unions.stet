@@ -12,7 +12,13 @@ pub type Unions { entries: List<Entry> = [], shift: Int = 64, count: Size = 0 }
 // It's free if its word is 0, which is the word of the empty list.
 type Entry { union: Union = Union {}, word: Word = 0 }
 
-pub fn Unions.new() -> Unions { Unions {} }
+pub fn Unions.new() -> Unions {
+  claim every union: Union {
+    every word: Word { not result.has(union, word) }
+  }
+
+  Unions {}
+}
 
 inline fn Unions.home(self, union: Union) -> Int {
   mixed = ((u64(union.first) << 32) | union.second) ^ (u64(union.third) << 16)

@@ -51,14 +51,23 @@ pub spec fn Sketch.numbered_entry(self, number: Int) -> Entry {
 pub spec fn Slots.polygon_number(self, slot: Int) -> Int {
   opaque
 
+  claim 0 <= result <= @polygon_ends().count_ones() by {
+    end = max(0, min(slot + 1, row_size))
+    sides.ones_are_counted(@polygon_ends(), end)
+    sides.ones_are_counted(@polygon_ends(), row_size)
+    sides.ones_add_up(@polygon_ends(), end, row_size)
+  }
+
   bits_below(@polygon_ends(), slot + 1).count_ones()
 }
 
 // The entry of the first of some polygons, or else of the covering reserves.
 pub spec fn Sketch.first_entry(self, polygons: u64) -> Entry {
-  @numbered_entry(
-    if polygons == 0 { 0 } else { @slots().polygon_number(polygons.trailing_zeros()) }
-  )
+  @numbered_entry(@slots().first_number(polygons))
+}
+
+pub spec fn Slots.first_number(self, polygons: u64) -> Int {
+  if polygons == 0 { 0 } else { @polygon_number(polygons.trailing_zeros()) }
 }
 
 pub spec fn Sketch.covering(self) -> Span { @numbered_entry(0).span() }
@@ -91,15 +100,32 @@ spec fn Sketch.has_pixel(self, slot: Int, cell: Cell, vertices: [Point]) -> Bool
     and @row(slot) == row_in(cell, vertices[@position(slot)])
 }
 
+// How many of the bytes are its own.
+pub spec fn Sketch.size(self) -> Int {
+  run_count = @slots().count() - @slots().edges.count_ones()
+  own_entries = if has_unions(@numbered_entry(0).size) {
+    @slots().polygon_ends().count_ones()
+  } else {
+    0
+  }
+
+  @slots().starts_at() + 4 * run_count + entry_size * own_entries
+}
+
+pub spec fn Sketch.has_room(self) -> Bool { @slots().starts_at() <= @size() <= max_size }
+
 // Whether its entries are lists of the table, and each whole one has all that it should.
 pub spec fn Sketch.has_lists(self, table: [Match]) -> Bool {
-  @numbered_entry(0).is_whole() and is_list(table, @covering()) and every slot in 0..row_size {
-    if @slots().ending(slot) is :polygon {
-      entry = @numbered_entry(@slots().polygon_number(slot))
-      is_list(table, @owners(slot))
-        and (not entry.is_whole() or is_union(table, entry.span(), @covering(), @owners(slot)))
+  @has_room()
+    and @numbered_entry(0).is_whole()
+    and is_list(table, @covering())
+    and every slot in 0..row_size {
+      if @slots().ending(slot) is :polygon {
+        entry = @numbered_entry(@slots().polygon_number(slot))
+        is_list(table, @owners(slot))
+          and (not entry.is_whole() or is_union(table, entry.span(), @covering(), @owners(slot)))
+      }
     }
-  }
 }
 
 // The parity that a slot has as a part of its run, before `draw` allows for the tails.
