@@ -1,12 +1,20 @@
 // Works out what's in one quarter of a cell, from what's in the whole.
 
+part specs/clipping, proofs/rows, proofs/pieces
+
 import masks
+import ./counting { Probe, Reading, is_met, no_crossings, plus }
+import ./exact
 import ./geometry { Cell, Point, Quarter }
 import ./ids { Span }
-import ./lists { Match }
-import ./outlines { Outlines, Shape }
-import ./runs { Ending, Run, flips }
-import ./sides { Bits, Sides, each_run, is_odd, loose_ends, row_size }
+import ./laws
+import ./lists { Match, Verdict, is_list, is_plain, is_unflagged, names }
+import ./outlines { Outlines, Shape, a_shape_is_in_its_bounds }
+import ./runs { Crossings, Ending, Run, flips }
+import ./sides {
+  Bits, Sides, Slot, all_but_first, each_run, is_odd, loose_ends, one_bit_is_visited,
+  ones_are_counted, ones_below, row_size,
+}
 
 // The polygons that a cell has any part of.
 pub data Clipped {
@@ -90,46 +98,258 @@ pub simd fn Clipped.clip(
   quarter: Quarter,
   outlines: Outlines,
 ) {
+  spec is_ready =
+    whole.is_sound(cell, outlines) and whole.is_halved(halves, cell, outlines.vertices)
+
+  claim if whole.is_exact(cell, outlines) and whole.is_halved(halves, cell, outlines.vertices) {
+    @is_exact(cell.quarter(quarter), outlines)
+  }
+
   part = cell.quarter(quarter)
   @covering.clear()
   @covering.extend(whole.covering)
-  @shapes.clear()
-  for shape in whole.shapes {
-    if cell.offset_of(shape.bounds.low).quarter(cell.scale) == quarter { @shapes.push(shape) }
-  }
-
   @pieces.clear()
-  var ring_start = 0, parity = false
-  var polygon_start = 0, is_ruled_out = false
+  proof { unfold whole.is_halved(halves, cell, outlines.vertices) }
+  var open = Open {}
   for i, piece in whole.pieces {
-    clipped = piece.clip(halves[i].sides_of(quarter, piece.sides), part, outlines.vertices)
-    parity = parity != clipped.parity
-    if clipped.edges != 0 { @pieces.push(Piece { ..clipped, parity: false }) }
-    if piece.ends is :nothing { continue }
-
-    // A ring that misses the part admits all of it or none of it.
-    if @pieces.size > ring_start {
-      end_ring(edit @pieces[@pieces.size - 1], parity)
-    } else if not parity {
-      is_ruled_out = true
+    invariant whole.covering.is_prefix_of(@covering)
+    invariant if is_ready {
+      are_sound(@pieces, part, outlines)
+        and is_unflagged(@covering)
+        and open.fits(@pieces, if i > 0 { whole.pieces[i - 1].reserves } else { Span {} })
+        and (not is_closed(whole.pieces[..i])
+          or open == Open { ring_start: @pieces.size, polygon_start: @pieces.size })
     }
 
-    if piece.ends is :polygon {
-      if is_ruled_out {
-        @pieces.truncate(polygon_start)
-      } else if @pieces.size > polygon_start {
-        @pieces[@pieces.size - 1].ends = :polygon
-      } else {
-        @covering.extend(piece.reserves.of(outlines.lists))
+    invariant every probe: Probe {
+      if is_ready and probe.is_in(part, outlines.vertices, outlines.lists) {
+        @read(open, probe) == read_pieces(whole.pieces[..i], widened(probe, cell))
+          .covered_if(names(whole.covering, probe.reserve))
       }
-
-      (polygon_start, is_ruled_out) = (@pieces.size, false)
     }
 
-    (ring_start, parity) = (@pieces.size, false)
+    proof if is_ready {
+      a_quarter_has_its_sides(piece, halves[i], cell, quarter, outlines.vertices)
+    }
+
+    prove if is_ready { open.fits(@pieces, piece.reserves) }
+    prove whole.pieces[..i + 1] == whole.pieces[..i] + [piece]
+    proof a_piece_is_read(whole.pieces[..i], piece)
+    clipped = piece.clip(
+      halves[i].sides_of(quarter, piece.sides),
+      proof_only(cell),
+      part,
+      outlines.vertices,
+    )
+    @add_piece(edit open, clipped, piece.ends, proof_only(part), outlines)
   }
 
+  prove whole.pieces[..whole.pieces.size] == whole.pieces
+  spec untidy = self
   if @covering.size > whole.covering.size { lists.tidy(edit @covering) }
+  proof if is_ready { lists.tidying_keeps_the_names(untidy.covering, @covering) }
+  keep_shapes(whole.shapes, cell, quarter, outlines, edit @shapes)
+  proof {
+    unfold whole.is_exact(cell, outlines)
+    unfold @is_exact(part, outlines)
+  }
+
+  prove every probe: Probe {
+    if is_ready and probe.is_in(part, outlines.vertices, outlines.lists) {
+      widened(probe, cell).is_in(cell, outlines.vertices, outlines.lists)
+        and @verdict(outlines, probe) == whole.verdict(outlines, widened(probe, cell))
+    }
+  } by {
+    prove untidy.read(open, probe).verdict_with(false)
+      == read_pieces(@pieces, probe).verdict_with(names(@covering, probe.reserve))
+  }
+}
+
+// Sets `out` to the shapes that are in one quarter of their cell. None may straddle two.
+inline fn keep_shapes(
+  shapes: [Shape],
+  cell: Cell,
+  quarter: Quarter,
+  outlines: Outlines,
+  edit out: List<Shape>,
+) {
+  spec part = cell.quarter(quarter)
+  spec is_ready = every shape in shapes {
+    outlines.has_shape(shape)
+      and cell.holds(shape.bounds.low)
+      and cell.holds(shape.bounds.high)
+      and not shape.bounds.straddles(cell.quarter(3).corner)
+  }
+
+  require cell.scale > 0
+  claim every shape in out {
+    if is_ready {
+      outlines.has_shape(shape) and part.holds(shape.bounds.low) and part.holds(shape.bounds.high)
+    }
+  }
+
+  claim every point: Point {
+    every reserve: u32 {
+      if is_ready and part.holds(point) {
+        outlines.verdict(out, point, reserve) == outlines.verdict(shapes, point, reserve)
+      }
+    }
+  } by {
+    the_other_shapes_are_elsewhere(shapes, out, cell, quarter, outlines, point, reserve)
+  }
+
+  out.clear()
+  for i, shape in shapes {
+    invariant every kept in out {
+      shapes.has(kept) and (not cell.holds(kept.bounds.low) or part.holds(kept.bounds.low))
+    }
+
+    invariant every k in 0..i {
+      if part.holds(shapes[k].bounds.low) { out.has(shapes[k]) }
+    }
+
+    proof laws.a_point_is_in_the_quarter_of_its_offset(cell, shape.bounds.low, quarter)
+    if cell.offset_of(shape.bounds.low).quarter(cell.scale) == quarter { out.push(shape) }
+  }
+}
+
+// The ring and the polygon that clipping has got to, and where their pieces start.
+type Open {
+  ring_start: Size = 0,
+  parity: Bool = false,
+  polygon_start: Size = 0,
+  is_ruled_out: Bool = false,
+}
+
+// Adds what's left of a piece, and ends the ring or the polygon if that piece did.
+inline fn Clipped.add_piece(
+  edit self,
+  edit open: Open,
+  piece: Piece,
+  ends: Ending,
+  part: ProofOnly<Cell>,
+  outlines: Outlines,
+) {
+  spec is_ready = are_sound(old @pieces, part, outlines)
+    and is_unflagged(old @covering)
+    and (old open).fits(old @pieces, piece.reserves)
+    and is_row(piece.start, piece.edges, piece.sides, part, outlines.vertices)
+    and is_list(outlines.lists, piece.reserves)
+    and piece.ends is :nothing
+
+  claim (old @covering).is_prefix_of(@covering)
+  claim if is_ready {
+    are_sound(@pieces, part, outlines)
+      and is_unflagged(@covering)
+      and open.fits(@pieces, piece.reserves)
+  }
+
+  claim if ends is :polygon {
+    open == Open { ring_start: @pieces.size, polygon_start: @pieces.size }
+  }
+
+  claim every probe: Probe {
+    if is_ready and outlines.lists.is_prefix_of(probe.table) {
+      @read(open, probe)
+        == read_piece((old self).read(old open, probe), Piece { ..piece, ends }, probe)
+    }
+  }
+
+  open.parity = open.parity != piece.parity
+  proof a_piece_is_read(@pieces, Piece { ..piece, parity: false })
+  if piece.edges != 0 { @pieces.push(Piece { ..piece, parity: false }) }
+  prove every probe: Probe {
+    if is_ready {
+      @read(open, probe) == (old self).read(old open, probe).add(piece.count(probe))
+    }
+  } by {
+    an_empty_row_counts_nothing(piece.start, probe, row_size)
+  }
+
+  if ends is :nothing { return }
+
+  @end_ring(edit open, proof_only(piece.reserves), part, outlines)
+  if ends is :polygon { @end_polygon(edit open, piece.reserves, part, outlines) }
+}
+
+inline fn Clipped.end_ring(
+  edit self,
+  edit open: Open,
+  reserves: ProofOnly<Span>,
+  part: ProofOnly<Cell>,
+  outlines: Outlines,
+) {
+  spec is_ready = are_sound(old @pieces, part, outlines) and (old open).fits(old @pieces, reserves)
+
+  claim open.ring_start == @pieces.size and not open.parity
+  claim if is_ready {
+    are_sound(@pieces, part, outlines) and open.fits(@pieces, reserves)
+  }
+
+  claim every probe: Probe {
+    if is_ready {
+      @read(open, probe) == (old self).read(old open, probe).end_ring()
+    }
+  }
+
+  proof if @pieces.size > 0 { the_last_piece_is_read(@pieces) }
+
+  // A ring that misses the part admits all of it or none of it.
+  if @pieces.size > open.ring_start {
+    end_ring(edit @pieces[@pieces.size - 1], open.parity)
+    proof the_last_piece_is_read(@pieces)
+    prove @pieces[..@pieces.size - 1] == (old @pieces)[..@pieces.size - 1]
+  } else if not open.parity {
+    open.is_ruled_out = true
+  }
+
+  (open.ring_start, open.parity) = (@pieces.size, false)
+}
+
+inline fn Clipped.end_polygon(
+  edit self,
+  edit open: Open,
+  reserves: Span,
+  part: ProofOnly<Cell>,
+  outlines: Outlines,
+) {
+  spec is_ready = are_sound(old @pieces, part, outlines)
+    and is_unflagged(old @covering)
+    and (old open).fits(old @pieces, reserves)
+    and (old open).ring_start == (old @pieces).size
+    and not (old open).parity
+    and is_list(outlines.lists, reserves)
+
+  claim (old @covering).is_prefix_of(@covering)
+  claim open == Open { ring_start: @pieces.size, polygon_start: @pieces.size }
+  claim if is_ready {
+    are_sound(@pieces, part, outlines) and is_unflagged(@covering) and is_closed(@pieces)
+  }
+
+  claim every probe: Probe {
+    if is_ready and outlines.lists.is_prefix_of(probe.table) {
+      @read(open, probe) == (old self).read(old open, probe).end_polygon(probe.asks_about(reserves))
+    }
+  } by {
+    lists.a_list_is_kept(outlines.lists, probe.table, reserves)
+    unfold lists.owns(outlines.lists, reserves, probe.reserve)
+    an_open_polygon_finds_nothing(old @pieces, (old open).polygon_start, probe)
+  }
+
+  proof if @pieces.size > 0 { the_last_piece_is_read(@pieces) }
+  proof if is_ready { lists.a_list_is_an_answer(outlines.lists, reserves) }
+  if open.is_ruled_out {
+    @pieces.truncate(open.polygon_start)
+    proof if @pieces.size > 0 { the_last_piece_is_read(@pieces) }
+  } else if @pieces.size > open.polygon_start {
+    @pieces[@pieces.size - 1].ends = :polygon
+    proof the_last_piece_is_read(@pieces)
+    prove @pieces[..@pieces.size - 1] == (old @pieces)[..@pieces.size - 1]
+  } else {
+    @covering.extend(reserves.of(outlines.lists))
+  }
+
+  open = Open { ring_start: @pieces.size, polygon_start: @pieces.size }
 }
 
 // A quarter has two of its sides from the whole cell, and two from the lines through its middle.
@@ -141,20 +361,99 @@ inline fn Halves.sides_of(self, quarter: Quarter, whole: Sides) -> Sides {
 
 // Returns what's left of the piece in a part of its cell. An edge that's left out counts the same
 // for all of the part as for its corner, so that count goes into the parity.
-inline fn Piece.clip(self, sides: Sides, part: Cell, vertices: [Point]) -> Piece {
+inline fn Piece.clip(
+  self,
+  sides: Sides,
+  cell: ProofOnly<Cell>,
+  part: Cell,
+  vertices: [Point],
+) -> Piece {
+  spec is_ready = is_within(part, cell)
+    and are_placed(@start, @edges, @sides, cell, vertices)
+    and are_placed(@start, @edges, sides, part, vertices)
+
+  claim result.start == @start and result.reserves == @reserves and result.ends is :nothing
+  claim if is_ready { is_row(@start, result.edges, result.sides, part, vertices) } by {
+    unfold is_row(@start, result.edges, result.sides, part, vertices)
+  }
+
+  claim every probe: Probe {
+    if is_ready and probe.sees(part, vertices) {
+      result.count(probe) == @count(widened(probe, cell))
+    }
+  }
+
   var edges = @edges & ~sides.beyond()
 
   // An end that's south of the cell gets a tail once it's west of the part.
   new_tails = loose_ends(@edges) & @sides.south & sides.west & ~@sides.west
-  var parity = @parity != is_odd((@edges & sides.passing_under()) ^ new_tails)
+  flipping = (@edges & sides.passing_under()) ^ new_tails
+  var parity = @parity != is_odd(flipping)
+  proof ones_are_counted(flipping, row_size)
+  prove every probe: Probe {
+    if is_ready and probe.sees(part, vertices) {
+      Piece { ..self, edges, parity }.count(probe) == @count(widened(probe, cell))
+    }
+  } by {
+    the_masks_keep_the_count(self, sides, flipping, cell, probe, row_size)
+  }
 
   // An edge with neither end in the part may still cut across it.
-  for i in Bits(edges & ~(sides.inside() | (sides.inside() >> 1))) {
+  proof if is_ready {
+    an_edge_with_an_end_inside_is_met(@start, @edges, sides, part, vertices)
+  }
+
+  outside = edges & ~(sides.inside() | (sides.inside() >> 1))
+  spec var left = outside
+  for i in Bits(outside) {
+    invariant left == _rest.left
+    invariant every slot in 0..row_size {
+      (has_bit(edges, slot) or not has_bit(left, slot))
+        and (has_bit(@edges, slot) or not has_bit(edges, slot))
+    }
+
+    invariant every slot in 0..row_size {
+      if is_ready and has_bit(edges, slot) and not has_bit(left, slot) {
+        is_met(part, vertices, @start + slot)
+      }
+    }
+
+    invariant every probe: Probe {
+      if is_ready and probe.sees(part, vertices) {
+        Piece { ..self, edges, parity }.count(probe) == @count(widened(probe, cell))
+      }
+    }
+
+    proof one_bit_is_visited(left, left, i)
     (a, b) = (vertices[@start + i], vertices[@start + i + 1])
+    proof { unfold is_met(part, vertices, @start + i) }
     if not part.meets(a, b) {
+      prove every probe: Probe {
+        if probe.sees(part, vertices) {
+          count_row(@start, edges, row_size, probe)
+            == plus(count_row(@start, edges ^ (u64(1) << i), row_size, probe), Crossings {
+              is_odd: flips(part, a, b, part.corner),
+              touches: false,
+            })
+        }
+      } by {
+        an_edge_is_left_out(@start, edges, i, probe, row_size)
+      }
+
+      prove every slot in 0..row_size {
+        has_bit(edges ^ (u64(1) << i), slot) == (has_bit(edges, slot) and slot != i)
+      }
+
       edges ^= u64(1) << i
       parity = parity != flips(part, a, b, part.corner)
     }
+
+    spec left = all_but_first(left)
+  }
+
+  prove every slot in 0..row_size { not has_bit(left, slot) }
+  prove if is_ready {
+    are_placed(@start, edges, sides, part, vertices) and are_met(@start, edges, part, vertices)
   }
 
   Piece { start: @start, edges, sides, reserves: @reserves, parity }

@@ -20,8 +20,13 @@ pub spec data Probe {
   tails: List<Point> = [],
 }
 
+pub spec fn Probe.sees(self, cell: Cell, vertices: [Point]) -> Bool {
+  @cell == cell and cell.holds(@point) and @vertices == vertices
+}
+
+// The table of lists grows as an index is built, so a probe may have a longer one.
 pub spec fn Probe.is_in(self, cell: Cell, vertices: [Point], table: [Match]) -> Bool {
-  @cell == cell and cell.holds(@point) and @vertices == vertices and table.is_prefix_of(@table)
+  @sees(cell, vertices) and table.is_prefix_of(@table)
 }
 
 pub spec fn Probe.vertex(self, at: Int) -> Point {
@@ -99,6 +104,10 @@ pub spec fn Reading.close(self, parity: Bool, ends: Ending, is_asked: Bool) -> R
   }
 }
 
+pub spec fn Reading.covered_if(self, is_covered: Bool) -> Reading {
+  Reading { ..self, is_found: @is_found or is_covered }
+}
+
 pub spec fn Reading.added_to(self, other: Verdict) -> Verdict {
   Verdict { is_found: other.is_found or @is_found, is_flagged: other.is_flagged or @is_flagged }
 }
@@ -108,3 +117,10 @@ pub spec fn Reading.verdict_with(self, is_covered: Bool) -> Verdict {
 }
 
 pub spec fn Probe.asks_about(self, reserves: Span) -> Bool { owns(@table, reserves, @reserve) }
+
+// Whether the edge from the vertex at a position passes through a cell.
+pub spec fn is_met(cell: Cell, vertices: [Point], at: Int) -> Bool {
+  opaque
+
+  0 <= at < vertices.size - 1 and cell.meets(vertices[at], vertices[at + 1])
+}

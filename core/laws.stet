@@ -10,6 +10,15 @@ pub proof fn quarters_divide_a_cell(cell: Cell, point: Point) {
     == Int(cell.holds(point))
 }
 
+// The bits of a point's offset pick the quarter that holds it.
+pub proof fn a_point_is_in_the_quarter_of_its_offset(cell: Cell, point: Point, quarter: Quarter) {
+  require cell.scale > 0
+  claim cell.quarter(quarter).holds(point)
+    == (cell.holds(point) and cell.offset_of(point).quarter(cell.scale) == quarter)
+
+  cases cell.scale
+}
+
 pub proof fn near_offsets_share_a_cell(root: Cell, known: Point, point: Point, scale: Scale) {
   spec (ours, theirs) = (root.offset_of(known), root.offset_of(point))
 
@@ -22,6 +31,12 @@ pub proof fn near_offsets_share_a_cell(root: Cell, known: Point, point: Point, s
   prove root.reaches(theirs)
   unfold root.part_at(point, scale)
   unfold root.part_at(known, scale)
+}
+
+pub proof fn an_end_in_a_cell_meets_it(cell: Cell, a: Point, b: Point) {
+  claim if cell.holds(a) or cell.holds(b) { cell.meets(a, b) }
+
+  if cell.holds(b) and not cell.meets(a, b) { no_boundary_is_left_out(cell, a, b, b) }
 }
 
 // No point of a cell is on an edge that the cell leaves out.

@@ -48,6 +48,10 @@ pub spec fn flags(matches: [Match], reserve: u32) -> Bool {
 // What an answer says about one reserve.
 pub spec data Verdict { is_found: Bool, is_flagged: Bool }
 
+pub spec fn Verdict.plus(self, other: Verdict) -> Verdict {
+  Verdict { is_found: @is_found or other.is_found, is_flagged: @is_flagged or other.is_flagged }
+}
+
 pub spec fn Verdict.with_polygon(self, is_held: Bool, is_on_boundary: Bool) -> Verdict {
   Verdict {
     is_found: @is_found or is_held,
@@ -84,8 +88,10 @@ pub spec fn is_list(table: [Match], list: Span) -> Bool {
 }
 
 // Whether the matches are tidy, and none is flagged.
-pub spec fn is_plain(matches: [Match]) -> Bool {
-  is_tidy(matches) and every found in matches { not found.is_on_boundary }
+pub spec fn is_plain(matches: [Match]) -> Bool { is_tidy(matches) and is_unflagged(matches) }
+
+pub spec fn is_unflagged(matches: [Match]) -> Bool {
+  every found in matches { not found.is_on_boundary }
 }
 
 pub proof fn a_list_is_an_answer(table: [Match], list: Span) {
@@ -205,4 +211,29 @@ inline fn insert(edit matches: [Match], kept: Size, found: Match) -> Size {
   matches[at] = found
   prove matches[..kept + 1] == (old matches)[..at] + [found] + (old matches)[at..kept]
   kept + 1
+}
+
+// A list means the same in a longer table.
+pub proof fn a_list_is_kept(table: [Match], longer: [Match], list: Span) {
+  require table.is_prefix_of(longer), is_list(table, list)
+  claim is_list(longer, list) and list_at(longer, list) == list_at(table, list)
+  claim every reserve: u32 { owns(longer, list, reserve) == owns(table, list, reserve) }
+
+  unfold is_list(table, list)
+  unfold is_list(longer, list)
+  prove list_at(longer, list) == list_at(table, list)
+}
+
+pub proof fn tidying_keeps_the_names(before: [Match], after: [Match]) {
+  require is_unflagged(before),
+    every reserve: u32 { verdict(after, reserve) == verdict(before, reserve) }
+  claim every reserve: u32 { names(after, reserve) == names(before, reserve) } by {
+    unfold verdict(after, reserve)
+    unfold verdict(before, reserve)
+  }
+
+  claim every found in after { not found.is_on_boundary } by {
+    unfold verdict(after, found.reserve)
+    unfold verdict(before, found.reserve)
+  }
 }

@@ -1,9 +1,14 @@
 // Reserves as callers give them, and the flat form in which an index keeps them.
 
+part specs/outlines
+
 import parallel
-import ./geometry { Bounds, Cell, Point }
+import ./counting { no_crossings, plus }
+import ./geometry { Bounds, Cell, Point, crosses_ray, is_on_edge }
 import ./ids { Span, TooLarge, to_id }
-import ./lists { Match, NewLists }
+import ./laws
+import ./lists { Match, NewLists, Verdict, is_list, owns }
+import ./runs { Crossings }
 import ./sides { row_size }
 
 // Each ring is closed for you, may go in either direction, and may repeat its first point at its
