@@ -145,7 +145,7 @@ fn Builder.add_cell(edit self, cell: Cell, depth: Int, edit clipped: Clipped, ou
 
   may_split = @options.may_split(cell, depth, clipped)
   if not may_split or clipped.edge_count() <= @options.max_edges {
-    clipped.list_runs(outlines, edit @runs)
+    clipped.list_runs(proof_only(cell), outlines, edit @runs)
     fits = sketch.has_room_for(clipped.covering.size, @runs)
     if fits or not may_split or not @options.splits_to_fit(clipped.edge_count()) {
       return @add_leaf(cell, clipped.covering, fits, outlines)

@@ -1,6 +1,6 @@
 // Works out what's in one quarter of a cell, from what's in the whole.
 
-part specs/clipping, proofs/rows, proofs/pieces
+part specs/clipping, proofs/rows, proofs/pieces, proofs/cutting
 
 import masks
 import ./counting { Probe, Reading, is_met, no_crossings, plus }
@@ -9,7 +9,7 @@ import ./geometry { Cell, Point, Quarter }
 import ./ids { Span }
 import ./laws
 import ./lists { Match, Verdict, is_list, is_plain, is_unflagged, names }
-import ./outlines { Outlines, Shape, a_shape_is_in_its_bounds }
+import ./outlines { Outlines, Shape, a_shape_is_in_its_bounds, count_path, is_ring }
 import ./runs { Crossings, Ending, Run, flips }
 import ./sides {
   Bits, Sides, Slot, all_but_first, each_run, is_odd, loose_ends, one_bit_is_visited,
@@ -40,6 +40,8 @@ pub data Piece {
 pub data Halves { west: u64, south: u64 }
 
 pub fn Clipped.edge_count(self) -> Int {
+  claim result == @edge_total()
+
   @shapes.sum(shape => Int(shape.edge_count)) + @pieces.sum(piece => piece.edges.count_ones())
 }
 
@@ -49,43 +51,225 @@ pub fn Clipped.vertex_count(self) -> Int {
     + @pieces.sum(piece => (piece.edges & piece.sides.inside()).count_ones())
 }
 
-// Turns the shapes that pass a test into pieces.
-inline fn Clipped.cut_up(edit self, outlines: Outlines, should_cut: fn(Shape) -> Bool) {
-  @shapes.retain(shape => {
-    if not should_cut(shape) { return true }
-    add_pieces(shape, outlines, edit @pieces)
-    false
-  })
+inline fn is_cut(shape: Shape, middle: Point?) -> Bool {
+  if middle is some(point) { shape.bounds.straddles(point) } else { true }
 }
 
-fn add_pieces(shape: Shape, outlines: Outlines, edit pieces: List<Piece>) {
-  for number, ring in shape.rings.of(outlines.rings) {
-    last = Int(ring.start) + ring.count - 1
-    for start in Int(ring.start)..last by row_size - 1 {
-      edges = (u64(1) << min(last - start, row_size - 1)) - 1
-      pieces.push(Piece { start: u32(start), edges, reserves: shape.reserves })
+// Turns the shapes that straddle the cell's middle into pieces, or with no middle, all of them.
+inline fn Clipped.cut_up(edit self, cell: ProofOnly<Cell>, outlines: Outlines, middle: Point?) {
+  spec is_ready = (old self).is_sound(cell, outlines)
+
+  claim every shape in @shapes { not is_cut(shape, middle) }
+  claim if is_ready { @is_like(old self, cell, outlines) }
+
+  for i, shape in @shapes {
+    invariant if is_ready {
+      are_sound(@pieces, cell, outlines)
+        and is_closed(@pieces)
+        and edges_in(@pieces) + @shapes[..i]
+            .filter(other => not is_cut(other, middle))
+            .sum(other => Int(other.edge_count))
+          == edges_in(old @pieces) + @shapes[..i].sum(other => Int(other.edge_count))
     }
 
-    // A whole ring is crossed an even number of times from a point outside it, which a hole admits.
-    end_ring(edit pieces[pieces.size - 1], parity: number > 0)
+    invariant every probe: Probe {
+      if is_ready and probe.is_in(cell, outlines.vertices, outlines.lists) {
+        Clipped { ..self, shapes: @shapes[..i].filter(other => not is_cut(other, middle)) }.verdict(
+          outlines, probe,
+        ) == Clipped { ..old self, shapes: @shapes[..i] }.verdict(outlines, probe)
+      }
+    }
+
+    spec kept = @shapes[..i].filter(other => not is_cut(other, middle))
+    prove @shapes[..i + 1] == @shapes[..i] + [shape]
+    prove @shapes[..i + 1].filter(other => not is_cut(other, middle))
+      == if is_cut(shape, middle) { kept } else { kept + [shape] }
+    proof {
+      a_shape_is_added(outlines, @shapes[..i], shape)
+      a_shape_is_added(outlines, kept, shape)
+    }
+
+    if is_cut(shape, middle) { add_pieces(shape, cell, outlines, edit @pieces) }
   }
 
+  prove @shapes[..@shapes.size] == @shapes
+  @shapes.retain(shape => not is_cut(shape, middle))
+  prove @shapes == (old @shapes).filter(shape => not is_cut(shape, middle))
+}
+
+fn add_pieces(shape: Shape, cell: ProofOnly<Cell>, outlines: Outlines, edit pieces: List<Piece>) {
+  spec is_ready = outlines.has_shape(shape)
+    and cell.holds(shape.bounds.low)
+    and cell.holds(shape.bounds.high)
+    and are_sound(old pieces, cell, outlines)
+    and is_closed(old pieces)
+
+  claim if is_ready {
+    are_sound(pieces, cell, outlines)
+      and is_closed(pieces)
+      and edges_in(pieces) == edges_in(old pieces) + shape.edge_count
+  }
+
+  claim every probe: Probe {
+    if is_ready and probe.is_in(cell, outlines.vertices, outlines.lists) {
+      read_pieces(pieces, probe).verdict_with(false)
+        == read_pieces(old pieces, probe)
+          .verdict_with(false)
+          .plus(outlines.shape_verdict(shape, probe.point, probe.reserve))
+    }
+  } by {
+    unfold outlines.shape_verdict(shape, probe.point, probe.reserve)
+    lists.a_list_is_kept(outlines.lists, probe.table, shape.reserves)
+  }
+
+  proof {
+    unfold outlines.has_shape(shape)
+    if pieces.size > 0 { the_last_piece_is_read(pieces) }
+  }
+
+  for number, ring in shape.rings.of(outlines.rings) {
+    invariant if is_ready {
+      are_sound(pieces, cell, outlines)
+        and edges_in(pieces) == edges_in(old pieces) + outlines.edge_count(shape, number)
+        and if number == 0 {
+          is_closed(pieces)
+        } else {
+          pieces.last() is some(last) and last.ends is :ring and last.reserves == shape.reserves
+        }
+    }
+
+    invariant every probe: Probe {
+      if is_ready and probe.sees(cell, outlines.vertices) {
+        (is_held, touches) = outlines.test(shape, number, probe.point)
+        read_pieces(pieces, probe)
+          == Reading { ..read_pieces(old pieces, probe), ring: no_crossings, is_held, touches }
+      }
+    }
+
+    prove ring == outlines.ring(shape, number)
+    prove if is_ready { is_ring(ring, cell.bounds(), outlines.vertices) }
+    spec before = pieces
+    add_rows(ring, shape.reserves, cell, outlines, edit pieces)
+
+    // A whole ring is crossed an even number of times from a point outside it, which a hole admits.
+    spec open = pieces
+    end_ring(edit pieces[pieces.size - 1], parity: number > 0)
+    proof the_last_piece_is_changed(open, pieces)
+    prove every probe: Probe {
+      if is_ready and probe.sees(cell, outlines.vertices) {
+        (is_held, touches) = outlines.test(shape, number + 1, probe.point)
+        read_pieces(pieces, probe)
+          == Reading { ..read_pieces(old pieces, probe), ring: no_crossings, is_held, touches }
+      }
+    } by {
+      unfold outlines.test(shape, number + 1, probe.point)
+      the_tails_of_a_path_cancel(probe, ring.start, ring.start + ring.count - 1)
+    }
+  }
+
+  spec open = pieces
   pieces[pieces.size - 1].ends = :polygon
+  proof the_last_piece_is_changed(open, pieces)
+}
+
+// Adds a piece for each row of a ring.
+inline fn add_rows(
+  ring: Span,
+  reserves: Span,
+  cell: ProofOnly<Cell>,
+  outlines: Outlines,
+  edit pieces: List<Piece>,
+) {
+  spec is_ready = is_ring(ring, cell.bounds(), outlines.vertices)
+    and is_list(outlines.lists, reserves)
+    and are_sound(old pieces, cell, outlines)
+    and (is_closed(old pieces) or (old pieces)[(old pieces).size - 1].reserves == reserves)
+
+  claim if is_ready {
+    are_sound(pieces, cell, outlines)
+      and edges_in(pieces) == edges_in(old pieces) + ring.count - 1
+      and pieces.last() is some(last)
+      and last.ends is :nothing
+      and last.reserves == reserves
+  }
+
+  claim every probe: Probe {
+    if is_ready {
+      read_pieces(pieces, probe) == read_pieces(old pieces, probe)
+        .add(probe.stretch(ring.start, ring.start + ring.count - 1))
+    }
+  }
+
+  last = Int(ring.start) + ring.count - 1
+  for start in Int(ring.start)..last by row_size - 1 {
+    invariant if is_ready {
+      are_sound(pieces, cell, outlines)
+        and edges_in(pieces) == edges_in(old pieces) + start - ring.start
+        and if start == ring.start {
+          pieces == old pieces
+        } else {
+          pieces.last() is some(piece) and piece.ends is :nothing and piece.reserves == reserves
+        }
+    }
+
+    invariant every probe: Probe {
+      read_pieces(pieces, probe)
+        == read_pieces(old pieces, probe).add(probe.stretch(ring.start, start))
+    }
+
+    count = min(last - start, row_size - 1)
+    piece = Piece { start: u32(start), edges: (u64(1) << count) - 1, reserves }
+    proof {
+      a_piece_is_read(pieces, piece)
+      if is_ready {
+        a_row_in_a_cell_is_met(piece, count, cell, outlines.vertices)
+      }
+    }
+
+    prove every probe: Probe {
+      plus(probe.stretch(ring.start, start), piece.count(probe))
+        == probe.stretch(ring.start, start + count)
+    } by {
+      a_row_is_a_stretch(piece.start, piece.edges, 0, count, row_size, probe)
+      unfold count_row(piece.start, piece.edges, 0, probe)
+      counting.stretches_join(probe, ring.start, start, start + count)
+    }
+
+    pieces.push(piece)
+  }
 }
 
 fn end_ring(edit last: Piece, parity: Bool) { (last.parity, last.ends) = (parity, :ring) }
 
 // Gets ready to clip each quarter of the cell, and sets `halves` for each piece.
 pub simd fn Clipped.halve(edit self, cell: Cell, outlines: Outlines, edit halves: List<Halves>) {
+  claim if (old self).is_exact(cell, outlines) { @is_exact(cell, outlines) }
+  claim @is_halved(halves, cell, outlines.vertices) by {
+    unfold @is_halved(halves, cell, outlines.vertices)
+  }
+
   middle = cell.quarter(3).corner
-  @cut_up(outlines, shape => shape.bounds.straddles(middle))
+  @cut_up(proof_only(cell), outlines, middle)
+  proof {
+    unfold (old self).is_exact(cell, outlines)
+    unfold @is_exact(cell, outlines)
+  }
+
   halves.clear()
-  for piece in @pieces {
+  for k, piece in @pieces {
+    invariant halves.size == k and every j in 0..k {
+      halves[j].divides(@pieces[j].start, middle, outlines.vertices)
+    }
+
     row = outlines.vertices[Int(piece.start)..Int(piece.start) + row_size]
     halves.push(Halves {
       west: masks.bitmask_x64(i => row[i].x < middle.x),
       south: masks.bitmask_x64(i => row[i].y < middle.y),
     })
+
+    prove halves[k].divides(piece.start, middle, outlines.vertices) by {
+      unfold halves[k].divides(piece.start, middle, outlines.vertices)
+    }
   }
 }
 
@@ -460,8 +644,13 @@ inline fn Piece.clip(
 }
 
 // Sets `out` to the runs in the cell.
-pub simd fn Clipped.list_runs(edit self, outlines: Outlines, edit out: List<Run>) {
-  @cut_up(outlines, _ => true)
+pub simd fn Clipped.list_runs(
+  edit self,
+  cell: ProofOnly<Cell>,
+  outlines: Outlines,
+  edit out: List<Run>,
+) {
+  @cut_up(cell, outlines, none)
   out.clear()
   for piece in @pieces {
     each_run(piece.edges, (first, count) => {

@@ -61,6 +61,15 @@ pub spec fn Probe.stretch(self, first: Int, last: Int) -> Crossings {
   if last <= first { no_crossings } else { plus(@stretch(first, last - 1), @edge(last - 1)) }
 }
 
+pub proof fn stretches_join(probe: Probe, first: Int, middle: Int, last: Int) {
+  require first <= middle <= last
+  decreases last - middle
+  claim probe.stretch(first, last)
+    == plus(probe.stretch(first, middle), probe.stretch(middle, last))
+
+  if last > middle { stretches_join(probe, first, middle, last - 1) }
+}
+
 // How far a probe has got through a cell's polygons.
 pub spec data Reading {
   // The count of the ring that's being read.

@@ -35,7 +35,7 @@ test "a sketch finds the same polygons as the runs that it was drawn from" (seed
     (cell, clipped) = (cell.quarter(quarter), in_quarter)
 
     var found = List<Run>(), bytes = [u8(0xaa); max_size]
-    clipped.list_runs(map, edit found)
+    clipped.list_runs(proof_only(cell), map, edit found)
     if not has_room_for(0, found) { continue }
     _ = draw(cell, found, Span {}, [], map.vertices, edit bytes)
     sketch = Sketch { bytes }

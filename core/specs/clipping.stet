@@ -28,6 +28,21 @@ pub spec fn Clipped.is_sound(self, cell: Cell, outlines: Outlines) -> Bool {
     and is_closed(@pieces)
 }
 
+// Whether two lists of a cell's shapes and pieces have the same answers and as many edges.
+spec fn Clipped.is_like(self, other: Clipped, cell: Cell, outlines: Outlines) -> Bool {
+  @is_sound(cell, outlines) and @edge_total() == other.edge_total() and every probe: Probe {
+    if probe.is_in(cell, outlines.vertices, outlines.lists) {
+      @verdict(outlines, probe) == other.verdict(outlines, probe)
+    }
+  }
+}
+
+pub spec fn Clipped.edge_total(self) -> Int {
+  @shapes.sum(shape => Int(shape.edge_count)) + edges_in(@pieces)
+}
+
+spec fn edges_in(pieces: [Piece]) -> Int { pieces.sum(piece => piece.edges.count_ones()) }
+
 spec fn are_sound(pieces: [Piece], cell: Cell, outlines: Outlines) -> Bool {
   (every piece in pieces {
     piece.edges != 0

@@ -7,6 +7,8 @@ pub spec fn Outlines.has_shape(self, shape: Shape) -> Bool {
   opaque
 
   shape.rings.count > 0
+    and shape.rings.start + shape.rings.count <= @rings.size
+    and shape.edge_count == @edge_count(shape, shape.rings.count)
     and is_list(@lists, shape.reserves)
     and every number in 0..shape.rings.count {
       is_ring(@ring(shape, number), shape.bounds, @vertices)
@@ -16,6 +18,15 @@ pub spec fn Outlines.has_shape(self, shape: Shape) -> Bool {
 pub spec fn Outlines.ring(self, shape: Shape, number: Int) -> Span {
   at = shape.rings.start + number
   if 0 <= at < @rings.size { @rings[at] } else { Span {} }
+}
+
+// The number of edges in a shape's first `count` rings.
+pub spec fn Outlines.edge_count(self, shape: Shape, count: Int) -> Int {
+  if count <= 0 {
+    0
+  } else {
+    @edge_count(shape, count - 1) + @ring(shape, count - 1).count - 1
+  }
 }
 
 pub spec fn is_ring(ring: Span, bounds: Bounds, vertices: [Point]) -> Bool {
