@@ -10,9 +10,9 @@ import ./ids { Span }
 import ./laws
 import ./lists { Match, Verdict, is_list, is_plain, is_unflagged, names }
 import ./outlines { Outlines, Shape, a_shape_is_in_its_bounds, count_path, is_ring }
-import ./runs { Crossings, Ending, Run, flips }
+import ./runs { Crossings, Ending, Run, are_closed, are_in_cell, edge_total, flips, read_runs }
 import ./sides {
-  Bits, Sides, Slot, all_but_first, each_run, is_odd, loose_ends, one_bit_is_visited,
+  Bits, Sides, Slot, all_but_first, bits_below, is_odd, loose_ends, one_bit_is_visited,
   ones_are_counted, ones_below, row_size,
 }
 
@@ -650,19 +650,164 @@ pub simd fn Clipped.list_runs(
   outlines: Outlines,
   edit out: List<Run>,
 ) {
-  @cut_up(cell, outlines, none)
-  out.clear()
-  for piece in @pieces {
-    each_run(piece.edges, (first, count) => {
-      start = piece.start + u32(first)
-      if first == 0 and edit out.last() is some(last) and last.can_join(start, count) {
-        last.edge_count += u16(count)
-      } else {
-        out.push(Run { start, edge_count: u16(count), reserves: piece.reserves })
-      }
-    })
+  spec is_ready = (old self).is_exact(cell, outlines)
 
-    edit last = out[out.size - 1]
-    (last.parity, last.ends) = (piece.parity, piece.ends)
+  claim if is_ready {
+    @is_exact(cell, outlines) and are_exact(out, @covering, cell, outlines)
+  } by {
+    unfold @is_exact(cell, outlines)
+    unfold are_exact(out, @covering, cell, outlines)
+  }
+
+  claim if is_ready { edge_total(out) == @edge_total() == (old self).edge_total() }
+
+  proof { unfold @is_exact(cell, outlines) }
+  @cut_up(cell, outlines, none)
+  prove @shapes.is_empty() by {
+    if not @shapes.is_empty() { prove is_cut(@shapes[0], none) }
+  }
+
+  out.clear()
+  for i, piece in @pieces {
+    invariant if is_ready {
+      are_in_cell(out, cell, outlines.vertices, outlines.lists)
+        and edge_total(out) == edges_in(@pieces[..i])
+        and if i == 0 {
+          out.is_empty()
+        } else {
+          out.last() is some(last)
+            and last.ends == @pieces[i - 1].ends
+            and is_ready_for(out, @pieces[i - 1].reserves)
+        }
+    }
+
+    invariant every probe: Probe {
+      if is_ready {
+        read_runs(out, out.size, probe) == read_pieces(@pieces[..i], probe)
+      }
+    }
+
+    prove @pieces[..i + 1] == @pieces[..i] + [piece]
+    proof a_piece_is_read(@pieces[..i], piece)
+    piece.add_runs(cell, outlines, edit out)
+  }
+
+  prove @pieces[..@pieces.size] == @pieces
+}
+
+inline fn Piece.add_runs(self, cell: ProofOnly<Cell>, outlines: Outlines, edit out: List<Run>) {
+  spec is_ready = are_in_cell(old out, cell, outlines.vertices, outlines.lists)
+    and is_ready_for(old out, @reserves)
+    and @edges != 0
+    and is_row(@start, @edges, @sides, cell, outlines.vertices)
+    and is_list(outlines.lists, @reserves)
+
+  claim if is_ready {
+    are_in_cell(out, cell, outlines.vertices, outlines.lists)
+      and edge_total(out) == edge_total(old out) + @edges.count_ones()
+      and out.last() is some(last)
+      and last.ends == @ends
+      and last.parity == @parity
+      and last.reserves == @reserves
+  }
+
+  claim every probe: Probe {
+    if is_ready {
+      read_runs(out, out.size, probe)
+        == read_piece(read_runs(old out, (old out).size, probe), self, probe)
+    }
+  }
+
+  proof {
+    unfold is_row(@start, @edges, @sides, cell, outlines.vertices)
+  }
+
+  var left = @edges
+  spec var done = 0
+  while left != 0 {
+    invariant 0 <= done <= row_size and left == @edges & ~bits_below(u64.max_value(), done)
+    invariant if is_ready {
+      are_in_cell(out, cell, outlines.vertices, outlines.lists)
+        and edge_total(out) == edge_total(old out) + ones_below(@edges, done)
+        and if done == 0 { out == old out } else { is_open(out, @reserves) }
+    }
+
+    invariant every probe: Probe {
+      if is_ready {
+        read_runs(out, out.size, probe)
+          == read_runs(old out, (old out).size, probe).add(count_row(@start, @edges, done, probe))
+      }
+    }
+
+    decreases left
+
+    prove every slot in 0..row_size {
+      has_bit(left, slot) == (slot >= done and has_bit(@edges, slot))
+    }
+
+    spec before = left
+    (first, count) = sides.take_run(edit left)
+    prove has_bit(before, first) and done <= first
+    proof a_run_is_taken(@start, @edges, done, first, first + count)
+    prove every at in @start + first..@start + first + count {
+      if is_ready { is_met(cell, outlines.vertices, at) }
+    } by {
+      prove has_bit(@edges, at - @start)
+    }
+
+    add_run(@start + u32(first), count, @reserves, first == 0, cell, outlines, edit out)
+    spec done = first + count
+  }
+
+  prove every slot in done..row_size { not has_bit(@edges, slot) }
+  proof {
+    a_run_is_taken(@start, @edges, done, row_size, row_size)
+    ones_are_counted(@edges, row_size)
+  }
+
+  spec open = out
+  edit last = out[out.size - 1]
+  (last.parity, last.ends) = (@parity, @ends)
+  prove every probe: Probe {
+    read_runs(out, out.size - 1, probe) == read_runs(open, out.size - 1, probe)
+  } by {
+    runs.later_runs_change_nothing(out, open, out.size - 1, probe)
+  }
+}
+
+inline fn add_run(
+  start: u32,
+  count: Int,
+  reserves: Span,
+  may_join: Bool,
+  cell: ProofOnly<Cell>,
+  outlines: Outlines,
+  edit out: List<Run>,
+) {
+  spec is_ready = are_in_cell(old out, cell, outlines.vertices, outlines.lists)
+    and is_ready_for(old out, reserves)
+    and is_list(outlines.lists, reserves)
+    and every at in start..start + count { is_met(cell, outlines.vertices, at) }
+
+  require 0 < count <= row_size
+  claim if is_ready {
+    are_in_cell(out, cell, outlines.vertices, outlines.lists) and is_open(out, reserves)
+  }
+
+  claim edge_total(out) == edge_total(old out) + count
+  claim every probe: Probe {
+    if is_ready {
+      read_runs(out, out.size, probe)
+        == read_runs(old out, (old out).size, probe).add(probe.stretch(start, start + count))
+    }
+  } by {
+    runs.later_runs_change_nothing(out, old out, out.size - 1, probe)
+    counting.stretches_join(probe, out[out.size - 1].start, start, start + count)
+  }
+
+  if may_join and edit out.last() is some(last) and last.can_join(start, count) {
+    last.edge_count += u16(count)
+  } else {
+    out.push(Run { start, edge_count: u16(count), reserves })
   }
 }

@@ -9,7 +9,7 @@
 // and the point's. The builder counts the corner's half in advance, so a lookup only counts its
 // own.
 
-import ./counting { Probe, Reading }
+import ./counting { Probe, Reading, is_met }
 import ./geometry { Cell, Point, crosses_ray, is_on_edge }
 import ./ids { Span }
 import ./lists { Match, is_list, verdict }
@@ -30,7 +30,9 @@ pub data Run {
 
 // Whether it can take in the edges from `start` on, which needs them to carry on from its own.
 pub fn Run.can_join(self, start: u32, edge_count: Int) -> Bool {
-  Int(@start) + @edge_count == start and @edge_count + edge_count <= u16.max_value()
+  @ends is :nothing
+    and Int(@start) + @edge_count == start
+    and @edge_count + edge_count <= u16.max_value()
 }
 
 // Returns the run's vertices, of which there's one more than it has edges.
@@ -85,6 +87,22 @@ pub spec fn read_runs(runs: [Run], count: Int, probe: Probe) -> Reading {
     .add(probe.stretch(run.start, run.start + run.edge_count))
     .close(run.parity, run.ends, probe.asks_about(run.reserves))
 }
+
+// Whether each run has edges, all of which pass through the cell, and a list of reserves.
+pub spec fn are_in_cell(runs: [Run], cell: Cell, vertices: [Point], table: [Match]) -> Bool {
+  every run in runs {
+    run.edge_count > 0
+      and is_list(table, run.reserves)
+      and every at in run.start..run.start + run.edge_count { is_met(cell, vertices, at) }
+  }
+}
+
+// Whether no polygon is left unfinished.
+pub spec fn are_closed(runs: [Run]) -> Bool {
+  runs.is_empty() or runs[runs.size - 1].ends is :polygon
+}
+
+pub spec fn edge_total(runs: [Run]) -> Int { runs.sum(run => Int(run.edge_count)) }
 
 // Adds the reserves of each polygon that holds the point, and flags them if it's on its boundary.
 pub inline fn add_holders(
@@ -170,4 +188,12 @@ proof fn a_path_is_a_stretch(probe: Probe, path: [Point], start: Int, last: Int)
     a_path_is_a_stretch(probe, path, start, last - 1)
     unfold probe.edge(start + last - 1)
   }
+}
+
+pub proof fn later_runs_change_nothing(runs: [Run], other: [Run], count: Int, probe: Probe) {
+  require 0 <= count <= min(runs.size, other.size), every i in 0..count { runs[i] == other[i] }
+  decreases count
+  claim read_runs(runs, count, probe) == read_runs(other, count, probe)
+
+  if count > 0 { later_runs_change_nothing(runs, other, count - 1, probe) }
 }

@@ -67,6 +67,10 @@ pub proof fn ones_add_up(mask: u64, first: Int, end: Int) {
   require 0 <= first <= end
   decreases end
   claim ones_below(mask, first) <= ones_below(mask, end) <= ones_below(mask, first) + end - first
+  claim if every k in first..end { has_bit(mask, k) } {
+    ones_below(mask, end) == ones_below(mask, first) + end - first
+  }
+
   claim if every k in first..end { not has_bit(mask, k) } {
     ones_below(mask, end) == ones_below(mask, first)
   }
@@ -111,7 +115,15 @@ pub proof fn one_bit_is_visited(mask: u64, left: u64, slot: Int) {
   }
 }
 
-// Calls `visit` with the first edge and the number of edges of each run.
-pub inline fn each_run(edges: u64, visit: fn(Int, Int)) {
-  for first in Bits(edges & ~(edges <<% 1)) { visit(first, (~(edges >> first)).trailing_zeros()) }
+// Removes the first run of some edges, and returns its first edge and its number of edges.
+pub inline fn take_run(edit edges: u64) -> (Slot, Int) {
+  require edges != 0
+  claim 0 < result.1 <= row_size - result.0 and edges < old edges
+  claim edges == old edges & ~bits_below(u64.max_value(), result.0 + result.1)
+  claim every slot in 0..result.0 + result.1 { has_bit(old edges, slot) == (slot >= result.0) }
+
+  first = edges.trailing_zeros()
+  count = (~(edges >> first)).trailing_zeros()
+  edges &= edges +% (edges & (0 -% edges))
+  (first, count)
 }

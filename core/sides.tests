@@ -26,7 +26,8 @@ test "an edge that's beyond a cell misses it, and flips its points' counts if it
 test "a mask's runs, and their ends" {
   edges: u64 = 0x7000_0000_0000_0000 | 0b1110_0101
   var found = List<(Int, Int)>()
-  each_run(edges, (first, count) => found.push((first, count)))
+  var left = edges
+  while left != 0 { found.push(take_run(edit left)) }
   expect found == [(0, 1), (2, 1), (5, 3), (60, 3)]
   expect loose_ends(edges) == 0x9000_0000_0000_0000 | 0b1_0010_1111
 }

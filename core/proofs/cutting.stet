@@ -88,3 +88,20 @@ proof fn a_row_in_a_cell_is_met(piece: Piece, count: Int, cell: Cell, vertices: 
     unfold is_met(cell, vertices, piece.start + slot)
   }
 }
+
+// After the slots that are `done` there's a gap, and then a run from `first` up to `end`.
+proof fn a_run_is_taken(start: Int, edges: u64, done: Int, first: Int, end: Int) {
+  require 0 <= done <= first <= end,
+    every slot in done..end { has_bit(edges, slot) == (slot >= first) }
+  claim ones_below(edges, end) == ones_below(edges, done) + end - first
+  claim every probe: Probe {
+    count_row(start, edges, end, probe)
+      == plus(count_row(start, edges, done, probe), probe.stretch(start + first, start + end))
+  } by {
+    a_row_is_a_stretch(start, edges, done, done, first, probe)
+    a_row_is_a_stretch(start, edges, first, end, end, probe)
+  }
+
+  sides.ones_add_up(edges, done, first)
+  sides.ones_add_up(edges, first, end)
+}

@@ -13,6 +13,21 @@ pub spec fn Clipped.is_exact(self, cell: Cell, outlines: Outlines) -> Bool {
   }
 }
 
+// Whether a cell's runs and its covering reserves give the exact answer at each of its points.
+pub spec fn are_exact(runs: [Run], covering: [Match], cell: Cell, outlines: Outlines) -> Bool {
+  opaque
+
+  is_plain(covering)
+    and are_in_cell(runs, cell, outlines.vertices, outlines.lists)
+    and are_closed(runs)
+    and every probe: Probe {
+      if probe.is_in(cell, outlines.vertices, outlines.lists) {
+        read_runs(runs, runs.size, probe).verdict_with(names(covering, probe.reserve))
+          == exact.verdict(outlines.given, probe.point, probe.reserve)
+      }
+    }
+}
+
 pub spec fn Clipped.verdict(self, outlines: Outlines, probe: Probe) -> Verdict {
   read_pieces(@pieces, probe)
     .verdict_with(names(@covering, probe.reserve))
@@ -158,4 +173,16 @@ spec fn Open.fits(self, pieces: [Piece], reserves: Span) -> Bool {
       pieces[i].ends is not :polygon and pieces[i].reserves == reserves
     })
     and every i in @ring_start..pieces.size { pieces[i].ends is :nothing }
+}
+
+// Whether the last run is one that a piece with these reserves could carry on from.
+spec fn is_open(runs: [Run], reserves: Span) -> Bool {
+  runs.last() is some(last)
+    and last.ends is :nothing
+    and not last.parity
+    and last.reserves == reserves
+}
+
+spec fn is_ready_for(runs: [Run], reserves: Span) -> Bool {
+  is_open(runs, reserves) or runs.is_empty() or runs[runs.size - 1].ends is not :nothing
 }
