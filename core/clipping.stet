@@ -8,7 +8,7 @@ import ./exact
 import ./geometry { Cell, Point, Quarter }
 import ./ids { Span }
 import ./laws
-import ./lists { Match, Verdict, is_list, is_plain, is_unflagged, names }
+import ./lists { Match, Verdict, are_owners, is_plain, is_unflagged, names }
 import ./outlines { Outlines, Shape, a_shape_is_in_its_bounds, count_path, is_ring }
 import ./runs { Crossings, Ending, Run, are_closed, are_in_cell, edge_total, flips, read_runs }
 import ./sides {
@@ -181,7 +181,7 @@ inline fn add_rows(
   edit pieces: List<Piece>,
 ) {
   spec is_ready = is_ring(ring, cell.bounds(), outlines.vertices)
-    and is_list(outlines.lists, reserves)
+    and are_owners(outlines.lists, reserves)
     and are_sound(old pieces, cell, outlines)
     and (is_closed(old pieces) or (old pieces)[(old pieces).size - 1].reserves == reserves)
 
@@ -418,7 +418,7 @@ inline fn Clipped.add_piece(
     and is_unflagged(old @covering)
     and (old open).fits(old @pieces, piece.reserves)
     and is_row(piece.start, piece.edges, piece.sides, part, outlines.vertices)
-    and is_list(outlines.lists, piece.reserves)
+    and are_owners(outlines.lists, piece.reserves)
     and piece.ends is :nothing
 
   claim (old @covering).is_prefix_of(@covering)
@@ -502,7 +502,7 @@ inline fn Clipped.end_polygon(
     and (old open).fits(old @pieces, reserves)
     and (old open).ring_start == (old @pieces).size
     and not (old open).parity
-    and is_list(outlines.lists, reserves)
+    and are_owners(outlines.lists, reserves)
 
   claim (old @covering).is_prefix_of(@covering)
   claim open == Open { ring_start: @pieces.size, polygon_start: @pieces.size }
@@ -700,7 +700,7 @@ inline fn Piece.add_runs(self, cell: ProofOnly<Cell>, outlines: Outlines, edit o
     and is_ready_for(old out, @reserves)
     and @edges != 0
     and is_row(@start, @edges, @sides, cell, outlines.vertices)
-    and is_list(outlines.lists, @reserves)
+    and are_owners(outlines.lists, @reserves)
 
   claim if is_ready {
     are_in_cell(out, cell, outlines.vertices, outlines.lists)
@@ -786,7 +786,7 @@ inline fn add_run(
 ) {
   spec is_ready = are_in_cell(old out, cell, outlines.vertices, outlines.lists)
     and is_ready_for(old out, reserves)
-    and is_list(outlines.lists, reserves)
+    and are_owners(outlines.lists, reserves)
     and every at in start..start + count { is_met(cell, outlines.vertices, at) }
 
   require 0 < count <= row_size

@@ -87,6 +87,11 @@ pub spec fn is_list(table: [Match], list: Span) -> Bool {
     and (list.count != 1 or table[list.start].reserve == list.start)
 }
 
+// Whether it could be the list of the reserves that have a polygon.
+pub spec fn are_owners(table: [Match], list: Span) -> Bool {
+  is_list(table, list) and list.count > 0
+}
+
 // Whether the matches are tidy, and none is flagged.
 pub spec fn is_plain(matches: [Match]) -> Bool { is_tidy(matches) and is_unflagged(matches) }
 

@@ -7,7 +7,7 @@ import ./counting { no_crossings, plus }
 import ./geometry { Bounds, Cell, Point, crosses_ray, is_on_edge }
 import ./ids { Span, TooLarge, to_id }
 import ./laws
-import ./lists { Match, NewLists, Verdict, is_list, owns }
+import ./lists { Match, NewLists, Verdict, are_owners, owns }
 import ./runs { Crossings }
 import ./sides { row_size }
 

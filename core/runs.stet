@@ -12,7 +12,7 @@
 import ./counting { Probe, Reading, is_met }
 import ./geometry { Cell, Point, crosses_ray, is_on_edge }
 import ./ids { Span }
-import ./lists { Match, is_list, verdict }
+import ./lists { Match, are_owners, is_list, verdict }
 
 // The largest thing that a run is the last part of, in its cell.
 pub type Ending = nothing | ring | polygon
@@ -92,7 +92,7 @@ pub spec fn read_runs(runs: [Run], count: Int, probe: Probe) -> Reading {
 pub spec fn are_in_cell(runs: [Run], cell: Cell, vertices: [Point], table: [Match]) -> Bool {
   every run in runs {
     run.edge_count > 0
-      and is_list(table, run.reserves)
+      and are_owners(table, run.reserves)
       and every at in run.start..run.start + run.edge_count { is_met(cell, vertices, at) }
   }
 }

@@ -13,7 +13,7 @@
 // - The position of each run's first vertex.
 // - If the sketch `has_unions`, an Entry for each polygon's own reserves, for its boundary.
 
-part specs/sketch, proofs/groups, proofs/pixels
+part specs/sketch, specs/drawing, proofs/groups, proofs/pixels, proofs/drawing
 
 import masks
 import ./counting { Probe, Reading, no_crossings, plus }
@@ -21,7 +21,7 @@ import ./geometry { Bounds, Cell, Point, Scale, crosses_ray, is_on_edge }
 import ./ids { Span }
 import ./laws
 import ./lists { Match, Verdict, is_list, is_union, owns }
-import ./runs { Crossings, Ending, Run }
+import ./runs { Crossings, Ending, Run, are_closed }
 import ./sides { Bits, Sides, Slot, all_but_first, bits_below, loose_ends, row_size }
 
 const edges_at = 0
@@ -83,6 +83,9 @@ pub inline fn Entry.read(bytes: [u8], at: Int) -> Entry {
 
 // Writes an entry at `size`, and moves that past it.
 inline fn add_entry(edit out: [u8], edit size: Size, span: Span, is_whole: Bool) {
+  claim size == old size + entry_size and size <= out.size and agree(old out, out, 0, old size)
+  claim if span.count < partial_bit { is_entry(entry_at(out, old size), span, is_whole) }
+
   out.store_le32(size, span.start)
   out[size + 4] = u8(span.count) + if is_whole { 0 } else { partial_bit }
   size += entry_size
@@ -117,29 +120,115 @@ pub simd fn draw(
   vertices: [Point],
   edit out: [u8],
 ) -> Size {
+  spec drawing = Drawing { cell, runs, covering, unions }
+
   require out.size == max_size
+  claim if drawing.fits() { drawing.is_in(out, vertices) and result == drawing.size() }
 
-  Bounds { low, high } = cell.bounds()
-  var columns = [u8(0); row_size + 16], rows = [u8(0); row_size + 16], slots = 0
-  var edges: u64 = 0, marks: u64 = 0, parities: u64 = 0
-  for run in runs {
-    for done in 0..=Int(run.edge_count) by 16 {
-      some_vertices = vertices[run.start + done..run.start + done + 16]
-      edit some_columns = columns[slots + done..slots + done + 16]
-      edit some_rows = rows[slots + done..slots + done + 16]
-      for i in 0..16 {
-        some_columns[i] = u8.wrap(vertex_pixel(some_vertices[i].x, low.x, high.x, cell.scale))
-      }
-
-      for i in 0..16 {
-        some_rows[i] = u8.wrap(vertex_pixel(some_vertices[i].y, low.y, high.y, cell.scale))
+  var size = draw_pixels(proof_only(drawing), cell, runs, vertices, edit out)
+  spec with_pixels = out
+  add_entry(edit out, edit size, covering, is_whole: true)
+  spec with_covering = out
+  for number, union in unions {
+    invariant size == drawing.entries_at() + entry_size * (1 + number)
+      and size <= out.size
+      and agree(with_covering, out, 0, drawing.entries_at() + entry_size)
+    invariant every k in 0..number {
+      if drawing.fits() {
+        is_entry(entry_at(out, drawing.entries_at() + entry_size * (1 + k)), unions[k], true)
       }
     }
 
-    last = u64(1) << (slots + run.edge_count)
-    edges |= last - (u64(1) << slots)
-    marks |= last * u64(run.ends != :nothing) + (last >> 1) * u64(run.ends == :polygon)
-    parities |= last * u64(run.parity)
+    spec earlier = out
+    add_entry(edit out, edit size, union, is_whole: true)
+    proof the_entries_are_kept(earlier, out, 0, size - entry_size)
+  }
+
+  if unions.is_empty() {
+    add_own_entries(edit out, edit size, runs, is_whole: covering.count == 0)
+  }
+
+  spec (with_entries, starts_at) = (out, size)
+  proof the_entries_are_kept(with_covering, out, 0, drawing.entries_at() + entry_size)
+  for number, run in runs {
+    invariant size == starts_at + 4 * number
+      and size <= out.size
+      and agree(with_entries, out, 0, starts_at)
+    invariant every k in 0..number { word_at(out, starts_at + 4 * k) == runs[k].start }
+
+    spec earlier = out
+    out.store_le32(size, run.start)
+    proof the_entries_are_kept(earlier, out, 0, size)
+    size += 4
+  }
+
+  spec (with_starts, owners_at) = (out, size)
+  if not unions.is_empty() { add_own_entries(edit out, edit size, runs, is_whole: false) }
+  proof if drawing.fits() {
+    the_entries_are_kept(with_starts, out, 0, owners_at)
+    the_entries_are_kept(with_entries, out, 0, starts_at)
+    the_pixels_are_kept(drawing, with_pixels, out, vertices)
+    if unions.is_empty() {
+      the_owners_are_kept(
+        with_entries,
+        out,
+        drawing.entries_at() + entry_size,
+        runs,
+        runs.size,
+        covering.count == 0,
+      )
+    }
+
+    prove drawing.has_starts(out)
+    prove drawing.has_entries(out)
+  }
+
+  size
+}
+
+// Writes the masks and the pixels, and returns where they end.
+inline fn draw_pixels(
+  drawing: ProofOnly<Drawing>,
+  cell: Cell,
+  runs: [Run],
+  vertices: [Point],
+  edit out: [u8],
+) -> Size {
+  require out.size == max_size
+  proved require drawing.cell == cell and drawing.runs == runs
+  claim result == drawing.entries_at() and result <= out.size
+  claim if drawing.fits() { drawing.has_pixels(out, vertices) } by {
+    unfold drawing.has_pixels(out, vertices)
+  }
+
+  var columns = [u8(0); row_size + 16], rows = [u8(0); row_size + 16], slots = 0
+  var edges: u64 = 0, marks: u64 = 0, parities: u64 = 0
+  proof { unfold has_runs(Slots { edges, marks }, runs, 0) }
+  for number, run in runs {
+    invariant slots == slot_count(runs, number) and slots <= row_size
+    invariant if drawing.fits() { has_runs(Slots { edges, marks }, runs, number) }
+    invariant every slot in slots..row_size { not has_bit(parities, slot) }
+    invariant every k in 0..number {
+      every slot in slot_count(runs, k)..slot_count(runs, k + 1) {
+        slot < slots
+          and is_rounded(
+            columns[slot],
+            rows[slot],
+            cell,
+            vertices,
+            runs[k].start + slot - slot_count(runs, k),
+          )
+          and has_bit(parities, slot) == (slot == slot_count(runs, k + 1) - 1 and runs[k].parity)
+      }
+    }
+
+    round_run(run, slots, cell, vertices, edit columns, edit rows)
+    spec earlier = Slots { edges, marks }
+    mark_run(run, slots, edit edges, edit marks, edit parities)
+    proof if drawing.fits() {
+      a_run_is_marked(earlier, Slots { edges, marks }, runs, number)
+    }
+
     slots += run.edge_count + 1
   }
 
@@ -150,26 +239,155 @@ pub simd fn draw(
   out.store_le64(parities_at, parities ^ (loose_ends(edges) & southwest))
   out[pixels_at..pixels_at + row_size].copy_from(columns[..row_size])
   out[pixels_at + slots..pixels_at + slots + row_size].copy_from(rows[..row_size])
-
-  var size: Size = pixels_at + 2 * slots
-  add_entry(edit out, edit size, covering, is_whole: true)
-  for union in unions { add_entry(edit out, edit size, union, is_whole: true) }
-  if unions.is_empty() {
-    add_own_entries(edit out, edit size, runs, is_whole: covering.count == 0)
+  prove out.load_le64(edges_at) == edges and out.load_le64(marks_at) == marks
+  prove out.load_le64(parities_at) == parities ^ (loose_ends(edges) & southwest)
+  prove every slot in 0..slots {
+    byte_at(out, pixels_at + slot) == columns[slot]
+      and byte_at(out, pixels_at + slots + slot) == rows[slot]
   }
 
-  for run in runs {
-    out.store_le32(size, run.start)
-    size += 4
+  prove every slot in 0..slots {
+    has_bit(parities ^ (loose_ends(edges) & southwest), slot)
+      == (has_bit(parities, slot)
+        != (has_bit(loose_ends(edges), slot)
+          and i8.wrap(columns[slot]) == before
+          and i8.wrap(rows[slot]) == before))
   }
 
-  if not unions.is_empty() { add_own_entries(edit out, edit size, runs, is_whole: false) }
-  size
+  prove every k in 0..runs.size {
+    every slot in slot_count(runs, k)..slot_count(runs, k + 1) {
+      if drawing.fits() {
+        has_bit(loose_ends(edges), slot)
+          == (slot == slot_count(runs, k) or slot == slot_count(runs, k + 1) - 1)
+      }
+    }
+  } by {
+    the_ends_are_loose(Slots { edges, marks }, runs, k, slot)
+  }
+
+  pixels_at + 2 * slots
+}
+
+// Sets the pixels of a run's vertices, from slot `first` on. It may change up to 15 after them too.
+inline fn round_run(
+  run: Run,
+  first: Size,
+  cell: Cell,
+  vertices: [Point],
+  edit columns: [u8; row_size + 16],
+  edit rows: [u8; row_size + 16],
+) {
+  claim first + run.edge_count < row_size + 16
+  claim every slot in 0..first {
+    columns[slot] == (old columns)[slot] and rows[slot] == (old rows)[slot]
+  }
+
+  claim every slot in first..first + run.edge_count + 1 {
+    is_rounded(columns[slot], rows[slot], cell, vertices, run.start + slot - first)
+  }
+
+  Bounds { low, high } = cell.bounds()
+  for done in 0..=Int(run.edge_count) by 16 {
+    invariant done == 0 or first + done <= row_size + 16
+    invariant every slot in 0..min(first, row_size + 16) {
+      columns[slot] == (old columns)[slot] and rows[slot] == (old rows)[slot]
+    }
+
+    invariant every slot in first..first + done {
+      is_rounded(columns[slot], rows[slot], cell, vertices, run.start + slot - first)
+    }
+
+    some_vertices = vertices[run.start + done..run.start + done + 16]
+    round_16(
+      some_vertices,
+      low,
+      high,
+      cell.scale,
+      edit columns[first + done..first + done + 16],
+      edit rows[first + done..first + done + 16],
+    )
+    prove every slot in first + done..first + done + 16 {
+      is_rounded(columns[slot], rows[slot], cell, vertices, run.start + slot - first)
+    } by {
+      k = slot - first - done
+      prove columns[first + done..first + done + 16][k] == columns[slot]
+        and rows[first + done..first + done + 16][k] == rows[slot]
+      prove some_vertices[k] == vertices[run.start + slot - first]
+    }
+  }
+}
+
+inline fn round_16(
+  vertices: [Point],
+  low: Point,
+  high: Point,
+  scale: Scale,
+  edit columns: [u8],
+  edit rows: [u8],
+) {
+  require vertices.size == 16, columns.size == 16, rows.size == 16
+  proved require high.x - low.x == (1 << scale) - 1 and high.y - low.y == (1 << scale) - 1
+  claim every i in 0..16 { i8.wrap(columns[i]) == pixel_in(vertices[i].x, low.x, scale) }
+  claim every i in 0..16 { i8.wrap(rows[i]) == pixel_in(vertices[i].y, low.y, scale) }
+
+  for i in 0..16 {
+    invariant every k in 0..i { i8.wrap(columns[k]) == pixel_in(vertices[k].x, low.x, scale) }
+
+    columns[i] = u8.wrap(vertex_pixel(vertices[i].x, low.x, high.x, scale))
+  }
+
+  for i in 0..16 {
+    invariant every k in 0..i { i8.wrap(rows[k]) == pixel_in(vertices[k].y, low.y, scale) }
+
+    rows[i] = u8.wrap(vertex_pixel(vertices[i].y, low.y, high.y, scale))
+  }
+}
+
+inline fn mark_run(run: Run, first: Size, edit edges: u64, edit marks: u64, edit parities: u64) {
+  spec end = first + run.edge_count
+
+  require first + run.edge_count < row_size
+  claim every slot in 0..row_size {
+    has_bit(edges, slot) == (has_bit(old edges, slot) or first <= slot < end)
+  }
+
+  claim every slot in 0..row_size {
+    has_bit(marks, slot)
+      == (has_bit(old marks, slot)
+        or (slot == end and run.ends is not :nothing)
+        or (slot == end - 1 and run.ends is :polygon))
+  }
+
+  claim every slot in 0..row_size {
+    has_bit(parities, slot) == (has_bit(old parities, slot) or (slot == end and run.parity))
+  }
+
+  last = u64(1) << (first + run.edge_count)
+  edges |= last - (u64(1) << first)
+  marks |= last * u64(run.ends != :nothing) + (last >> 1) * u64(run.ends == :polygon)
+  parities |= last * u64(run.parity)
 }
 
 inline fn add_own_entries(edit out: [u8], edit size: Size, runs: [Run], is_whole: Bool) {
-  for run in runs {
+  spec are_short = every run in runs { run.reserves.count < partial_bit }
+
+  proved require size <= out.size
+  claim size == old size + entry_size * polygon_count(runs, runs.size)
+    and size <= out.size
+    and agree(old out, out, 0, old size)
+  claim if are_short { has_owners(out, old size, runs, runs.size, is_whole) }
+
+  for number, run in runs {
+    invariant size == old size + entry_size * polygon_count(runs, number)
+      and size <= out.size
+      and agree(old out, out, 0, old size)
+    invariant if are_short { has_owners(out, old size, runs, number, is_whole) }
+
+    spec earlier = out
     if run.ends is :polygon { add_entry(edit out, edit size, run.reserves, is_whole) }
+    proof if are_short {
+      the_owners_are_kept(earlier, out, old size, runs, number, is_whole)
+    }
   }
 }
 

@@ -62,7 +62,7 @@ spec fn are_sound(pieces: [Piece], cell: Cell, outlines: Outlines) -> Bool {
   (every piece in pieces {
     piece.edges != 0
       and is_row(piece.start, piece.edges, piece.sides, cell, outlines.vertices)
-      and is_list(outlines.lists, piece.reserves)
+      and are_owners(outlines.lists, piece.reserves)
       and (piece.ends is not :nothing or not piece.parity)
   })
     and every i in 1..pieces.size {

@@ -9,7 +9,7 @@ pub spec fn Outlines.has_shape(self, shape: Shape) -> Bool {
   shape.rings.count > 0
     and shape.rings.start + shape.rings.count <= @rings.size
     and shape.edge_count == @edge_count(shape, shape.rings.count)
-    and is_list(@lists, shape.reserves)
+    and are_owners(@lists, shape.reserves)
     and every number in 0..shape.rings.count {
       is_ring(@ring(shape, number), shape.bounds, @vertices)
     }
