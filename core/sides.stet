@@ -78,6 +78,15 @@ pub proof fn ones_add_up(mask: u64, first: Int, end: Int) {
   if end > first { ones_add_up(mask, first, end - 1) }
 }
 
+pub proof fn the_last_bit_gives_the_width(mask: u64, end: Int) {
+  require 0 <= end <= row_size,
+    end == 0 or has_bit(mask, end - 1),
+    every k in end..row_size { not has_bit(mask, k) }
+  claim mask.bit_width() == end
+
+  if mask != 0 { prove has_bit(mask, mask.bit_width() - 1) }
+}
+
 inline fn both_ends(vertices: u64) -> u64 { vertices & (vertices >> 1) }
 
 // The vertices at which a run of these edges starts or stops.

@@ -13,16 +13,16 @@
 // - The position of each run's first vertex.
 // - If the sketch `has_unions`, an Entry for each polygon's own reserves, for its boundary.
 
-part specs/sketch, specs/drawing, proofs/groups, proofs/pixels, proofs/drawing
+part specs/sketch, specs/drawing, proofs/groups, proofs/pixels, proofs/drawing, proofs/reading
 
 import masks
-import ./counting { Probe, Reading, no_crossings, plus }
+import ./counting { Probe, Reading, is_met, no_crossings, plus }
 import ./geometry { Bounds, Cell, Point, Scale, crosses_ray, is_on_edge }
 import ./ids { Span }
 import ./laws
 import ./lists { Match, Verdict, is_list, is_union, owns }
-import ./runs { Crossings, Ending, Run, are_closed }
-import ./sides { Bits, Sides, Slot, all_but_first, bits_below, loose_ends, row_size }
+import ./runs { Crossings, Ending, Run, are_closed, are_in_cell, edge_total, read_runs }
+import ./sides { Bits, Sides, Slot, all_but_first, bits_below, loose_ends, ones_below, row_size }
 
 const edges_at = 0
 const marks_at = 8

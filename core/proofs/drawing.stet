@@ -19,6 +19,7 @@ pub proof fn the_counts_grow(runs: [Run], count: Int) {
   }
 
   claim slot_count(runs, count) == runs[..count].sum(run => Int(run.edge_count) + 1)
+  claim slot_count(runs, count) == edge_total(runs[..count]) + count
   claim polygon_count(runs, count) == runs[..count].count(run => run.ends is :polygon)
 
   if count > 0 { the_counts_grow(runs, count - 1) }
@@ -95,6 +96,7 @@ proof fn the_ends_are_loose(slots: Slots, runs: [Run], number: Int, slot: Int) {
   claim 0 <= slot < slot_count(runs, runs.size) <= row_size
   claim has_bit(slots.edges, slot) == (slot < last)
   claim has_bit(loose_ends(slots.edges), slot) == (slot == first or slot == last)
+  claim has_bit(slots.ring_ends(), slot) or not has_bit(slots.polygon_ends(), slot)
   claim slots.ending(slot) == if slot == last { runs[number].ends } else { :nothing }
 
   unfold has_runs(slots, runs, runs.size)

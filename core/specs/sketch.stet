@@ -82,16 +82,20 @@ pub spec fn Sketch.owners(self, slot: Int) -> Span {
   entry_at(@bytes, @slots().starts_at() + 4 * run_count + entry_size * (number - 1)).span()
 }
 
-// Whether each slot has its vertex's pixel, and each edge goes from one vertex to the next.
+// Whether each slot has its vertex's pixel, and each edge goes from one vertex to the next
+// and passes through the cell.
 pub spec fn Sketch.is_drawn(self, cell: Cell, vertices: [Point]) -> Bool {
   @slots().is_nested() and every slot in 0..row_size {
-    if has_bit(@slots().edges, slot) {
-      slot < row_size - 1
-        and @position(slot + 1) == @position(slot) + 1
-        and @has_pixel(slot, cell, vertices)
-        and @has_pixel(slot + 1, cell, vertices)
-    }
+    if has_bit(@slots().edges, slot) { @has_edge(slot, cell, vertices) }
   }
+}
+
+spec fn Sketch.has_edge(self, slot: Int, cell: Cell, vertices: [Point]) -> Bool {
+  slot < row_size - 1
+    and @position(slot + 1) == @position(slot) + 1
+    and is_met(cell, vertices, @position(slot))
+    and @has_pixel(slot, cell, vertices)
+    and @has_pixel(slot + 1, cell, vertices)
 }
 
 spec fn Sketch.has_pixel(self, slot: Int, cell: Cell, vertices: [Point]) -> Bool {
@@ -120,12 +124,14 @@ pub spec fn Sketch.has_lists(self, table: [Match]) -> Bool {
     and @numbered_entry(0).is_whole()
     and is_list(table, @covering())
     and every slot in 0..row_size {
-      if @slots().ending(slot) is :polygon {
-        entry = @numbered_entry(@slots().polygon_number(slot))
-        is_list(table, @owners(slot))
-          and (not entry.is_whole() or is_union(table, entry.span(), @covering(), @owners(slot)))
-      }
+      if @slots().ending(slot) is :polygon { @has_polygon(slot, table) }
     }
+}
+
+spec fn Sketch.has_polygon(self, slot: Int, table: [Match]) -> Bool {
+  entry = @numbered_entry(@slots().polygon_number(slot))
+  is_list(table, @owners(slot))
+    and (not entry.is_whole() or is_union(table, entry.span(), @covering(), @owners(slot)))
 }
 
 // The parity that a slot has as a part of its run, before `draw` allows for the tails.
