@@ -5,10 +5,11 @@ import ./cell_tree { CellTree, Draft, Subtree, max_leaf_size }
 import ./clipping { Clipped, Halves }
 import ./geometry { Cell }
 import ./ids { Span, TooLarge, to_id }
-import ./listed { Listed, is_listed }
+import ./listed { Listed }
 import ./list_pool { ListPool }
 import ./lists { Match, NewLists, tidy }
 import ./lookup { Contents }
+import ./moving { Move }
 import ./outlines { Outlines }
 import ./runs { Run }
 import ./sides { row_size }
@@ -50,12 +51,16 @@ pub fn build(take outlines: Outlines, options: Options) -> Contents fails TooLar
   var whole = Clipped { shapes: outlines.shapes.take() }
   built = build_tiles(root, 0, top_depth, edit whole, outlines, options)
 
-  // Each tile was built as if its lists came straight after the shapes', and its runs first.
   var table = take outlines.lists, all_runs = List<Run>()
-  var subtrees = List<Subtree>(), moves = List<(u32, u32)>()
+  var subtrees = List<Subtree>(), moves = List<Move>()
   shapes_end = table.size
   for tile in take built {
-    moves.push((to_id(table.size - shapes_end), to_id(all_runs.size)))
+    moves.push(Move {
+      first_moved: shapes_end,
+      lists_by: to_id(table.size - shapes_end),
+      runs_by: to_id(all_runs.size),
+    })
+
     table.extend(tile.lists)
     all_runs.extend(tile.runs)
     subtrees.push(tile.subtree)
@@ -64,27 +69,13 @@ pub fn build(take outlines: Outlines, options: Options) -> Contents fails TooLar
   _ = to_id(max(table.size, all_runs.size))
   table.shrink_to_fit()
   all_runs.shrink_to_fit()
-  tree = CellTree(root, top_depth, subtrees, (tile, edit leaf) => {
-    move_spans(edit leaf, shapes_end, lists_by: moves[tile].0, runs_by: moves[tile].1)
-  })
-
+  tree = CellTree(root, top_depth, subtrees, moves)
   Contents {
     tree,
     vertices: outlines.vertices,
     lists: table,
     runs: all_runs,
     given: outlines.given,
-  }
-}
-
-fn move_spans(edit leaf: [u8], shapes_end: Size, lists_by: u32, runs_by: u32) {
-  if is_listed(leaf) {
-    var spans = Listed.read(leaf)
-    if spans.covering.start >= shapes_end { spans.covering.start += lists_by }
-    spans.runs.start += runs_by
-    _ = spans.write(edit leaf)
-  } else {
-    sketch.move_lists(edit leaf, shapes_end, lists_by)
   }
 }
 
@@ -170,8 +161,8 @@ fn Builder.add_leaf(edit self, cell: Cell, covered_by: [Match], fits: Bool, outl
   var bytes = [u8(0); max_leaf_size]
   if not (fits and sketch.can_name(covering.count, @runs)) {
     // Leaves along a long edge have the same runs, so those are shared too.
-    size = Listed { covering, runs: Span(@listed_runs.add(@runs), @runs.size) }.write(edit bytes)
-    return @draft.add_leaf(cell, bytes, size)
+    Listed { covering, runs: Span(@listed_runs.add(@runs), @runs.size) }.write(edit bytes)
+    return @draft.add_leaf(cell, bytes, listed.size)
   }
 
   @unions.clear()

@@ -15,6 +15,7 @@ part specs/cell_tree
 import parallel
 import ./geometry { Cell, Offset, Point }
 import ./ids { TooLarge, to_id }
+import ./moving { Move }
 
 const unit = 32
 
@@ -237,14 +238,10 @@ fn Subtree.add_shortcuts(edit self, cell: Cell, number: u32) {
   }
 }
 
-// Joins tiles that make up the root, and are no deeper than `depth`. `amend` may change each leaf,
-// and is told its tile's position.
-pub fn CellTree.new(
-  root: Cell,
-  depth: Size,
-  subtrees: [Subtree],
-  amend: pure fn(Int, edit [u8]),
-) -> CellTree fails TooLarge {
+// Joins tiles that make up the root, and are no deeper than `depth`. Each has a move for its
+// leaves.
+pub fn CellTree.new(root: Cell, depth: Size, subtrees: [Subtree], moves: [Move]) -> CellTree
+    fails TooLarge {
   top = Grid(root, depth)
   var squares = top.new_squares(), tiles = List<Tile>(), starts: List<Int> = [0]
   var shortcuts = List<u32>(), blocks = List<Block>()
@@ -274,7 +271,7 @@ pub fn CellTree.new(
     part.copy_from(subtrees[i].bytes)
     var start = 0
     for size in subtrees[i].sizes {
-      if size > 0 { amend(i, edit part[start..start + unit * size]) }
+      if size > 0 { moves[i].apply(edit part[start..start + unit * size]) }
       start += unit * size
     }
   })

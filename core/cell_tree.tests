@@ -1,12 +1,16 @@
 import random { Rng }
 import ./geometry { Point }
+import ./ids { Span }
+import ./listed { Listed }
 
-// Splits cells at random, and fills each leaf with its position in `leaves`.
+// Splits cells at random, and fills each leaf with its position in `leaves`. Each begins as a
+// listed leaf does, so that moving it shows which tile it was in.
 fn grow(edit draft: Draft, cell: Cell, edit leaves: List<(Cell, Size)>, edit rng: Rng) {
   if cell.scale == 0 or rng.below(4) == 0 {
-    size = 2 * rng.between(3, max_leaf_size / 2)
+    size = 2 * rng.between(listed.size / 2 + 1, max_leaf_size / 2)
     var bytes = [u8(0); max_leaf_size]
     for at in 0..size by 2 { bytes.store_le16(at, u16(leaves.size)) }
+    Listed { covering: Span { count: u32(leaves.size) }, runs: Span {} }.write(edit bytes)
     leaves.push((cell, size))
     return draft.add_leaf(cell, bytes, size)
   }
@@ -28,16 +32,17 @@ test "every point is led to the leaf that holds it, and to all of that leaf's by
     draft.finish()
   })
 
-  tree = CellTree(root, 2, subtrees, (tile, edit leaf) => { leaf[2] = u8(tile) })
+  tree = CellTree(root, 2, subtrees, List.filled_by(7, i => Move { runs_by: u32(i) }))
   for x in -5..27 {
     for y in 3..35 {
       point = Point { x: i32(x), y: i32(y) }
       place = tree.locate(root.offset_of(point))
       bytes = tree.bytes[tree.start_of(place)..]
-      (cell, size) = leaves[bytes.load_le16(0)]
+      spans = Listed.read(bytes)
+      (cell, size) = leaves[spans.covering.count]
       expect cell.holds(point) and cell == root.part_holding(point, place.scale)
-      expect tiles[bytes[2]].holds(point)
-      expect bytes.size >= max_leaf_size and bytes.load_le16(size - 2) == bytes.load_le16(0)
+      expect tiles[spans.runs.start].holds(point)
+      expect bytes.size >= max_leaf_size and bytes.load_le16(size - 2) == spans.covering.count
     }
   }
 }

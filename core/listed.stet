@@ -10,19 +10,29 @@ pub data Listed { covering: Span, runs: Span }
 // it's an edge that's always unsure, so a lookup needn't ask about it until then.
 const listed_mark: u64 = 1 << 63
 
-// Returns the number of bytes that it wrote.
-pub fn Listed.write(self, edit out: [u8]) -> Size {
-  out.store_le64(0, listed_mark)
-  for i, number in [@covering.start, @covering.count, @runs.start, @runs.count] {
-    out.store_le32(8 + 4 * i, number)
-  }
+// The number of bytes that one takes.
+pub const size = 24
 
-  24
+pub fn Listed.write(self, edit out: [u8]) {
+  require out.size >= size
+  claim is_listed(out) and Listed.read(out) == self
+
+  out.store_le64(0, listed_mark)
+  out.store_le32(8, @covering.start)
+  out.store_le32(12, @covering.count)
+  out.store_le32(16, @runs.start)
+  out.store_le32(20, @runs.count)
 }
 
-pub inline fn is_listed(leaf: [u8]) -> Bool { leaf.load_le64(0) == listed_mark }
+pub inline fn is_listed(leaf: [u8]) -> Bool {
+  require leaf.size >= size
+
+  leaf.load_le64(0) == listed_mark
+}
 
 pub inline fn Listed.read(leaf: [u8]) -> Listed {
+  require leaf.size >= size
+
   Listed {
     covering: Span { start: leaf.load_le32(8), count: leaf.load_le32(12) },
     runs: Span { start: leaf.load_le32(16), count: leaf.load_le32(20) },

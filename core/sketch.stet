@@ -20,7 +20,9 @@ import ./counting { Probe, Reading, is_met, no_crossings, plus }
 import ./geometry { Bounds, Cell, Point, Scale, crosses_ray, is_on_edge }
 import ./ids { Span }
 import ./laws
+import ./listed
 import ./lists { Match, Verdict, is_list, is_union, owns }
+import ./moving { Move }
 import ./runs { Crossings, Ending, Run, are_closed, are_in_cell, edge_total, read_runs }
 import ./sides { Bits, Sides, Slot, all_but_first, bits_below, loose_ends, ones_below, row_size }
 
@@ -391,13 +393,21 @@ inline fn add_own_entries(edit out: [u8], edit size: Size, runs: [Run], is_whole
   }
 }
 
-// Moves the spans of a sketch's lists along, apart from those that start before `first_moved`.
-pub fn move_lists(edit bytes: [u8], first_moved: Size, distance: u32) {
+// Moves the spans of a sketch's lists along. Its polygons' own reserves are never among those.
+pub fn move_lists(edit bytes: [u8], move: Move) {
+  require bytes.size >= pixels_at
+  claim has_moved_lists(old bytes, bytes, move)
+
   slots = Slots { edges: bytes.load_le64(edges_at), marks: bytes.load_le64(marks_at) }
-  for number in 0..=slots.polygon_ends().count_ones() {
+  for number in 0..slots.polygon_ends().count_ones() + 1 {
+    invariant are_moved(old bytes, bytes, move, slots.entries_at(), number)
+
     at = slots.entries_at() + entry_size * number
+    spec earlier = bytes
     start = bytes.load_le32(at)
-    if start >= first_moved { bytes.store_le32(at, start + distance) }
+    if start >= move.first_moved { bytes.store_le32(at, start + move.lists_by) }
+    prove start == word_at(old bytes, at)
+    proof the_entries_are_kept(earlier, bytes, 0, at)
   }
 }
 

@@ -118,3 +118,82 @@ proof fn the_bits_of_a_slot(slots: Slots, slot: Slot) {
   claim has_bit(slots.polygon_ends(), slot)
     == (has_bit(slots.marks, slot - 1) and has_bit(slots.edges, slot - 1))
 }
+
+// `stored` is some or all of the bytes that were drawn on, and `moved` begins the bytes of `leaf`.
+pub proof fn a_drawing_is_moved(
+  drawing: Drawing,
+  stored: [u8],
+  moved: [u8],
+  leaf: [u8],
+  move: Move,
+  vertices: [Point],
+) {
+  require drawing.is_in(stored, vertices),
+    has_moved_lists(stored, moved, move),
+    moved.is_prefix_of(leaf)
+  require every run in drawing.runs { run.reserves.start < move.first_moved }
+  claim drawing.moved(move).is_in(leaf, vertices)
+
+  runs = drawing.runs
+  unfold drawing.has_pixels(stored, vertices)
+  the_masks_add_up(
+    Slots { edges: stored.load_le64(edges_at), marks: stored.load_le64(marks_at) },
+    runs,
+  )
+  the_counts_grow(runs, runs.size)
+  prove are_moved(stored, moved, move, drawing.entries_at(), drawing.polygons() + 1)
+  the_pixels_are_kept(drawing, stored, moved, vertices)
+  prove drawing.moved(move).has_pixels(moved, vertices) by {
+    unfold drawing.moved(move).has_pixels(moved, vertices)
+    unfold drawing.has_pixels(moved, vertices)
+  }
+
+  the_entries_are_kept(stored, moved, drawing.starts_at(), drawing.size())
+  if not drawing.unions.is_empty() {
+    the_owners_are_kept(stored, moved, drawing.owners_at(), runs, runs.size, false)
+  }
+
+  prove drawing.moved(move).has_starts(moved)
+  prove every number, run in runs {
+    if drawing.unions.is_empty() and run.ends is :polygon {
+      at = drawing.entries_at() + entry_size * (1 + polygon_count(runs, number))
+      entry_at(moved, at) == entry_at(stored, at)
+    }
+  }
+
+  prove drawing.moved(move).has_entries(moved)
+  a_drawing_is_kept(drawing.moved(move), moved, leaf, vertices)
+}
+
+// What comes after a sketch's own bytes makes no difference to it.
+pub proof fn a_drawing_is_kept(drawing: Drawing, a: [u8], b: [u8], vertices: [Point]) {
+  require drawing.is_in(a, vertices), agree(a, b, 0, drawing.size())
+  claim drawing.is_in(b, vertices)
+
+  the_pixels_are_kept(drawing, a, b, vertices)
+  the_entries_are_kept(a, b, 0, drawing.size())
+  if drawing.unions.is_empty() {
+    the_owners_are_kept(
+      a,
+      b,
+      drawing.entries_at() + entry_size,
+      drawing.runs,
+      drawing.runs.size,
+      drawing.covering.count == 0,
+    )
+  } else {
+    the_owners_are_kept(a, b, drawing.owners_at(), drawing.runs, drawing.runs.size, false)
+  }
+}
+
+pub proof fn a_drawing_is_not_listed(drawing: Drawing, bytes: [u8], vertices: [Point]) {
+  require drawing.is_in(bytes, vertices)
+  claim bytes.size >= listed.size and not listed.is_listed(bytes)
+
+  unfold drawing.has_pixels(bytes, vertices)
+  the_masks_add_up(
+    Slots { edges: bytes.load_le64(edges_at), marks: bytes.load_le64(marks_at) },
+    drawing.runs,
+  )
+  prove not has_bit(bytes.load_le64(0), row_size - 1)
+}

@@ -143,3 +143,26 @@ spec fn Drawing.has_starts(self, bytes: [u8]) -> Bool {
 pub spec fn agree(a: [u8], b: [u8], start: Int, end: Int) -> Bool {
   0 <= start and end <= a.size and end <= b.size and every at in start..end { a[at] == b[at] }
 }
+
+pub spec fn has_moved_lists(earlier: [u8], bytes: [u8], move: Move) -> Bool {
+  if earlier.size < pixels_at { return false }
+  slots = Slots { edges: earlier.load_le64(edges_at), marks: earlier.load_le64(marks_at) }
+  are_moved(earlier, bytes, move, slots.entries_at(), slots.polygon_ends().count_ones() + 1)
+}
+
+// Whether `count` entries from `start` on are moved, and the other bytes are as they were.
+spec fn are_moved(earlier: [u8], bytes: [u8], move: Move, start: Int, count: Int) -> Bool {
+  bytes.size == earlier.size
+    and (every at in 0..bytes.size {
+      start <= at < start + entry_size * count or bytes[at] == earlier[at]
+    })
+    and every number in 0..count {
+      entry = entry_at(earlier, start + entry_size * number)
+      entry_at(bytes, start + entry_size * number)
+        == Entry { ..entry, start: move.list(entry.span()).start }
+    }
+}
+
+pub spec fn Drawing.moved(self, move: Move) -> Drawing {
+  Drawing { ..self, covering: move.list(@covering), unions: @unions.map(union => move.list(union)) }
+}
