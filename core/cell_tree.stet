@@ -10,12 +10,14 @@
 // after the sizes of the cells before it. That's small enough to stay in the cache, so a lookup
 // usually waits for memory just once, to read its leaf.
 
-part specs/cell_tree
+part specs/cell_tree, specs/tiles, proofs/levels
 
 import parallel
-import ./geometry { Cell, Offset, Point }
+import ./geometry { Cell, Offset, Point, Scale }
 import ./ids { TooLarge, to_id }
+import ./laws
 import ./moving { Move }
+import ./sides { Slot, ones_below }
 
 const unit = 32
 
@@ -65,9 +67,54 @@ inline fn Grid.position(self, offset: Offset) -> Int {
 
 // Sets the squares in a part of the grid's cell.
 fn Grid.fill(self, edit squares: [u32], whole: Cell, part: Cell, value: u32) {
-  width = 1 << (part.scale - @scale)
+  spec is_ready = @covers(whole, old squares) and whole.has_part(part)
+
+  claim every point: Point {
+    if is_ready and whole.holds(point) {
+      @square(squares, whole, point)
+        == if part.holds(point) { value } else { @square(old squares, whole, point) }
+    }
+  } by {
+    unfold @square(squares, whole, point)
+    unfold @square(old squares, whole, point)
+    a_part_has_its_squares(self, whole, part, point)
+  }
+
+  corner = whole.offset_of(part.corner)
+  @fill_squares(
+    edit squares,
+    Int(corner.x) >> @scale,
+    Int(corner.y) >> @scale,
+    1 << (part.scale - @scale),
+    value,
+  )
+}
+
+inline fn Grid.fill_squares(
+  self,
+  edit squares: [u32],
+  west: Size,
+  south: Size,
+  width: Size,
+  value: u32,
+) {
+  claim every at in 0..squares.size {
+    if west + width <= 1 << @depth {
+      squares[at]
+        == if @is_among(at, west, south, width, width) { value } else { (old squares)[at] }
+    }
+  }
+
   for row in 0..width {
-    start = @position(whole.offset_of(part.corner)) + (row << @depth)
+    invariant every at in 0..squares.size {
+      if west + width <= 1 << @depth {
+        squares[at]
+          == if @is_among(at, west, south, width, row) { value } else { (old squares)[at] }
+      }
+    }
+
+    start = ((south + row) << @depth) + west
+    proof if west + width <= 1 << @depth { a_row_is_filled(self, west, south, width, row) }
     squares[start..start + width].fill(value)
   }
 }
@@ -157,83 +204,252 @@ pub inline fn CellTree.start_of(self, leaf: Place) -> Size {
 pub inline fn CellTree.blank_start(self) -> Size { @bytes.size - max_leaf_size }
 
 // Collects a tile's cells in depth-first order, with the quarters of each split cell in order.
-pub type Draft { cell: Cell, levels: List<Level> }
+pub type Draft {
+  pub readonly cell: Cell,
+  levels: List<Level>,
+  // The cells that it still needs, in order, and the leaves that it has.
+  pub readonly to_come: ProofOnly<List<Cell>>,
+  pub readonly leaves: ProofOnly<List<Node>> = proof_only([]),
+}
 
-type Level { sizes: List<u8> = [], bytes: List<u8> = [] }
+type Level {
+  sizes: List<u8> = [],
+  bytes: List<u8> = [],
+  nodes: ProofOnly<List<Node>> = proof_only([]),
+}
 
-pub fn Draft.new(cell: Cell) -> Draft { Draft { cell, levels: [] } }
+pub fn Draft.new(cell: Cell) -> Draft {
+  claim result.cell == cell and result.to_come == [cell] and result.leaves.is_empty()
+  claim result.is_sound() by {
+    unfold result.is_sound()
+    prove every depth: Size { result.has_level(depth) } by { unfold result.has_level(depth) }
+  }
 
-fn Draft.level(edit self, cell: Cell) -> edit Level {
-  depth = @cell.scale - cell.scale
-  if depth == @levels.size { @levels.push(Level {}) }
-  @levels[depth]
+  Draft { cell, levels: [], to_come: proof_only([cell]) }
 }
 
 pub fn Draft.add_split(edit self, cell: Cell) {
   require cell.scale > 0
+  claim @leaves == old @leaves
+  claim if (old self).is_ready_for(cell) {
+    @is_sound() and @to_come == quarters(cell) + (old @to_come)[1..]
+  }
 
-  @level(cell).sizes.push(0)
+  @add(cell, [])
 }
 
 // Adds a leaf that has the first `size` of these bytes.
 pub fn Draft.add_leaf(edit self, cell: Cell, bytes: [u8; max_leaf_size], size: Size) {
   require 0 < size <= max_leaf_size
+  claim @leaves == old @leaves + [Node { cell, bytes: bytes[..size.round_up(unit)] }]
+  claim if (old self).is_ready_for(cell) { @is_sound() and @to_come == (old @to_come)[1..] }
 
-  edit level = @level(cell)
-  level.sizes.push(u8(size.ceil_div(unit)))
-  level.bytes.extend(bytes[..size.round_up(unit)])
+  @add(cell, bytes[..size.round_up(unit)])
+}
+
+inline fn Draft.add(edit self, cell: Cell, bytes: [u8]) {
+  spec node = Node { cell, bytes }
+  spec added = if bytes.is_empty() { quarters(cell) } else { [] }
+
+  proved require bytes.size % unit == 0
+    and bytes.size <= max_leaf_size
+    and (bytes.size > 0 or cell.scale > 0)
+  claim @leaves == if bytes.is_empty() { old @leaves } else { old @leaves + [node] }
+  claim if (old self).is_ready_for(cell) {
+    @is_sound() and @to_come == added + (old @to_come)[1..]
+  } by {
+    a_node_is_added(old self, self, node)
+  }
+
+  depth = @cell.scale - cell.scale
+  if depth == @levels.size { @levels.push(Level {}) }
+  edit level = @levels[depth]
+  level.sizes.push(u8(bytes.size / unit))
+  level.bytes.extend(bytes)
+  level.nodes = proof_only(level.nodes + [node])
+  @to_come = proof_only(added + @to_come[min(1, @to_come.size)..])
+  @leaves = proof_only(if bytes.is_empty() { @leaves } else { @leaves + [node] })
 }
 
 // A finished tile, whose cells and units are numbered from 0 until it's joined to the others.
 pub type Subtree {
-  cell: Cell,
+  pub readonly cell: Cell,
   grid: Grid,
   shortcuts: List<u32>,
   blocks: List<Block>,
   sizes: List<u8>,
   bytes: List<u8>,
+  nodes: ProofOnly<List<Node>>,
+  pub readonly leaves: ProofOnly<List<Node>>,
 }
 
 // A tile's grid is as fine as it can be with this many cells for each square.
 const cells_per_shortcut = 8
 
 pub fn Draft.finish(self) -> Subtree fails TooLarge {
-  var sizes = List<u8>(), bytes = List<u8>(), blocks = List<Block>()
+  spec is_ready = @is_sound() and @to_come.is_empty()
+
+  claim if succeeds { result.cell == @cell and result.leaves == @leaves }
+  claim if succeeds and is_ready { result.is_sound() } by { unfold result.is_sound() }
+
+  var sizes = List<u8>(), bytes = List<u8>()
   bytes.reserve_exact(@levels.sum(level => level.bytes.size))
-  for level in @levels {
-    sizes.extend(level.sizes)
-    bytes.extend(level.bytes)
+  spec var nodes: List<Node> = []
+  proof {
+    unfold are_stored(nodes, sizes, bytes, @leaves)
+    if is_ready { a_finished_level(self, 0) }
   }
 
-  var first_quarter = 1, first_unit = 0
-  for some_sizes in sizes.chunks(64) {
+  for depth, level in @levels {
+    invariant if is_ready {
+      are_stored(nodes, sizes, bytes, @leaves)
+        and cells_of(nodes) + cells_of(@nodes_at(depth)) == [@cell] + quarters_of(nodes)
+    }
+
+    proof if is_ready {
+      a_finished_level(self, depth)
+      a_finished_level(self, depth + 1)
+      stored_nodes_join(nodes, sizes, bytes, level.nodes, level.sizes, level.bytes, @leaves)
+      prove cells_of(nodes + level.nodes) == cells_of(nodes) + cells_of(level.nodes)
+      prove quarters_of(nodes + level.nodes) == quarters_of(nodes) + quarters_of(level.nodes)
+    }
+
+    sizes.extend(level.sizes)
+    bytes.extend(level.bytes)
+    spec nodes = nodes + level.nodes
+  }
+
+  proof { unfold is_tree(nodes, @cell) }
+  blocks = make_blocks(sizes, proof_only(nodes), proof_only(bytes), @leaves)
+  grid = Grid(@cell, grid_depth(@cell, sizes.size / cells_per_shortcut))
+  var subtree = Subtree {
+    cell: @cell,
+    grid,
+    shortcuts: grid.new_squares(),
+    blocks,
+    sizes,
+    bytes,
+    nodes: proof_only(nodes),
+    leaves: @leaves,
+  }
+
+  proof laws.a_cell_is_its_own_part(@cell)
+  prove if is_ready { subtree.has_nodes() and cells_of(nodes)[0] == @cell }
+  subtree.add_shortcuts(@cell, 0)
+  subtree
+}
+
+inline fn make_blocks(
+  sizes: [u8],
+  nodes: ProofOnly<List<Node>>,
+  bytes: ProofOnly<List<u8>>,
+  leaves: ProofOnly<List<Node>>,
+) -> List<Block> fails TooLarge {
+  spec is_ready = are_stored(nodes, sizes, bytes, leaves)
+
+  claim if succeeds and is_ready { are_counted(nodes, result) }
+
+  prove if is_ready { sizes.size == nodes.size } by {
+    unfold are_stored(nodes, sizes, bytes, leaves)
+  }
+
+  var blocks = List<Block>(), first_quarter = 1, first_unit = 0
+  for row in 0..sizes.size.ceil_div(64) {
+    spec done = min(64 * row, sizes.size)
+
+    invariant blocks.size == row
+    invariant if is_ready {
+      first_quarter == 1 + 4 * splits_in(nodes[..done])
+        and unit * first_unit == bytes_in(nodes[..done])
+    }
+
+    invariant every number in 0..done {
+      if is_ready { blocks[number / 64].counts(nodes, number) }
+    }
+
+    first = 64 * row
     var block = Block { first_quarter: to_id(first_quarter), first_unit: to_id(first_unit) }
-    for i, size in some_sizes {
-      block.ones |= u64(size & 1) << i
-      block.twos |= u64((size >> 1) & 1) << i
-      block.fours |= u64(size >> 2) << i
+    for i in 0..min(sizes.size - first, 64) {
+      invariant if is_ready {
+        first_quarter == 1 + 4 * splits_in(nodes[..first + i])
+          and unit * first_unit == bytes_in(nodes[..first + i])
+      }
+
+      invariant every k in 0..64 {
+        if is_ready {
+          block.size_at(k) == if k < i { Int(sizes[first + k]) } else { 0 }
+        }
+      }
+
+      size = sizes[first + i]
+      proof if is_ready { a_node_is_stored(nodes, sizes, bytes, leaves, first + i) }
+      block.set_size(i, size)
       first_quarter += 4 * Int(size == 0)
       first_unit += size
+    }
+
+    prove every number in first..min(first + 64, sizes.size) {
+      if is_ready { block.counts(nodes, number) }
+    } by {
+      a_block_counts_its_nodes(block, nodes, sizes, bytes, leaves, first, number - first)
     }
 
     blocks.push(block)
   }
 
-  grid = Grid(@cell, grid_depth(@cell, sizes.size / cells_per_shortcut))
-  var subtree = Subtree { cell: @cell, grid, shortcuts: grid.new_squares(), blocks, sizes, bytes }
-  subtree.add_shortcuts(@cell, 0)
-  subtree
+  blocks
+}
+
+inline fn Block.set_size(edit self, slot: Slot, size: u8) {
+  claim every k in 0..64 {
+    if size < 8 and (old self).size_at(slot) == 0 {
+      @size_at(k) == if k == slot { Int(size) } else { (old self).size_at(k) }
+    }
+  }
+
+  @ones |= u64(size & 1) << slot
+  @twos |= u64((size >> 1) & 1) << slot
+  @fours |= u64(size >> 2) << slot
 }
 
 fn Subtree.add_shortcuts(edit self, cell: Cell, number: u32) {
+  spec is_ready = (old self).has_nodes()
+    and number < (old @nodes).size
+    and (old @nodes)[number].cell == cell
+    and (old @cell).has_part(cell)
+
   decreases cell.scale
+  claim self == Subtree { ..old self, shortcuts: @shortcuts }
+    and @shortcuts.size == (old @shortcuts).size
+  claim every point: Point {
+    if is_ready and @cell.holds(point) and (cell.holds(point) or (old self).has_shortcut(point)) {
+      @has_shortcut(point)
+    }
+  }
 
   block = @blocks[number >> 6]
   if cell.scale <= @grid.scale or not block.is_split(number) {
     return @grid.fill(edit @shortcuts, @cell, cell, 64 * number + u32(cell.scale))
   }
 
+  proof if is_ready {
+    prove block.counts(@nodes, number)
+    unfold block.counts(@nodes, number)
+    the_quarters_of_a_node(@nodes, @cell, number)
+  }
+
   for quarter in 0..4 {
+    invariant self == Subtree { ..old self, shortcuts: @shortcuts }
+      and @shortcuts.size == (old @shortcuts).size
+    invariant every point: Point {
+      if is_ready
+          and @cell.holds(point)
+          and (cell.has_in_quarters(point, quarter) or (old self).has_shortcut(point)) {
+        @has_shortcut(point)
+      }
+    }
+
+    proof if is_ready { laws.a_quarter_is_a_part(@cell, cell, quarter) }
     @add_shortcuts(cell.quarter(quarter), u32(block.first_quarter_of(number) + quarter))
   }
 }

@@ -132,6 +132,25 @@ pub spec fn Cell.part_at(self, point: Point, scale: Scale) -> Cell {
   Cell { corner: Point { x: i32(x), y: i32(y) }, scale }
 }
 
+// Whether one of its first `count` quarters holds a point.
+pub spec fn Cell.has_in_quarters(self, point: Point, count: Int) -> Bool {
+  @scale > 0
+    and ((count > 0 and @quarter(0).holds(point))
+      or (count > 1 and @quarter(1).holds(point))
+      or (count > 2 and @quarter(2).holds(point))
+      or (count > 3 and @quarter(3).holds(point)))
+}
+
+// Whether splitting this cell, any number of times, can make another.
+pub spec fn Cell.has_part(self, part: Cell) -> Bool {
+  opaque
+
+  part.scale <= @scale
+    and @holds(part.corner)
+    and (part.corner.x - @corner.x) % (1 << part.scale) == 0
+    and (part.corner.y - @corner.y) % (1 << part.scale) == 0
+}
+
 // Whether any part of the edge from a to b is in the cell.
 pub inline fn Cell.meets(self, a: Point, b: Point) -> Bool {
   Bounds { low, high } = @bounds()

@@ -1,6 +1,6 @@
 // The laws that let a lookup ignore most of the map. This file is only here for its proofs.
 
-import ./geometry { Cell, Point, Quarter, Scale, crosses_ray, is_on_edge, side }
+import ./geometry { Cell, Offset, Point, Quarter, Scale, crosses_ray, is_on_edge, side }
 import ./runs { flips }
 
 // Splitting a cell loses no point, and puts none in two quarters.
@@ -17,6 +17,78 @@ pub proof fn a_point_is_in_the_quarter_of_its_offset(cell: Cell, point: Point, q
     == (cell.holds(point) and cell.offset_of(point).quarter(cell.scale) == quarter)
 
   cases cell.scale
+}
+
+pub proof fn a_cell_is_its_own_part(cell: Cell) {
+  claim cell.has_part(cell)
+
+  unfold cell.has_part(cell)
+}
+
+pub proof fn a_quarter_is_a_part(whole: Cell, part: Cell, quarter: Quarter) {
+  require whole.has_part(part), part.scale > 0
+  claim whole.has_part(part.quarter(quarter))
+
+  a_part_holds_its_points(whole, part, part.quarter(quarter).corner)
+  unfold whole.has_part(part)
+  unfold whole.has_part(part.quarter(quarter))
+  cases part.scale
+}
+
+pub proof fn a_part_holds_its_points(whole: Cell, part: Cell, point: Point) {
+  require whole.has_part(part), part.holds(point)
+  claim part.scale <= whole.scale
+    and whole.holds(point)
+    and whole.part_at(point, part.scale) == part
+
+  unfold whole.has_part(part)
+  a_multiple_leaves_room(part.corner.x - whole.corner.x, part.scale, whole.scale)
+  a_multiple_leaves_room(part.corner.y - whole.corner.y, part.scale, whole.scale)
+  prove whole.holds(point)
+  cases part.scale
+}
+
+pub proof fn a_part_of_a_part(whole: Cell, part: Cell, smaller: Cell) {
+  require whole.has_part(part), part.has_part(smaller)
+  claim whole.has_part(smaller)
+
+  unfold whole.has_part(part)
+  unfold part.has_part(smaller)
+  unfold whole.has_part(smaller)
+  a_part_holds_its_points(whole, part, smaller.corner)
+  a_multiple_is_one_of_less(part.corner.x - whole.corner.x, smaller.scale, part.scale)
+  a_multiple_is_one_of_less(part.corner.y - whole.corner.y, smaller.scale, part.scale)
+  cases smaller.scale
+}
+
+proof fn a_multiple_leaves_room(distance: Int, small: Scale, large: Scale) {
+  require small <= large, 0 <= distance < 1 << large, distance % (1 << small) == 0
+  claim distance + (1 << small) <= 1 << large
+
+  a_multiple_is_one_of_less(1 << large, small, large)
+  cases small
+}
+
+pub proof fn a_multiple_is_one_of_less(distance: Int, small: Scale, large: Scale) {
+  require small <= large, 0 <= distance <= 1 << 32, distance % (1 << large) == 0
+  claim distance % (1 << small) == 0 by bits
+}
+
+// A point's offset in the root picks its quarter at every level.
+pub proof fn an_offset_leads_down(root: Cell, part: Cell, point: Point) {
+  require root.has_part(part), part.holds(point), part.scale > 0
+  claim part.quarter(root.offset_of(point).quarter(part.scale)).holds(point)
+
+  a_part_holds_its_points(root, part, point)
+  a_point_is_in_the_quarter_of_its_offset(part, point, part.offset_of(point).quarter(part.scale))
+  (outer, inner) = (root.offset_of(point), part.offset_of(point))
+  prove inner.x == outer.x % (1 << part.scale) and inner.y == outer.y % (1 << part.scale)
+  only_the_low_bits_pick(outer, inner, part.scale)
+}
+
+proof fn only_the_low_bits_pick(outer: Offset, inner: Offset, scale: Scale) {
+  require inner.x == outer.x % (1 << scale), inner.y == outer.y % (1 << scale)
+  claim outer.quarter(scale) == inner.quarter(scale)
 }
 
 pub proof fn near_offsets_share_a_cell(root: Cell, known: Point, point: Point, scale: Scale) {
