@@ -10,7 +10,7 @@
 // after the sizes of the cells before it. That's small enough to stay in the cache, so a lookup
 // usually waits for memory just once, to read its leaf.
 
-part specs/cell_tree, specs/tiles, proofs/levels
+part specs/cell_tree, specs/tiles, proofs/levels, proofs/descent
 
 import parallel
 import ./geometry { Cell, Offset, Point, Scale }
@@ -458,39 +458,181 @@ fn Subtree.add_shortcuts(edit self, cell: Cell, number: u32) {
 // leaves.
 pub fn CellTree.new(root: Cell, depth: Size, subtrees: [Subtree], moves: [Move]) -> CellTree
     fails TooLarge {
+  spec are_tiles = every subtree in subtrees { subtree.is_sound() and root.has_part(subtree.cell) }
+
+  require moves.size == subtrees.size
+  claim if succeeds { result.root == root and result.ends_in_zeros() }
+  claim every point: Point {
+    if succeeds and are_tiles and any subtree in subtrees { subtree.cell.holds(point) } {
+      any i, subtree in subtrees {
+        any leaf in subtree.leaves { result.leads_to(leaf, moves[i], point) }
+      }
+    }
+  } by {
+    i = result.top.square(result.squares, root, point)
+    a_point_is_led_to_its_leaf(result, subtrees[i], start_of(subtrees, i), moves[i], point)
+  }
+
   top = Grid(root, depth)
-  var squares = top.new_squares(), tiles = List<Tile>(), starts: List<Int> = [0]
+  squares = top.place_tiles(root, subtrees)
+  var tiles = List<Tile>(), starts: List<Int> = [0]
   var shortcuts = List<u32>(), blocks = List<Block>()
   shortcuts.reserve_exact(subtrees.sum(subtree => subtree.shortcuts.size))
   blocks.reserve_exact(subtrees.sum(subtree => subtree.blocks.size))
   for i, subtree in subtrees {
-    first_number = to_id(64 * blocks.size)
-    top.fill(edit squares, root, subtree.cell, to_id(i))
-    origin = shortcuts.size - subtree.grid.position(root.offset_of(subtree.cell.corner))
-    tiles.push(Tile { origin, first_number, grid: subtree.grid })
-    shortcuts.extend(subtree.shortcuts)
-    for block in subtree.blocks {
-      first_quarter = to_id(Int(first_number) + block.first_quarter)
-      blocks.push(Block {
-        ..block,
-        first_quarter,
-        first_unit: to_id(starts[i] / unit + block.first_unit),
-      })
+    invariant tiles.size == i
+      and starts.size == i + 1
+      and every k in 0..i + 1 { starts[k] == start_of(subtrees, k) }
+    invariant if are_tiles { starts[i] % unit == 0 }
+    invariant every k in 0..i {
+      if are_tiles {
+        tiles[k].is_joined(subtrees[k], starts[k], root, blocks, shortcuts)
+      }
+    }
+
+    spec before = (blocks, shortcuts)
+    tiles.push(subtree.join(starts[i], root, edit blocks, edit shortcuts))
+    prove every k in 0..i {
+      if are_tiles {
+        tiles[k].is_joined(subtrees[k], starts[k], root, blocks, shortcuts)
+      }
+    } by {
+      a_tile_stays_joined(
+        tiles[k],
+        subtrees[k],
+        starts[k],
+        root,
+        before.0,
+        before.1,
+        blocks,
+        shortcuts,
+      )
+    }
+
+    prove if are_tiles { subtree.bytes.size % unit == 0 } by {
+      unfold subtree.is_sound()
+      unfold are_stored(subtree.nodes, subtree.sizes, subtree.bytes, subtree.leaves)
     }
 
     starts.push(starts[i] + subtree.bytes.size)
   }
 
   _ = to_id(64 * blocks.size)
+  proof the_starts_grow(subtrees, subtrees.size)
   var bytes = List.filled(starts[subtrees.size] + max_leaf_size, u8(0))
   parallel.parts(edit bytes, starts, (i, edit part) => {
-    part.copy_from(subtrees[i].bytes)
-    var start = 0
-    for size in subtrees[i].sizes {
-      if size > 0 { moves[i].apply(edit part[start..start + unit * size]) }
-      start += unit * size
-    }
+    invariant every k in 0..i { subtrees[k].is_placed_at(bytes, starts[k], moves[k]) }
+    invariant every at in starts[subtrees.size]..bytes.size { bytes[at] == 0 }
+
+    subtrees[i].place(moves[i], edit part)
   })
 
   CellTree { root, top, squares, tiles, shortcuts, blocks, bytes }
+}
+
+// Returns the position of the tile that holds each square.
+inline fn Grid.place_tiles(self, root: Cell, subtrees: [Subtree]) -> List<u32> fails TooLarge {
+  spec are_parts = @depth + @scale == root.scale
+    and every subtree in subtrees { root.has_part(subtree.cell) }
+
+  claim if succeeds { result.size == 1 << (2 * @depth) }
+  claim every point: Point {
+    if succeeds and are_parts and any subtree in subtrees { subtree.cell.holds(point) } {
+      @has_tile(result, root, subtrees, point)
+    }
+  }
+
+  var squares = @new_squares()
+  for i, subtree in subtrees {
+    invariant squares.size == 1 << (2 * @depth)
+    invariant every point: Point {
+      if are_parts and any k in 0..i { subtrees[k].cell.holds(point) } {
+        root.holds(point) and @has_tile(squares, root, subtrees, point)
+      }
+    }
+
+    prove every point: Point {
+      if are_parts and subtree.cell.holds(point) { root.holds(point) }
+    } by {
+      laws.a_part_holds_its_points(root, subtree.cell, point)
+    }
+
+    @fill(edit squares, root, subtree.cell, to_id(i))
+  }
+
+  squares
+}
+
+// Adds a tile's blocks and shortcuts to the tree's, given where its bytes will start.
+inline fn Subtree.join(
+  self,
+  start: Size,
+  root: Cell,
+  edit blocks: List<Block>,
+  edit shortcuts: List<u32>,
+) -> Tile fails TooLarge {
+  claim (old blocks).is_prefix_of(blocks) and (old shortcuts).is_prefix_of(shortcuts)
+  claim if succeeds and start % unit == 0 {
+    result.is_joined(self, start, root, blocks, shortcuts)
+  } by {
+    unfold result.is_joined(self, start, root, blocks, shortcuts)
+  }
+
+  first_number = to_id(64 * blocks.size)
+  origin = shortcuts.size - @grid.position(root.offset_of(@cell.corner))
+  shortcuts.extend(@shortcuts)
+  for i, block in @blocks {
+    invariant (old blocks).is_prefix_of(blocks) and blocks.size == (old blocks).size + i
+    invariant every k in 0..i {
+      if start % unit == 0 {
+        blocks[(old blocks).size + k].is_shifted(@blocks[k], first_number, start)
+      }
+    }
+
+    first_quarter = to_id(Int(first_number) + block.first_quarter)
+    blocks.push(Block {
+      ..block,
+      first_quarter,
+      first_unit: to_id(start / unit + block.first_unit),
+    })
+  }
+
+  Tile { origin, first_number, grid: @grid }
+}
+
+// Copies a tile's leaves to their part of the tree's bytes, and moves their spans.
+fn Subtree.place(self, move: Move, edit part: [u8]) {
+  claim @is_placed_in(part, move) by { unfold @is_placed_in(part, move) }
+
+  prove if @is_sound() { @has_nodes() and @sizes.size == @nodes.size } by {
+    unfold @is_sound()
+    unfold are_stored(@nodes, @sizes, @bytes, @leaves)
+  }
+
+  part.copy_from(@bytes)
+  var start = 0
+  for number, size in @sizes {
+    invariant 0 <= start <= part.size and every at in start..part.size { part[at] == @bytes[at] }
+    invariant if @is_sound() {
+      start == bytes_in(@nodes[..number]) and @is_placed(part[..start], move, number)
+    }
+
+    proof if @is_sound() { a_node_is_stored(@nodes, @sizes, @bytes, @leaves, number) }
+    end = start + unit * size
+    spec before = part
+    if size > 0 { move.apply(edit part[start..end]) }
+    prove if @is_sound() {
+      before[start..end] == @nodes[number].bytes and part[..end][start..end] == part[start..end]
+    }
+
+    proof if @is_sound() {
+      the_leaves_stay_placed(self, before[..start], part[..end], move, number)
+    }
+
+    start = end
+  }
+
+  proof if @is_sound() {
+    the_leaves_stay_placed(self, part[..start], part, move, @nodes.size)
+  }
 }

@@ -34,6 +34,13 @@ pub inline fn Span.of<T>(self, items: [T]) -> [T] {
   items[Int(@start)..Int(@start) + @count]
 }
 
+// Whether some items are in a list, from a position on.
+pub spec fn has_at<T: Exact>(list: [T], items: [T], start: Int) -> Bool {
+  0 <= start
+    and start + items.size <= list.size
+    and every i, item in items { identical(list[start + i], item) }
+}
+
 // A short span that starts early in its list, in 31 bits. Its count is in the low ones.
 pub type Packed = u32
 

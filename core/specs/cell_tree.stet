@@ -63,3 +63,16 @@ pub proof fn a_leaf_is_near(tree: CellTree, known: Point, point: Point) {
 
   unfold tree.is_leaf_near(leaf, point)
 }
+
+// Whether a point of the root is led to this leaf's cell, and to its bytes as they are once moved.
+pub spec fn CellTree.leads_to(self, leaf: Node, move: Move, point: Point) -> Bool {
+  opaque
+
+  place = @leaf_of(@root.offset_of(point))
+  start = @start_at(place)
+  place.scale <= @root.scale
+    and leaf.cell == @root.part_at(point, place.scale)
+    and leaf.bytes.size <= max_leaf_size
+    and start + max_leaf_size <= @bytes.size
+    and move.leads(leaf.bytes, @bytes[start..start + leaf.bytes.size])
+}
