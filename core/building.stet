@@ -1,19 +1,25 @@
 // Divides the map into quarters until each cell holds few edges.
 
+part specs/building, proofs/placing
+
 import parallel
-import ./cell_tree { CellTree, Draft, Subtree, max_leaf_size }
-import ./clipping { Clipped, Halves }
-import ./geometry { Cell }
-import ./ids { Span, TooLarge, to_id }
-import ./listed { Listed }
+import ./cell_tree { CellTree, Draft, Node, Subtree, leaf_node, max_leaf_size }
+import ./clipping { Clipped, Halves, are_exact }
+import ./counting { Probe }
+import ./exact
+import ./geometry { Cell, Point, Quarter }
+import ./ids { Span, TooLarge, has_at, to_id }
+import ./laws
+import ./leaves { Tables }
 import ./list_pool { ListPool }
-import ./lists { Match, NewLists, tidy }
+import ./listed { Listed }
+import ./lists { Match, NewLists }
 import ./lookup { Contents }
 import ./moving { Move }
-import ./outlines { Outlines }
-import ./runs { Run }
+import ./outlines { Outlines, a_shape_is_in_its_bounds }
+import ./runs { Run, are_closed, are_in_cell, edge_total }
 import ./sides { row_size }
-import ./sketch
+import ./sketch { Drawing, Sketch, polygon_count }
 
 // These trade an index's size against its speed. They never change an answer.
 pub data Options {
@@ -46,18 +52,33 @@ const tile_edges = 2048
 const vertices_per_square = 32
 
 pub fn build(take outlines: Outlines, options: Options) -> Contents fails TooLarge {
+  claim if succeeds {
+    result.given == (old outlines).given and result.options == options
+  }
+
+  claim if succeeds and (old outlines).is_valid() { result.is_exact() }
+
   root = outlines.extent()
   top_depth = cell_tree.grid_depth(root, outlines.vertices.size / vertices_per_square)
-  var whole = Clipped { shapes: outlines.shapes.take() }
+  var whole = Clipped.whole(outlines)
   built = build_tiles(root, 0, top_depth, edit whole, outlines, options)
 
+  spec (given, tiles) = (outlines, built)
   var table = take outlines.lists, all_runs = List<Run>()
   var subtrees = List<Subtree>(), moves = List<Move>()
-  shapes_end = table.size
-  for tile in take built {
+  first_moved = table.size
+  for i, tile in take built {
+    invariant moves.size == i and subtrees.size == i and given.lists.is_prefix_of(table)
+    invariant every k in 0..i {
+      subtrees[k] == tiles[k].subtree
+        and moves[k].first_moved == first_moved
+        and has_at(table, tiles[k].lists, first_moved + moves[k].lists_by)
+        and has_at(all_runs, tiles[k].runs, moves[k].runs_by)
+    }
+
     moves.push(Move {
-      first_moved: shapes_end,
-      lists_by: to_id(table.size - shapes_end),
+      first_moved,
+      lists_by: to_id(table.size - first_moved),
       runs_by: to_id(all_runs.size),
     })
 
@@ -69,14 +90,28 @@ pub fn build(take outlines: Outlines, options: Options) -> Contents fails TooLar
   _ = to_id(max(table.size, all_runs.size))
   table.shrink_to_fit()
   all_runs.shrink_to_fit()
-  tree = CellTree(root, top_depth, subtrees, moves)
-  Contents {
-    tree,
+  contents = Contents {
+    tree: CellTree(root, top_depth, subtrees, moves),
     vertices: outlines.vertices,
     lists: table,
     runs: all_runs,
     given: outlines.given,
+    options: proof_only(options),
   }
+
+  proof if given.is_valid() {
+    prove every point: Point {
+      if root.holds(point) {
+        any subtree in subtrees { subtree.cell.holds(point) }
+      }
+    } by {
+      prove have_point(tiles, point)
+    }
+
+    the_index_is_exact(contents, given, tiles, moves)
+  }
+
+  contents
 }
 
 type BuiltTile { subtree: Subtree, lists: List<Match>, runs: List<Run> }
@@ -90,31 +125,111 @@ fn build_tiles(
   outlines: Outlines,
   options: Options,
 ) -> List<BuiltTile> fails TooLarge {
-  decreases cell.scale
+  spec is_ready = (old clipped).is_exact(cell, outlines) and depth <= options.max_depth
+
+  decreases 2 * cell.scale + 1
+  claim if succeeds and is_ready {
+    are_tiles(result, cell, outlines, options, cell.scale + depth)
+  }
 
   is_crowded = clipped.edge_count() > max(tile_edges, options.max_edges)
   if not (is_crowded and depth < top_depth and options.may_split(cell, depth, clipped)) {
-    var builder = Builder { options, draft: Draft(cell), lists: NewLists(outlines.lists.size) }
-    builder.add_cell(cell, depth, edit clipped, outlines)
-    return [
-      BuiltTile {
-        subtree: builder.draft.finish(),
-        lists: builder.lists.finish(),
-        runs: builder.listed_runs.finish(),
-      },
-    ]
+    proof laws.a_cell_is_its_own_part(cell)
+    return [build_tile(cell, depth, edit clipped, outlines, options)]
   }
 
   var halves = List<Halves>(), built = List<BuiltTile>()
   clipped.halve(cell, outlines, edit halves)
   quarters = parallel.filled_by(4, quarter => {
-    var in_quarter = Clipped {}
-    in_quarter.clip(clipped, halves, cell, quarter, outlines)
-    build_tiles(cell.quarter(quarter), depth + 1, top_depth, edit in_quarter, outlines, options)
+    build_quarter(cell, quarter, depth, top_depth, clipped, halves, outlines, options)
   })
 
-  for tiles in take quarters { built.append(tiles) }
+  prove every quarter in 0..4 {
+    if is_ready and quarters[quarter] is some(tiles) {
+      are_tiles(tiles, cell.quarter(quarter), outlines, options, cell.scale + depth)
+    }
+  }
+
+  for quarter, in_quarter in take quarters {
+    invariant if is_ready {
+      are_parts(built, cell, outlines, options, cell.scale + depth)
+    }
+
+    invariant every point: Point {
+      if is_ready and cell.has_in_quarters(point, quarter) { have_point(built, point) }
+    }
+
+    tiles = take in_quarter else fail TooLarge {}
+    prove every tile in tiles {
+      if is_ready { cell.has_part(tile.subtree.cell) }
+    } by {
+      laws.a_cell_is_its_own_part(cell)
+      laws.a_quarter_is_a_part(cell, cell, quarter)
+      laws.a_part_of_a_part(cell, cell.quarter(quarter), tile.subtree.cell)
+    }
+
+    built.append(tiles)
+  }
+
   built
+}
+
+// Returns none where `build_tiles` fails, since a proof can't follow a parallel pass that may fail.
+fn build_quarter(
+  cell: Cell,
+  quarter: Quarter,
+  depth: Int,
+  top_depth: Int,
+  whole: Clipped,
+  halves: [Halves],
+  outlines: Outlines,
+  options: Options,
+) -> List<BuiltTile>? {
+  spec is_ready = whole.is_exact(cell, outlines)
+    and whole.is_halved(halves, cell, outlines.vertices)
+    and depth < options.max_depth
+
+  require cell.scale > 0
+  decreases 2 * cell.scale
+  claim if is_ready and result is some(tiles) {
+    are_tiles(tiles, cell.quarter(quarter), outlines, options, cell.scale + depth)
+  }
+
+  var clipped = Clipped {}
+  clipped.clip(whole, halves, cell, quarter, outlines)
+  build_tiles(
+    cell.quarter(quarter),
+    depth + 1,
+    top_depth,
+    edit clipped,
+    outlines,
+    options,
+  ) catch _ {
+    return none
+  }
+}
+
+fn build_tile(
+  cell: Cell,
+  depth: Int,
+  edit clipped: Clipped,
+  outlines: Outlines,
+  options: Options,
+) -> BuiltTile fails TooLarge {
+  spec is_ready = (old clipped).is_exact(cell, outlines) and depth <= options.max_depth
+
+  claim if succeeds { result.subtree.cell == cell and result.subtree.is_sound() }
+  claim if succeeds and is_ready { result.is_right(outlines, options, cell.scale + depth) } by {
+    unfold result.is_right(outlines, options, cell.scale + depth)
+  }
+
+  var builder = Builder { options, draft: Draft(cell), lists: NewLists(outlines.lists.size) }
+  builder.add_cell(cell, depth, edit clipped, outlines)
+  BuiltTile {
+    subtree: builder.draft.finish(),
+    lists: builder.lists.finish(),
+    runs: builder.listed_runs.finish(),
+  }
 }
 
 type Builder {
@@ -132,7 +247,23 @@ type Builder {
 
 fn Builder.add_cell(edit self, cell: Cell, depth: Int, edit clipped: Clipped, outlines: Outlines)
     fails TooLarge {
+  spec is_ready = (old clipped).is_exact(cell, outlines) and depth <= (old @options).max_depth
+
   decreases cell.scale
+  claim @keeps(old self)
+  claim if succeeds and (old @draft).is_ready_for(cell) {
+    @draft.is_sound() and @draft.to_come == (old @draft).to_come[1..]
+  }
+
+  claim every placement: Placement {
+    if succeeds
+        and is_ready
+        and @is_placed(placement, outlines)
+        and placement.tables.root_scale == cell.scale + depth
+        and (old self).is_right(placement) {
+      @is_right(placement)
+    }
+  }
 
   may_split = @options.may_split(cell, depth, clipped)
   if not may_split or clipped.edge_count() <= @options.max_edges {
@@ -147,6 +278,21 @@ fn Builder.add_cell(edit self, cell: Cell, depth: Int, edit clipped: Clipped, ou
   var (in_quarter, halves) = @spares.pop() else (Clipped {}, [])
   clipped.halve(cell, outlines, edit halves)
   for quarter in 0..4 {
+    invariant @keeps(old self)
+    invariant if (old @draft).is_ready_for(cell) {
+      @draft.is_sound()
+        and @draft.to_come == cell_tree.quarters(cell)[quarter..] + (old @draft).to_come[1..]
+    }
+
+    invariant every placement: Placement {
+      if is_ready
+          and @is_placed(placement, outlines)
+          and placement.tables.root_scale == cell.scale + depth
+          and (old self).is_right(placement) {
+        @is_right(placement)
+      }
+    }
+
     in_quarter.clip(clipped, halves, cell, quarter, outlines)
     @add_cell(cell.quarter(quarter), depth + 1, edit in_quarter, outlines)
   }
@@ -157,28 +303,165 @@ fn Builder.add_cell(edit self, cell: Cell, depth: Int, edit clipped: Clipped, ou
 // Adds the leaf whose runs are in `runs`.
 fn Builder.add_leaf(edit self, cell: Cell, covered_by: [Match], fits: Bool, outlines: Outlines)
     fails TooLarge {
-  covering = @lists.add(covered_by)
+  proved require fits == sketch.has_room(covered_by.size, @runs)
+  claim @keeps(old self)
+  claim if succeeds and (old @draft).is_ready_for(cell) {
+    @draft.is_sound() and @draft.to_come == (old @draft).to_come[1..]
+  }
+
+  claim every placement: Placement {
+    if succeeds
+        and @is_placed(placement, outlines)
+        and placement.allows(old @runs, covered_by, cell, outlines)
+        and (old self).is_right(placement) {
+      @is_right(placement)
+    }
+  }
+
+  spec is_exact = are_exact(@runs, covered_by, cell, outlines)
+  proof if is_exact {
+    the_covering_reserves_exist(outlines, @runs, covered_by, cell)
+  }
+
+  covering = @add_list(covered_by, proof_only(outlines))
   var bytes = [u8(0); max_leaf_size]
   if not (fits and sketch.can_name(covering.count, @runs)) {
     // Leaves along a long edge have the same runs, so those are shared too.
-    Listed { covering, runs: Span(@listed_runs.add(@runs), @runs.size) }.write(edit bytes)
+    spans = Listed { covering, runs: Span(@listed_runs.add(@runs), @runs.size) }
+    spans.write(edit bytes)
+    spec node = leaf_node(cell, bytes, listed.size)
+    prove every placement: Placement {
+      if @is_placed(placement, outlines) and placement.allows(@runs, covered_by, cell, outlines) {
+        placement.is_leaf(node)
+      }
+    } by {
+      a_listed_leaf_is_right(placement, outlines, @runs, covered_by, spans, node)
+    }
+
     return @draft.add_leaf(cell, bytes, listed.size)
   }
 
   @unions.clear()
-  if sketch.has_unions(covering.count) {
-    for run in @runs {
-      if run.ends is not :polygon { continue }
-      @unions.push(@known_unions.get_or_insert_by((covering, run.reserves), () => {
-        @matches.clear()
-        @matches.extend(covered_by)
-        @matches.extend(run.reserves.of(outlines.lists))
-        tidy(edit @matches)
-        @lists.add(@matches)
-      }))
+  if sketch.has_unions(covering.count) { @add_unions(covering, covered_by, outlines) }
+  size = sketch.draw(cell, @runs, covering, @unions, outlines.vertices, edit bytes)
+  spec drawing = Drawing { cell, runs: @runs, covering, unions: @unions }
+  prove every placement: Placement {
+    if @is_placed(placement, outlines)
+        and placement.allows(@runs, covered_by, cell, outlines)
+        and (old self).is_right(placement) {
+      @has_unions(placement)
+        and size <= max_leaf_size
+        and placement.is_leaf(leaf_node(cell, bytes, size))
+    }
+  } by {
+    prove placement.is_list(covering, covered_by)
+    prove drawing.fits()
+    sketch.a_drawing_is_kept(drawing, bytes, leaf_node(cell, bytes, size).bytes, outlines.vertices)
+    a_sketch_is_right(placement, outlines, drawing, covered_by, leaf_node(cell, bytes, size))
+  }
+
+  @draft.add_leaf(cell, bytes, size)
+}
+
+inline fn Builder.add_list(edit self, matches: [Match], outlines: ProofOnly<Outlines>) -> Span
+    fails TooLarge {
+  claim @keeps(old self) and if succeeds { result.count == matches.size }
+  claim every placement: Placement {
+    if succeeds and @is_placed(placement, outlines) and outlines.could_list(matches) {
+      placement.is_list(result, matches)
     }
   }
 
-  size = sketch.draw(cell, @runs, covering, @unions, outlines.vertices, edit bytes)
-  @draft.add_leaf(cell, bytes, size)
+  @lists.add(matches)
+}
+
+// Gives each polygon of `runs` a list of its own reserves together with the covering ones.
+inline fn Builder.add_unions(edit self, covering: Span, covered_by: [Match], outlines: Outlines)
+    fails TooLarge {
+  spec is_ready = outlines.could_list(covered_by)
+    and covering.count == covered_by.size
+    and every run in old @runs { lists.is_list(outlines.lists, run.reserves) }
+  spec are_short =
+    sketch.has_unions(covering.count) and sketch.are_nameable(covering.count, old @runs)
+
+  proved require @unions.is_empty()
+  claim @keeps(old self) and if succeeds { @unions.size == polygon_count(@runs, @runs.size) }
+  claim every placement: Placement {
+    if succeeds
+        and is_ready
+        and @is_placed(placement, outlines)
+        and placement.is_list(covering, covered_by)
+        and (old self).has_unions(placement) {
+      @has_unions(placement)
+        and placement.are_unions(@unions, covering, @runs, @runs.size)
+        and every union in @unions { not are_short or sketch.can_be_entry(union) }
+    }
+  }
+
+  for number in 0..@runs.size {
+    invariant @keeps(old self) and @unions.size == polygon_count(@runs, number)
+    invariant every placement: Placement {
+      if is_ready
+          and @is_placed(placement, outlines)
+          and placement.is_list(covering, covered_by)
+          and (old self).has_unions(placement) {
+        @has_unions(placement)
+          and placement.are_unions(@unions, covering, @runs, number)
+          and every union in @unions { not are_short or sketch.can_be_entry(union) }
+      }
+    }
+
+    run = @runs[number]
+    if run.ends is :polygon {
+      union = @union_of(covering, covered_by, run.reserves, outlines)
+      @unions.push(union)
+    }
+  }
+}
+
+inline fn Builder.union_of(
+  edit self,
+  covering: Span,
+  covered_by: [Match],
+  reserves: Span,
+  outlines: Outlines,
+) -> Span fails TooLarge {
+  spec is_ready = outlines.could_list(covered_by)
+    and covering.count == covered_by.size
+    and lists.is_list(outlines.lists, reserves)
+
+  claim @keeps(old self)
+  claim every placement: Placement {
+    if succeeds
+        and is_ready
+        and @is_placed(placement, outlines)
+        and placement.is_list(covering, covered_by)
+        and (old self).has_unions(placement) {
+      @has_unions(placement)
+        and placement.is_union(result, covering, reserves)
+        and result.count <= covering.count + reserves.count
+    }
+  } by {
+    unfold placement.is_union(result, covering, reserves)
+  }
+
+  if @known_unions.get((covering, reserves)) is some(union) { return union }
+
+  var matches = @matches.take()
+  lists.unite(covered_by, reserves.of(outlines.lists), edit matches)
+  proof if is_ready { lists.a_list_is_an_answer(outlines.lists, reserves) }
+  prove if is_ready and outlines.has_table() { outlines.could_list(matches) }
+  union = @add_list(matches, proof_only(outlines))
+  prove every placement: Placement {
+    if is_ready and @is_placed(placement, outlines) and placement.is_list(covering, covered_by) {
+      placement.is_union(union, covering, reserves)
+    }
+  } by {
+    unfold placement.is_union(union, covering, reserves)
+    lists.a_list_is_kept(outlines.lists, placement.tables.lists, reserves)
+  }
+
+  @matches = matches
+  @known_unions.put((covering, reserves), union)
+  union
 }

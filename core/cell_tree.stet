@@ -241,7 +241,7 @@ pub fn Draft.add_split(edit self, cell: Cell) {
 // Adds a leaf that has the first `size` of these bytes.
 pub fn Draft.add_leaf(edit self, cell: Cell, bytes: [u8; max_leaf_size], size: Size) {
   require 0 < size <= max_leaf_size
-  claim @leaves == old @leaves + [Node { cell, bytes: bytes[..size.round_up(unit)] }]
+  claim @leaves == old @leaves + [leaf_node(cell, bytes, size)]
   claim if (old self).is_ready_for(cell) { @is_sound() and @to_come == (old @to_come)[1..] }
 
   @add(cell, bytes[..size.round_up(unit)])

@@ -39,6 +39,17 @@ pub data Piece {
 // The vertices of a piece that are west and south of its cell's middle.
 pub data Halves { west: u64, south: u64 }
 
+// Returns what's in a cell that has all of the outlines in it.
+pub fn Clipped.whole(outlines: Outlines) -> Clipped {
+  claim every cell: Cell {
+    if outlines.is_valid() and outlines.is_within(cell) { result.is_exact(cell, outlines) }
+  } by {
+    unfold result.is_exact(cell, outlines)
+  }
+
+  Clipped { shapes: outlines.shapes }
+}
+
 pub fn Clipped.edge_count(self) -> Int {
   claim result == @edge_total()
 

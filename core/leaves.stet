@@ -1,5 +1,6 @@
 // What it means for a leaf's bytes to be right. This file is only here for the proofs.
 
+import ./building { Options }
 import ./counting { Probe }
 import ./exact
 import ./geometry { Cell, Point, Scale }
@@ -7,7 +8,7 @@ import ./ids { Span }
 import ./listed { Listed, is_listed }
 import ./lists { Match, Verdict, is_list }
 import ./outlines { Reserve }
-import ./runs { Run, read_runs }
+import ./runs { Run, are_in_cell, edge_total, read_runs }
 import ./sides { all_but_first }
 import ./sketch { Sketch, Slots, Tally, View }
 
@@ -17,6 +18,8 @@ pub spec data Tables {
   lists: List<Match>,
   runs: List<Run>,
   given: List<Reserve>,
+  options: Options,
+  root_scale: Scale,
 }
 
 // Whether reading the leaf's edges one by one gives the exact answer at each point of a cell.
@@ -31,22 +34,35 @@ pub spec fn Tables.is_leaf(self, leaf: Sketch, cell: Cell) -> Bool {
 }
 
 pub spec fn Tables.is_sketch(self, leaf: Sketch, cell: Cell) -> Bool {
-  leaf.is_drawn(cell, @vertices) and leaf.has_lists(@lists) and every probe: Probe {
-    if probe.is_in(cell, @vertices, @lists) { leaf.verdict(probe) == @verdict(probe) }
-  }
+  leaf.is_drawn(cell, @vertices)
+    and @is_small(cell, leaf.slots().edges.count_ones())
+    and leaf.has_lists(@lists)
+    and every probe: Probe {
+      if probe.is_in(cell, @vertices, @lists) { leaf.verdict(probe) == @verdict(probe) }
+    }
 }
 
 pub spec fn Tables.is_listed_leaf(self, leaf: Listed, cell: Cell) -> Bool {
   if leaf.runs.start + leaf.runs.count > @runs.size { return false }
   runs = @runs[leaf.runs.start..leaf.runs.start + leaf.runs.count]
-  is_list(@lists, leaf.covering)
-    and (every run in runs { is_list(@lists, run.reserves) })
-    and every probe: Probe {
-      if probe.is_in(cell, @vertices, @lists) {
-        read_runs(runs, runs.size, probe).verdict_with(probe.asks_about(leaf.covering))
-          == @verdict(probe)
-      }
+  @are_runs(runs, leaf.covering, cell) and @is_small(cell, edge_total(runs))
+}
+
+pub spec fn Tables.are_runs(self, runs: [Run], covering: Span, cell: Cell) -> Bool {
+  is_list(@lists, covering) and are_in_cell(runs, cell, @vertices, @lists) and every probe: Probe {
+    if probe.is_in(cell, @vertices, @lists) {
+      read_runs(runs, runs.size, probe).verdict_with(probe.asks_about(covering)) == @verdict(probe)
     }
+  }
+}
+
+// Whether a leaf is no deeper than the options allow, and has few edges unless it's at a limit.
+pub spec fn Tables.is_small(self, cell: Cell, edge_count: Int) -> Bool {
+  depth = @root_scale - cell.scale
+  depth <= @options.max_depth
+    and (edge_count <= @options.max_edges
+      or cell.scale == 0
+      or depth >= min(@options.max_depth, @options.long_edge_depth))
 }
 
 pub spec fn Tables.verdict(self, probe: Probe) -> Verdict {

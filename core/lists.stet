@@ -3,32 +3,82 @@
 // The table begins with every reserve in order. So a list of one reserve, or of consecutive ones,
 // is in it from the start, and its span says which they are without the table being read.
 
-import ./ids { Span, TooLarge, to_id }
+import ./ids { Span, TooLarge, has_at, to_id }
 import ./list_pool { ListPool }
+import ./moving { Move }
 
 // A reserve that contains a point. It's named by its position in the list that the index was given.
 pub data Match { reserve: u32, is_on_boundary: Bool }
 
 pub fn inside(reserve: u32) -> Match { Match { reserve, is_on_boundary: false } }
 
+// Whether a table begins with each of this many reserves, and has no others.
+pub spec fn is_table(table: [Match], reserve_count: Int) -> Bool {
+  reserve_count <= table.size and every i, found in table {
+    found.reserve < reserve_count and (i >= reserve_count or found == inside(u32.wrap(i)))
+  }
+}
+
 pub fn new_table(reserve_count: Size) -> List<Match> fails TooLarge {
   List.filled_by(to_id(reserve_count), reserve => inside(u32(reserve)))
 }
 
 // Lists that are to go after the first `table_size` matches of the table.
-pub type NewLists { table_size: Size, pool: ListPool<Match> }
+pub type NewLists { pub readonly table_size: Size, pool: ListPool<Match> }
 
-pub fn NewLists.new(table_size: Size) -> NewLists { NewLists { table_size, pool: ListPool() } }
+pub fn NewLists.new(table_size: Size) -> NewLists {
+  claim result.table_size == table_size and result.items().is_empty()
+
+  NewLists { table_size, pool: ListPool() }
+}
+
+pub spec fn NewLists.items(self) -> [Match] { @pool.items }
+
+// Whether a table has these lists, as far along as a move says.
+pub spec fn NewLists.are_in(self, table: [Match], move: Move) -> Bool {
+  move.first_moved == @table_size
+    and table.size <= u32.max_value()
+    and has_at(table, @items(), @table_size + move.lists_by)
+}
+
+// Whether each match is for a reserve that has its own place in the first `size` of a table.
+pub spec fn are_known(matches: [Match], table: [Match], size: Int) -> Bool {
+  every found in matches {
+    found.reserve < min(size, table.size) and table[found.reserve] == inside(found.reserve)
+  }
+}
 
 // Returns where a list will be in the table. Its reserves have to be in order, and each there once.
 pub fn NewLists.add(edit self, list: [Match]) -> Span fails TooLarge {
+  claim (old self).items().is_prefix_of(@items())
+  claim every found in @items() { (old self).items().has(found) or list.has(found) }
+  claim if succeeds { result.count == list.size }
+  claim every table: List<Match> {
+    every move: Move {
+      if succeeds
+          and is_plain(list)
+          and are_known(list, table, @table_size)
+          and @are_in(table, move) {
+        is_list(table, move.list(result)) and list_at(table, move.list(result)) == list
+      }
+    }
+  } by {
+    unfold is_list(table, move.list(result))
+    tidy_reserves_are_spread(list)
+    prove list_at(table, move.list(result)) == list
+  }
+
   if list.is_empty() { return Span {} }
   first = list[0].reserve
   if list[list.size - 1].reserve - first == list.size - 1 { return Span(first, list.size) }
   Span(@table_size + @pool.add(list), list.size)
 }
 
-pub fn NewLists.finish(take self) -> List<Match> { @pool.finish() }
+pub fn NewLists.finish(take self) -> List<Match> {
+  claim result == (old self).items()
+
+  @pool.finish()
+}
 
 // Whether the reserves are in order, and so each is there once.
 pub spec fn is_tidy(matches: [Match]) -> Bool {
@@ -138,10 +188,35 @@ pub inline fn add(table: [Match], list: Span, is_on_boundary: Bool, edit out: Li
   }
 }
 
+// Sets `out` to the reserves that are in either of two lists.
+pub inline fn unite(a: [Match], b: [Match], edit out: List<Match>) {
+  spec are_plain = is_unflagged(a) and is_unflagged(b)
+
+  claim out.size <= a.size + b.size
+  claim if are_plain { is_plain(out) }
+  claim every reserve: u32 {
+    if are_plain {
+      names(out, reserve) == (names(a, reserve) or names(b, reserve))
+    }
+  }
+
+  claim every found in out {
+    if are_plain { names(a, found.reserve) or names(b, found.reserve) }
+  } by {
+    prove names(out, found.reserve)
+  }
+
+  out.clear()
+  out.extend(a)
+  out.extend(b)
+  tidy(edit out)
+  proof if are_plain { tidying_keeps_the_names(a + b, out) }
+}
+
 // Puts matches in order of reserve. A reserve that's there several times is left there once, and is
 // flagged if any of them was.
 pub fn tidy(edit matches: List<Match>) {
-  claim is_tidy(matches)
+  claim is_tidy(matches) and matches.size <= (old matches).size
   claim every reserve: u32 { verdict(matches, reserve) == verdict(old matches, reserve) }
   claim never panics
   claim terminates
@@ -240,5 +315,20 @@ pub proof fn tidying_keeps_the_names(before: [Match], after: [Match]) {
   claim every found in after { not found.is_on_boundary } by {
     unfold verdict(after, found.reserve)
     unfold verdict(before, found.reserve)
+  }
+}
+
+proof fn tidy_reserves_are_spread(matches: [Match]) {
+  require is_tidy(matches)
+  claim every i in 0..matches.size { matches[0].reserve + i <= matches[i].reserve }
+  claim every i in 0..matches.size {
+    matches[matches.size - 1 - i].reserve + i <= matches[matches.size - 1].reserve
+  }
+
+  claim every i in 0..matches.size {
+    matches[i].reserve + matches.size - 1 - i <= matches[matches.size - 1].reserve
+  } by {
+    back = matches.size - 1 - i
+    prove matches[matches.size - 1 - back].reserve + back <= matches[matches.size - 1].reserve
   }
 }

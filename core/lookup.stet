@@ -1,5 +1,6 @@
 // What an index holds, and the answer that it gives for one point.
 
+import ./building { Options }
 import ./cell_tree { CellTree, Place }
 import ./exact { is_answer }
 import ./geometry { Cell, Point, Scale }
@@ -18,11 +19,20 @@ pub data Contents {
   lists: List<Match>,
   // The runs of the listed leaves.
   runs: List<Run>,
+  // What it was built from.
   given: ProofOnly<List<Reserve>>,
+  options: ProofOnly<Options>,
 }
 
 pub spec fn Contents.tables(self) -> Tables {
-  Tables { vertices: @vertices, lists: @lists, runs: @runs, given: @given }
+  Tables {
+    vertices: @vertices,
+    lists: @lists,
+    runs: @runs,
+    given: @given,
+    options: @options,
+    root_scale: @tree.root.scale,
+  }
 }
 
 // Whether each point of the root is led to a leaf that's right for its cell, and no other point is

@@ -4,6 +4,7 @@ part specs/outlines
 
 import parallel
 import ./counting { no_crossings, plus }
+import ./exact
 import ./geometry { Bounds, Cell, Point, crosses_ray, is_on_edge }
 import ./ids { Span, TooLarge, to_id }
 import ./laws
@@ -71,9 +72,21 @@ pub fn Outlines.new(reserves: [Reserve]) -> Outlines fails TooLarge {
 
 // Returns a cell that holds every vertex.
 pub fn Outlines.extent(self) -> Cell {
+  claim if @is_valid() { @is_within(result) }
+
   if @shapes.is_empty() { return Cell { corner: Point { x: 0, y: 0 }, scale: 0 } }
   var bounds = @shapes[0].bounds
-  for shape in @shapes { bounds = bounds.joined(shape.bounds) }
+  for i, shape in @shapes {
+    invariant every k in 0..i {
+      if @is_valid() {
+        bounds.holds(@shapes[k].bounds.low) and bounds.holds(@shapes[k].bounds.high)
+      }
+    }
+
+    proof if @is_valid() { a_shape_has_bounds(self, shape) }
+    bounds = bounds.joined(shape.bounds)
+  }
+
   Cell.around(bounds.low, bounds.high)
 }
 

@@ -101,6 +101,11 @@ const max_repeated = 12
 pub inline fn has_unions(covering_count: Size) -> Bool { 1 <= covering_count <= max_repeated }
 
 pub fn has_room_for(covering_count: Size, runs: [Run]) -> Bool {
+  claim result == has_room(covering_count, runs) by {
+    the_counts_grow(runs, runs.size)
+    prove runs[..runs.size] == runs
+  }
+
   slots = runs.sum(run => Int(run.edge_count) + 1)
   polygons = runs.count(run => run.ends is :polygon)
   entries = 1 + polygons * (1 + Int(has_unions(covering_count)))
@@ -109,6 +114,8 @@ pub fn has_room_for(covering_count: Size, runs: [Run]) -> Bool {
 
 // Whether each list of reserves is short enough for an entry.
 pub fn can_name(covering_count: Size, runs: [Run]) -> Bool {
+  claim result == are_nameable(covering_count, runs)
+
   covering_count < partial_bit and runs.all(run => run.reserves.count < partial_bit - max_repeated)
 }
 

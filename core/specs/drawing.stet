@@ -45,6 +45,19 @@ pub spec fn Drawing.fits(self) -> Bool {
     and every run in @runs { run.edge_count > 0 and run.reserves.count < partial_bit }
 }
 
+pub spec fn has_room(covering_count: Size, runs: [Run]) -> Bool {
+  (slots, polygons) = (slot_count(runs, runs.size), polygon_count(runs, runs.size))
+  entries = 1 + if has_unions(covering_count) { 2 * polygons } else { polygons }
+  slots <= row_size and pixels_at + 2 * slots + entry_size * entries + 4 * runs.size <= max_size
+}
+
+pub spec fn are_nameable(covering_count: Size, runs: [Run]) -> Bool {
+  covering_count < partial_bit
+    and every run in runs { run.reserves.count + max_repeated < partial_bit }
+}
+
+pub spec fn can_be_entry(list: Span) -> Bool { list.count < partial_bit }
+
 // Whether the bytes begin with it.
 pub spec fn Drawing.is_in(self, bytes: [u8], vertices: [Point]) -> Bool {
   @fits()

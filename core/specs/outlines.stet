@@ -2,6 +2,28 @@
 
 part of outlines
 
+// Whether the shapes give the exact answer for the reserves that they were made from.
+pub spec fn Outlines.is_valid(self) -> Bool {
+  @has_table() and (every shape in @shapes { @has_shape(shape) }) and every point: Point {
+    every reserve: u32 {
+      @verdict(@shapes, point, reserve) == exact.verdict(@given, point, reserve)
+    }
+  }
+}
+
+pub spec fn Outlines.has_table(self) -> Bool { lists.is_table(@lists, @given.size) }
+
+// Whether some matches could be a list of its reserves.
+pub spec fn Outlines.could_list(self, matches: [Match]) -> Bool {
+  lists.is_plain(matches) and every found in matches { found.reserve < @given.size }
+}
+
+pub spec fn Outlines.is_within(self, cell: Cell) -> Bool {
+  every shape in @shapes {
+    cell.holds(shape.bounds.low) and cell.holds(shape.bounds.high)
+  }
+}
+
 // Whether a shape's rings are closed paths within its bounds, and its reserves are a list.
 pub spec fn Outlines.has_shape(self, shape: Shape) -> Bool {
   opaque
@@ -129,4 +151,12 @@ proof fn a_path_is_in_its_bounds(
     a_path_is_in_its_bounds(vertices, first, last - 1, bounds, point)
     laws.is_clear_of(vertices[last - 1], vertices[last], point)
   }
+}
+
+proof fn a_shape_has_bounds(outlines: Outlines, shape: Shape) {
+  require outlines.has_shape(shape)
+  claim shape.bounds.holds(shape.bounds.low)
+
+  unfold outlines.has_shape(shape)
+  prove is_ring(outlines.ring(shape, 0), shape.bounds, outlines.vertices)
 }

@@ -5,6 +5,11 @@ part of cell_tree
 // A cell of a tile, with its bytes if it's a leaf, or else none.
 pub spec data Node { cell: Cell, bytes: List<u8> }
 
+// The leaf that has the first `size` of these bytes, and the rest of their last unit.
+pub spec fn leaf_node(cell: Cell, bytes: [u8], size: Size) -> Node {
+  Node { cell, bytes: bytes[..min(size.round_up(unit), bytes.size)] }
+}
+
 spec fn cells_of(nodes: [Node]) -> [Cell] { nodes.map(node => node.cell) }
 spec fn splits_in(nodes: [Node]) -> Int { nodes.count(node => node.bytes.is_empty()) }
 spec fn bytes_in(nodes: [Node]) -> Int { nodes.sum(node => node.bytes.size) }
