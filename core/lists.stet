@@ -20,6 +20,10 @@ pub spec fn is_table(table: [Match], reserve_count: Int) -> Bool {
 }
 
 pub fn new_table(reserve_count: Size) -> List<Match> fails TooLarge {
+  claim if succeeds {
+    result.size == reserve_count <= u32.max_value() and is_table(result, reserve_count)
+  }
+
   List.filled_by(to_id(reserve_count), reserve => inside(u32(reserve)))
 }
 

@@ -1,14 +1,15 @@
 // Reserves as callers give them, and the flat form in which an index keeps them.
 
-part specs/outlines
+part specs/outlines, specs/shapes, proofs/copying
 
 import parallel
 import ./counting { no_crossings, plus }
 import ./exact
 import ./geometry { Bounds, Cell, Point, crosses_ray, is_on_edge }
-import ./ids { Span, TooLarge, to_id }
+import ./ids { Span, TooLarge, has_at, to_id }
 import ./laws
 import ./lists { Match, NewLists, Verdict, are_owners, owns }
+import ./moving { Move }
 import ./runs { Crossings }
 import ./sides { row_size }
 
@@ -41,33 +42,24 @@ pub data Outlines {
 const batch_size = 256
 
 pub fn Outlines.new(reserves: [Reserve]) -> Outlines fails TooLarge {
+  claim if succeeds { result.given == reserves and result.is_valid() }
+
   var table = lists.new_table(reserves.size)
-  listings = parallel
-    .filled_by(reserves.size.ceil_div(batch_size), batch => list_polygons(reserves, batch))
-    .flatten()
-
+  listings = list_all(reserves)
   var new_lists = NewLists(table.size)
-  plans = plan_shapes(listings, find_originals(listings, reserves), edit new_lists)
+  plans =
+    plan_shapes(listings, find_originals(listings, reserves), proof_only(reserves), edit new_lists)
+  spec added = new_lists
   table.append(new_lists.finish())
+  _ = to_id(table.size)
+  prove lists.is_table(table, reserves.size)
+    and added.are_in(table, Move { first_moved: reserves.size })
 
-  batches = plans.chunks(batch_size).list()
-  var starts: List<Int> = [0]
-  for i, batch in batches {
-    starts.push(starts[i] + batch.sum(plan => plan.listing.vertex_count))
-  }
-
-  var vertices = List.filled(to_id(starts[batches.size]) + row_size, Point { x: 0, y: 0 })
-  copied = parallel.map_parts(edit vertices, starts, (i, edit part) => {
-    copy_shapes(batches[i], reserves, starts[i], edit part)
-  })
-
-  Outlines {
-    shapes: copied.flat_map(part => part.shapes),
-    rings: copied.flat_map(part => part.rings),
-    vertices,
-    lists: table,
-    given: proof_only(reserves),
-  }
+  var vertices = List<Point>()
+  Copied { shapes, rings } = copy_all(plans, reserves, edit vertices)
+  outlines = Outlines { shapes, rings, vertices, lists: table, given: proof_only(reserves) }
+  proof the_outlines_are_valid(outlines, plans, listings)
+  outlines
 }
 
 // Returns a cell that holds every vertex.
@@ -95,18 +87,71 @@ type Listing { reserve: u32, part: Size, fingerprint: u64, ring_count: Size, ver
 
 fn Listing.polygon(self, reserves: [Reserve]) -> read Polygon {
   from reserves
+  claim if is_listable(reserves, @reserve, @part) { result == @given(reserves) }
 
   reserves[@reserve].polygons[@part]
 }
 
-fn list_polygons(reserves: [Reserve], batch: Size) -> List<Listing> {
+fn list_all(reserves: [Reserve]) -> List<Listing> {
+  claim are_listed(result, reserves, 0, reserves.size)
+
+  batches =
+    parallel.filled_by(reserves.size.ceil_div(batch_size), batch => list_polygons(reserves, batch))
   var listings = List<Listing>()
-  for i, reserve in reserves.chunk_up_to(batch, batch_size) {
-    for part, polygon in reserve.polygons {
+  listings.reserve_exact(batches.sum(batch => batch.size))
+  proof { unfold are_listed(listings, reserves, 0, 0) }
+  for i, batch in batches {
+    invariant are_listed(listings, reserves, 0, min(i * batch_size, reserves.size))
+
+    proof listings_join(
+      listings,
+      batch,
+      reserves,
+      i * batch_size,
+      min((i + 1) * batch_size, reserves.size),
+    )
+    listings.extend(batch)
+  }
+
+  listings
+}
+
+fn list_polygons(reserves: [Reserve], batch: Size) -> List<Listing> {
+  spec first = batch * batch_size
+  spec end = min((batch + 1) * batch_size, reserves.size)
+
+  claim are_listed(result, reserves, first, end) by {
+    unfold are_listed(result, reserves, first, end)
+  }
+
+  var listings = List<Listing>()
+  for reserve in batch * batch_size..min((batch + 1) * batch_size, reserves.size) {
+    invariant every listing in listings { listing.is_right(reserves) }
+    invariant every done in first..reserve {
+      every part: Size {
+        if is_listable(reserves, done, part) { is_among(listings, done, part) }
+      }
+    }
+
+    spec before = listings
+    for part, polygon in reserves[reserve].polygons {
+      invariant before.is_prefix_of(listings)
+        and every listing in listings { listing.is_right(reserves) }
+      invariant every done in 0..part {
+        if is_listable(reserves, reserve, done) { is_among(listings, reserve, done) }
+      }
+
       if polygon.outline.is_empty() { continue }
       vertex_count = closed_size(polygon.outline) + polygon.holes.sum(hole => closed_size(hole))
+      proof {
+        unfold polygon_at(reserves, reserve, part)
+        unfold all_rings(polygon)
+        the_rings_are_counted(polygon, polygon.holes.size + 1)
+        prove polygon.holes[..polygon.holes.size] == polygon.holes
+      }
+
       listings.push(Listing {
-        reserve: u32(batch * batch_size + i),
+        reserve: u32(reserve),
         part,
         fingerprint: fingerprint(polygon.outline, vertex_count),
         ring_count: 1 + polygon.holes.count(hole => not hole.is_empty()),
@@ -119,6 +164,8 @@ fn list_polygons(reserves: [Reserve], batch: Size) -> List<Listing> {
 }
 
 fn closed_size(ring: [Point]) -> Size {
+  claim result == closed(ring).size
+
   if ring.is_empty() { return 0 }
   ring.size + Int(ring.size == 1 or ring[0] != ring[ring.size - 1])
 }
@@ -137,79 +184,415 @@ fn fingerprint(outline: [Point], vertex_count: Size) -> u64 {
 // Returns, for each listing, an earlier one with the same polygon, or else its own position. Only
 // the first with its fingerprint is tried, since a repeat that's missed changes no answer.
 fn find_originals(listings: [Listing], reserves: [Reserve]) -> List<u32> fails TooLarge {
-  var firsts = Map<u64, u32>()
-  firsts.reserve(listings.size)
-  var originals =
-    List.filled_by(listings.size, i => { firsts.get_or_insert(listings[i].fingerprint, to_id(i)) })
+  proved require are_listed(listings, reserves, 0, reserves.size)
+  claim if succeeds { are_originals(result, listings, reserves) }
 
+  var firsts = Map<u64, u32>(), originals = List<u32>()
+  firsts.reserve(listings.size)
+  originals.reserve_exact(listings.size)
+  for i, listing in listings {
+    invariant originals.size == i and are_heads(originals)
+    invariant every _, first in firsts { first < i and originals[first] == first }
+
+    originals.push(firsts.get_or_insert(listing.fingerprint, to_id(i)))
+  }
+
+  spec guesses = originals
+  proof { unfold are_listed(listings, reserves, 0, reserves.size) }
   originals.parallel_chunks(batch_size, (start, edit batch) => {
-    for i, edit original in batch {
-      own = start + i
-      if original == own { continue }
-      if listings[original].polygon(reserves) != listings[own].polygon(reserves) {
-        original = u32(own)
+    invariant every i in 0..originals.size {
+      if i < start {
+        originals[i] == checked(guesses[i], i, listings, reserves)
+      } else {
+        originals[i] == guesses[i]
       }
     }
+
+    check_guesses(edit batch, start, listings, reserves)
   })
 
   originals
 }
 
-// A shape whose vertices haven't been copied yet.
-type Plan { listing: Listing, reserves: Span, rings: Span }
+inline fn check_guesses(
+  edit guesses: [u32],
+  start: Size,
+  listings: [Listing],
+  reserves: [Reserve],
+) {
+  spec are_right = every listing in listings { listing.is_right(reserves) }
 
-fn plan_shapes(listings: [Listing], originals: [u32], edit new_lists: NewLists) -> List<Plan>
-    fails TooLarge {
-  // Each original heads a chain of its repeats, in order. The first listing can't be a repeat, so 0
-  // ends a chain.
-  var next = List.filled(listings.size, u32(0))
-  for i, original in reverse originals {
-    if original != i { (next[i], next[original]) = (next[original], u32(i)) }
+  claim every i in 0..guesses.size {
+    if are_right {
+      guesses[i] == checked((old guesses)[i], start + i, listings, reserves)
+    }
   }
 
-  var plans = List<Plan>(), owners = List<Match>(), ring_count = 0
-  plans.reserve_exact(listings.size)
-  for i, listing in listings {
-    if originals[i] != i { continue }
-    owners.clear()
-    owners.push(lists.inside(listing.reserve))
-    var repeat = next[i]
-    while repeat != 0 {
-      owners.push(lists.inside(listings[repeat].reserve))
-      repeat = next[repeat]
+  for i in 0..guesses.size {
+    invariant every k in 0..guesses.size {
+      if are_right {
+        guesses[k]
+          == if k < i {
+            checked((old guesses)[k], start + k, listings, reserves)
+          } else {
+            (old guesses)[k]
+          }
+      }
     }
 
-    owners.dedup()
+    own = start + i
+    if guesses[i] == own { continue }
+    if listings[guesses[i]].polygon(reserves) != listings[own].polygon(reserves) {
+      guesses[i] = u32(own)
+    }
+  }
+}
+
+// A shape whose vertices haven't been copied yet.
+type Plan { listing: Listing, reserves: Span, rings: Span, owners: ProofOnly<List<Match>> }
+
+fn plan_shapes(
+  listings: [Listing],
+  originals: [u32],
+  reserves: ProofOnly<List<Reserve>>,
+  edit new_lists: NewLists,
+) -> List<Plan> fails TooLarge {
+  spec move = Move { first_moved: reserves.size }
+
+  proved require are_listed(listings, reserves, 0, reserves.size)
+    and are_originals(originals, listings, reserves)
+  proved require new_lists.table_size == reserves.size and new_lists.items().is_empty()
+  claim every found in new_lists.items() { found.reserve < reserves.size }
+  claim if succeeds {
+    are_planned(result, reserves) and every listing in listings {
+      any plan in result { plan.serves(listing, reserves) }
+    }
+  }
+
+  claim every table: List<Match> {
+    if succeeds and lists.is_table(table, reserves.size) and new_lists.are_in(table, move) {
+      every plan in result { plan.is_in(table) }
+    }
+  }
+
+  next = chain_repeats(originals)
+  var plans = List<Plan>(), owners = List<Match>(), ring_count = 0
+  plans.reserve_exact(listings.size)
+  proof { unfold are_listed(listings, reserves, 0, reserves.size) }
+  for i, listing in listings {
+    invariant every found in new_lists.items() { found.reserve < reserves.size }
+    invariant are_planned(plans, reserves) and ring_count == first_ring(plans, plans.size)
+    invariant every k, other in listings {
+      if originals[k] < i {
+        any plan in plans { plan.serves(other, reserves) }
+      }
+    }
+
+    invariant every table: List<Match> {
+      if lists.is_table(table, reserves.size) and new_lists.are_in(table, move) {
+        every plan in plans { plan.is_in(table) }
+      }
+    }
+
+    if originals[i] != i { continue }
+    list_owners(i, next, listings, proof_only(originals), edit owners)
+    prove every owner in owners {
+      owner.reserve < reserves.size
+        and has_polygon(reserves, owner.reserve, listing.given(reserves))
+    } by {
+      an_owner_has_the_polygon(listings, originals, reserves, i, owner.reserve)
+    }
+
     rings = Span(ring_count, listing.ring_count)
-    plans.push(Plan { listing, reserves: new_lists.add(owners), rings })
+    plan = Plan { listing, reserves: new_lists.add(owners), rings, owners: proof_only(owners) }
+    prove plan.is_right(reserves) by { unfold plan.is_right(reserves) }
+    prove every k, other in listings {
+      if originals[k] == i { plan.serves(other, reserves) }
+    } by {
+      unfold plan.serves(other, reserves)
+    }
+
+    plans.push(plan)
     ring_count += listing.ring_count
   }
 
   plans
 }
 
-type Copied { shapes: List<Shape> = [], rings: List<Span> = [] }
+// Returns the next repeat after each listing, so that each original heads a chain of its repeats,
+// in order. The first listing can't be a repeat, so 0 ends a chain.
+inline fn chain_repeats(originals: [u32]) -> List<u32> {
+  proved require are_heads(originals)
+  claim are_chained(result, originals)
 
-// Fills the part of the vertices that begins at `start`.
-fn copy_shapes(plans: [Plan], reserves: [Reserve], start: Size, edit part: [Point]) -> Copied {
-  var copied = Copied {}, at = 0
-  for plan in plans {
-    polygon = plan.listing.polygon(reserves)
-    first = at
-    for number in 0..=polygon.holes.size {
-      ring = if number == 0 { polygon.outline[..] } else { polygon.holes[number - 1][..] }
-      if ring.is_empty() { continue }
-      size = closed_size(ring)
-      part[at..at + ring.size].copy_from(ring)
-      part[at + size - 1] = ring[0]
-      copied.rings.push(Span { start: u32(start + at), count: u32(size) })
-      at += size
+  var next = List.filled(originals.size, u32(0))
+  for i in reverse 0..originals.size {
+    invariant next.size == originals.size
+    invariant every k in 0..next.size {
+      if k >= i or originals[k] == k { is_next(next[k], originals[k], max(k + 1, i), originals) }
     }
 
-    edge_count = u32(plan.listing.vertex_count - plan.listing.ring_count)
-    bounds = Bounds.of_points(part[first..at])
-    copied.shapes.push(Shape { bounds, reserves: plan.reserves, rings: plan.rings, edge_count })
+    original = originals[i]
+    if original != i { (next[i], next[original]) = (next[original], u32(i)) }
+  }
+
+  next
+}
+
+// Sets `owners` to the reserves of an original listing and its repeats.
+inline fn list_owners(
+  original: Size,
+  next: [u32],
+  listings: [Listing],
+  originals: ProofOnly<List<u32>>,
+  edit owners: List<Match>,
+) {
+  proved require are_heads(originals)
+    and are_chained(next, originals)
+    and listings.size == originals.size
+  proved require original < originals.size and originals[original] == original
+  claim lists.is_plain(owners) and not owners.is_empty()
+  claim every k, listing in listings {
+    if originals[k] == original { lists.names(owners, listing.reserve) }
+  }
+
+  claim every owner in owners { is_owner(listings, originals, original, owner.reserve) } by {
+    prove lists.names(owners, owner.reserve)
+  }
+
+  claim terminates
+
+  owners.clear()
+  var at = original
+  loop {
+    invariant at < listings.size and originals[at] == original and lists.is_unflagged(owners)
+    invariant every k in 0..at {
+      if originals[k] == original { lists.names(owners, listings[k].reserve) }
+    }
+
+    invariant every owner in owners { is_owner(listings, originals, original, owner.reserve) }
+    decreases listings.size - at
+
+    prove is_next(next[at], originals[at], at + 1, originals)
+    owners.push(lists.inside(listings[at].reserve))
+    if next[at] == 0 { break }
+    at = next[at]
+  }
+
+  spec untidy = owners
+  lists.tidy(edit owners)
+  proof lists.tidying_keeps_the_names(untidy, owners)
+  prove lists.names(owners, listings[original].reserve)
+}
+
+type Copied { shapes: List<Shape> = [], rings: List<Span> = [] }
+
+// Sets `vertices` to those of all of the plans, on all cores.
+fn copy_all(plans: [Plan], reserves: [Reserve], edit vertices: List<Point>) -> Copied
+    fails TooLarge {
+  proved require are_planned(plans, reserves)
+  claim if succeeds { result.shapes.size == plans.size }
+  claim every i, plan in plans {
+    if succeeds {
+      Window { rings: result.rings, first_ring: 0, vertices, first_vertex: 0 }.has_copy(
+        result.shapes[i],
+        plan,
+        reserves,
+      )
+    }
+  }
+
+  batch_count = plans.size.ceil_div(batch_size)
+  var starts: List<Int> = [0]
+  for batch in 0..batch_count {
+    invariant starts.size == batch + 1 and every j in 0..starts.size {
+      every k in 0..j + 1 { 0 <= starts[k] <= starts[j] }
+    }
+
+    starts.push(
+      starts[batch] + plans.chunk_up_to(batch, batch_size).sum(plan => plan.listing.vertex_count)
+    )
+  }
+
+  vertices = List.filled(Int(to_id(starts[batch_count])) + row_size, Point { x: 0, y: 0 })
+  spec var made: List<Copied> = []
+  parts = parallel.map_parts(edit vertices, starts, (batch, edit part) => {
+    invariant made.size == batch
+    invariant every k in 0..batch {
+      if are_planned(plans, reserves) {
+        made[k].is_batch(plans, k, reserves, vertices[starts[k]..starts[k + 1]], starts[k])
+      }
+    }
+
+    copied = copy_batch(plans, batch, reserves, starts[batch], edit part)
+    spec made = made + [copied]
+    copied
+  })
+
+  prove parts == made
+  var all = Copied {}
+  all.shapes.reserve_exact(plans.size)
+  for batch, part in parts {
+    invariant all.shapes.size == min(batch * batch_size, plans.size)
+      and all.rings.size == first_ring(plans, all.shapes.size)
+    invariant every i, shape in all.shapes {
+      Window { rings: all.rings, first_ring: 0, vertices, first_vertex: 0 }.has_copy(
+        shape,
+        plans[i],
+        reserves,
+      )
+    }
+
+    proof a_batch_is_appended(
+      all,
+      part,
+      plans,
+      batch,
+      reserves,
+      vertices,
+      starts[batch],
+      starts[batch + 1],
+    )
+    all.shapes.extend(part.shapes)
+    all.rings.extend(part.rings)
+  }
+
+  all
+}
+
+// Fills the part of the vertices that begins at `start`.
+fn copy_batch(
+  plans: [Plan],
+  batch: Size,
+  reserves: [Reserve],
+  start: Size,
+  edit part: [Point],
+) -> Copied {
+  spec first = batch * batch_size
+  spec is_ready = are_planned(plans, reserves) and first <= plans.size
+
+  claim if is_ready { result.is_batch(plans, batch, reserves, part, start) } by {
+    unfold result.is_batch(plans, batch, reserves, part, start)
+  }
+
+  var copied = Copied {}, at: Size = 0
+  for i in batch * batch_size..min((batch + 1) * batch_size, plans.size) {
+    spec window = Window {
+      rings: copied.rings,
+      first_ring: first_ring(plans, first),
+      vertices: part[..at],
+      first_vertex: start,
+    }
+
+    invariant at <= part.size and copied.shapes.size == i - first
+    invariant if is_ready {
+      copied.rings.size == first_ring(plans, i) - first_ring(plans, first)
+    }
+
+    invariant every k, shape in copied.shapes {
+      if is_ready { window.has_copy(shape, plans[first + k], reserves) }
+    }
+
+    spec before = Window {
+      rings: copied.rings,
+      first_ring: first_ring(plans, first),
+      vertices: part[..at],
+      first_vertex: start,
+    }
+
+    shape = copy_shape(plans[i], reserves, start, edit part, edit at, edit copied.rings)
+    spec after = Window { ..before, rings: copied.rings, vertices: part[..at] }
+    prove every k, other in copied.shapes {
+      if is_ready { after.has_copy(other, plans[first + k], reserves) }
+    } by {
+      a_copy_is_kept(before, after, other, plans[first + k], reserves)
+    }
+
+    copied.shapes.push(shape)
+  }
+
+  spec last = Window {
+    rings: copied.rings,
+    first_ring: first_ring(plans, first),
+    vertices: part[..at],
+    first_vertex: start,
+  }
+
+  prove every k, shape in copied.shapes {
+    if is_ready {
+      Window { ..last, vertices: part }.has_copy(shape, plans[first + k], reserves)
+    }
+  } by {
+    a_copy_is_kept(last, Window { ..last, vertices: part }, shape, plans[first + k], reserves)
   }
 
   copied
+}
+
+// Copies a polygon's rings to `part`, from `at` on, and moves that past them.
+inline fn copy_shape(
+  plan: Plan,
+  reserves: [Reserve],
+  start: Size,
+  edit part: [Point],
+  edit at: Size,
+  edit rings: List<Span>,
+) -> Shape {
+  spec earlier = plan.rings.start - (old rings).size
+
+  proved require at <= part.size
+  claim old at <= at <= part.size
+    and (old part)[..old at].is_prefix_of(part[..at])
+    and (old rings).is_prefix_of(rings)
+  claim if plan.is_right(reserves) {
+    rings.size == (old rings).size + plan.rings.count
+      and Window { rings, first_ring: earlier, vertices: part[..at], first_vertex: start }.has_copy(
+        result, plan, reserves,
+      )
+  } by {
+    unfold plan.is_right(reserves)
+    unfold all_rings(plan.listing.given(reserves))
+    unfold Window {
+      rings,
+      first_ring: earlier,
+      vertices: part[..at],
+      first_vertex: start,
+    }.has_copy(result, plan, reserves)
+  }
+
+  polygon = plan.listing.polygon(reserves)
+  first = at
+  for number in 0..polygon.holes.size + 1 {
+    invariant first <= at <= part.size
+      and (every k in 0..first { part[k] == (old part)[k] })
+      and (old rings).is_prefix_of(rings)
+    invariant rings.size == (old rings).size + rings_of(polygon, number).size
+    invariant every k, done in rings_of(polygon, number) {
+      span = rings[(old rings).size + k]
+      span.count == closed(done).size
+        and span.start - start >= first
+        and has_at(part[..at], closed(done), span.start - start)
+    }
+
+    ring = if number == 0 { polygon.outline[..] } else { polygon.holes[number - 1][..] }
+    if ring.is_empty() { continue }
+    size = closed_size(ring)
+    spec before = part[..at]
+    part[at..at + ring.size].copy_from(ring)
+    part[at + size - 1] = ring[0]
+    prove part[..at + size] == before + closed(ring)
+    rings.push(Span { start: u32(start + at), count: u32(size) })
+    at += size
+  }
+
+  edge_count = u32(plan.listing.vertex_count - plan.listing.ring_count)
+  bounds = Bounds.of_points(part[first..at])
+  prove every k, done in rings_of(polygon, polygon.holes.size + 1) {
+    every i, vertex in closed(done) { bounds.holds(vertex) }
+  } by {
+    place = rings[(old rings).size + k].start - start + i
+    prove part[..at][place] == vertex and part[first..at][place - first] == vertex
+  }
+
+  Shape { bounds, reserves: plan.reserves, rings: plan.rings, edge_count }
 }
