@@ -1,3 +1,133 @@
-// Imports the laws that no code calls, so that they're proved along with the rest.
+// What a caller can rely on, as claims about the real calls. This file is only here for its proofs.
 
-import ./core/laws
+import ./core/exact { is_answer }
+import ./core/geometry { Bounds, crosses_ray, is_on_edge }
+import ./core/lists
+import ./reserves { Index, Match, Options, Point, Reserve }
+
+// Rules 1 to 3, for one point.
+pub fn find_is_exact(all: [Reserve], options: Options, point: Point) -> List<Match> {
+  claim if succeeds { is_answer(result, all, point) }
+
+  Index(all, options).find(point)
+}
+
+// A tag is what `find` gives, and the options never change an answer.
+pub fn tag_agrees_with_find(
+  all: [Reserve],
+  options: Options,
+  other_options: Options,
+  points: [Point],
+  position: Size,
+) -> Bool {
+  require position < points.size
+  claim if succeeds { result }
+
+  tags = Index(all, options).tag(points)
+  found = Index(all, other_options).find(points[position])
+  proof exact.answers_are_unique(tags.at(position), found, all, points[position])
+  tags.at(position) == found
+}
+
+// The rest are mistakes that a user would notice. They don't depend on how crossings are counted,
+// so they'd catch a slip in the exact test itself.
+
+// No reserve is named twice, or out of order, and none that wasn't given.
+pub proof fn only_given_reserves_are_named(matches: [Match], all: [Reserve], point: Point) {
+  require is_answer(matches, all, point)
+  claim every j in 0..matches.size {
+    every i in 0..j { matches[i].reserve < matches[j].reserve }
+  }
+
+  claim every found in matches { found.reserve < all.size } by {
+    lists.a_tidy_list_has_its_verdicts(matches)
+    unfold exact.verdict(all, point, found.reserve)
+  }
+}
+
+// An observation right on the border of a reserve with no holes is never missed or left unflagged.
+pub proof fn a_border_is_never_missed(
+  matches: [Match],
+  all: [Reserve],
+  point: Point,
+  reserve: u32,
+  part: Size,
+  edge: Size,
+) {
+  spec ring = all[reserve].polygons[part].outline
+
+  require is_answer(matches, all, point), reserve < all.size, part < all[reserve].polygons.size
+  require all[reserve].polygons[part].holes.is_empty()
+  require edge < ring.size, is_on_edge(ring[edge], exact.after(ring, edge), point)
+
+  claim matches.has(Match { reserve, is_on_boundary: true })
+
+  lists.a_tidy_list_has_its_verdicts(matches)
+  unfold exact.verdict(all, point, reserve)
+}
+
+// A rectangular reserve with a rectangular village in it has just the points that you'd expect.
+pub proof fn a_village_is_outside(
+  matches: [Match],
+  all: [Reserve],
+  point: Point,
+  land: Bounds,
+  village: Bounds,
+) {
+  spec is_in = land.holds(point) and not is_within(village, point)
+  spec is_on_boundary = not is_within(land, point) or village.holds(point)
+
+  require is_answer(matches, all, point), all.size == 1, all[0].polygons.size == 1
+  require all[0].polygons[0].outline == corners(land),
+    all[0].polygons[0].holes == [corners(village)]
+  require land.holds(land.low), village.holds(village.low)
+
+  claim matches.has(Match { reserve: 0, is_on_boundary }) == is_in
+  claim is_in or matches.is_empty()
+
+  lists.a_tidy_list_has_its_verdicts(matches)
+  only_given_reserves_are_named(matches, all, point)
+  if not matches.is_empty() { prove matches.has(matches[0]) }
+  unfold exact.verdict(all, point, 0)
+  a_rectangle_is_tested(land, point)
+  a_rectangle_is_tested(village, point)
+}
+
+spec fn corners(box: Bounds) -> [Point] {
+  [box.low, Point { x: box.high.x, y: box.low.y }, box.high, Point { x: box.low.x, y: box.high.y }]
+}
+
+spec fn is_within(box: Bounds, point: Point) -> Bool {
+  box.low.x < point.x < box.high.x and box.low.y < point.y < box.high.y
+}
+
+proof fn a_rectangle_is_tested(box: Bounds, point: Point) {
+  spec ring = corners(box)
+
+  require box.holds(box.low)
+
+  claim exact.touches(ring, point) == (box.holds(point) and not is_within(box, point))
+  claim exact.touches(ring, point) or exact.encloses(ring, point) == is_within(box, point)
+
+  an_upright_edge(ring[1], ring[2], point)
+  an_upright_edge(ring[3], ring[0], point)
+  a_level_edge(ring[0], ring[1], point)
+  a_level_edge(ring[2], ring[3], point)
+  prove exact.after(ring, 0) == ring[1]
+    and exact.after(ring, 1) == ring[2]
+    and exact.after(ring, 2) == ring[3]
+    and exact.after(ring, 3) == ring[0]
+  prove range_list(0, 4) == [0, 1, 2, 3]
+}
+
+proof fn an_upright_edge(a: Point, b: Point, point: Point) {
+  require a.x == b.x
+  claim is_on_edge(a, b, point) == (point.x == a.x and min(a.y, b.y) <= point.y <= max(a.y, b.y))
+  claim crosses_ray(a, b, point) == (a.x < point.x and min(a.y, b.y) <= point.y < max(a.y, b.y))
+}
+
+proof fn a_level_edge(a: Point, b: Point, point: Point) {
+  require a.y == b.y
+  claim is_on_edge(a, b, point) == (point.y == a.y and min(a.x, b.x) <= point.x <= max(a.x, b.x))
+  claim not crosses_ray(a, b, point)
+}

@@ -4,6 +4,7 @@ pub module
 
 import ./core/answers { Answers }
 import ./core/building
+import ./core/exact { is_answer }
 import ./core/geometry
 import ./core/ids
 import ./core/lists
@@ -20,26 +21,48 @@ pub type TooLarge = ids.TooLarge
 
 // A tree of cells over some reserves, with its own copy of their outlines. It never changes.
 pub type Index { contents: Contents }
+  claim @contents.is_exact()
+
+// For proofs, the reserves and the options that it was built from.
+pub spec fn Index.reserves(self) -> [Reserve] { @contents.given }
+pub spec fn Index.options(self) -> Options { @contents.options }
 
 // Builds an index. Any outlines are accepted, even ones that are flat, tangled or overlapping.
 pub fn Index.new(reserves: [Reserve], options: Options = Options {}) -> Index fails TooLarge {
+  claim if succeeds {
+    result.reserves() == reserves and result.options() == options
+  }
+
   Index { contents: building.build(Outlines.new(reserves), options) }
 }
 
 // Returns the reserves that contain a point, in the order that they were given.
-pub simd fn Index.find(self, point: Point) -> List<Match> { @contents.find(point) }
+pub simd fn Index.find(self, point: Point) -> List<Match> {
+  claim is_answer(result, @reserves(), point)
+
+  @contents.find(point)
+}
 
 // Finds the reserves of many points at once, on all cores.
 pub fn Index.tag(self, points: [Point]) -> Tags {
+  claim result.size == points.size
+  claim every i, point in points {
+    result.matches(i) is some(matches) and is_answer(matches, @reserves(), point)
+  }
+
   Tags { size: points.size, answers: tagging.tag(@contents, points) }
 }
 
 // The reserves of each of a list of points.
 pub type Tags { pub readonly size: Size, answers: Answers }
 
+// For proofs, what `at` returns.
+pub spec fn Tags.matches(self, position: Int) -> [Match]? { @answers.list(position) }
+
 // Returns what `find` does for the point at this position.
 pub inline fn Tags.at(self, position: Int) -> [Match] {
   require 0 <= position < @size
+  claim if @matches(position) is some(matches) { result == matches }
 
   @answers.at(position)
 }

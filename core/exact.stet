@@ -47,3 +47,13 @@ pub spec fn after(ring: [Point], i: Int) -> Point {
 
   ring[if i + 1 == ring.size { 0 } else { i + 1 }]
 }
+
+// A point has only one answer.
+pub proof fn answers_are_unique(a: [Match], b: [Match], reserves: [Reserve], point: Point) {
+  require is_answer(a, reserves, point), is_answer(b, reserves, point)
+  claim a == b
+
+  lists.a_tidy_list_has_its_verdicts(a)
+  lists.a_tidy_list_has_its_verdicts(b)
+  same_members_sorted(a, b, (one, other) => one.reserve < other.reserve)
+}

@@ -336,3 +336,14 @@ proof fn tidy_reserves_are_spread(matches: [Match]) {
     prove matches[matches.size - 1 - back].reserve + back <= matches[matches.size - 1].reserve
   }
 }
+
+pub proof fn a_tidy_list_has_its_verdicts(matches: [Match]) {
+  require is_tidy(matches)
+  claim every found: Match {
+    matches.has(found)
+      == (verdict(matches, found.reserve)
+        == Verdict { is_found: true, is_flagged: found.is_on_boundary })
+  } by {
+    unfold verdict(matches, found.reserve)
+  }
+}

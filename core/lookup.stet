@@ -53,7 +53,7 @@ pub spec fn Contents.is_exact(self) -> Bool {
 // Whether the bytes at `start` are right for the cell of this scale that holds a point.
 pub spec fn Contents.has_leaf(self, start: Size, scale: Scale, point: Point) -> Bool {
   start + sketch.max_size <= @tree.bytes.size
-    and @is_leaf(Sketch.at(@tree.bytes, start), scale, point)
+    and @is_leaf(Sketch { bytes: @tree.bytes[start..start + sketch.max_size] }, scale, point)
 }
 
 pub spec fn Contents.is_leaf(self, drawn: Sketch, scale: Scale, point: Point) -> Bool {
