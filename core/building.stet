@@ -34,6 +34,13 @@ pub data Options {
 }
 
 fn Options.may_split(self, cell: Cell, depth: Int, clipped: Clipped) -> Bool {
+  claim if result { cell.scale > 0 and depth < @max_depth }
+  claim every outlines: Outlines {
+    if clipped.is_exact(cell, outlines) { result != @is_limit(cell, depth, clipped, outlines) }
+  } by {
+    clipping.the_starts_are_counted(clipped, cell, outlines)
+  }
+
   depth < @max_depth
     and cell.scale > 0
     and (depth < @long_edge_depth or 2 * clipped.vertex_count() > clipped.edge_count())
@@ -132,6 +139,10 @@ fn build_tiles(
     are_tiles(result, cell, outlines, options, cell.scale + depth)
   }
 
+  claim if succeeds and is_ready and options.is_limit(cell, depth, old clipped, outlines) {
+    result.size == 1 and result[0].subtree.leaves.size == 1
+  }
+
   is_crowded = clipped.edge_count() > max(tile_edges, options.max_edges)
   if not (is_crowded and depth < top_depth and options.may_split(cell, depth, clipped)) {
     proof laws.a_cell_is_its_own_part(cell)
@@ -219,6 +230,10 @@ fn build_tile(
   spec is_ready = (old clipped).is_exact(cell, outlines) and depth <= options.max_depth
 
   claim if succeeds { result.subtree.cell == cell and result.subtree.is_sound() }
+  claim if succeeds and is_ready and options.is_limit(cell, depth, old clipped, outlines) {
+    result.subtree.leaves.size == 1
+  }
+
   claim if succeeds and is_ready { result.is_right(outlines, options, cell.scale + depth) } by {
     unfold result.is_right(outlines, options, cell.scale + depth)
   }
@@ -248,6 +263,8 @@ type Builder {
 fn Builder.add_cell(edit self, cell: Cell, depth: Int, edit clipped: Clipped, outlines: Outlines)
     fails TooLarge {
   spec is_ready = (old clipped).is_exact(cell, outlines) and depth <= (old @options).max_depth
+  spec is_limit = (old @options).is_limit(cell, depth, old clipped, outlines)
+  spec had = (old @draft).leaves.size
 
   decreases cell.scale
   claim @keeps(old self)
@@ -265,6 +282,16 @@ fn Builder.add_cell(edit self, cell: Cell, depth: Int, edit clipped: Clipped, ou
     }
   }
 
+  // A cell at a limit is a leaf. Short of one, a cell with too many edges is split.
+  claim if succeeds { @draft.leaves.size - had > 0 }
+  claim if succeeds and is_ready and is_limit { @draft.leaves.size - had == 1 }
+  claim if succeeds
+      and is_ready
+      and not is_limit
+      and (old clipped).edge_total() > @options.max_edges {
+    @draft.leaves.size - had >= 4
+  }
+
   may_split = @options.may_split(cell, depth, clipped)
   if not may_split or clipped.edge_count() <= @options.max_edges {
     clipped.list_runs(proof_only(cell), outlines, edit @runs)
@@ -278,7 +305,7 @@ fn Builder.add_cell(edit self, cell: Cell, depth: Int, edit clipped: Clipped, ou
   var (in_quarter, halves) = @spares.pop() else (Clipped {}, [])
   clipped.halve(cell, outlines, edit halves)
   for quarter in 0..4 {
-    invariant @keeps(old self)
+    invariant @keeps(old self) and @draft.leaves.size >= (old @draft).leaves.size + quarter
     invariant if (old @draft).is_ready_for(cell) {
       @draft.is_sound()
         and @draft.to_come == cell_tree.quarters(cell)[quarter..] + (old @draft).to_come[1..]
@@ -304,6 +331,7 @@ fn Builder.add_cell(edit self, cell: Cell, depth: Int, edit clipped: Clipped, ou
 fn Builder.add_leaf(edit self, cell: Cell, covered_by: [Match], fits: Bool, outlines: Outlines)
     fails TooLarge {
   proved require fits == sketch.has_room(covered_by.size, @runs)
+  claim if succeeds { @draft.leaves.size == (old @draft).leaves.size + 1 }
   claim @keeps(old self)
   claim if succeeds and (old @draft).is_ready_for(cell) {
     @draft.is_sound() and @draft.to_come == (old @draft).to_come[1..]

@@ -58,6 +58,8 @@ pub fn Clipped.edge_count(self) -> Int {
 
 // The number of edges that start in the cell.
 pub fn Clipped.vertex_count(self) -> Int {
+  claim result == @inside_total()
+
   @shapes.sum(shape => Int(shape.edge_count))
     + @pieces.sum(piece => (piece.edges & piece.sides.inside()).count_ones())
 }

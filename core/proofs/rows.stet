@@ -202,3 +202,36 @@ proof fn a_quarter_has_its_sides(
     cases quarter
   }
 }
+
+pub proof fn the_starts_are_counted(clipped: Clipped, cell: Cell, outlines: Outlines) {
+  require clipped.is_exact(cell, outlines)
+  claim clipped.starts_in(cell, outlines.vertices) == clipped.inside_total()
+
+  unfold clipped.is_exact(cell, outlines)
+  prove every piece in clipped.pieces {
+    piece.starts_in(cell, outlines.vertices, row_size)
+      == (piece.edges & piece.sides.inside()).count_ones()
+  } by {
+    unfold is_row(piece.start, piece.edges, piece.sides, cell, outlines.vertices)
+    ones_are_counted(piece.edges & piece.sides.inside(), row_size)
+    the_inside_bits_are_counted(piece, cell, outlines.vertices, row_size)
+  }
+}
+
+pub spec fn Clipped.inside_total(self) -> Int {
+  @shapes.sum(shape => Int(shape.edge_count))
+    + @pieces.sum(piece => (piece.edges & piece.sides.inside()).count_ones())
+}
+
+proof fn the_inside_bits_are_counted(piece: Piece, cell: Cell, vertices: [Point], count: Int) {
+  require are_placed(piece.start, piece.edges, piece.sides, cell, vertices), 0 <= count <= row_size
+  decreases count
+  claim piece.starts_in(cell, vertices, count)
+    == ones_below(piece.edges & piece.sides.inside(), count)
+
+  if count > 0 {
+    the_inside_bits_are_counted(piece, cell, vertices, count - 1)
+    prove has_bit(piece.edges & piece.sides.inside(), count - 1)
+      == (has_bit(piece.edges, count - 1) and cell.holds(vertices[piece.start + count - 1]))
+  }
+}

@@ -2,6 +2,18 @@
 
 part of building
 
+// Whether rule 5 in NOTES.md says that splitting stops at a cell.
+spec fn Options.is_limit(
+  self,
+  cell: Cell,
+  depth: Int,
+  clipped: Clipped,
+  outlines: Outlines,
+) -> Bool {
+  most_start_inside = 2 * clipped.starts_in(cell, outlines.vertices) > clipped.edge_total()
+  cell.scale == 0 or depth >= @max_depth or (depth >= @long_edge_depth and not most_start_inside)
+}
+
 // The finished index's tables, and how far one tile's spans were moved in them.
 spec data Placement { tables: Tables, move: Move }
 

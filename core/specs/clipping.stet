@@ -56,6 +56,19 @@ pub spec fn Clipped.edge_total(self) -> Int {
   @shapes.sum(shape => Int(shape.edge_count)) + edges_in(@pieces)
 }
 
+// The number of edges whose first vertex is in the cell.
+pub spec fn Clipped.starts_in(self, cell: Cell, vertices: [Point]) -> Int {
+  @shapes.sum(shape => Int(shape.edge_count))
+    + @pieces.sum(piece => piece.starts_in(cell, vertices, row_size))
+}
+
+spec fn Piece.starts_in(self, cell: Cell, vertices: [Point], count: Int) -> Int {
+  if count <= 0 { return 0 }
+  at = @start + count - 1
+  @starts_in(cell, vertices, count - 1)
+    + Int(has_bit(@edges, count - 1) and at < vertices.size and cell.holds(vertices[at]))
+}
+
 spec fn edges_in(pieces: [Piece]) -> Int { pieces.sum(piece => piece.edges.count_ones()) }
 
 spec fn are_sound(pieces: [Piece], cell: Cell, outlines: Outlines) -> Bool {
