@@ -59,11 +59,10 @@ const tile_edges = 2048
 const vertices_per_square = 32
 
 pub fn build(take outlines: Outlines, options: Options) -> Contents fails TooLarge {
+  proved require outlines.is_valid()
   claim if succeeds {
-    result.given == (old outlines).given and result.options == options
+    result.given == (old outlines).given and result.options == options and result.is_exact()
   }
-
-  claim if succeeds and (old outlines).is_valid() { result.is_exact() }
 
   root = outlines.extent()
   top_depth = cell_tree.grid_depth(root, outlines.vertices.size / vertices_per_square)
@@ -106,7 +105,7 @@ pub fn build(take outlines: Outlines, options: Options) -> Contents fails TooLar
     options: proof_only(options),
   }
 
-  proof if given.is_valid() {
+  proof {
     prove every point: Point {
       if root.holds(point) {
         any subtree in subtrees { subtree.cell.holds(point) }
@@ -132,14 +131,13 @@ fn build_tiles(
   outlines: Outlines,
   options: Options,
 ) -> List<BuiltTile> fails TooLarge {
-  spec is_ready = (old clipped).is_exact(cell, outlines) and depth <= options.max_depth
-
+  proved require clipped.is_exact(cell, outlines) and depth <= options.max_depth
   decreases 2 * cell.scale + 1
-  claim if succeeds and is_ready {
+  claim if succeeds {
     are_tiles(result, cell, outlines, options, cell.scale + depth)
   }
 
-  claim if succeeds and is_ready and options.is_limit(cell, depth, old clipped, outlines) {
+  claim if succeeds and options.is_limit(cell, depth, old clipped, outlines) {
     result.size == 1 and result[0].subtree.leaves.size == 1
   }
 
@@ -151,29 +149,23 @@ fn build_tiles(
 
   var halves = List<Halves>(), built = List<BuiltTile>()
   clipped.halve(cell, outlines, edit halves)
-  quarters = parallel.filled_by(4, quarter => {
-    build_quarter(cell, quarter, depth, top_depth, clipped, halves, outlines, options)
-  })
-
+  parent = Parent { cell, depth, clipped, halves, outlines, options }
+  quarters = parallel.filled_by(4, quarter => parent.build_quarter(quarter, top_depth))
   prove every quarter in 0..4 {
-    if is_ready and quarters[quarter] is some(tiles) {
+    if quarters[quarter] is some(tiles) {
       are_tiles(tiles, cell.quarter(quarter), outlines, options, cell.scale + depth)
     }
   }
 
   for quarter, in_quarter in take quarters {
-    invariant if is_ready {
-      are_parts(built, cell, outlines, options, cell.scale + depth)
-    }
+    invariant are_parts(built, cell, outlines, options, cell.scale + depth)
 
     invariant every point: Point {
-      if is_ready and cell.has_in_quarters(point, quarter) { have_point(built, point) }
+      if cell.has_in_quarters(point, quarter) { have_point(built, point) }
     }
 
     tiles = take in_quarter else fail TooLarge {}
-    prove every tile in tiles {
-      if is_ready { cell.has_part(tile.subtree.cell) }
-    } by {
+    prove every tile in tiles { cell.has_part(tile.subtree.cell) } by {
       laws.a_cell_is_its_own_part(cell)
       laws.a_quarter_is_a_part(cell, cell, quarter)
       laws.a_part_of_a_part(cell, cell.quarter(quarter), tile.subtree.cell)
@@ -185,36 +177,35 @@ fn build_tiles(
   built
 }
 
-// Returns none where `build_tiles` fails, since a proof can't follow a parallel pass that may fail.
-fn build_quarter(
+// A cell whose quarters are ready to be built side by side.
+type Parent {
   cell: Cell,
-  quarter: Quarter,
   depth: Int,
-  top_depth: Int,
-  whole: Clipped,
+  clipped: read Clipped,
   halves: [Halves],
-  outlines: Outlines,
+  outlines: read Outlines,
   options: Options,
-) -> List<BuiltTile>? {
-  spec is_ready = whole.is_exact(cell, outlines)
-    and whole.is_halved(halves, cell, outlines.vertices)
-    and depth < options.max_depth
+} where cell.scale > 0
+  claim @clipped.is_exact(@cell, @outlines)
+    and @clipped.is_halved(@halves, @cell, @outlines.vertices)
+  claim @depth < @options.max_depth
 
-  require cell.scale > 0
-  decreases 2 * cell.scale
-  claim if is_ready and result is some(tiles) {
-    are_tiles(tiles, cell.quarter(quarter), outlines, options, cell.scale + depth)
+// Returns none where `build_tiles` fails, since a proof can't follow a parallel pass that may fail.
+fn Parent.build_quarter(self, quarter: Quarter, top_depth: Int) -> List<BuiltTile>? {
+  decreases 2 * @cell.scale
+  claim if result is some(tiles) {
+    are_tiles(tiles, @cell.quarter(quarter), @outlines, @options, @cell.scale + @depth)
   }
 
-  var clipped = Clipped {}
-  clipped.clip(whole, halves, cell, quarter, outlines)
+  var in_quarter = Clipped {}
+  in_quarter.clip(@clipped, @halves, @cell, quarter, @outlines)
   build_tiles(
-    cell.quarter(quarter),
-    depth + 1,
+    @cell.quarter(quarter),
+    @depth + 1,
     top_depth,
-    edit clipped,
-    outlines,
-    options,
+    edit in_quarter,
+    @outlines,
+    @options,
   ) catch _ {
     return none
   }
@@ -227,14 +218,13 @@ fn build_tile(
   outlines: Outlines,
   options: Options,
 ) -> BuiltTile fails TooLarge {
-  spec is_ready = (old clipped).is_exact(cell, outlines) and depth <= options.max_depth
-
+  proved require clipped.is_exact(cell, outlines) and depth <= options.max_depth
   claim if succeeds { result.subtree.cell == cell and result.subtree.is_sound() }
-  claim if succeeds and is_ready and options.is_limit(cell, depth, old clipped, outlines) {
+  claim if succeeds and options.is_limit(cell, depth, old clipped, outlines) {
     result.subtree.leaves.size == 1
   }
 
-  claim if succeeds and is_ready { result.is_right(outlines, options, cell.scale + depth) } by {
+  claim if succeeds { result.is_right(outlines, options, cell.scale + depth) } by {
     unfold result.is_right(outlines, options, cell.scale + depth)
   }
 
@@ -262,10 +252,10 @@ type Builder {
 
 fn Builder.add_cell(edit self, cell: Cell, depth: Int, edit clipped: Clipped, outlines: Outlines)
     fails TooLarge {
-  spec is_ready = (old clipped).is_exact(cell, outlines) and depth <= (old @options).max_depth
   spec is_limit = (old @options).is_limit(cell, depth, old clipped, outlines)
   spec had = (old @draft).leaves.size
 
+  proved require clipped.is_exact(cell, outlines) and depth <= @options.max_depth
   decreases cell.scale
   claim @keeps(old self)
   claim if succeeds and (old @draft).is_ready_for(cell) {
@@ -274,7 +264,6 @@ fn Builder.add_cell(edit self, cell: Cell, depth: Int, edit clipped: Clipped, ou
 
   claim every placement: Placement {
     if succeeds
-        and is_ready
         and @is_placed(placement, outlines)
         and placement.tables.root_scale == cell.scale + depth
         and (old self).is_right(placement) {
@@ -284,11 +273,8 @@ fn Builder.add_cell(edit self, cell: Cell, depth: Int, edit clipped: Clipped, ou
 
   // A cell at a limit is a leaf. Short of one, a cell with too many edges is split.
   claim if succeeds { @draft.leaves.size - had > 0 }
-  claim if succeeds and is_ready and is_limit { @draft.leaves.size - had == 1 }
-  claim if succeeds
-      and is_ready
-      and not is_limit
-      and (old clipped).edge_total() > @options.max_edges {
+  claim if succeeds and is_limit { @draft.leaves.size - had == 1 }
+  claim if succeeds and not is_limit and (old clipped).edge_total() > @options.max_edges {
     @draft.leaves.size - had >= 4
   }
 
@@ -312,8 +298,7 @@ fn Builder.add_cell(edit self, cell: Cell, depth: Int, edit clipped: Clipped, ou
     }
 
     invariant every placement: Placement {
-      if is_ready
-          and @is_placed(placement, outlines)
+      if @is_placed(placement, outlines)
           and placement.tables.root_scale == cell.scale + depth
           and (old self).is_right(placement) {
         @is_right(placement)
@@ -331,6 +316,7 @@ fn Builder.add_cell(edit self, cell: Cell, depth: Int, edit clipped: Clipped, ou
 fn Builder.add_leaf(edit self, cell: Cell, covered_by: [Match], fits: Bool, outlines: Outlines)
     fails TooLarge {
   proved require fits == sketch.has_room(covered_by.size, @runs)
+  proved require are_exact(@runs, covered_by, cell, outlines)
   claim if succeeds { @draft.leaves.size == (old @draft).leaves.size + 1 }
   claim @keeps(old self)
   claim if succeeds and (old @draft).is_ready_for(cell) {
@@ -346,8 +332,7 @@ fn Builder.add_leaf(edit self, cell: Cell, covered_by: [Match], fits: Bool, outl
     }
   }
 
-  spec is_exact = are_exact(@runs, covered_by, cell, outlines)
-  proof if is_exact {
+  proof {
     the_covering_reserves_exist(outlines, @runs, covered_by, cell)
   }
 
@@ -406,17 +391,16 @@ inline fn Builder.add_list(edit self, matches: [Match], outlines: ProofOnly<Outl
 // Gives each polygon of `runs` a list of its own reserves together with the covering ones.
 inline fn Builder.add_unions(edit self, covering: Span, covered_by: [Match], outlines: Outlines)
     fails TooLarge {
-  spec is_ready = outlines.could_list(covered_by)
-    and covering.count == covered_by.size
-    and every run in old @runs { lists.is_list(outlines.lists, run.reserves) }
   spec are_short =
     sketch.has_unions(covering.count) and sketch.are_nameable(covering.count, old @runs)
 
   proved require @unions.is_empty()
+  proved require outlines.could_list(covered_by)
+    and covering.count == covered_by.size
+    and every run in @runs { lists.is_list(outlines.lists, run.reserves) }
   claim @keeps(old self) and if succeeds { @unions.size == polygon_count(@runs, @runs.size) }
   claim every placement: Placement {
     if succeeds
-        and is_ready
         and @is_placed(placement, outlines)
         and placement.is_list(covering, covered_by)
         and (old self).has_unions(placement) {
@@ -429,8 +413,7 @@ inline fn Builder.add_unions(edit self, covering: Span, covered_by: [Match], out
   for number in 0..@runs.size {
     invariant @keeps(old self) and @unions.size == polygon_count(@runs, number)
     invariant every placement: Placement {
-      if is_ready
-          and @is_placed(placement, outlines)
+      if @is_placed(placement, outlines)
           and placement.is_list(covering, covered_by)
           and (old self).has_unions(placement) {
         @has_unions(placement)
@@ -454,14 +437,12 @@ inline fn Builder.union_of(
   reserves: Span,
   outlines: Outlines,
 ) -> Span fails TooLarge {
-  spec is_ready = outlines.could_list(covered_by)
+  proved require outlines.could_list(covered_by)
     and covering.count == covered_by.size
     and lists.is_list(outlines.lists, reserves)
-
   claim @keeps(old self)
   claim every placement: Placement {
     if succeeds
-        and is_ready
         and @is_placed(placement, outlines)
         and placement.is_list(covering, covered_by)
         and (old self).has_unions(placement) {
@@ -477,11 +458,11 @@ inline fn Builder.union_of(
 
   var matches = @matches.take()
   lists.unite(covered_by, reserves.of(outlines.lists), edit matches)
-  proof if is_ready { lists.a_list_is_an_answer(outlines.lists, reserves) }
-  prove if is_ready and outlines.has_table() { outlines.could_list(matches) }
+  proof { lists.a_list_is_an_answer(outlines.lists, reserves) }
+  prove if outlines.has_table() { outlines.could_list(matches) }
   union = @add_list(matches, proof_only(outlines))
   prove every placement: Placement {
-    if is_ready and @is_placed(placement, outlines) and placement.is_list(covering, covered_by) {
+    if @is_placed(placement, outlines) and placement.is_list(covering, covered_by) {
       placement.is_union(union, covering, reserves)
     }
   } by {

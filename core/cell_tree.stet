@@ -67,10 +67,9 @@ inline fn Grid.position(self, offset: Offset) -> Int {
 
 // Sets the squares in a part of the grid's cell.
 fn Grid.fill(self, edit squares: [u32], whole: Cell, part: Cell, value: u32) {
-  spec is_ready = @covers(whole, old squares) and whole.has_part(part)
-
+  proved require @covers(whole, squares) and whole.has_part(part)
   claim every point: Point {
-    if is_ready and whole.holds(point) {
+    if whole.holds(point) {
       @square(squares, whole, point)
         == if part.holds(point) { value } else { @square(old squares, whole, point) }
     }
@@ -287,26 +286,23 @@ pub type Subtree {
 const cells_per_shortcut = 8
 
 pub fn Draft.finish(self) -> Subtree fails TooLarge {
-  spec is_ready = @is_sound() and @to_come.is_empty()
-
+  proved require @is_sound() and @to_come.is_empty()
   claim if succeeds { result.cell == @cell and result.leaves == @leaves }
-  claim if succeeds and is_ready { result.is_sound() } by { unfold result.is_sound() }
+  claim if succeeds { result.is_sound() } by { unfold result.is_sound() }
 
   var sizes = List<u8>(), bytes = List<u8>()
   bytes.reserve_exact(@levels.sum(level => level.bytes.size))
   spec var nodes: List<Node> = []
   proof {
     unfold are_stored(nodes, sizes, bytes, @leaves)
-    if is_ready { a_finished_level(self, 0) }
+    a_finished_level(self, 0)
   }
 
   for depth, level in @levels {
-    invariant if is_ready {
-      are_stored(nodes, sizes, bytes, @leaves)
-        and cells_of(nodes) + cells_of(@nodes_at(depth)) == [@cell] + quarters_of(nodes)
-    }
+    invariant are_stored(nodes, sizes, bytes, @leaves)
+      and cells_of(nodes) + cells_of(@nodes_at(depth)) == [@cell] + quarters_of(nodes)
 
-    proof if is_ready {
+    proof {
       a_finished_level(self, depth)
       a_finished_level(self, depth + 1)
       stored_nodes_join(nodes, sizes, bytes, level.nodes, level.sizes, level.bytes, @leaves)
@@ -334,7 +330,7 @@ pub fn Draft.finish(self) -> Subtree fails TooLarge {
   }
 
   proof laws.a_cell_is_its_own_part(@cell)
-  prove if is_ready { subtree.has_nodes() and cells_of(nodes)[0] == @cell }
+  prove subtree.has_nodes() and cells_of(nodes)[0] == @cell
   subtree.add_shortcuts(@cell, 0)
   subtree
 }
@@ -345,52 +341,39 @@ inline fn make_blocks(
   bytes: ProofOnly<List<u8>>,
   leaves: ProofOnly<List<Node>>,
 ) -> List<Block> fails TooLarge {
-  spec is_ready = are_stored(nodes, sizes, bytes, leaves)
+  proved require are_stored(nodes, sizes, bytes, leaves)
+  claim if succeeds { are_counted(nodes, result) }
 
-  claim if succeeds and is_ready { are_counted(nodes, result) }
-
-  prove if is_ready { sizes.size == nodes.size } by {
-    unfold are_stored(nodes, sizes, bytes, leaves)
-  }
+  prove sizes.size == nodes.size by { unfold are_stored(nodes, sizes, bytes, leaves) }
 
   var blocks = List<Block>(), first_quarter = 1, first_unit = 0
   for row in 0..sizes.size.ceil_div(64) {
     spec done = min(64 * row, sizes.size)
 
     invariant blocks.size == row
-    invariant if is_ready {
-      first_quarter == 1 + 4 * splits_in(nodes[..done])
-        and unit * first_unit == bytes_in(nodes[..done])
-    }
+    invariant first_quarter == 1 + 4 * splits_in(nodes[..done])
+      and unit * first_unit == bytes_in(nodes[..done])
 
-    invariant every number in 0..done {
-      if is_ready { blocks[number / 64].counts(nodes, number) }
-    }
+    invariant every number in 0..done { blocks[number / 64].counts(nodes, number) }
 
     first = 64 * row
     var block = Block { first_quarter: to_id(first_quarter), first_unit: to_id(first_unit) }
     for i in 0..min(sizes.size - first, 64) {
-      invariant if is_ready {
-        first_quarter == 1 + 4 * splits_in(nodes[..first + i])
-          and unit * first_unit == bytes_in(nodes[..first + i])
-      }
+      invariant first_quarter == 1 + 4 * splits_in(nodes[..first + i])
+        and unit * first_unit == bytes_in(nodes[..first + i])
 
       invariant every k in 0..64 {
-        if is_ready {
-          block.size_at(k) == if k < i { Int(sizes[first + k]) } else { 0 }
-        }
+        block.size_at(k) == if k < i { Int(sizes[first + k]) } else { 0 }
       }
 
       size = sizes[first + i]
-      proof if is_ready { a_node_is_stored(nodes, sizes, bytes, leaves, first + i) }
+      proof { a_node_is_stored(nodes, sizes, bytes, leaves, first + i) }
       block.set_size(i, size)
       first_quarter += 4 * Int(size == 0)
       first_unit += size
     }
 
-    prove every number in first..min(first + 64, sizes.size) {
-      if is_ready { block.counts(nodes, number) }
-    } by {
+    prove every number in first..min(first + 64, sizes.size) { block.counts(nodes, number) } by {
       a_block_counts_its_nodes(block, nodes, sizes, bytes, leaves, first, number - first)
     }
 
@@ -413,16 +396,15 @@ inline fn Block.set_size(edit self, slot: Slot, size: u8) {
 }
 
 fn Subtree.add_shortcuts(edit self, cell: Cell, number: u32) {
-  spec is_ready = (old self).has_nodes()
-    and number < (old @nodes).size
-    and (old @nodes)[number].cell == cell
-    and (old @cell).has_part(cell)
-
+  proved require @has_nodes()
+    and number < @nodes.size
+    and @nodes[number].cell == cell
+    and @cell.has_part(cell)
   decreases cell.scale
   claim self == Subtree { ..old self, shortcuts: @shortcuts }
     and @shortcuts.size == (old @shortcuts).size
   claim every point: Point {
-    if is_ready and @cell.holds(point) and (cell.holds(point) or (old self).has_shortcut(point)) {
+    if @cell.holds(point) and (cell.holds(point) or (old self).has_shortcut(point)) {
       @has_shortcut(point)
     }
   }
@@ -432,7 +414,7 @@ fn Subtree.add_shortcuts(edit self, cell: Cell, number: u32) {
     return @grid.fill(edit @shortcuts, @cell, cell, 64 * number + u32(cell.scale))
   }
 
-  proof if is_ready {
+  proof {
     prove block.counts(@nodes, number)
     unfold block.counts(@nodes, number)
     the_quarters_of_a_node(@nodes, @cell, number)
@@ -442,14 +424,13 @@ fn Subtree.add_shortcuts(edit self, cell: Cell, number: u32) {
     invariant self == Subtree { ..old self, shortcuts: @shortcuts }
       and @shortcuts.size == (old @shortcuts).size
     invariant every point: Point {
-      if is_ready
-          and @cell.holds(point)
+      if @cell.holds(point)
           and (cell.has_in_quarters(point, quarter) or (old self).has_shortcut(point)) {
         @has_shortcut(point)
       }
     }
 
-    proof if is_ready { laws.a_quarter_is_a_part(@cell, cell, quarter) }
+    proof { laws.a_quarter_is_a_part(@cell, cell, quarter) }
     @add_shortcuts(cell.quarter(quarter), u32(block.first_quarter_of(number) + quarter))
   }
 }
@@ -458,12 +439,11 @@ fn Subtree.add_shortcuts(edit self, cell: Cell, number: u32) {
 // leaves.
 pub fn CellTree.new(root: Cell, depth: Size, subtrees: [Subtree], moves: [Move]) -> CellTree
     fails TooLarge {
-  spec are_tiles = every subtree in subtrees { subtree.is_sound() and root.has_part(subtree.cell) }
-
   require moves.size == subtrees.size
+  proved require every subtree in subtrees { subtree.is_sound() and root.has_part(subtree.cell) }
   claim if succeeds { result.root == root and result.ends_in_zeros() }
   claim every point: Point {
-    if succeeds and are_tiles and any subtree in subtrees { subtree.cell.holds(point) } {
+    if succeeds and any subtree in subtrees { subtree.cell.holds(point) } {
       any i, subtree in subtrees {
         any leaf in subtree.leaves { result.leads_to(leaf, moves[i], point) }
       }
@@ -483,19 +463,15 @@ pub fn CellTree.new(root: Cell, depth: Size, subtrees: [Subtree], moves: [Move])
     invariant tiles.size == i
       and starts.size == i + 1
       and every k in 0..i + 1 { starts[k] == start_of(subtrees, k) }
-    invariant if are_tiles { starts[i] % unit == 0 }
+    invariant starts[i] % unit == 0
     invariant every k in 0..i {
-      if are_tiles {
-        tiles[k].is_joined(subtrees[k], starts[k], root, blocks, shortcuts)
-      }
+      tiles[k].is_joined(subtrees[k], starts[k], root, blocks, shortcuts)
     }
 
     spec before = (blocks, shortcuts)
     tiles.push(subtree.join(starts[i], root, edit blocks, edit shortcuts))
     prove every k in 0..i {
-      if are_tiles {
-        tiles[k].is_joined(subtrees[k], starts[k], root, blocks, shortcuts)
-      }
+      tiles[k].is_joined(subtrees[k], starts[k], root, blocks, shortcuts)
     } by {
       a_tile_stays_joined(
         tiles[k],
@@ -509,7 +485,7 @@ pub fn CellTree.new(root: Cell, depth: Size, subtrees: [Subtree], moves: [Move])
       )
     }
 
-    prove if are_tiles { subtree.bytes.size % unit == 0 } by {
+    prove subtree.bytes.size % unit == 0 by {
       unfold subtree.is_sound()
       unfold are_stored(subtree.nodes, subtree.sizes, subtree.bytes, subtree.leaves)
     }
@@ -532,12 +508,11 @@ pub fn CellTree.new(root: Cell, depth: Size, subtrees: [Subtree], moves: [Move])
 
 // Returns the position of the tile that holds each square.
 inline fn Grid.place_tiles(self, root: Cell, subtrees: [Subtree]) -> List<u32> fails TooLarge {
-  spec are_parts = @depth + @scale == root.scale
+  proved require @depth + @scale == root.scale
     and every subtree in subtrees { root.has_part(subtree.cell) }
-
   claim if succeeds { result.size == 1 << (2 * @depth) }
   claim every point: Point {
-    if succeeds and are_parts and any subtree in subtrees { subtree.cell.holds(point) } {
+    if succeeds and any subtree in subtrees { subtree.cell.holds(point) } {
       @has_tile(result, root, subtrees, point)
     }
   }
@@ -546,13 +521,13 @@ inline fn Grid.place_tiles(self, root: Cell, subtrees: [Subtree]) -> List<u32> f
   for i, subtree in subtrees {
     invariant squares.size == 1 << (2 * @depth)
     invariant every point: Point {
-      if are_parts and any k in 0..i { subtrees[k].cell.holds(point) } {
+      if any k in 0..i { subtrees[k].cell.holds(point) } {
         root.holds(point) and @has_tile(squares, root, subtrees, point)
       }
     }
 
     prove every point: Point {
-      if are_parts and subtree.cell.holds(point) { root.holds(point) }
+      if subtree.cell.holds(point) { root.holds(point) }
     } by {
       laws.a_part_holds_its_points(root, subtree.cell, point)
     }

@@ -70,23 +70,20 @@ inline fn is_cut(shape: Shape, middle: Point?) -> Bool {
 
 // Turns the shapes that straddle the cell's middle into pieces, or with no middle, all of them.
 inline fn Clipped.cut_up(edit self, cell: ProofOnly<Cell>, outlines: Outlines, middle: Point?) {
-  spec is_ready = (old self).is_sound(cell, outlines)
-
+  proved require @is_sound(cell, outlines)
   claim every shape in @shapes { not is_cut(shape, middle) }
-  claim if is_ready { @is_like(old self, cell, outlines) }
+  claim @is_like(old self, cell, outlines)
 
   for i, shape in @shapes {
-    invariant if is_ready {
-      are_sound(@pieces, cell, outlines)
-        and is_closed(@pieces)
-        and edges_in(@pieces) + @shapes[..i]
-            .filter(other => not is_cut(other, middle))
-            .sum(other => Int(other.edge_count))
-          == edges_in(old @pieces) + @shapes[..i].sum(other => Int(other.edge_count))
-    }
+    invariant are_sound(@pieces, cell, outlines)
+      and is_closed(@pieces)
+      and edges_in(@pieces) + @shapes[..i]
+          .filter(other => not is_cut(other, middle))
+          .sum(other => Int(other.edge_count))
+        == edges_in(old @pieces) + @shapes[..i].sum(other => Int(other.edge_count))
 
     invariant every probe: Probe {
-      if is_ready and probe.is_in(cell, outlines.vertices, outlines.lists) {
+      if probe.is_in(cell, outlines.vertices, outlines.lists) {
         Clipped { ..self, shapes: @shapes[..i].filter(other => not is_cut(other, middle)) }.verdict(
           outlines, probe,
         ) == Clipped { ..old self, shapes: @shapes[..i] }.verdict(outlines, probe)
@@ -111,20 +108,17 @@ inline fn Clipped.cut_up(edit self, cell: ProofOnly<Cell>, outlines: Outlines, m
 }
 
 fn add_pieces(shape: Shape, cell: ProofOnly<Cell>, outlines: Outlines, edit pieces: List<Piece>) {
-  spec is_ready = outlines.has_shape(shape)
+  proved require outlines.has_shape(shape)
     and cell.holds(shape.bounds.low)
     and cell.holds(shape.bounds.high)
-    and are_sound(old pieces, cell, outlines)
-    and is_closed(old pieces)
-
-  claim if is_ready {
-    are_sound(pieces, cell, outlines)
-      and is_closed(pieces)
-      and edges_in(pieces) == edges_in(old pieces) + shape.edge_count
-  }
+    and are_sound(pieces, cell, outlines)
+    and is_closed(pieces)
+  claim are_sound(pieces, cell, outlines)
+    and is_closed(pieces)
+    and edges_in(pieces) == edges_in(old pieces) + shape.edge_count
 
   claim every probe: Probe {
-    if is_ready and probe.is_in(cell, outlines.vertices, outlines.lists) {
+    if probe.is_in(cell, outlines.vertices, outlines.lists) {
       read_pieces(pieces, probe).verdict_with(false)
         == read_pieces(old pieces, probe)
           .verdict_with(false)
@@ -141,18 +135,16 @@ fn add_pieces(shape: Shape, cell: ProofOnly<Cell>, outlines: Outlines, edit piec
   }
 
   for number, ring in shape.rings.of(outlines.rings) {
-    invariant if is_ready {
-      are_sound(pieces, cell, outlines)
-        and edges_in(pieces) == edges_in(old pieces) + outlines.edge_count(shape, number)
-        and if number == 0 {
-          is_closed(pieces)
-        } else {
-          pieces.last() is some(last) and last.ends is :ring and last.reserves == shape.reserves
-        }
-    }
+    invariant are_sound(pieces, cell, outlines)
+      and edges_in(pieces) == edges_in(old pieces) + outlines.edge_count(shape, number)
+      and if number == 0 {
+        is_closed(pieces)
+      } else {
+        pieces.last() is some(last) and last.ends is :ring and last.reserves == shape.reserves
+      }
 
     invariant every probe: Probe {
-      if is_ready and probe.sees(cell, outlines.vertices) {
+      if probe.sees(cell, outlines.vertices) {
         (is_held, touches) = outlines.test(shape, number, probe.point)
         read_pieces(pieces, probe)
           == Reading { ..read_pieces(old pieces, probe), ring: no_crossings, is_held, touches }
@@ -160,7 +152,7 @@ fn add_pieces(shape: Shape, cell: ProofOnly<Cell>, outlines: Outlines, edit piec
     }
 
     prove ring == outlines.ring(shape, number)
-    prove if is_ready { is_ring(ring, cell.bounds(), outlines.vertices) }
+    prove is_ring(ring, cell.bounds(), outlines.vertices)
     spec before = pieces
     add_rows(ring, shape.reserves, cell, outlines, edit pieces)
 
@@ -169,7 +161,7 @@ fn add_pieces(shape: Shape, cell: ProofOnly<Cell>, outlines: Outlines, edit piec
     end_ring(edit pieces[pieces.size - 1], parity: number > 0)
     proof the_last_piece_is_changed(open, pieces)
     prove every probe: Probe {
-      if is_ready and probe.sees(cell, outlines.vertices) {
+      if probe.sees(cell, outlines.vertices) {
         (is_held, touches) = outlines.test(shape, number + 1, probe.point)
         read_pieces(pieces, probe)
           == Reading { ..read_pieces(old pieces, probe), ring: no_crossings, is_held, touches }
@@ -193,37 +185,30 @@ inline fn add_rows(
   outlines: Outlines,
   edit pieces: List<Piece>,
 ) {
-  spec is_ready = is_ring(ring, cell.bounds(), outlines.vertices)
+  proved require is_ring(ring, cell.bounds(), outlines.vertices)
     and are_owners(outlines.lists, reserves)
-    and are_sound(old pieces, cell, outlines)
-    and (is_closed(old pieces) or (old pieces)[(old pieces).size - 1].reserves == reserves)
-
-  claim if is_ready {
-    are_sound(pieces, cell, outlines)
-      and edges_in(pieces) == edges_in(old pieces) + ring.count - 1
-      and pieces.last() is some(last)
-      and last.ends is :nothing
-      and last.reserves == reserves
-  }
+    and are_sound(pieces, cell, outlines)
+    and (is_closed(pieces) or pieces[pieces.size - 1].reserves == reserves)
+  claim are_sound(pieces, cell, outlines)
+    and edges_in(pieces) == edges_in(old pieces) + ring.count - 1
+    and pieces.last() is some(last)
+    and last.ends is :nothing
+    and last.reserves == reserves
 
   claim every probe: Probe {
-    if is_ready {
-      read_pieces(pieces, probe) == read_pieces(old pieces, probe)
-        .add(probe.stretch(ring.start, ring.start + ring.count - 1))
-    }
+    read_pieces(pieces, probe)
+      == read_pieces(old pieces, probe).add(probe.stretch(ring.start, ring.start + ring.count - 1))
   }
 
   last = Int(ring.start) + ring.count - 1
   for start in Int(ring.start)..last by row_size - 1 {
-    invariant if is_ready {
-      are_sound(pieces, cell, outlines)
-        and edges_in(pieces) == edges_in(old pieces) + start - ring.start
-        and if start == ring.start {
-          pieces == old pieces
-        } else {
-          pieces.last() is some(piece) and piece.ends is :nothing and piece.reserves == reserves
-        }
-    }
+    invariant are_sound(pieces, cell, outlines)
+      and edges_in(pieces) == edges_in(old pieces) + start - ring.start
+      and if start == ring.start {
+        pieces == old pieces
+      } else {
+        pieces.last() is some(piece) and piece.ends is :nothing and piece.reserves == reserves
+      }
 
     invariant every probe: Probe {
       read_pieces(pieces, probe)
@@ -234,9 +219,7 @@ inline fn add_rows(
     piece = Piece { start: u32(start), edges: (u64(1) << count) - 1, reserves }
     proof {
       a_piece_is_read(pieces, piece)
-      if is_ready {
-        a_row_in_a_cell_is_met(piece, count, cell, outlines.vertices)
-      }
+      a_row_in_a_cell_is_met(piece, count, cell, outlines.vertices)
     }
 
     prove every probe: Probe {
@@ -256,7 +239,8 @@ fn end_ring(edit last: Piece, parity: Bool) { (last.parity, last.ends) = (parity
 
 // Gets ready to clip each quarter of the cell, and sets `halves` for each piece.
 pub simd fn Clipped.halve(edit self, cell: Cell, outlines: Outlines, edit halves: List<Halves>) {
-  claim if (old self).is_exact(cell, outlines) { @is_exact(cell, outlines) }
+  proved require @is_exact(cell, outlines)
+  claim @is_exact(cell, outlines)
   claim @is_halved(halves, cell, outlines.vertices) by {
     unfold @is_halved(halves, cell, outlines.vertices)
   }
@@ -295,13 +279,10 @@ pub simd fn Clipped.clip(
   quarter: Quarter,
   outlines: Outlines,
 ) {
-  spec is_ready =
-    whole.is_sound(cell, outlines) and whole.is_halved(halves, cell, outlines.vertices)
+  proved require whole.is_exact(cell, outlines) and whole.is_halved(halves, cell, outlines.vertices)
+  claim @is_exact(cell.quarter(quarter), outlines)
 
-  claim if whole.is_exact(cell, outlines) and whole.is_halved(halves, cell, outlines.vertices) {
-    @is_exact(cell.quarter(quarter), outlines)
-  }
-
+  prove whole.is_sound(cell, outlines) by { unfold whole.is_exact(cell, outlines) }
   part = cell.quarter(quarter)
   @covering.clear()
   @covering.extend(whole.covering)
@@ -310,26 +291,24 @@ pub simd fn Clipped.clip(
   var open = Open {}
   for i, piece in whole.pieces {
     invariant whole.covering.is_prefix_of(@covering)
-    invariant if is_ready {
-      are_sound(@pieces, part, outlines)
-        and is_unflagged(@covering)
-        and open.fits(@pieces, if i > 0 { whole.pieces[i - 1].reserves } else { Span {} })
-        and (not is_closed(whole.pieces[..i])
-          or open == Open { ring_start: @pieces.size, polygon_start: @pieces.size })
-    }
+    invariant are_sound(@pieces, part, outlines)
+      and is_unflagged(@covering)
+      and open.fits(@pieces, if i > 0 { whole.pieces[i - 1].reserves } else { Span {} })
+      and (not is_closed(whole.pieces[..i])
+        or open == Open { ring_start: @pieces.size, polygon_start: @pieces.size })
 
     invariant every probe: Probe {
-      if is_ready and probe.is_in(part, outlines.vertices, outlines.lists) {
+      if probe.is_in(part, outlines.vertices, outlines.lists) {
         @read(open, probe) == read_pieces(whole.pieces[..i], widened(probe, cell))
           .covered_if(names(whole.covering, probe.reserve))
       }
     }
 
-    proof if is_ready {
+    proof {
       a_quarter_has_its_sides(piece, halves[i], cell, quarter, outlines.vertices)
     }
 
-    prove if is_ready { open.fits(@pieces, piece.reserves) }
+    prove open.fits(@pieces, piece.reserves)
     prove whole.pieces[..i + 1] == whole.pieces[..i] + [piece]
     proof a_piece_is_read(whole.pieces[..i], piece)
     clipped = piece.clip(
@@ -344,7 +323,7 @@ pub simd fn Clipped.clip(
   prove whole.pieces[..whole.pieces.size] == whole.pieces
   spec untidy = self
   if @covering.size > whole.covering.size { lists.tidy(edit @covering) }
-  proof if is_ready { lists.tidying_keeps_the_names(untidy.covering, @covering) }
+  proof { lists.tidying_keeps_the_names(untidy.covering, @covering) }
   keep_shapes(whole.shapes, cell, quarter, outlines, edit @shapes)
   proof {
     unfold whole.is_exact(cell, outlines)
@@ -352,7 +331,7 @@ pub simd fn Clipped.clip(
   }
 
   prove every probe: Probe {
-    if is_ready and probe.is_in(part, outlines.vertices, outlines.lists) {
+    if probe.is_in(part, outlines.vertices, outlines.lists) {
       widened(probe, cell).is_in(cell, outlines.vertices, outlines.lists)
         and @verdict(outlines, probe) == whole.verdict(outlines, widened(probe, cell))
     }
@@ -371,23 +350,22 @@ inline fn keep_shapes(
   edit out: List<Shape>,
 ) {
   spec part = cell.quarter(quarter)
-  spec is_ready = every shape in shapes {
+
+  require cell.scale > 0
+  proved require every shape in shapes {
     outlines.has_shape(shape)
       and cell.holds(shape.bounds.low)
       and cell.holds(shape.bounds.high)
       and not shape.bounds.straddles(cell.quarter(3).corner)
   }
 
-  require cell.scale > 0
   claim every shape in out {
-    if is_ready {
-      outlines.has_shape(shape) and part.holds(shape.bounds.low) and part.holds(shape.bounds.high)
-    }
+    outlines.has_shape(shape) and part.holds(shape.bounds.low) and part.holds(shape.bounds.high)
   }
 
   claim every point: Point {
     every reserve: u32 {
-      if is_ready and part.holds(point) {
+      if part.holds(point) {
         outlines.verdict(out, point, reserve) == outlines.verdict(shapes, point, reserve)
       }
     }
@@ -427,26 +405,23 @@ inline fn Clipped.add_piece(
   part: ProofOnly<Cell>,
   outlines: Outlines,
 ) {
-  spec is_ready = are_sound(old @pieces, part, outlines)
-    and is_unflagged(old @covering)
-    and (old open).fits(old @pieces, piece.reserves)
+  proved require are_sound(@pieces, part, outlines)
+    and is_unflagged(@covering)
+    and open.fits(@pieces, piece.reserves)
     and is_row(piece.start, piece.edges, piece.sides, part, outlines.vertices)
     and are_owners(outlines.lists, piece.reserves)
     and piece.ends is :nothing
-
   claim (old @covering).is_prefix_of(@covering)
-  claim if is_ready {
-    are_sound(@pieces, part, outlines)
-      and is_unflagged(@covering)
-      and open.fits(@pieces, piece.reserves)
-  }
+  claim are_sound(@pieces, part, outlines)
+    and is_unflagged(@covering)
+    and open.fits(@pieces, piece.reserves)
 
   claim if ends is :polygon {
     open == Open { ring_start: @pieces.size, polygon_start: @pieces.size }
   }
 
   claim every probe: Probe {
-    if is_ready and outlines.lists.is_prefix_of(probe.table) {
+    if outlines.lists.is_prefix_of(probe.table) {
       @read(open, probe)
         == read_piece((old self).read(old open, probe), Piece { ..piece, ends }, probe)
     }
@@ -456,9 +431,7 @@ inline fn Clipped.add_piece(
   proof a_piece_is_read(@pieces, Piece { ..piece, parity: false })
   if piece.edges != 0 { @pieces.push(Piece { ..piece, parity: false }) }
   prove every probe: Probe {
-    if is_ready {
-      @read(open, probe) == (old self).read(old open, probe).add(piece.count(probe))
-    }
+    @read(open, probe) == (old self).read(old open, probe).add(piece.count(probe))
   } by {
     an_empty_row_counts_nothing(piece.start, probe, row_size)
   }
@@ -476,17 +449,12 @@ inline fn Clipped.end_ring(
   part: ProofOnly<Cell>,
   outlines: Outlines,
 ) {
-  spec is_ready = are_sound(old @pieces, part, outlines) and (old open).fits(old @pieces, reserves)
-
+  proved require are_sound(@pieces, part, outlines) and open.fits(@pieces, reserves)
   claim open.ring_start == @pieces.size and not open.parity
-  claim if is_ready {
-    are_sound(@pieces, part, outlines) and open.fits(@pieces, reserves)
-  }
+  claim are_sound(@pieces, part, outlines) and open.fits(@pieces, reserves)
 
   claim every probe: Probe {
-    if is_ready {
-      @read(open, probe) == (old self).read(old open, probe).end_ring()
-    }
+    @read(open, probe) == (old self).read(old open, probe).end_ring()
   }
 
   proof if @pieces.size > 0 { the_last_piece_is_read(@pieces) }
@@ -510,21 +478,18 @@ inline fn Clipped.end_polygon(
   part: ProofOnly<Cell>,
   outlines: Outlines,
 ) {
-  spec is_ready = are_sound(old @pieces, part, outlines)
-    and is_unflagged(old @covering)
-    and (old open).fits(old @pieces, reserves)
-    and (old open).ring_start == (old @pieces).size
-    and not (old open).parity
+  proved require are_sound(@pieces, part, outlines)
+    and is_unflagged(@covering)
+    and open.fits(@pieces, reserves)
+    and open.ring_start == @pieces.size
+    and not open.parity
     and are_owners(outlines.lists, reserves)
-
   claim (old @covering).is_prefix_of(@covering)
   claim open == Open { ring_start: @pieces.size, polygon_start: @pieces.size }
-  claim if is_ready {
-    are_sound(@pieces, part, outlines) and is_unflagged(@covering) and is_closed(@pieces)
-  }
+  claim are_sound(@pieces, part, outlines) and is_unflagged(@covering) and is_closed(@pieces)
 
   claim every probe: Probe {
-    if is_ready and outlines.lists.is_prefix_of(probe.table) {
+    if outlines.lists.is_prefix_of(probe.table) {
       @read(open, probe) == (old self).read(old open, probe).end_polygon(probe.asks_about(reserves))
     }
   } by {
@@ -534,7 +499,7 @@ inline fn Clipped.end_polygon(
   }
 
   proof if @pieces.size > 0 { the_last_piece_is_read(@pieces) }
-  proof if is_ready { lists.a_list_is_an_answer(outlines.lists, reserves) }
+  proof { lists.a_list_is_an_answer(outlines.lists, reserves) }
   if open.is_ruled_out {
     @pieces.truncate(open.polygon_start)
     proof if @pieces.size > 0 { the_last_piece_is_read(@pieces) }
@@ -565,19 +530,16 @@ inline fn Piece.clip(
   part: Cell,
   vertices: [Point],
 ) -> Piece {
-  spec is_ready = is_within(part, cell)
+  proved require is_within(part, cell)
     and are_placed(@start, @edges, @sides, cell, vertices)
     and are_placed(@start, @edges, sides, part, vertices)
-
   claim result.start == @start and result.reserves == @reserves and result.ends is :nothing
-  claim if is_ready { is_row(@start, result.edges, result.sides, part, vertices) } by {
+  claim is_row(@start, result.edges, result.sides, part, vertices) by {
     unfold is_row(@start, result.edges, result.sides, part, vertices)
   }
 
   claim every probe: Probe {
-    if is_ready and probe.sees(part, vertices) {
-      result.count(probe) == @count(widened(probe, cell))
-    }
+    if probe.sees(part, vertices) { result.count(probe) == @count(widened(probe, cell)) }
   }
 
   var edges = @edges & ~sides.beyond()
@@ -588,7 +550,7 @@ inline fn Piece.clip(
   var parity = @parity != is_odd(flipping)
   proof ones_are_counted(flipping, row_size)
   prove every probe: Probe {
-    if is_ready and probe.sees(part, vertices) {
+    if probe.sees(part, vertices) {
       Piece { ..self, edges, parity }.count(probe) == @count(widened(probe, cell))
     }
   } by {
@@ -596,7 +558,7 @@ inline fn Piece.clip(
   }
 
   // An edge with neither end in the part may still cut across it.
-  proof if is_ready {
+  proof {
     an_edge_with_an_end_inside_is_met(@start, @edges, sides, part, vertices)
   }
 
@@ -610,13 +572,11 @@ inline fn Piece.clip(
     }
 
     invariant every slot in 0..row_size {
-      if is_ready and has_bit(edges, slot) and not has_bit(left, slot) {
-        is_met(part, vertices, @start + slot)
-      }
+      if has_bit(edges, slot) and not has_bit(left, slot) { is_met(part, vertices, @start + slot) }
     }
 
     invariant every probe: Probe {
-      if is_ready and probe.sees(part, vertices) {
+      if probe.sees(part, vertices) {
         Piece { ..self, edges, parity }.count(probe) == @count(widened(probe, cell))
       }
     }
@@ -649,9 +609,7 @@ inline fn Piece.clip(
   }
 
   prove every slot in 0..row_size { not has_bit(left, slot) }
-  prove if is_ready {
-    are_placed(@start, edges, sides, part, vertices) and are_met(@start, edges, part, vertices)
-  }
+  prove are_placed(@start, edges, sides, part, vertices) and are_met(@start, edges, part, vertices)
 
   Piece { start: @start, edges, sides, reserves: @reserves, parity }
 }
@@ -663,16 +621,13 @@ pub simd fn Clipped.list_runs(
   outlines: Outlines,
   edit out: List<Run>,
 ) {
-  spec is_ready = (old self).is_exact(cell, outlines)
-
-  claim if is_ready {
-    @is_exact(cell, outlines) and are_exact(out, @covering, cell, outlines)
-  } by {
+  proved require @is_exact(cell, outlines)
+  claim @is_exact(cell, outlines) and are_exact(out, @covering, cell, outlines) by {
     unfold @is_exact(cell, outlines)
     unfold are_exact(out, @covering, cell, outlines)
   }
 
-  claim if is_ready { edge_total(out) == @edge_total() == (old self).edge_total() }
+  claim edge_total(out) == @edge_total() == (old self).edge_total()
 
   proof { unfold @is_exact(cell, outlines) }
   @cut_up(cell, outlines, none)
@@ -682,22 +637,18 @@ pub simd fn Clipped.list_runs(
 
   out.clear()
   for i, piece in @pieces {
-    invariant if is_ready {
-      are_in_cell(out, cell, outlines.vertices, outlines.lists)
-        and edge_total(out) == edges_in(@pieces[..i])
-        and if i == 0 {
-          out.is_empty()
-        } else {
-          out.last() is some(last)
-            and last.ends == @pieces[i - 1].ends
-            and is_ready_for(out, @pieces[i - 1].reserves)
-        }
-    }
+    invariant are_in_cell(out, cell, outlines.vertices, outlines.lists)
+      and edge_total(out) == edges_in(@pieces[..i])
+      and if i == 0 {
+        out.is_empty()
+      } else {
+        out.last() is some(last)
+          and last.ends == @pieces[i - 1].ends
+          and is_ready_for(out, @pieces[i - 1].reserves)
+      }
 
     invariant every probe: Probe {
-      if is_ready {
-        read_runs(out, out.size, probe) == read_pieces(@pieces[..i], probe)
-      }
+      read_runs(out, out.size, probe) == read_pieces(@pieces[..i], probe)
     }
 
     prove @pieces[..i + 1] == @pieces[..i] + [piece]
@@ -709,26 +660,21 @@ pub simd fn Clipped.list_runs(
 }
 
 inline fn Piece.add_runs(self, cell: ProofOnly<Cell>, outlines: Outlines, edit out: List<Run>) {
-  spec is_ready = are_in_cell(old out, cell, outlines.vertices, outlines.lists)
-    and is_ready_for(old out, @reserves)
+  proved require are_in_cell(out, cell, outlines.vertices, outlines.lists)
+    and is_ready_for(out, @reserves)
     and @edges != 0
     and is_row(@start, @edges, @sides, cell, outlines.vertices)
     and are_owners(outlines.lists, @reserves)
-
-  claim if is_ready {
-    are_in_cell(out, cell, outlines.vertices, outlines.lists)
-      and edge_total(out) == edge_total(old out) + @edges.count_ones()
-      and out.last() is some(last)
-      and last.ends == @ends
-      and last.parity == @parity
-      and last.reserves == @reserves
-  }
+  claim are_in_cell(out, cell, outlines.vertices, outlines.lists)
+    and edge_total(out) == edge_total(old out) + @edges.count_ones()
+    and out.last() is some(last)
+    and last.ends == @ends
+    and last.parity == @parity
+    and last.reserves == @reserves
 
   claim every probe: Probe {
-    if is_ready {
-      read_runs(out, out.size, probe)
-        == read_piece(read_runs(old out, (old out).size, probe), self, probe)
-    }
+    read_runs(out, out.size, probe)
+      == read_piece(read_runs(old out, (old out).size, probe), self, probe)
   }
 
   proof {
@@ -739,17 +685,13 @@ inline fn Piece.add_runs(self, cell: ProofOnly<Cell>, outlines: Outlines, edit o
   spec var done = 0
   while left != 0 {
     invariant 0 <= done <= row_size and left == @edges & ~bits_below(u64.max_value(), done)
-    invariant if is_ready {
-      are_in_cell(out, cell, outlines.vertices, outlines.lists)
-        and edge_total(out) == edge_total(old out) + ones_below(@edges, done)
-        and if done == 0 { out == old out } else { is_open(out, @reserves) }
-    }
+    invariant are_in_cell(out, cell, outlines.vertices, outlines.lists)
+      and edge_total(out) == edge_total(old out) + ones_below(@edges, done)
+      and if done == 0 { out == old out } else { is_open(out, @reserves) }
 
     invariant every probe: Probe {
-      if is_ready {
-        read_runs(out, out.size, probe)
-          == read_runs(old out, (old out).size, probe).add(count_row(@start, @edges, done, probe))
-      }
+      read_runs(out, out.size, probe)
+        == read_runs(old out, (old out).size, probe).add(count_row(@start, @edges, done, probe))
     }
 
     decreases left
@@ -763,7 +705,7 @@ inline fn Piece.add_runs(self, cell: ProofOnly<Cell>, outlines: Outlines, edit o
     prove has_bit(before, first) and done <= first
     proof a_run_is_taken(@start, @edges, done, first, first + count)
     prove every at in @start + first..@start + first + count {
-      if is_ready { is_met(cell, outlines.vertices, at) }
+      is_met(cell, outlines.vertices, at)
     } by {
       prove has_bit(@edges, at - @start)
     }
@@ -797,22 +739,17 @@ inline fn add_run(
   outlines: Outlines,
   edit out: List<Run>,
 ) {
-  spec is_ready = are_in_cell(old out, cell, outlines.vertices, outlines.lists)
-    and is_ready_for(old out, reserves)
+  require 0 < count <= row_size
+  proved require are_in_cell(out, cell, outlines.vertices, outlines.lists)
+    and is_ready_for(out, reserves)
     and are_owners(outlines.lists, reserves)
     and every at in start..start + count { is_met(cell, outlines.vertices, at) }
-
-  require 0 < count <= row_size
-  claim if is_ready {
-    are_in_cell(out, cell, outlines.vertices, outlines.lists) and is_open(out, reserves)
-  }
+  claim are_in_cell(out, cell, outlines.vertices, outlines.lists) and is_open(out, reserves)
 
   claim edge_total(out) == edge_total(old out) + count
   claim every probe: Probe {
-    if is_ready {
-      read_runs(out, out.size, probe)
-        == read_runs(old out, (old out).size, probe).add(probe.stretch(start, start + count))
-    }
+    read_runs(out, out.size, probe)
+      == read_runs(old out, (old out).size, probe).add(probe.stretch(start, start + count))
   } by {
     runs.later_runs_change_nothing(out, old out, out.size - 1, probe)
     counting.stretches_join(probe, out[out.size - 1].start, start, start + count)

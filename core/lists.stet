@@ -173,11 +173,10 @@ pub spec fn is_union(table: [Match], list: Span, a: Span, b: Span) -> Bool {
 
 // Adds the reserves of one of the table's lists.
 pub inline fn add(table: [Match], list: Span, is_on_boundary: Bool, edit out: List<Match>) {
-  claim if is_list(table, list) {
-    every reserve: u32 {
-      verdict(out, reserve)
-        == verdict(old out, reserve).with_polygon(owns(table, list, reserve), is_on_boundary)
-    }
+  proved require is_list(table, list)
+  claim every reserve: u32 {
+    verdict(out, reserve)
+      == verdict(old out, reserve).with_polygon(owns(table, list, reserve), is_on_boundary)
   }
 
   proof { unfold is_list(table, list) }
@@ -194,19 +193,14 @@ pub inline fn add(table: [Match], list: Span, is_on_boundary: Bool, edit out: Li
 
 // Sets `out` to the reserves that are in either of two lists.
 pub inline fn unite(a: [Match], b: [Match], edit out: List<Match>) {
-  spec are_plain = is_unflagged(a) and is_unflagged(b)
-
+  proved require is_unflagged(a) and is_unflagged(b)
   claim out.size <= a.size + b.size
-  claim if are_plain { is_plain(out) }
+  claim is_plain(out)
   claim every reserve: u32 {
-    if are_plain {
-      names(out, reserve) == (names(a, reserve) or names(b, reserve))
-    }
+    names(out, reserve) == (names(a, reserve) or names(b, reserve))
   }
 
-  claim every found in out {
-    if are_plain { names(a, found.reserve) or names(b, found.reserve) }
-  } by {
+  claim every found in out { names(a, found.reserve) or names(b, found.reserve) } by {
     prove names(out, found.reserve)
   }
 
@@ -214,7 +208,7 @@ pub inline fn unite(a: [Match], b: [Match], edit out: List<Match>) {
   out.extend(a)
   out.extend(b)
   tidy(edit out)
-  proof if are_plain { tidying_keeps_the_names(a + b, out) }
+  proof { tidying_keeps_the_names(a + b, out) }
 }
 
 // Puts matches in order of reserve. A reserve that's there several times is left there once, and is

@@ -70,7 +70,8 @@ pub spec fn Contents.is_leaf(self, drawn: Sketch, scale: Scale, point: Point) ->
 // next lookup while it waits for this one's leaf. So all but the commonest case is kept out of
 // line.
 pub inline fn Contents.find(self, point: Point) -> List<Match> {
-  claim if @is_exact() { is_answer(result, @given, point) }
+  proved require @is_exact()
+  claim is_answer(result, @given, point)
 
   offset = @tree.root.offset_of(point)
   if not @tree.root.reaches(offset) { return [] }
@@ -79,14 +80,14 @@ pub inline fn Contents.find(self, point: Point) -> List<Match> {
   start = @tree.start_of(place)
   sketch.prefetch(@tree.bytes, start)
   drawn = Sketch.at(@tree.bytes, start)
-  proof if @is_exact() { a_point_has_a_leaf(self, point) }
-  prove if @is_exact() { @is_leaf(drawn, place.scale, point) }
+  proof { a_point_has_a_leaf(self, point) }
+  prove @is_leaf(drawn, place.scale, point)
 
   (column, row) = (pixel_at(offset.x, place.scale), pixel_at(offset.y, place.scale))
   view = drawn.view(column, row)
   if view.unsure() != 0 { return @find_near_edge(drawn, place.scale, point) }
   holders = view.slots.holders(view.tally())
-  proof if @is_exact() {
+  proof {
     unfold @is_leaf(drawn, place.scale, point)
     leaves.a_sure_view_is_exact(@tables(), drawn, @tree.root, place.scale, point, view, holders)
   }
@@ -95,7 +96,8 @@ pub inline fn Contents.find(self, point: Point) -> List<Match> {
 }
 
 simd fn Contents.find_near_edge(self, drawn: Sketch, scale: Scale, point: Point) -> List<Match> {
-  claim if @is_leaf(drawn, scale, point) { is_answer(result, @given, point) }
+  proved require @is_leaf(drawn, scale, point)
+  claim is_answer(result, @given, point)
 
   if is_listed(drawn.bytes) {
     return @find_listed(Listed.read(drawn.bytes), @tree.root.part_holding(point, scale), point)
@@ -105,7 +107,7 @@ simd fn Contents.find_near_edge(self, drawn: Sketch, scale: Scale, point: Point)
   view = drawn.view(pixel_at(offset.x, scale), pixel_at(offset.y, scale))
   tally = drawn.exact_tally(view, point, @vertices)
   holders = view.slots.holders(tally)
-  proof if @is_leaf(drawn, scale, point) {
+  proof {
     cell = @tree.root.part_at(point, scale)
     leaves.pixels_of_an_offset(@tree.root, point, scale)
     prove @tables().is_sketch(drawn, cell)
@@ -123,6 +125,7 @@ simd fn Contents.find_near_edge(self, drawn: Sketch, scale: Scale, point: Point)
 
 // Returns the reserves that cover a sketch's cell or have one of these polygons.
 inline fn Contents.list(self, drawn: Sketch, holders: u64) -> List<Match> {
+  proved require drawn.has_lists(@lists) and drawn.slots().are_polygons(holders)
   claim every point: Point {
     if @tables().are_exact(drawn, holders, 0, point) { is_answer(result, @given, point) }
   } by {
@@ -144,13 +147,10 @@ inline fn Contents.list(self, drawn: Sketch, holders: u64) -> List<Match> {
 }
 
 simd fn Contents.merge(self, drawn: Sketch, holders: u64, touched: u64) -> List<Match> {
-  spec are_listed = drawn.has_lists(@lists) and drawn.slots().are_polygons(holders)
-
+  proved require drawn.has_lists(@lists) and drawn.slots().are_polygons(holders)
   claim is_tidy(result)
-  claim if are_listed {
-    every reserve: u32 {
-      lists.verdict(result, reserve) == drawn.verdict_of(holders, touched, 64, @lists, reserve)
-    }
+  claim every reserve: u32 {
+    lists.verdict(result, reserve) == drawn.verdict_of(holders, touched, 64, @lists, reserve)
   }
 
   var matches = List<Match>()
@@ -159,11 +159,9 @@ simd fn Contents.merge(self, drawn: Sketch, holders: u64, touched: u64) -> List<
   spec var left = holders
   for slot in Bits(holders) {
     invariant left == _rest.left and left & ~holders == 0
-    invariant if are_listed {
-      every reserve: u32 {
-        lists.verdict(matches, reserve)
-          == drawn.verdict_of(holders & ~left, touched, 64, @lists, reserve)
-      }
+    invariant every reserve: u32 {
+      lists.verdict(matches, reserve)
+        == drawn.verdict_of(holders & ~left, touched, 64, @lists, reserve)
     }
 
     polygon = u64(1) << slot
@@ -179,9 +177,8 @@ simd fn Contents.merge(self, drawn: Sketch, holders: u64, touched: u64) -> List<
 }
 
 fn Contents.find_listed(self, leaf: Listed, cell: Cell, point: Point) -> List<Match> {
-  claim if cell.holds(point) and @tables().is_listed_leaf(leaf, cell) {
-    is_answer(result, @given, point)
-  }
+  proved require cell.holds(point) and @tables().is_listed_leaf(leaf, cell)
+  claim is_answer(result, @given, point)
 
   var matches = List<Match>()
   matches.reserve(Int(leaf.covering.count) + leaf.runs.count / 2)

@@ -113,26 +113,21 @@ pub inline fn add_holders(
   point: Point,
   edit out: List<Match>,
 ) {
-  spec are_listed = cell.holds(point) and every run in runs { is_list(table, run.reserves) }
-
-  claim if are_listed {
-    every reserve: u32 {
-      reading = read_runs(runs, runs.size, Probe { vertices, table, cell, point, reserve })
-      verdict(out, reserve) == reading.added_to(verdict(old out, reserve))
-    }
+  proved require cell.holds(point) and every run in runs { is_list(table, run.reserves) }
+  claim every reserve: u32 {
+    reading = read_runs(runs, runs.size, Probe { vertices, table, cell, point, reserve })
+    verdict(out, reserve) == reading.added_to(verdict(old out, reserve))
   }
 
   var is_admitted = false, touches_ring = false
   var is_held = true, touches_polygon = false
   for i, run in runs {
-    invariant if are_listed {
-      every reserve: u32 {
-        reading = read_runs(runs, i, Probe { vertices, table, cell, point, reserve })
-        reading.ring == Crossings { is_odd: is_admitted, touches: touches_ring }
-          and reading.is_held == is_held
-          and reading.touches == touches_polygon
-          and verdict(out, reserve) == reading.added_to(verdict(old out, reserve))
-      }
+    invariant every reserve: u32 {
+      reading = read_runs(runs, i, Probe { vertices, table, cell, point, reserve })
+      reading.ring == Crossings { is_odd: is_admitted, touches: touches_ring }
+        and reading.is_held == is_held
+        and reading.touches == touches_polygon
+        and verdict(out, reserve) == reading.added_to(verdict(old out, reserve))
     }
 
     crossings = count_crossings(run.path(vertices), cell, point)

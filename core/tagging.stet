@@ -29,10 +29,9 @@ const part_count = 16
 const min_part_bits = 12
 
 pub fn tag(contents: Contents, points: [Point]) -> Answers {
+  proved require contents.is_exact()
   claim every i, point in points {
-    if contents.is_exact() {
-      result.list(i) is some(list) and is_answer(list, contents.given, point)
-    }
+    result.list(i) is some(list) and is_answer(list, contents.given, point)
   }
 
   part_bits = (points.size / part_count / 2).bit_width().clamp(min_part_bits, answers.max_part_bits)
@@ -50,11 +49,9 @@ pub fn tag(contents: Contents, points: [Point]) -> Answers {
   parts = parallel.map_parts(edit words, bounds, (part, edit part_words) => {
     invariant made.size == part
     invariant every i in 0..bounds[part] {
-      if contents.is_exact() {
-        i >> part_bits < part
-          and made[i >> part_bits].list(words[i], shared) is some(list)
-          and is_answer(list, contents.given, points[i])
-      }
+      i >> part_bits < part
+        and made[i >> part_bits].list(words[i], shared) is some(list)
+        and is_answer(list, contents.given, points[i])
     }
 
     own = tag_and_adopt(
@@ -78,18 +75,15 @@ fn tag_and_adopt(
   edit words: [Word],
 ) -> OwnLists {
   require words.size == points.size
+  proved require contents.is_exact()
   claim every i, point in points {
-    if contents.is_exact() {
-      result.list(words[i], if copies_table { contents.lists } else { [] }) is some(list)
-        and is_answer(list, contents.given, point)
-    }
+    result.list(words[i], if copies_table { contents.lists } else { [] }) is some(list)
+      and is_answer(list, contents.given, point)
   }
 
   var own = tag_part(contents, points, edit words)
   prove every i, point in points {
-    if contents.is_exact() {
-      own.list(words[i], contents.lists) is some(list) and is_answer(list, contents.given, point)
-    }
+    own.list(words[i], contents.lists) is some(list) and is_answer(list, contents.given, point)
   } by {
     unfold is_tag(words[i], own, contents, point)
   }
@@ -103,16 +97,13 @@ const min_group_size = 16
 
 fn tag_part(contents: Contents, points: [Point], edit words: [Word]) -> OwnLists {
   require words.size == points.size
-  claim every i, point in points {
-    if contents.is_exact() { is_tag(words[i], result, contents, point) }
-  }
+  proved require contents.is_exact()
+  claim every i, point in points { is_tag(words[i], result, contents, point) }
 
   var own = OwnLists()
   if points.size < min_group_size {
     for i, point in points {
-      invariant every k in 0..i {
-        if contents.is_exact() { is_tag(words[k], own, contents, points[k]) }
-      }
+      invariant every k in 0..i { is_tag(words[k], own, contents, points[k]) }
 
       spec before = own
       words[i] = find_alone(contents, point, edit own)
@@ -125,10 +116,8 @@ fn tag_part(contents: Contents, points: [Point], edit words: [Word]) -> OwnLists
   var stages = Stages {}, chosen = Chosen {}, unions = Unions()
   proof { unfold are_stored(unions, own, contents) }
   for start in 0..points.size by group_size {
-    invariant if contents.is_exact() { are_stored(unions, own, contents) }
-    invariant every k in 0..min(start, points.size) {
-      if contents.is_exact() { is_tag(words[k], own, contents, points[k]) }
-    }
+    invariant are_stored(unions, own, contents)
+    invariant every k in 0..min(start, points.size) { is_tag(words[k], own, contents, points[k]) }
 
     end = min(start + group_size, points.size)
     spec before = own
@@ -142,9 +131,7 @@ fn tag_part(contents: Contents, points: [Point], edit words: [Word]) -> OwnLists
       edit words[start..end],
     )
     proof tags_are_kept(own, before, contents)
-    prove every k in start..end {
-      if contents.is_exact() { is_tag(words[k], own, contents, points[k]) }
-    } by {
+    prove every k in start..end { is_tag(words[k], own, contents, points[k]) } by {
       prove words[start..end][k - start] == words[k] and points[start..end][k - start] == points[k]
     }
   }
@@ -162,29 +149,22 @@ inline fn Stages.tag_group(
   edit own: OwnLists,
   edit words: [Word],
 ) {
-  spec is_ready = contents.is_exact() and are_stored(old unions, old own, contents)
-
   require words.size == points.size <= group_size
-  claim own.keeps(old own) and if is_ready { are_stored(unions, own, contents) }
-  claim every i, point in points {
-    if is_ready { is_tag(words[i], own, contents, point) }
-  }
+  proved require contents.is_exact() and are_stored(unions, own, contents)
+  claim own.keeps(old own) and are_stored(unions, own, contents)
+  claim every i, point in points { is_tag(words[i], own, contents, point) }
 
   @located.set(contents.tree, points)
   @view_leaves(contents, points.size, next_points)
   @find_doubts(contents, points.size, edit chosen)
-  prove if is_ready {
-    @are_located(contents, points)
-      and @are_viewed(contents, points.size)
-      and @have_doubts(contents, points.size)
-  }
+  prove @are_located(contents, points)
+    and @are_viewed(contents, points.size)
+    and @have_doubts(contents, points.size)
 
   @find_holders(contents, points)
   @set_words(contents, proof_only(points), edit words, edit chosen)
   proof tags_are_kept(own, OwnLists(), contents)
-  prove if is_ready {
-    @have_holders(contents, points) and @have_words(contents, points, words, own, chosen)
-  }
+  prove @have_holders(contents, points) and @have_words(contents, points, words, own, chosen)
 
   @unite(contents, proof_only(points), edit chosen, edit unions, edit own, edit words)
   spec united = own
@@ -197,8 +177,9 @@ inline fn Stages.tag_group(
 }
 
 simd fn find_alone(contents: Contents, point: Point, edit own: OwnLists) -> Word {
+  proved require contents.is_exact()
   claim own.keeps(old own)
-  claim if contents.is_exact() { is_tag(result, own, contents, point) }
+  claim is_tag(result, own, contents, point)
 
   matches = contents.find(point)
   word = own.add(matches)
@@ -291,7 +272,8 @@ simd fn Stages.view_leaves(edit self, contents: Contents, size: GroupSize, next_
 
 // Lists the unsure edges, and asks for their vertices.
 simd fn Stages.find_doubts(edit self, contents: Contents, size: GroupSize, edit chosen: Chosen) {
-  claim if @are_viewed(contents, size) { @have_doubts(contents, size) }
+  proved require @are_viewed(contents, size)
+  claim @have_doubts(contents, size)
 
   simd512.enable()
   for i in 0..size {
@@ -335,9 +317,7 @@ simd fn Stages.find_doubts(edit self, contents: Contents, size: GroupSize, edit 
     }
   }
 
-  prove every i in 0..size {
-    if @are_viewed(contents, size) { @has_doubts(contents, i) }
-  } by {
+  prove every i in 0..size { @has_doubts(contents, i) } by {
     (offset, scale) = (@located.offsets[i], @located.leaves[i].scale)
     a_listed_leaf_is_unsure(
       @leaf(contents, i),
@@ -351,14 +331,11 @@ simd fn Stages.find_doubts(edit self, contents: Contents, size: GroupSize, edit 
 
 // Counts the unsure edges into the views' parities, and then finds who holds each point.
 simd fn Stages.find_holders(edit self, contents: Contents, points: [Point]) {
-  spec is_ready = (old self).are_located(contents, points)
-    and (old self).are_viewed(contents, points.size)
-    and (old self).have_doubts(contents, points.size)
-
   require points.size <= group_size
-  claim if is_ready {
-    @have_holders(contents, points) and @have_entries(contents, points.size)
-  }
+  proved require @are_located(contents, points)
+    and @are_viewed(contents, points.size)
+    and @have_doubts(contents, points.size)
+  claim @have_holders(contents, points) and @have_entries(contents, points.size)
 
   simd512.enable()
   vertices = contents.vertices[..]
@@ -407,14 +384,12 @@ simd fn Stages.find_holders(edit self, contents: Contents, points: [Point]) {
   }
 
   for i in 0..points.size {
-    invariant if is_ready {
-      @have_holders(contents, points[..i]) and @have_entries(contents, i)
-    }
+    invariant @have_holders(contents, points[..i]) and @have_entries(contents, i)
 
     view = @views.at(i)
     @holders[i] = view.slots.holders(view.tally())
     @through[i] = view.slots.polygons_through(@holders[i])
-    proof if is_ready {
+    proof {
       (offset, scale) = (@located.offsets[i], @located.leaves[i].scale)
       a_listed_leaf_is_unsure(
         @leaf(contents, i),
@@ -450,12 +425,11 @@ simd fn Stages.set_words(
   edit words: [Word],
   edit chosen: Chosen,
 ) {
-  spec is_ready = (old self).have_holders(contents, points)
-    and (old self).have_entries(contents, points.size)
-    and (old words).size == points.size
-
   require words.size <= group_size
-  claim if is_ready { @have_words(contents, points, words, OwnLists(), chosen) }
+  proved require @have_holders(contents, points)
+    and @have_entries(contents, points.size)
+    and words.size == points.size
+  claim @have_words(contents, points, words, OwnLists(), chosen)
 
   simd512.enable()
   bytes = contents.tree.bytes[..]
@@ -471,15 +445,13 @@ simd fn Stages.set_words(
 
   for i in 0..words.size {
     invariant every k in 0..i {
-      if is_ready and @is_rare[k] == 0 and @flags[k] == 0 {
-        is_tag(words[k], OwnLists(), contents, points[k])
-      }
+      if @is_rare[k] == 0 and @flags[k] == 0 { is_tag(words[k], OwnLists(), contents, points[k]) }
     }
 
     word = word_of(Entry { start: @entry_starts[i], size: @entry_sizes[i] })
     words[i] = word else 0
     @flags[i] = u8((word is none) | (all_but_first(@holders[i]) != 0))
-    proof if is_ready and @is_rare[i] == 0 and @flags[i] == 0 {
+    proof if @is_rare[i] == 0 and @flags[i] == 0 {
       unfold are_holders(@holders[i], @leaf(contents, i), contents, points[i])
       an_entry_is_in_its_leaf(bytes, @located.starts[i], @holders[i])
       an_entry_is_a_tag(contents, @leaf(contents, i), @holders[i], points[i], words[i])
@@ -501,20 +473,17 @@ simd fn Stages.unite(
   edit own: OwnLists,
   edit words: [Word],
 ) {
-  spec is_ready = (old self).have_holders(contents, points)
-    and (old self).have_words(contents, points, old words, old own, old chosen)
-    and are_stored(old known, old own, contents)
-
+  proved require @have_holders(contents, points)
+    and @have_words(contents, points, words, own, chosen)
+    and are_stored(known, own, contents)
   claim own.keeps(old own)
-  claim if is_ready {
-    @have_words(contents, points, words, own, Chosen {}) and are_stored(known, own, contents)
-  }
+  claim @have_words(contents, points, words, own, Chosen {}) and are_stored(known, own, contents)
 
   if chosen.count == 0 { return }
 
   bytes = contents.tree.bytes[..]
   known.make_room(chosen.count)
-  prove if is_ready { are_stored(known, own, contents) }
+  prove are_stored(known, own, contents)
   var kept = 0
   for k in 0..chosen.count {
     invariant 0 <= kept <= k and chosen.count == (old chosen).count
@@ -527,9 +496,7 @@ simd fn Stages.unite(
 
     invariant every j in 0..kept {
       p = chosen.positions[j]
-      if is_ready {
-        p < points.size and (@is_rare[p] != 0 or is_union_for(@unions[p], contents, points[p]))
-      }
+      p < points.size and is_union_for(@unions[p], contents, points[p])
     }
 
     i = chosen.positions[k]
@@ -540,9 +507,10 @@ simd fn Stages.unite(
     words_of =
       (word_of(drawn.entry(@holders[i])), word_of(drawn.entry(second)), word_of(drawn.entry(third)))
 
-    if second != 0 and all_but_first(third) == 0 and words_of is (some(a), some(b), some(c)) {
+    is_simple = @is_rare[i] == 0 and second != 0 and all_but_first(third) == 0
+    if is_simple and words_of is (some(a), some(b), some(c)) {
       @unions[i] = Union { first: a, second: b, third: c }
-      proof if is_ready and @is_rare[i] == 0 {
+      proof {
         three_entries_are_a_union(contents, drawn, @holders[i], points[i], @unions[i])
       }
 
@@ -556,9 +524,9 @@ simd fn Stages.unite(
   chosen.count = kept
   var matches = List<Match>()
   for k, i in chosen.all() {
-    invariant own.keeps(old own) and if is_ready { are_stored(known, own, contents) }
+    invariant own.keeps(old own) and are_stored(known, own, contents)
     invariant every p, point in points {
-      if is_ready and @is_rare[p] == 0 {
+      if @is_rare[p] == 0 {
         is_tag(words[p], own, contents, point) or any j in k..kept { chosen.positions[j] == p }
       }
     }
@@ -577,16 +545,18 @@ inline fn word_for(
   edit own: OwnLists,
   edit matches: List<Match>,
 ) -> Word {
-  spec were_stored = are_stored(old known, old own, contents)
-
+  proved require are_stored(known, own, contents)
+    and any point: Point { is_union_for(union, contents, point) }
   claim own.keeps(old own)
-  claim if were_stored { are_stored(known, own, contents) }
+  claim are_stored(known, own, contents)
   claim every point: Point {
-    if were_stored and is_union_for(union, contents, point) { is_tag(result, own, contents, point) }
+    if is_union_for(union, contents, point) { is_tag(result, own, contents, point) }
   }
 
   proof { unfold are_stored(known, own, contents) }
   if known.get(union) is some(word) { return word }
+
+  proof a_union_has_lists(union, contents)
 
   matches.clear()
   lists.add(contents.lists, Span.unpack(union.first), false, edit matches)
@@ -618,22 +588,16 @@ simd fn Stages.find_rare(
   edit own: OwnLists,
   edit words: [Word],
 ) {
-  spec is_ready =
-    contents.is_exact() and (old self).have_words(contents, points, old words, old own, Chosen {})
-
+  proved require contents.is_exact() and @have_words(contents, points, words, own, Chosen {})
   claim own.keeps(old own)
-  claim every i, point in points {
-    if is_ready { is_tag(words[i], own, contents, point) }
-  }
+  claim every i, point in points { is_tag(words[i], own, contents, point) }
 
   chosen.set(@is_rare, points.size)
   for k, i in chosen.all() {
     invariant own.keeps(old own)
     invariant every p, point in points {
-      if is_ready {
-        is_tag(words[p], own, contents, point)
-          or any j in k..chosen.count { chosen.positions[j] == p }
-      }
+      is_tag(words[p], own, contents, point)
+        or any j in k..chosen.count { chosen.positions[j] == p }
     }
 
     spec before = own

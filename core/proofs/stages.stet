@@ -230,3 +230,10 @@ proof fn a_packed_entry_is_whole(table: [Match], leaf: Sketch, polygons: u64, wo
   prove leaf.first_entry(polygons).is_whole()
     and Span.unpack(word) == leaf.first_entry(polygons).span()
 }
+
+proof fn a_union_has_lists(union: Union, contents: Contents) {
+  require any point: Point { is_union_for(union, contents, point) }
+  claim is_list(contents.lists, Span.unpack(union.first))
+    and is_list(contents.lists, Span.unpack(union.second))
+    and is_list(contents.lists, Span.unpack(union.third))
+}
