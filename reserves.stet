@@ -39,12 +39,16 @@ pub fn Index.new(reserves: [Reserve], options: Options = Options {}) -> Index fa
 // Returns the reserves that contain a point, in the order that they were given.
 pub simd fn Index.find(self, point: Point) -> List<Match> {
   claim is_answer(result, @reserves(), point)
+  claim never panics
+  claim terminates
 
   @contents.find(point)
 }
 
 // Finds the reserves of many points at once, on all cores.
 pub fn Index.tag(self, points: [Point]) -> Tags {
+  claim never panics
+  claim terminates
   claim result.size == points.size
   claim every i, point in points {
     result.matches(i) is some(matches) and is_answer(matches, @reserves(), point)
@@ -55,6 +59,7 @@ pub fn Index.tag(self, points: [Point]) -> Tags {
 
 // The reserves of each of a list of points.
 pub type Tags { pub readonly size: Size, answers: Answers }
+  claim every position in 0..@size { @answers.list(position) is not none }
 
 // For proofs, what `at` returns.
 pub spec fn Tags.matches(self, position: Int) -> [Match]? { @answers.list(position) }
@@ -62,7 +67,8 @@ pub spec fn Tags.matches(self, position: Int) -> [Match]? { @answers.list(positi
 // Returns what `find` does for the point at this position.
 pub inline fn Tags.at(self, position: Int) -> [Match] {
   require 0 <= position < @size
-  claim if @matches(position) is some(matches) { result == matches }
+  claim @matches(position) == result
+  claim never panics
 
   @answers.at(position)
 }

@@ -59,6 +59,9 @@ pub proof fn a_packed_span_is_a_word(own: OwnLists, word: Word, shared: [Match])
   unfold own.list(word, shared)
 }
 
+// A bound on the number of lists that have been added.
+pub spec fn OwnLists.count(self) -> Int { @unpacked.size }
+
 pub spec fn is_own(word: Word) -> Bool { word >= own_bit }
 
 pub proof fn an_own_word_needs_no_table(own: OwnLists, word: Word, shared: [Match]) {
@@ -70,7 +73,9 @@ pub proof fn an_own_word_needs_no_table(own: OwnLists, word: Word, shared: [Matc
 }
 
 pub fn OwnLists.add(edit self, list: [Match]) -> Word {
-  claim is_own(result) and @keeps(old self)
+  proved require @count() < 1 << (31 - count_bits)
+  claim never panics
+  claim is_own(result) and @keeps(old self) and @count() <= (old self).count() + 1
   claim @list(result, []) == list by { unfold @list(result, []) }
 
   start = @table.size
@@ -83,17 +88,23 @@ pub fn OwnLists.add(edit self, list: [Match]) -> Word {
 
 // Copies in the lists of the index's table that these words name, so that they no longer need it.
 pub fn OwnLists.adopt(edit self, shared: [Match], edit words: [Word]) {
+  proved require @count() + words.size <= 1 << (31 - count_bits)
+    and every word in words { @list(word, shared) is not none }
+  claim never panics
   claim every i in 0..words.size {
     if (old self).list((old words)[i], shared) is some(list) { @list(words[i], []) == list }
   }
 
   for i in 0..words.size {
-    invariant @keeps(old self) and every k in i..words.size { words[k] == (old words)[k] }
+    invariant @keeps(old self)
+      and @count() <= (old self).count() + i
+      and every k in i..words.size { words[k] == (old words)[k] }
     invariant every k in 0..i {
       if (old self).list((old words)[k], shared) is some(list) { @list(words[k], []) == list }
     }
 
     spec (before, word) = (self, words[i])
+    proof { unfold (old self).list(word, shared) }
     if words[i] < own_bit { words[i] = @add(Span.unpack(words[i]).of(shared)) }
     prove every k in 0..i {
       if before.list(words[k], []) is some(list) { @list(words[k], []) == list }
@@ -109,8 +120,8 @@ pub fn OwnLists.adopt(edit self, shared: [Match], edit words: [Word]) {
   }
 }
 
-// A word has to have room for two positions in `unpacked` for each point of a part.
-pub const max_part_bits = 30 - count_bits
+// A word has to have room for three positions in `unpacked` for each point of a part.
+pub const max_part_bits = 29 - count_bits
 
 pub type Answers {
   words: List<Word>,
@@ -171,7 +182,18 @@ pub spec fn Answers.list(self, position: Int) -> [Match]? {
 }
 
 pub inline fn Answers.at(self, position: Size) -> [Match] {
+  proved require @list(position) is not none
+  claim never panics
   claim if @list(position) is some(list) { result == list } by {
+    unfold @list(position)
+    at = position >> @part_bits
+    unfold OwnLists { table: @tables[at + 1], unpacked: @unpacked[at] }.list(
+      @words[position],
+      @tables[0],
+    )
+  }
+
+  proof {
     unfold @list(position)
     at = position >> @part_bits
     unfold OwnLists { table: @tables[at + 1], unpacked: @unpacked[at] }.list(

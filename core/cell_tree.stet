@@ -144,8 +144,11 @@ pub data Place { number: u32 = 0, scale: u32 where it <= 32 = 0 }
 
 // Returns a cell that holds a point of the root, and is close above the point's leaf.
 pub inline fn CellTree.shortcut(self, offset: Offset) -> Place {
+  proved require @has_shortcut(offset)
+  claim never panics
   claim result == @shortcut_to(offset)
 
+  proof { unfold @has_shortcut(offset) }
   tile = @tiles[@squares[@top.position(offset)]]
   shortcut = @shortcuts[tile.origin + tile.grid.position(offset)]
   Place { number: tile.first_number + (shortcut >> 6), scale: shortcut & 63 }
@@ -169,8 +172,10 @@ pub inline fn CellTree.prefetch(self, place: Place) { @blocks.prefetch(place.num
 
 // Does the same with no branch, or returns the cell itself if it's a leaf.
 pub inline fn CellTree.quarter_or_self(self, place: Place, offset: Offset) -> Place {
+  proved require @can_go_under(place, offset)
+  claim never panics
   claim result == @step(place, offset)
-  claim result.scale == place.scale - Int(@is_split(place))
+  claim result.scale == place.scale - Int(@is_split(place)) and @can_go_under(result, offset)
 
   is_split = @is_split(place)
   first = @blocks[place.number >> 6].first_quarter_of(place.number)
@@ -180,11 +185,14 @@ pub inline fn CellTree.quarter_or_self(self, place: Place, offset: Offset) -> Pl
 
 // Returns the leaf that holds a point of the root.
 pub inline fn CellTree.locate(self, offset: Offset) -> Place {
-  claim result == @leaf_of(offset)
+  proved require @can_descend(offset)
+  claim never panics
+  claim result == @leaf_of(offset) and @has_place(result)
+  claim terminates
 
   var place = @shortcut(offset)
   while @is_split(place) {
-    invariant @leaf_under(place, offset) == @leaf_of(offset)
+    invariant @leaf_under(place, offset) == @leaf_of(offset) and @can_go_under(place, offset)
 
     place = @quarter(place, offset)
   }
@@ -194,6 +202,8 @@ pub inline fn CellTree.locate(self, offset: Offset) -> Place {
 
 // Returns where a leaf's bytes start.
 pub inline fn CellTree.start_of(self, leaf: Place) -> Size {
+  proved require @has_place(leaf)
+  claim never panics
   claim result == @start_at(leaf)
 
   @blocks[leaf.number >> 6].start_of(leaf.number)

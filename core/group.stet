@@ -30,7 +30,7 @@ pub spec fn Chosen.is_ordered(self) -> Bool {
 // Chooses those of the first `size` points whose flag is set.
 pub inline fn Chosen.set(edit self, flags: Each<u8>, size: GroupSize) {
   claim every i in 0..group_size { @has(i) == (i < size and flags[i] != 0) }
-  claim @is_ordered()
+  claim @is_ordered() and @count <= size
   claim never panics
 
   var count = 0
@@ -84,7 +84,7 @@ spec fn are_chosen(
   next: Int,
   end: Int,
 ) -> Bool {
-  0 <= count <= next <= group_size
+  0 <= count <= next <= min(size, group_size)
     and (every j in 0..count {
       positions[j] < next and positions[j] < size and flags[positions[j]] != 0
     })

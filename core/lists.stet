@@ -174,6 +174,7 @@ pub spec fn is_union(table: [Match], list: Span, a: Span, b: Span) -> Bool {
 // Adds the reserves of one of the table's lists.
 pub inline fn add(table: [Match], list: Span, is_on_boundary: Bool, edit out: List<Match>) {
   proved require is_list(table, list)
+  claim never panics
   claim every reserve: u32 {
     verdict(out, reserve)
       == verdict(old out, reserve).with_polygon(owns(table, list, reserve), is_on_boundary)

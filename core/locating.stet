@@ -42,7 +42,10 @@ spec fn Located.has_or_defers(
 
 pub simd fn Located.set(edit self, tree: CellTree, points: [Point]) {
   require points.size <= group_size
+  proved require tree.is_whole() and tree.ends_in_zeros()
+  claim never panics
   claim every i, point in points { @has(i, tree, point) }
+  claim terminates
 
   @follow_tracks(tree, points)
   spec tracked = self
@@ -71,8 +74,14 @@ inline fn descend(
   edit descending: Chosen,
   edit leaves: Each<Place>,
 ) {
+  proved require every k in 0..chosen.count { tree.can_descend(offsets[chosen.positions[k]]) }
+  claim never panics
   claim every i in 0..group_size {
     leaves[i] == if chosen.has(i) { tree.leaf_of(offsets[i]) } else { (old leaves)[i] }
+  }
+
+  claim every i in 0..group_size {
+    if chosen.has(i) { tree.has_place(leaves[i]) }
   }
 
   claim terminates
@@ -97,7 +106,7 @@ inline fn descend(
 
     invariant every i in 0..group_size {
       if chosen.has(i) {
-        tree.leaf_under(leaves[i], offsets[i]) == tree.leaf_of(offsets[i])
+        tree.is_on_the_way(leaves[i], offsets[i])
           and (descending.has(i) or leaves[i] == tree.leaf_of(offsets[i]))
       } else {
         leaves[i] == (old leaves)[i]
@@ -121,7 +130,7 @@ inline fn descend(
 
       invariant every p in 0..group_size {
         if chosen.has(p) {
-          tree.leaf_under(leaves[p], offsets[p]) == tree.leaf_of(offsets[p])
+          tree.is_on_the_way(leaves[p], offsets[p])
             and ((any j in 0..kept { descending.positions[j] == p })
               or (any j in seen..before.count { before.positions[j] == p })
               or leaves[p] == tree.leaf_of(offsets[p]))
@@ -146,6 +155,8 @@ inline fn descend(
 // the others as `scattered`.
 inline fn Located.follow_tracks(edit self, tree: CellTree, points: [Point]) {
   require points.size <= group_size
+  proved require tree.is_whole() and tree.ends_in_zeros()
+  claim never panics
   claim @has_or_defers(@scattered, tree, points, points.size)
 
   root = tree.root

@@ -40,7 +40,7 @@ pub spec fn Contents.tables(self) -> Tables {
 pub spec fn Contents.is_exact(self) -> Bool {
   opaque
 
-  @tree.ends_in_zeros() and every point: Point {
+  @tree.ends_in_zeros() and @tree.is_whole() and every point: Point {
     if @tree.root.holds(point) {
       leaf = @tree.leaf_of(@tree.root.offset_of(point))
       @has_leaf(@tree.start_at(leaf), leaf.scale, point)
@@ -71,8 +71,10 @@ pub spec fn Contents.is_leaf(self, drawn: Sketch, scale: Scale, point: Point) ->
 // line.
 pub inline fn Contents.find(self, point: Point) -> List<Match> {
   proved require @is_exact()
+  claim never panics
   claim is_answer(result, @given, point)
 
+  proof a_point_has_a_leaf(self, point)
   offset = @tree.root.offset_of(point)
   if not @tree.root.reaches(offset) { return [] }
 
@@ -80,7 +82,7 @@ pub inline fn Contents.find(self, point: Point) -> List<Match> {
   start = @tree.start_of(place)
   sketch.prefetch(@tree.bytes, start)
   drawn = Sketch.at(@tree.bytes, start)
-  proof { a_point_has_a_leaf(self, point) }
+
   prove @is_leaf(drawn, place.scale, point)
 
   (column, row) = (pixel_at(offset.x, place.scale), pixel_at(offset.y, place.scale))
@@ -97,7 +99,13 @@ pub inline fn Contents.find(self, point: Point) -> List<Match> {
 
 simd fn Contents.find_near_edge(self, drawn: Sketch, scale: Scale, point: Point) -> List<Match> {
   proved require @is_leaf(drawn, scale, point)
+  claim never panics
   claim is_answer(result, @given, point)
+
+  proof {
+    unfold @is_leaf(drawn, scale, point)
+    unfold @tables().is_leaf(drawn, @tree.root.part_at(point, scale))
+  }
 
   if is_listed(drawn.bytes) {
     return @find_listed(Listed.read(drawn.bytes), @tree.root.part_holding(point, scale), point)
@@ -105,6 +113,7 @@ simd fn Contents.find_near_edge(self, drawn: Sketch, scale: Scale, point: Point)
 
   offset = @tree.root.offset_of(point)
   view = drawn.view(pixel_at(offset.x, scale), pixel_at(offset.y, scale))
+  proof sketch.a_drawn_sketch_has_vertices(drawn, @tree.root.part_at(point, scale), @vertices)
   tally = drawn.exact_tally(view, point, @vertices)
   holders = view.slots.holders(tally)
   proof {
@@ -126,6 +135,7 @@ simd fn Contents.find_near_edge(self, drawn: Sketch, scale: Scale, point: Point)
 // Returns the reserves that cover a sketch's cell or have one of these polygons.
 inline fn Contents.list(self, drawn: Sketch, holders: u64) -> List<Match> {
   proved require drawn.has_lists(@lists) and drawn.slots().are_polygons(holders)
+  claim never panics
   claim every point: Point {
     if @tables().are_exact(drawn, holders, 0, point) { is_answer(result, @given, point) }
   } by {
@@ -138,6 +148,8 @@ inline fn Contents.list(self, drawn: Sketch, holders: u64) -> List<Match> {
 
   entry = drawn.entry(holders)
   if (all_but_first(holders) != 0) | (not entry.is_whole()) { return @merge(drawn, holders, 0) }
+  proof if holders != 0 { prove has_bit(holders, holders.trailing_zeros()) }
+  proof lists.a_list_is_an_answer(@lists, entry.span())
   if entry.size > 1 { return entry.span().of(@lists).list() }
 
   // A list of one reserve starts at that reserve. Whether there is one can't be predicted.
@@ -148,6 +160,7 @@ inline fn Contents.list(self, drawn: Sketch, holders: u64) -> List<Match> {
 
 simd fn Contents.merge(self, drawn: Sketch, holders: u64, touched: u64) -> List<Match> {
   proved require drawn.has_lists(@lists) and drawn.slots().are_polygons(holders)
+  claim never panics
   claim is_tidy(result)
   claim every reserve: u32 {
     lists.verdict(result, reserve) == drawn.verdict_of(holders, touched, 64, @lists, reserve)
@@ -178,6 +191,7 @@ simd fn Contents.merge(self, drawn: Sketch, holders: u64, touched: u64) -> List<
 
 fn Contents.find_listed(self, leaf: Listed, cell: Cell, point: Point) -> List<Match> {
   proved require cell.holds(point) and @tables().is_listed_leaf(leaf, cell)
+  claim never panics
   claim is_answer(result, @given, point)
 
   var matches = List<Match>()
@@ -194,7 +208,7 @@ pub proof fn a_point_has_a_leaf(contents: Contents, point: Point) {
 
   require contents.is_exact()
 
-  claim tree.ends_in_zeros()
+  claim tree.ends_in_zeros() and tree.is_whole()
   claim if tree.root.holds(point) {
     contents.has_leaf(tree.start_at(leaf), leaf.scale, point)
   } else {

@@ -48,6 +48,7 @@ pub data Crossings { is_odd: Bool, touches: Bool }
 // it touches the point.
 pub inline fn count_crossings(path: [Point], cell: Cell, point: Point) -> Crossings {
   require not path.is_empty()
+  claim never panics
   claim result.is_odd == flips_up_to(path, path.size - 1, cell, point)
   claim result.touches == any i in 1..path.size { is_on_edge(path[i - 1], path[i], point) }
 
@@ -113,7 +114,8 @@ pub inline fn add_holders(
   point: Point,
   edit out: List<Match>,
 ) {
-  proved require cell.holds(point) and every run in runs { is_list(table, run.reserves) }
+  proved require cell.holds(point) and are_in_cell(runs, cell, vertices, table)
+  claim never panics
   claim every reserve: u32 {
     reading = read_runs(runs, runs.size, Probe { vertices, table, cell, point, reserve })
     verdict(out, reserve) == reading.added_to(verdict(old out, reserve))
@@ -128,6 +130,11 @@ pub inline fn add_holders(
         and reading.is_held == is_held
         and reading.touches == touches_polygon
         and verdict(out, reserve) == reading.added_to(verdict(old out, reserve))
+    }
+
+    prove run.start + run.edge_count < vertices.size by {
+      unfold is_met(cell, vertices, run.start + run.edge_count - 1)
+      prove is_met(cell, vertices, run.start + run.edge_count - 1)
     }
 
     crossings = count_crossings(run.path(vertices), cell, point)

@@ -124,6 +124,11 @@ pub proof fn one_bit_is_visited(mask: u64, left: u64, slot: Int) {
   }
 }
 
+pub proof fn one_bit_is_taken(mask: u64, left: u64, slot: Slot) {
+  require left != 0, slot == left.trailing_zeros()
+  claim mask ^ all_but_first(left) == (mask ^ left) ^ (u64(1) << slot)
+}
+
 // Removes the first run of some edges, and returns its first edge and its number of edges.
 pub inline fn take_run(edit edges: u64) -> (Slot, Int) {
   require edges != 0

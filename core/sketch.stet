@@ -42,6 +42,7 @@ const last_pixel: Pixel = 127
 
 // Returns the pixel of a place in a cell, from its offset in that cell or any that holds it.
 pub inline fn pixel_at(offset: u32, scale: Scale) -> Pixel {
+  claim never panics
   claim result == pixel_in(offset % (1 << scale), 0, scale) by { cases scale }
 
   i8(max(((Int(offset) << 8) >> scale) & 255, 1) - 128)
@@ -49,6 +50,7 @@ pub inline fn pixel_at(offset: u32, scale: Scale) -> Pixel {
 
 // Does what `pixel_at` does, in 32-bit lanes, for a vertex that may be outside the cell.
 inline fn vertex_pixel(place: i32, low: i32, high: i32, scale: Scale) -> Pixel {
+  claim never panics
   claim if low <= place <= high and high - low < 1 << scale {
     result == pixel_at(u32(place - low), scale)
   }
@@ -439,6 +441,8 @@ pub inline fn Sketch.slots(self) -> Slots {
 // Returns the entry of the first of some polygons, which are given by their last slots. For none,
 // it's the entry of the covering reserves.
 pub inline fn Sketch.entry(self, polygons: u64) -> Entry {
+  proved require @has_entries()
+  claim never panics
   claim result == @first_entry(polygons)
 
   slots = @slots()
@@ -450,7 +454,13 @@ pub inline fn Sketch.entry(self, polygons: u64) -> Entry {
 
 // Returns the reserves that have the first of some polygons.
 pub inline fn Sketch.own_reserves(self, polygons: u64) -> Span {
-  claim if polygons != 0 { result == @owners(polygons.trailing_zeros()) }
+  proved require @has_room()
+    and polygons != 0
+    and @slots().ending(polygons.trailing_zeros()) is :polygon
+  claim never panics
+  claim result == @owners(polygons.trailing_zeros())
+
+  proof a_polygon_has_a_number(@slots(), polygons.trailing_zeros())
 
   if not has_unions(@entry(0).size) { return @entry(polygons).span() }
 
@@ -462,8 +472,11 @@ pub inline fn Sketch.own_reserves(self, polygons: u64) -> Span {
 
 // Returns the position of a slot's vertex, among all of the index's.
 pub inline fn Sketch.vertex(self, slot: Slot) -> Int {
+  proved require @has_start(slot)
+  claim never panics
   claim result == @position(slot)
 
+  proof { unfold @has_start(slot) }
   run_ends = ~@slots().edges & ((u64(1) << slot) - 1)
   Int(@bytes.load_le32(@slots().starts_at() + 4 * run_ends.count_ones()))
     + slot
@@ -517,6 +530,8 @@ pub inline fn View.tally(self) -> Tally {
 
 // Counts every edge for a point of the pixel. The unsure ones need their real vertices.
 pub inline fn Sketch.exact_tally(self, view: View, point: Point, vertices: [Point]) -> Tally {
+  proved require view.slots == @slots() and @has_vertices(vertices)
+  claim never panics
   claim @is_tally(result, view, view.unsure(), point, vertices)
 
   var tally = view.tally()
@@ -525,6 +540,7 @@ pub inline fn Sketch.exact_tally(self, view: View, point: Point, vertices: [Poin
     invariant left == _rest.left and left & ~view.unsure() == 0
     invariant @is_tally(tally, view, view.unsure() & ~left, point, vertices)
 
+    proof sides.one_bit_is_visited(@slots().edges, left, slot)
     edge = test_unsure_edge(vertices, @vertex(slot), view.sides.west, slot, point)
     proof one_more_is_tested(self, view, tally, edge, left, point, vertices)
     tally = tally.plus(edge)
@@ -543,6 +559,8 @@ pub inline fn test_unsure_edge(
   slot: Slot,
   point: Point,
 ) -> Tally {
+  proved require 0 <= vertex < vertices.size - 1
+  claim never panics
   claim every k in 0..row_size {
     result.at(k)
       == if k == slot { near_edge(vertices, vertex, west, slot, point) } else { no_crossings }
@@ -574,6 +592,7 @@ inline fn Slots.starts_at(self) -> Size {
 
 // Returns the polygons up to and including the first of some, or none if there aren't any.
 pub inline fn Slots.polygons_through(self, polygons: u64) -> u64 {
+  claim never panics
   claim result.count_ones() == @first_number(polygons)
 
   prove if polygons != 0 {
@@ -586,6 +605,7 @@ pub inline fn Slots.polygons_through(self, polygons: u64) -> u64 {
 
 // Returns the last slot of each polygon that holds the point.
 pub inline fn Slots.holders(self, tally: Tally) -> u64 {
+  claim never panics
   claim if @is_nested() { @are_holders(result, tally) }
 
   (rings, polygons) = (@ring_ends(), @polygon_ends())
@@ -603,6 +623,7 @@ pub inline fn Slots.holders(self, tally: Tally) -> u64 {
 
 // Returns the last slot of each polygon that has the point on one of its rings.
 pub inline fn Slots.touched(self, tally: Tally) -> u64 {
+  claim never panics
   claim @are_touched(result, tally)
 
   prove every slot in 0..64 {

@@ -30,6 +30,7 @@ const min_part_bits = 12
 
 pub fn tag(contents: Contents, points: [Point]) -> Answers {
   proved require contents.is_exact()
+  claim never panics
   claim every i, point in points {
     result.list(i) is some(list) and is_answer(list, contents.given, point)
   }
@@ -76,6 +77,8 @@ fn tag_and_adopt(
 ) -> OwnLists {
   require words.size == points.size
   proved require contents.is_exact()
+  proved require points.size <= 1 << answers.max_part_bits
+  claim never panics
   claim every i, point in points {
     result.list(words[i], if copies_table { contents.lists } else { [] }) is some(list)
       and is_answer(list, contents.given, point)
@@ -98,11 +101,15 @@ const min_group_size = 16
 fn tag_part(contents: Contents, points: [Point], edit words: [Word]) -> OwnLists {
   require words.size == points.size
   proved require contents.is_exact()
+  proved require points.size <= 1 << answers.max_part_bits
+  claim never panics
   claim every i, point in points { is_tag(words[i], result, contents, point) }
+  claim result.count() <= 2 * points.size
 
   var own = OwnLists()
   if points.size < min_group_size {
     for i, point in points {
+      invariant own.count() <= i
       invariant every k in 0..i { is_tag(words[k], own, contents, points[k]) }
 
       spec before = own
@@ -116,6 +123,7 @@ fn tag_part(contents: Contents, points: [Point], edit words: [Word]) -> OwnLists
   var stages = Stages {}, chosen = Chosen {}, unions = Unions()
   proof { unfold are_stored(unions, own, contents) }
   for start in 0..points.size by group_size {
+    invariant own.count() <= 2 * start and unions.count <= start
     invariant are_stored(unions, own, contents)
     invariant every k in 0..min(start, points.size) { is_tag(words[k], own, contents, points[k]) }
 
@@ -151,10 +159,20 @@ inline fn Stages.tag_group(
 ) {
   require words.size == points.size <= group_size
   proved require contents.is_exact() and are_stored(unions, own, contents)
+  proved require own.count() <= 2 << answers.max_part_bits
+    and unions.count <= 1 << answers.max_part_bits
+  claim never panics
+  claim own.count() <= (old own).count() + 2 * points.size
+    and unions.count <= (old unions).count + points.size
   claim own.keeps(old own) and are_stored(unions, own, contents)
   claim every i, point in points { is_tag(words[i], own, contents, point) }
 
+  proof lookup.a_point_has_a_leaf(contents, contents.tree.root.corner)
   @located.set(contents.tree, points)
+  prove every i, point in points { is_readable(contents, @located.starts[i]) } by {
+    a_located_leaf_is_readable(contents, @located, i, point)
+  }
+
   @view_leaves(contents, points.size, next_points)
   @find_doubts(contents, points.size, edit chosen)
   prove @are_located(contents, points)
@@ -178,7 +196,10 @@ inline fn Stages.tag_group(
 
 simd fn find_alone(contents: Contents, point: Point, edit own: OwnLists) -> Word {
   proved require contents.is_exact()
+  proved require own.count() < 3 << answers.max_part_bits
+  claim never panics
   claim own.keeps(old own)
+  claim own.count() <= (old own).count() + 1
   claim is_tag(result, own, contents, point)
 
   matches = contents.find(point)
@@ -247,6 +268,8 @@ const lead = 16
 
 // Reads each point's leaf. Meanwhile it asks for the next group's points.
 simd fn Stages.view_leaves(edit self, contents: Contents, size: GroupSize, next_points: [Point]) {
+  proved require @are_readable(contents, size)
+  claim never panics
   claim @are_viewed(contents, size)
 
   bytes = contents.tree.bytes[..]
@@ -273,6 +296,8 @@ simd fn Stages.view_leaves(edit self, contents: Contents, size: GroupSize, next_
 // Lists the unsure edges, and asks for their vertices.
 simd fn Stages.find_doubts(edit self, contents: Contents, size: GroupSize, edit chosen: Chosen) {
   proved require @are_viewed(contents, size)
+  proved require @are_readable(contents, size)
+  claim never panics
   claim @have_doubts(contents, size)
 
   simd512.enable()
@@ -289,12 +314,13 @@ simd fn Stages.find_doubts(edit self, contents: Contents, size: GroupSize, edit 
   @doubts.clear()
   (bytes, vertices) = (contents.tree.bytes[..], contents.vertices[..])
   for k, i in chosen.all() {
-    invariant @have_vertices(contents)
+    invariant @have_vertices(contents, size)
     invariant every j in 0..k { @has_doubts(contents, chosen.positions[j]) }
     invariant every p in 0..group_size {
       doubted(@doubts, p) == 0 or any j in 0..k { chosen.positions[j] == p }
     }
 
+    prove chosen.has(i)
     drawn = Sketch.at(bytes, @located.starts[i])
     prove drawn == @leaf(contents, i)
     if is_listed(drawn.bytes) {
@@ -303,12 +329,27 @@ simd fn Stages.find_doubts(edit self, contents: Contents, size: GroupSize, edit 
     }
 
     prove chosen.has(i) and doubted(@doubts, i) == 0
+    proof {
+      (offset, scale) = (@located.offsets[i], @located.leaves[i].scale)
+      a_listed_leaf_is_unsure(
+        drawn,
+        @views.at(i),
+        pixel_at(offset.x, scale),
+        pixel_at(offset.y, scale),
+      )
+    }
+
     spec before = @doubts
+    spec var left = @unsure[i]
     for slot in Bits(@unsure[i]) {
-      invariant @have_vertices(contents)
-      invariant doubted(@doubts, i) == @unsure[i] ^ _rest.left
+      invariant @have_vertices(contents, size)
+      invariant left == _rest.left and left & ~drawn.slots().edges == 0
+      invariant doubted(@doubts, i) == @unsure[i] ^ left
       invariant every p in 0..group_size { p == i or doubted(@doubts, p) == doubted(before, p) }
 
+      proof sides.one_bit_is_visited(drawn.slots().edges, left, slot)
+      proof sides.one_bit_is_taken(@unsure[i], left, slot)
+      spec left = all_but_first(left)
       vertex = drawn.vertex(slot)
       vertices.prefetch(vertex)
       vertices.prefetch(vertex + 1)
@@ -335,6 +376,7 @@ simd fn Stages.find_holders(edit self, contents: Contents, points: [Point]) {
   proved require @are_located(contents, points)
     and @are_viewed(contents, points.size)
     and @have_doubts(contents, points.size)
+  claim never panics
   claim @have_holders(contents, points) and @have_entries(contents, points.size)
 
   simd512.enable()
@@ -349,7 +391,7 @@ simd fn Stages.find_holders(edit self, contents: Contents, points: [Point]) {
   for k, doubt in @doubts {
     invariant @views == Views { ..views, parities: @views.parities }
     invariant every i, point in points {
-      if @is_rare[i] == 0 and @have_vertices(contents) {
+      if @is_rare[i] == 0 {
         (old self).is_rare[i] == 0
           and is_counted(
             @views.parities[i],
@@ -366,7 +408,7 @@ simd fn Stages.find_holders(edit self, contents: Contents, points: [Point]) {
     edge = sketch.test_unsure_edge(vertices, doubt.vertex, @views.west[i], doubt.slot, points[i])
     prove @doubts[..k + 1] == @doubts[..k] + [doubt]
     proof a_doubt_is_added(@doubts[..k], doubt)
-    proof if @is_rare[i] == 0 and @have_vertices(contents) and edge.touches == 0 {
+    proof if @is_rare[i] == 0 and edge.touches == 0 {
       a_doubt_is_counted(
         @views.parities[i],
         @leaf(contents, i),
@@ -429,6 +471,9 @@ simd fn Stages.set_words(
   proved require @have_holders(contents, points)
     and @have_entries(contents, points.size)
     and words.size == points.size
+  proved require @are_readable(contents, words.size)
+  claim never panics
+  claim chosen.count <= points.size
   claim @have_words(contents, points, words, OwnLists(), chosen)
 
   simd512.enable()
@@ -476,7 +521,13 @@ simd fn Stages.unite(
   proved require @have_holders(contents, points)
     and @have_words(contents, points, words, own, chosen)
     and are_stored(known, own, contents)
+  proved require @are_readable(contents, points.size)
+    and own.count() <= 2 << answers.max_part_bits
+    and known.count <= 1 << answers.max_part_bits
+  claim never panics
   claim own.keeps(old own)
+  claim own.count() <= (old own).count() + (old chosen).count
+    and known.count <= (old known).count + (old chosen).count
   claim @have_words(contents, points, words, own, Chosen {}) and are_stored(known, own, contents)
 
   if chosen.count == 0 { return }
@@ -524,6 +575,9 @@ simd fn Stages.unite(
   chosen.count = kept
   var matches = List<Match>()
   for k, i in chosen.all() {
+    invariant known.has_room_for(kept - k)
+      and known.count <= (old known).count + k
+      and own.count() <= (old own).count() + k
     invariant own.keeps(old own) and are_stored(known, own, contents)
     invariant every p, point in points {
       if @is_rare[p] == 0 {
@@ -547,7 +601,14 @@ inline fn word_for(
 ) -> Word {
   proved require are_stored(known, own, contents)
     and any point: Point { is_union_for(union, contents, point) }
+  proved require known.has_room_for(1) and own.count() < 3 << answers.max_part_bits
+  claim never panics
   claim own.keeps(old own)
+  claim own.count() <= (old own).count() + 1 and known.count <= (old known).count + 1
+  claim every more: Size {
+    if (old known).has_room_for(more + 1) { known.has_room_for(more) }
+  }
+
   claim are_stored(known, own, contents)
   claim every point: Point {
     if is_union_for(union, contents, point) { is_tag(result, own, contents, point) }
@@ -589,11 +650,15 @@ simd fn Stages.find_rare(
   edit words: [Word],
 ) {
   proved require contents.is_exact() and @have_words(contents, points, words, own, Chosen {})
+  proved require own.count() + points.size <= 3 << answers.max_part_bits
+  claim never panics
   claim own.keeps(old own)
   claim every i, point in points { is_tag(words[i], own, contents, point) }
+  claim own.count() <= (old own).count() + points.size
 
   chosen.set(@is_rare, points.size)
   for k, i in chosen.all() {
+    invariant own.count() <= (old own).count() + k
     invariant own.keeps(old own)
     invariant every p, point in points {
       is_tag(words[p], own, contents, point)
@@ -601,6 +666,7 @@ simd fn Stages.find_rare(
     }
 
     spec before = own
+    prove chosen.has(i)
     (words[i], @is_rare[i]) = (find_alone(contents, points[i], edit own), 0)
     proof tags_are_kept(own, before, contents)
   }

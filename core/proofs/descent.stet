@@ -152,6 +152,10 @@ proof fn a_point_is_led_to_its_leaf(
   prove subtree.has_shortcut(point)
   laws.a_part_of_a_part(tree.root, subtree.cell, subtree.nodes[number].cell)
   a_shortcut_is_found(tree, subtree, start, point)
+  a_block_is_shifted(tree, tile, subtree, start, number, Place {
+    number: tile.first_number +% number,
+  })
+
   a_descent_ends_at_a_leaf(tree, tile, subtree, start, move, point, number)
 }
 
@@ -165,11 +169,16 @@ proof fn a_shortcut_is_found(tree: CellTree, subtree: Subtree, start: Size, poin
   require tree.top.covers(root, tree.squares), square < tree.tiles.size, shortcut % 64 <= 32
   require tree.tiles[square].is_joined(subtree, start, root, tree.blocks, tree.shortcuts)
 
+  claim if tree.tiles[square].first_number + shortcut / 64 <= u32.max_value() {
+    tree.has_shortcut(root.offset_of(point))
+  }
+
   claim tree.shortcut_to(root.offset_of(point))
     == Place { number: tree.tiles[square].first_number +% (shortcut / 64), scale: shortcut % 64 }
 
   laws.a_part_holds_its_points(root, subtree.cell, point)
   unfold root.has_part(subtree.cell)
+  unfold tree.has_shortcut(root.offset_of(point))
   unfold tree.shortcut_to(root.offset_of(point))
   unfold tree.top.square(tree.squares, root, point)
   unfold subtree.grid.square(subtree.shortcuts, subtree.cell, point)
@@ -224,7 +233,10 @@ proof fn a_descent_ends_at_a_leaf(
   require tree.leaf_of(offset) == tree.leaf_under(place, offset)
   decreases node.cell.scale
 
-  claim any leaf in subtree.leaves { tree.leads_to(leaf, move, point) }
+  claim tree.can_go_under(place, offset)
+  claim if tree.can_descend(offset) {
+    any leaf in subtree.leaves { tree.leads_to(leaf, move, point) }
+  }
 
   a_node_is_stored(subtree.nodes, subtree.sizes, subtree.bytes, subtree.leaves, number)
   a_block_is_shifted(tree, tile, subtree, start, number, place)
@@ -245,7 +257,9 @@ proof fn a_descent_ends_at_a_leaf(
     prove bytes[at..at + node.bytes.size] == tree.bytes[start + at..start + at + node.bytes.size]
     laws.a_part_holds_its_points(tree.root, node.cell, point)
     prove tree.leaf_of(offset) == place
-    prove tree.leads_to(node, move, point) by { unfold tree.leads_to(node, move, point) }
+    prove if tree.can_descend(offset) { tree.leads_to(node, move, point) } by {
+      unfold tree.leads_to(node, move, point)
+    }
   }
 }
 

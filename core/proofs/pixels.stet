@@ -222,3 +222,24 @@ pub proof fn one_more_holder(
 
   sides.one_bit_is_visited(holders, left, slot)
 }
+
+pub proof fn a_drawn_sketch_has_vertices(sketch: Sketch, cell: Cell, vertices: [Point]) {
+  require sketch.is_drawn(cell, vertices)
+  claim sketch.has_vertices(vertices)
+}
+
+proof fn a_polygon_has_a_number(slots: Slots, slot: Slot) {
+  require slots.ending(slot) is :polygon
+  claim slots.polygon_number(slot) >= 1
+
+  unfold slots.polygon_number(slot)
+  sides.ones_are_counted(slots.polygon_ends(), slot + 1)
+}
+
+// So `tag` can read a listed leaf as if it were a sketch, before it finds out.
+pub proof fn a_listed_leaf_has_one_entry(sketch: Sketch) {
+  require listed.is_listed(sketch.bytes)
+  claim sketch.has_entries()
+
+  prove sketch.slots().polygon_ends() == 0
+}

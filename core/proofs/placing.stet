@@ -249,7 +249,8 @@ proof fn the_index_is_exact(
       every node in tile.subtree.leaves {
         leaf = tree.leaf_of(tree.root.offset_of(point))
         if tree.root.holds(point) and tree.leads_to(node, moves[i], point) {
-          contents.has_leaf(tree.start_at(leaf), leaf.scale, point)
+          tree.can_descend(tree.root.offset_of(point))
+            and contents.has_leaf(tree.start_at(leaf), leaf.scale, point)
         }
       }
     }
@@ -266,7 +267,8 @@ proof fn a_placed_leaf_is_found(contents: Contents, move: Move, node: Node, poin
 
   require tree.root.holds(point), tree.leads_to(node, move, point), placement.is_leaf(node)
 
-  claim contents.has_leaf(tree.start_at(leaf), leaf.scale, point)
+  claim tree.can_descend(tree.root.offset_of(point))
+    and contents.has_leaf(tree.start_at(leaf), leaf.scale, point)
 
   unfold tree.leads_to(node, move, point)
   unfold placement.is_leaf(node)

@@ -195,6 +195,7 @@ proof fn a_slot_has_its_vertex(
   claim slots.ending(slot) == if slot == last { runs[number].ends } else { :nothing }
   claim has_bit(slots.ring_ends(), slot) or not has_bit(slots.polygon_ends(), slot)
   claim sketch.position(slot) == runs[number].start + slot - first
+  claim sketch.has_start(slot) by { unfold sketch.has_start(slot) }
   claim sketch.has_pixel(slot, drawing.cell, vertices)
   claim sketch.parity(slot) == (slot == last and runs[number].parity)
 

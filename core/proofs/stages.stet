@@ -25,6 +25,33 @@ proof fn a_stored_answer_is_a_tag(word: Word, own: OwnLists, contents: Contents,
   }
 }
 
+proof fn a_located_leaf_is_readable(contents: Contents, located: Located, i: Int, point: Point) {
+  spec leaf = sketch_at(contents.tree.bytes, located.starts[i])
+
+  require 0 <= i < group_size, contents.is_exact(), located.has(i, contents.tree, point)
+
+  claim is_readable(contents, located.starts[i])
+
+  lookup.a_point_has_a_leaf(contents, point)
+  unfold sketch_at(contents.tree.bytes, located.starts[i])
+  if contents.tree.is_leaf_near(located.leaves[i], point) {
+    lookup.a_near_leaf_will_do(contents, located.leaves[i], point)
+  }
+
+  if contents.tree.root.holds(point) {
+    cell = contents.tree.root.part_at(point, located.leaves[i].scale)
+    unfold contents.is_leaf(leaf, located.leaves[i].scale, point)
+    unfold contents.tables().is_leaf(leaf, cell)
+    if is_listed(leaf.bytes) {
+      sketch.a_listed_leaf_has_one_entry(leaf)
+    } else {
+      sketch.a_drawn_sketch_has_vertices(leaf, cell, contents.vertices)
+    }
+  } else {
+    leaves.a_blank_leaf_has_nothing(contents.tables(), leaf, point)
+  }
+}
+
 proof fn a_listed_leaf_is_unsure(leaf: Sketch, view: View, column: Int, row: Int) {
   require is_view_of(leaf, view, column, row)
   claim view.slots == leaf.slots()
@@ -135,7 +162,7 @@ proof fn an_entry_is_in_its_leaf(bytes: [u8], start: Size, holders: u64) {
   spec leaf = sketch_at(bytes, start)
   spec at = leaf.slots().entries_at() + sketch.entry_size * leaf.slots().first_number(holders)
 
-  require start + sketch.max_size <= bytes.size, leaf.has_room(), leaf.slots().are_polygons(holders)
+  require start + sketch.max_size <= bytes.size, leaf.has_entries()
 
   claim sketch.entry_at(bytes, start + at) == leaf.first_entry(holders)
 

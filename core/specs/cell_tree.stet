@@ -31,6 +31,45 @@ pub spec fn CellTree.shortcut_to(self, offset: Offset) -> Place {
   Place { number: tile.first_number +% (@shortcuts[at] >> 6), scale: min(@shortcuts[at] & 63, 32) }
 }
 
+pub spec fn CellTree.is_whole(self) -> Bool {
+  every point: Point {
+    if @root.holds(point) { @can_descend(@root.offset_of(point)) }
+  }
+}
+
+pub spec fn CellTree.is_on_the_way(self, place: Place, offset: Offset) -> Bool {
+  @leaf_under(place, offset) == @leaf_of(offset) and @can_go_under(place, offset)
+}
+
+pub spec fn CellTree.has_place(self, place: Place) -> Bool { place.number >> 6 < @blocks.size }
+
+// Whether each position that's read on the way to a point's leaf is in range.
+pub spec fn CellTree.can_descend(self, offset: Offset) -> Bool {
+  @has_shortcut(offset) and @can_go_under(@shortcut_to(offset), offset)
+}
+
+pub spec fn CellTree.can_go_under(self, place: Place, offset: Offset) -> Bool {
+  decreases place.scale
+
+  block = @block_of(place)
+  if place.number >> 6 >= @blocks.size { return false }
+  not block.is_split(place.number)
+    or (place.scale > 0
+      and block.first_quarter_of(place.number) + 3 <= u32.max_value()
+      and @can_go_under(@step(place, offset), offset))
+}
+
+pub spec fn CellTree.has_shortcut(self, offset: Offset) -> Bool {
+  opaque
+
+  square = @squares.get(@top.position(offset)) else return false
+  tile = @tiles.get(square) else return false
+  at = tile.origin + tile.grid.position(offset)
+  0 <= at < @shortcuts.size
+    and @shortcuts[at] & 63 <= 32
+    and tile.first_number + (@shortcuts[at] >> 6) <= u32.max_value()
+}
+
 pub spec fn CellTree.start_at(self, leaf: Place) -> Size { @block_of(leaf).start_of(leaf.number) }
 
 spec fn CellTree.block_of(self, place: Place) -> Block {
@@ -70,7 +109,8 @@ pub spec fn CellTree.leads_to(self, leaf: Node, move: Move, point: Point) -> Boo
 
   place = @leaf_of(@root.offset_of(point))
   start = @start_at(place)
-  place.scale <= @root.scale
+  @can_descend(@root.offset_of(point))
+    and place.scale <= @root.scale
     and leaf.cell == @root.part_at(point, place.scale)
     and leaf.bytes.size <= max_leaf_size
     and start + max_leaf_size <= @bytes.size

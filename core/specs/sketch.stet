@@ -92,11 +92,30 @@ pub spec fn Sketch.is_drawn(self, cell: Cell, vertices: [Point]) -> Bool {
 
 spec fn Sketch.has_edge(self, slot: Int, cell: Cell, vertices: [Point]) -> Bool {
   slot < row_size - 1
+    and @has_start(slot)
     and @position(slot + 1) == @position(slot) + 1
     and is_met(cell, vertices, @position(slot))
     and @has_pixel(slot, cell, vertices)
     and @has_pixel(slot + 1, cell, vertices)
 }
+
+// Whether the position of the first vertex of a slot's run is within the bytes.
+pub spec fn Sketch.has_start(self, slot: Int) -> Bool {
+  opaque
+
+  @slots().starts_at() + 4 * bits_below(~@slots().edges, slot).count_ones() + 4 <= max_size
+}
+
+// Whether both ends of each edge can be read.
+pub spec fn Sketch.has_vertices(self, vertices: [Point]) -> Bool {
+  every slot in 0..row_size {
+    if has_bit(@slots().edges, slot) {
+      @has_start(slot) and 0 <= @position(slot) < vertices.size - 1
+    }
+  }
+}
+
+pub spec fn Sketch.has_entries(self) -> Bool { @slots().starts_at() <= max_size }
 
 spec fn Sketch.has_pixel(self, slot: Int, cell: Cell, vertices: [Point]) -> Bool {
   0 <= @position(slot) < vertices.size

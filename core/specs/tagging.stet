@@ -35,6 +35,18 @@ spec fn Stages.are_located(self, contents: Contents, points: [Point]) -> Bool {
     and every i, point in points { @located.has(i, contents.tree, point) }
 }
 
+// Whether nothing that's read from a point's leaf is out of range, whatever kind of leaf it is.
+spec fn Stages.are_readable(self, contents: Contents, size: GroupSize) -> Bool {
+  every i in 0..size { is_readable(contents, @located.starts[i]) }
+}
+
+spec fn is_readable(contents: Contents, start: Size) -> Bool {
+  leaf = sketch_at(contents.tree.bytes, start)
+  start + sketch.max_size <= contents.tree.bytes.size
+    and leaf.has_entries()
+    and (is_listed(leaf.bytes) or leaf.has_vertices(contents.vertices))
+}
+
 spec fn Stages.are_viewed(self, contents: Contents, size: GroupSize) -> Bool {
   every i in 0..size {
     (offset, scale) = (@located.offsets[i], @located.leaves[i].scale)
@@ -62,9 +74,11 @@ spec fn doubted(doubts: [Doubt], position: Int) -> u64 {
     ^ if doubt.position == position { u64(1) << doubt.slot } else { 0 }
 }
 
-spec fn Stages.have_vertices(self, contents: Contents) -> Bool {
+spec fn Stages.have_vertices(self, contents: Contents, size: Int) -> Bool {
   every doubt in @doubts {
-    doubt.vertex == @leaf(contents, doubt.position).position(doubt.slot)
+    doubt.position < size
+      and 0 <= doubt.vertex < contents.vertices.size - 1
+      and doubt.vertex == @leaf(contents, doubt.position).position(doubt.slot)
   }
 }
 
@@ -77,7 +91,7 @@ spec fn Stages.has_doubts(self, contents: Contents, i: Int) -> Bool {
 }
 
 spec fn Stages.have_doubts(self, contents: Contents, size: GroupSize) -> Bool {
-  @have_vertices(contents) and every i in 0..size { @has_doubts(contents, i) }
+  @have_vertices(contents, size) and every i in 0..size { @has_doubts(contents, i) }
 }
 
 // Whether these parities make a view's tally count the `tested` edges too, none of which is
