@@ -9,7 +9,7 @@ import ./core/geometry
 import ./core/ids
 import ./core/lists
 import ./core/lookup { Contents }
-import ./core/outlines { Outlines }
+import ./core/outlines
 import ./core/tagging
 
 pub type Point = geometry.Point
@@ -21,7 +21,6 @@ pub type TooLarge = ids.TooLarge
 
 // A tree of cells over some reserves, with its own copy of their outlines. It never changes.
 pub type Index { contents: Contents }
-  claim @contents.is_exact()
 
 // For proofs, the reserves and the options that it was built from.
 pub spec fn Index.reserves(self) -> [Reserve] { @contents.given }
@@ -33,7 +32,7 @@ pub fn Index.new(reserves: [Reserve], options: Options = Options {}) -> Index fa
     result.reserves() == reserves and result.options() == options
   }
 
-  Index { contents: building.build(Outlines.new(reserves), options) }
+  Index { contents: building.build(reserves, options) }
 }
 
 // Returns the reserves that contain a point, in the order that they were given.
@@ -59,7 +58,7 @@ pub fn Index.tag(self, points: [Point]) -> Tags {
 
 // The reserves of each of a list of points.
 pub type Tags { pub readonly size: Size, answers: Answers }
-  claim every position in 0..@size { @answers.list(position) is not none }
+  claim @size == @answers.size()
 
 // For proofs, what `at` returns.
 pub spec fn Tags.matches(self, position: Int) -> [Match]? { @answers.list(position) }

@@ -2,29 +2,12 @@
 
 import random
 import ./core/geometry { Cell }
-import ./core/listed { Listed, is_listed }
-import ./core/sides { Bits }
-import ./core/sketch { Sketch }
+import ./core/inspecting
 import ./tests/plain
 import ./tests/shapes { at, box, landscape, near, scribbles, sightings, wander }
 
-// Returns the leaf that holds a point, and the edges that a lookup there tests.
 fn Index.leaf_at(self, point: Point) -> (Cell, List<(Point, Point)>) {
-  tree = @contents.tree
-  leaf = tree.locate(tree.root.offset_of(point))
-  bytes = tree.bytes[tree.start_of(leaf)..]
-  var starts = List<Int>()
-  if is_listed(bytes) {
-    for run in Listed.read(bytes).runs.of(@contents.runs) {
-      for i in 0..Int(run.edge_count) { starts.push(run.start + i) }
-    }
-  } else {
-    drawn = Sketch.at(bytes, 0)
-    for slot in Bits(drawn.slots().edges) { starts.push(drawn.vertex(slot)) }
-  }
-
-  edges = starts.map(start => (@contents.vertices[start], @contents.vertices[start + 1]))
-  (tree.root.part_holding(point, leaf.scale), edges)
+  inspecting.leaf_at(@contents, point)
 }
 
 fn Index.depth_at(self, point: Point) -> Int { @contents.tree.root.scale - @leaf_at(point).0.scale }

@@ -72,7 +72,7 @@ pub proof fn an_own_word_needs_no_table(own: OwnLists, word: Word, shared: [Matc
   unfold own.list(word, [])
 }
 
-pub fn OwnLists.add(edit self, list: [Match]) -> Word {
+internal fn OwnLists.add(edit self, list: [Match]) -> Word {
   proved require @count() < 1 << (31 - count_bits)
   claim never panics
   claim is_own(result) and @keeps(old self) and @count() <= (old self).count() + 1
@@ -87,7 +87,7 @@ pub fn OwnLists.add(edit self, list: [Match]) -> Word {
 }
 
 // Copies in the lists of the index's table that these words name, so that they no longer need it.
-pub fn OwnLists.adopt(edit self, shared: [Match], edit words: [Word]) {
+internal fn OwnLists.adopt(edit self, shared: [Match], edit words: [Word]) {
   proved require @count() + words.size <= 1 << (31 - count_bits)
     and every word in words { @list(word, shared) is not none }
   claim never panics
@@ -131,47 +131,42 @@ pub type Answers {
   tables: List<List<Match>>,
   unpacked: List<List<(Size, Size)>>,
 }
+  claim every position in 0..@words.size { @list(position) is not none }
 
-pub fn Answers.new(
+internal fn Answers.new(
   take words: List<Word>,
   part_bits: Size,
   take shared: List<Match>,
   take parts: List<OwnLists>,
 ) -> Answers {
-  claim every i, word in words {
-    if part_bits <= max_part_bits and i >> part_bits < parts.size {
-      result.list(i) == parts[i >> part_bits].list(word, shared)
-    }
-  } by {
-    unfold result.list(i)
+  proved require part_bits <= max_part_bits
+  proved require every i, word in words {
+    i >> part_bits < parts.size and parts[i >> part_bits].list(word, shared) is not none
   }
 
-  var answers = Answers { words, part_bits, tables: [shared], unpacked: [] }
-  spec given = parts
+  claim result.size() == words.size
+  claim every i, word in words { result.list(i) == parts[i >> part_bits].list(word, shared) }
+
+  spec (given, table_0) = (parts, shared)
+  var tables: List<List<Match>> = [shared], all_unpacked = List<List<(Size, Size)>>()
   for i, part in take parts {
-    invariant answers.has_parts(old shared, given[..i])
+    invariant tables.size == i + 1 and all_unpacked.size == i and tables[0] == table_0
+    invariant every k in 0..i {
+      tables[k + 1] == given[k].table and all_unpacked[k] == given[k].unpacked
+    }
 
     OwnLists { table, unpacked } = take part
-    answers.tables.push(table)
-    answers.unpacked.push(unpacked)
+    tables.push(table)
+    all_unpacked.push(unpacked)
   }
 
-  answers
+  Answers { words, part_bits, tables, unpacked: all_unpacked }
 }
 
-spec fn Answers.has_parts(self, shared: [Match], parts: [OwnLists]) -> Bool {
-  @tables.size == parts.size + 1
-    and @unpacked.size == parts.size
-    and @tables[0] == shared
-    and every i, part in parts {
-      @tables[i + 1] == part.table and @unpacked[i] == part.unpacked
-    }
-}
+pub fn Answers.size(self) -> Size { @words.size }
 
 // The list of the point at a position.
 pub spec fn Answers.list(self, position: Int) -> [Match]? {
-  opaque
-
   if position < 0 or position >= @words.size or @part_bits > max_part_bits { return none }
   part = position >> @part_bits
   if part + 1 >= @tables.size or part >= @unpacked.size { return none }
@@ -182,7 +177,7 @@ pub spec fn Answers.list(self, position: Int) -> [Match]? {
 }
 
 pub inline fn Answers.at(self, position: Size) -> [Match] {
-  proved require @list(position) is not none
+  require position < @size()
   claim never panics
   claim if @list(position) is some(list) { result == list } by {
     unfold @list(position)

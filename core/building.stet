@@ -16,7 +16,7 @@ import ./listed { Listed }
 import ./lists { Match, NewLists }
 import ./lookup { Contents }
 import ./moving { Move }
-import ./outlines { Outlines, a_shape_is_in_its_bounds }
+import ./outlines { Outlines, Reserve, a_shape_is_in_its_bounds }
 import ./runs { Run, are_closed, are_in_cell, edge_total }
 import ./sides { row_size }
 import ./sketch { Drawing, Sketch, polygon_count }
@@ -58,12 +58,10 @@ const tile_edges = 2048
 // The top grid is as fine as it can be with this many vertices for each square.
 const vertices_per_square = 32
 
-pub fn build(take outlines: Outlines, options: Options) -> Contents fails TooLarge {
-  proved require outlines.is_valid()
-  claim if succeeds {
-    result.given == (old outlines).given and result.options == options and result.is_exact()
-  }
+pub fn build(reserves: [Reserve], options: Options) -> Contents fails TooLarge {
+  claim if succeeds { result.given == reserves and result.options == options }
 
+  outlines = Outlines.new(reserves)
   root = outlines.extent()
   top_depth = cell_tree.grid_depth(root, outlines.vertices.size / vertices_per_square)
   var whole = Clipped.whole(outlines)
@@ -96,28 +94,26 @@ pub fn build(take outlines: Outlines, options: Options) -> Contents fails TooLar
   _ = to_id(max(table.size, all_runs.size))
   table.shrink_to_fit()
   all_runs.shrink_to_fit()
-  contents = Contents {
-    tree: CellTree(root, top_depth, subtrees, moves),
-    vertices: outlines.vertices,
+  tree = CellTree(root, top_depth, subtrees, moves)
+  spec tables = Tables {
+    vertices: given.vertices,
     lists: table,
     runs: all_runs,
-    given: outlines.given,
-    options: proof_only(options),
+    given: reserves,
+    options,
+    root_scale: root.scale,
   }
 
-  proof {
-    prove every point: Point {
-      if root.holds(point) {
-        any subtree in subtrees { subtree.cell.holds(point) }
-      }
-    } by {
-      prove have_point(tiles, point)
+  prove every point: Point {
+    if root.holds(point) {
+      any subtree in subtrees { subtree.cell.holds(point) }
     }
-
-    the_index_is_exact(contents, given, tiles, moves)
+  } by {
+    prove have_point(tiles, point)
   }
 
-  contents
+  proof the_index_is_exact(tables, tree, given, tiles, moves)
+  Contents(tree, outlines.vertices, table, all_runs, proof_only(tables))
 }
 
 type BuiltTile { subtree: Subtree, lists: List<Match>, runs: List<Run> }

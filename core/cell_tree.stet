@@ -143,7 +143,7 @@ inline fn earlier(number: u32) -> u64 { (u64(1) << (number & 63)) - 1 }
 pub data Place { number: u32 = 0, scale: u32 where it <= 32 = 0 }
 
 // Returns a cell that holds a point of the root, and is close above the point's leaf.
-pub inline fn CellTree.shortcut(self, offset: Offset) -> Place {
+internal inline fn CellTree.shortcut(self, offset: Offset) -> Place {
   proved require @has_shortcut(offset)
   claim never panics
   claim result == @shortcut_to(offset)
@@ -171,7 +171,7 @@ pub inline fn CellTree.quarter(self, place: Place, offset: Offset) -> Place {
 pub inline fn CellTree.prefetch(self, place: Place) { @blocks.prefetch(place.number >> 6) }
 
 // Does the same with no branch, or returns the cell itself if it's a leaf.
-pub inline fn CellTree.quarter_or_self(self, place: Place, offset: Offset) -> Place {
+internal inline fn CellTree.quarter_or_self(self, place: Place, offset: Offset) -> Place {
   proved require @can_go_under(place, offset)
   claim never panics
   claim result == @step(place, offset)
@@ -184,7 +184,7 @@ pub inline fn CellTree.quarter_or_self(self, place: Place, offset: Offset) -> Pl
 }
 
 // Returns the leaf that holds a point of the root.
-pub inline fn CellTree.locate(self, offset: Offset) -> Place {
+internal inline fn CellTree.locate(self, offset: Offset) -> Place {
   proved require @can_descend(offset)
   claim never panics
   claim result == @leaf_of(offset) and @has_place(result)
@@ -201,7 +201,7 @@ pub inline fn CellTree.locate(self, offset: Offset) -> Place {
 }
 
 // Returns where a leaf's bytes start.
-pub inline fn CellTree.start_of(self, leaf: Place) -> Size {
+internal inline fn CellTree.start_of(self, leaf: Place) -> Size {
   proved require @has_place(leaf)
   claim never panics
   claim result == @start_at(leaf)
@@ -295,7 +295,7 @@ pub type Subtree {
 // A tile's grid is as fine as it can be with this many cells for each square.
 const cells_per_shortcut = 8
 
-pub fn Draft.finish(self) -> Subtree fails TooLarge {
+internal fn Draft.finish(self) -> Subtree fails TooLarge {
   proved require @is_sound() and @to_come.is_empty()
   claim if succeeds { result.cell == @cell and result.leaves == @leaves }
   claim if succeeds { result.is_sound() } by { unfold result.is_sound() }
@@ -447,7 +447,7 @@ fn Subtree.add_shortcuts(edit self, cell: Cell, number: u32) {
 
 // Joins tiles that make up the root, and are no deeper than `depth`. Each has a move for its
 // leaves.
-pub fn CellTree.new(root: Cell, depth: Size, subtrees: [Subtree], moves: [Move]) -> CellTree
+internal fn CellTree.new(root: Cell, depth: Size, subtrees: [Subtree], moves: [Move]) -> CellTree
     fails TooLarge {
   require moves.size == subtrees.size
   proved require every subtree in subtrees { subtree.is_sound() and root.has_part(subtree.cell) }

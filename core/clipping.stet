@@ -238,7 +238,12 @@ inline fn add_rows(
 fn end_ring(edit last: Piece, parity: Bool) { (last.parity, last.ends) = (parity, :ring) }
 
 // Gets ready to clip each quarter of the cell, and sets `halves` for each piece.
-pub simd fn Clipped.halve(edit self, cell: Cell, outlines: Outlines, edit halves: List<Halves>) {
+internal simd fn Clipped.halve(
+  edit self,
+  cell: Cell,
+  outlines: Outlines,
+  edit halves: List<Halves>,
+) {
   proved require @is_exact(cell, outlines)
   claim @is_exact(cell, outlines)
   claim @is_halved(halves, cell, outlines.vertices) by {
@@ -271,7 +276,7 @@ pub simd fn Clipped.halve(edit self, cell: Cell, outlines: Outlines, edit halves
 }
 
 // Replaces the contents with those of one quarter of the cell that `whole` describes.
-pub simd fn Clipped.clip(
+internal simd fn Clipped.clip(
   edit self,
   whole: Clipped,
   halves: [Halves],
@@ -615,7 +620,7 @@ inline fn Piece.clip(
 }
 
 // Sets `out` to the runs in the cell.
-pub simd fn Clipped.list_runs(
+internal simd fn Clipped.list_runs(
   edit self,
   cell: ProofOnly<Cell>,
   outlines: Outlines,

@@ -1,6 +1,7 @@
-// What it means for a leaf's bytes to be right. This file is only here for the proofs.
+// What it means for an index and its leaves to be right. This file is only here for the proofs.
 
 import ./building { Options }
+import ./cell_tree { CellTree }
 import ./counting { Probe }
 import ./exact
 import ./geometry { Cell, Point, Scale }
@@ -20,6 +21,38 @@ pub spec data Tables {
   given: List<Reserve>,
   options: Options,
   root_scale: Scale,
+}
+
+// Whether each point of the root is led to a leaf that's right for its cell, and no other point is
+// in any reserve.
+pub spec fn Tables.is_exact(self, tree: CellTree) -> Bool {
+  opaque
+
+  tree.ends_in_zeros() and tree.is_whole() and every point: Point {
+    if tree.root.holds(point) {
+      leaf = tree.leaf_of(tree.root.offset_of(point))
+      @has_leaf(tree, tree.start_at(leaf), leaf.scale, point)
+    } else {
+      exact.is_answer([], @given, point)
+    }
+  }
+}
+
+// Whether the bytes at `start` are right for the cell of this scale that holds a point.
+pub spec fn Tables.has_leaf(self, tree: CellTree, start: Size, scale: Scale, point: Point) -> Bool {
+  start + sketch.max_size <= tree.bytes.size
+    and @is_leaf_at(
+      tree.root,
+      Sketch { bytes: tree.bytes[start..start + sketch.max_size] },
+      scale,
+      point,
+    )
+}
+
+pub spec fn Tables.is_leaf_at(self, root: Cell, leaf: Sketch, scale: Scale, point: Point) -> Bool {
+  opaque
+
+  root.holds(point) and scale <= root.scale and @is_leaf(leaf, root.part_at(point, scale))
 }
 
 // Whether reading the leaf's edges one by one gives the exact answer at each point of a cell.

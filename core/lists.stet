@@ -172,7 +172,7 @@ pub spec fn is_union(table: [Match], list: Span, a: Span, b: Span) -> Bool {
 }
 
 // Adds the reserves of one of the table's lists.
-pub inline fn add(table: [Match], list: Span, is_on_boundary: Bool, edit out: List<Match>) {
+internal inline fn add(table: [Match], list: Span, is_on_boundary: Bool, edit out: List<Match>) {
   proved require is_list(table, list)
   claim never panics
   claim every reserve: u32 {
@@ -193,7 +193,7 @@ pub inline fn add(table: [Match], list: Span, is_on_boundary: Bool, edit out: Li
 }
 
 // Sets `out` to the reserves that are in either of two lists.
-pub inline fn unite(a: [Match], b: [Match], edit out: List<Match>) {
+internal inline fn unite(a: [Match], b: [Match], edit out: List<Match>) {
   proved require is_unflagged(a) and is_unflagged(b)
   claim out.size <= a.size + b.size
   claim is_plain(out)

@@ -40,7 +40,7 @@ spec fn Located.has_or_defers(
     and every i in 0..count { scattered.has(i) or @has(i, tree, points[i]) }
 }
 
-pub simd fn Located.set(edit self, tree: CellTree, points: [Point]) {
+internal simd fn Located.set(edit self, tree: CellTree, points: [Point]) {
   require points.size <= group_size
   proved require tree.is_whole() and tree.ends_in_zeros()
   claim never panics
@@ -98,10 +98,9 @@ inline fn descend(
   }
 
   descending = chosen
-  spec var scale = 32
-  while descending.count > 0 {
+  for depth in 0..33 {
     invariant every j in 0..descending.count {
-      chosen.has(descending.positions[j]) and leaves[descending.positions[j]].scale <= scale
+      chosen.has(descending.positions[j]) and leaves[descending.positions[j]].scale <= 32 - depth
     }
 
     invariant every i in 0..group_size {
@@ -113,19 +112,18 @@ inline fn descend(
       }
     }
 
-    decreases scale + 1
-
+    if descending.count == 0 { break }
     spec before = descending
     var kept = 0
     for seen in 0..descending.count {
       invariant 0 <= kept <= seen <= before.count and descending.count == before.count
       invariant every j in seen..before.count {
         descending.positions[j] == before.positions[j]
-          and leaves[before.positions[j]].scale <= scale
+          and leaves[before.positions[j]].scale <= 32 - depth
       }
 
       invariant every j in 0..kept {
-        chosen.has(descending.positions[j]) and leaves[descending.positions[j]].scale < scale
+        chosen.has(descending.positions[j]) and leaves[descending.positions[j]].scale < 32 - depth
       }
 
       invariant every p in 0..group_size {
@@ -147,7 +145,6 @@ inline fn descend(
     }
 
     descending.count = kept
-    spec scale -= 1
   }
 }
 

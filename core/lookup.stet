@@ -13,15 +13,38 @@ import ./runs { Run }
 import ./sides { Bits, all_but_first }
 import ./sketch { Sketch, pixel_at }
 
-pub data Contents {
-  tree: CellTree,
-  vertices: List<Point>,
-  lists: List<Match>,
+pub type Contents {
+  pub readonly tree: CellTree,
+  pub readonly vertices: List<Point>,
+  pub readonly lists: List<Match>,
   // The runs of the listed leaves.
-  runs: List<Run>,
+  pub readonly runs: List<Run>,
   // What it was built from.
-  given: ProofOnly<List<Reserve>>,
-  options: ProofOnly<Options>,
+  pub readonly given: ProofOnly<List<Reserve>>,
+  pub readonly options: ProofOnly<Options>,
+}
+  claim @tables().is_exact(@tree)
+
+internal fn Contents.new(
+  take tree: CellTree,
+  take vertices: List<Point>,
+  take table: List<Match>,
+  take all_runs: List<Run>,
+  tables: ProofOnly<Tables>,
+) -> Contents {
+  proved require tables.is_exact(tree) and tables.root_scale == tree.root.scale
+  proved require tables.vertices == vertices and tables.lists == table and tables.runs == all_runs
+  proved require tables.given.size <= u32.max_value()
+  claim result.given == tables.given and result.options == tables.options
+
+  Contents {
+    tree,
+    vertices,
+    lists: table,
+    runs: all_runs,
+    given: proof_only(tables.given),
+    options: proof_only(tables.options),
+  }
 }
 
 pub spec fn Contents.tables(self) -> Tables {
@@ -35,33 +58,12 @@ pub spec fn Contents.tables(self) -> Tables {
   }
 }
 
-// Whether each point of the root is led to a leaf that's right for its cell, and no other point is
-// in any reserve.
-pub spec fn Contents.is_exact(self) -> Bool {
-  opaque
-
-  @tree.ends_in_zeros() and @tree.is_whole() and every point: Point {
-    if @tree.root.holds(point) {
-      leaf = @tree.leaf_of(@tree.root.offset_of(point))
-      @has_leaf(@tree.start_at(leaf), leaf.scale, point)
-    } else {
-      is_answer([], @given, point)
-    }
-  }
-}
-
-// Whether the bytes at `start` are right for the cell of this scale that holds a point.
 pub spec fn Contents.has_leaf(self, start: Size, scale: Scale, point: Point) -> Bool {
-  start + sketch.max_size <= @tree.bytes.size
-    and @is_leaf(Sketch { bytes: @tree.bytes[start..start + sketch.max_size] }, scale, point)
+  @tables().has_leaf(@tree, start, scale, point)
 }
 
 pub spec fn Contents.is_leaf(self, drawn: Sketch, scale: Scale, point: Point) -> Bool {
-  opaque
-
-  @tree.root.holds(point)
-    and scale <= @tree.root.scale
-    and @tables().is_leaf(drawn, @tree.root.part_at(point, scale))
+  @tables().is_leaf_at(@tree.root, drawn, scale, point)
 }
 
 // Returns the reserves that contain a point, in order.
@@ -70,7 +72,6 @@ pub spec fn Contents.is_leaf(self, drawn: Sketch, scale: Scale, point: Point) ->
 // next lookup while it waits for this one's leaf. So all but the commonest case is kept out of
 // line.
 pub inline fn Contents.find(self, point: Point) -> List<Match> {
-  proved require @is_exact()
   claim never panics
   claim is_answer(result, @given, point)
 
@@ -90,7 +91,7 @@ pub inline fn Contents.find(self, point: Point) -> List<Match> {
   if view.unsure() != 0 { return @find_near_edge(drawn, place.scale, point) }
   holders = view.slots.holders(view.tally())
   proof {
-    unfold @is_leaf(drawn, place.scale, point)
+    unfold @tables().is_leaf_at(@tree.root, drawn, place.scale, point)
     leaves.a_sure_view_is_exact(@tables(), drawn, @tree.root, place.scale, point, view, holders)
   }
 
@@ -103,7 +104,7 @@ simd fn Contents.find_near_edge(self, drawn: Sketch, scale: Scale, point: Point)
   claim is_answer(result, @given, point)
 
   proof {
-    unfold @is_leaf(drawn, scale, point)
+    unfold @tables().is_leaf_at(@tree.root, drawn, scale, point)
     unfold @tables().is_leaf(drawn, @tree.root.part_at(point, scale))
   }
 
@@ -206,8 +207,6 @@ pub proof fn a_point_has_a_leaf(contents: Contents, point: Point) {
   spec tree = contents.tree
   spec leaf = tree.leaf_of(tree.root.offset_of(point))
 
-  require contents.is_exact()
-
   claim tree.ends_in_zeros() and tree.is_whole()
   claim if tree.root.holds(point) {
     contents.has_leaf(tree.start_at(leaf), leaf.scale, point)
@@ -215,14 +214,14 @@ pub proof fn a_point_has_a_leaf(contents: Contents, point: Point) {
     is_answer([], contents.given, point)
   }
 
-  unfold contents.is_exact()
+  unfold contents.tables().is_exact(tree)
 }
 
 // A leaf is right for all of its cell, so a point can use the one that a neighbor was led to.
 pub proof fn a_near_leaf_will_do(contents: Contents, leaf: Place, point: Point) {
   spec (tree, root) = (contents.tree, contents.tree.root)
 
-  require contents.is_exact(), tree.is_leaf_near(leaf, point)
+  require tree.is_leaf_near(leaf, point)
 
   claim root.holds(point) and contents.has_leaf(tree.start_at(leaf), leaf.scale, point)
 
@@ -236,8 +235,8 @@ pub proof fn a_near_leaf_will_do(contents: Contents, leaf: Place, point: Point) 
   } by {
     a_point_has_a_leaf(contents, known)
     drawn = Sketch.at(tree.bytes, tree.start_at(leaf))
-    unfold contents.is_leaf(drawn, leaf.scale, known)
-    unfold contents.is_leaf(drawn, leaf.scale, point)
+    unfold contents.tables().is_leaf_at(root, drawn, leaf.scale, known)
+    unfold contents.tables().is_leaf_at(root, drawn, leaf.scale, point)
     laws.near_offsets_share_a_cell(root, known, point, leaf.scale)
   }
 }

@@ -106,7 +106,7 @@ pub spec fn are_closed(runs: [Run]) -> Bool {
 pub spec fn edge_total(runs: [Run]) -> Int { runs.sum(run => Int(run.edge_count)) }
 
 // Adds the reserves of each polygon that holds the point, and flags them if it's on its boundary.
-pub inline fn add_holders(
+internal inline fn add_holders(
   runs: [Run],
   vertices: [Point],
   table: [Match],

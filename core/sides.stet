@@ -132,7 +132,8 @@ pub proof fn one_bit_is_taken(mask: u64, left: u64, slot: Slot) {
 // Removes the first run of some edges, and returns its first edge and its number of edges.
 pub inline fn take_run(edit edges: u64) -> (Slot, Int) {
   require edges != 0
-  claim 0 < result.1 <= row_size - result.0 and edges < old edges
+  claim edges < old edges
+  claim 0 < result.1 <= row_size - result.0
   claim edges == old edges & ~bits_below(u64.max_value(), result.0 + result.1)
   claim every slot in 0..result.0 + result.1 { has_bit(old edges, slot) == (slot >= result.0) }
 

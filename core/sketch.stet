@@ -440,7 +440,7 @@ pub inline fn Sketch.slots(self) -> Slots {
 
 // Returns the entry of the first of some polygons, which are given by their last slots. For none,
 // it's the entry of the covering reserves.
-pub inline fn Sketch.entry(self, polygons: u64) -> Entry {
+internal inline fn Sketch.entry(self, polygons: u64) -> Entry {
   proved require @has_entries()
   claim never panics
   claim result == @first_entry(polygons)
@@ -453,7 +453,7 @@ pub inline fn Sketch.entry(self, polygons: u64) -> Entry {
 }
 
 // Returns the reserves that have the first of some polygons.
-pub inline fn Sketch.own_reserves(self, polygons: u64) -> Span {
+internal inline fn Sketch.own_reserves(self, polygons: u64) -> Span {
   proved require @has_room()
     and polygons != 0
     and @slots().ending(polygons.trailing_zeros()) is :polygon
@@ -471,7 +471,7 @@ pub inline fn Sketch.own_reserves(self, polygons: u64) -> Span {
 }
 
 // Returns the position of a slot's vertex, among all of the index's.
-pub inline fn Sketch.vertex(self, slot: Slot) -> Int {
+internal inline fn Sketch.vertex(self, slot: Slot) -> Int {
   proved require @has_start(slot)
   claim never panics
   claim result == @position(slot)
@@ -529,7 +529,7 @@ pub inline fn View.tally(self) -> Tally {
 }
 
 // Counts every edge for a point of the pixel. The unsure ones need their real vertices.
-pub inline fn Sketch.exact_tally(self, view: View, point: Point, vertices: [Point]) -> Tally {
+internal inline fn Sketch.exact_tally(self, view: View, point: Point, vertices: [Point]) -> Tally {
   proved require view.slots == @slots() and @has_vertices(vertices)
   claim never panics
   claim @is_tally(result, view, view.unsure(), point, vertices)
@@ -552,7 +552,7 @@ pub inline fn Sketch.exact_tally(self, view: View, point: Point, vertices: [Poin
 
 // Counts the edge at a slot, given its first vertex and the slots that are west of the point's
 // pixel.
-pub inline fn test_unsure_edge(
+internal inline fn test_unsure_edge(
   vertices: [Point],
   vertex: Int,
   west: u64,

@@ -29,8 +29,8 @@ const part_count = 16
 const min_part_bits = 12
 
 pub fn tag(contents: Contents, points: [Point]) -> Answers {
-  proved require contents.is_exact()
   claim never panics
+  claim result.size() == points.size
   claim every i, point in points {
     result.list(i) is some(list) and is_answer(list, contents.given, point)
   }
@@ -76,7 +76,6 @@ fn tag_and_adopt(
   edit words: [Word],
 ) -> OwnLists {
   require words.size == points.size
-  proved require contents.is_exact()
   proved require points.size <= 1 << answers.max_part_bits
   claim never panics
   claim every i, point in points {
@@ -100,7 +99,6 @@ const min_group_size = 16
 
 fn tag_part(contents: Contents, points: [Point], edit words: [Word]) -> OwnLists {
   require words.size == points.size
-  proved require contents.is_exact()
   proved require points.size <= 1 << answers.max_part_bits
   claim never panics
   claim every i, point in points { is_tag(words[i], result, contents, point) }
@@ -158,7 +156,7 @@ inline fn Stages.tag_group(
   edit words: [Word],
 ) {
   require words.size == points.size <= group_size
-  proved require contents.is_exact() and are_stored(unions, own, contents)
+  proved require are_stored(unions, own, contents)
   proved require own.count() <= 2 << answers.max_part_bits
     and unions.count <= 1 << answers.max_part_bits
   claim never panics
@@ -195,7 +193,6 @@ inline fn Stages.tag_group(
 }
 
 simd fn find_alone(contents: Contents, point: Point, edit own: OwnLists) -> Word {
-  proved require contents.is_exact()
   proved require own.count() < 3 << answers.max_part_bits
   claim never panics
   claim own.keeps(old own)
@@ -649,7 +646,7 @@ simd fn Stages.find_rare(
   edit own: OwnLists,
   edit words: [Word],
 ) {
-  proved require contents.is_exact() and @have_words(contents, points, words, own, Chosen {})
+  proved require @have_words(contents, points, words, own, Chosen {})
   proved require own.count() + points.size <= 3 << answers.max_part_bits
   claim never panics
   claim own.keeps(old own)

@@ -33,7 +33,7 @@ inline fn Unions.home(self, union: Union) -> Int {
   Int(((mixed ^ (mixed >> 29)) *% 0x9e37_79b9_7f4a_7c15) >> @shift)
 }
 
-pub inline fn Unions.prefetch(self, union: Union) {
+internal inline fn Unions.prefetch(self, union: Union) {
   proved require @has_room_for(0)
   claim never panics
 
@@ -47,7 +47,7 @@ pub spec fn Unions.has(self, union: Union, word: Word) -> Bool {
 }
 
 // Makes sure that the table stays at most half full, if this many are added.
-pub fn Unions.make_room(edit self, more: Size) {
+internal fn Unions.make_room(edit self, more: Size) {
   proved require more > 0 and @count + more <= 1 << 32
   claim never panics
   claim @has_room_for(more) and @count <= old @count
@@ -75,7 +75,7 @@ pub fn Unions.make_room(edit self, more: Size) {
   }
 }
 
-pub inline fn Unions.get(self, union: Union) -> Word? {
+internal inline fn Unions.get(self, union: Union) -> Word? {
   proved require @has_room_for(0)
   claim never panics
   claim if result is some(word) { @has(union, word) }
@@ -85,7 +85,7 @@ pub inline fn Unions.get(self, union: Union) -> Word? {
 }
 
 // Adds a union that's new. There has to be room for it.
-pub fn Unions.add(edit self, union: Union, word: Word) {
+internal fn Unions.add(edit self, union: Union, word: Word) {
   proved require @has_room_for(0)
   claim never panics
   claim @count == old @count + 1 and @entries.size == (old @entries).size

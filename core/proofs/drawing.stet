@@ -187,7 +187,7 @@ pub proof fn a_drawing_is_kept(drawing: Drawing, a: [u8], b: [u8], vertices: [Po
 }
 
 pub proof fn a_drawing_is_not_listed(drawing: Drawing, bytes: [u8], vertices: [Point]) {
-  require drawing.is_in(bytes, vertices)
+  require drawing.is_in(bytes, vertices), bytes.size <= max_size
   claim bytes.size >= listed.size and not listed.is_listed(bytes)
 
   unfold drawing.has_pixels(bytes, vertices)

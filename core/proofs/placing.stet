@@ -210,13 +210,13 @@ spec fn Placement.are_unions(
 
 // The tiles are right in the tables that they were joined into, and so each point has its leaf.
 proof fn the_index_is_exact(
-  contents: Contents,
+  tables: Tables,
+  tree: CellTree,
   outlines: Outlines,
   tiles: [BuiltTile],
   moves: [Move],
 ) {
-  spec (tree, tables) = (contents.tree, contents.tables())
-
+  require tables.root_scale == tree.root.scale
   require outlines.is_valid(),
     outlines.is_within(tree.root),
     tree.ends_in_zeros(),
@@ -235,9 +235,9 @@ proof fn the_index_is_exact(
     }
   }
 
-  claim contents.is_exact()
+  claim tables.is_exact(tree)
 
-  unfold contents.is_exact()
+  unfold tables.is_exact(tree)
   prove every point: Point {
     if not tree.root.holds(point) { exact.is_answer([], outlines.given, point) }
   } by {
@@ -250,32 +250,38 @@ proof fn the_index_is_exact(
         leaf = tree.leaf_of(tree.root.offset_of(point))
         if tree.root.holds(point) and tree.leads_to(node, moves[i], point) {
           tree.can_descend(tree.root.offset_of(point))
-            and contents.has_leaf(tree.start_at(leaf), leaf.scale, point)
+            and tables.has_leaf(tree, tree.start_at(leaf), leaf.scale, point)
         }
       }
     }
   } by {
     unfold tile.is_right(outlines, tables.options, tree.root.scale)
     prove Placement { tables, move: moves[i] }.is_leaf(node)
-    a_placed_leaf_is_found(contents, moves[i], node, point)
+    a_placed_leaf_is_found(tables, tree, moves[i], node, point)
   }
 }
 
-proof fn a_placed_leaf_is_found(contents: Contents, move: Move, node: Node, point: Point) {
-  spec (tree, placement) = (contents.tree, Placement { tables: contents.tables(), move })
+proof fn a_placed_leaf_is_found(
+  tables: Tables,
+  tree: CellTree,
+  move: Move,
+  node: Node,
+  point: Point,
+) {
+  spec placement = Placement { tables, move }
   spec leaf = tree.leaf_of(tree.root.offset_of(point))
 
   require tree.root.holds(point), tree.leads_to(node, move, point), placement.is_leaf(node)
 
   claim tree.can_descend(tree.root.offset_of(point))
-    and contents.has_leaf(tree.start_at(leaf), leaf.scale, point)
+    and tables.has_leaf(tree, tree.start_at(leaf), leaf.scale, point)
 
   unfold tree.leads_to(node, move, point)
   unfold placement.is_leaf(node)
   start = tree.start_at(leaf)
   drawn = Sketch.at(tree.bytes, start)
   prove tree.bytes[start..start + node.bytes.size].is_prefix_of(drawn.bytes)
-  unfold contents.is_leaf(drawn, leaf.scale, point)
+  unfold tables.is_leaf_at(tree.root, drawn, leaf.scale, point)
 }
 
 proof fn nothing_is_off_the_map(outlines: Outlines, root: Cell, point: Point) {

@@ -28,7 +28,7 @@ proof fn a_stored_answer_is_a_tag(word: Word, own: OwnLists, contents: Contents,
 proof fn a_located_leaf_is_readable(contents: Contents, located: Located, i: Int, point: Point) {
   spec leaf = sketch_at(contents.tree.bytes, located.starts[i])
 
-  require 0 <= i < group_size, contents.is_exact(), located.has(i, contents.tree, point)
+  require 0 <= i < group_size, located.has(i, contents.tree, point)
 
   claim is_readable(contents, located.starts[i])
 
@@ -40,7 +40,7 @@ proof fn a_located_leaf_is_readable(contents: Contents, located: Located, i: Int
 
   if contents.tree.root.holds(point) {
     cell = contents.tree.root.part_at(point, located.leaves[i].scale)
-    unfold contents.is_leaf(leaf, located.leaves[i].scale, point)
+    unfold contents.tables().is_leaf_at(contents.tree.root, leaf, located.leaves[i].scale, point)
     unfold contents.tables().is_leaf(leaf, cell)
     if is_listed(leaf.bytes) {
       sketch.a_listed_leaf_has_one_entry(leaf)
@@ -119,7 +119,7 @@ proof fn a_count_gives_the_holders(
   spec tally = View { ..view, parities }.tally()
   spec root = contents.tree.root
 
-  require 0 <= i < group_size, contents.is_exact(), located.has(i, contents.tree, point)
+  require 0 <= i < group_size, located.has(i, contents.tree, point)
   require is_view_of(leaf, view, pixel_at(offset.x, scale), pixel_at(offset.y, scale))
   require not is_listed(leaf.bytes),
     is_counted(parities, leaf, view, view.unsure(), point, contents.vertices)
@@ -134,7 +134,7 @@ proof fn a_count_gives_the_holders(
   lookup.a_point_has_a_leaf(contents, point)
   if root.holds(point) {
     lookup.a_near_leaf_will_do(contents, located.leaves[i], point)
-    unfold contents.is_leaf(leaf, scale, point)
+    unfold contents.tables().is_leaf_at(contents.tree.root, leaf, scale, point)
     unfold contents.tables().is_leaf(leaf, root.part_at(point, scale))
     leaves.pixels_of_an_offset(root, point, scale)
     leaves.nothing_is_touched(view.slots, tally)

@@ -30,9 +30,7 @@ spec fn Stages.leaf(self, contents: Contents, i: Int) -> Sketch {
 }
 
 spec fn Stages.are_located(self, contents: Contents, points: [Point]) -> Bool {
-  contents.is_exact()
-    and points.size <= group_size
-    and every i, point in points { @located.has(i, contents.tree, point) }
+  points.size <= group_size and every i, point in points { @located.has(i, contents.tree, point) }
 }
 
 // Whether nothing that's read from a point's leaf is out of range, whatever kind of leaf it is.
