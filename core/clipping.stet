@@ -627,6 +627,7 @@ internal simd fn Clipped.list_runs(
   edit out: List<Run>,
 ) {
   proved require @is_exact(cell, outlines)
+  claim terminates
   claim @is_exact(cell, outlines) and are_exact(out, @covering, cell, outlines) by {
     unfold @is_exact(cell, outlines)
     unfold are_exact(out, @covering, cell, outlines)

@@ -375,7 +375,7 @@ inline fn list_owners(
 
     prove is_next(next[at], originals[at], at + 1, originals)
     owners.push(lists.inside(listings[at].reserve))
-    if next[at] == 0 { break }
+    if next[at] <= at { break }
     at = next[at]
   }
 

@@ -139,6 +139,6 @@ pub inline fn take_run(edit edges: u64) -> (Slot, Int) {
 
   first = edges.trailing_zeros()
   count = (~(edges >> first)).trailing_zeros()
-  edges &= edges +% (edges & (0 -% edges))
+  edges &= (edges - 1) & (edges +% (edges & (0 -% edges)))
   (first, count)
 }
