@@ -41,7 +41,6 @@ pub proof fn only_given_reserves_are_named(matches: [Match], all: [Reserve], poi
 
   claim every found in matches { found.reserve < all.size } by {
     lists.a_tidy_list_has_its_verdicts(matches)
-    unfold exact.verdict(all, point, found.reserve)
   }
 }
 
@@ -61,9 +60,6 @@ pub proof fn a_border_is_never_missed(
   require edge < ring.size, is_on_edge(ring[edge], exact.after(ring, edge), point)
 
   claim matches.has(Match { reserve, is_on_boundary: true })
-
-  lists.a_tidy_list_has_its_verdicts(matches)
-  unfold exact.verdict(all, point, reserve)
 }
 
 // A rectangular reserve with a rectangular village in it has just the points that you'd expect.

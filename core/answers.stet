@@ -44,9 +44,6 @@ pub spec fn OwnLists.keeps(self, before: OwnLists) -> Bool {
 pub proof fn a_word_is_kept(own: OwnLists, before: OwnLists, word: Word, shared: [Match]) {
   require own.keeps(before), before.list(word, shared) is not none
   claim own.list(word, shared) == before.list(word, shared)
-
-  unfold own.list(word, shared)
-  unfold before.list(word, shared)
 }
 
 pub proof fn a_packed_span_is_a_word(own: OwnLists, word: Word, shared: [Match]) {
@@ -55,8 +52,6 @@ pub proof fn a_packed_span_is_a_word(own: OwnLists, word: Word, shared: [Match])
   require word < own_bit, span.count != count_mask, span.start + span.count <= shared.size
 
   claim own.list(word, shared) == list_at(shared, span)
-
-  unfold own.list(word, shared)
 }
 
 // A bound on the number of lists that have been added.
@@ -67,16 +62,13 @@ pub spec fn is_own(word: Word) -> Bool { word >= own_bit }
 pub proof fn an_own_word_needs_no_table(own: OwnLists, word: Word, shared: [Match]) {
   require is_own(word)
   claim own.list(word, shared) == own.list(word, [])
-
-  unfold own.list(word, shared)
-  unfold own.list(word, [])
 }
 
 internal fn OwnLists.add(edit self, list: [Match]) -> Word {
   proved require @count() < 1 << (31 - count_bits)
   claim never panics
   claim is_own(result) and @keeps(old self) and @count() <= (old self).count() + 1
-  claim @list(result, []) == list by { unfold @list(result, []) }
+  claim @list(result, []) == list
 
   start = @table.size
   @table.extend(list)
@@ -103,20 +95,7 @@ internal fn OwnLists.adopt(edit self, shared: [Match], edit words: [Word]) {
       if (old self).list((old words)[k], shared) is some(list) { @list(words[k], []) == list }
     }
 
-    spec (before, word) = (self, words[i])
-    proof { unfold (old self).list(word, shared) }
     if words[i] < own_bit { words[i] = @add(Span.unpack(words[i]).of(shared)) }
-    prove every k in 0..i {
-      if before.list(words[k], []) is some(list) { @list(words[k], []) == list }
-    } by {
-      a_word_is_kept(self, before, words[k], [])
-    }
-
-    proof if (old self).list(word, shared) is not none {
-      unfold (old self).list(word, shared)
-      a_word_is_kept(self, old self, word, shared)
-      if is_own(word) { an_own_word_needs_no_table(self, word, shared) }
-    }
   }
 }
 
@@ -151,9 +130,6 @@ internal fn Answers.new(
   var tables: List<List<Match>> = [shared], all_unpacked = List<List<(Size, Size)>>()
   for i, part in take parts {
     invariant tables.size == i + 1 and all_unpacked.size == i and tables[0] == table_0
-    invariant every k in 0..i {
-      tables[k + 1] == given[k].table and all_unpacked[k] == given[k].unpacked
-    }
 
     OwnLists { table, unpacked } = take part
     tables.push(table)
@@ -179,17 +155,9 @@ pub spec fn Answers.list(self, position: Int) -> [Match]? {
 pub inline fn Answers.at(self, position: Size) -> [Match] {
   require position < @size()
   claim never panics
-  claim if @list(position) is some(list) { result == list } by {
-    unfold @list(position)
-    at = position >> @part_bits
-    unfold OwnLists { table: @tables[at + 1], unpacked: @unpacked[at] }.list(
-      @words[position],
-      @tables[0],
-    )
-  }
+  claim if @list(position) is some(list) { result == list }
 
   proof {
-    unfold @list(position)
     at = position >> @part_bits
     unfold OwnLists { table: @tables[at + 1], unpacked: @unpacked[at] }.list(
       @words[position],

@@ -104,14 +104,6 @@ pub fn build(reserves: [Reserve], options: Options) -> Contents fails TooLarge {
     root_scale: root.scale,
   }
 
-  prove every point: Point {
-    if root.holds(point) {
-      any subtree in subtrees { subtree.cell.holds(point) }
-    }
-  } by {
-    prove have_point(tiles, point)
-  }
-
   proof the_index_is_exact(tables, tree, given, tiles, moves)
   Contents(tree, outlines.vertices, table, all_runs, proof_only(tables))
 }
@@ -220,9 +212,7 @@ fn build_tile(
     result.subtree.leaves.size == 1
   }
 
-  claim if succeeds { result.is_right(outlines, options, cell.scale + depth) } by {
-    unfold result.is_right(outlines, options, cell.scale + depth)
-  }
+  claim if succeeds { result.is_right(outlines, options, cell.scale + depth) }
 
   var builder = Builder { options, draft: Draft(cell), lists: NewLists(outlines.lists.size) }
   builder.add_cell(cell, depth, edit clipped, outlines)
@@ -293,14 +283,6 @@ fn Builder.add_cell(edit self, cell: Cell, depth: Int, edit clipped: Clipped, ou
         and @draft.to_come == cell_tree.quarters(cell)[quarter..] + (old @draft).to_come[1..]
     }
 
-    invariant every placement: Placement {
-      if @is_placed(placement, outlines)
-          and placement.tables.root_scale == cell.scale + depth
-          and (old self).is_right(placement) {
-        @is_right(placement)
-      }
-    }
-
     in_quarter.clip(clipped, halves, cell, quarter, outlines)
     @add_cell(cell.quarter(quarter), depth + 1, edit in_quarter, outlines)
   }
@@ -364,7 +346,6 @@ fn Builder.add_leaf(edit self, cell: Cell, covered_by: [Match], fits: Bool, outl
     }
   } by {
     prove placement.is_list(covering, covered_by)
-    prove drawing.fits()
     sketch.a_drawing_is_kept(drawing, bytes, leaf_node(cell, bytes, size).bytes, outlines.vertices)
     a_sketch_is_right(placement, outlines, drawing, covered_by, leaf_node(cell, bytes, size))
   }
@@ -454,17 +435,8 @@ inline fn Builder.union_of(
 
   var matches = @matches.take()
   lists.unite(covered_by, reserves.of(outlines.lists), edit matches)
-  proof { lists.a_list_is_an_answer(outlines.lists, reserves) }
   prove if outlines.has_table() { outlines.could_list(matches) }
   union = @add_list(matches, proof_only(outlines))
-  prove every placement: Placement {
-    if @is_placed(placement, outlines) and placement.is_list(covering, covered_by) {
-      placement.is_union(union, covering, reserves)
-    }
-  } by {
-    unfold placement.is_union(union, covering, reserves)
-    lists.a_list_is_kept(outlines.lists, placement.tables.lists, reserves)
-  }
 
   @matches = matches
   @known_unions.put((covering, reserves), union)

@@ -74,8 +74,6 @@ fn Grid.fill(self, edit squares: [u32], whole: Cell, part: Cell, value: u32) {
         == if part.holds(point) { value } else { @square(old squares, whole, point) }
     }
   } by {
-    unfold @square(squares, whole, point)
-    unfold @square(old squares, whole, point)
     a_part_has_its_squares(self, whole, part, point)
   }
 
@@ -113,7 +111,6 @@ inline fn Grid.fill_squares(
     }
 
     start = ((south + row) << @depth) + west
-    proof if west + width <= 1 << @depth { a_row_is_filled(self, west, south, width, row) }
     squares[start..start + width].fill(value)
   }
 }
@@ -229,10 +226,7 @@ type Level {
 
 pub fn Draft.new(cell: Cell) -> Draft {
   claim result.cell == cell and result.to_come == [cell] and result.leaves.is_empty()
-  claim result.is_sound() by {
-    unfold result.is_sound()
-    prove every depth: Size { result.has_level(depth) } by { unfold result.has_level(depth) }
-  }
+  claim result.is_sound()
 
   Draft { cell, levels: [], to_come: proof_only([cell]) }
 }
@@ -298,26 +292,20 @@ const cells_per_shortcut = 8
 internal fn Draft.finish(self) -> Subtree fails TooLarge {
   proved require @is_sound() and @to_come.is_empty()
   claim if succeeds { result.cell == @cell and result.leaves == @leaves }
-  claim if succeeds { result.is_sound() } by { unfold result.is_sound() }
+  claim if succeeds { result.is_sound() }
 
   var sizes = List<u8>(), bytes = List<u8>()
   bytes.reserve_exact(@levels.sum(level => level.bytes.size))
   spec var nodes: List<Node> = []
-  proof {
-    unfold are_stored(nodes, sizes, bytes, @leaves)
-    a_finished_level(self, 0)
-  }
 
   for depth, level in @levels {
     invariant are_stored(nodes, sizes, bytes, @leaves)
       and cells_of(nodes) + cells_of(@nodes_at(depth)) == [@cell] + quarters_of(nodes)
 
     proof {
-      a_finished_level(self, depth)
       a_finished_level(self, depth + 1)
       stored_nodes_join(nodes, sizes, bytes, level.nodes, level.sizes, level.bytes, @leaves)
       prove cells_of(nodes + level.nodes) == cells_of(nodes) + cells_of(level.nodes)
-      prove quarters_of(nodes + level.nodes) == quarters_of(nodes) + quarters_of(level.nodes)
     }
 
     sizes.extend(level.sizes)
@@ -325,7 +313,6 @@ internal fn Draft.finish(self) -> Subtree fails TooLarge {
     spec nodes = nodes + level.nodes
   }
 
-  proof { unfold is_tree(nodes, @cell) }
   blocks = make_blocks(sizes, proof_only(nodes), proof_only(bytes), @leaves)
   grid = Grid(@cell, grid_depth(@cell, sizes.size / cells_per_shortcut))
   var subtree = Subtree {
@@ -339,8 +326,6 @@ internal fn Draft.finish(self) -> Subtree fails TooLarge {
     leaves: @leaves,
   }
 
-  proof laws.a_cell_is_its_own_part(@cell)
-  prove subtree.has_nodes() and cells_of(nodes)[0] == @cell
   subtree.add_shortcuts(@cell, 0)
   subtree
 }
@@ -354,7 +339,7 @@ inline fn make_blocks(
   proved require are_stored(nodes, sizes, bytes, leaves)
   claim if succeeds { are_counted(nodes, result) }
 
-  prove sizes.size == nodes.size by { unfold are_stored(nodes, sizes, bytes, leaves) }
+  prove sizes.size == nodes.size
 
   var blocks = List<Block>(), first_quarter = 1, first_unit = 0
   for row in 0..sizes.size.ceil_div(64) {
@@ -363,8 +348,6 @@ inline fn make_blocks(
     invariant blocks.size == row
     invariant first_quarter == 1 + 4 * splits_in(nodes[..done])
       and unit * first_unit == bytes_in(nodes[..done])
-
-    invariant every number in 0..done { blocks[number / 64].counts(nodes, number) }
 
     first = 64 * row
     var block = Block { first_quarter: to_id(first_quarter), first_unit: to_id(first_unit) }
@@ -377,7 +360,6 @@ inline fn make_blocks(
       }
 
       size = sizes[first + i]
-      proof { a_node_is_stored(nodes, sizes, bytes, leaves, first + i) }
       block.set_size(i, size)
       first_quarter += 4 * Int(size == 0)
       first_unit += size
@@ -426,13 +408,10 @@ fn Subtree.add_shortcuts(edit self, cell: Cell, number: u32) {
 
   proof {
     prove block.counts(@nodes, number)
-    unfold block.counts(@nodes, number)
     the_quarters_of_a_node(@nodes, @cell, number)
   }
 
   for quarter in 0..4 {
-    invariant self == Subtree { ..old self, shortcuts: @shortcuts }
-      and @shortcuts.size == (old @shortcuts).size
     invariant every point: Point {
       if @cell.holds(point)
           and (cell.has_in_quarters(point, quarter) or (old self).has_shortcut(point)) {
@@ -478,27 +457,7 @@ internal fn CellTree.new(root: Cell, depth: Size, subtrees: [Subtree], moves: [M
       tiles[k].is_joined(subtrees[k], starts[k], root, blocks, shortcuts)
     }
 
-    spec before = (blocks, shortcuts)
     tiles.push(subtree.join(starts[i], root, edit blocks, edit shortcuts))
-    prove every k in 0..i {
-      tiles[k].is_joined(subtrees[k], starts[k], root, blocks, shortcuts)
-    } by {
-      a_tile_stays_joined(
-        tiles[k],
-        subtrees[k],
-        starts[k],
-        root,
-        before.0,
-        before.1,
-        blocks,
-        shortcuts,
-      )
-    }
-
-    prove subtree.bytes.size % unit == 0 by {
-      unfold subtree.is_sound()
-      unfold are_stored(subtree.nodes, subtree.sizes, subtree.bytes, subtree.leaves)
-    }
 
     starts.push(starts[i] + subtree.bytes.size)
   }
@@ -508,7 +467,6 @@ internal fn CellTree.new(root: Cell, depth: Size, subtrees: [Subtree], moves: [M
   var bytes = List.filled(starts[subtrees.size] + max_leaf_size, u8(0))
   parallel.parts(edit bytes, starts, (i, edit part) => {
     invariant every k in 0..i { subtrees[k].is_placed_at(bytes, starts[k], moves[k]) }
-    invariant every at in starts[subtrees.size]..bytes.size { bytes[at] == 0 }
 
     subtrees[i].place(moves[i], edit part)
   })
@@ -529,17 +487,10 @@ inline fn Grid.place_tiles(self, root: Cell, subtrees: [Subtree]) -> List<u32> f
 
   var squares = @new_squares()
   for i, subtree in subtrees {
-    invariant squares.size == 1 << (2 * @depth)
     invariant every point: Point {
       if any k in 0..i { subtrees[k].cell.holds(point) } {
         root.holds(point) and @has_tile(squares, root, subtrees, point)
       }
-    }
-
-    prove every point: Point {
-      if subtree.cell.holds(point) { root.holds(point) }
-    } by {
-      laws.a_part_holds_its_points(root, subtree.cell, point)
     }
 
     @fill(edit squares, root, subtree.cell, to_id(i))
@@ -557,23 +508,12 @@ inline fn Subtree.join(
   edit shortcuts: List<u32>,
 ) -> Tile fails TooLarge {
   claim (old blocks).is_prefix_of(blocks) and (old shortcuts).is_prefix_of(shortcuts)
-  claim if succeeds and start % unit == 0 {
-    result.is_joined(self, start, root, blocks, shortcuts)
-  } by {
-    unfold result.is_joined(self, start, root, blocks, shortcuts)
-  }
+  claim if succeeds and start % unit == 0 { result.is_joined(self, start, root, blocks, shortcuts) }
 
   first_number = to_id(64 * blocks.size)
   origin = shortcuts.size - @grid.position(root.offset_of(@cell.corner))
   shortcuts.extend(@shortcuts)
-  for i, block in @blocks {
-    invariant (old blocks).is_prefix_of(blocks) and blocks.size == (old blocks).size + i
-    invariant every k in 0..i {
-      if start % unit == 0 {
-        blocks[(old blocks).size + k].is_shifted(@blocks[k], first_number, start)
-      }
-    }
-
+  for block in @blocks {
     first_quarter = to_id(Int(first_number) + block.first_quarter)
     blocks.push(Block {
       ..block,
@@ -587,12 +527,7 @@ inline fn Subtree.join(
 
 // Copies a tile's leaves to their part of the tree's bytes, and moves their spans.
 fn Subtree.place(self, move: Move, edit part: [u8]) {
-  claim @is_placed_in(part, move) by { unfold @is_placed_in(part, move) }
-
-  prove if @is_sound() { @has_nodes() and @sizes.size == @nodes.size } by {
-    unfold @is_sound()
-    unfold are_stored(@nodes, @sizes, @bytes, @leaves)
-  }
+  claim @is_placed_in(part, move)
 
   part.copy_from(@bytes)
   var start = 0
@@ -606,18 +541,11 @@ fn Subtree.place(self, move: Move, edit part: [u8]) {
     end = start + unit * size
     spec before = part
     if size > 0 { move.apply(edit part[start..end]) }
-    prove if @is_sound() {
-      before[start..end] == @nodes[number].bytes and part[..end][start..end] == part[start..end]
-    }
 
     proof if @is_sound() {
       the_leaves_stay_placed(self, before[..start], part[..end], move, number)
     }
 
     start = end
-  }
-
-  proof if @is_sound() {
-    the_leaves_stay_placed(self, part[..start], part, move, @nodes.size)
   }
 }

@@ -43,8 +43,6 @@ pub data Halves { west: u64, south: u64 }
 pub fn Clipped.whole(outlines: Outlines) -> Clipped {
   claim every cell: Cell {
     if outlines.is_valid() and outlines.is_within(cell) { result.is_exact(cell, outlines) }
-  } by {
-    unfold result.is_exact(cell, outlines)
   }
 
   Clipped { shapes: outlines.shapes }
@@ -91,7 +89,6 @@ inline fn Clipped.cut_up(edit self, cell: ProofOnly<Cell>, outlines: Outlines, m
     }
 
     spec kept = @shapes[..i].filter(other => not is_cut(other, middle))
-    prove @shapes[..i + 1] == @shapes[..i] + [shape]
     prove @shapes[..i + 1].filter(other => not is_cut(other, middle))
       == if is_cut(shape, middle) { kept } else { kept + [shape] }
     proof {
@@ -102,9 +99,7 @@ inline fn Clipped.cut_up(edit self, cell: ProofOnly<Cell>, outlines: Outlines, m
     if is_cut(shape, middle) { add_pieces(shape, cell, outlines, edit @pieces) }
   }
 
-  prove @shapes[..@shapes.size] == @shapes
   @shapes.retain(shape => not is_cut(shape, middle))
-  prove @shapes == (old @shapes).filter(shape => not is_cut(shape, middle))
 }
 
 fn add_pieces(shape: Shape, cell: ProofOnly<Cell>, outlines: Outlines, edit pieces: List<Piece>) {
@@ -125,13 +120,7 @@ fn add_pieces(shape: Shape, cell: ProofOnly<Cell>, outlines: Outlines, edit piec
           .plus(outlines.shape_verdict(shape, probe.point, probe.reserve))
     }
   } by {
-    unfold outlines.shape_verdict(shape, probe.point, probe.reserve)
     lists.a_list_is_kept(outlines.lists, probe.table, shape.reserves)
-  }
-
-  proof {
-    unfold outlines.has_shape(shape)
-    if pieces.size > 0 { the_last_piece_is_read(pieces) }
   }
 
   for number, ring in shape.rings.of(outlines.rings) {
@@ -152,7 +141,6 @@ fn add_pieces(shape: Shape, cell: ProofOnly<Cell>, outlines: Outlines, edit piec
     }
 
     prove ring == outlines.ring(shape, number)
-    prove is_ring(ring, cell.bounds(), outlines.vertices)
     spec before = pieces
     add_rows(ring, shape.reserves, cell, outlines, edit pieces)
 
@@ -167,7 +155,6 @@ fn add_pieces(shape: Shape, cell: ProofOnly<Cell>, outlines: Outlines, edit piec
           == Reading { ..read_pieces(old pieces, probe), ring: no_crossings, is_held, touches }
       }
     } by {
-      unfold outlines.test(shape, number + 1, probe.point)
       the_tails_of_a_path_cancel(probe, ring.start, ring.start + ring.count - 1)
     }
   }
@@ -227,7 +214,6 @@ inline fn add_rows(
         == probe.stretch(ring.start, start + count)
     } by {
       a_row_is_a_stretch(piece.start, piece.edges, 0, count, row_size, probe)
-      unfold count_row(piece.start, piece.edges, 0, probe)
       counting.stretches_join(probe, ring.start, start, start + count)
     }
 
@@ -246,32 +232,19 @@ internal simd fn Clipped.halve(
 ) {
   proved require @is_exact(cell, outlines)
   claim @is_exact(cell, outlines)
-  claim @is_halved(halves, cell, outlines.vertices) by {
-    unfold @is_halved(halves, cell, outlines.vertices)
-  }
+  claim @is_halved(halves, cell, outlines.vertices)
 
   middle = cell.quarter(3).corner
   @cut_up(proof_only(cell), outlines, middle)
-  proof {
-    unfold (old self).is_exact(cell, outlines)
-    unfold @is_exact(cell, outlines)
-  }
+  proof { unfold (old self).is_exact(cell, outlines) }
 
   halves.clear()
-  for k, piece in @pieces {
-    invariant halves.size == k and every j in 0..k {
-      halves[j].divides(@pieces[j].start, middle, outlines.vertices)
-    }
-
+  for piece in @pieces {
     row = outlines.vertices[Int(piece.start)..Int(piece.start) + row_size]
     halves.push(Halves {
       west: masks.bitmask_x64(i => row[i].x < middle.x),
       south: masks.bitmask_x64(i => row[i].y < middle.y),
     })
-
-    prove halves[k].divides(piece.start, middle, outlines.vertices) by {
-      unfold halves[k].divides(piece.start, middle, outlines.vertices)
-    }
   }
 }
 
@@ -287,15 +260,12 @@ internal simd fn Clipped.clip(
   proved require whole.is_exact(cell, outlines) and whole.is_halved(halves, cell, outlines.vertices)
   claim @is_exact(cell.quarter(quarter), outlines)
 
-  prove whole.is_sound(cell, outlines) by { unfold whole.is_exact(cell, outlines) }
   part = cell.quarter(quarter)
   @covering.clear()
   @covering.extend(whole.covering)
   @pieces.clear()
-  proof { unfold whole.is_halved(halves, cell, outlines.vertices) }
   var open = Open {}
   for i, piece in whole.pieces {
-    invariant whole.covering.is_prefix_of(@covering)
     invariant are_sound(@pieces, part, outlines)
       and is_unflagged(@covering)
       and open.fits(@pieces, if i > 0 { whole.pieces[i - 1].reserves } else { Span {} })
@@ -313,9 +283,6 @@ internal simd fn Clipped.clip(
       a_quarter_has_its_sides(piece, halves[i], cell, quarter, outlines.vertices)
     }
 
-    prove open.fits(@pieces, piece.reserves)
-    prove whole.pieces[..i + 1] == whole.pieces[..i] + [piece]
-    proof a_piece_is_read(whole.pieces[..i], piece)
     clipped = piece.clip(
       halves[i].sides_of(quarter, piece.sides),
       proof_only(cell),
@@ -325,24 +292,16 @@ internal simd fn Clipped.clip(
     @add_piece(edit open, clipped, piece.ends, proof_only(part), outlines)
   }
 
-  prove whole.pieces[..whole.pieces.size] == whole.pieces
   spec untidy = self
   if @covering.size > whole.covering.size { lists.tidy(edit @covering) }
   proof { lists.tidying_keeps_the_names(untidy.covering, @covering) }
   keep_shapes(whole.shapes, cell, quarter, outlines, edit @shapes)
-  proof {
-    unfold whole.is_exact(cell, outlines)
-    unfold @is_exact(part, outlines)
-  }
 
   prove every probe: Probe {
     if probe.is_in(part, outlines.vertices, outlines.lists) {
       widened(probe, cell).is_in(cell, outlines.vertices, outlines.lists)
         and @verdict(outlines, probe) == whole.verdict(outlines, widened(probe, cell))
     }
-  } by {
-    prove untidy.read(open, probe).verdict_with(false)
-      == read_pieces(@pieces, probe).verdict_with(names(@covering, probe.reserve))
   }
 }
 
@@ -379,15 +338,7 @@ inline fn keep_shapes(
   }
 
   out.clear()
-  for i, shape in shapes {
-    invariant every kept in out {
-      shapes.has(kept) and (not cell.holds(kept.bounds.low) or part.holds(kept.bounds.low))
-    }
-
-    invariant every k in 0..i {
-      if part.holds(shapes[k].bounds.low) { out.has(shapes[k]) }
-    }
-
+  for shape in shapes {
     proof laws.a_point_is_in_the_quarter_of_its_offset(cell, shape.bounds.low, quarter)
     if cell.offset_of(shape.bounds.low).quarter(cell.scale) == quarter { out.push(shape) }
   }
@@ -433,7 +384,6 @@ inline fn Clipped.add_piece(
   }
 
   open.parity = open.parity != piece.parity
-  proof a_piece_is_read(@pieces, Piece { ..piece, parity: false })
   if piece.edges != 0 { @pieces.push(Piece { ..piece, parity: false }) }
   prove every probe: Probe {
     @read(open, probe) == (old self).read(old open, probe).add(piece.count(probe))
@@ -462,13 +412,9 @@ inline fn Clipped.end_ring(
     @read(open, probe) == (old self).read(old open, probe).end_ring()
   }
 
-  proof if @pieces.size > 0 { the_last_piece_is_read(@pieces) }
-
   // A ring that misses the part admits all of it or none of it.
   if @pieces.size > open.ring_start {
     end_ring(edit @pieces[@pieces.size - 1], open.parity)
-    proof the_last_piece_is_read(@pieces)
-    prove @pieces[..@pieces.size - 1] == (old @pieces)[..@pieces.size - 1]
   } else if not open.parity {
     open.is_ruled_out = true
   }
@@ -498,20 +444,14 @@ inline fn Clipped.end_polygon(
       @read(open, probe) == (old self).read(old open, probe).end_polygon(probe.asks_about(reserves))
     }
   } by {
-    lists.a_list_is_kept(outlines.lists, probe.table, reserves)
-    unfold lists.owns(outlines.lists, reserves, probe.reserve)
     an_open_polygon_finds_nothing(old @pieces, (old open).polygon_start, probe)
   }
 
-  proof if @pieces.size > 0 { the_last_piece_is_read(@pieces) }
-  proof { lists.a_list_is_an_answer(outlines.lists, reserves) }
   if open.is_ruled_out {
     @pieces.truncate(open.polygon_start)
     proof if @pieces.size > 0 { the_last_piece_is_read(@pieces) }
   } else if @pieces.size > open.polygon_start {
     @pieces[@pieces.size - 1].ends = :polygon
-    proof the_last_piece_is_read(@pieces)
-    prove @pieces[..@pieces.size - 1] == (old @pieces)[..@pieces.size - 1]
   } else {
     @covering.extend(reserves.of(outlines.lists))
   }
@@ -539,9 +479,7 @@ inline fn Piece.clip(
     and are_placed(@start, @edges, @sides, cell, vertices)
     and are_placed(@start, @edges, sides, part, vertices)
   claim result.start == @start and result.reserves == @reserves and result.ends is :nothing
-  claim is_row(@start, result.edges, result.sides, part, vertices) by {
-    unfold is_row(@start, result.edges, result.sides, part, vertices)
-  }
+  claim is_row(@start, result.edges, result.sides, part, vertices)
 
   claim every probe: Probe {
     if probe.sees(part, vertices) { result.count(probe) == @count(widened(probe, cell)) }
@@ -580,15 +518,8 @@ inline fn Piece.clip(
       if has_bit(edges, slot) and not has_bit(left, slot) { is_met(part, vertices, @start + slot) }
     }
 
-    invariant every probe: Probe {
-      if probe.sees(part, vertices) {
-        Piece { ..self, edges, parity }.count(probe) == @count(widened(probe, cell))
-      }
-    }
-
     proof one_bit_is_visited(left, left, i)
     (a, b) = (vertices[@start + i], vertices[@start + i + 1])
-    proof { unfold is_met(part, vertices, @start + i) }
     if not part.meets(a, b) {
       prove every probe: Probe {
         if probe.sees(part, vertices) {
@@ -628,18 +559,12 @@ internal simd fn Clipped.list_runs(
 ) {
   proved require @is_exact(cell, outlines)
   claim terminates
-  claim @is_exact(cell, outlines) and are_exact(out, @covering, cell, outlines) by {
-    unfold @is_exact(cell, outlines)
-    unfold are_exact(out, @covering, cell, outlines)
-  }
+  claim @is_exact(cell, outlines) and are_exact(out, @covering, cell, outlines)
 
   claim edge_total(out) == @edge_total() == (old self).edge_total()
 
-  proof { unfold @is_exact(cell, outlines) }
   @cut_up(cell, outlines, none)
-  prove @shapes.is_empty() by {
-    if not @shapes.is_empty() { prove is_cut(@shapes[0], none) }
-  }
+  prove @shapes.is_empty()
 
   out.clear()
   for i, piece in @pieces {
@@ -657,12 +582,9 @@ internal simd fn Clipped.list_runs(
       read_runs(out, out.size, probe) == read_pieces(@pieces[..i], probe)
     }
 
-    prove @pieces[..i + 1] == @pieces[..i] + [piece]
     proof a_piece_is_read(@pieces[..i], piece)
     piece.add_runs(cell, outlines, edit out)
   }
-
-  prove @pieces[..@pieces.size] == @pieces
 }
 
 inline fn Piece.add_runs(self, cell: ProofOnly<Cell>, outlines: Outlines, edit out: List<Run>) {
@@ -681,10 +603,6 @@ inline fn Piece.add_runs(self, cell: ProofOnly<Cell>, outlines: Outlines, edit o
   claim every probe: Probe {
     read_runs(out, out.size, probe)
       == read_piece(read_runs(old out, (old out).size, probe), self, probe)
-  }
-
-  proof {
-    unfold is_row(@start, @edges, @sides, cell, outlines.vertices)
   }
 
   var left = @edges
@@ -757,7 +675,6 @@ inline fn add_run(
     read_runs(out, out.size, probe)
       == read_runs(old out, (old out).size, probe).add(probe.stretch(start, start + count))
   } by {
-    runs.later_runs_change_nothing(out, old out, out.size - 1, probe)
     counting.stretches_join(probe, out[out.size - 1].start, start, start + count)
   }
 

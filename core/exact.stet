@@ -54,6 +54,4 @@ pub proof fn answers_are_unique(a: [Match], b: [Match], reserves: [Reserve], poi
   claim a == b
 
   lists.a_tidy_list_has_its_verdicts(a)
-  lists.a_tidy_list_has_its_verdicts(b)
-  same_members_sorted(a, b, (one, other) => one.reserve < other.reserve)
 }

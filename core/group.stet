@@ -41,9 +41,6 @@ pub inline fn Chosen.set(edit self, flags: Each<u8>, size: GroupSize) {
     row = flags[start..start + 64]
     in_group = u64.max_value() >> max(start + 64 - size, 0)
     flagged = masks.bitmask_x64(i => row[i] != 0) & in_group
-    prove every k in 0..64 {
-      has_bit(flagged, k) == (start + k < size and flags[start + k] != 0)
-    }
 
     spec var left = flagged
     for i in Bits(flagged) {
@@ -64,10 +61,6 @@ pub inline fn Chosen.set(edit self, flags: Each<u8>, size: GroupSize) {
       count += 1
       spec left = all_but_first(left)
       spec next = start + i + 1
-    }
-
-    prove every k in max(next, start)..min(start + 64, size) { flags[k] == 0 } by {
-      prove not has_bit(left, k - start)
     }
   }
 

@@ -15,24 +15,13 @@ pub proof fn a_point_is_in_the_quarter_of_its_offset(cell: Cell, point: Point, q
   require cell.scale > 0
   claim cell.quarter(quarter).holds(point)
     == (cell.holds(point) and cell.offset_of(point).quarter(cell.scale) == quarter)
-
-  cases cell.scale
 }
 
-pub proof fn a_cell_is_its_own_part(cell: Cell) {
-  claim cell.has_part(cell)
-
-  unfold cell.has_part(cell)
-}
+pub proof fn a_cell_is_its_own_part(cell: Cell) { claim cell.has_part(cell) }
 
 pub proof fn a_quarter_is_a_part(whole: Cell, part: Cell, quarter: Quarter) {
   require whole.has_part(part), part.scale > 0
   claim whole.has_part(part.quarter(quarter))
-
-  a_part_holds_its_points(whole, part, part.quarter(quarter).corner)
-  unfold whole.has_part(part)
-  unfold whole.has_part(part.quarter(quarter))
-  cases part.scale
 }
 
 pub proof fn a_part_holds_its_points(whole: Cell, part: Cell, point: Point) {
@@ -41,32 +30,22 @@ pub proof fn a_part_holds_its_points(whole: Cell, part: Cell, point: Point) {
     and whole.holds(point)
     and whole.part_at(point, part.scale) == part
 
-  unfold whole.has_part(part)
   a_multiple_leaves_room(part.corner.x - whole.corner.x, part.scale, whole.scale)
   a_multiple_leaves_room(part.corner.y - whole.corner.y, part.scale, whole.scale)
-  prove whole.holds(point)
-  cases part.scale
 }
 
 pub proof fn a_part_of_a_part(whole: Cell, part: Cell, smaller: Cell) {
   require whole.has_part(part), part.has_part(smaller)
   claim whole.has_part(smaller)
 
-  unfold whole.has_part(part)
-  unfold part.has_part(smaller)
-  unfold whole.has_part(smaller)
   a_part_holds_its_points(whole, part, smaller.corner)
   a_multiple_is_one_of_less(part.corner.x - whole.corner.x, smaller.scale, part.scale)
   a_multiple_is_one_of_less(part.corner.y - whole.corner.y, smaller.scale, part.scale)
-  cases smaller.scale
 }
 
 proof fn a_multiple_leaves_room(distance: Int, small: Scale, large: Scale) {
   require small <= large, 0 <= distance < 1 << large, distance % (1 << small) == 0
   claim distance + (1 << small) <= 1 << large
-
-  a_multiple_is_one_of_less(1 << large, small, large)
-  cases small
 }
 
 pub proof fn a_multiple_is_one_of_less(distance: Int, small: Scale, large: Scale) {
@@ -82,7 +61,6 @@ pub proof fn an_offset_leads_down(root: Cell, part: Cell, point: Point) {
   a_part_holds_its_points(root, part, point)
   a_point_is_in_the_quarter_of_its_offset(part, point, part.offset_of(point).quarter(part.scale))
   (outer, inner) = (root.offset_of(point), part.offset_of(point))
-  prove inner.x == outer.x % (1 << part.scale) and inner.y == outer.y % (1 << part.scale)
   only_the_low_bits_pick(outer, inner, part.scale)
 }
 
@@ -101,14 +79,10 @@ pub proof fn near_offsets_share_a_cell(root: Cell, known: Point, point: Point, s
   prove Int(ours.x) >> scale == Int(theirs.x) >> scale
     and Int(ours.y) >> scale == Int(theirs.y) >> scale
   prove root.reaches(theirs)
-  unfold root.part_at(point, scale)
-  unfold root.part_at(known, scale)
 }
 
 pub proof fn an_end_in_a_cell_meets_it(cell: Cell, a: Point, b: Point) {
   claim if cell.holds(a) or cell.holds(b) { cell.meets(a, b) }
-
-  if cell.holds(b) and not cell.meets(a, b) { no_boundary_is_left_out(cell, a, b, b) }
 }
 
 // No point of a cell is on an edge that the cell leaves out.

@@ -131,7 +131,6 @@ pub proof fn a_tally_is_exact(
       == exact.verdict(tables.given, point, reserve)
   } by {
     probe = sketch.pixel_probe(tables.vertices, tables.lists, cell, point, reserve)
-    prove leaf.is_seen(view, tally, probe) by { unfold leaf.is_seen(view, tally, probe) }
     sketch.a_tally_gives_the_verdict(leaf, view, tally, holders, touched, probe, 64)
     prove leaf.verdict(probe) == tables.verdict(probe)
   }
@@ -156,9 +155,6 @@ pub proof fn pixels_of_an_offset(root: Cell, point: Point, scale: Scale) {
   claim cell.holds(point)
   claim sketch.pixel_at(offset.x, scale) == sketch.column_in(cell, point)
   claim sketch.pixel_at(offset.y, scale) == sketch.row_in(cell, point)
-
-  prove point.x - cell.corner.x == offset.x % (1 << scale) by { cases scale }
-  prove point.y - cell.corner.y == offset.y % (1 << scale) by { cases scale }
 }
 
 // A view with no unsure edge is of a sketch, and its own tally is enough.
@@ -199,7 +195,6 @@ pub proof fn a_whole_entry_is_the_answer(tables: Tables, leaf: Sketch, holders: 
 
   slot = holders.trailing_zeros()
   prove every k in 0..64 { has_bit(holders, k) == (k == slot) }
-  prove is_list(tables.lists, list)
   lists.a_list_is_an_answer(tables.lists, list)
   prove every reserve: u32 {
     lists.verdict(lists.list_at(tables.lists, list), reserve)
@@ -210,11 +205,4 @@ pub proof fn a_whole_entry_is_the_answer(tables: Tables, leaf: Sketch, holders: 
 pub proof fn a_blank_leaf_has_nothing(tables: Tables, leaf: Sketch, point: Point) {
   require exact.is_answer([], tables.given, point), every byte in leaf.bytes { byte == 0 }
   claim leaf.slots() == Slots {} and tables.are_exact(leaf, 0, 0, point)
-
-  prove leaf.slots() == Slots {}
-  prove leaf.covering() == Span {}
-  prove is_list(tables.lists, Span {})
-  prove every reserve: u32 {
-    leaf.verdict_of(0, 0, 64, tables.lists, reserve) == lists.verdict([], reserve)
-  }
 }

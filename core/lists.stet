@@ -161,8 +161,6 @@ pub proof fn a_list_is_an_answer(table: [Match], list: Span) {
     verdict(list_at(table, list), reserve)
       == Verdict { is_found: owns(table, list, reserve), is_flagged: false }
   }
-
-  unfold is_list(table, list)
 }
 
 pub spec fn is_union(table: [Match], list: Span, a: Span, b: Span) -> Bool {
@@ -180,7 +178,6 @@ internal inline fn add(table: [Match], list: Span, is_on_boundary: Bool, edit ou
       == verdict(old out, reserve).with_polygon(owns(table, list, reserve), is_on_boundary)
   }
 
-  proof { unfold is_list(table, list) }
   spec before = out
   if list.count == 1 {
     return out.push(Match { reserve: list.start, is_on_boundary })
@@ -201,9 +198,7 @@ internal inline fn unite(a: [Match], b: [Match], edit out: List<Match>) {
     names(out, reserve) == (names(a, reserve) or names(b, reserve))
   }
 
-  claim every found in out { names(a, found.reserve) or names(b, found.reserve) } by {
-    prove names(out, found.reserve)
-  }
+  claim every found in out { names(a, found.reserve) or names(b, found.reserve) }
 
   out.clear()
   out.extend(a)
@@ -222,8 +217,6 @@ pub fn tidy(edit matches: List<Match>) {
 
   var tidy_size = min(matches.size, 1)
   while tidy_size < matches.size and matches[tidy_size - 1].reserve < matches[tidy_size].reserve {
-    invariant is_tidy(matches[..tidy_size])
-
     tidy_size += 1
   }
 
@@ -279,16 +272,9 @@ inline fn insert(edit matches: [Match], kept: Size, found: Match) -> Size {
     return kept
   }
 
-  for later in reverse at..kept {
-    invariant every k in 0..matches.size {
-      matches[k] == (old matches)[if later < k <= kept { k - 1 } else { k }]
-    }
-
-    matches[later + 1] = matches[later]
-  }
+  for later in reverse at..kept { matches[later + 1] = matches[later] }
 
   matches[at] = found
-  prove matches[..kept + 1] == (old matches)[..at] + [found] + (old matches)[at..kept]
   kept + 1
 }
 
@@ -297,23 +283,15 @@ pub proof fn a_list_is_kept(table: [Match], longer: [Match], list: Span) {
   require table.is_prefix_of(longer), is_list(table, list)
   claim is_list(longer, list) and list_at(longer, list) == list_at(table, list)
   claim every reserve: u32 { owns(longer, list, reserve) == owns(table, list, reserve) }
-
-  unfold is_list(table, list)
-  unfold is_list(longer, list)
-  prove list_at(longer, list) == list_at(table, list)
 }
 
 pub proof fn tidying_keeps_the_names(before: [Match], after: [Match]) {
   require is_unflagged(before),
     every reserve: u32 { verdict(after, reserve) == verdict(before, reserve) }
-  claim every reserve: u32 { names(after, reserve) == names(before, reserve) } by {
-    unfold verdict(after, reserve)
-    unfold verdict(before, reserve)
-  }
+  claim every reserve: u32 { names(after, reserve) == names(before, reserve) }
 
   claim every found in after { not found.is_on_boundary } by {
     unfold verdict(after, found.reserve)
-    unfold verdict(before, found.reserve)
   }
 }
 
@@ -326,9 +304,6 @@ proof fn tidy_reserves_are_spread(matches: [Match]) {
 
   claim every i in 0..matches.size {
     matches[i].reserve + matches.size - 1 - i <= matches[matches.size - 1].reserve
-  } by {
-    back = matches.size - 1 - i
-    prove matches[matches.size - 1 - back].reserve + back <= matches[matches.size - 1].reserve
   }
 }
 
@@ -338,7 +313,5 @@ pub proof fn a_tidy_list_has_its_verdicts(matches: [Match]) {
     matches.has(found)
       == (verdict(matches, found.reserve)
         == Verdict { is_found: true, is_flagged: found.is_on_boundary })
-  } by {
-    unfold verdict(matches, found.reserve)
   }
 }

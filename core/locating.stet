@@ -116,14 +116,9 @@ inline fn descend(
     spec before = descending
     var kept = 0
     for seen in 0..descending.count {
-      invariant 0 <= kept <= seen <= before.count and descending.count == before.count
       invariant every j in seen..before.count {
         descending.positions[j] == before.positions[j]
           and leaves[before.positions[j]].scale <= 32 - depth
-      }
-
-      invariant every j in 0..kept {
-        chosen.has(descending.positions[j]) and leaves[descending.positions[j]].scale < 32 - depth
       }
 
       invariant every p in 0..group_size {

@@ -103,11 +103,6 @@ simd fn Contents.find_near_edge(self, drawn: Sketch, scale: Scale, point: Point)
   claim never panics
   claim is_answer(result, @given, point)
 
-  proof {
-    unfold @tables().is_leaf_at(@tree.root, drawn, scale, point)
-    unfold @tables().is_leaf(drawn, @tree.root.part_at(point, scale))
-  }
-
   if is_listed(drawn.bytes) {
     return @find_listed(Listed.read(drawn.bytes), @tree.root.part_holding(point, scale), point)
   }
@@ -120,7 +115,6 @@ simd fn Contents.find_near_edge(self, drawn: Sketch, scale: Scale, point: Point)
   proof {
     cell = @tree.root.part_at(point, scale)
     leaves.pixels_of_an_offset(@tree.root, point, scale)
-    prove @tables().is_sketch(drawn, cell)
     touched = if tally.touches == 0 { 0 } else { view.slots.touched(tally) }
     if tally.touches == 0 { leaves.nothing_is_touched(view.slots, tally) }
     leaves.a_tally_is_exact(@tables(), drawn, cell, point, view, tally, holders, touched)
@@ -143,7 +137,6 @@ inline fn Contents.list(self, drawn: Sketch, holders: u64) -> List<Match> {
     if all_but_first(holders) == 0 and drawn.first_entry(holders).is_whole() {
       leaves.a_whole_entry_is_the_answer(@tables(), drawn, holders, point)
       lists.a_list_is_an_answer(@lists, drawn.first_entry(holders).span())
-      prove result == lists.list_at(@lists, drawn.first_entry(holders).span())
     }
   }
 
@@ -213,8 +206,6 @@ pub proof fn a_point_has_a_leaf(contents: Contents, point: Point) {
   } else {
     is_answer([], contents.given, point)
   }
-
-  unfold contents.tables().is_exact(tree)
 }
 
 // A leaf is right for all of its cell, so a point can use the one that a neighbor was led to.
@@ -236,7 +227,6 @@ pub proof fn a_near_leaf_will_do(contents: Contents, leaf: Place, point: Point) 
     a_point_has_a_leaf(contents, known)
     drawn = Sketch.at(tree.bytes, tree.start_at(leaf))
     unfold contents.tables().is_leaf_at(root, drawn, leaf.scale, known)
-    unfold contents.tables().is_leaf_at(root, drawn, leaf.scale, point)
     laws.near_offsets_share_a_cell(root, known, point, leaf.scale)
   }
 }

@@ -28,7 +28,7 @@ pub spec fn Move.leads(self, before: [u8], after: [u8]) -> Bool {
 
 pub fn Move.apply(self, edit leaf: [u8]) {
   require leaf.size >= listed.size
-  claim @leads(old leaf, leaf) by { unfold @leads(old leaf, leaf) }
+  claim @leads(old leaf, leaf)
 
   if is_listed(leaf) {
     var spans = Listed.read(leaf)

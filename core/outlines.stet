@@ -49,11 +49,8 @@ pub fn Outlines.new(reserves: [Reserve]) -> Outlines fails TooLarge {
   var new_lists = NewLists(table.size)
   plans =
     plan_shapes(listings, find_originals(listings, reserves), proof_only(reserves), edit new_lists)
-  spec added = new_lists
   table.append(new_lists.finish())
   _ = to_id(table.size)
-  prove lists.is_table(table, reserves.size)
-    and added.are_in(table, Move { first_moved: reserves.size })
 
   var vertices = List<Point>()
   Copied { shapes, rings } = copy_all(plans, reserves, edit vertices)
@@ -75,7 +72,6 @@ pub fn Outlines.extent(self) -> Cell {
       }
     }
 
-    proof if @is_valid() { a_shape_has_bounds(self, shape) }
     bounds = bounds.joined(shape.bounds)
   }
 
@@ -99,17 +95,9 @@ fn list_all(reserves: [Reserve]) -> List<Listing> {
     parallel.filled_by(reserves.size.ceil_div(batch_size), batch => list_polygons(reserves, batch))
   var listings = List<Listing>()
   listings.reserve_exact(batches.sum(batch => batch.size))
-  proof { unfold are_listed(listings, reserves, 0, 0) }
   for i, batch in batches {
     invariant are_listed(listings, reserves, 0, min(i * batch_size, reserves.size))
 
-    proof listings_join(
-      listings,
-      batch,
-      reserves,
-      i * batch_size,
-      min((i + 1) * batch_size, reserves.size),
-    )
     listings.extend(batch)
   }
 
@@ -120,13 +108,10 @@ fn list_polygons(reserves: [Reserve], batch: Size) -> List<Listing> {
   spec first = batch * batch_size
   spec end = min((batch + 1) * batch_size, reserves.size)
 
-  claim are_listed(result, reserves, first, end) by {
-    unfold are_listed(result, reserves, first, end)
-  }
+  claim are_listed(result, reserves, first, end)
 
   var listings = List<Listing>()
   for reserve in batch * batch_size..min((batch + 1) * batch_size, reserves.size) {
-    invariant every listing in listings { listing.is_right(reserves) }
     invariant every done in first..reserve {
       every part: Size {
         if is_listable(reserves, done, part) { is_among(listings, done, part) }
@@ -137,9 +122,6 @@ fn list_polygons(reserves: [Reserve], batch: Size) -> List<Listing> {
     for part, polygon in reserves[reserve].polygons {
       invariant before.is_prefix_of(listings)
         and every listing in listings { listing.is_right(reserves) }
-      invariant every done in 0..part {
-        if is_listable(reserves, reserve, done) { is_among(listings, reserve, done) }
-      }
 
       if polygon.outline.is_empty() { continue }
       vertex_count = closed_size(polygon.outline) + polygon.holes.sum(hole => closed_size(hole))
@@ -147,7 +129,6 @@ fn list_polygons(reserves: [Reserve], batch: Size) -> List<Listing> {
         unfold polygon_at(reserves, reserve, part)
         unfold all_rings(polygon)
         the_rings_are_counted(polygon, polygon.holes.size + 1)
-        prove polygon.holes[..polygon.holes.size] == polygon.holes
       }
 
       listings.push(Listing {
@@ -198,7 +179,6 @@ fn find_originals(listings: [Listing], reserves: [Reserve]) -> List<u32> fails T
   }
 
   spec guesses = originals
-  proof { unfold are_listed(listings, reserves, 0, reserves.size) }
   originals.parallel_chunks(batch_size, (start, edit batch) => {
     invariant every i in 0..originals.size {
       if i < start {
@@ -229,17 +209,6 @@ inline fn check_guesses(
   }
 
   for i in 0..guesses.size {
-    invariant every k in 0..guesses.size {
-      if are_right {
-        guesses[k]
-          == if k < i {
-            checked((old guesses)[k], start + k, listings, reserves)
-          } else {
-            (old guesses)[k]
-          }
-      }
-    }
-
     own = start + i
     if guesses[i] == own { continue }
     if listings[guesses[i]].polygon(reserves) != listings[own].polygon(reserves) {
@@ -278,19 +247,11 @@ fn plan_shapes(
   next = chain_repeats(originals)
   var plans = List<Plan>(), owners = List<Match>(), ring_count = 0
   plans.reserve_exact(listings.size)
-  proof { unfold are_listed(listings, reserves, 0, reserves.size) }
   for i, listing in listings {
-    invariant every found in new_lists.items() { found.reserve < reserves.size }
     invariant are_planned(plans, reserves) and ring_count == first_ring(plans, plans.size)
     invariant every k, other in listings {
       if originals[k] < i {
         any plan in plans { plan.serves(other, reserves) }
-      }
-    }
-
-    invariant every table: List<Match> {
-      if lists.is_table(table, reserves.size) and new_lists.are_in(table, move) {
-        every plan in plans { plan.is_in(table) }
       }
     }
 
@@ -305,12 +266,6 @@ fn plan_shapes(
 
     rings = Span(ring_count, listing.ring_count)
     plan = Plan { listing, reserves: new_lists.add(owners), rings, owners: proof_only(owners) }
-    prove plan.is_right(reserves) by { unfold plan.is_right(reserves) }
-    prove every k, other in listings {
-      if originals[k] == i { plan.serves(other, reserves) }
-    } by {
-      unfold plan.serves(other, reserves)
-    }
 
     plans.push(plan)
     ring_count += listing.ring_count
@@ -327,7 +282,6 @@ inline fn chain_repeats(originals: [u32]) -> List<u32> {
 
   var next = List.filled(originals.size, u32(0))
   for i in reverse 0..originals.size {
-    invariant next.size == originals.size
     invariant every k in 0..next.size {
       if k >= i or originals[k] == k { is_next(next[k], originals[k], max(k + 1, i), originals) }
     }
@@ -370,10 +324,8 @@ inline fn list_owners(
       if originals[k] == original { lists.names(owners, listings[k].reserve) }
     }
 
-    invariant every owner in owners { is_owner(listings, originals, original, owner.reserve) }
     decreases listings.size - at
 
-    prove is_next(next[at], originals[at], at + 1, originals)
     owners.push(lists.inside(listings[at].reserve))
     if next[at] <= at { break }
     at = next[at]
@@ -405,10 +357,6 @@ fn copy_all(plans: [Plan], reserves: [Reserve], edit vertices: List<Point>) -> C
   batch_count = plans.size.ceil_div(batch_size)
   var starts: List<Int> = [0]
   for batch in 0..batch_count {
-    invariant starts.size == batch + 1 and every j in 0..starts.size {
-      every k in 0..j + 1 { 0 <= starts[k] <= starts[j] }
-    }
-
     starts.push(
       starts[batch] + plans.chunk_up_to(batch, batch_size).sum(plan => plan.listing.vertex_count)
     )
@@ -435,13 +383,6 @@ fn copy_all(plans: [Plan], reserves: [Reserve], edit vertices: List<Point>) -> C
   for batch, part in parts {
     invariant all.shapes.size == min(batch * batch_size, plans.size)
       and all.rings.size == first_ring(plans, all.shapes.size)
-    invariant every i, shape in all.shapes {
-      Window { rings: all.rings, first_ring: 0, vertices, first_vertex: 0 }.has_copy(
-        shape,
-        plans[i],
-        reserves,
-      )
-    }
 
     proof a_batch_is_appended(
       all,
@@ -477,20 +418,9 @@ fn copy_batch(
 
   var copied = Copied {}, at: Size = 0
   for i in batch * batch_size..min((batch + 1) * batch_size, plans.size) {
-    spec window = Window {
-      rings: copied.rings,
-      first_ring: first_ring(plans, first),
-      vertices: part[..at],
-      first_vertex: start,
-    }
-
     invariant at <= part.size and copied.shapes.size == i - first
     invariant if is_ready {
       copied.rings.size == first_ring(plans, i) - first_ring(plans, first)
-    }
-
-    invariant every k, shape in copied.shapes {
-      if is_ready { window.has_copy(shape, plans[first + k], reserves) }
     }
 
     spec before = Window {
@@ -509,21 +439,6 @@ fn copy_batch(
     }
 
     copied.shapes.push(shape)
-  }
-
-  spec last = Window {
-    rings: copied.rings,
-    first_ring: first_ring(plans, first),
-    vertices: part[..at],
-    first_vertex: start,
-  }
-
-  prove every k, shape in copied.shapes {
-    if is_ready {
-      Window { ..last, vertices: part }.has_copy(shape, plans[first + k], reserves)
-    }
-  } by {
-    a_copy_is_kept(last, Window { ..last, vertices: part }, shape, plans[first + k], reserves)
   }
 
   copied
@@ -550,22 +465,12 @@ inline fn copy_shape(
         result, plan, reserves,
       )
   } by {
-    unfold plan.is_right(reserves)
     unfold all_rings(plan.listing.given(reserves))
-    unfold Window {
-      rings,
-      first_ring: earlier,
-      vertices: part[..at],
-      first_vertex: start,
-    }.has_copy(result, plan, reserves)
   }
 
   polygon = plan.listing.polygon(reserves)
   first = at
   for number in 0..polygon.holes.size + 1 {
-    invariant first <= at <= part.size
-      and (every k in 0..first { part[k] == (old part)[k] })
-      and (old rings).is_prefix_of(rings)
     invariant rings.size == (old rings).size + rings_of(polygon, number).size
     invariant every k, done in rings_of(polygon, number) {
       span = rings[(old rings).size + k]
@@ -577,22 +482,14 @@ inline fn copy_shape(
     ring = if number == 0 { polygon.outline[..] } else { polygon.holes[number - 1][..] }
     if ring.is_empty() { continue }
     size = closed_size(ring)
-    spec before = part[..at]
     part[at..at + ring.size].copy_from(ring)
     part[at + size - 1] = ring[0]
-    prove part[..at + size] == before + closed(ring)
     rings.push(Span { start: u32(start + at), count: u32(size) })
     at += size
   }
 
   edge_count = u32(plan.listing.vertex_count - plan.listing.ring_count)
   bounds = Bounds.of_points(part[first..at])
-  prove every k, done in rings_of(polygon, polygon.holes.size + 1) {
-    every i, vertex in closed(done) { bounds.holds(vertex) }
-  } by {
-    place = rings[(old rings).size + k].start - start + i
-    prove part[..at][place] == vertex and part[first..at][place - first] == vertex
-  }
 
   Shape { bounds, reserves: plan.reserves, rings: plan.rings, edge_count }
 }

@@ -132,11 +132,6 @@ internal inline fn add_holders(
         and verdict(out, reserve) == reading.added_to(verdict(old out, reserve))
     }
 
-    prove run.start + run.edge_count < vertices.size by {
-      unfold is_met(cell, vertices, run.start + run.edge_count - 1)
-      prove is_met(cell, vertices, run.start + run.edge_count - 1)
-    }
-
     crossings = count_crossings(run.path(vertices), cell, point)
     prove every reserve: u32 {
       Probe { vertices, table, cell, point, reserve }.stretch(run.start, run.start + run.edge_count)

@@ -83,8 +83,6 @@ pub proof fn the_last_bit_gives_the_width(mask: u64, end: Int) {
     end == 0 or has_bit(mask, end - 1),
     every k in end..row_size { not has_bit(mask, k) }
   claim mask.bit_width() == end
-
-  if mask != 0 { prove has_bit(mask, mask.bit_width() - 1) }
 }
 
 inline fn both_ends(vertices: u64) -> u64 { vertices & (vertices >> 1) }

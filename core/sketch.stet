@@ -43,7 +43,7 @@ const last_pixel: Pixel = 127
 // Returns the pixel of a place in a cell, from its offset in that cell or any that holds it.
 pub inline fn pixel_at(offset: u32, scale: Scale) -> Pixel {
   claim never panics
-  claim result == pixel_in(offset % (1 << scale), 0, scale) by { cases scale }
+  claim result == pixel_in(offset % (1 << scale), 0, scale)
 
   i8(max(((Int(offset) << 8) >> scale) & 255, 1) - 128)
 }
@@ -56,9 +56,7 @@ inline fn vertex_pixel(place: i32, low: i32, high: i32, scale: Scale) -> Pixel {
   }
 
   claim (result == before) == (place < low)
-  claim if high - low == (1 << scale) - 1 { result == pixel_in(place, low, scale) } by {
-    cases scale
-  }
+  claim if high - low == (1 << scale) - 1 { result == pixel_in(place, low, scale) }
 
   share = u32.wrap(place -% low) <<% ((32 - scale) & 31)
   if place < low {
@@ -103,10 +101,7 @@ const max_repeated = 12
 pub inline fn has_unions(covering_count: Size) -> Bool { 1 <= covering_count <= max_repeated }
 
 pub fn has_room_for(covering_count: Size, runs: [Run]) -> Bool {
-  claim result == has_room(covering_count, runs) by {
-    the_counts_grow(runs, runs.size)
-    prove runs[..runs.size] == runs
-  }
+  claim result == has_room(covering_count, runs)
 
   slots = runs.sum(run => Int(run.edge_count) + 1)
   polygons = runs.count(run => run.ends is :polygon)
@@ -150,9 +145,7 @@ pub simd fn draw(
       }
     }
 
-    spec earlier = out
     add_entry(edit out, edit size, union, is_whole: true)
-    proof the_entries_are_kept(earlier, out, 0, size - entry_size)
   }
 
   if unions.is_empty() {
@@ -167,16 +160,12 @@ pub simd fn draw(
       and agree(with_entries, out, 0, starts_at)
     invariant every k in 0..number { word_at(out, starts_at + 4 * k) == runs[k].start }
 
-    spec earlier = out
     out.store_le32(size, run.start)
-    proof the_entries_are_kept(earlier, out, 0, size)
     size += 4
   }
 
-  spec (with_starts, owners_at) = (out, size)
   if not unions.is_empty() { add_own_entries(edit out, edit size, runs, is_whole: false) }
   proof if drawing.fits() {
-    the_entries_are_kept(with_starts, out, 0, owners_at)
     the_entries_are_kept(with_entries, out, 0, starts_at)
     the_pixels_are_kept(drawing, with_pixels, out, vertices)
     if unions.is_empty() {
@@ -189,9 +178,6 @@ pub simd fn draw(
         covering.count == 0,
       )
     }
-
-    prove drawing.has_starts(out)
-    prove drawing.has_entries(out)
   }
 
   size
@@ -300,13 +286,6 @@ inline fn round_run(
   Bounds { low, high } = cell.bounds()
   for done in 0..=Int(run.edge_count) by 16 {
     invariant done == 0 or first + done <= row_size + 16
-    invariant every slot in 0..min(first, row_size + 16) {
-      columns[slot] == (old columns)[slot] and rows[slot] == (old rows)[slot]
-    }
-
-    invariant every slot in first..first + done {
-      is_rounded(columns[slot], rows[slot], cell, vertices, run.start + slot - first)
-    }
 
     some_vertices = vertices[run.start + done..run.start + done + 16]
     round_16(
@@ -317,14 +296,6 @@ inline fn round_run(
       edit columns[first + done..first + done + 16],
       edit rows[first + done..first + done + 16],
     )
-    prove every slot in first + done..first + done + 16 {
-      is_rounded(columns[slot], rows[slot], cell, vertices, run.start + slot - first)
-    } by {
-      k = slot - first - done
-      prove columns[first + done..first + done + 16][k] == columns[slot]
-        and rows[first + done..first + done + 16][k] == rows[slot]
-      prove some_vertices[k] == vertices[run.start + slot - first]
-    }
   }
 }
 
@@ -342,14 +313,10 @@ inline fn round_16(
   claim every i in 0..16 { i8.wrap(rows[i]) == pixel_in(vertices[i].y, low.y, scale) }
 
   for i in 0..16 {
-    invariant every k in 0..i { i8.wrap(columns[k]) == pixel_in(vertices[k].x, low.x, scale) }
-
     columns[i] = u8.wrap(vertex_pixel(vertices[i].x, low.x, high.x, scale))
   }
 
   for i in 0..16 {
-    invariant every k in 0..i { i8.wrap(rows[k]) == pixel_in(vertices[k].y, low.y, scale) }
-
     rows[i] = u8.wrap(vertex_pixel(vertices[i].y, low.y, high.y, scale))
   }
 }
@@ -394,11 +361,7 @@ inline fn add_own_entries(edit out: [u8], edit size: Size, runs: [Run], is_whole
       and agree(old out, out, 0, old size)
     invariant if are_short { has_owners(out, old size, runs, number, is_whole) }
 
-    spec earlier = out
     if run.ends is :polygon { add_entry(edit out, edit size, run.reserves, is_whole) }
-    proof if are_short {
-      the_owners_are_kept(earlier, out, old size, runs, number, is_whole)
-    }
   }
 }
 
@@ -415,7 +378,6 @@ pub fn move_lists(edit bytes: [u8], move: Move) {
     spec earlier = bytes
     start = bytes.load_le32(at)
     if start >= move.first_moved { bytes.store_le32(at, start + move.lists_by) }
-    prove start == word_at(old bytes, at)
     proof the_entries_are_kept(earlier, bytes, 0, at)
   }
 }
@@ -564,8 +526,6 @@ internal inline fn test_unsure_edge(
   claim every k in 0..row_size {
     result.at(k)
       == if k == slot { near_edge(vertices, vertex, west, slot, point) } else { no_crossings }
-  } by {
-    unfold near_edge(vertices, vertex, west, slot, point)
   }
 
   (a, b) = (vertices[vertex], vertices[vertex + 1])
@@ -628,8 +588,6 @@ pub inline fn Slots.touched(self, tally: Tally) -> u64 {
 
   prove every slot in 0..64 {
     @read_ring(tally, slot).touches == has_any(tally.touches, @polygon_ends(), slot)
-  } by {
-    touches_add_up(self, tally, slot)
   }
 
   groups_with(tally.touches, @polygon_ends())
@@ -661,7 +619,6 @@ inline fn odd_groups(mask: u64, ends: u64) -> u64 {
   }
 
   carried = ((odd_so_far & ends) <<% 1) +% ~ends
-  proof the_count_is_carried(odd_so_far, ends, carried ^ ~ends)
   proof odd_at_the_ends(mask, ends, odd_so_far, carried)
   (odd_so_far ^ carried) & ends
 }

@@ -65,7 +65,6 @@ pub fn tag(contents: Contents, points: [Point]) -> Answers {
     own
   })
 
-  prove parts == made
   Answers(words, part_bits, if copies_table { contents.lists } else { [] }, parts)
 }
 
@@ -84,11 +83,6 @@ fn tag_and_adopt(
   }
 
   var own = tag_part(contents, points, edit words)
-  prove every i, point in points {
-    own.list(words[i], contents.lists) is some(list) and is_answer(list, contents.given, point)
-  } by {
-    unfold is_tag(words[i], own, contents, point)
-  }
 
   if not copies_table { own.adopt(contents.lists, edit words) }
   own
@@ -108,7 +102,6 @@ fn tag_part(contents: Contents, points: [Point], edit words: [Word]) -> OwnLists
   if points.size < min_group_size {
     for i, point in points {
       invariant own.count() <= i
-      invariant every k in 0..i { is_tag(words[k], own, contents, points[k]) }
 
       spec before = own
       words[i] = find_alone(contents, point, edit own)
@@ -119,11 +112,8 @@ fn tag_part(contents: Contents, points: [Point], edit words: [Word]) -> OwnLists
   }
 
   var stages = Stages {}, chosen = Chosen {}, unions = Unions()
-  proof { unfold are_stored(unions, own, contents) }
   for start in 0..points.size by group_size {
     invariant own.count() <= 2 * start and unions.count <= start
-    invariant are_stored(unions, own, contents)
-    invariant every k in 0..min(start, points.size) { is_tag(words[k], own, contents, points[k]) }
 
     end = min(start + group_size, points.size)
     spec before = own
@@ -137,9 +127,6 @@ fn tag_part(contents: Contents, points: [Point], edit words: [Word]) -> OwnLists
       edit words[start..end],
     )
     proof tags_are_kept(own, before, contents)
-    prove every k in start..end { is_tag(words[k], own, contents, points[k]) } by {
-      prove words[start..end][k - start] == words[k] and points[start..end][k - start] == points[k]
-    }
   }
 
   own
@@ -165,7 +152,6 @@ inline fn Stages.tag_group(
   claim own.keeps(old own) and are_stored(unions, own, contents)
   claim every i, point in points { is_tag(words[i], own, contents, point) }
 
-  proof lookup.a_point_has_a_leaf(contents, contents.tree.root.corner)
   @located.set(contents.tree, points)
   prove every i, point in points { is_readable(contents, @located.starts[i]) } by {
     a_located_leaf_is_readable(contents, @located, i, point)
@@ -173,23 +159,15 @@ inline fn Stages.tag_group(
 
   @view_leaves(contents, points.size, next_points)
   @find_doubts(contents, points.size, edit chosen)
-  prove @are_located(contents, points)
-    and @are_viewed(contents, points.size)
-    and @have_doubts(contents, points.size)
 
   @find_holders(contents, points)
   @set_words(contents, proof_only(points), edit words, edit chosen)
   proof tags_are_kept(own, OwnLists(), contents)
-  prove @have_holders(contents, points) and @have_words(contents, points, words, own, chosen)
 
   @unite(contents, proof_only(points), edit chosen, edit unions, edit own, edit words)
   spec united = own
   @find_rare(contents, points, edit chosen, edit own, edit words)
-  proof {
-    tags_are_kept(own, united, contents)
-    unfold are_stored(unions, united, contents)
-    unfold are_stored(unions, own, contents)
-  }
+  proof { tags_are_kept(own, united, contents) }
 }
 
 simd fn find_alone(contents: Contents, point: Point, edit own: OwnLists) -> Word {
@@ -201,7 +179,6 @@ simd fn find_alone(contents: Contents, point: Point, edit own: OwnLists) -> Word
 
   matches = contents.find(point)
   word = own.add(matches)
-  proof a_stored_answer_is_a_tag(word, own, contents, matches)
   word
 }
 
@@ -284,7 +261,6 @@ simd fn Stages.view_leaves(edit self, contents: Contents, size: GroupSize, next_
     drawn = Sketch.at(bytes, @located.starts[i])
     prove drawn == @leaf(contents, i)
     view = drawn.view(@columns[i], @rows[i])
-    prove is_view_of(drawn, view, @columns[i], @rows[i])
     @views.set(i, view)
     @entries_at[i] = @located.starts[i] + drawn.slots().entries_at()
   }
@@ -531,10 +507,8 @@ simd fn Stages.unite(
 
   bytes = contents.tree.bytes[..]
   known.make_room(chosen.count)
-  prove are_stored(known, own, contents)
   var kept = 0
   for k in 0..chosen.count {
-    invariant 0 <= kept <= k and chosen.count == (old chosen).count
     invariant every j in k..chosen.count { chosen.positions[j] == (old chosen).positions[j] }
     invariant every p in 0..group_size { @is_rare[p] != 0 or (old self).is_rare[p] == 0 }
     invariant every j in 0..k {
@@ -575,7 +549,6 @@ simd fn Stages.unite(
     invariant known.has_room_for(kept - k)
       and known.count <= (old known).count + k
       and own.count() <= (old own).count() + k
-    invariant own.keeps(old own) and are_stored(known, own, contents)
     invariant every p, point in points {
       if @is_rare[p] == 0 {
         is_tag(words[p], own, contents, point) or any j in k..kept { chosen.positions[j] == p }
@@ -611,10 +584,7 @@ inline fn word_for(
     if is_union_for(union, contents, point) { is_tag(result, own, contents, point) }
   }
 
-  proof { unfold are_stored(known, own, contents) }
   if known.get(union) is some(word) { return word }
-
-  proof a_union_has_lists(union, contents)
 
   matches.clear()
   lists.add(contents.lists, Span.unpack(union.first), false, edit matches)
@@ -623,8 +593,6 @@ inline fn word_for(
   lists.tidy(edit matches)
   prove every point: Point {
     if is_union_for(union, contents, point) { is_answer(matches, contents.given, point) }
-  } by {
-    unfold is_union_for(union, contents, point)
   }
 
   word = own.add(matches)
@@ -632,7 +600,6 @@ inline fn word_for(
   proof {
     tags_are_kept(own, old own, contents)
     a_stored_answer_is_a_tag(word, own, contents, matches)
-    unfold are_stored(known, own, contents)
   }
 
   word
@@ -655,8 +622,6 @@ simd fn Stages.find_rare(
 
   chosen.set(@is_rare, points.size)
   for k, i in chosen.all() {
-    invariant own.count() <= (old own).count() + k
-    invariant own.keeps(old own)
     invariant every p, point in points {
       is_tag(words[p], own, contents, point)
         or any j in k..chosen.count { chosen.positions[j] == p }

@@ -26,7 +26,7 @@ pub fn Unions.new() -> Unions {
 
 inline fn Unions.home(self, union: Union) -> Int {
   proved require not @entries.is_empty()
-  claim 0 <= result < @entries.size by { cases @shift }
+  claim 0 <= result < @entries.size
   claim never panics
 
   mixed = ((u64(union.first) << 32) | union.second) ^ (u64(union.third) << 16)
@@ -65,11 +65,6 @@ internal fn Unions.make_room(edit self, more: Size) {
   for i, entry in before.entries {
     invariant @entries.size == 1 << bits
       and @count <= before.entries[..i].count(other => other.word != 0)
-    invariant every union: Union {
-      every word: Word {
-        if @has(union, word) { (old self).has(union, word) }
-      }
-    }
 
     if entry.word != 0 { @add(entry.union, entry.word) }
   }

@@ -10,10 +10,7 @@ proof fn the_rings_are_counted(polygon: Polygon, count: Int) {
   claim vertices_in(rings_of(polygon, count))
     == closed(polygon.outline).size + polygon.holes[..count - 1].sum(hole => closed(hole).size)
 
-  if count > 1 {
-    the_rings_are_counted(polygon, count - 1)
-    prove polygon.holes[..count - 1] == polygon.holes[..count - 2] + [polygon.holes[count - 2]]
-  }
+  if count > 1 { the_rings_are_counted(polygon, count - 1) }
 }
 
 proof fn the_rings_are_the_polygons(polygon: Polygon, count: Int) {
@@ -36,15 +33,6 @@ proof fn the_rings_are_the_polygons(polygon: Polygon, count: Int) {
   if count > 1 { the_rings_are_the_polygons(polygon, count - 1) }
 }
 
-proof fn listings_join(a: [Listing], b: [Listing], reserves: [Reserve], middle: Int, end: Int) {
-  require are_listed(a, reserves, 0, middle), are_listed(b, reserves, middle, end)
-  claim are_listed(a + b, reserves, 0, end)
-
-  unfold are_listed(a, reserves, 0, middle)
-  unfold are_listed(b, reserves, middle, end)
-  unfold are_listed(a + b, reserves, 0, end)
-}
-
 proof fn an_owner_has_the_polygon(
   listings: [Listing],
   originals: [u32],
@@ -57,13 +45,6 @@ proof fn an_owner_has_the_polygon(
   require original < listings.size, is_owner(listings, originals, original, reserve)
   claim reserve < reserves.size
     and has_polygon(reserves, reserve, listings[original].given(reserves))
-
-  prove every listing in listings {
-    has_polygon(reserves, listing.reserve, listing.given(reserves))
-  } by {
-    unfold has_polygon(reserves, listing.reserve, listing.given(reserves))
-    unfold polygon_at(reserves, listing.reserve, listing.part)
-  }
 }
 
 proof fn a_batch_is_appended(
@@ -87,25 +68,7 @@ proof fn a_batch_is_appended(
 
   claim all.shapes.size + part.shapes.size == min((batch + 1) * batch_size, plans.size)
   claim after.rings.size == first_ring(plans, all.shapes.size + part.shapes.size)
-  claim every i, shape in all.shapes + part.shapes {
-    after.has_copy(shape, plans[i], reserves)
-  } by {
-    if i < all.shapes.size {
-      a_copy_is_kept(before, after, shape, plans[i], reserves)
-    } else {
-      own = Window {
-        rings: part.rings,
-        first_ring: all.rings.size,
-        vertices: vertices[start..end],
-        first_vertex: start,
-      }
-
-      prove shape == part.shapes[i - all.shapes.size]
-      a_copy_is_kept(own, after, shape, plans[i], reserves)
-    }
-  }
-
-  unfold part.is_batch(plans, batch, reserves, vertices[start..end], start)
+  claim every i, shape in all.shapes + part.shapes { after.has_copy(shape, plans[i], reserves) }
 }
 
 proof fn a_copy_is_kept(
@@ -117,28 +80,6 @@ proof fn a_copy_is_kept(
 ) {
   require window.has_copy(shape, plan, reserves), window.is_in(larger)
   claim larger.has_copy(shape, plan, reserves)
-
-  unfold window.has_copy(shape, plan, reserves)
-  unfold larger.has_copy(shape, plan, reserves)
-  prove every number, ring in all_rings(plan.listing.given(reserves)) {
-    larger.has_ring(shape.rings.start + number, ring)
-  } by {
-    a_ring_is_kept(window, larger, shape.rings.start + number, ring)
-  }
-}
-
-proof fn a_ring_is_kept(window: Window, larger: Window, number: Int, ring: [Point]) {
-  require window.has_ring(number, ring), window.is_in(larger)
-  claim larger.has_ring(number, ring)
-
-  prove larger.rings[number - larger.first_ring] == window.rings[number - window.first_ring]
-
-  start = window.rings[number - window.first_ring].start
-  prove every i, vertex in closed(ring) {
-    larger.vertices[start - larger.first_vertex + i] == vertex
-  } by {
-    prove window.vertices[start - window.first_vertex + i] == vertex
-  }
 }
 
 // Counting along a ring's copy is the exact test of that ring.
@@ -151,9 +92,6 @@ proof fn a_closed_path_is_its_ring(vertices: [Point], start: Size, ring: [Point]
   if closed(ring).size == ring.size {
     // The edge that would close it again is a single point, which the first edge has too.
     prove not crosses_ray(ring[0], ring[0], point)
-    prove if is_on_edge(ring[0], ring[0], point) {
-      is_on_edge(ring[0], exact.after(ring, 0), point)
-    }
 
     prove range_list(0, ring.size) == range_list(0, ring.size - 1) + [ring.size - 1]
   }
@@ -175,11 +113,8 @@ proof fn a_path_is_counted(
     == (range_list(0, count).count(i => crosses_ray(ring[i], exact.after(ring, i), point)) % 2 == 1)
   claim crossings.touches == any i in 0..count { is_on_edge(ring[i], exact.after(ring, i), point) }
 
-  unfold count_path(vertices, start, start + count, point)
   if count > 0 {
     a_path_is_counted(vertices, start, ring, point, count - 1)
-    prove vertices[start + count - 1] == closed(ring)[count - 1]
-      and vertices[start + count] == closed(ring)[count]
     prove closed(ring)[count] == exact.after(ring, count - 1)
   }
 }
@@ -212,17 +147,14 @@ proof fn the_rings_are_tested(
   claim touches == any number in 0..count { exact.touches(rings[number], point) }
   claim outlines.edge_count(shape, count) == vertices_in(rings[..count]) - count
 
-  unfold outlines.test(shape, count, point)
   if count > 0 {
     the_rings_are_tested(outlines, shape, rings, count - 1, point)
-    prove outlines.window().has_ring(shape.rings.start + count - 1, rings[count - 1])
     a_closed_path_is_its_ring(
       outlines.vertices,
       outlines.ring(shape, count - 1).start,
       rings[count - 1],
       point,
     )
-    prove rings[..count] == rings[..count - 1] + [rings[count - 1]]
   }
 }
 
@@ -246,61 +178,18 @@ proof fn a_copy_is_its_polygon(
       == Verdict { is_found, is_flagged: is_found and exact.borders(polygon, point) }
   } by {
     unfold outlines.shape_verdict(shape, point, reserve)
-    unfold owns(outlines.lists, shape.reserves, reserve)
   }
 
   unfold plan.is_right(reserves)
   unfold outlines.window().has_copy(shape, plan, reserves)
-  unfold polygon_at(reserves, plan.listing.reserve, plan.listing.part)
-  unfold all_rings(polygon)
   rings = all_rings(polygon)
   the_rings_are_the_polygons(polygon, polygon.holes.size + 1)
   the_rings_are_tested(outlines, shape, rings, rings.size, point)
-  prove rings[..rings.size] == rings
-  the_kept_rings_are_enough(polygon, point)
   prove every number in 0..shape.rings.count {
     is_ring(outlines.ring(shape, number), shape.bounds, outlines.vertices)
-  } by {
-    prove outlines.window().has_ring(shape.rings.start + number, rings[number])
-    a_copy_is_a_ring(outlines.vertices, outlines.ring(shape, number), rings[number], shape.bounds)
   }
 
   prove outlines.window().has_ring(shape.rings.start + rings.size - 1, rings[rings.size - 1])
-  unfold outlines.has_shape(shape)
-}
-
-proof fn the_kept_rings_are_enough(polygon: Polygon, point: Point) {
-  spec rings = rings_of(polygon, polygon.holes.size + 1)
-
-  require not polygon.outline.is_empty()
-
-  claim exact.holds(polygon, point) == every number in 0..rings.size {
-    exact.touches(rings[number], point) or exact.encloses(rings[number], point) == (number == 0)
-  }
-
-  claim exact.borders(polygon, point)
-    == any number in 0..rings.size { exact.touches(rings[number], point) }
-
-  the_rings_are_the_polygons(polygon, polygon.holes.size + 1)
-  prove every hole in polygon.holes {
-    if hole.is_empty() {
-      not exact.touches(hole, point) and not exact.encloses(hole, point)
-    }
-  }
-}
-
-proof fn a_copy_is_a_ring(vertices: [Point], span: Span, ring: [Point], bounds: Bounds) {
-  require not ring.is_empty(),
-    span.count == closed(ring).size,
-    has_at(vertices, closed(ring), span.start)
-  require every vertex in closed(ring) { bounds.holds(vertex) }
-  claim is_ring(span, bounds, vertices)
-
-  prove vertices[span.start] == closed(ring)[0]
-    and vertices[span.start + span.count - 1] == closed(ring)[span.count - 1]
-  prove every at in span.start..span.start + span.count {
-    vertices[at] == closed(ring)[at - span.start]
-  }
 }
 
 proof fn the_outlines_are_valid(outlines: Outlines, plans: [Plan], listings: [Listing]) {
@@ -338,9 +227,7 @@ proof fn the_outlines_are_valid(outlines: Outlines, plans: [Plan], listings: [Li
       theirs.plus(outlines.shape_verdict(shape, point, reserve)) == theirs
     } by {
       a_copy_is_its_polygon(outlines, shape, plans[i], reserves, point)
-      unfold plans[i].is_right(reserves)
       unfold has_polygon(reserves, reserve, plans[i].listing.given(reserves))
-      unfold exact.verdict(reserves, point, reserve)
     }
 
     // Nor does any polygon say more than the shapes.
@@ -351,9 +238,6 @@ proof fn the_outlines_are_valid(outlines: Outlines, plans: [Plan], listings: [Li
         a_polygon_has_a_shape(outlines, plans, listings, reserve, part, point)
       }
     }
-
-    unfold outlines.verdict(outlines.shapes, point, reserve)
-    unfold exact.verdict(reserves, point, reserve)
   }
 }
 
@@ -384,8 +268,6 @@ proof fn a_polygon_has_a_shape(
   claim ours.with_polygon(exact.holds(polygon, point), exact.borders(polygon, point)) == ours
 
   if not polygon.outline.is_empty() {
-    unfold are_listed(listings, reserves, 0, reserves.size)
-    prove is_listable(reserves, reserve, part) and is_among(listings, reserve, part)
     prove every listing in listings {
       every i, plan in plans {
         if listing.reserve == reserve and listing.part == part and plan.serves(listing, reserves) {
@@ -393,12 +275,7 @@ proof fn a_polygon_has_a_shape(
         }
       }
     } by {
-      unfold plan.serves(listing, reserves)
-      unfold polygon_at(reserves, reserve, part)
       a_copy_is_its_polygon(outlines, outlines.shapes[i], plan, reserves, point)
-      prove outlines.shape_verdict(outlines.shapes[i], point, reserve).is_found
-        == exact.holds(polygon, point)
-      unfold outlines.verdict(outlines.shapes, point, reserve)
     }
   }
 }

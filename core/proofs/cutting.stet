@@ -9,9 +9,6 @@ proof fn a_shape_is_added(outlines: Outlines, shapes: [Shape], shape: Shape) {
         == outlines.verdict(shapes, point, reserve)
           .plus(outlines.shape_verdict(shape, point, reserve))
     }
-  } by {
-    unfold outlines.verdict(shapes + [shape], point, reserve)
-    unfold outlines.verdict(shapes, point, reserve)
   }
 }
 
@@ -29,10 +26,6 @@ proof fn the_last_piece_is_changed(before: [Piece], after: [Piece]) {
       and read_pieces(after, probe)
         == read_piece(read_pieces(before[..last], probe), after[last], probe)
   }
-
-  the_last_piece_is_read(before)
-  the_last_piece_is_read(after)
-  prove after[..last] == before[..last]
 }
 
 proof fn the_tails_of_a_path_cancel(probe: Probe, first: Size, last: Int) {
@@ -44,11 +37,7 @@ proof fn the_tails_of_a_path_cancel(probe: Probe, first: Size, last: Int) {
 
   claim probe.stretch(first, last) == plus(plain, Crossings { is_odd: one_tail, touches: false })
 
-  unfold count_path(probe.vertices, first, last, probe.point)
-  if last > first {
-    the_tails_of_a_path_cancel(probe, first, last - 1)
-    unfold probe.edge(last - 1)
-  }
+  if last > first { the_tails_of_a_path_cancel(probe, first, last - 1) }
 }
 
 // Of the slots from `first` up to `count`, those before `end` have edges and the others don't.
@@ -70,7 +59,6 @@ proof fn a_row_is_a_stretch(
   )
 
   if count > first {
-    unfold count_row(start, edges, count, probe)
     a_row_is_a_stretch(start, edges, first, end, count - 1, probe)
   }
 }
@@ -82,11 +70,8 @@ proof fn a_row_in_a_cell_is_met(piece: Piece, count: Int, cell: Cell, vertices: 
   claim piece.edges.count_ones() == count
   claim is_row(piece.start, piece.edges, piece.sides, cell, vertices)
 
-  unfold is_row(piece.start, piece.edges, piece.sides, cell, vertices)
   prove every slot in 0..row_size { has_bit(piece.edges, slot) == (slot < count) }
-  prove every slot in 0..count { is_met(cell, vertices, piece.start + slot) } by {
-    unfold is_met(cell, vertices, piece.start + slot)
-  }
+  prove every slot in 0..count { is_met(cell, vertices, piece.start + slot) }
 }
 
 // After the slots that are `done` there's a gap, and then a run from `first` up to `end`.
@@ -99,9 +84,5 @@ proof fn a_run_is_taken(start: Int, edges: u64, done: Int, first: Int, end: Int)
       == plus(count_row(start, edges, done, probe), probe.stretch(start + first, start + end))
   } by {
     a_row_is_a_stretch(start, edges, done, done, first, probe)
-    a_row_is_a_stretch(start, edges, first, end, end, probe)
   }
-
-  sides.ones_add_up(edges, done, first)
-  sides.ones_add_up(edges, first, end)
 }

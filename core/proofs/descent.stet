@@ -98,33 +98,6 @@ proof fn the_starts_grow(subtrees: [Subtree], count: Int) {
 proof fn the_leaves_stay_placed(subtree: Subtree, bytes: [u8], more: [u8], move: Move, count: Int) {
   require subtree.is_placed(bytes, move, count), bytes.is_prefix_of(more)
   claim subtree.is_placed(more, move, count)
-
-  prove every number in 0..count {
-    is_moved(subtree.nodes[number], more, bytes_in(subtree.nodes[..number]), move)
-  } by {
-    (start, size) = (bytes_in(subtree.nodes[..number]), subtree.nodes[number].bytes.size)
-    prove is_moved(subtree.nodes[number], bytes, start, move)
-    prove bytes[start..start + size] == more[start..start + size]
-  }
-}
-
-proof fn a_tile_stays_joined(
-  tile: Tile,
-  subtree: Subtree,
-  start: Int,
-  root: Cell,
-  blocks: [Block],
-  shortcuts: [u32],
-  more_blocks: [Block],
-  more_shortcuts: [u32],
-) {
-  require tile.is_joined(subtree, start, root, blocks, shortcuts),
-    blocks.is_prefix_of(more_blocks),
-    shortcuts.is_prefix_of(more_shortcuts)
-  claim tile.is_joined(subtree, start, root, more_blocks, more_shortcuts)
-
-  unfold tile.is_joined(subtree, start, root, blocks, shortcuts)
-  unfold tile.is_joined(subtree, start, root, more_blocks, more_shortcuts)
 }
 
 proof fn a_point_is_led_to_its_leaf(
@@ -149,12 +122,8 @@ proof fn a_point_is_led_to_its_leaf(
   unfold subtree.is_sound()
   tile = tree.tiles[square]
   number = subtree.grid.square(subtree.shortcuts, subtree.cell, point) / 64
-  prove subtree.has_shortcut(point)
   laws.a_part_of_a_part(tree.root, subtree.cell, subtree.nodes[number].cell)
   a_shortcut_is_found(tree, subtree, start, point)
-  a_block_is_shifted(tree, tile, subtree, start, number, Place {
-    number: tile.first_number +% number,
-  })
 
   a_descent_ends_at_a_leaf(tree, tile, subtree, start, move, point, number)
 }
@@ -177,12 +146,6 @@ proof fn a_shortcut_is_found(tree: CellTree, subtree: Subtree, start: Size, poin
     == Place { number: tree.tiles[square].first_number +% (shortcut / 64), scale: shortcut % 64 }
 
   laws.a_part_holds_its_points(root, subtree.cell, point)
-  unfold root.has_part(subtree.cell)
-  unfold tree.has_shortcut(root.offset_of(point))
-  unfold tree.shortcut_to(root.offset_of(point))
-  unfold tree.top.square(tree.squares, root, point)
-  unfold subtree.grid.square(subtree.shortcuts, subtree.cell, point)
-  unfold tree.tiles[square].is_joined(subtree, start, root, tree.blocks, tree.shortcuts)
   a_point_has_a_square(tree.top, root.offset_of(point))
   a_point_has_a_square(subtree.grid, subtree.cell.offset_of(point))
   corner = root.offset_of(subtree.cell.corner)
@@ -196,17 +159,9 @@ proof fn positions_add_up(grid: Grid, corner: Offset, inner: Offset, outer: Offs
   require outer.x == corner.x + inner.x, outer.y == corner.y + inner.y
   claim grid.position(outer) == grid.position(corner) + grid.position(inner)
 
-  prove Int(outer.x) >> grid.scale
-      == (Int(corner.x) >> grid.scale) + (Int(inner.x) >> grid.scale) by {
-    cases grid.scale
-  }
+  prove Int(outer.x) >> grid.scale == (Int(corner.x) >> grid.scale) + (Int(inner.x) >> grid.scale)
 
-  prove Int(outer.y) >> grid.scale
-      == (Int(corner.y) >> grid.scale) + (Int(inner.y) >> grid.scale) by {
-    cases grid.scale
-  }
-
-  cases grid.depth
+  prove Int(outer.y) >> grid.scale == (Int(corner.y) >> grid.scale) + (Int(inner.y) >> grid.scale)
 }
 
 proof fn a_descent_ends_at_a_leaf(
@@ -251,15 +206,9 @@ proof fn a_descent_ends_at_a_leaf(
       == Place { number: tile.first_number +% u32(next), scale: place.scale - 1 }
     a_descent_ends_at_a_leaf(tree, tile, subtree, start, move, point, u32(next))
   } else {
-    (bytes, at) = (tree.bytes[start..start + subtree.bytes.size], bytes_in(subtree.nodes[..number]))
-    unfold subtree.is_placed_in(bytes, move)
-    prove is_moved(node, bytes, at, move)
-    prove bytes[at..at + node.bytes.size] == tree.bytes[start + at..start + at + node.bytes.size]
     laws.a_part_holds_its_points(tree.root, node.cell, point)
     prove tree.leaf_of(offset) == place
-    prove if tree.can_descend(offset) { tree.leads_to(node, move, point) } by {
-      unfold tree.leads_to(node, move, point)
-    }
+    prove if tree.can_descend(offset) { tree.leads_to(node, move, point) }
   }
 }
 
@@ -285,13 +234,7 @@ proof fn a_block_is_shifted(
     == tile.first_number + 1 + 4 * splits_in(nodes[..number])
   claim block.start_of(place.number) == start + bytes_in(nodes[..number])
 
-  unfold tile.is_joined(subtree, start, tree.root, tree.blocks, tree.shortcuts)
   own = subtree.blocks[number / 64]
   prove own.counts(nodes, number)
-  unfold own.counts(nodes, number)
-  prove place.number / 64 == tile.first_number / 64 + number / 64
-    and place.number % 64 == number % 64
   prove block.is_shifted(own, tile.first_number, start)
-  a_block_is_read(own, number, number % 64)
-  a_block_is_read(block, place.number, number % 64)
 }

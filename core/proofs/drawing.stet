@@ -42,11 +42,6 @@ proof fn a_run_is_marked(earlier: Slots, after: Slots, runs: [Run], count: Int) 
   }
 
   claim has_runs(after, runs, count + 1)
-
-  unfold has_runs(earlier, runs, count)
-  unfold has_runs(after, runs, count + 1)
-  the_counts_grow(runs, count)
-  prove every number in 0..count { has_run(after, runs[number], slot_count(runs, number)) }
 }
 
 proof fn the_entries_are_kept(a: [u8], b: [u8], start: Int, end: Int) {
@@ -59,13 +54,8 @@ proof fn the_pixels_are_kept(drawing: Drawing, a: [u8], b: [u8], vertices: [Poin
   require agree(a, b, 0, drawing.entries_at()), drawing.has_pixels(a, vertices)
   claim drawing.has_pixels(b, vertices)
 
-  unfold drawing.has_pixels(a, vertices)
   unfold drawing.has_pixels(b, vertices)
-  the_counts_grow(drawing.runs, drawing.runs.size)
-  prove a.load_le64(edges_at) == b.load_le64(edges_at)
-    and a.load_le64(marks_at) == b.load_le64(marks_at)
   prove a.load_le64(parities_at) == b.load_le64(parities_at)
-  prove every at in 0..drawing.entries_at() { byte_at(a, at) == byte_at(b, at) }
 }
 
 proof fn the_owners_are_kept(
@@ -80,9 +70,6 @@ proof fn the_owners_are_kept(
     agree(a, b, start, start + entry_size * polygon_count(runs, count)),
     has_owners(a, start, runs, count, is_whole)
   claim has_owners(b, start, runs, count, is_whole)
-
-  the_counts_grow(runs, count)
-  the_entries_are_kept(a, b, start, start + entry_size * polygon_count(runs, count))
 }
 
 proof fn the_ends_are_loose(slots: Slots, runs: [Run], number: Int, slot: Int) {
@@ -98,16 +85,6 @@ proof fn the_ends_are_loose(slots: Slots, runs: [Run], number: Int, slot: Int) {
   claim has_bit(loose_ends(slots.edges), slot) == (slot == first or slot == last)
   claim has_bit(slots.ring_ends(), slot) or not has_bit(slots.polygon_ends(), slot)
   claim slots.ending(slot) == if slot == last { runs[number].ends } else { :nothing }
-
-  unfold has_runs(slots, runs, runs.size)
-  the_counts_grow(runs, runs.size)
-  prove has_run(slots, runs[number], first)
-  if number > 0 {
-    prove has_run(slots, runs[number - 1], slot_count(runs, number - 1))
-  }
-
-  prove has_bit(slots.edges, slot - 1) == (slot > first)
-  the_bits_of_a_slot(slots, slot)
 }
 
 proof fn the_bits_of_a_slot(slots: Slots, slot: Slot) {
@@ -135,7 +112,6 @@ pub proof fn a_drawing_is_moved(
   claim drawing.moved(move).is_in(leaf, vertices)
 
   runs = drawing.runs
-  unfold drawing.has_pixels(stored, vertices)
   the_masks_add_up(
     Slots { edges: stored.load_le64(edges_at), marks: stored.load_le64(marks_at) },
     runs,
@@ -143,17 +119,13 @@ pub proof fn a_drawing_is_moved(
   the_counts_grow(runs, runs.size)
   prove are_moved(stored, moved, move, drawing.entries_at(), drawing.polygons() + 1)
   the_pixels_are_kept(drawing, stored, moved, vertices)
-  prove drawing.moved(move).has_pixels(moved, vertices) by {
-    unfold drawing.moved(move).has_pixels(moved, vertices)
-    unfold drawing.has_pixels(moved, vertices)
-  }
+  prove drawing.moved(move).has_pixels(moved, vertices)
 
   the_entries_are_kept(stored, moved, drawing.starts_at(), drawing.size())
   if not drawing.unions.is_empty() {
     the_owners_are_kept(stored, moved, drawing.owners_at(), runs, runs.size, false)
   }
 
-  prove drawing.moved(move).has_starts(moved)
   prove every number, run in runs {
     if drawing.unions.is_empty() and run.ends is :polygon {
       at = drawing.entries_at() + entry_size * (1 + polygon_count(runs, number))
@@ -171,7 +143,6 @@ pub proof fn a_drawing_is_kept(drawing: Drawing, a: [u8], b: [u8], vertices: [Po
   claim drawing.is_in(b, vertices)
 
   the_pixels_are_kept(drawing, a, b, vertices)
-  the_entries_are_kept(a, b, 0, drawing.size())
   if drawing.unions.is_empty() {
     the_owners_are_kept(
       a,
@@ -190,10 +161,5 @@ pub proof fn a_drawing_is_not_listed(drawing: Drawing, bytes: [u8], vertices: [P
   require drawing.is_in(bytes, vertices), bytes.size <= max_size
   claim bytes.size >= listed.size and not listed.is_listed(bytes)
 
-  unfold drawing.has_pixels(bytes, vertices)
-  the_masks_add_up(
-    Slots { edges: bytes.load_le64(edges_at), marks: bytes.load_le64(marks_at) },
-    drawing.runs,
-  )
   prove not has_bit(bytes.load_le64(0), row_size - 1)
 }

@@ -22,11 +22,6 @@ proof fn any_is_carried(mask: u64, ends: u64, so_far: u64, slot: Int) {
   if slot > 0 { any_is_carried(mask, ends, so_far, slot - 1) }
 }
 
-proof fn the_count_is_carried(odd_so_far: u64, ends: u64, before_group: u64) {
-  require before_group == (((odd_so_far & ends) <<% 1) +% ~ends) ^ ~ends
-  claim before_group == ((odd_so_far & ends) | (before_group & ~ends)) <<% 1
-}
-
 proof fn odd_is_carried(mask: u64, ends: u64, odd_so_far: u64, before_group: u64, slot: Int) {
   require odd_so_far ^ (odd_so_far <<% 1) == mask, 0 <= slot < 64
   require before_group == ((odd_so_far & ends) | (before_group & ~ends)) <<% 1
@@ -77,12 +72,4 @@ proof fn rings_are_groups(slots: Slots, tally: Tally, refusing: u64, slot: Int) 
     != has_any(refusing, slots.polygon_ends(), slot)
 
   if slot > 0 { rings_are_groups(slots, tally, refusing, slot - 1) }
-}
-
-proof fn touches_add_up(slots: Slots, tally: Tally, slot: Int) {
-  require 0 <= slot < 64
-  decreases slot
-  claim slots.read_ring(tally, slot).touches == has_any(tally.touches, slots.polygon_ends(), slot)
-
-  if slot > 0 { touches_add_up(slots, tally, slot - 1) }
 }

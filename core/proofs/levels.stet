@@ -13,35 +13,6 @@ proof fn stored_nodes_join(
 ) {
   require are_stored(a, a_sizes, a_bytes, leaves), are_stored(b, b_sizes, b_bytes, leaves)
   claim are_stored(a + b, a_sizes + b_sizes, a_bytes + b_bytes, leaves)
-
-  unfold are_stored(a, a_sizes, a_bytes, leaves)
-  unfold are_stored(b, b_sizes, b_bytes, leaves)
-  unfold are_stored(a + b, a_sizes + b_sizes, a_bytes + b_bytes, leaves)
-  prove every number, node in a + b {
-    appears_at(a_bytes + b_bytes, node.bytes, bytes_in((a + b)[..number]))
-  } by {
-    if number < a.size {
-      prove (a + b)[..number] == a[..number]
-      prove appears_at(a_bytes, node.bytes, bytes_in(a[..number]))
-    } else {
-      prove (a + b)[..number] == a + b[..number - a.size]
-      prove appears_at(b_bytes, node.bytes, bytes_in(b[..number - a.size]))
-    }
-  }
-}
-
-proof fn stored_nodes_are_kept(
-  nodes: [Node],
-  sizes: [u8],
-  bytes: [u8],
-  leaves: [Node],
-  more: [Node],
-) {
-  require are_stored(nodes, sizes, bytes, leaves), every leaf in leaves { more.has(leaf) }
-  claim are_stored(nodes, sizes, bytes, more)
-
-  unfold are_stored(nodes, sizes, bytes, leaves)
-  unfold are_stored(nodes, sizes, bytes, more)
 }
 
 proof fn a_node_is_added(before: Draft, after: Draft, node: Node) {
@@ -68,25 +39,13 @@ proof fn a_node_is_added(before: Draft, after: Draft, node: Node) {
   claim after.is_sound()
 
   unfold before.is_sound()
-  unfold after.is_sound()
   prove every other: Size { after.has_level(other) } by {
     a_level_is_kept(before, after, node, other)
   }
 
-  prove every other in before.levels {
-    are_stored(other.nodes, other.sizes, other.bytes, after.leaves)
-  } by {
-    stored_nodes_are_kept(other.nodes, other.sizes, other.bytes, before.leaves, after.leaves)
-  }
-
   size = u8(node.bytes.size / unit)
-  prove are_stored([], [], [], after.leaves) by { unfold are_stored([], [], [], after.leaves) }
-  prove are_stored([node], [size], node.bytes, after.leaves) by {
-    unfold are_stored([node], [size], node.bytes, after.leaves)
-  }
 
   stored_nodes_join(level.nodes, level.sizes, level.bytes, [node], [size], node.bytes, after.leaves)
-  prove every cell in added { cell.scale == node.cell.scale - 1 }
 }
 
 proof fn a_level_is_kept(before: Draft, after: Draft, node: Node, depth: Size) {
@@ -138,10 +97,6 @@ proof fn a_finished_level(draft: Draft, depth: Size) {
       draft.leaves,
     )
   }
-
-  unfold draft.is_sound()
-  prove draft.has_level(depth)
-  unfold draft.has_level(depth)
 }
 
 // If n split cells come before one, its quarters start at number 4n + 1.
@@ -160,14 +115,6 @@ proof fn the_quarters_of_a_node(nodes: [Node], cell: Cell, number: Int) {
 
   unfold is_tree(nodes, cell)
   a_split_has_four_quarters(nodes[..number])
-  prove nodes == nodes[..number] + [nodes[number]] + nodes[number + 1..]
-  prove quarters_of(nodes)
-    == quarters_of(nodes[..number])
-      + quarters(nodes[number].cell)
-      + quarters_of(nodes[number + 1..])
-  prove every quarter in 0..4 {
-    cells_of(nodes)[first + quarter] == quarters(nodes[number].cell)[quarter]
-  }
 }
 
 proof fn a_split_has_four_quarters(nodes: [Node]) {
@@ -186,9 +133,6 @@ proof fn a_node_is_stored(nodes: [Node], sizes: [u8], bytes: [u8], leaves: [Node
   claim if node.bytes.is_empty() { node.cell.scale > 0 } else { leaves.has(node) }
   claim bytes_in(nodes[..number + 1]) == start + node.bytes.size
   claim splits_in(nodes[..number + 1]) == splits_in(nodes[..number]) + Int(sizes[number] == 0)
-
-  unfold are_stored(nodes, sizes, bytes, leaves)
-  prove nodes[..number + 1] == nodes[..number] + [node]
 }
 
 proof fn a_block_counts_its_nodes(
@@ -214,7 +158,6 @@ proof fn a_block_counts_its_nodes(
 
   claim block.counts(nodes, number)
 
-  unfold block.counts(nodes, number)
   the_bits_add_up(block, nodes, sizes, bytes, leaves, first, slot)
   a_node_is_stored(nodes, sizes, bytes, leaves, number)
   a_block_is_read(block, u32.wrap(number), slot)
@@ -265,20 +208,6 @@ proof fn the_bits_add_up(
   if slot > 0 {
     the_bits_add_up(block, nodes, sizes, bytes, leaves, first, slot - 1)
     a_node_is_stored(nodes, sizes, bytes, leaves, first + slot - 1)
-    prove has_bit(block.splits(), slot - 1) == (block.size_at(slot - 1) == 0)
-  }
-}
-
-proof fn a_row_is_filled(grid: Grid, west: Size, south: Size, width: Size, row: Size) {
-  spec start = ((south + row) << grid.depth) + west
-
-  require west + width <= 1 << grid.depth
-
-  claim every at: Size {
-    grid.is_among(at, west, south, width, row + 1)
-      == (grid.is_among(at, west, south, width, row) or start <= at < start + width)
-  } by {
-    cases grid.depth
   }
 }
 
@@ -295,7 +224,6 @@ proof fn a_part_has_its_squares(grid: Grid, whole: Cell, part: Cell, point: Poin
   claim 0 <= at < 1 << (2 * grid.depth) and west + width <= 1 << grid.depth
   claim grid.is_among(at, west, south, width, width) == part.holds(point)
 
-  unfold whole.has_part(part)
   offset = whole.offset_of(point)
   a_point_has_a_square(grid, offset)
   a_side_has_its_squares(corner.x, offset.x, grid.scale, part.scale, whole.scale)
@@ -313,7 +241,6 @@ proof fn a_point_has_a_square(grid: Grid, offset: Offset) {
     and at / (1 << grid.depth) == row
 
   prove column < 1 << grid.depth and row < 1 << grid.depth
-  cases grid.depth
 }
 
 proof fn a_side_has_its_squares(

@@ -5,9 +5,6 @@ part of clipping
 proof fn a_piece_is_read(pieces: [Piece], piece: Piece) {
   claim every probe: Probe {
     read_pieces(pieces + [piece], probe) == read_piece(read_pieces(pieces, probe), piece, probe)
-  } by {
-    unfold read_pieces(pieces + [piece], probe)
-    prove (pieces + [piece])[..pieces.size] == pieces
   }
 }
 
@@ -19,8 +16,6 @@ proof fn the_last_piece_is_read(pieces: [Piece]) {
   claim every probe: Probe {
     read_pieces(pieces, probe)
       == read_piece(read_pieces(pieces[..last], probe), pieces[last], probe)
-  } by {
-    unfold read_pieces(pieces, probe)
   }
 }
 
@@ -32,11 +27,7 @@ proof fn an_open_polygon_finds_nothing(pieces: [Piece], start: Size, probe: Prob
     == read_pieces(pieces[..start], probe).verdict_with(false)
 
   if start < pieces.size {
-    unfold read_pieces(pieces, probe)
     an_open_polygon_finds_nothing(pieces[..pieces.size - 1], start, probe)
-    prove pieces[..pieces.size - 1][..start] == pieces[..start]
-  } else {
-    prove pieces[..start] == pieces
   }
 }
 
@@ -61,8 +52,6 @@ proof fn the_other_shapes_are_elsewhere(
 
   claim outlines.verdict(kept, point, reserve) == outlines.verdict(shapes, point, reserve)
 
-  unfold outlines.verdict(kept, point, reserve)
-  unfold outlines.verdict(shapes, point, reserve)
   prove every shape in shapes {
     kept.has(shape)
       or outlines.shape_verdict(shape, point, reserve)

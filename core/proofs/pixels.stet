@@ -13,10 +13,6 @@ pub proof fn pixels_keep_their_order(vertex: Int, point: Int, low: Int, scale: S
   claim if ours > theirs { vertex > point }
   claim (ours == before) == (vertex < low)
   claim before < theirs <= last_pixel
-
-  unfold pixel_in(vertex, low, scale)
-  unfold pixel_in(point, low, scale)
-  cases scale
 }
 
 // The masks give the same holders, and flag the same ones, as counting the edges one by one.
@@ -85,7 +81,6 @@ proof fn a_slot_is_counted(sketch: Sketch, view: View, tally: Tally, probe: Prob
 
   unfold sketch.is_seen(view, tally, probe)
   (cell, point) = (probe.cell, probe.point)
-  pixels_keep_their_order(point.x, point.x, cell.corner.x, cell.scale)
   the_bits_of_a_view(view, slot)
   an_edge_ends_nothing(sketch.slots(), slot)
   near = near_edge(probe.vertices, sketch.position(slot), view.sides.west, slot, point)
@@ -97,7 +92,6 @@ proof fn a_slot_is_counted(sketch: Sketch, view: View, tally: Tally, probe: Prob
   if has_bit(edges, slot) {
     prove sketch.position(slot + 1) == sketch.position(slot) + 1
     an_edge_is_seen(sketch, view, probe, slot)
-    cases view.sides.is_beyond(slot)
   }
 }
 
@@ -122,9 +116,6 @@ proof fn an_edge_is_seen(sketch: Sketch, view: View, probe: Probe, slot: Int) {
 
   a_vertex_is_seen(sketch, view, probe, slot)
   a_vertex_is_seen(sketch, view, probe, slot + 1)
-  laws.is_clear_of(probe.vertex(at), probe.vertex(at + 1), point)
-  unfold probe.edge(at)
-  unfold near_edge(probe.vertices, at, view.sides.west, slot, point)
 }
 
 proof fn an_edge_ends_nothing(slots: Slots, slot: Int) {
@@ -165,7 +156,6 @@ proof fn a_vertex_is_seen(sketch: Sketch, view: View, probe: Probe, slot: Int) {
 
   pixels_keep_their_order(vertex.x, point.x, cell.corner.x, cell.scale)
   pixels_keep_their_order(vertex.y, point.y, cell.corner.y, cell.scale)
-  prove probe.vertices.has(vertex)
   prove probe.tails.has(vertex) == (is_west and vertex.y <= point.y)
 }
 
@@ -232,7 +222,6 @@ proof fn a_polygon_has_a_number(slots: Slots, slot: Slot) {
   require slots.ending(slot) is :polygon
   claim slots.polygon_number(slot) >= 1
 
-  unfold slots.polygon_number(slot)
   sides.ones_are_counted(slots.polygon_ends(), slot + 1)
 }
 
@@ -240,6 +229,4 @@ proof fn a_polygon_has_a_number(slots: Slots, slot: Slot) {
 pub proof fn a_listed_leaf_has_one_entry(sketch: Sketch) {
   require listed.is_listed(sketch.bytes)
   claim sketch.has_entries()
-
-  prove sketch.slots().polygon_ends() == 0
 }

@@ -30,25 +30,6 @@ proof fn the_runs_are_right(
 
   claim tables.are_runs(runs, placement.move.list(covering), cell)
   claim every run in runs { run.reserves.start < outlines.lists.size }
-
-  unfold are_exact(runs, covered_by, cell, outlines)
-  prove every run in runs {
-    lists.is_list(tables.lists, run.reserves) and run.reserves.start < outlines.lists.size
-  } by {
-    lists.a_list_is_kept(outlines.lists, tables.lists, run.reserves)
-    lists.a_list_is_an_answer(outlines.lists, run.reserves)
-  }
-
-  prove every probe: Probe {
-    if probe.is_in(cell, tables.vertices, tables.lists) {
-      probe.is_in(cell, outlines.vertices, outlines.lists)
-        and probe.asks_about(placement.move.list(covering))
-          == lists.names(covered_by, probe.reserve)
-    }
-  } by {
-    lists.a_list_is_kept(tables.lists, probe.table, placement.move.list(covering))
-    unfold lists.owns(tables.lists, placement.move.list(covering), probe.reserve)
-  }
 }
 
 proof fn the_covering_reserves_exist(
@@ -102,20 +83,6 @@ proof fn a_listed_leaf_is_right(
   claim placement.is_leaf(node)
 
   unfold placement.is_leaf(node)
-  the_runs_are_right(placement, outlines, runs, covered_by, spans.covering, node.cell)
-  start = spans.runs.start + placement.move.runs_by
-  prove tables.runs[start..start + runs.size] == runs
-  prove every moved: List<u8> {
-    every leaf: Sketch {
-      if placement.move.leads(node.bytes, moved) and moved.is_prefix_of(leaf.bytes) {
-        tables.is_leaf(leaf, node.cell)
-      }
-    }
-  } by {
-    unfold placement.move.leads(node.bytes, moved)
-    unfold tables.is_leaf(leaf, node.cell)
-    prove listed.is_listed(leaf.bytes) and Listed.read(leaf.bytes) == Listed.read(moved)
-  }
 }
 
 proof fn a_sketch_is_right(
@@ -139,28 +106,9 @@ proof fn a_sketch_is_right(
 
   claim placement.is_leaf(node)
 
-  unfold placement.is_leaf(node)
   the_runs_are_right(placement, outlines, drawing.runs, covered_by, drawing.covering, node.cell)
   sketch.a_drawing_is_not_listed(drawing, node.bytes, tables.vertices)
-  prove every number, run in drawing.runs {
-    polygon = polygon_count(drawing.runs, number)
-    if run.ends is :polygon and polygon < drawing.unions.size {
-      lists.is_union(
-        tables.lists,
-        drawing.moved(move).unions[polygon],
-        move.list(drawing.covering),
-        run.reserves,
-      )
-    }
-  } by {
-    unfold placement.is_union(
-      drawing.unions[polygon_count(drawing.runs, number)],
-      drawing.covering,
-      run.reserves,
-    )
-  }
 
-  prove drawing.moved(move).has_lists(tables.lists)
   prove every moved: List<u8> {
     every leaf: Sketch {
       if move.leads(node.bytes, moved) and moved.is_prefix_of(leaf.bytes) {
@@ -168,7 +116,6 @@ proof fn a_sketch_is_right(
       }
     }
   } by {
-    unfold move.leads(node.bytes, moved)
     sketch.a_drawing_is_moved(drawing, node.bytes, moved, leaf.bytes, move, tables.vertices)
     a_drawn_leaf_is_right(tables, leaf, drawing.moved(move))
   }
@@ -180,8 +127,6 @@ proof fn a_drawn_leaf_is_right(tables: Tables, leaf: Sketch, drawing: Drawing) {
     tables.is_small(drawing.cell, edge_total(drawing.runs))
   claim tables.is_leaf(leaf, drawing.cell)
 
-  unfold tables.is_leaf(leaf, drawing.cell)
-  sketch.a_drawing_is_not_listed(drawing, leaf.bytes, tables.vertices)
   sketch.a_sketch_has_its_runs(leaf, drawing, tables.vertices, tables.lists)
   prove every probe: Probe {
     if probe.is_in(drawing.cell, tables.vertices, tables.lists) {
@@ -237,7 +182,6 @@ proof fn the_index_is_exact(
 
   claim tables.is_exact(tree)
 
-  unfold tables.is_exact(tree)
   prove every point: Point {
     if not tree.root.holds(point) { exact.is_answer([], outlines.given, point) }
   } by {
@@ -255,8 +199,6 @@ proof fn the_index_is_exact(
       }
     }
   } by {
-    unfold tile.is_right(outlines, tables.options, tree.root.scale)
-    prove Placement { tables, move: moves[i] }.is_leaf(node)
     a_placed_leaf_is_found(tables, tree, moves[i], node, point)
   }
 }
@@ -278,10 +220,6 @@ proof fn a_placed_leaf_is_found(
 
   unfold tree.leads_to(node, move, point)
   unfold placement.is_leaf(node)
-  start = tree.start_at(leaf)
-  drawn = Sketch.at(tree.bytes, start)
-  prove tree.bytes[start..start + node.bytes.size].is_prefix_of(drawn.bytes)
-  unfold tables.is_leaf_at(tree.root, drawn, leaf.scale, point)
 }
 
 proof fn nothing_is_off_the_map(outlines: Outlines, root: Cell, point: Point) {
@@ -291,7 +229,6 @@ proof fn nothing_is_off_the_map(outlines: Outlines, root: Cell, point: Point) {
   prove every reserve: u32 {
     outlines.verdict(outlines.shapes, point, reserve) == lists.verdict([], reserve)
   } by {
-    unfold outlines.verdict(outlines.shapes, point, reserve)
     prove every shape in outlines.shapes {
       outlines.shape_verdict(shape, point, reserve) == lists.verdict([], reserve)
     } by {

@@ -34,19 +34,15 @@ pub proof fn a_sketch_has_its_runs(
 
   the_totals_agree(sketch, drawing, vertices)
   the_counts_grow(runs, runs.size)
-  prove runs[..runs.size] == runs
   each_slot_is_right(sketch, drawing, vertices, table, runs.size)
   prove every slot in 0..row_size { sketch.is_right_at(slot, drawing.cell, vertices, table) } by {
     if slot >= drawing.slots() {
       unfold sketch.is_right_at(slot, drawing.cell, vertices, table)
-      the_bits_of_a_slot(slots, slot)
     }
   }
 
   prove every slot in 0..row_size {
     has_bit(slots.ring_ends(), slot) or not has_bit(slots.polygon_ends(), slot)
-  } by {
-    unfold sketch.is_right_at(slot, drawing.cell, vertices, table)
   }
 
   the_rings_are_nested(slots)
@@ -92,9 +88,6 @@ proof fn the_rings_are_nested(slots: Slots) {
   }
 
   claim slots.is_nested()
-
-  stray = slots.polygon_ends() & ~slots.ring_ends()
-  if stray != 0 { prove has_bit(stray, stray.trailing_zeros()) }
 }
 
 proof fn each_slot_is_right(
@@ -119,7 +112,6 @@ proof fn each_slot_is_right(
     prove every slot in slot_count(runs, count - 1)..slot_count(runs, count) {
       sketch.is_right_at(slot, drawing.cell, vertices, table)
     } by {
-      unfold sketch.is_right_at(slot, drawing.cell, vertices, table)
       a_slot_has_its_vertex(sketch, drawing, vertices, count - 1, slot)
       if slot + 1 < slot_count(runs, count) {
         a_slot_has_its_vertex(sketch, drawing, vertices, count - 1, slot + 1)
@@ -219,10 +211,7 @@ proof fn the_run_ends_are_counted(slots: Slots, runs: [Run], number: Int, slot: 
   claim run_ends.count_ones() == number and run_ends.bit_width() == first
 
   the_slots_are_counted(slots, runs, number)
-  the_ends_are_loose(slots, runs, number, slot)
-  prove every k in first..slot { not has_bit(~slots.edges, k) } by {
-    the_ends_are_loose(slots, runs, number, k)
-  }
+  prove every k in first..slot { not has_bit(~slots.edges, k) }
 
   if number > 0 { the_ends_are_loose(slots, runs, number - 1, first - 1) }
   sides.ones_add_up(~slots.edges, first, slot)
@@ -252,12 +241,9 @@ proof fn the_slots_are_counted(slots: Slots, runs: [Run], count: Int) {
       has_bit(slots.edges, slot)
         and not has_bit(~slots.edges, slot)
         and not has_bit(slots.polygon_ends(), slot)
-    } by {
-      the_ends_are_loose(slots, runs, count - 1, slot)
     }
 
     the_ends_are_loose(slots, runs, count - 1, end - 1)
-    prove has_bit(~slots.edges, end - 1)
     sides.ones_add_up(slots.edges, first, end - 1)
     sides.ones_add_up(~slots.edges, first, end - 1)
     sides.ones_add_up(slots.polygon_ends(), first, end - 1)
@@ -277,7 +263,6 @@ proof fn the_totals_agree(sketch: Sketch, drawing: Drawing, vertices: [Point]) {
   claim every slot in drawing.slots()..row_size { not has_bit(slots.marks, slot) }
   claim sketch.size() == drawing.size() and sketch.numbered_entry(0).size == drawing.covering.count
 
-  unfold drawing.has_pixels(sketch.bytes, vertices)
   the_masks_add_up(slots, drawing.runs)
 }
 
@@ -298,12 +283,9 @@ proof fn the_masks_add_up(slots: Slots, runs: [Run]) {
     prove has_run(slots, runs[runs.size - 1], slot_count(runs, runs.size - 1))
   }
 
-  prove not has_bit(slots.edges, end - 1) and (end == 0 or has_bit(slots.marks, end - 1))
   sides.the_last_bit_gives_the_width(slots.marks, end)
   the_slots_are_counted(slots, runs, runs.size)
-  prove every slot in end..row_size { not has_bit(slots.polygon_ends(), slot) } by {
-    the_bits_of_a_slot(slots, slot)
-  }
+  prove every slot in end..row_size { not has_bit(slots.polygon_ends(), slot) }
 
   sides.ones_add_up(slots.edges, end, row_size)
   sides.ones_add_up(slots.polygon_ends(), end, row_size)
@@ -333,11 +315,9 @@ proof fn a_polygon_has_its_entries(
   }
 
   the_totals_agree(sketch, drawing, vertices)
-  the_counts_grow(runs, runs.size)
   the_slots_are_counted(slots, runs, number + 1)
   sides.ones_are_counted(slots.polygon_ends(), slot + 1)
-  prove slots.polygon_number(slot) == polygon + 1 by { unfold slots.polygon_number(slot) }
-  unfold sketch.owners(slot)
+  prove slots.polygon_number(slot) == polygon + 1
 }
 
 proof fn a_polygon_has_its_lists(
@@ -353,7 +333,6 @@ proof fn a_polygon_has_its_lists(
 
   the_totals_agree(sketch, drawing, vertices)
   a_polygon_has_its_entries(sketch, drawing, vertices, number)
-  prove sketch.covering() == drawing.covering
   prove every reserve: u32 {
     drawing.covering.count > 0 or not owns(table, drawing.covering, reserve)
   }

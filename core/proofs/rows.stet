@@ -96,11 +96,6 @@ proof fn an_edge_is_clipped(
     after == Crossings { is_odd: part.passes_under(slot), touches: false }
   }
 
-  unfold widened(probe, cell).edge(at)
-  unfold probe.edge(at)
-  prove (widened(probe, cell).has_tail(a) != probe.has_tail(a)) == gets_a_tail(whole, part, slot)
-  prove (widened(probe, cell).has_tail(b) != probe.has_tail(b))
-    == gets_a_tail(whole, part, slot + 1)
   if part.is_beyond(slot) {
     laws.an_edge_beyond_a_side_counts_by_its_ends(probe.cell, a, b, probe.point)
   }
@@ -123,12 +118,8 @@ proof fn an_edge_is_left_out(start: Int, edges: u64, slot: Slot, probe: Probe, c
       touches: false,
     })
 
-  unfold count_row(start, edges, count, probe)
-  unfold count_row(start, edges ^ (u64(1) << slot), count, probe)
   if count > 0 {
     an_edge_is_left_out(start, edges, slot, probe, count - 1)
-    prove has_bit(edges ^ (u64(1) << slot), count - 1)
-      == (has_bit(edges, count - 1) and count - 1 != slot)
     a_missed_edge_counts_as_for_the_corner(start + slot, probe)
   }
 }
@@ -141,7 +132,6 @@ proof fn a_missed_edge_counts_as_for_the_corner(at: Int, probe: Probe) {
   claim probe.edge(at)
     == Crossings { is_odd: flips(probe.cell, a, b, probe.cell.corner), touches: false }
 
-  unfold probe.edge(at)
   laws.an_end_in_a_cell_meets_it(probe.cell, a, b)
   laws.no_boundary_is_left_out(probe.cell, a, b, probe.point)
   laws.no_crossing_is_left_out(probe.cell, a, b, probe.point)
@@ -151,7 +141,6 @@ proof fn an_empty_row_counts_nothing(start: Int, probe: Probe, count: Int) {
   decreases max(count, 0)
   claim count_row(start, 0, count, probe) == no_crossings
 
-  unfold count_row(start, 0, count, probe)
   if count > 0 { an_empty_row_counts_nothing(start, probe, count - 1) }
 }
 
@@ -169,7 +158,6 @@ proof fn an_edge_with_an_end_inside_is_met(
     }
   } by {
     prove cell.holds(vertices[start + slot]) or cell.holds(vertices[start + slot + 1])
-    laws.an_end_in_a_cell_meets_it(cell, vertices[start + slot], vertices[start + slot + 1])
   }
 }
 
@@ -190,24 +178,12 @@ proof fn a_quarter_has_its_sides(
     cell.quarter(quarter),
     vertices,
   )
-
-  unfold halves.divides(piece.start, cell.quarter(3).corner, vertices)
-  unfold is_row(piece.start, piece.edges, piece.sides, cell, vertices)
-  prove every slot in 0..row_size {
-    vertex = vertices[piece.start + slot]
-    if is_placed(piece.sides, slot, cell, vertex) {
-      is_placed(halves.sides_of(quarter, piece.sides), slot, cell.quarter(quarter), vertex)
-    }
-  } by {
-    cases quarter
-  }
 }
 
 pub proof fn the_starts_are_counted(clipped: Clipped, cell: Cell, outlines: Outlines) {
   require clipped.is_exact(cell, outlines)
   claim clipped.starts_in(cell, outlines.vertices) == clipped.inside_total()
 
-  unfold clipped.is_exact(cell, outlines)
   prove every piece in clipped.pieces {
     piece.starts_in(cell, outlines.vertices, row_size)
       == (piece.edges & piece.sides.inside()).count_ones()
@@ -231,7 +207,5 @@ proof fn the_inside_bits_are_counted(piece: Piece, cell: Cell, vertices: [Point]
 
   if count > 0 {
     the_inside_bits_are_counted(piece, cell, vertices, count - 1)
-    prove has_bit(piece.edges & piece.sides.inside(), count - 1)
-      == (has_bit(piece.edges, count - 1) and cell.holds(vertices[piece.start + count - 1]))
   }
 }

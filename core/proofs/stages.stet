@@ -8,10 +8,6 @@ proof fn tags_are_kept(own: OwnLists, before: OwnLists, contents: Contents) {
     every point: Point {
       if is_tag(word, before, contents, point) { is_tag(word, own, contents, point) }
     }
-  } by {
-    unfold is_tag(word, before, contents, point)
-    unfold is_tag(word, own, contents, point)
-    answers.a_word_is_kept(own, before, word, contents.lists)
   }
 }
 
@@ -19,9 +15,6 @@ proof fn a_stored_answer_is_a_tag(word: Word, own: OwnLists, contents: Contents,
   require answers.is_own(word), own.list(word, []) == matches
   claim every point: Point {
     if is_answer(matches, contents.given, point) { is_tag(word, own, contents, point) }
-  } by {
-    answers.an_own_word_needs_no_table(own, word, contents.lists)
-    unfold is_tag(word, own, contents, point)
   }
 }
 
@@ -33,22 +26,17 @@ proof fn a_located_leaf_is_readable(contents: Contents, located: Located, i: Int
   claim is_readable(contents, located.starts[i])
 
   lookup.a_point_has_a_leaf(contents, point)
-  unfold sketch_at(contents.tree.bytes, located.starts[i])
   if contents.tree.is_leaf_near(located.leaves[i], point) {
     lookup.a_near_leaf_will_do(contents, located.leaves[i], point)
   }
 
   if contents.tree.root.holds(point) {
     cell = contents.tree.root.part_at(point, located.leaves[i].scale)
-    unfold contents.tables().is_leaf_at(contents.tree.root, leaf, located.leaves[i].scale, point)
-    unfold contents.tables().is_leaf(leaf, cell)
     if is_listed(leaf.bytes) {
       sketch.a_listed_leaf_has_one_entry(leaf)
     } else {
       sketch.a_drawn_sketch_has_vertices(leaf, cell, contents.vertices)
     }
-  } else {
-    leaves.a_blank_leaf_has_nothing(contents.tables(), leaf, point)
   }
 }
 
@@ -56,8 +44,6 @@ proof fn a_listed_leaf_is_unsure(leaf: Sketch, view: View, column: Int, row: Int
   require is_view_of(leaf, view, column, row)
   claim view.slots == leaf.slots()
   claim if is_listed(leaf.bytes) { view.unsure() != 0 }
-
-  unfold is_view_of(leaf, view, column, row)
 }
 
 proof fn a_doubt_is_added(doubts: [Doubt], doubt: Doubt) {
@@ -69,8 +55,6 @@ proof fn a_doubt_is_added(doubts: [Doubt], doubt: Doubt) {
 
 proof fn nothing_is_counted(leaf: Sketch, view: View, point: Point, vertices: [Point]) {
   claim is_counted(view.parities, leaf, view, 0, point, vertices)
-
-  unfold is_counted(view.parities, leaf, view, 0, point, vertices)
 }
 
 proof fn a_doubt_is_counted(
@@ -84,8 +68,6 @@ proof fn a_doubt_is_counted(
   edge: Tally,
 ) {
   spec near = sketch.near_edge(vertices, leaf.position(slot), view.sides.west, slot, point)
-  spec (before, after) =
-    (View { ..view, parities }.tally(), View { ..view, parities: parities ^ edge.flips }.tally())
 
   require is_counted(parities, leaf, view, tested, point, vertices), edge.touches == 0
   require every k in 0..64 {
@@ -93,15 +75,6 @@ proof fn a_doubt_is_counted(
   }
 
   claim is_counted(parities ^ edge.flips, leaf, view, tested ^ (u64(1) << slot), point, vertices)
-
-  unfold is_counted(parities, leaf, view, tested, point, vertices)
-  unfold is_counted(parities ^ edge.flips, leaf, view, tested ^ (u64(1) << slot), point, vertices)
-  prove after == Tally { flips: before.flips ^ edge.flips }
-  prove every k in 0..64 { after.at(k) == counting.plus(before.at(k), edge.at(k)) }
-  prove not near.touches
-  prove every k in 0..64 {
-    has_bit(tested ^ (u64(1) << slot), k) == (has_bit(tested, k) != (k == slot))
-  }
 }
 
 // A point that's located, viewed and counted has the holders that it should.
@@ -127,16 +100,11 @@ proof fn a_count_gives_the_holders(
 
   claim are_holders(holders, leaf, contents, point)
 
-  unfold are_holders(holders, leaf, contents, point)
   unfold is_view_of(leaf, view, pixel_at(offset.x, scale), pixel_at(offset.y, scale))
-  unfold is_counted(parities, leaf, view, view.unsure(), point, contents.vertices)
-  unfold sketch_at(contents.tree.bytes, located.starts[i])
-  lookup.a_point_has_a_leaf(contents, point)
   if root.holds(point) {
     lookup.a_near_leaf_will_do(contents, located.leaves[i], point)
     unfold contents.tables().is_leaf_at(contents.tree.root, leaf, scale, point)
     unfold contents.tables().is_leaf(leaf, root.part_at(point, scale))
-    leaves.pixels_of_an_offset(root, point, scale)
     leaves.nothing_is_touched(view.slots, tally)
     leaves.a_tally_is_exact(
       contents.tables(),
@@ -165,8 +133,6 @@ proof fn an_entry_is_in_its_leaf(bytes: [u8], start: Size, holders: u64) {
   require start + sketch.max_size <= bytes.size, leaf.has_entries()
 
   claim sketch.entry_at(bytes, start + at) == leaf.first_entry(holders)
-
-  unfold sketch_at(bytes, start)
 }
 
 proof fn an_entry_is_a_tag(
@@ -180,13 +146,7 @@ proof fn an_entry_is_a_tag(
   require word_of(leaf.first_entry(holders)) == word
   claim is_tag(word, OwnLists(), contents, point)
 
-  unfold are_holders(holders, leaf, contents, point)
-  unfold is_tag(word, OwnLists(), contents, point)
-  prove leaf.first_entry(holders).is_whole()
-    and Span.unpack(word) == leaf.first_entry(holders).span()
   leaves.a_whole_entry_is_the_answer(contents.tables(), leaf, holders, point)
-  lists.a_list_is_an_answer(contents.lists, Span.unpack(word))
-  answers.a_packed_span_is_a_word(OwnLists(), word, contents.lists)
 }
 
 proof fn three_entries_are_a_union(
@@ -207,7 +167,6 @@ proof fn three_entries_are_a_union(
   claim is_union_for(union, contents, point)
 
   unfold are_holders(holders, leaf, contents, point)
-  unfold is_union_for(union, contents, point)
   if holders != 0 {
     sides.one_bit_is_visited(holders, holders, holders.trailing_zeros())
   }
@@ -236,8 +195,6 @@ proof fn three_entries_are_a_union(
       or owns(contents.lists, Span.unpack(union.third), reserve)
     leaf.verdict_of(holders, 0, 64, contents.lists, reserve)
       == Verdict { is_found, is_flagged: false }
-  } by {
-    unfold leaf.verdict_of(holders, 0, 64, contents.lists, reserve)
   }
 }
 
@@ -253,14 +210,4 @@ proof fn a_packed_entry_is_whole(table: [Match], leaf: Sketch, polygons: u64, wo
       == (owns(table, leaf.covering(), reserve)
         or (polygons != 0 and owns(table, leaf.owners(slot), reserve)))
   }
-
-  prove leaf.first_entry(polygons).is_whole()
-    and Span.unpack(word) == leaf.first_entry(polygons).span()
-}
-
-proof fn a_union_has_lists(union: Union, contents: Contents) {
-  require any point: Point { is_union_for(union, contents, point) }
-  claim is_list(contents.lists, Span.unpack(union.first))
-    and is_list(contents.lists, Span.unpack(union.second))
-    and is_list(contents.lists, Span.unpack(union.third))
 }

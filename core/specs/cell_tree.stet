@@ -99,8 +99,6 @@ pub proof fn a_leaf_is_near(tree: CellTree, known: Point, point: Point) {
   require tree.root.offset_of(point).apart(tree.root.offset_of(known)) >> leaf.scale == 0
 
   claim tree.is_leaf_near(leaf, point)
-
-  unfold tree.is_leaf_near(leaf, point)
 }
 
 // Whether a point of the root is led to this leaf's cell, and to its bytes as they are once moved.

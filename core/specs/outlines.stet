@@ -115,8 +115,6 @@ pub proof fn a_shape_is_in_its_bounds(
   claim outlines.shape_verdict(shape, point, reserve)
     == Verdict { is_found: false, is_flagged: false }
 
-  unfold outlines.has_shape(shape)
-  unfold outlines.shape_verdict(shape, point, reserve)
   ring = outlines.ring(shape, 0)
   a_path_is_in_its_bounds(
     outlines.vertices,
@@ -125,9 +123,7 @@ pub proof fn a_shape_is_in_its_bounds(
     shape.bounds,
     point,
   )
-  prove every count in 1..shape.rings.count + 1 { not outlines.test(shape, count, point).0 } by {
-    unfold outlines.test(shape, count, point)
-  }
+  prove every count in 1..shape.rings.count + 1 { not outlines.test(shape, count, point).0 }
 }
 
 proof fn a_path_is_in_its_bounds(
@@ -146,17 +142,7 @@ proof fn a_path_is_in_its_bounds(
     touches: false,
   }
 
-  unfold count_path(vertices, first, last, point)
   if last > first {
     a_path_is_in_its_bounds(vertices, first, last - 1, bounds, point)
-    laws.is_clear_of(vertices[last - 1], vertices[last], point)
   }
-}
-
-proof fn a_shape_has_bounds(outlines: Outlines, shape: Shape) {
-  require outlines.has_shape(shape)
-  claim shape.bounds.holds(shape.bounds.low)
-
-  unfold outlines.has_shape(shape)
-  prove is_ring(outlines.ring(shape, 0), shape.bounds, outlines.vertices)
 }
