@@ -29,8 +29,8 @@ pub fn tag_agrees_with_find(
   tags.at(position) == found
 }
 
-// The rest are mistakes that a user would notice. They don't depend on how crossings are counted,
-// so they'd catch a slip in the exact test itself.
+// The rest are mistakes that a user would notice. They're stated without counting crossings, so
+// they can catch a slip in the exact test itself.
 
 // No reserve is named twice, or out of order, and none that wasn't given.
 pub proof fn only_given_reserves_are_named(matches: [Match], all: [Reserve], point: Point) {

@@ -28,7 +28,7 @@ pub data Options {
   max_edges: Size = 56,
   // A cell that took this many splits to make isn't split again, however many edges it has.
   max_depth: Size = 24,
-  // Nor is one at this depth, if most of its edges start outside it. Splitting doesn't separate
+  // Nor is one at this depth, unless most of its edges start inside it. Splitting doesn't separate
   // long borders that run together, and each level doubles the cells along them.
   long_edge_depth: Size = 16,
 }
@@ -67,6 +67,7 @@ pub fn build(reserves: [Reserve], options: Options) -> Contents fails TooLarge {
   var whole = Clipped.whole(outlines)
   built = build_tiles(root, 0, top_depth, edit whole, outlines, options)
 
+  // The tiles' lists and runs go end to end.
   spec (given, tiles) = (outlines, built)
   var table = take outlines.lists, all_runs = List<Run>()
   var subtrees = List<Subtree>(), moves = List<Move>()
@@ -147,7 +148,6 @@ fn build_tiles(
 
   for quarter, in_quarter in take quarters {
     invariant are_parts(built, cell, outlines, options, cell.scale + depth)
-
     invariant every point: Point {
       if cell.has_in_quarters(point, quarter) { have_point(built, point) }
     }
@@ -258,10 +258,10 @@ fn Builder.add_cell(edit self, cell: Cell, depth: Int, edit clipped: Clipped, ou
   }
 
   // A cell at a limit is a leaf. Short of one, a cell with too many edges is split.
-  claim if succeeds { @draft.leaves.size - had > 0 }
-  claim if succeeds and is_limit { @draft.leaves.size - had == 1 }
+  claim if succeeds { @draft.leaves.size > had }
+  claim if succeeds and is_limit { @draft.leaves.size == had + 1 }
   claim if succeeds and not is_limit and (old clipped).edge_total() > @options.max_edges {
-    @draft.leaves.size - had >= 4
+    @draft.leaves.size >= had + 4
   }
 
   may_split = @options.may_split(cell, depth, clipped)
@@ -310,9 +310,7 @@ fn Builder.add_leaf(edit self, cell: Cell, covered_by: [Match], fits: Bool, outl
     }
   }
 
-  proof {
-    the_covering_reserves_exist(outlines, @runs, covered_by, cell)
-  }
+  proof the_covering_reserves_exist(outlines, @runs, covered_by, cell)
 
   covering = @add_list(covered_by, proof_only(outlines))
   var bytes = [u8(0); max_leaf_size]

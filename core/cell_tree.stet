@@ -419,7 +419,7 @@ fn Subtree.add_shortcuts(edit self, cell: Cell, number: u32) {
       }
     }
 
-    proof { laws.a_quarter_is_a_part(@cell, cell, quarter) }
+    proof laws.a_quarter_is_a_part(@cell, cell, quarter)
     @add_shortcuts(cell.quarter(quarter), u32(block.first_quarter_of(number) + quarter))
   }
 }

@@ -279,9 +279,7 @@ internal simd fn Clipped.clip(
       }
     }
 
-    proof {
-      a_quarter_has_its_sides(piece, halves[i], cell, quarter, outlines.vertices)
-    }
+    proof a_quarter_has_its_sides(piece, halves[i], cell, quarter, outlines.vertices)
 
     clipped = piece.clip(
       halves[i].sides_of(quarter, piece.sides),
@@ -294,7 +292,7 @@ internal simd fn Clipped.clip(
 
   spec untidy = self
   if @covering.size > whole.covering.size { lists.tidy(edit @covering) }
-  proof { lists.tidying_keeps_the_names(untidy.covering, @covering) }
+  proof lists.tidying_keeps_the_names(untidy.covering, @covering)
   keep_shapes(whole.shapes, cell, quarter, outlines, edit @shapes)
 
   prove every probe: Probe {
@@ -407,7 +405,6 @@ inline fn Clipped.end_ring(
   proved require are_sound(@pieces, part, outlines) and open.fits(@pieces, reserves)
   claim open.ring_start == @pieces.size and not open.parity
   claim are_sound(@pieces, part, outlines) and open.fits(@pieces, reserves)
-
   claim every probe: Probe {
     @read(open, probe) == (old self).read(old open, probe).end_ring()
   }
@@ -438,7 +435,6 @@ inline fn Clipped.end_polygon(
   claim (old @covering).is_prefix_of(@covering)
   claim open == Open { ring_start: @pieces.size, polygon_start: @pieces.size }
   claim are_sound(@pieces, part, outlines) and is_unflagged(@covering) and is_closed(@pieces)
-
   claim every probe: Probe {
     if outlines.lists.is_prefix_of(probe.table) {
       @read(open, probe) == (old self).read(old open, probe).end_polygon(probe.asks_about(reserves))
@@ -480,7 +476,6 @@ inline fn Piece.clip(
     and are_placed(@start, @edges, sides, part, vertices)
   claim result.start == @start and result.reserves == @reserves and result.ends is :nothing
   claim is_row(@start, result.edges, result.sides, part, vertices)
-
   claim every probe: Probe {
     if probe.sees(part, vertices) { result.count(probe) == @count(widened(probe, cell)) }
   }
@@ -501,9 +496,7 @@ inline fn Piece.clip(
   }
 
   // An edge with neither end in the part may still cut across it.
-  proof {
-    an_edge_with_an_end_inside_is_met(@start, @edges, sides, part, vertices)
-  }
+  proof an_edge_with_an_end_inside_is_met(@start, @edges, sides, part, vertices)
 
   outside = edges & ~(sides.inside() | (sides.inside() >> 1))
   spec var left = outside
@@ -560,7 +553,6 @@ internal simd fn Clipped.list_runs(
   proved require @is_exact(cell, outlines)
   claim terminates
   claim @is_exact(cell, outlines) and are_exact(out, @covering, cell, outlines)
-
   claim edge_total(out) == @edge_total() == (old self).edge_total()
 
   @cut_up(cell, outlines, none)
@@ -669,7 +661,6 @@ inline fn add_run(
     and are_owners(outlines.lists, reserves)
     and every at in start..start + count { is_met(cell, outlines.vertices, at) }
   claim are_in_cell(out, cell, outlines.vertices, outlines.lists) and is_open(out, reserves)
-
   claim edge_total(out) == edge_total(old out) + count
   claim every probe: Probe {
     read_runs(out, out.size, probe)

@@ -55,7 +55,8 @@ pub spec fn Tables.is_leaf_at(self, root: Cell, leaf: Sketch, scale: Scale, poin
   root.holds(point) and scale <= root.scale and @is_leaf(leaf, root.part_at(point, scale))
 }
 
-// Whether reading the leaf's edges one by one gives the exact answer at each point of a cell.
+// Whether reading the leaf's edges one by one gives the exact answer at each point of a cell, each
+// of those edges passes through the cell, and the leaf `is_small`.
 pub spec fn Tables.is_leaf(self, leaf: Sketch, cell: Cell) -> Bool {
   opaque
 

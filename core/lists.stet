@@ -3,6 +3,8 @@
 // The table begins with every reserve in order. So a list of one reserve, or of consecutive ones,
 // is in it from the start, and its span says which they are without the table being read.
 
+part proofs/lists
+
 import ./ids { Span, TooLarge, has_at, to_id }
 import ./list_pool { ListPool }
 import ./moving { Move }
@@ -153,16 +155,6 @@ pub spec fn is_unflagged(matches: [Match]) -> Bool {
   every found in matches { not found.is_on_boundary }
 }
 
-pub proof fn a_list_is_an_answer(table: [Match], list: Span) {
-  require is_list(table, list)
-  claim list.start + list.count <= table.size and is_plain(list_at(table, list))
-  claim if list.count == 1 { list_at(table, list) == [inside(list.start)] }
-  claim every reserve: u32 {
-    verdict(list_at(table, list), reserve)
-      == Verdict { is_found: owns(table, list, reserve), is_flagged: false }
-  }
-}
-
 pub spec fn is_union(table: [Match], list: Span, a: Span, b: Span) -> Bool {
   is_list(table, list) and every reserve: u32 {
     owns(table, list, reserve) == (owns(table, a, reserve) or owns(table, b, reserve))
@@ -204,7 +196,7 @@ internal inline fn unite(a: [Match], b: [Match], edit out: List<Match>) {
   out.extend(a)
   out.extend(b)
   tidy(edit out)
-  proof { tidying_keeps_the_names(a + b, out) }
+  proof tidying_keeps_the_names(a + b, out)
 }
 
 // Puts matches in order of reserve. A reserve that's there several times is left there once, and is
@@ -276,42 +268,4 @@ inline fn insert(edit matches: [Match], kept: Size, found: Match) -> Size {
 
   matches[at] = found
   kept + 1
-}
-
-// A list means the same in a longer table.
-pub proof fn a_list_is_kept(table: [Match], longer: [Match], list: Span) {
-  require table.is_prefix_of(longer), is_list(table, list)
-  claim is_list(longer, list) and list_at(longer, list) == list_at(table, list)
-  claim every reserve: u32 { owns(longer, list, reserve) == owns(table, list, reserve) }
-}
-
-pub proof fn tidying_keeps_the_names(before: [Match], after: [Match]) {
-  require is_unflagged(before),
-    every reserve: u32 { verdict(after, reserve) == verdict(before, reserve) }
-  claim every reserve: u32 { names(after, reserve) == names(before, reserve) }
-
-  claim every found in after { not found.is_on_boundary } by {
-    unfold verdict(after, found.reserve)
-  }
-}
-
-proof fn tidy_reserves_are_spread(matches: [Match]) {
-  require is_tidy(matches)
-  claim every i in 0..matches.size { matches[0].reserve + i <= matches[i].reserve }
-  claim every i in 0..matches.size {
-    matches[matches.size - 1 - i].reserve + i <= matches[matches.size - 1].reserve
-  }
-
-  claim every i in 0..matches.size {
-    matches[i].reserve + matches.size - 1 - i <= matches[matches.size - 1].reserve
-  }
-}
-
-pub proof fn a_tidy_list_has_its_verdicts(matches: [Match]) {
-  require is_tidy(matches)
-  claim every found: Match {
-    matches.has(found)
-      == (verdict(matches, found.reserve)
-        == Verdict { is_found: true, is_flagged: found.is_on_boundary })
-  }
 }

@@ -1,5 +1,7 @@
 // What an index holds, and the answer that it gives for one point.
 
+part proofs/lookup
+
 import ./building { Options }
 import ./cell_tree { CellTree, Place }
 import ./exact { is_answer }
@@ -23,6 +25,7 @@ pub type Contents {
   pub readonly given: ProofOnly<List<Reserve>>,
   pub readonly options: ProofOnly<Options>,
 }
+  // Each leaf gives the exact answers, from few edges that all pass through its cell.
   claim @tables().is_exact(@tree)
 
 internal fn Contents.new(
@@ -83,9 +86,7 @@ pub inline fn Contents.find(self, point: Point) -> List<Match> {
   start = @tree.start_of(place)
   sketch.prefetch(@tree.bytes, start)
   drawn = Sketch.at(@tree.bytes, start)
-
   prove @is_leaf(drawn, place.scale, point)
-
   (column, row) = (pixel_at(offset.x, place.scale), pixel_at(offset.y, place.scale))
   view = drawn.view(column, row)
   if view.unsure() != 0 { return @find_near_edge(drawn, place.scale, point) }
@@ -194,39 +195,4 @@ fn Contents.find_listed(self, leaf: Listed, cell: Cell, point: Point) -> List<Ma
   runs.add_holders(leaf.runs.of(@runs), @vertices, @lists, cell, point, edit matches)
   lists.tidy(edit matches)
   matches
-}
-
-pub proof fn a_point_has_a_leaf(contents: Contents, point: Point) {
-  spec tree = contents.tree
-  spec leaf = tree.leaf_of(tree.root.offset_of(point))
-
-  claim tree.ends_in_zeros() and tree.is_whole()
-  claim if tree.root.holds(point) {
-    contents.has_leaf(tree.start_at(leaf), leaf.scale, point)
-  } else {
-    is_answer([], contents.given, point)
-  }
-}
-
-// A leaf is right for all of its cell, so a point can use the one that a neighbor was led to.
-pub proof fn a_near_leaf_will_do(contents: Contents, leaf: Place, point: Point) {
-  spec (tree, root) = (contents.tree, contents.tree.root)
-
-  require tree.is_leaf_near(leaf, point)
-
-  claim root.holds(point) and contents.has_leaf(tree.start_at(leaf), leaf.scale, point)
-
-  unfold tree.is_leaf_near(leaf, point)
-  prove every known: Point {
-    if root.holds(known)
-        and leaf == tree.leaf_of(root.offset_of(known))
-        and root.offset_of(point).apart(root.offset_of(known)) >> leaf.scale == 0 {
-      root.holds(point) and contents.has_leaf(tree.start_at(leaf), leaf.scale, point)
-    }
-  } by {
-    a_point_has_a_leaf(contents, known)
-    drawn = Sketch.at(tree.bytes, tree.start_at(leaf))
-    unfold contents.tables().is_leaf_at(root, drawn, leaf.scale, known)
-    laws.near_offsets_share_a_cell(root, known, point, leaf.scale)
-  }
 }

@@ -35,6 +35,7 @@ pub data Outlines {
   // There's room at the end to read a whole row from any vertex.
   vertices: List<Point>,
   lists: List<Match>,
+  // The reserves that it was made from.
   given: ProofOnly<List<Reserve>>,
 }
 
@@ -327,7 +328,7 @@ inline fn list_owners(
     decreases listings.size - at
 
     owners.push(lists.inside(listings[at].reserve))
-    if next[at] <= at { break }
+    if next[at] <= at { break }  // That's only so of the 0 that ends a chain.
     at = next[at]
   }
 

@@ -3,6 +3,8 @@
 // A *row* is 64 vertices. In a mask of vertices, bit i is for vertex i, and in a mask of edges it's
 // for the edge from vertex i to the next.
 
+part proofs/bits
+
 pub const row_size = 64
 
 // A position in a row.
@@ -46,45 +48,6 @@ pub spec fn ones_below(mask: u64, end: Int) -> Int {
   if end <= 0 { 0 } else { ones_below(mask, end - 1) + Int(has_bit(mask, end - 1)) }
 }
 
-pub proof fn ones_are_counted(mask: u64, end: Int) {
-  require 0 <= end <= row_size
-  decreases end
-  claim bits_below(mask, end).count_ones() == ones_below(mask, end)
-
-  if end > 0 {
-    ones_are_counted(mask, end - 1)
-    one_more_is_counted(mask, end - 1)
-  }
-}
-
-proof fn one_more_is_counted(mask: u64, slot: Int) {
-  require 0 <= slot < row_size
-  claim bits_below(mask, slot + 1).count_ones()
-    == bits_below(mask, slot).count_ones() + Int(has_bit(mask, slot))
-}
-
-pub proof fn ones_add_up(mask: u64, first: Int, end: Int) {
-  require 0 <= first <= end
-  decreases end
-  claim ones_below(mask, first) <= ones_below(mask, end) <= ones_below(mask, first) + end - first
-  claim if every k in first..end { has_bit(mask, k) } {
-    ones_below(mask, end) == ones_below(mask, first) + end - first
-  }
-
-  claim if every k in first..end { not has_bit(mask, k) } {
-    ones_below(mask, end) == ones_below(mask, first)
-  }
-
-  if end > first { ones_add_up(mask, first, end - 1) }
-}
-
-pub proof fn the_last_bit_gives_the_width(mask: u64, end: Int) {
-  require 0 <= end <= row_size,
-    end == 0 or has_bit(mask, end - 1),
-    every k in end..row_size { not has_bit(mask, k) }
-  claim mask.bit_width() == end
-}
-
 inline fn both_ends(vertices: u64) -> u64 { vertices & (vertices >> 1) }
 
 // The vertices at which a run of these edges starts or stops.
@@ -106,25 +69,6 @@ pub Bits is Iterator {
     @left = all_but_first(@left)
     slot
   }
-}
-
-// What one step of `Bits` does, if `left` has the bits of a mask that it hasn't visited.
-pub proof fn one_bit_is_visited(mask: u64, left: u64, slot: Int) {
-  require left != 0, left & ~mask == 0, slot == left.trailing_zeros()
-  claim has_bit(mask, slot) and has_bit(left, slot) and all_but_first(left) & ~mask == 0
-  claim every k in 0..slot { not has_bit(left, k) }
-  claim every k in 0..row_size {
-    has_bit(all_but_first(left), k) == (k != slot and has_bit(left, k))
-  }
-
-  claim every k in 0..row_size {
-    has_bit(mask & ~all_but_first(left), k) == (k == slot or has_bit(mask & ~left, k))
-  }
-}
-
-pub proof fn one_bit_is_taken(mask: u64, left: u64, slot: Slot) {
-  require left != 0, slot == left.trailing_zeros()
-  claim mask ^ all_but_first(left) == (mask ^ left) ^ (u64(1) << slot)
 }
 
 // Removes the first run of some edges, and returns its first edge and its number of edges.

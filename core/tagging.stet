@@ -167,7 +167,7 @@ inline fn Stages.tag_group(
   @unite(contents, proof_only(points), edit chosen, edit unions, edit own, edit words)
   spec united = own
   @find_rare(contents, points, edit chosen, edit own, edit words)
-  proof { tags_are_kept(own, united, contents) }
+  proof tags_are_kept(own, united, contents)
 }
 
 simd fn find_alone(contents: Contents, point: Point, edit own: OwnLists) -> Word {
@@ -532,9 +532,7 @@ simd fn Stages.unite(
     is_simple = @is_rare[i] == 0 and second != 0 and all_but_first(third) == 0
     if is_simple and words_of is (some(a), some(b), some(c)) {
       @unions[i] = Union { first: a, second: b, third: c }
-      proof {
-        three_entries_are_a_union(contents, drawn, @holders[i], points[i], @unions[i])
-      }
+      proof three_entries_are_a_union(contents, drawn, @holders[i], points[i], @unions[i])
 
       known.prefetch(@unions[i])
       chosen.keep_if(edit kept, i, true)

@@ -27,7 +27,6 @@ pub proof fn a_sketch_has_its_runs(
   require are_in_cell(runs, drawing.cell, vertices, table)
 
   claim slots.edges.count_ones() == edge_total(runs)
-
   claim not has_bit(slots.edges, row_size - 1) and sketch.covering() == drawing.covering
   claim sketch.is_drawn(drawing.cell, vertices)
   claim sketch.has_lists(table)
