@@ -11,7 +11,7 @@ SPEC.md leaves these open. Each has the answer that the package gives today.
 2. A point on a boundary counts as inside and is flagged, and no other point is flagged.
 3. A point within a hole is outside.
 4. No coordinate is so large, and no point so near an edge, that the answer is rounded or overflows.
-5. Splitting stops at `max_depth` however many borders meet, and the answers there are still exact. Where most of a cell's edges start outside it, the limit is `long_edge_depth` if that's less.
+5. Splitting stops at `max_depth` however many borders meet, and the answers there are still exact. Unless most of a cell's edges start inside it, the limit is `long_edge_depth` if that's less. A cell that's one point wide is never split.
 6. Short of those limits, a lookup tests only a few edges, all of which pass through its cell.
 
 ## Other rules

@@ -53,7 +53,7 @@ A lookup descends to its leaf, and counts crossings on just the edges that pass 
 Where more than 16 borders of different polygons run together, their whole length may be split to `long_edge_depth`. So if a build is slow or large, lower that, or raise `max_edges` above their number and above 63. With the defaults, 100 triangles that share a side across the whole map take a second to build.
 
 ## Speed
-bench/main.stet makes up the job in TICKET.md: 100,000 reserves with 15 million vertices, and observations of which half follow tracks and a tenth are beside a border. These times are from a shared four-core Xeon, which takes up to half as long again when it's busy.
+bench/main.stet makes up a large job: 100,000 reserves with 15 million vertices, and observations of which half follow tracks and a tenth are beside a border. These times are from a shared four-core Xeon, which takes up to half as long again when it's busy.
 
 | Step | Time | Memory |
 |-|-:|-:|
@@ -67,12 +67,35 @@ bench/main.stet makes up the job in TICKET.md: 100,000 reserves with 15 million 
 To build the benchmark, run `stet build bench/main.stet -o tmp/bench`. bench/unusual.stet times tiny maps, deep overlaps and borders that run together.
 
 ## What's proved
-- The tests of a point against an edge or a cell never overflow, for any coordinates.
-- Each point of a cell is in exactly one of its quarters.
-- If the test of an edge against a cell says that it misses, then no point of the cell is on that edge, and the edge counts the same for each of them as for the corner. So leaving it out changes no answer. An edge that's wholly beyond one side of a cell is such an edge, and where its ends are says how it counts (proved.stet).
-- The quick test of one edge against a point gives the same crossing and touch as the plain formulas.
-- A vertex in a leaf is rounded just as a point there is, and is marked as west or south of the leaf exactly when it is.
-- In the few leaves whose edges are tested one by one, the loop over a stretch of boundary gives the result of counting each of its edges, and notices a touch exactly when one of them has the point on it.
+These hold for any reserves, options and points, once `Index(…)` has returned an index. The proofs go through the code that runs, from the outlines to the tags, and assume nothing.
+
+- **Every answer is exact.** `find` and `tag` name just the reserves that an exact test against the full outlines gives, each of them once and in order. They flag just those that have the point on a boundary. That test is core/exact.stet, and the claims are in reserves.stet.
+- **`tag` and `find` always agree,** and the options never change an answer (proved.stet).
+- **Three mistakes can't happen,** which are stated apart from the exact test to catch a slip in it (proved.stet). No answer repeats a reserve, or names one that wasn't given. A point on the outline of a polygon with no holes is never missed or left unflagged. A rectangle with a rectangular hole has just the points that you'd expect.
+- **`find` and `tag` always end, and never panic or overflow,** unless memory runs out. Nor does `at` panic, given a position that's in range.
+- **Splitting stops at the limits.** No leaf is deeper than `max_depth`. A cell that's at either limit, or is one point wide, becomes a leaf, and any other is split if it has more than `max_edges` edges.
+- **A lookup tests few edges.** Every edge in a leaf passes through its cell. There are at most `max_edges` of them, unless the leaf is one point wide, or is as deep as `max_depth` or `long_edge_depth`.
 
 ## What's only tested
-That a whole answer is right is tested, not proved. That covers the formulas for a touch and a crossing, finding repeated polygons, building and descending the tree, carrying each corner's status down it, testing many edges at once by their rounded vertices, sharing lists, combining outlines and holes, and the stages of `tag`. Answers are compared with a separate exact test against the full outlines (tests/plain.stet) at every point of small random maps, beside edges that span the whole range, under piles of up to 300 reserves, and at 300 of three million points that are tagged against two million vertices. The limits on depth and on a leaf's edges are tested too. Positions in the index's lists are checked at run time.
+- **The formulas for one edge.** The exact test shares two with the code: whether a point is on an edge, and whether a ray crosses it. They're proved never to overflow, but that they mean what they say for a slanting edge is tested. So is the formula for whether an edge passes through a cell, though it's proved that leaving out an edge which fails it changes no answer.
+- **That building succeeds.** It isn't proved to end, or to fail with `TooLarge` only when it must. Its positions and sums are checked at run time, so a slip there would be a panic, and never a wrong answer.
+- **That the index is small.** A cell with few edges isn't split without cause, a repeated polygon is kept once, and leaves share their lists.
+- **That tags outlive their index,** and that either can be a constant.
+
+Speed and memory are measured by hand.
+
+The tests compare answers with a second exact test, which shares no formula with the first (tests/plain.stet). They do so at every point of small random maps, beside long rings and edges that span the whole range, on maps that are built on several cores, under piles of up to 300 reserves, and at 300 of three million points that are tagged against two million vertices. A model of the limits checks each split on the way to a leaf.
+
+`stet add` counts one call of `panic` and some unproved guards in this package. The claims above rule out all that a lookup can reach, and the rest are in building. A program that imports the package doesn't redo its proofs.
+
+## Where the proofs are
+| Files | What they have |
+|-|-|
+| core/exact.stet | What a right answer is. |
+| core/leaves.stet | What a right index is. Building claims to make one, and a lookup relies on nothing else. |
+| core/counting.stet | What it means to count a cell's edges, which each step of building claims to keep. |
+| core/laws.stet | The geometry that lets a lookup ignore most of the map. |
+| core/specs/ | What each of the other structures means. |
+| core/proofs/ | Lemmas. |
+
+`stet doc FILE --code` shows a file without its claims and proofs.
