@@ -32,6 +32,9 @@ pub fn Index.new(reserves: [Reserve], options: Options = Options {}) -> Index fa
     result.reserves() == reserves and result.options() == options
   }
 
+  // So every reserve has a number that a Match can hold.
+  claim if succeeds { reserves.size <= u32.max_value() }
+
   Index { contents: building.build(reserves, options) }
 }
 

@@ -81,6 +81,9 @@ pub inline fn take_run(edit edges: u64) -> (Slot, Int) {
 
   first = edges.trailing_zeros()
   count = (~(edges >> first)).trailing_zeros()
+
+  // Adding the lowest bit carries through the run, and clears it. With `edges - 1` as well, the
+  // compiler can see that a loop over the runs ends.
   edges &= (edges - 1) & (edges +% (edges & (0 -% edges)))
   (first, count)
 }
