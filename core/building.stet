@@ -60,6 +60,7 @@ const vertices_per_square = 32
 
 pub fn build(reserves: [Reserve], options: Options) -> Contents fails TooLarge {
   claim if succeeds { result.given == reserves and result.options == options }
+  claim if succeeds { reserves.size <= u32.max_value() }
 
   outlines = Outlines.new(reserves)
   root = outlines.extent()
