@@ -25,6 +25,12 @@ test "polygons that have only a fingerprint in common stay apart" {
   expect Outlines([site, other]).owners() == [[0], [1]]
 }
 
+test "a polygon is kept once even if it comes after an earlier version of itself" {
+  before = Reserve(ring([1, 2, 3, 4, 5]), [ring([7, 8])])
+  revised = Reserve(ring([1, 2, 3, 4, 5]), [ring([7, 9])])
+  expect Outlines([before, revised, revised, revised]).owners() == [[0], [1, 2, 3]]
+}
+
 test "repeats are found across batches" {
   outlines = Outlines(List.filled_by(600, i => Reserve(ring([-1, i32(i % 300)]))))
   expect outlines.owners() == List.filled_by(300, i => [u32(i), u32(i + 300)].list())
