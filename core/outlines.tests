@@ -1,3 +1,5 @@
+import random
+
 fn ring(xs: [i32]) -> List<Point> { xs.map(x => Point { x, y: x * x }) }
 
 fn Outlines.owners(self) -> List<List<u32>> {
@@ -37,4 +39,35 @@ test "repeats are found across batches" {
   for i, shape in outlines.shapes {
     expect shape.rings.of(outlines.rings)[0].of(outlines.vertices) == ring([-1, i32(i), -1])
   }
+}
+
+// Each polygon is an earlier one, as it is or with a vertex moved. So many are alike, and many are
+// equal. The longest of these maps take several batches.
+test "there's one shape for each different polygon, with just the reserves that have it" (
+  seed: Int,
+) {
+  var rng = random.new(seed)
+  var made: List<Polygon> = [Polygon { outline: ring([1, 2, 3, 4, 5]), holes: [ring([7, 8])] }]
+  map = List.filled_by(rng.below(1 << rng.below(10)), _ => {
+    polygons = List.filled_by(rng.below(3), _ => {
+      var polygon = made[rng.below(made.size)]
+      match rng.below(4) {
+        0 => polygon.outline[rng.below(5)].y = i32(rng.below(2))
+        1 => polygon.holes[0][rng.below(2)].x = i32(rng.below(2))
+        else => {}
+      }
+
+      made.push(polygon)
+      polygon
+    })
+
+    Reserve { polygons }
+  })
+
+  var expected = Map<Polygon, List<u32>>()
+  for number, reserve in map {
+    for polygon in reserve.polygons { expected.get_or_insert(polygon, []).push_unique(u32(number)) }
+  }
+
+  expect Outlines(map).owners() == expected.values()
 }
