@@ -163,8 +163,8 @@ fn fingerprint(outline: [Point], vertex_count: Size) -> u64 {
   hash
 }
 
-// Returns, for each listing, an earlier one with the same polygon, or else its own position. Only
-// the first with its fingerprint is tried, since a repeat that's missed changes no answer.
+// Returns, for each listing, the first one that has the same polygon. That's usually the first with
+// its fingerprint.
 fn find_originals(listings: [Listing], reserves: [Reserve]) -> List<u32> fails TooLarge {
   proved require are_listed(listings, reserves, 0, reserves.size)
   claim if succeeds { are_originals(result, listings, reserves) }
@@ -179,7 +179,7 @@ fn find_originals(listings: [Listing], reserves: [Reserve]) -> List<u32> fails T
     originals.push(firsts.get_or_insert(listing.fingerprint, to_id(i)))
   }
 
-  spec guesses = originals
+  guesses = originals
   originals.parallel_chunks(batch_size, (start, edit batch) => {
     invariant every i in 0..originals.size {
       if i < start {
@@ -192,7 +192,35 @@ fn find_originals(listings: [Listing], reserves: [Reserve]) -> List<u32> fails T
     check_guesses(edit batch, start, listings, reserves)
   })
 
+  match_lookalikes(edit originals, guesses, listings, reserves)
   originals
+}
+
+// The listings whose guess was wrong may still repeat each other, as the copies of a revised
+// polygon do. They're looked up by all of their vertices.
+fn match_lookalikes(
+  edit originals: [u32],
+  guesses: [u32],
+  listings: [Listing],
+  reserves: [Reserve],
+) {
+  proved require are_listed(listings, reserves, 0, reserves.size)
+  proved require are_originals(originals, listings, reserves)
+  proved require guesses.size == originals.size and are_heads(guesses)
+  proved require every i, original in originals { original == i or original == guesses[i] }
+  claim are_originals(originals, listings, reserves)
+
+  var firsts = Map<Polygon, u32>()
+  for i, listing in listings {
+    invariant are_originals(originals, listings, reserves)
+    invariant every k in i..originals.size { originals[k] == k or originals[k] == guesses[k] }
+    invariant every polygon, first in firsts {
+      first < i and originals[first] == first and listings[first].given(reserves) == polygon
+    }
+
+    if originals[i] == guesses[i] { continue }
+    originals[i] = firsts.get_or_insert(listing.polygon(reserves), originals[i])
+  }
 }
 
 inline fn check_guesses(
