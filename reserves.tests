@@ -1,5 +1,6 @@
 // Tests of the tree's shape. Those in tests/ are of its answers.
 
+import bytes
 import random
 import ./core/geometry { Cell }
 import ./core/inspecting
@@ -205,4 +206,16 @@ test "long rings in several tiles get the exact answer, from `find` and from `ta
     expect tags.at(i) == index.find(point)
     if i % 5 == 0 { expect tags.at(i) == plain.find(map, point) }
   }
+}
+
+fn Tags.memory_size(self) -> Int { bytes.memory_size(self) else panic("it's only numbers") }
+
+// The first height is the least that a tag's word can't name. Under the second, each point is in
+// too many of its leaf's polygons to be given a union.
+test "the tags of points that are all in the same reserves take a word each" {
+  height = each(63, 4)
+  map = List.filled_by(height, i => Reserve(box(-1 - i, -1 - i, 64 + i, 64 + i)))
+  tags = Index(map).tag(List.filled_by(4096, i => at(i % 64, i / 64)))
+  expect tags.at(0).size == height
+  expect tags.memory_size() < 5 * tags.size
 }
