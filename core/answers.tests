@@ -1,3 +1,9 @@
+import random
+import ./building { Options }
+import ./outlines { Reserve }
+import ./tagging
+import ../tests/shapes { landscape, sightings }
+
 test "a word leads to its list, in the index's table or its own part's, however long it is" {
   shared = lists.new_table(5)
   given = [0, 1, 62, 63, 200].map(size => lists.new_table(size).reversed())
@@ -11,4 +17,28 @@ test "a word leads to its list, in the index's table or its own part's, however 
 
   answers = Answers(words, 2, shared, parts)
   for i, list in expected { expect answers.at(i) == list }
+}
+
+// These have points on boundaries, under piles of any height and in leaves of every kind. They're
+// few enough to be one part of `tag`, and most are there several times.
+test "tagging stores at most one copy of each different answer" (seed: Int) {
+  var rng = random.new(seed)
+  var map = landscape(edit rng, 200)
+  places = sightings(edit rng, map, 1 << rng.below(7))
+  map += List.filled(rng.below(1 << rng.below(8)), map[rng.below(map.size)])
+  rng.shuffle(edit map)
+
+  // These make the index's table so long that the tags don't copy it.
+  map.grow_by(rng.below(2) * 4000, Reserve([]))
+
+  options = Options { max_edges: rng.between(12, 100), long_edge_depth: rng.below(6) }
+  contents = building.build(map, options)
+  points = List.filled_by(rng.between(1, 800), _ => places[rng.below(places.size)])
+  answers = tagging.tag(contents, points)
+  found = points.map(point => contents.find(point))
+  for i, list in found { expect answers.at(i) == list }
+
+  different = Set.of(found).keys()
+  expect answers.tables[1..].sum(table => table.size) <= different.sum(list => list.size)
+  expect answers.unpacked.sum(spans => spans.size) <= different.size
 }
