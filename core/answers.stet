@@ -11,13 +11,16 @@ pub type Word = u32
 
 const own_bit: Word = 1 << 31
 
-// The lists that were made for one part of the points.
+// The lists that were made for one part of the points, with only one copy of each.
 pub type OwnLists {
   table: List<Match> = [],
   // Where each list starts and ends, if that couldn't be packed. Its word has a position here in
   // place of a start, and `count_mask` in place of a count.
   unpacked: List<(Size, Size)> = [],
+  // Each list's word, by its hash. With the lists as keys, each would be in memory twice.
+  words: Map<u64, Word> = Map(),
 }
+  claim every _, word in @words { is_own(word) and @list(word, []) is not none }
 
 pub fn OwnLists.new() -> OwnLists { OwnLists {} }
 
@@ -64,12 +67,43 @@ pub proof fn an_own_word_needs_no_table(own: OwnLists, word: Word, shared: [Matc
   claim own.list(word, shared) == own.list(word, [])
 }
 
+// Returns a list's word, after storing the list if it's new.
 internal fn OwnLists.add(edit self, list: [Match]) -> Word {
   proved require @count() < 1 << (31 - count_bits)
   claim never panics
   claim is_own(result) and @keeps(old self) and @count() <= (old self).count() + 1
   claim @list(result, []) == list
 
+  key = hash(list)
+  if @words.get(key) is some(word) and @stored(word) == list { return word }
+
+  word = @store(list)
+  @words.put(key, word)
+  word
+}
+
+fn hash(list: [Match]) -> u64 {
+  var mixed = u64(list.size)
+  for found in list {
+    both = 2 * u64(found.reserve) + u64(found.is_on_boundary)
+    mixed = ((mixed *% 0x9e37_79b9_7f4a_7c15).rotate_left(29)) ^ both
+  }
+
+  mixed
+}
+
+// Returns the list of a word that `store` gave.
+inline fn OwnLists.stored(self, word: Word) -> [Match] {
+  claim if is_own(word) and @list(word, []) is some(list) { result == list }
+
+  span = Span.unpack(word - own_bit)
+  if span.count != count_mask { return span.of(@table) }
+
+  (start, end) = @unpacked[span.start]
+  @table[start..end]
+}
+
+inline fn OwnLists.store(edit self, list: [Match]) -> Word {
   start = @table.size
   @table.extend(list)
   if ids.pack(start, list.size) is some(packed) { return own_bit + packed }
@@ -131,7 +165,7 @@ internal fn Answers.new(
   for i, part in take parts {
     invariant tables.size == i + 1 and all_unpacked.size == i and tables[0] == table_0
 
-    OwnLists { table, unpacked } = take part
+    OwnLists { table, unpacked, .. } = take part
     tables.push(table)
     all_unpacked.push(unpacked)
   }

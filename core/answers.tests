@@ -19,6 +19,15 @@ test "a word leads to its list, in the index's table or its own part's, however 
   for i, list in expected { expect answers.at(i) == list }
 }
 
+test "lists that have only a hash in common stay apart" {
+  (a, b) = (lists.new_table(2), lists.new_table(3))
+  var own = OwnLists()
+  first = own.add(a)
+  own.words.put(hash(b), first)
+  second = own.add(b)
+  expect own.stored(first) == a and own.stored(second) == b
+}
+
 // These have points on boundaries, under piles of any height and in leaves of every kind. They're
 // few enough to be one part of `tag`, and most are there several times.
 test "tagging stores at most one copy of each different answer" (seed: Int) {
