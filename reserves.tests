@@ -105,6 +105,11 @@ test "a cell that has few edges isn't split" {
   expect Index(map, Options { max_edges: 3 }).leaf_count() == 4
 }
 
+test "a border that a few reserves have in common isn't split along its whole length" {
+  map = List.filled_by(17, i => Reserve([at(0, 0), at(1_000_000, 700_000), at(i, 1_000_000)]))
+  expect Index(map).depth_at(at(500_000, 350_000)) <= 4
+}
+
 test "half of a cell's edges aren't most of them" {
   // Each quarter has two edges, one of which starts in it.
   options = Options { max_edges: 1, long_edge_depth: 0 }
