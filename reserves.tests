@@ -110,6 +110,21 @@ test "a border that a few reserves have in common isn't split along its whole le
   expect Index(map).depth_at(at(500_000, 350_000)) <= 4
 }
 
+// Each reserve is another survey of the same outline, which may be of any size and shape. Following
+// one of its sides down to the depth limit would take thousands of leaves.
+test "a map that has few edges has few leaves, however its borders run" (seed: Int) {
+  var rng = random.new(seed)
+  reach = 1 << rng.below(32)
+  corners = List.filled_by(rng.between(1, 7), _ => near(edit rng, at(0, 0), reach))
+  error = reach >> rng.between(4, 32)
+  options = Options { max_edges: rng.between(17, 70), long_edge_depth: 11 }
+  map = List.filled_by(options.max_edges / corners.size, _ => {
+    Reserve(corners.map(corner => near(edit rng, corner, error)))
+  })
+
+  expect Index(map, options).leaf_count() < 500
+}
+
 test "half of a cell's edges aren't most of them" {
   // Each quarter has two edges, one of which starts in it.
   options = Options { max_edges: 1, long_edge_depth: 0 }
