@@ -50,7 +50,7 @@ A lookup descends to its leaf, and counts crossings on just the edges that pass 
 | `max_depth` | 24 | No cell is quartered more often than this. On a map of the world, that's a cell 3 m wide. |
 | `long_edge_depth` | 16 | Nor is a cell split at this depth or below it, unless most of its edges start inside it. |
 
-Where more than 16 borders of different polygons run together, their whole length may be split to `long_edge_depth`. So if a build is slow or large, lower that, or raise `max_edges` above their number and above 63. With the defaults, 100 triangles that share a side across the whole map take a second to build.
+Where more than `max_edges` borders of different polygons run together, their whole length is split to `long_edge_depth`. So if a build is slow or large, lower that, or raise `max_edges` above their number. With the defaults, 100 triangles that share a side across the whole map take a second to build.
 
 ## Speed
 bench/main.stet makes up a large job: 100,000 reserves with 15 million vertices, and observations of which half follow tracks and a tenth are beside a border. These times are from a shared four-core Xeon, which takes up to half as long again when it's busy.

@@ -56,6 +56,7 @@ fn Index.check_splits(self, all_edges: [(Point, Point)], options: Options, point
   var edges = copy all_edges
   for depth in 0..=root.scale - leaf.scale {
     cell = root.part_holding(point, root.scale - depth)
+    had = edges.size
     edges.retain(((a, b)) => cell.meets(a, b))
     most_start_inside = 2 * edges.count(((a, _)) => cell.holds(a)) > edges.size
     is_at_limit = cell.scale == 0
@@ -66,8 +67,10 @@ fn Index.check_splits(self, all_edges: [(Point, Point)], options: Options, point
       expect is_at_limit or edges.size <= options.max_edges
       expect tested.size == edges.size and edges.all(edge => tested.has(edge))
     } else {
+      may_help = depth == 0 or edges.size < had or most_start_inside
       expect not is_at_limit
-      expect edges.size > options.max_edges or (options.max_edges < 64 and edges.size > 16)
+      expect edges.size > options.max_edges
+        or (options.max_edges < 64 and edges.size > 16 and may_help)
     }
   }
 }
@@ -123,6 +126,12 @@ test "a map that has few edges has few leaves, however its borders run" (seed: I
   })
 
   expect Index(map, options).leaf_count() < 500
+}
+
+test "a huddle of small sites is split until each part can be tested all at once" {
+  sites = List.filled_by(18, i => Reserve([at(10 * i, 0), at(10 * i + 5, 0), at(10 * i, 5)]))
+  index = Index(sites + [Reserve([at(1_000_000, 1_000_000)])])
+  expect index.contents.runs.is_empty()
 }
 
 test "half of a cell's edges aren't most of them" {

@@ -24,7 +24,7 @@ import ./sketch { Drawing, Sketch, polygon_count }
 // These trade an index's size against its speed. They never change an answer.
 pub data Options {
   // A cell with more edges than this is split. If it's under 64, so is a cell with over 16 edges
-  // that are in too many separate stretches to be tested all at once.
+  // that are in too many separate stretches to be tested all at once, as long as that helps.
   max_edges: Size = 56,
   // A cell that took this many splits to make isn't split again, however many edges it has.
   max_depth: Size = 24,
@@ -47,9 +47,13 @@ fn Options.may_split(self, cell: Cell, depth: Int, clipped: Clipped) -> Bool {
 }
 
 // Whether a cell with few enough edges is split anyway, if they don't fit in a sketch. Up to 16
-// are quick enough one by one, and may be long ones that no split would separate.
-fn Options.splits_to_fit(self, edge_count: Int) -> Bool {
-  @max_edges < row_size and edge_count > 16
+// are quick enough one by one. Long edges that the last split left together may stay together at
+// any depth, and each level would double the cells along them.
+fn Options.splits_to_fit(self, clipped: Clipped, parent_edge_count: Int?) -> Bool {
+  edge_count = clipped.edge_count()
+  @max_edges < row_size
+    and edge_count > 16
+    and (parent_edge_count != edge_count or 2 * clipped.vertex_count() > edge_count)
 }
 
 // A cell with no more edges than this is one tile, as more would cost more than they saved.
@@ -216,7 +220,7 @@ fn build_tile(
   claim if succeeds { result.is_right(outlines, options, cell.scale + depth) }
 
   var builder = Builder { options, draft: Draft(cell), lists: NewLists(outlines.lists.size) }
-  builder.add_cell(cell, depth, edit clipped, outlines)
+  builder.add_cell(cell, depth, edit clipped, none, outlines)
   BuiltTile {
     subtree: builder.draft.finish(),
     lists: builder.lists.finish(),
@@ -237,8 +241,14 @@ type Builder {
   spares: List<(Clipped, List<Halves>)> = [],
 }
 
-fn Builder.add_cell(edit self, cell: Cell, depth: Int, edit clipped: Clipped, outlines: Outlines)
-    fails TooLarge {
+fn Builder.add_cell(
+  edit self,
+  cell: Cell,
+  depth: Int,
+  edit clipped: Clipped,
+  parent_edge_count: Int?,
+  outlines: Outlines,
+) fails TooLarge {
   spec is_limit = (old @options).is_limit(cell, depth, old clipped, outlines)
   spec had = (old @draft).leaves.size
 
@@ -266,10 +276,11 @@ fn Builder.add_cell(edit self, cell: Cell, depth: Int, edit clipped: Clipped, ou
   }
 
   may_split = @options.may_split(cell, depth, clipped)
-  if not may_split or clipped.edge_count() <= @options.max_edges {
+  edge_count = clipped.edge_count()
+  if not may_split or edge_count <= @options.max_edges {
     clipped.list_runs(proof_only(cell), outlines, edit @runs)
     fits = sketch.has_room_for(clipped.covering.size, @runs)
-    if fits or not may_split or not @options.splits_to_fit(clipped.edge_count()) {
+    if fits or not may_split or not @options.splits_to_fit(clipped, parent_edge_count) {
       return @add_leaf(cell, clipped.covering, fits, outlines)
     }
   }
@@ -285,7 +296,7 @@ fn Builder.add_cell(edit self, cell: Cell, depth: Int, edit clipped: Clipped, ou
     }
 
     in_quarter.clip(clipped, halves, cell, quarter, outlines)
-    @add_cell(cell.quarter(quarter), depth + 1, edit in_quarter, outlines)
+    @add_cell(cell.quarter(quarter), depth + 1, edit in_quarter, edge_count, outlines)
   }
 
   @spares.push((in_quarter, halves))
