@@ -440,6 +440,9 @@ internal inline fn Sketch.vertex(self, slot: Slot) -> Int {
 
   proof { unfold @has_start(slot) }
   run_ends = ~@slots().edges & ((u64(1) << slot) - 1)
+
+  // This is inlined into long loops, where finding the bound again takes a very long search.
+  prove @slots().starts_at() + 4 * run_ends.count_ones() + 4 <= max_size
   Int(@bytes.load_le32(@slots().starts_at() + 4 * run_ends.count_ones()))
     + slot
     - run_ends.bit_width()
