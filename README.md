@@ -33,12 +33,12 @@ Point 0 is in the village, which is a hole, so it's in no reserve. demo/main.ste
 | `Reserve(outline, holes)` | Makes a reserve in one piece. For several, write `Reserve { polygons: [Polygon { outline, holes }, …] }`. |
 | `Index(reserves)` | Builds the index. It fails only with `TooLarge`, at about 2^32 reserves, vertices or cells. |
 | `index.find(point)` | Returns a `Match` for each reserve that contains the point, in the order that the reserves were given. `reserve` is its position in that list, and `is_on_boundary` flags a point on its outline or on the edge of a hole. |
-| `index.tag(points)` | Does the same for many points, much faster and on all cores. `at(i)` gives point i's matches. |
+| `index.tag(points)` | Does the same for many points, much faster and on all cores. `at(i)` gives point i's matches. Points with the same answer share it, so the tags take 4 bytes a point, and room for the different answers. |
 
 Coordinates are any i32s on a flat map, such as degrees times 10,000,000. Cut a reserve that crosses the 180th meridian into two polygons. A ring may go either way round, and needn't repeat its first point. NOTES.md says what tangled rings and overlapping holes mean.
 
 ## How it works
-A polygon that several reserves have is kept once. The map is quartered until each cell has at most 56 edges, or has reached a depth limit. The tree's shape is three bits for each cell, which also say where its leaf is, and its top levels are flattened into a grid (core/cell_tree.stet). Leaves name their reserves by lists in one table. Each part of the map is built on its own core, and adds one copy of each list that it needs.
+A polygon that several reserves have, vertex for vertex, is kept once. The map is quartered until each cell has at most 56 edges, or has reached a depth limit. The tree's shape is three bits for each cell, which also say where its leaf is, and its top levels are flattened into a grid (core/cell_tree.stet). Leaves name their reserves by lists in one table. Each part of the map is built on its own core, and adds one copy of each list that it needs.
 
 A lookup descends to its leaf, and counts crossings on just the edges that pass through it, starting from the known status of the leaf's corner (core/runs.stet). A leaf has each of its vertices rounded to a byte each way, so all of its edges are tested at once, and only one that's too near the point to tell has its real vertices read (core/sketch.stet). All of the arithmetic is in whole numbers, and no answer is rounded.
 
@@ -46,11 +46,13 @@ A lookup descends to its leaf, and counts crossings on just the edges that pass 
 
 | Option | Default | What it does |
 |-|-:|-|
-| `max_edges` | 56 | A cell with more edges is split. A leaf with more than about 60 has them tested one by one, which is slower. |
+| `max_edges` | 56 | A cell with more edges is split. A leaf with more than about 60, or with over a dozen separate borders, has them tested one by one, which is slower. |
 | `max_depth` | 24 | No cell is quartered more often than this. On a map of the world, that's a cell 3 m wide. |
 | `long_edge_depth` | 16 | Nor is a cell split at this depth or below it, unless most of its edges start inside it. |
 
 Where more than `max_edges` borders of different polygons run together, their whole length is split to `long_edge_depth`. So if a build is slow or large, lower that, or raise `max_edges` above their number. With the defaults, 100 triangles that share a side across the whole map take a second to build.
+
+An index also grows with the square of the number of long borders that lie side by side, or of reserves that are nested. 20,000 strips across a map take 2.5 GB, and 3,000 nested circles 1.5 GB. A lower `max_depth` bounds that. Nothing checks for it, so memory runs out long before `TooLarge`.
 
 ## Speed
 bench/main.stet makes up a large job: 100,000 reserves with 15 million vertices, and observations of which half follow tracks and a tenth are beside a border. These times are from a shared four-core Xeon, which takes up to half as long again when it's busy.
@@ -73,13 +75,13 @@ These hold for any reserves, options and points, once `Index(…)` has returned 
 - **`tag` and `find` always agree,** and the options never change an answer (proved.stet).
 - **Three mistakes can't happen,** which are stated apart from the exact test to catch a slip in it (proved.stet). No answer repeats a reserve, or names one that wasn't given. A point on the outline of a polygon with no holes is never missed or left unflagged. A rectangle with a rectangular hole has just the points that you'd expect.
 - **`find` and `tag` always end, and never panic or overflow,** unless memory runs out. Nor does `at` panic, given a position that's in range.
-- **Splitting stops at the limits.** No leaf is deeper than `max_depth`. A cell that's at either limit, or is one point wide, becomes a leaf, and any other is split if it has more than `max_edges` edges.
+- **Splitting stops at the limits.** No leaf is deeper than `max_depth`. A cell becomes a leaf if it's at that depth, or is one point wide, or has reached `long_edge_depth` and no more than half of its edges start inside it. Any other is split if it has more than `max_edges` edges.
 - **A lookup tests few edges.** Every edge in a leaf passes through its cell. There are at most `max_edges` of them, unless the leaf is one point wide, or is as deep as `max_depth` or `long_edge_depth`.
 
 ## What's only tested
 - **The formulas for one edge.** The exact test shares two with the code: whether a point is on an edge, and whether a ray crosses it. They're proved never to overflow, but that they mean what they say for a slanting edge is tested. So is the formula for whether an edge passes through a cell, though it's proved that leaving out an edge which fails it changes no answer.
 - **That building succeeds.** It isn't proved to end, or to fail with `TooLarge` only when it must. Its positions and sums are checked at run time, so a slip there would be a panic, and never a wrong answer.
-- **That the index is small.** A cell with few edges isn't split without cause, a repeated polygon is kept once, and leaves share their lists.
+- **That the index and the tags are small.** A map with few edges has few leaves, a repeated polygon is kept once, and leaves and tags share their lists.
 - **That tags outlive their index,** and that either can be a constant.
 
 Speed and memory are measured by hand.
