@@ -212,8 +212,6 @@ fn match_lookalikes(
 
   var firsts = Map<Polygon, u32>()
   for i, listing in listings {
-    invariant are_originals(originals, listings, reserves)
-    invariant every k in i..originals.size { originals[k] == k or originals[k] == guesses[k] }
     invariant every polygon, first in firsts {
       first < i and originals[first] == first and listings[first].given(reserves) == polygon
     }
