@@ -33,7 +33,7 @@ Point 0 is in the village, which is a hole, so it's in no reserve. demo/main.ste
 | `Reserve(outline, holes)` | Makes a reserve in one piece. For several, write `Reserve { polygons: [Polygon { outline, holes }, …] }`. |
 | `Index(reserves)` | Builds the index. It fails only with `TooLarge`, at about 2^32 reserves, vertices or cells. |
 | `index.find(point)` | Returns a `Match` for each reserve that contains the point, in the order that the reserves were given. `reserve` is its position in that list, and `is_on_boundary` flags a point on its outline or on the edge of a hole. |
-| `index.tag(points)` | Does the same for many points, much faster and on all cores. `at(i)` gives point i's matches. Points with the same answer share it, so the tags take 4 bytes a point, and room for the different answers. |
+| `index.tag(points)` | Does the same for many points, much faster and on all cores. `at(i)` gives point i's matches. The tags take 4 bytes a point, since the points in each part of the work share one copy of each answer. |
 
 Coordinates are any i32s on a flat map, such as degrees times 10,000,000. Cut a reserve that crosses the 180th meridian into two polygons. A ring may go either way round, and needn't repeat its first point. NOTES.md says what tangled rings and overlapping holes mean.
 
