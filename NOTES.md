@@ -1,21 +1,28 @@
 # Notes
 
 ## Open questions
-SPEC.md leaves these open. Each has the answer that the package gives today.
-- **How large is a coordinate?** Any 32-bit signed number. That holds the whole world in ten-millionths of a degree, which is about a centimeter.
-- **What if a hole overlaps another hole, or sticks out of its outline?** The hole wins. A point strictly within any hole is outside that polygon, even if it lies on another of the polygon's rings, and the part of a hole's edge that's outside the outline is no boundary.
-- **What if two polygons of one reserve overlap?** A point in either is in the reserve. It's flagged if it's on the boundary of either, even where the other covers it. So is a point on the seam where a reserve was cut in two, as at the 180th meridian.
-- **Should a map that makes a huge index be refused, or get slower lookups?** Neither: the build takes what memory it needs. With the default options, 29 different layers over the same 10,000 parcels take 14 s and 2.7 GB to build, since their common borders have more than `max_edges` edges. README.md has the other such maps, and the options that help. The alternative is a limit on memory, at which building would fail or stop splitting.
+None.
 
 ## Rules that must always hold
-1. An observation is tagged with exactly the reserves that an exact test against the full outlines gives, each of them once.
+1. An observation, whether a point or a rectangle, is tagged with exactly the reserves that an exact test against the full outlines gives, each of them once.
 2. A point on a boundary counts as inside and is flagged, and no other point is flagged.
 3. A point within a hole is outside.
-4. No coordinate is so large, and no point so near an edge, that the answer is rounded or overflows.
+4. No coordinate is so large, and no point or rectangle so near an edge, that the answer is rounded or overflows.
 5. Splitting stops at `max_depth` however many borders meet, and the answers there are still exact. Unless most of a cell's edges start inside it, the limit is `long_edge_depth` if that's less. A cell that's one point wide is never split.
-6. Short of those limits, a lookup tests only a few edges, all of which pass through its cell.
+6. Short of those limits, a point lookup tests only a few edges, all of which pass through its cell.
+7. If a reserve is sure for a rectangle, a point lookup anywhere in the rectangle names it, unflagged.
+8. If a point lookup anywhere in a rectangle names a reserve, the rectangle never leaves it out.
+9. A rectangle that's a single point gets that point's reserves, and just the flagged ones are doubtful.
 
 ## Other rules
-- Tags stay valid after their index is dropped, and an index or its tags can be a constant.
+- A coordinate is any 32-bit signed number. That holds the whole world in ten-millionths of a degree, which is about a centimeter.
+- A hole wins where it overlaps another hole, or sticks out of its outline. A point strictly within any hole is outside that polygon, even if it lies on another of the polygon's rings, and so is a point on the part of a hole's edge that's outside the outline.
+- A point in any of a reserve's polygons is in the reserve. A seam or an overlap between them is still boundary, as where a reserve was cut at the 180th meridian. So a point on it is flagged, and a rectangle on it is doubtful.
 - A ring that crosses itself encloses the points from which a ray crosses it an odd number of times.
 - A ring with no area, such as a single point or a line, is all boundary. An empty ring encloses nothing.
+- A rectangle runs along the axes, and includes its sides and everything between them, not just whole-number points. It may have no width or no height.
+- Corners in the wrong order, or a negative margin, are refused with a failure. A margin that would pass the range of coordinates is cut off there.
+- A polygon counts for a rectangle unless the rectangle is wholly outside its outline, or wholly within a single hole, without touching that ring. So it counts for one that takes two overlapping holes to cover, though it holds none of its points.
+- A reserve is left out if none of its polygons counts, doubtful if the rectangle touches any ring of one that counts, and otherwise sure.
+- Building has no limit on memory. README.md warns of the maps that need a lot, and names the options that help.
+- Tags stay valid after their index is dropped, and an index or its tags can be a constant.
