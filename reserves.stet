@@ -10,9 +10,12 @@ import ./core/ids
 import ./core/lists
 import ./core/lookup { Contents }
 import ./core/outlines
+import ./core/rectangles
 import ./core/tagging
 
 pub type Point = geometry.Point
+pub type Rectangle = rectangles.Rectangle
+pub type BadRectangle = rectangles.BadRectangle
 pub type Polygon = outlines.Polygon
 pub type Reserve = outlines.Reserve
 pub type Match = lists.Match

@@ -1,12 +1,16 @@
 // Helpers that make outlines and answers for the other tests.
 
 import random { Rng }
-import reserves { Match, Point, Polygon, Reserve }
+import reserves { Match, Point, Polygon, Rectangle, Reserve }
 
 pub fn at(x: Int, y: Int) -> Point { Point { x: i32(x), y: i32(y) } }
 
 pub fn box(west: Int, south: Int, east: Int, north: Int) -> List<Point> {
   [at(west, south), at(east, south), at(east, north), at(west, north)]
+}
+
+pub fn rectangle(west: Int, south: Int, east: Int, north: Int) -> Rectangle {
+  Rectangle(at(west, south), at(east, north)) catch _ { panic("the corners are in order") }
 }
 
 pub fn inside(reserve: u32) -> Match { Match { reserve, is_on_boundary: false } }
