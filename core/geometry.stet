@@ -38,6 +38,20 @@ pub fn Bounds.joined(self, other: Bounds) -> Bounds {
   }
 }
 
+// Whether any part of the edge from a to b is in the rectangle.
+pub inline fn Bounds.meets(self, a: Point, b: Point) -> Bool {
+  Bounds { low, high } = self
+  if max(a.x, b.x) < low.x or min(a.x, b.x) > high.x { return false }
+  if max(a.y, b.y) < low.y or min(a.y, b.y) > high.y { return false }
+  if @holds(a) { return true }
+
+  // The edge misses if even the corner that's farthest to its left is on its right, or vice versa.
+  (left_x, right_x) = if a.y < b.y { (low.x, high.x) } else { (high.x, low.x) }
+  (left_y, right_y) = if a.x < b.x { (high.y, low.y) } else { (low.y, high.y) }
+  side(a, b, Point { x: left_x, y: left_y }) >= 0
+    and side(a, b, Point { x: right_x, y: right_y }) <= 0
+}
+
 // A cell is 2^scale points wide.
 pub type Scale = Int where 0 <= it <= 32
 
@@ -151,19 +165,7 @@ pub spec fn Cell.has_part(self, part: Cell) -> Bool {
     and (part.corner.y - @corner.y) % (1 << part.scale) == 0
 }
 
-// Whether any part of the edge from a to b is in the cell.
-pub inline fn Cell.meets(self, a: Point, b: Point) -> Bool {
-  Bounds { low, high } = @bounds()
-  if max(a.x, b.x) < low.x or min(a.x, b.x) > high.x { return false }
-  if max(a.y, b.y) < low.y or min(a.y, b.y) > high.y { return false }
-  if @holds(a) { return true }
-
-  // The edge misses if even the corner that's farthest to its left is on its right, or vice versa.
-  (left_x, right_x) = if a.y < b.y { (low.x, high.x) } else { (high.x, low.x) }
-  (left_y, right_y) = if a.x < b.x { (high.y, low.y) } else { (low.y, high.y) }
-  side(a, b, Point { x: left_x, y: left_y }) >= 0
-    and side(a, b, Point { x: right_x, y: right_y }) <= 0
-}
+pub inline fn Cell.meets(self, a: Point, b: Point) -> Bool { @bounds().meets(a, b) }
 
 // Positive if the point is left of the line from a to b, negative if it's right, and 0 if it's on
 // it.

@@ -25,20 +25,33 @@ test "a ray crosses an edge at its southern end, but not its northern one" {
   expect not crosses_ray(a, b, at(1, 4)) and not crosses_ray(a, b, at(-1, 2))
 }
 
-// These edges are at most 5 long, so they cross the cell's sides at multiples of 1/60 of the way.
+// These edges are at most 5 long, so they cross a rectangle's sides at multiples of 1/60 of the
+// way.
+fn short_edges() -> List<(Point, Point)> {
+  points = List.filled_by(36, i => at(i32(i % 6), i32(i / 6)))
+  points.flat_map(a => points.map(b => (a, b)))
+}
+
+fn walks_into(a: Point, b: Point, low: Point, high: Point) -> Bool {
+  for step in 0..=60 {
+    x = a.x * (60 - step) + b.x * step
+    y = a.y * (60 - step) + b.y * step
+    if 60 * low.x <= x <= 60 * high.x and 60 * low.y <= y <= 60 * high.y { return true }
+  }
+
+  false
+}
+
 test "a cell meets exactly the edges that can be walked into it" {
   cell = Cell { corner: at(2, 2), scale: 1 }
-  points = List.filled_by(36, i => at(i32(i % 6), i32(i / 6)))
-  for a in points {
-    for b in points {
-      var is_met = false
-      for step in 0..=60 {
-        x = a.x * (60 - step) + b.x * step
-        y = a.y * (60 - step) + b.y * step
-        if 120 <= x <= 180 and 120 <= y <= 180 { is_met = true }
-      }
+  for (a, b) in short_edges() {
+    expect cell.meets(a, b) == walks_into(a, b, at(2, 2), at(3, 3))
+  }
+}
 
-      expect cell.meets(a, b) == is_met
-    }
+test "a rectangle of any width and height meets exactly the edges that can be walked into it" {
+  (low, high) = (at(1, 2), at(each(1, 2, 4), each(2, 3, 4)))
+  for (a, b) in short_edges() {
+    expect Bounds { low, high }.meets(a, b) == walks_into(a, b, low, high)
   }
 }
