@@ -26,6 +26,13 @@ pub fn Bounds.holds(self, point: Point) -> Bool {
   @low.x <= point.x <= @high.x and @low.y <= point.y <= @high.y
 }
 
+pub inline fn Bounds.overlaps(self, other: Bounds) -> Bool {
+  (@low.x <= other.high.x)
+    & (other.low.x <= @high.x)
+    & (@low.y <= other.high.y)
+    & (other.low.y <= @high.y)
+}
+
 // Whether it's in more than one of the quarters that meet just southwest of a point.
 pub fn Bounds.straddles(self, middle: Point) -> Bool {
   ((@low.x < middle.x) != (@high.x < middle.x)) | ((@low.y < middle.y) != (@high.y < middle.y))
