@@ -1,9 +1,9 @@
 // The exact test against the full outlines, written from SPEC.md. It shares no code with the index,
 // and goes about it differently: its ray goes north, and it compares heights as fractions.
 
-import reserves { Match, Point, Polygon, Reserve }
+import reserves { Match, Point, Polygon, Rectangle, Reserve }
 
-type Place = outside | inside | boundary
+pub type Place = outside | inside | boundary
 
 pub fn find(all: [Reserve], point: Point) -> List<Match> {
   var matches = List<Match>()
@@ -54,4 +54,42 @@ fn place_in_ring(ring: [Point], point: Point) -> Place {
   }
 
   if edges_above % 2 == 1 { :inside } else { :outside }
+}
+
+// A rectangle that doesn't touch a ring is all on one side of it, so any of its points will do.
+pub fn place_rectangle(ring: [Point], area: Rectangle) -> Place {
+  for i, here in ring {
+    if enters(here, ring[(i + 1) % ring.size], area) { return :boundary }
+  }
+
+  place_in_ring(ring, area.northeast)
+}
+
+// A share of the way along an edge.
+type Fraction { over: Int, under: Int }
+
+fn Fraction.is_at_most(self, other: Fraction) -> Bool {
+  i128(@over) * other.under <= i128(other.over) * @under
+}
+
+// Whether a walk along an edge is ever between both pairs of a rectangle's sides at once.
+fn enters(from: Point, to: Point, area: Rectangle) -> Bool {
+  across = while_between(from.x, to.x, area.southwest.x, area.northeast.x) else return false
+  upward = while_between(from.y, to.y, area.southwest.y, area.northeast.y) else return false
+  across.0.is_at_most(upward.1) and upward.0.is_at_most(across.1)
+}
+
+// Returns the first and the last moments at which a walk is between two limits, if it ever is.
+fn while_between(from: Int, to: Int, low: Int, high: Int) -> (Fraction, Fraction)? {
+  (first, last) = if from <= to { (low - from, high - from) } else { (from - high, from - low) }
+  length = (to - from).abs()
+  if first > length or last < 0 { return none }
+  if length == 0 {
+    return (Fraction { over: 0, under: 1 }, Fraction { over: 1, under: 1 })
+  }
+
+  (
+    Fraction { over: max(first, 0), under: length },
+    Fraction { over: min(last, length), under: length },
+  )
 }

@@ -109,3 +109,20 @@ pub fn sightings(edit rng: Rng, map: [Reserve], count: Size) -> List<Point> {
 
   points
 }
+
+// Returns the rectangle that has two points as opposite corners.
+pub fn spanning(a: Point, b: Point) -> Rectangle {
+  rectangle(min(a.x, b.x), min(a.y, b.y), max(a.x, b.x), max(a.y, b.y))
+}
+
+// Returns rectangles of every size and shape, with a corner on or beside a map's borders. Some have
+// no width or no height.
+pub fn inexact_sightings(edit rng: Rng, map: [Reserve], count: Size) -> List<Rectangle> {
+  corners = sightings(edit rng, map, count)
+  corners.map(corner => {
+    toward = corners[rng.below(corners.size)]
+    x = corner.x + (Int(toward.x) - corner.x) / (1 << rng.below(12))
+    y = corner.y + (Int(toward.y) - corner.y) / (1 << rng.below(12))
+    spanning(corner, at(x, y))
+  })
+}

@@ -1,0 +1,41 @@
+import random
+import ./outlines { Outlines, Reserve }
+import ../tests/plain
+import ../tests/shapes { at, inexact_sightings, rectangle, wander }
+
+// A ring may start and end anywhere in a stretch, and may span several levels of the tree.
+test "a rectangle has the relation to each ring that reading all of its edges gives" (seed: Int) {
+  var rng = random.new(seed)
+  stride = 1 << rng.below(30)
+  rings = List.filled_by(3, i => {
+    [at(i, 0)].list() + wander(edit rng, at(0, 0), stride, rng.below(1 << rng.below(11)))
+  })
+
+  map = rings.map(ring => Reserve(ring))
+  flat = Outlines(map)
+  stretches = Stretches(flat.vertices)
+  for area in inexact_sightings(edit rng, map, 40) {
+    for i, ring in rings {
+      expect stretches.relation(flat.vertices, flat.rings[i], area.bounds())
+        == match plain.place_rectangle(ring, area) {
+          :boundary => Relation.touching
+          :inside => :within
+          :outside => :outside
+        }
+    }
+  }
+}
+
+// If they were read, the vertices that were moved into the rectangle would touch it.
+test "the edges that are far from a rectangle aren't read, though a ray from it crosses them" {
+  comb = List.filled_by(10_001, i => at(10 * i, 10 + 90 * (i % 2)))
+  var vertices = comb + [at(100_000, 0), at(0, 0), comb[0]]
+  ring = Span(0, vertices.size)
+  stretches = Stretches(vertices)
+  (x, expected) = each((90_010, Relation.within), (90_020, Relation.outside))
+  for i in 0..8_900 {
+    if i % stretch_edges != 0 { vertices[i] = at(x, 50) }
+  }
+
+  expect stretches.relation(vertices, ring, rectangle(x - 1, 49, x + 1, 51).bounds()) == expected
+}
