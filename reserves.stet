@@ -1,4 +1,4 @@
-// Says which of many overlapping reserves contain a point.
+// Says which of many overlapping reserves contain a point, or may contain an inexact position.
 
 pub module
 
@@ -60,6 +60,12 @@ pub fn Index.tag(self, points: [Point]) -> Tags {
   }
 
   Tags { size: points.size, answers: tagging.tag(@contents, points) }
+}
+
+// Returns the reserves that a rectangle may be in, in the order that they were given. Each is
+// doubtful if the rectangle `is_on_boundary`, however slightly, and is otherwise sure.
+pub fn Index.find_rectangle(self, rectangle: Rectangle) -> List<Match> {
+  @contents.find_rectangle(rectangle)
 }
 
 // The reserves of each of a list of points.

@@ -3,6 +3,7 @@
 part specs/building, proofs/placing
 
 import parallel
+import ./borders { Borders }
 import ./cell_tree { CellTree, Draft, Node, Subtree, leaf_node, max_leaf_size }
 import ./clipping { Clipped, Halves, are_exact }
 import ./counting { Probe }
@@ -67,6 +68,7 @@ pub fn build(reserves: [Reserve], options: Options) -> Contents fails TooLarge {
   claim if succeeds { reserves.size <= u32.max_value() }
 
   outlines = Outlines.new(reserves)
+  borders = Borders(outlines)
   root = outlines.extent()
   top_depth = cell_tree.grid_depth(root, outlines.vertices.size / vertices_per_square)
   var whole = Clipped.whole(outlines)
@@ -111,7 +113,7 @@ pub fn build(reserves: [Reserve], options: Options) -> Contents fails TooLarge {
   }
 
   proof the_index_is_exact(tables, tree, given, tiles, moves)
-  Contents(tree, outlines.vertices, table, all_runs, proof_only(tables))
+  Contents(tree, outlines.vertices, table, all_runs, borders, proof_only(tables))
 }
 
 type BuiltTile { subtree: Subtree, lists: List<Match>, runs: List<Run> }

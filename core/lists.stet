@@ -9,7 +9,8 @@ import ./ids { Span, TooLarge, has_at, to_id }
 import ./list_pool { ListPool }
 import ./moving { Move }
 
-// A reserve that contains a point. It's named by its position in the list that the index was given.
+// A reserve that contains a point, or that a rectangle may be in. It's named by its position in the
+// list that the index was given. For a rectangle, it's doubtful if `is_on_boundary`, or else sure.
 pub data Match { reserve: u32, is_on_boundary: Bool }
 
 pub fn inside(reserve: u32) -> Match { Match { reserve, is_on_boundary: false } }

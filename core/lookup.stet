@@ -1,7 +1,8 @@
-// What an index holds, and the answer that it gives for one point.
+// What an index holds, and the answer that it gives for one point or rectangle.
 
 part proofs/lookup
 
+import ./borders { Borders }
 import ./building { Options }
 import ./cell_tree { CellTree, Place }
 import ./exact { is_answer }
@@ -11,6 +12,7 @@ import ./leaves { Tables }
 import ./listed { Listed, is_listed }
 import ./lists { Match, inside, is_tidy }
 import ./outlines { Reserve }
+import ./rectangles { Rectangle }
 import ./runs { Run }
 import ./sides { Bits, all_but_first }
 import ./sketch { Sketch, pixel_at }
@@ -21,6 +23,7 @@ pub type Contents {
   pub readonly lists: List<Match>,
   // The runs of the listed leaves.
   pub readonly runs: List<Run>,
+  borders: Borders,
   // What it was built from.
   pub readonly given: ProofOnly<List<Reserve>>,
   pub readonly options: ProofOnly<Options>,
@@ -33,6 +36,7 @@ internal fn Contents.new(
   take vertices: List<Point>,
   take table: List<Match>,
   take all_runs: List<Run>,
+  take borders: Borders,
   tables: ProofOnly<Tables>,
 ) -> Contents {
   proved require tables.is_exact(tree) and tables.root_scale == tree.root.scale
@@ -45,6 +49,7 @@ internal fn Contents.new(
     vertices,
     lists: table,
     runs: all_runs,
+    borders,
     given: proof_only(tables.given),
     options: proof_only(tables.options),
   }
@@ -195,4 +200,8 @@ fn Contents.find_listed(self, leaf: Listed, cell: Cell, point: Point) -> List<Ma
   runs.add_holders(leaf.runs.of(@runs), @vertices, @lists, cell, point, edit matches)
   lists.tidy(edit matches)
   matches
+}
+
+pub fn Contents.find_rectangle(self, rectangle: Rectangle) -> List<Match> {
+  @borders.find(@vertices, @lists, rectangle.bounds())
 }

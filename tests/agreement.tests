@@ -3,7 +3,7 @@
 import random { Rng }
 import reserves { Index, Options, Point, Reserve }
 import ./plain
-import ./shapes { at, box, scribbles, wander }
+import ./shapes { at, box, inexact_sightings, landscape, near, scribbles, spanning, wander }
 
 // With so few points, vertices and edges often fall on each other and on the sides of cells.
 test "every point of a small map gets the exact answer" (seed: Int) {
@@ -131,5 +131,62 @@ test "tracks and scattered points beside ragged borders get the exact answer" (s
   for i, point in points {
     expected = plain.find(map, point)
     expect index.find(point) == expected and tags.at(i) == expected
+  }
+}
+
+test "rectangles on a small map get the exact answer, which agrees with each of their points" (
+  seed: Int,
+) {
+  var rng = random.new(seed)
+  reach = rng.between(2, 10)
+  origin = [0, i32.min_value() + reach, i32.max_value() - reach][rng.below(3)]
+  middle = at(origin, origin)
+  map = scribbles(edit rng, (edit dice) => near(edit dice, middle, reach - 1))
+  index = Index(map, Options { max_edges: rng.below(10), max_depth: rng.below(7) })
+  for _ in 0..200 {
+    corner = near(edit rng, middle, reach)
+    area = spanning(corner, near(edit rng, corner, rng.below(reach)))
+    found = index.find_rectangle(area)
+    expect found == plain.find_rectangle(map, area)
+    expect index.find_rectangle(spanning(corner, corner)) == index.find(corner)
+
+    for x in Int(area.southwest.x)..=area.northeast.x {
+      for y in Int(area.southwest.y)..=area.northeast.y {
+        at_point = index.find(at(x, y))
+        expect found.all(ours => ours.is_on_boundary or at_point.has(ours))
+        expect at_point.all(theirs => found.any(ours => ours.reserve == theirs.reserve))
+      }
+    }
+  }
+}
+
+test "rectangles on and beside the longest edges get the exact answer" (seed: Int) {
+  var rng = random.new(seed)
+  map = scribbles(edit rng, near_grid)
+  index = Index(map, Options { max_depth: rng.below(8) })
+  for _ in 0..100 {
+    corner = near_grid(edit rng)
+    for other in [near_grid(edit rng), near(edit rng, corner, 2)] {
+      area = spanning(corner, other)
+      expect index.find_rectangle(area) == plain.find_rectangle(map, area)
+    }
+  }
+}
+
+test "rectangles get the exact answer among many polygons, some with many holes" (seed: Int) {
+  var rng = random.new(seed)
+  var map = landscape(edit rng, 600)
+  for _ in 0..2 {
+    areas = inexact_sightings(edit rng, map, rng.below(80))
+    holes =
+      areas.map(area => box(area.southwest.x, area.southwest.y, area.northeast.x, area.northeast.y))
+    map.push(
+      Reserve(box(i32.min_value(), i32.min_value(), i32.max_value(), i32.max_value()), holes)
+    )
+  }
+
+  index = Index(map, Options { max_depth: rng.below(8) })
+  for area in inexact_sightings(edit rng, map, 60) {
+    expect index.find_rectangle(area) == plain.find_rectangle(map, area)
   }
 }

@@ -56,6 +56,26 @@ fn place_in_ring(ring: [Point], point: Point) -> Place {
   if edges_above % 2 == 1 { :inside } else { :outside }
 }
 
+pub fn find_rectangle(all: [Reserve], area: Rectangle) -> List<Match> {
+  var matches = List<Match>()
+  for number, reserve in all {
+    var counts = false, is_doubtful = false
+    for polygon in reserve.polygons {
+      outline = place_rectangle(polygon.outline, area)
+      holes = polygon.holes.map(hole => place_rectangle(hole, area))
+      if outline == :outside or holes.has(:inside) { continue }
+      counts = true
+      if outline == :boundary or holes.has(:boundary) { is_doubtful = true }
+    }
+
+    if counts {
+      matches.push(Match { reserve: u32(number), is_on_boundary: is_doubtful })
+    }
+  }
+
+  matches
+}
+
 // A rectangle that doesn't touch a ring is all on one side of it, so any of its points will do.
 pub fn place_rectangle(ring: [Point], area: Rectangle) -> Place {
   for i, here in ring {

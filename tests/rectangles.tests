@@ -1,7 +1,7 @@
 // Examples of rectangles, and of their answers.
 
-import reserves { Point, Rectangle }
-import ./shapes { at, rectangle }
+import reserves { Index, Match, Options, Polygon, Rectangle, Reserve }
+import ./shapes { at, box, rectangle }
 
 const least = Int(i32.min_value())
 const most = Int(i32.max_value())
@@ -45,4 +45,89 @@ test "a caller goes on past a bad record" {
 
   expect kept == [rectangle(-1, -1, 1, 1), rectangle(-2, -2, 2, 2)]
   expect reasons == ["a margin is negative"]
+}
+
+fn sure(reserve: u32) -> Match { Match { reserve, is_on_boundary: false } }
+fn doubtful(reserve: u32) -> Match { Match { reserve, is_on_boundary: true } }
+
+const all_options = [Options {}, Options { max_depth: 0 }, Options { max_edges: 0, max_depth: 8 }]
+
+fn marsh_and_ridge() -> List<Reserve> {
+  [Reserve(box(0, 0, 24, 12), [box(4, 4, 10, 8)]), Reserve([at(14, 6), at(30, 0), at(30, 12)])]
+}
+
+test "a reserve is sure unless the rectangle reaches its border" {
+  index = Index(marsh_and_ridge(), each(all_options))
+  expect index.find_rectangle(rectangle(20, 5, 22, 7)) == [sure(0), sure(1)]
+  expect index.find_rectangle(Rectangle.around(at(23, 6), 2, 1)) == [doubtful(0), sure(1)]
+  expect index.find_rectangle(Rectangle.around(at(24, 6), 0, 0)) == [doubtful(0), sure(1)]
+  expect index.find_rectangle(rectangle(25, 5, 27, 7)) == [sure(1)]
+}
+
+test "a rectangle within a hole gets nothing, and one that touches or surrounds it is doubtful" {
+  index = Index(marsh_and_ridge(), each(all_options))
+  expect index.find_rectangle(rectangle(5, 5, 9, 7)) == []
+  expect index.find_rectangle(rectangle(5, 5, 10, 7)) == [doubtful(0)]
+  expect index.find_rectangle(rectangle(3, 3, 11, 9)) == [doubtful(0)]
+}
+
+test "a border may touch a rectangle at a corner, pass through it, or be wholly inside it" {
+  index = Index(marsh_and_ridge(), each(all_options))
+  expect index.find_rectangle(rectangle(20, 1, 22, 3)) == [sure(0), doubtful(1)]
+  expect index.find_rectangle(rectangle(19, 1, 21, 3)) == [sure(0)]
+  expect index.find_rectangle(rectangle(16, -5, 17, 20)) == [doubtful(0), doubtful(1)]
+  expect index.find_rectangle(rectangle(least, least, most, most)) == [doubtful(0), doubtful(1)]
+}
+
+test "a seam or an overlap between a reserve's own polygons makes it doubtful" {
+  outlines = [box(0, 0, 10, 10), box(10, 0, 20, 10), box(2, 2, 4, 4)]
+  polygons = outlines.map(outline => Polygon { outline })
+  index = Index([Reserve { polygons }], each(all_options))
+  expect index.find_rectangle(rectangle(9, 4, 11, 6)) == [doubtful(0)]
+  expect index.find_rectangle(rectangle(1, 1, 5, 5)) == [doubtful(0)]
+  expect index.find_rectangle(rectangle(6, 6, 8, 8)) == [sure(0)]
+}
+
+test "a ring that rules a polygon out wins over another that the rectangle touches" {
+  index = Index([Reserve(box(0, 0, 10, 10), [box(6, 2, 16, 8)])], each(all_options))
+  expect index.find_rectangle(rectangle(9, 4, 11, 6)) == []
+  expect index.find_rectangle(rectangle(15, 4, 17, 6)) == []
+  expect index.find_rectangle(rectangle(5, 4, 7, 6)) == [doubtful(0)]
+}
+
+test "a polygon counts if it takes two of its rings to rule out all of a rectangle" {
+  holes = [box(2, 2, 10, 10), box(6, 2, 30, 10)]
+  index = Index([Reserve(box(0, 0, 20, 20), holes)], each(all_options))
+  expect index.find_rectangle(rectangle(4, 4, 12, 6)) == [doubtful(0)]
+  expect index.find_rectangle(rectangle(18, 4, 32, 6)) == [doubtful(0)]
+}
+
+test "a sliver that passes between a rectangle's whole-number points is doubtful" {
+  map = [Reserve([at(7, 0), at(8, 100), at(8, 101)]), Reserve(box(0, 0, 127, 127))]
+  index = Index(map, each(all_options))
+  expect index.find_rectangle(rectangle(7, 50, 8, 51)) == [doubtful(0), sure(1)]
+  expect index.find_rectangle(rectangle(8, 50, 9, 51)) == [sure(1)]
+}
+
+test "one step decides the answer beside the longest edge, and at the ends of the range" {
+  index = Index([Reserve([at(least, least), at(most, least), at(most, most)])], each(all_options))
+  expect index.find_rectangle(rectangle(1, -5, 5, 0)) == [sure(0)]
+  expect index.find_rectangle(rectangle(0, -5, 5, 0)) == [doubtful(0)]
+  expect index.find_rectangle(Rectangle.around(at(most - 1, 0), 5, 5)) == [doubtful(0)]
+  expect index.find_rectangle(Rectangle.around(at(least + 1, 0), 5, 5)) == []
+}
+
+test "tangled, flat and empty rings mean what they do for a point" {
+  flat = Index([
+    Reserve([], [box(0, 0, 2, 2)]),
+    Reserve([at(2, 2)]),
+    Reserve([at(0, 0), at(6, 6)], [[]]),
+  ])
+  expect flat.find_rectangle(rectangle(1, 1, 3, 3)) == [doubtful(1), doubtful(2)]
+  expect flat.find_rectangle(rectangle(0, 3, 2, 5)) == []
+  expect Index([]).find_rectangle(rectangle(least, least, most, most)) == []
+
+  star = Index([Reserve([at(10, 20), at(16, 0), at(0, 13), at(20, 13), at(4, 0)])])
+  expect star.find_rectangle(rectangle(9, 8, 11, 10)) == []
+  expect star.find_rectangle(rectangle(9, 14, 11, 15)) == [sure(0)]
 }
