@@ -68,14 +68,19 @@ pub fn Index.find_rectangle(self, rectangle: Rectangle) -> List<Match> {
   @contents.find_rectangle(rectangle)
 }
 
-// The reserves of each of a list of points.
+// Finds the reserves of many rectangles at once, on all cores.
+pub fn Index.tag_rectangles(self, areas: [Rectangle]) -> Tags {
+  Tags { size: areas.size, answers: tagging.tag_rectangles(@contents, areas) }
+}
+
+// The reserves of each of a list of points or rectangles.
 pub type Tags { pub readonly size: Size, answers: Answers }
   claim @size == @answers.size()
 
 // For proofs, what `at` returns.
 pub spec fn Tags.matches(self, position: Int) -> [Match]? { @answers.list(position) }
 
-// Returns what `find` does for the point at this position.
+// Returns what `find` or `find_rectangle` does for the observation at this position.
 pub inline fn Tags.at(self, position: Int) -> [Match] {
   require 0 <= position < @size
   claim @matches(position) == result

@@ -5,7 +5,7 @@ import random
 import ./core/geometry { Cell }
 import ./core/inspecting
 import ./tests/plain
-import ./tests/shapes { at, box, landscape, near, scribbles, sightings, wander }
+import ./tests/shapes { at, box, landscape, near, rectangle, scribbles, sightings, wander }
 
 fn Index.leaf_at(self, point: Point) -> (Cell, List<(Point, Point)>) {
   inspecting.leaf_at(@contents, point)
@@ -246,5 +246,14 @@ test "the tags of points that are all in the same reserves take a word each" {
   map = List.filled_by(height, i => Reserve(box(-1 - i, -1 - i, 64 + i, 64 + i)))
   tags = Index(map).tag(List.filled_by(4096, i => at(i % 64, i / 64)))
   expect tags.at(0).size == height
+  expect tags.memory_size() < 5 * tags.size
+}
+
+test "the tags of rectangles that have the same few answers take a word each" {
+  height = each(63, 4)
+  map = List.filled_by(height, i => Reserve(box(-1 - i, -1, 64, 99)))
+  tags = Index(map).tag_rectangles(List.filled_by(4096, i => rectangle(0, 0, 32 + i % 64, i / 64)))
+  expect tags.at(0).count(found => not found.is_on_boundary) == height
+  expect tags.at(63).count(found => found.is_on_boundary) == height
   expect tags.memory_size() < 5 * tags.size
 }

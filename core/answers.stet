@@ -1,4 +1,4 @@
-// The answers for many points, as one word each.
+// The answers for many points, as one word each. Those for rectangles are kept in the same way.
 //
 // A word is a packed span. Most are of the index's own table. If the top bit is set, it's of the
 // table that the point's part has for the lists that the index doesn't, such as those where

@@ -1,6 +1,6 @@
-// Looks up many points at once.
+// Looks up many points or rectangles at once.
 //
-// A lookup mostly waits for memory, and takes branches that can't be predicted. So a group of
+// A point lookup mostly waits for memory, and takes branches that can't be predicted. So a group of
 // points goes through each stage together: their loads overlap, and the points that need a later
 // stage are gathered into a list with no branch.
 
@@ -19,6 +19,7 @@ import ./listed { is_listed }
 import ./lists { Match, Verdict, is_list, owns }
 import ./locating { Located }
 import ./lookup { Contents }
+import ./rectangles { Rectangle }
 import ./sides { Bits, Sides, Slot, all_but_first }
 import ./sketch { Entry, Pixel, Sketch, Slots, Tally, View, pixel_at }
 import ./unions { Union, Unions }
@@ -28,6 +29,31 @@ import ./unions { Union, Unions }
 const part_count = 16
 const min_part_bits = 12
 
+// Divides some observations into parts of 2^n each. Returns n, and where the parts start and end.
+inline fn divide(count: Size) -> (Size, List<Int>) {
+  bits = (count / part_count / 2).bit_width().clamp(min_part_bits, answers.max_part_bits)
+  (bits, List.filled_by(count.ceil_div(1 << bits) + 1, part => min(part << bits, count)))
+}
+
+pub fn tag_rectangles(contents: Contents, areas: [Rectangle]) -> Answers {
+  (part_bits, bounds) = divide(areas.size)
+  var words = List.filled(areas.size, Word(0))
+  parts = parallel.map_parts(edit words, bounds, (part, edit part_words) => {
+    tag_each(contents, areas[bounds[part]..bounds[part + 1]], edit part_words)
+  })
+
+  Answers(words, part_bits, [], parts)
+}
+
+fn tag_each(contents: Contents, areas: [Rectangle], edit words: [Word]) -> OwnLists {
+  require words.size == areas.size
+
+  var own = OwnLists()
+  for i, area in areas { words[i] = own.add(contents.find_rectangle(area)) }
+
+  own
+}
+
 pub fn tag(contents: Contents, points: [Point]) -> Answers {
   claim never panics
   claim result.size() == points.size
@@ -35,11 +61,7 @@ pub fn tag(contents: Contents, points: [Point]) -> Answers {
     result.list(i) is some(list) and is_answer(list, contents.given, point)
   }
 
-  part_bits = (points.size / part_count / 2).bit_width().clamp(min_part_bits, answers.max_part_bits)
-  bounds = List.filled_by(
-    points.size.ceil_div(1 << part_bits) + 1,
-    part => min(part << part_bits, points.size),
-  )
+  (part_bits, bounds) = divide(points.size)
   var words = List.filled(points.size, Word(0))
 
   // The answers outlive the index, so they copy its table, or for a few points just their own

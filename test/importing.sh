@@ -10,12 +10,14 @@ stet new . tool empty > /dev/null
 stet add "$package" field/reserves > /dev/null
 rm -f src/*.tests
 cat > src/main.stet << 'END'
-import field/reserves { Index, Point, Reserve }
+import field/reserves { Index, Point, Rectangle, Reserve }
 
 fn main() {
   point = Point { x: 1, y: 1 }
   index = Index([Reserve([point])])
   Console.print("{index.find(point).size} {index.tag([point]).at(0).size}")
+  area = Rectangle.around(point, 1, 1)
+  if index.tag_rectangles([area]).at(0) != index.find(point) { panic("the rectangle's tag is wrong") }
 }
 END
 stet prove > report 2>&1 || { cat report; exit 1; }

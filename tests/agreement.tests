@@ -190,3 +190,17 @@ test "rectangles get the exact answer among many polygons, some with many holes"
     expect index.find_rectangle(area) == plain.find_rectangle(map, area)
   }
 }
+
+test "tagging many rectangles gives each its exact answer, on both sides of a batch's end" {
+  count = each(1, 4095, 4096, 4097, 8300)
+  var rng = random.new(count)
+  map = scribbles(edit rng, (edit dice) => at(dice.below(30), dice.below(30)))
+  areas = List.filled_by(count, _ => {
+    corner = near(edit rng, at(15, 15), 18)
+    spanning(corner, near(edit rng, corner, 1 << rng.below(6)))
+  })
+
+  tags = Index(map).tag_rectangles(areas)
+  expect tags.size == count
+  for i, area in areas { expect tags.at(i) == plain.find_rectangle(map, area) }
+}

@@ -1,5 +1,5 @@
 import reserves { Index, Match, Options, Polygon, Reserve }
-import ./shapes { at, box, inside, on_boundary }
+import ./shapes { at, box, inside, on_boundary, rectangle }
 
 test "a point gets each reserve that contains it, in the order given" {
   index = Index([Reserve(box(4, 4, 20, 20)), Reserve(box(30, 0, 40, 9)), Reserve(box(0, 0, 9, 9))])
@@ -92,4 +92,11 @@ test "a few points' tags outlive a large index" {
 
     expect tags.at(i) == expected
   }
+}
+
+const rectangles_tagged_in = built_in.tag_rectangles([rectangle(6, 6, 9, 7)])
+
+test "the tags of rectangles outlive their index, and can be a constant" {
+  tags = two_boxes().tag_rectangles([rectangle(6, 6, 9, 7)])
+  expect tags.at(0) == [on_boundary(0), inside(1)] and rectangles_tagged_in.at(0) == tags.at(0)
 }

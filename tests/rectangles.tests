@@ -64,6 +64,20 @@ test "a reserve is sure unless the rectangle reaches its border" {
   expect index.find_rectangle(rectangle(25, 5, 27, 7)) == [sure(1)]
 }
 
+test "tagging rectangles all at once gives the same answers, and tagging none gives no tags" {
+  index = Index(marsh_and_ridge(), each(all_options))
+  tags = index.tag_rectangles([
+    rectangle(20, 5, 22, 7),
+    Rectangle.around(at(23, 6), 2, 1),
+    Rectangle.around(at(24, 6), 0, 0),
+    rectangle(25, 5, 27, 7),
+  ])
+
+  expect tags.size == 4 and index.tag_rectangles([]).size == 0
+  expect tags.at(0) == [sure(0), sure(1)] and tags.at(1) == [doubtful(0), sure(1)]
+  expect tags.at(2) == [doubtful(0), sure(1)] and tags.at(3) == [sure(1)]
+}
+
 test "a rectangle within a hole gets nothing, and one that touches or surrounds it is doubtful" {
   index = Index(marsh_and_ridge(), each(all_options))
   expect index.find_rectangle(rectangle(5, 5, 9, 7)) == []
