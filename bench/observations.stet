@@ -2,7 +2,7 @@
 
 import math { tau }
 import random { Rng }
-import reserves { Point, Reserve }
+import reserves { Point, Rectangle, Reserve }
 import ./world { Spot, meter }
 
 const track_size = 500
@@ -26,6 +26,12 @@ pub fn make(all: [Reserve], count: Size, edit rng: Rng) -> List<Point> {
   }
 
   points
+}
+
+// Gives each point margins, which make it anything up to a kilometer wide and high.
+pub fn blur(points: [Point], edit rng: Rng) -> List<Rectangle> {
+  widest = (500.0 * meter).to_int() else panic("it's finite")
+  points.map(point => Rectangle.around(point, rng.between(0, widest), rng.between(0, widest)))
 }
 
 fn any_outline(all: [Reserve], edit rng: Rng) -> [Point] {

@@ -136,7 +136,7 @@ fn sea_area(region: Spot, edit rng: Rng) -> Reserve {
   }))
 }
 
-fn ragged_ring(middle: Spot, radius: F64, count: Int, edit rng: Rng) -> List<Point> {
+pub fn ragged_ring(middle: Spot, radius: F64, count: Int, edit rng: Rng) -> List<Point> {
   phase = rng.float() * tau
   List.filled_by(count, i => {
     angle = tau * F64(i) / F64(count)

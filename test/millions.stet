@@ -1,7 +1,7 @@
 // Tags millions of observations against millions of vertices, and checks the answers.
 
 import random
-import reserves { Index }
+import reserves { Index, Rectangle, Reserve }
 import ../bench/observations
 import ../bench/world
 import ../tests/plain
@@ -20,6 +20,18 @@ fn main() {
     // The exact test reads every vertex, so it only gets a sample.
     for i in 0..points.size by 10_000 {
       if tags.at(i) != plain.find(all, points[i]) { panic("the answer at {points[i]} is wrong") }
+    }
+
+    check_rectangles(all, index, observations.blur(points[..1_000_000], edit rng))
+  }
+}
+
+fn check_rectangles(all: [Reserve], index: Index, areas: [Rectangle]) {
+  tags = index.tag_rectangles(areas)
+  for i, area in areas {
+    if tags.at(i) != index.find_rectangle(area) { panic("tag and find differ for rectangle {i}") }
+    if i % 20_000 == 0 and tags.at(i) != plain.find_rectangle(all, area) {
+      panic("the answer from {area.southwest} to {area.northeast} is wrong")
     }
   }
 }

@@ -1,0 +1,56 @@
+// Times a million rectangles up to a kilometer wide, on the large map and on some awkward ones.
+
+import math { tau }
+import random { Rng }
+import reserves { Index, Point, Reserve }
+import ./observations
+import ./world { Spot, meter, ragged_ring }
+
+const origin = Spot { x: 0.0, y: 0.0 }
+const million = 1_000_000
+const radius = 500e3 * meter
+
+fn main() {
+  var rng = random.new(1)
+  all = world.make_reserves(100_000, edit rng)
+  time("100,000 reserves", all, observations.make(all, million, edit rng), edit rng)
+
+  coast = ragged_ring(origin, radius, million, edit rng)
+  anywhere = List.filled_by(million, _ => origin.scattered(radius, edit rng).point())
+  time("in and around an outline of a million vertices", [Reserve(coast)], anywhere, edit rng)
+
+  beside = List.filled_by(million, _ => {
+    Spot.of(coast[rng.below(million)]).scattered(1000.0 * meter, edit rng).point()
+  })
+
+  time("beside that outline", [Reserve(coast)], beside, edit rng)
+
+  lakes = List.filled_by(100_000, _ => {
+    ragged_ring(origin.scattered(radius, edit rng), 800.0 * meter, 10, edit rng)
+  })
+
+  time("the same with 100,000 holes", [Reserve(coast, lakes)], anywhere, edit rng)
+
+  spiral = List.filled_by(million, i => {
+    origin.moved(radius * F64(i) / F64(million), tau * F64(i) / 1000.0).point()
+  })
+
+  time("a spiral of 1,000 turns", [Reserve(spiral)], anywhere, edit rng)
+}
+
+fn time(name: Str, all: [Reserve], points: [Point], edit rng: Rng) {
+  areas = observations.blur(points, edit rng)
+  index = Index(all)
+  start = Clock.monotonic()
+  tags = index.tag_rectangles(areas)
+  tagged = Clock.monotonic()
+  found = areas[..million / 10].sum(area => index.find_rectangle(area).size)
+  end = Clock.monotonic()
+
+  var tag_count = 0
+  for i in 0..tags.size { tag_count += tags.at(i).size }
+  Console.print(
+    "{name}: tag {tag_count} in {(tagged - start).ms()} ms, "
+      + "find {found} for a tenth of them in {(end - tagged).ms()} ms"
+  )
+}
