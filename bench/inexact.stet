@@ -2,7 +2,7 @@
 
 import math { tau }
 import random { Rng }
-import reserves { Index, Point, Reserve }
+import reserves { Index, Options, Point, Reserve }
 import ./observations
 import ./world { Spot, meter, ragged_ring }
 
@@ -36,11 +36,18 @@ fn main() {
   })
 
   time("a spiral of 1,000 turns", [Reserve(spiral)], anywhere, edit rng)
+
+  // The cells along these would fill any memory, if they were split as far as usual.
+  teeth =
+    List.filled_by(million, i => Spot { x: F64(i), y: 0.0 }.moved(radius * F64(i % 2), 0.8).point())
+  time("a million long slanting edges", [Reserve(teeth)], anywhere, edit rng, Options {
+    long_edge_depth: 4,
+  })
 }
 
-fn time(name: Str, all: [Reserve], points: [Point], edit rng: Rng) {
+fn time(name: Str, all: [Reserve], points: [Point], edit rng: Rng, options: Options = Options {}) {
   areas = observations.blur(points, edit rng)
-  index = Index(all)
+  index = Index(all, options)
   start = Clock.monotonic()
   tags = index.tag_rectangles(areas)
   tagged = Clock.monotonic()

@@ -1,0 +1,39 @@
+// The space between two parallel lines that have a path between them. Where long edges slant side
+// by side, it's much narrower than the box around any one of them.
+
+must not panic
+
+import ./geometry { Bounds, Point, side }
+
+// The points whose `side` of the line from a to b is between `least` and `most`.
+pub type Band { a: Point, b: Point, least: i128, most: i128 }
+
+// Returns the narrowest band around a path that runs along its longest edge.
+pub fn Band.around(path: [Point]) -> Band {
+  require path.size >= 2
+
+  var a = path[0], b = path[1]
+  for i in 2..path.size {
+    if distance(path[i - 1], path[i]) > distance(a, b) { (a, b) = (path[i - 1], path[i]) }
+  }
+
+  var least: i128 = 0, most: i128 = 0
+  for vertex in path {
+    (least, most) = (min(least, side(a, b, vertex)), max(most, side(a, b, vertex)))
+  }
+
+  Band { a, b, least, most }
+}
+
+fn distance(a: Point, b: Point) -> Int { (Int(a.x) - b.x).abs() + (Int(a.y) - b.y).abs() }
+
+pub fn Band.misses(self, area: Bounds) -> Bool {
+  sides = [
+    side(@a, @b, area.low),
+    side(@a, @b, Point { x: area.high.x, y: area.low.y }),
+    side(@a, @b, area.high),
+    side(@a, @b, Point { x: area.low.x, y: area.high.y }),
+  ]
+
+  sides.all(corner => corner < @least) or sides.all(corner => corner > @most)
+}
