@@ -1,9 +1,9 @@
 // What a caller can rely on, as claims about the real calls. This file is only here for its proofs.
 
-import ./core/exact { is_answer }
+import ./core/exact { is_answer, is_rectangle_answer }
 import ./core/geometry { Bounds, crosses_ray, is_on_edge }
 import ./core/lists
-import ./reserves { Index, Match, Options, Point, Reserve }
+import ./reserves { Index, Match, Options, Point, Rectangle, Reserve }
 
 // Rules 1 to 3, for one point.
 pub fn find_is_exact(all: [Reserve], options: Options, point: Point) -> List<Match> {
@@ -42,6 +42,52 @@ pub proof fn only_given_reserves_are_named(matches: [Match], all: [Reserve], poi
   claim every found in matches { found.reserve < all.size } by {
     lists.a_tidy_list_has_its_verdicts(matches)
   }
+}
+
+// Rules 7 and 8. A point lookup anywhere in a rectangle names each of its sure reserves, unflagged,
+// and names none that the rectangle leaves out.
+pub proof fn a_rectangle_agrees_with_its_points(
+  for_rectangle: [Match],
+  for_point: [Match],
+  all: [Reserve],
+  rectangle: Rectangle,
+  point: Point,
+) {
+  require is_rectangle_answer(for_rectangle, all, rectangle.bounds())
+  require is_answer(for_point, all, point), rectangle.holds(point)
+
+  claim every found in for_rectangle { found.is_on_boundary or for_point.has(found) } by {
+    exact.the_verdicts_agree(all, rectangle.bounds(), point, found.reserve)
+  }
+
+  claim every found in for_point { lists.names(for_rectangle, found.reserve) } by {
+    exact.the_verdicts_agree(all, rectangle.bounds(), point, found.reserve)
+  }
+
+  lists.a_tidy_list_has_its_verdicts(for_rectangle)
+  lists.a_tidy_list_has_its_verdicts(for_point)
+}
+
+// Rule 9.
+pub proof fn a_single_point_gets_its_own_answer(
+  for_rectangle: [Match],
+  for_point: [Match],
+  all: [Reserve],
+  point: Point,
+) {
+  spec area = Bounds { low: point, high: point }
+
+  require is_rectangle_answer(for_rectangle, all, area), is_answer(for_point, all, point)
+
+  claim for_rectangle == for_point
+
+  prove every reserve: u32 {
+    exact.rectangle_verdict(all, area, reserve) == exact.verdict(all, point, reserve)
+  } by {
+    exact.a_single_point_has_one_verdict(all, point, reserve)
+  }
+
+  exact.answers_are_unique(for_rectangle, for_point, all, point)
 }
 
 // An observation right on the border of a reserve with no holes is never missed or left unflagged.

@@ -1,7 +1,10 @@
 // The exact test against the full outlines, which is what the proofs mean by a right answer. None
 // of this is compiled. tests/plain.stet is a second version, which shares no formula with it.
 
-import ./geometry { Point, crosses_ray, is_on_edge }
+part proofs/exact
+
+import ./geometry { Bounds, Point, crosses_ray, is_on_edge }
+import ./laws { is_between_rays }
 import ./lists { Match, Verdict, is_tidy }
 import ./outlines { Polygon, Reserve }
 
@@ -54,4 +57,37 @@ pub proof fn answers_are_unique(a: [Match], b: [Match], reserves: [Reserve], poi
   claim a == b
 
   lists.a_tidy_list_has_its_verdicts(a)
+}
+
+// Whether the matches are in order, with each reserve that a rectangle may be in once and no
+// others, and flag just the doubtful ones.
+pub spec fn is_rectangle_answer(matches: [Match], reserves: [Reserve], area: Bounds) -> Bool {
+  is_tidy(matches) and every reserve: u32 {
+    lists.verdict(matches, reserve) == rectangle_verdict(reserves, area, reserve)
+  }
+}
+
+pub spec fn rectangle_verdict(reserves: [Reserve], area: Bounds, reserve: u32) -> Verdict {
+  opaque
+
+  if reserve >= reserves.size { return Verdict { is_found: false, is_flagged: false } }
+  polygons = reserves[reserve].polygons
+  Verdict {
+    is_found: any polygon in polygons { counts(polygon, area) },
+    is_flagged: any polygon in polygons { counts(polygon, area) and is_touched(polygon, area) },
+  }
+}
+
+// A rectangle that doesn't meet a ring is all on the same side of it as its corner.
+pub spec fn counts(polygon: Polygon, area: Bounds) -> Bool {
+  (encloses(polygon.outline, area.low) or meets(polygon.outline, area))
+    and every hole in polygon.holes { meets(hole, area) or not encloses(hole, area.low) }
+}
+
+pub spec fn is_touched(polygon: Polygon, area: Bounds) -> Bool {
+  meets(polygon.outline, area) or any hole in polygon.holes { meets(hole, area) }
+}
+
+pub spec fn meets(ring: [Point], area: Bounds) -> Bool {
+  any i in 0..ring.size { area.meets(ring[i], after(ring, i)) }
 }

@@ -1,6 +1,6 @@
 // The laws that let a lookup ignore most of the map. This file is only here for its proofs.
 
-import ./geometry { Cell, Offset, Point, Quarter, Scale, crosses_ray, is_on_edge, side }
+import ./geometry { Bounds, Cell, Offset, Point, Quarter, Scale, crosses_ray, is_on_edge, side }
 import ./runs { flips }
 
 // Splitting a cell loses no point, and puts none in two quarters.
@@ -90,7 +90,7 @@ pub proof fn no_boundary_is_left_out(cell: Cell, a: Point, b: Point, point: Poin
   require cell.holds(point), not cell.meets(a, b)
   claim not is_on_edge(a, b, point)
 
-  is_on_the_corners_side(cell, a, b, point)
+  only_the_ends_matter(cell.bounds(), a, b, point)
 }
 
 // An edge that a cell leaves out counts the same for each of its points as for its corner.
@@ -98,13 +98,28 @@ pub proof fn no_crossing_is_left_out(cell: Cell, a: Point, b: Point, point: Poin
   require cell.holds(point), not cell.meets(a, b)
   claim flips(cell, a, b, point) == flips(cell, a, b, cell.corner)
 
-  is_on_the_corners_side(cell, a, b, point)
-  is_on_the_corners_side(cell, a, b, cell.corner)
-  if is_beside(cell, a, b) {
-    // The cell is all on one side of the edge. So if the ray passes an end on its way north from
+  only_the_ends_matter(cell.bounds(), a, b, point)
+}
+
+// Whether a vertex is west of an area, between the rays from its corner and from one of its points.
+pub spec fn is_between_rays(area: Bounds, point: Point, vertex: Point) -> Bool {
+  vertex.x < area.low.x and area.low.y < vertex.y <= point.y
+}
+
+// An edge that misses an area crosses just one of those rays only if it ends between them.
+pub proof fn only_the_ends_matter(area: Bounds, a: Point, b: Point, point: Point) {
+  require area.holds(point), not area.meets(a, b)
+  claim not is_on_edge(a, b, point)
+  claim (crosses_ray(a, b, point) != crosses_ray(a, b, area.low))
+    == (is_between_rays(area, point, a) != is_between_rays(area, point, b))
+
+  is_on_the_corners_side(area, a, b, point)
+  is_on_the_corners_side(area, a, b, area.low)
+  if is_beside(area, a, b) {
+    // The area is all on one side of the edge. So if the ray passes an end on its way north from
     // the corner, that side says whether the end has a tail.
-    passing_an_end(cell, a, b, a)
-    passing_an_end(cell, a, b, b)
+    passing_an_end(area, a, b, a)
+    passing_an_end(area, a, b, b)
   } else {
     // Neither ray can reach an edge to the east, and the tails cancel a crossing to the west.
     is_clear_of(a, b, point)
@@ -119,29 +134,28 @@ pub proof fn an_edge_beyond_a_side_counts_by_its_ends(
   b: Point,
   point: Point,
 ) {
-  require cell.holds(point), not is_beside(cell, a, b)
+  require cell.holds(point), not is_beside(cell.bounds(), a, b)
   claim not cell.meets(a, b)
   claim flips(cell, a, b, point)
     == (max(a.y, b.y) < cell.corner.y and (a.x < cell.corner.x) != (b.x < cell.corner.x))
 }
 
-// Whether the smallest rectangle around the edge overlaps the cell.
-spec fn is_beside(cell: Cell, a: Point, b: Point) -> Bool {
-  bounds = cell.bounds()
-  max(a.x, b.x) >= bounds.low.x
-    and min(a.x, b.x) <= bounds.high.x
-    and max(a.y, b.y) >= bounds.low.y
-    and min(a.y, b.y) <= bounds.high.y
+// Whether the smallest rectangle around the edge overlaps the area.
+spec fn is_beside(area: Bounds, a: Point, b: Point) -> Bool {
+  max(a.x, b.x) >= area.low.x
+    and min(a.x, b.x) <= area.high.x
+    and max(a.y, b.y) >= area.low.y
+    and min(a.y, b.y) <= area.high.y
 }
 
-proof fn is_on_the_corners_side(cell: Cell, a: Point, b: Point, point: Point) {
-  require cell.holds(point), not cell.meets(a, b)
-  claim if is_beside(cell, a, b) {
-    side(a, b, point) != 0 and (side(a, b, point) > 0) == (side(a, b, cell.corner) > 0)
+proof fn is_on_the_corners_side(area: Bounds, a: Point, b: Point, point: Point) {
+  require area.holds(point), not area.meets(a, b)
+  claim if is_beside(area, a, b) {
+    side(a, b, point) != 0 and (side(a, b, point) > 0) == (side(a, b, area.low) > 0)
   }
 
-  spec low = cell.bounds().low
-  spec high = cell.bounds().high
+  spec low = area.low
+  spec high = area.high
   spec left = Point {
     x: if a.y < b.y { low.x } else { high.x },
     y: if a.x < b.x { high.y } else { low.y },
@@ -163,15 +177,15 @@ proof fn is_no_farther_left(a: Point, b: Point, point: Point, other: Point) {
   claim side(a, b, point) <= side(a, b, other)
 }
 
-proof fn passing_an_end(cell: Cell, a: Point, b: Point, end: Point) {
-  require is_beside(cell, a, b), not cell.meets(a, b), end == a or end == b
-  claim if cell.corner.y <= end.y <= cell.bounds().high.y {
-    a.y != b.y and (end.x < cell.corner.x) == ((side(a, b, cell.corner) < 0) == (a.y < b.y))
+proof fn passing_an_end(area: Bounds, a: Point, b: Point, end: Point) {
+  require area.holds(area.low), is_beside(area, a, b), not area.meets(a, b), end == a or end == b
+  claim if area.low.y <= end.y <= area.high.y {
+    a.y != b.y and (end.x < area.low.x) == ((side(a, b, area.low) < 0) == (a.y < b.y))
   }
 
-  if cell.corner.y <= end.y <= cell.bounds().high.y {
-    spec level = Point { x: cell.corner.x, y: end.y }
-    is_on_the_corners_side(cell, a, b, level)
+  if area.low.y <= end.y <= area.high.y {
+    spec level = Point { x: area.low.x, y: end.y }
+    is_on_the_corners_side(area, a, b, level)
     level_with_an_end(a, b, end, level)
   }
 }

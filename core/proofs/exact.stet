@@ -1,0 +1,93 @@
+// Why the exact test for a rectangle agrees with the one for each of its points.
+
+part of exact
+
+pub proof fn the_verdicts_agree(reserves: [Reserve], area: Bounds, point: Point, reserve: u32) {
+  spec for_area = rectangle_verdict(reserves, area, reserve)
+  spec for_point = verdict(reserves, point, reserve)
+
+  require area.holds(point)
+
+  claim if for_point.is_found { for_area.is_found }
+  claim for_area.is_flagged or for_point == for_area
+
+  if reserve < reserves.size {
+    prove every polygon in reserves[reserve].polygons { agrees(polygon, area, point) } by {
+      a_polygon_agrees(polygon, area, point)
+    }
+  }
+}
+
+spec fn agrees(polygon: Polygon, area: Bounds, point: Point) -> Bool {
+  if is_touched(polygon, area) {
+    counts(polygon, area) or not holds(polygon, point)
+  } else {
+    counts(polygon, area) == holds(polygon, point) and not borders(polygon, point)
+  }
+}
+
+proof fn a_polygon_agrees(polygon: Polygon, area: Bounds, point: Point) {
+  require area.holds(point)
+  claim agrees(polygon, area, point)
+
+  a_ring_is_met_or_missed(polygon.outline, area, point)
+  prove every hole in polygon.holes { meets(hole, area) or is_like_corner(hole, area, point) } by {
+    a_ring_is_met_or_missed(hole, area, point)
+  }
+}
+
+spec fn is_like_corner(ring: [Point], area: Bounds, point: Point) -> Bool {
+  not touches(ring, point) and encloses(ring, point) == encloses(ring, area.low)
+}
+
+proof fn a_ring_is_met_or_missed(ring: [Point], area: Bounds, point: Point) {
+  require area.holds(point)
+  claim meets(ring, area) or is_like_corner(ring, area, point)
+
+  if not meets(ring, area) and not ring.is_empty() {
+    prove every i in 0..ring.size { not is_on_edge(ring[i], after(ring, i), point) } by {
+      laws.only_the_ends_matter(area, ring[i], after(ring, i), point)
+    }
+
+    the_counts_differ_by_the_ends(ring, area, point, ring.size)
+  }
+}
+
+spec fn is_crossed_oddly(ring: [Point], count: Int, point: Point) -> Bool {
+  require count <= ring.size
+
+  range_list(0, count).count(i => crosses_ray(ring[i], after(ring, i), point)) % 2 == 1
+}
+
+proof fn the_counts_differ_by_the_ends(ring: [Point], area: Bounds, point: Point, count: Int) {
+  require area.holds(point), not meets(ring, area), 0 < count <= ring.size
+  decreases count
+  claim (is_crossed_oddly(ring, count, point) != is_crossed_oddly(ring, count, area.low))
+    == (is_between_rays(area, point, ring[0])
+      != is_between_rays(area, point, after(ring, count - 1)))
+
+  laws.only_the_ends_matter(area, ring[count - 1], after(ring, count - 1), point)
+  if count > 1 { the_counts_differ_by_the_ends(ring, area, point, count - 1) }
+}
+
+pub proof fn a_single_point_has_one_verdict(reserves: [Reserve], point: Point, reserve: u32) {
+  spec area = Bounds { low: point, high: point }
+
+  claim rectangle_verdict(reserves, area, reserve) == verdict(reserves, point, reserve)
+
+  if reserve < reserves.size {
+    prove every polygon in reserves[reserve].polygons {
+      counts(polygon, area) == holds(polygon, point)
+        and is_touched(polygon, area) == borders(polygon, point)
+    } by {
+      a_single_point_meets_what_it_touches(polygon.outline, point)
+      prove every hole in polygon.holes { meets(hole, area) == touches(hole, point) } by {
+        a_single_point_meets_what_it_touches(hole, point)
+      }
+    }
+  }
+}
+
+proof fn a_single_point_meets_what_it_touches(ring: [Point], point: Point) {
+  claim meets(ring, Bounds { low: point, high: point }) == touches(ring, point)
+}
