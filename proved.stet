@@ -53,15 +53,15 @@ pub proof fn a_rectangle_agrees_with_its_points(
   rectangle: Rectangle,
   point: Point,
 ) {
-  require is_rectangle_answer(for_rectangle, all, rectangle.bounds())
+  require is_rectangle_answer(for_rectangle, all, rectangle)
   require is_answer(for_point, all, point), rectangle.holds(point)
 
   claim every found in for_rectangle { found.is_on_boundary or for_point.has(found) } by {
-    exact.the_verdicts_agree(all, rectangle.bounds(), point, found.reserve)
+    exact.the_verdicts_agree(all, rectangle, point, found.reserve)
   }
 
   claim every found in for_point { lists.names(for_rectangle, found.reserve) } by {
-    exact.the_verdicts_agree(all, rectangle.bounds(), point, found.reserve)
+    exact.the_verdicts_agree(all, rectangle, point, found.reserve)
   }
 
   lists.a_tidy_list_has_its_verdicts(for_rectangle)
@@ -73,11 +73,13 @@ pub proof fn a_single_point_gets_its_own_answer(
   for_rectangle: [Match],
   for_point: [Match],
   all: [Reserve],
+  rectangle: Rectangle,
   point: Point,
 ) {
   spec area = Bounds { low: point, high: point }
 
-  require is_rectangle_answer(for_rectangle, all, area), is_answer(for_point, all, point)
+  require rectangle.southwest == point, rectangle.northeast == point
+  require is_rectangle_answer(for_rectangle, all, rectangle), is_answer(for_point, all, point)
 
   claim for_rectangle == for_point
 

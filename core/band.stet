@@ -1,16 +1,18 @@
 // The space between two parallel lines that have a path between them. Where long edges slant side
 // by side, it's much narrower than the box around any one of them.
 
-must not panic
-
 import ./geometry { Bounds, Point, side }
+import ./laws { Direction, passes_by }
 
 // The points whose `side` of the line from a to b is between `least` and `most`.
 pub type Band { a: Point, b: Point, least: i128, most: i128 }
 
+pub spec fn Band.holds(self, point: Point) -> Bool { @least <= side(@a, @b, point) <= @most }
+
 // Returns the narrowest band around a path that runs along its longest edge.
 pub fn Band.around(path: [Point]) -> Band {
   require path.size >= 2
+  claim every vertex in path { result.holds(vertex) }
 
   var a = path[0], b = path[1]
   for i in 2..path.size {
@@ -36,4 +38,22 @@ pub fn Band.misses(self, area: Bounds) -> Bool {
   ]
 
   sides.all(corner => corner < @least) or sides.all(corner => corner > @most)
+}
+
+// Whether it passes west of an area that it misses.
+pub spec fn Band.is_west_of(self, area: Bounds) -> Bool { @direction_from(area).x < 0 }
+
+spec fn Band.direction_from(self, area: Bounds) -> Direction {
+  if side(@a, @b, area.low) < @least {
+    Direction { x: @a.y - @b.y, y: @b.x - @a.x }
+  } else {
+    Direction { x: @b.y - @a.y, y: @a.x - @b.x }
+  }
+}
+
+pub proof fn a_band_keeps_an_edge_apart(around: Band, area: Bounds, a: Point, b: Point) {
+  require area.holds(area.low), around.misses(area), around.holds(a), around.holds(b)
+  claim passes_by(area, a, b, around.is_west_of(area))
+
+  laws.a_line_keeps_an_edge_apart(around.direction_from(area), area, a, b)
 }

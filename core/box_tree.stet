@@ -8,19 +8,61 @@ import ./geometry { Bounds }
 
 // The first level is the boxes themselves. A box at level n is around 4^n of them.
 pub type BoxTree { levels: List<List<Bounds>> }
+  claim 1 <= @levels.size <= 28
+  claim every number, level in @levels { is_level(level, number, @levels[0]) }
+
+pub spec fn BoxTree.boxes(self) -> [Bounds] {
+  if @levels.is_empty() { [] } else { @levels[0] }
+}
+
+spec fn is_level(level: [Bounds], number: Size, boxes: [Bounds]) -> Bool {
+  every i, box in boxes {
+    i >> (2 * number) < level.size and level[i >> (2 * number)].covers(box)
+  }
+}
+
+// Whether a box is around all of the tree's from `start` up to `end`.
+pub spec fn BoxTree.are_within(self, start: Int, end: Int, around: Bounds) -> Bool {
+  every i, box in @boxes() {
+    if start <= i < end { around.covers(box) }
+  }
+}
 
 pub fn BoxTree.new(take boxes: List<Bounds>) -> BoxTree {
+  claim result.boxes() == old boxes
+
   var levels: List<List<Bounds>> = [boxes]
-  while levels[levels.size - 1].size > 4 { levels.push(join_fours(levels[levels.size - 1])) }
+  while levels[levels.size - 1].size > 4 {
+    invariant 1 <= levels.size <= 28 and levels[0] == old boxes
+    invariant levels[levels.size - 1].size <= 1 << (56 - 2 * levels.size)
+    invariant every number, level in levels { is_level(level, number, levels[0]) }
+
+    above = join_fours(levels[levels.size - 1])
+    proof levels_stack(above, levels[levels.size - 1], levels.size - 1, levels[0])
+    levels.push(above)
+  }
 
   BoxTree { levels }
 }
 
+proof fn levels_stack(above: [Bounds], level: [Bounds], number: Size, boxes: [Bounds]) {
+  require number < 28, is_level(level, number, boxes), is_level(above, 1, level)
+  claim is_level(above, number + 1, boxes)
+
+  prove every i in 0..boxes.size { i >> (2 * (number + 1)) == (i >> (2 * number)) >> 2 } by {
+    cases number
+  }
+}
+
 fn join_fours(boxes: [Bounds]) -> List<Bounds> {
+  claim result.size == boxes.size.ceil_div(4) and is_level(result, 1, boxes)
+
   List.filled_by(boxes.size.ceil_div(4), i => join_all(boxes.chunk_up_to(i, 4)))
 }
 
 fn join_all(boxes: [Bounds]) -> Bounds {
+  claim every box in boxes { result.covers(box) }
+
   var joined = boxes[0]
   for box in boxes { joined = joined.joined(box) }
 
@@ -30,21 +72,52 @@ fn join_all(boxes: [Bounds]) -> Bounds {
 // Passes over as many boxes from a position on as one test can rule out, and returns the position
 // after them. They're all beyond the same side of the area. There are none if the first overlaps
 // it.
-pub inline fn BoxTree.skip(self, position: Size, area: Bounds) -> Size {
+internal inline fn BoxTree.skip(self, position: Size, area: Bounds) -> Size {
+  proved require position < @boxes().size
+  claim never panics
+  claim result >= position
+  claim result == position or any around: Bounds {
+    not around.overlaps(area) and @are_within(position, result, around)
+  }
+
   // A higher box would start before the position, so a search from there has tried it already.
   highest = min(position.trailing_zeros() / 2, @levels.size - 1)
   for level in reverse 0..highest + 1 {
     number = position >> (2 * level)
+    prove is_level(@levels[level], level, @boxes())
+    proof a_box_has_its_positions(position, level)
+    prove number < @levels[level].size
+    prove @are_within(position, (number + 1) << (2 * level), @levels[level][number])
     if not @levels[level][number].overlaps(area) { return (number + 1) << (2 * level) }
   }
 
   position
 }
 
+proof fn a_box_has_its_positions(position: Size, level: Size) {
+  spec number = position >> (2 * level)
+  spec end = (number + 1) << (2 * level)
+
+  require level < 28
+
+  claim position < end <= position + (1 << 54) by { cases level }
+  claim every i in position..end { i >> (2 * level) == number } by { cases level }
+}
+
 // Returns the position of the first box from `start` up to `end` that overlaps the area.
-pub fn BoxTree.find(self, start: Size, end: Size, area: Bounds) -> Size? {
+internal fn BoxTree.find(self, start: Size, end: Size, area: Bounds) -> Size? {
+  proved require end <= @boxes().size
+  claim never panics
+  claim terminates
+  claim if result is some(found) { start <= found < end }
+  claim every i in start..(result else end) { not @boxes()[i].overlaps(area) }
+
   var position = start
   while position < end {
+    invariant position >= start
+    invariant every i in start..min(position, end) { not @boxes()[i].overlaps(area) }
+    decreases max(end - position, 0)
+
     next = @skip(position, area)
     if next == position { return position }
     position = next

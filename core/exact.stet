@@ -7,6 +7,7 @@ import ./geometry { Bounds, Point, crosses_ray, is_on_edge }
 import ./laws { is_between_rays }
 import ./lists { Match, Verdict, is_tidy }
 import ./outlines { Polygon, Reserve }
+import ./rectangles { Rectangle }
 
 // Whether the matches are in order, with each reserve that holds the point once and no others, and
 // flag just those that have it on a boundary.
@@ -61,9 +62,13 @@ pub proof fn answers_are_unique(a: [Match], b: [Match], reserves: [Reserve], poi
 
 // Whether the matches are in order, with each reserve that a rectangle may be in once and no
 // others, and flag just the doubtful ones.
-pub spec fn is_rectangle_answer(matches: [Match], reserves: [Reserve], area: Bounds) -> Bool {
+pub spec fn is_rectangle_answer(
+  matches: [Match],
+  reserves: [Reserve],
+  rectangle: Rectangle,
+) -> Bool {
   is_tidy(matches) and every reserve: u32 {
-    lists.verdict(matches, reserve) == rectangle_verdict(reserves, area, reserve)
+    lists.verdict(matches, reserve) == rectangle_verdict(reserves, rectangle.bounds(), reserve)
   }
 }
 

@@ -26,6 +26,13 @@ pub fn Bounds.holds(self, point: Point) -> Bool {
   @low.x <= point.x <= @high.x and @low.y <= point.y <= @high.y
 }
 
+pub spec fn Bounds.covers(self, other: Bounds) -> Bool {
+  @low.x <= other.low.x
+    and @low.y <= other.low.y
+    and other.high.x <= @high.x
+    and other.high.y <= @high.y
+}
+
 pub inline fn Bounds.overlaps(self, other: Bounds) -> Bool {
   (@low.x <= other.high.x)
     & (other.low.x <= @high.x)

@@ -204,3 +204,63 @@ pub proof fn is_clear_of(a: Point, b: Point, point: Point) {
     crosses_ray(a, b, point) == ((a.y <= point.y) != (b.y <= point.y))
   }
 }
+
+// Whether an edge misses an area, and is west of its corner wherever the two are level, or else
+// east of it. That's so of every edge that one straight line keeps apart from the area.
+pub spec fn passes_by(area: Bounds, a: Point, b: Point, is_west: Bool) -> Bool {
+  opaque
+
+  not area.meets(a, b)
+    and crosses_ray(a, b, area.low) == (is_west and (a.y <= area.low.y) != (b.y <= area.low.y))
+}
+
+pub proof fn a_box_keeps_an_edge_apart(box: Bounds, area: Bounds, a: Point, b: Point) {
+  require area.holds(area.low), not box.overlaps(area), box.holds(a), box.holds(b)
+  claim passes_by(area, a, b, box.high.x < area.low.x)
+
+  is_clear_of(a, b, area.low)
+}
+
+// A direction on the map, of any length.
+pub spec data Direction { x: Int, y: Int }
+
+// Positive if a point is farther in this direction than another.
+pub spec fn Direction.lead(self, point: Point, x: Int, y: Int) -> Int {
+  @x * (point.x - x) + @y * (point.y - y)
+}
+
+pub spec fn Direction.is_past(self, point: Point, area: Bounds) -> Bool {
+  @lead(point, area.low.x, area.low.y) > 0
+    and @lead(point, area.high.x, area.low.y) > 0
+    and @lead(point, area.high.x, area.high.y) > 0
+    and @lead(point, area.low.x, area.high.y) > 0
+}
+
+pub proof fn a_line_keeps_an_edge_apart(away: Direction, area: Bounds, a: Point, b: Point) {
+  require area.holds(area.low), away.is_past(a, area), away.is_past(b, area)
+  claim passes_by(area, a, b, away.x < 0)
+
+  // The edge is past the area's farthest corner, which is one of the two that `meets` tries.
+  farthest = Point {
+    x: if away.x > 0 { area.high.x } else { area.low.x },
+    y: if away.y > 0 { area.high.y } else { area.low.y },
+  }
+
+  passing_a_point(away, a, b, farthest)
+  prove not area.meets(a, b)
+  passing_a_point(away, a, b, area.low)
+}
+
+// An edge that's past a point in some direction goes by it on that side.
+proof fn passing_a_point(away: Direction, a: Point, b: Point, point: Point) {
+  spec (to_a, to_b) = (away.lead(a, point.x, point.y), away.lead(b, point.x, point.y))
+  spec turn = side(a, b, point)
+
+  require to_a > 0, to_b > 0
+
+  claim if a.y != b.y and min(a.y, b.y) <= point.y <= max(a.y, b.y) {
+    away.x != 0 and turn != 0 and (turn > 0) == ((away.x > 0) == (a.y < b.y))
+  }
+
+  prove away.x * turn == to_a * (b.y - point.y) + to_b * (point.y - a.y)
+}

@@ -60,6 +60,6 @@ fn reach(middle: i32, margin: Int) -> (i32, i32) {
   (i32(middle - below), i32(middle + above))
 }
 
-pub fn Rectangle.bounds(self) -> Bounds { Bounds { low: @southwest, high: @northeast } }
+internal fn Rectangle.bounds(self) -> Bounds { Bounds { low: @southwest, high: @northeast } }
 
 pub spec fn Rectangle.holds(self, point: Point) -> Bool { @bounds().holds(point) }

@@ -3,14 +3,37 @@
 // If a straight line keeps a path apart from the rectangle, then the path can't touch it, and
 // crosses a ray from it an odd number of times just if one edge between its ends would.
 
+part proofs/stretches
+
 import parallel
 import ./band { Band }
 import ./box_tree { BoxTree }
 import ./geometry { Bounds, Point, crosses_ray }
 import ./ids { Span }
+import ./laws { passes_by }
+import ./outlines { count_path, is_ring }
 
 // How a rectangle lies to a ring. If it isn't touching, it's wholly within it or wholly outside.
 pub type Relation = touching | within | outside
+
+// What reading all of a ring's edges gives.
+pub spec fn relation_to(vertices: [Point], ring: Span, area: Bounds) -> Relation {
+  opaque
+
+  last = ring.start + ring.count - 1
+  if path_meets(vertices, ring.start, last, area) { return :touching }
+  if count_path(vertices, ring.start, last, area.low).is_odd { :within } else { :outside }
+}
+
+pub spec fn path_meets(vertices: [Point], first: Int, last: Int, area: Bounds) -> Bool {
+  any at in first..last { edge_meets(vertices, at, area) }
+}
+
+pub spec fn edge_meets(vertices: [Point], at: Int, area: Bounds) -> Bool {
+  opaque
+
+  0 <= at < vertices.size - 1 and area.meets(vertices[at], vertices[at + 1])
+}
 
 // Half as many would add another tenth to the size of a large index.
 const stretch_edges = 16
@@ -22,7 +45,31 @@ const band_edges = band_stretches * stretch_edges
 // around each whole group of `band_stretches`.
 pub type Stretches { boxes: BoxTree, bands: List<Band> }
 
+pub spec fn Stretches.are_around(self, vertices: [Point]) -> Bool {
+  opaque
+
+  vertices.size <= @boxes.boxes().size * stretch_edges
+    and (every number, box in @boxes.boxes() { is_box_around(box, vertices, number) })
+    and every number, around in @bands { is_band_around(around, vertices, number) }
+}
+
+spec fn is_box_around(box: Bounds, vertices: [Point], number: Size) -> Bool {
+  every at in number * stretch_edges..min((number + 1) * stretch_edges + 1, vertices.size) {
+    box.holds(vertices[at])
+  }
+}
+
+spec fn is_band_around(around: Band, vertices: [Point], number: Size) -> Bool {
+  opaque
+
+  every at in number * band_edges..min((number + 1) * band_edges + 1, vertices.size) {
+    around.holds(vertices[at])
+  }
+}
+
 pub fn Stretches.new(vertices: [Point]) -> Stretches {
+  claim result.are_around(vertices)
+
   count = vertices.size.ceil_div(stretch_edges)
   boxes = parallel.filled_by(count, number => box_around(vertices, number))
   band_count = max(vertices.size - 1, 0) / band_edges
@@ -31,17 +78,31 @@ pub fn Stretches.new(vertices: [Point]) -> Stretches {
 }
 
 fn box_around(vertices: [Point], number: Size) -> Bounds {
+  claim is_box_around(result, vertices, number)
+
   first = number * stretch_edges
   Bounds.of_points(vertices[first..min(first + stretch_edges + 1, vertices.size)])
 }
 
 fn band_around(vertices: [Point], number: Size) -> Band {
+  claim is_band_around(result, vertices, number)
+
   Band.around(vertices[number * band_edges..(number + 1) * band_edges + 1])
 }
 
 // Passes over some stretches that one line keeps apart from the area, starting with this one, and
 // returns the number after them. There may be none.
 inline fn Stretches.skip(self, number: Size, area: Bounds) -> Size {
+  proved require number < @boxes.boxes().size and area.holds(area.low)
+  claim never panics
+  claim every vertices: List<Point> {
+    if result > number and @are_around(vertices) {
+      is_apart(vertices, number * stretch_edges, result * stretch_edges, area)
+    }
+  } by {
+    skipped_stretches_are_apart(self, vertices, number, result, area)
+  }
+
   next = @boxes.skip(number, area)
   if next < number + band_stretches
       and number % band_stretches == 0
@@ -55,16 +116,36 @@ inline fn Stretches.skip(self, number: Size, area: Bounds) -> Size {
 
 // The ring's last vertex has to repeat its first.
 internal fn Stretches.relation(self, vertices: [Point], ring: Span, area: Bounds) -> Relation {
+  proved require @are_around(vertices) and area.holds(area.low)
+  proved require ring.count > 0 and ring.start + ring.count <= vertices.size
+  claim never panics
+  claim terminates
+  claim result == relation_to(vertices, ring, area)
+
+  prove vertices.size <= @boxes.boxes().size * stretch_edges
   last = Int(ring.start) + ring.count - 1
   var at = Int(ring.start), is_odd = false
   while at < last {
+    invariant ring.start <= at <= last and not path_meets(vertices, ring.start, at, area)
+    invariant is_odd == count_path(vertices, ring.start, at, area.low).is_odd
+    decreases last - at
+
     number = at / stretch_edges
     skipped_to = @skip(number, area)
     end = min(max(skipped_to, number + 1) * stretch_edges, last)
     if skipped_to > number {
+      proof a_path_apart_is_like_one_edge(vertices, ring.start, at, end, area)
       is_odd = is_odd != crosses_ray(vertices[at], vertices[end], area.low)
     } else {
       for i in at..end {
+        invariant not path_meets(vertices, ring.start, i, area)
+        invariant is_odd == count_path(vertices, ring.start, i, area.low).is_odd
+
+        proof {
+          unfold edge_meets(vertices, i, area)
+          unfold count_path(vertices, ring.start, i + 1, area.low)
+        }
+
         if area.meets(vertices[i], vertices[i + 1]) { return :touching }
         is_odd = is_odd != crosses_ray(vertices[i], vertices[i + 1], area.low)
       }

@@ -2,7 +2,13 @@
 
 part of exact
 
-pub proof fn the_verdicts_agree(reserves: [Reserve], area: Bounds, point: Point, reserve: u32) {
+pub proof fn the_verdicts_agree(
+  reserves: [Reserve],
+  rectangle: Rectangle,
+  point: Point,
+  reserve: u32,
+) {
+  spec area = rectangle.bounds()
   spec for_area = rectangle_verdict(reserves, area, reserve)
   spec for_point = verdict(reserves, point, reserve)
 

@@ -1,0 +1,147 @@
+// Why the edges that are passed over needn't be read.
+
+part of stretches
+
+// Whether every edge between any two of the vertices from `first` to `last` would pass an area on
+// the same side.
+spec fn is_apart(vertices: [Point], first: Int, last: Int, area: Bounds) -> Bool {
+  is_to_one_side(vertices, first, last, area, true)
+    or is_to_one_side(vertices, first, last, area, false)
+}
+
+spec fn is_to_one_side(
+  vertices: [Point],
+  first: Int,
+  last: Int,
+  area: Bounds,
+  is_west: Bool,
+) -> Bool {
+  every i, a in vertices {
+    every j, b in vertices {
+      if first <= i <= j <= last { passes_by(area, a, b, is_west) }
+    }
+  }
+}
+
+proof fn a_boxed_path_is_apart(
+  vertices: [Point],
+  first: Int,
+  last: Int,
+  box: Bounds,
+  area: Bounds,
+) {
+  require area.holds(area.low), not box.overlaps(area)
+  require every at, vertex in vertices {
+    if first <= at <= last { box.holds(vertex) }
+  }
+
+  claim is_apart(vertices, first, last, area)
+
+  prove every i, a in vertices {
+    every j, b in vertices {
+      if first <= i <= j <= last { passes_by(area, a, b, box.high.x < area.low.x) }
+    }
+  } by {
+    laws.a_box_keeps_an_edge_apart(box, area, a, b)
+  }
+}
+
+proof fn a_banded_path_is_apart(vertices: [Point], number: Size, around: Band, area: Bounds) {
+  spec (first, last) = (number * band_edges, (number + 1) * band_edges)
+
+  require area.holds(area.low), around.misses(area), is_band_around(around, vertices, number)
+
+  claim is_apart(vertices, first, last, area)
+
+  unfold is_band_around(around, vertices, number)
+  prove every i, a in vertices {
+    every j, b in vertices {
+      if first <= i <= j <= last { passes_by(area, a, b, around.is_west_of(area)) }
+    }
+  } by {
+    band.a_band_keeps_an_edge_apart(around, area, a, b)
+  }
+}
+
+proof fn skipped_stretches_are_apart(
+  all: Stretches,
+  vertices: [Point],
+  start: Size,
+  end: Size,
+  area: Bounds,
+) {
+  spec (first, last) = (start * stretch_edges, end * stretch_edges)
+  spec are_boxed = any box: Bounds {
+    not box.overlaps(area) and all.boxes.are_within(start, end, box)
+  }
+
+  spec number = start / band_stretches
+
+  require all.are_around(vertices), area.holds(area.low), start < end
+  require are_boxed
+    or (start % band_stretches == 0
+      and end == start + band_stretches
+      and number < all.bands.size
+      and all.bands[number].misses(area))
+
+  claim is_apart(vertices, first, last, area)
+
+  unfold all.are_around(vertices)
+  if not are_boxed {
+    a_banded_path_is_apart(vertices, number, all.bands[number], area)
+  }
+
+  prove every box: Bounds {
+    if not box.overlaps(area) and all.boxes.are_within(start, end, box) {
+      is_apart(vertices, first, last, area)
+    }
+  } by {
+    prove every at, vertex in vertices {
+      if first <= at <= last { box.holds(vertex) }
+    } by {
+      stretch = min(at / stretch_edges, end - 1)
+      prove is_box_around(all.boxes.boxes()[stretch], vertices, stretch)
+      prove box.covers(all.boxes.boxes()[stretch])
+    }
+
+    a_boxed_path_is_apart(vertices, first, last, box, area)
+  }
+}
+
+proof fn a_path_apart_is_like_one_edge(
+  vertices: [Point],
+  start: Size,
+  first: Size,
+  last: Size,
+  area: Bounds,
+) {
+  require start <= first <= last < vertices.size, is_apart(vertices, first, last, area)
+  decreases last
+  claim not path_meets(vertices, first, last, area)
+  claim count_path(vertices, start, last, area.low).is_odd
+    == (count_path(vertices, start, first, area.low).is_odd
+      != crosses_ray(vertices[first], vertices[last], area.low))
+
+  if last > first {
+    a_path_apart_is_like_one_edge(vertices, start, first, last - 1, area)
+    is_west = is_to_one_side(vertices, first, last, area, true)
+    (a, b, c) = (vertices[first], vertices[last - 1], vertices[last])
+    prove passes_by(area, a, b, is_west)
+      and passes_by(area, b, c, is_west)
+      and passes_by(area, a, c, is_west)
+    unfold passes_by(area, a, b, is_west)
+    unfold passes_by(area, b, c, is_west)
+    unfold passes_by(area, a, c, is_west)
+    unfold count_path(vertices, start, last, area.low)
+    unfold edge_meets(vertices, last - 1, area)
+  }
+}
+
+pub proof fn a_ring_is_in_its_box(vertices: [Point], ring: Span, box: Bounds, area: Bounds) {
+  require is_ring(ring, box, vertices), area.holds(area.low), not box.overlaps(area)
+  claim relation_to(vertices, ring, area) == :outside
+
+  last = ring.start + ring.count - 1
+  a_boxed_path_is_apart(vertices, ring.start, last, box, area)
+  a_path_apart_is_like_one_edge(vertices, ring.start, ring.start, last, area)
+}
