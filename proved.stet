@@ -29,6 +29,23 @@ pub fn tag_agrees_with_find(
   tags.at(position) == found
 }
 
+// The same for a rectangle.
+pub fn tag_agrees_with_find_rectangle(
+  all: [Reserve],
+  options: Options,
+  other_options: Options,
+  areas: [Rectangle],
+  position: Size,
+) -> Bool {
+  require position < areas.size
+  claim if succeeds { result }
+
+  tags = Index(all, options).tag_rectangles(areas)
+  found = Index(all, other_options).find_rectangle(areas[position])
+  proof exact.rectangle_answers_are_unique(tags.at(position), found, all, areas[position])
+  tags.at(position) == found
+}
+
 // The rest are mistakes that a user would notice. They're stated without counting crossings, so
 // they can catch a slip in the exact test itself.
 

@@ -4,7 +4,7 @@ pub module
 
 import ./core/answers { Answers }
 import ./core/building
-import ./core/exact { is_answer }
+import ./core/exact { is_answer, is_rectangle_answer }
 import ./core/geometry
 import ./core/ids
 import ./core/lists
@@ -65,11 +65,22 @@ pub fn Index.tag(self, points: [Point]) -> Tags {
 // Returns the reserves that a rectangle may be in, in the order that they were given. Each is
 // doubtful if the rectangle `is_on_boundary`, however slightly, and is otherwise sure.
 pub fn Index.find_rectangle(self, rectangle: Rectangle) -> List<Match> {
+  claim is_rectangle_answer(result, @reserves(), rectangle)
+  claim never panics
+  claim terminates
+
   @contents.find_rectangle(rectangle)
 }
 
 // Finds the reserves of many rectangles at once, on all cores.
 pub fn Index.tag_rectangles(self, areas: [Rectangle]) -> Tags {
+  claim never panics
+  claim terminates
+  claim result.size == areas.size
+  claim every i, area in areas {
+    result.matches(i) is some(matches) and is_rectangle_answer(matches, @reserves(), area)
+  }
+
   Tags { size: areas.size, answers: tagging.tag_rectangles(@contents, areas) }
 }
 

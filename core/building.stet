@@ -3,7 +3,7 @@
 part specs/building, proofs/placing
 
 import parallel
-import ./borders { Borders }
+import ./borders { Borders, a_longer_table_will_do }
 import ./cell_tree { CellTree, Draft, Node, Subtree, leaf_node, max_leaf_size }
 import ./clipping { Clipped, Halves, are_exact }
 import ./counting { Probe }
@@ -113,6 +113,7 @@ pub fn build(reserves: [Reserve], options: Options) -> Contents fails TooLarge {
   }
 
   proof the_index_is_exact(tables, tree, given, tiles, moves)
+  proof a_longer_table_will_do(borders, given.vertices, given.lists, table, reserves)
   Contents(tree, outlines.vertices, table, all_runs, borders, proof_only(tables))
 }
 

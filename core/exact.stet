@@ -96,3 +96,15 @@ pub spec fn is_touched(polygon: Polygon, area: Bounds) -> Bool {
 pub spec fn meets(ring: [Point], area: Bounds) -> Bool {
   any i in 0..ring.size { area.meets(ring[i], after(ring, i)) }
 }
+
+pub proof fn rectangle_answers_are_unique(
+  a: [Match],
+  b: [Match],
+  reserves: [Reserve],
+  rectangle: Rectangle,
+) {
+  require is_rectangle_answer(a, reserves, rectangle), is_rectangle_answer(b, reserves, rectangle)
+  claim a == b
+
+  lists.a_tidy_list_has_its_verdicts(a)
+}

@@ -5,7 +5,7 @@ part proofs/lookup
 import ./borders { Borders }
 import ./building { Options }
 import ./cell_tree { CellTree, Place }
-import ./exact { is_answer }
+import ./exact { is_answer, is_rectangle_answer }
 import ./geometry { Cell, Point, Scale }
 import ./laws
 import ./leaves { Tables }
@@ -30,6 +30,7 @@ pub type Contents {
 }
   // Each leaf gives the exact answers, from few edges that all pass through its cell.
   claim @tables().is_exact(@tree)
+  claim @borders.are_exact(@vertices, @lists, @given)
 
 internal fn Contents.new(
   take tree: CellTree,
@@ -41,6 +42,7 @@ internal fn Contents.new(
 ) -> Contents {
   proved require tables.is_exact(tree) and tables.root_scale == tree.root.scale
   proved require tables.vertices == vertices and tables.lists == table and tables.runs == all_runs
+  proved require borders.are_exact(vertices, table, tables.given)
   proved require tables.given.size <= u32.max_value()
   claim result.given == tables.given and result.options == tables.options
 
@@ -203,5 +205,9 @@ fn Contents.find_listed(self, leaf: Listed, cell: Cell, point: Point) -> List<Ma
 }
 
 pub fn Contents.find_rectangle(self, rectangle: Rectangle) -> List<Match> {
+  claim never panics
+  claim is_rectangle_answer(result, @given, rectangle)
+
+  proof { unfold @borders.are_exact(@vertices, @lists, @given) }
   @borders.find(@vertices, @lists, rectangle.bounds())
 }

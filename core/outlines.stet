@@ -1,6 +1,6 @@
 // Reserves as callers give them, and the flat form in which an index keeps them.
 
-part specs/outlines, specs/shapes, proofs/copying
+part specs/outlines, specs/shapes, proofs/copying, proofs/relations
 
 import parallel
 import ./counting { no_crossings, plus }
@@ -12,6 +12,7 @@ import ./lists { Match, NewLists, Verdict, are_owners, owns }
 import ./moving { Move }
 import ./runs { Crossings }
 import ./sides { row_size }
+import ./stretches { Relation, edge_meets, path_meets, relation_to }
 
 // Each ring is closed for you, may go in either direction, and may repeat its first point at its
 // end.
@@ -44,6 +45,7 @@ const batch_size = 256
 
 pub fn Outlines.new(reserves: [Reserve]) -> Outlines fails TooLarge {
   claim if succeeds { result.given == reserves and result.is_valid() }
+  claim if succeeds { result.answers_rectangles() }
 
   var table = lists.new_table(reserves.size)
   listings = list_all(reserves)
@@ -57,6 +59,7 @@ pub fn Outlines.new(reserves: [Reserve]) -> Outlines fails TooLarge {
   Copied { shapes, rings } = copy_all(plans, reserves, edit vertices)
   outlines = Outlines { shapes, rings, vertices, lists: table, given: proof_only(reserves) }
   proof the_outlines_are_valid(outlines, plans, listings)
+  proof the_outlines_answer_rectangles(outlines, plans, listings)
   outlines
 }
 

@@ -10,7 +10,7 @@ import parallel
 import cpu/simd512
 import ./answers { Answers, OwnLists, Word }
 import ./counting { no_crossings }
-import ./exact { is_answer }
+import ./exact { is_answer, is_rectangle_answer }
 import ./geometry { Point }
 import ./group { Chosen, Each, GroupSize, group_size }
 import ./ids { Span }
@@ -30,16 +30,38 @@ const part_count = 16
 const min_part_bits = 12
 
 // Divides some observations into parts of 2^n each. Returns n, and where the parts start and end.
-inline fn divide(count: Size) -> (Size, List<Int>) {
+fn divide(count: Size) -> (Size, List<Int>) {
+  claim result.0 <= answers.max_part_bits
+  claim every part in 0..result.1.size - 1 {
+    every i in result.1[part]..result.1[part + 1] { i >> result.0 == part }
+  }
+
   bits = (count / part_count / 2).bit_width().clamp(min_part_bits, answers.max_part_bits)
   (bits, List.filled_by(count.ceil_div(1 << bits) + 1, part => min(part << bits, count)))
 }
 
 pub fn tag_rectangles(contents: Contents, areas: [Rectangle]) -> Answers {
+  claim never panics
+  claim result.size() == areas.size
+  claim every i, area in areas {
+    result.list(i) is some(list) and is_rectangle_answer(list, contents.given, area)
+  }
+
   (part_bits, bounds) = divide(areas.size)
   var words = List.filled(areas.size, Word(0))
+  spec var made: List<OwnLists> = []
   parts = parallel.map_parts(edit words, bounds, (part, edit part_words) => {
-    tag_each(contents, areas[bounds[part]..bounds[part + 1]], edit part_words)
+    invariant made.size == part
+    invariant every i in 0..bounds[part] {
+      i >> part_bits < part
+        and made[i >> part_bits].list(words[i], []) is some(list)
+        and is_rectangle_answer(list, contents.given, areas[i])
+    }
+
+    prove every i in bounds[part]..bounds[part + 1] { i >> part_bits == part }
+    own = tag_each(contents, areas[bounds[part]..bounds[part + 1]], edit part_words)
+    spec made = made + [own]
+    own
   })
 
   Answers(words, part_bits, [], parts)
@@ -47,9 +69,25 @@ pub fn tag_rectangles(contents: Contents, areas: [Rectangle]) -> Answers {
 
 fn tag_each(contents: Contents, areas: [Rectangle], edit words: [Word]) -> OwnLists {
   require words.size == areas.size
+  proved require areas.size <= 1 << answers.max_part_bits
+  claim never panics
+  claim every i, area in areas {
+    result.list(words[i], []) is some(list) and is_rectangle_answer(list, contents.given, area)
+  }
 
   var own = OwnLists()
-  for i, area in areas { words[i] = own.add(contents.find_rectangle(area)) }
+  for i, area in areas {
+    invariant own.count() <= i
+    invariant every k in 0..i {
+      own.list(words[k], []) is some(list) and is_rectangle_answer(list, contents.given, areas[k])
+    }
+
+    spec before = own
+    words[i] = own.add(contents.find_rectangle(area))
+    prove every k in 0..i { own.list(words[k], []) == before.list(words[k], []) } by {
+      answers.a_word_is_kept(own, before, words[k], [])
+    }
+  }
 
   own
 }
@@ -77,6 +115,7 @@ pub fn tag(contents: Contents, points: [Point]) -> Answers {
         and is_answer(list, contents.given, points[i])
     }
 
+    prove every i in bounds[part]..bounds[part + 1] { i >> part_bits == part }
     own = tag_and_adopt(
       contents,
       points[bounds[part]..bounds[part + 1]],

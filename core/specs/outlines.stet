@@ -104,6 +104,43 @@ pub spec fn Outlines.verdict(self, shapes: [Shape], point: Point, reserve: u32) 
   }
 }
 
+// Whether the shapes give the exact answer for each rectangle too.
+pub spec fn Outlines.answers_rectangles(self) -> Bool {
+  opaque
+
+  every area: Bounds {
+    every reserve: u32 {
+      @rectangle_verdict(area, reserve) == exact.rectangle_verdict(@given, area, reserve)
+    }
+  }
+}
+
+pub spec fn Outlines.rectangle_verdict(self, area: Bounds, reserve: u32) -> Verdict {
+  opaque
+
+  Verdict {
+    is_found: any shape in @shapes { @relation(shape, area, reserve) != :outside },
+    is_flagged: any shape in @shapes { @relation(shape, area, reserve) == :touching },
+  }
+}
+
+// A rectangle is outside a shape that doesn't count for it, or that isn't this reserve's.
+pub spec fn Outlines.relation(self, shape: Shape, area: Bounds, reserve: u32) -> Relation {
+  opaque
+
+  outline = relation_to(@vertices, @ring(shape, 0), area)
+  if outline == :outside or not owns(@lists, shape.reserves, reserve) { return :outside }
+  if @has_hole(shape, area, :within) { return :outside }
+  if @has_hole(shape, area, :touching) { :touching } else { outline }
+}
+
+// Whether a rectangle has this relation to any of a shape's holes.
+pub spec fn Outlines.has_hole(self, shape: Shape, area: Bounds, relation: Relation) -> Bool {
+  any number in 1..shape.rings.count {
+    relation_to(@vertices, @ring(shape, number), area) == relation
+  }
+}
+
 // A shape has no point that's out of its bounds.
 pub proof fn a_shape_is_in_its_bounds(
   outlines: Outlines,
