@@ -67,6 +67,8 @@ pub spec fn is_rectangle_answer(
   reserves: [Reserve],
   rectangle: Rectangle,
 ) -> Bool {
+  opaque
+
   is_tidy(matches) and every reserve: u32 {
     lists.verdict(matches, reserve) == rectangle_verdict(reserves, rectangle.bounds(), reserve)
   }

@@ -31,9 +31,11 @@ const min_part_bits = 12
 
 // Divides some observations into parts of 2^n each. Returns n, and where the parts start and end.
 fn divide(count: Size) -> (Size, List<Int>) {
-  claim result.0 <= answers.max_part_bits
+  claim result.0 <= answers.max_part_bits and result.1.first() == 0 and result.1.last() == count
   claim every part in 0..result.1.size - 1 {
-    every i in result.1[part]..result.1[part + 1] { i >> result.0 == part }
+    (start, end) = (result.1[part], result.1[part + 1])
+    0 <= start <= end <= min(start + (1 << answers.max_part_bits), count)
+      and every i in start..end { i >> result.0 == part }
   }
 
   bits = (count / part_count / 2).bit_width().clamp(min_part_bits, answers.max_part_bits)
@@ -53,16 +55,30 @@ pub fn tag_rectangles(contents: Contents, areas: [Rectangle]) -> Answers {
   parts = parallel.map_parts(edit words, bounds, (part, edit part_words) => {
     invariant made.size == part
     invariant every i in 0..bounds[part] {
-      i >> part_bits < part
-        and made[i >> part_bits].list(words[i], []) is some(list)
-        and is_rectangle_answer(list, contents.given, areas[i])
+      i >> part_bits < part and is_rectangle_tag(words[i], made[i >> part_bits], contents, areas[i])
     }
 
     prove every i in bounds[part]..bounds[part + 1] { i >> part_bits == part }
     own = tag_each(contents, areas[bounds[part]..bounds[part + 1]], edit part_words)
     spec made = made + [own]
+    prove every i in bounds[part]..bounds[part + 1] {
+      is_rectangle_tag(part_words[i - bounds[part]], own, contents, areas[i])
+    }
+
     own
   })
+
+  // These keep the proof quick and steady.
+  proof {
+    prove parts == made
+    prove every i, area in areas {
+      i >> part_bits < parts.size
+        and parts[i >> part_bits].list(words[i], []) is some(list)
+        and is_rectangle_answer(list, contents.given, area)
+    } by {
+      unfold is_rectangle_tag(words[i], made[i >> part_bits], contents, area)
+    }
+  }
 
   Answers(words, part_bits, [], parts)
 }
@@ -71,9 +87,7 @@ fn tag_each(contents: Contents, areas: [Rectangle], edit words: [Word]) -> OwnLi
   require words.size == areas.size
   proved require areas.size <= 1 << answers.max_part_bits
   claim never panics
-  claim every i, area in areas {
-    result.list(words[i], []) is some(list) and is_rectangle_answer(list, contents.given, area)
-  }
+  claim every i, area in areas { is_rectangle_tag(words[i], result, contents, area) }
 
   var own = OwnLists()
   for i, area in areas {
@@ -111,8 +125,7 @@ pub fn tag(contents: Contents, points: [Point]) -> Answers {
     invariant made.size == part
     invariant every i in 0..bounds[part] {
       i >> part_bits < part
-        and made[i >> part_bits].list(words[i], shared) is some(list)
-        and is_answer(list, contents.given, points[i])
+        and is_final_tag(words[i], made[i >> part_bits], shared, contents, points[i])
     }
 
     prove every i in bounds[part]..bounds[part + 1] { i >> part_bits == part }
@@ -123,8 +136,24 @@ pub fn tag(contents: Contents, points: [Point]) -> Answers {
       edit part_words,
     )
     spec made = made + [own]
+    prove every i in bounds[part]..bounds[part + 1] {
+      is_final_tag(part_words[i - bounds[part]], own, shared, contents, points[i])
+    }
+
     own
   })
+
+  // These keep the proof quick and steady.
+  proof {
+    prove parts == made
+    prove every i, point in points {
+      i >> part_bits < parts.size
+        and parts[i >> part_bits].list(words[i], shared) is some(list)
+        and is_answer(list, contents.given, point)
+    } by {
+      unfold is_final_tag(words[i], made[i >> part_bits], shared, contents, point)
+    }
+  }
 
   Answers(words, part_bits, if copies_table { contents.lists } else { [] }, parts)
 }
@@ -139,8 +168,7 @@ fn tag_and_adopt(
   proved require points.size <= 1 << answers.max_part_bits
   claim never panics
   claim every i, point in points {
-    result.list(words[i], if copies_table { contents.lists } else { [] }) is some(list)
-      and is_answer(list, contents.given, point)
+    is_final_tag(words[i], result, if copies_table { contents.lists } else { [] }, contents, point)
   }
 
   var own = tag_part(contents, points, edit words)
