@@ -51,11 +51,7 @@ internal fn Borders.new(outlines: Outlines) -> Borders fails TooLarge {
     invariant borders.size == i and every hole in holes { hole.is_sound(outlines.vertices) }
     invariant every k in 0..i { borders[k].is_of(outlines.shapes[k], outlines, holes) }
 
-    spec earlier = holes
     borders.push(border_of(shape, outlines, edit holes))
-    prove every k in 0..i { borders[k].is_of(outlines.shapes[k], outlines, holes) } by {
-      a_border_is_kept(borders[k], outlines.shapes[k], outlines, earlier, holes)
-    }
   }
 
   borders.sort_by_int(border => sort_key(border.bounds))
@@ -72,24 +68,15 @@ fn border_of(shape: Shape, outlines: Outlines, edit all_holes: List<Hole>) -> Bo
   proved require every hole in all_holes { hole.is_sound(outlines.vertices) }
   claim (old all_holes).is_prefix_of(all_holes)
   claim every hole in all_holes { hole.is_sound(outlines.vertices) }
-  claim if succeeds { result.is_of(shape, outlines, all_holes) } by {
-    unfold result.is_of(shape, outlines, all_holes)
-  }
+  claim if succeeds { result.is_of(shape, outlines, all_holes) }
 
-  proof { unfold outlines.has_shape(shape) }
   rings = shape.rings.of(outlines.rings)
   var holes = rings[1..].map(ring => Hole(ring, outlines.vertices))
   prove every i, hole in holes { hole.ring == outlines.ring(shape, i + 1) }
-  prove every number in 1..shape.rings.count {
-    holes[number - 1].ring == outlines.ring(shape, number)
-  }
 
-  prove every hole in holes { hole.is_sound(outlines.vertices) }
   holes.sort_by_int(hole => sort_key(hole.bounds))
-  prove are_holes_of(holes, shape, outlines)
   span = Span(all_holes.size, holes.size)
   all_holes.extend(holes)
-  prove all_holes[span.start..span.start + span.count] == holes
   Border { bounds: shape.bounds, outline: rings[0], holes: span, reserves: shape.reserves }
 }
 
@@ -113,7 +100,6 @@ internal fn Borders.find(self, vertices: [Point], table: [Match], area: Bounds) 
 
   var matches = List<Match>(), next = 0
   while @border_boxes.find(next, @borders.size, area) is some(position) {
-    invariant 0 <= next <= @borders.size
     invariant every reserve: u32 {
       lists.verdict(matches, reserve) == @verdict(next, vertices, table, area, reserve)
     }
@@ -140,7 +126,6 @@ fn Borders.relation(self, vertices: [Point], border: Border, area: Bounds) -> Re
   claim terminates
   claim result == @exact_relation(vertices, border, area)
 
-  proof { unfold @exact_relation(vertices, border, area) }
   prove every i, hole in @holes {
     @hole_boxes.boxes()[i].overlaps(area) or relation_to(vertices, hole.ring, area) == :outside
   } by {

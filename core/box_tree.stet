@@ -33,9 +33,7 @@ pub fn BoxTree.new(take boxes: List<Bounds>) -> BoxTree {
 
   var levels: List<List<Bounds>> = [boxes]
   while levels[levels.size - 1].size > 4 {
-    invariant 1 <= levels.size <= 28 and levels[0] == old boxes
     invariant levels[levels.size - 1].size <= 1 << (56 - 2 * levels.size)
-    invariant every number, level in levels { is_level(level, number, levels[0]) }
 
     above = join_fours(levels[levels.size - 1])
     proof levels_stack(above, levels[levels.size - 1], levels.size - 1, levels[0])
@@ -48,10 +46,6 @@ pub fn BoxTree.new(take boxes: List<Bounds>) -> BoxTree {
 proof fn levels_stack(above: [Bounds], level: [Bounds], number: Size, boxes: [Bounds]) {
   require number < 28, is_level(level, number, boxes), is_level(above, 1, level)
   claim is_level(above, number + 1, boxes)
-
-  prove every i in 0..boxes.size { i >> (2 * (number + 1)) == (i >> (2 * number)) >> 2 } by {
-    cases number
-  }
 }
 
 fn join_fours(boxes: [Bounds]) -> List<Bounds> {
@@ -84,10 +78,7 @@ internal inline fn BoxTree.skip(self, position: Size, area: Bounds) -> Size {
   highest = min(position.trailing_zeros() / 2, @levels.size - 1)
   for level in reverse 0..highest + 1 {
     number = position >> (2 * level)
-    prove is_level(@levels[level], level, @boxes())
     proof a_box_has_its_positions(position, level)
-    prove number < @levels[level].size
-    prove @are_within(position, (number + 1) << (2 * level), @levels[level][number])
     if not @levels[level][number].overlaps(area) { return (number + 1) << (2 * level) }
   }
 
@@ -100,8 +91,8 @@ proof fn a_box_has_its_positions(position: Size, level: Size) {
 
   require level < 28
 
-  claim position < end <= position + (1 << 54) by { cases level }
-  claim every i in position..end { i >> (2 * level) == number } by { cases level }
+  claim position < end <= position + (1 << 54)
+  claim every i in position..end { i >> (2 * level) == number }
 }
 
 // Returns the position of the first box from `start` up to `end` that overlaps the area.
@@ -114,7 +105,6 @@ internal fn BoxTree.find(self, start: Size, end: Size, area: Bounds) -> Size? {
 
   var position = start
   while position < end {
-    invariant position >= start
     invariant every i in start..min(position, end) { not @boxes()[i].overlaps(area) }
     decreases max(end - position, 0)
 

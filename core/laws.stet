@@ -217,8 +217,6 @@ pub spec fn passes_by(area: Bounds, a: Point, b: Point, is_west: Bool) -> Bool {
 pub proof fn a_box_keeps_an_edge_apart(box: Bounds, area: Bounds, a: Point, b: Point) {
   require area.holds(area.low), not box.overlaps(area), box.holds(a), box.holds(b)
   claim passes_by(area, a, b, box.high.x < area.low.x)
-
-  is_clear_of(a, b, area.low)
 }
 
 // A direction on the map, of any length.

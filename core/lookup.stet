@@ -208,6 +208,5 @@ pub fn Contents.find_rectangle(self, rectangle: Rectangle) -> List<Match> {
   claim never panics
   claim is_rectangle_answer(result, @given, rectangle)
 
-  proof { unfold @borders.are_exact(@vertices, @lists, @given) }
   @borders.find(@vertices, @lists, rectangle.bounds())
 }

@@ -122,11 +122,12 @@ internal fn Stretches.relation(self, vertices: [Point], ring: Span, area: Bounds
   claim terminates
   claim result == relation_to(vertices, ring, area)
 
-  prove vertices.size <= @boxes.boxes().size * stretch_edges
   last = Int(ring.start) + ring.count - 1
   var at = Int(ring.start), is_odd = false
   while at < last {
     invariant ring.start <= at <= last and not path_meets(vertices, ring.start, at, area)
+
+    // The count is that of every edge so far, whether or not it was read.
     invariant is_odd == count_path(vertices, ring.start, at, area.low).is_odd
     decreases last - at
 
@@ -141,10 +142,7 @@ internal fn Stretches.relation(self, vertices: [Point], ring: Span, area: Bounds
         invariant not path_meets(vertices, ring.start, i, area)
         invariant is_odd == count_path(vertices, ring.start, i, area.low).is_odd
 
-        proof {
-          unfold edge_meets(vertices, i, area)
-          unfold count_path(vertices, ring.start, i + 1, area.low)
-        }
+        proof { unfold edge_meets(vertices, i, area) }
 
         if area.meets(vertices[i], vertices[i + 1]) { return :touching }
         is_odd = is_odd != crosses_ray(vertices[i], vertices[i + 1], area.low)

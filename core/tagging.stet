@@ -53,6 +53,7 @@ pub fn tag_rectangles(contents: Contents, areas: [Rectangle]) -> Answers {
   var words = List.filled(areas.size, Word(0))
   spec var made: List<OwnLists> = []
   parts = parallel.map_parts(edit words, bounds, (part, edit part_words) => {
+    // Each word of the earlier parts stands for its answer, in its own part's lists.
     invariant made.size == part
     invariant every i in 0..bounds[part] {
       i >> part_bits < part and is_rectangle_tag(words[i], made[i >> part_bits], contents, areas[i])
@@ -98,9 +99,7 @@ fn tag_each(contents: Contents, areas: [Rectangle], edit words: [Word]) -> OwnLi
 
     spec before = own
     words[i] = own.add(contents.find_rectangle(area))
-    prove every k in 0..i { own.list(words[k], []) == before.list(words[k], []) } by {
-      answers.a_word_is_kept(own, before, words[k], [])
-    }
+    prove every k in 0..i { own.list(words[k], []) == before.list(words[k], []) }
   }
 
   own
@@ -122,6 +121,7 @@ pub fn tag(contents: Contents, points: [Point]) -> Answers {
   spec shared = if copies_table { contents.lists } else { [] }
   spec var made: List<OwnLists> = []
   parts = parallel.map_parts(edit words, bounds, (part, edit part_words) => {
+    // Each word of the earlier parts stands for its answer, in its own part's lists.
     invariant made.size == part
     invariant every i in 0..bounds[part] {
       i >> part_bits < part

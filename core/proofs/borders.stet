@@ -2,20 +2,6 @@
 
 part of borders
 
-proof fn a_border_is_kept(
-  border: Border,
-  shape: Shape,
-  outlines: Outlines,
-  holes: [Hole],
-  more: [Hole],
-) {
-  require border.is_of(shape, outlines, holes), holes.is_prefix_of(more)
-  claim border.is_of(shape, outlines, more)
-
-  (start, end) = (border.holes.start, border.holes.start + border.holes.count)
-  prove more[start..end] == holes[start..end]
-}
-
 proof fn a_border_is_its_shape(
   all: Borders,
   border: Border,
@@ -31,14 +17,6 @@ proof fn a_border_is_its_shape(
     } else {
       :outside
     }
-
-  (start, end) = (border.holes.start, border.holes.start + border.holes.count)
-  unfold border.is_of(shape, outlines, all.holes)
-  unfold are_holes_of(all.holes[start..end], shape, outlines)
-  prove every relation: Relation {
-    outlines.has_hole(shape, area, relation)
-      == all.has_hole(start, end, outlines.vertices, area, relation)
-  }
 }
 
 proof fn the_borders_are_exact(all: Borders, outlines: Outlines) {
@@ -56,14 +34,12 @@ proof fn the_borders_are_exact(all: Borders, outlines: Outlines) {
 
   claim all.are_exact(vertices, table, outlines.given)
 
-  prove all.are_sound(vertices, table)
   prove every area: Bounds {
     every reserve: u32 {
       all.verdict(all.borders.size, vertices, table, area, reserve)
         == outlines.rectangle_verdict(area, reserve)
     }
   } by {
-    unfold outlines.rectangle_verdict(area, reserve)
     prove every border in all.borders {
       every shape in outlines.shapes {
         if border.is_of(shape, outlines, all.holes) {
@@ -92,12 +68,9 @@ pub proof fn a_longer_table_will_do(
   require all.are_exact(vertices, table, given), table.is_prefix_of(longer)
   claim all.are_exact(vertices, longer, given)
 
-  unfold all.are_exact(vertices, table, given)
   prove every border in all.borders {
     is_list(longer, border.reserves) and every reserve: u32 {
       owns(longer, border.reserves, reserve) == owns(table, border.reserves, reserve)
     }
-  } by {
-    lists.a_list_is_kept(table, longer, border.reserves)
   }
 }

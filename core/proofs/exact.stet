@@ -37,9 +37,7 @@ proof fn a_polygon_agrees(polygon: Polygon, area: Bounds, point: Point) {
   claim agrees(polygon, area, point)
 
   a_ring_is_met_or_missed(polygon.outline, area, point)
-  prove every hole in polygon.holes { meets(hole, area) or is_like_corner(hole, area, point) } by {
-    a_ring_is_met_or_missed(hole, area, point)
-  }
+  prove every hole in polygon.holes { meets(hole, area) or is_like_corner(hole, area, point) }
 }
 
 spec fn is_like_corner(ring: [Point], area: Bounds, point: Point) -> Bool {
@@ -85,15 +83,6 @@ pub proof fn a_single_point_has_one_verdict(reserves: [Reserve], point: Point, r
     prove every polygon in reserves[reserve].polygons {
       counts(polygon, area) == holds(polygon, point)
         and is_touched(polygon, area) == borders(polygon, point)
-    } by {
-      a_single_point_meets_what_it_touches(polygon.outline, point)
-      prove every hole in polygon.holes { meets(hole, area) == touches(hole, point) } by {
-        a_single_point_meets_what_it_touches(hole, point)
-      }
     }
   }
-}
-
-proof fn a_single_point_meets_what_it_touches(ring: [Point], point: Point) {
-  claim meets(ring, Bounds { low: point, high: point }) == touches(ring, point)
 }

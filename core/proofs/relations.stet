@@ -23,9 +23,6 @@ proof fn a_closed_path_has_its_relation(
   a_closed_path_is_its_ring(vertices, span.start, ring, area.low)
   prove every i in 0..span.count - 1 {
     edge_meets(vertices, span.start + i, area) == area.meets(ring[i], exact.after(ring, i))
-  } by {
-    prove vertices[span.start + i] == closed(ring)[i] == ring[i]
-    prove vertices[span.start + i + 1] == closed(ring)[i + 1] == exact.after(ring, i)
   }
 
   prove path_meets(vertices, span.start, span.start + span.count - 1, area)
@@ -55,8 +52,6 @@ proof fn a_copy_has_its_relation(
   claim outlines.relation(shape, area, reserve)
     == if lists.names(plan.owners, reserve) { polygon_relation(polygon, area) } else { :outside }
 
-  unfold plan.is_right(outlines.given)
-  unfold outlines.window().has_copy(shape, plan, outlines.given)
   rings = all_rings(polygon)
   the_rings_are_the_polygons(polygon, polygon.holes.size + 1)
   prove every number in 0..rings.size {
@@ -71,16 +66,13 @@ proof fn a_copy_has_its_relation(
     )
   }
 
-  prove exact_relation([], area) == :outside
   prove relation_to(outlines.vertices, outlines.ring(shape, 0), area)
     == exact_relation(polygon.outline, area)
   prove outlines.has_hole(shape, area, :within)
     == any hole in polygon.holes { exact_relation(hole, area) == :within }
   prove outlines.has_hole(shape, area, :touching)
     == any hole in polygon.holes { exact_relation(hole, area) == :touching }
-  prove owns(outlines.lists, shape.reserves, reserve) == lists.names(plan.owners, reserve)
   the_rings_decide(polygon, area)
-  unfold outlines.relation(shape, area, reserve)
 }
 
 proof fn the_rings_decide(polygon: Polygon, area: Bounds) {
@@ -131,13 +123,6 @@ proof fn the_outlines_answer_rectangles(outlines: Outlines, plans: [Plan], listi
     }
 
     the_plans_have_the_polygons(plans, listings, reserves, reserve)
-    polygons = if reserve < reserves.size { reserves[reserve].polygons } else { [] }
-    prove exact.rectangle_verdict(reserves, area, reserve) == Verdict {
-      is_found: any polygon in polygons { polygon_relation(polygon, area) != :outside },
-      is_flagged: any polygon in polygons { polygon_relation(polygon, area) == :touching },
-    }
-
-    unfold outlines.rectangle_verdict(area, reserve)
   }
 }
 

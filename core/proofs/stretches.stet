@@ -42,6 +42,7 @@ proof fn a_boxed_path_is_apart(
       if first <= i <= j <= last { passes_by(area, a, b, box.high.x < area.low.x) }
     }
   } by {
+    // One of the box's sides is the line between them.
     laws.a_box_keeps_an_edge_apart(box, area, a, b)
   }
 }
@@ -53,7 +54,6 @@ proof fn a_banded_path_is_apart(vertices: [Point], number: Size, around: Band, a
 
   claim is_apart(vertices, first, last, area)
 
-  unfold is_band_around(around, vertices, number)
   prove every i, a in vertices {
     every j, b in vertices {
       if first <= i <= j <= last { passes_by(area, a, b, around.is_west_of(area)) }
@@ -101,9 +101,9 @@ proof fn skipped_stretches_are_apart(
     } by {
       stretch = min(at / stretch_edges, end - 1)
       prove is_box_around(all.boxes.boxes()[stretch], vertices, stretch)
-      prove box.covers(all.boxes.boxes()[stretch])
     }
 
+    // A box around the stretches' boxes is around their whole path.
     a_boxed_path_is_apart(vertices, first, last, box, area)
   }
 }
@@ -129,11 +129,6 @@ proof fn a_path_apart_is_like_one_edge(
     prove passes_by(area, a, b, is_west)
       and passes_by(area, b, c, is_west)
       and passes_by(area, a, c, is_west)
-    unfold passes_by(area, a, b, is_west)
-    unfold passes_by(area, b, c, is_west)
-    unfold passes_by(area, a, c, is_west)
-    unfold count_path(vertices, start, last, area.low)
-    unfold edge_meets(vertices, last - 1, area)
   }
 }
 
