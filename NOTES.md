@@ -21,7 +21,6 @@ None.
 - A ring that crosses itself encloses the points from which a ray crosses it an odd number of times.
 - A ring with no area, such as a single point or a line, is all boundary. An empty ring encloses nothing.
 - A rectangle runs along the axes, and includes its sides and everything between them, not just whole-number points. It may have no width or no height.
-- Corners in the wrong order, or a negative margin, are refused with a failure. A margin that would pass the range of coordinates is cut off there.
 - A polygon counts for a rectangle unless the rectangle is wholly outside its outline, or wholly within a single hole, without touching that ring. So it counts for one that takes two overlapping holes to cover, though it holds none of its points.
 - A reserve is left out if none of its polygons counts, doubtful if the rectangle touches any ring of one that counts, and otherwise sure.
 - Building has no limit on memory. README.md warns of the maps that need a lot, and names the options that help.

@@ -1,5 +1,5 @@
 # reserves
-Says which overlapping reserves contain a point, exactly, and fast enough to tag tens of millions of field observations in a second. It uses no files and no network.
+Says which overlapping reserves contain a point, exactly, and fast enough to tag tens of millions of field observations in a second. For an inexact position, it says which reserves are sure and which are doubtful. It uses no files and no network.
 
 Add it to a Stet program with `stet add PATH/TO/THIS/FOLDER field/reserves`, and then:
 
@@ -37,10 +37,71 @@ Point 0 is in the village, which is a hole, so it's in no reserve. demo/main.ste
 
 Coordinates are any i32s on a flat map, such as degrees times 10,000,000. Cut a reserve that crosses the 180th meridian into two polygons. A ring may go either way round, and needn't repeat its first point. NOTES.md says what tangled rings and overlapping holes mean.
 
+## Inexact positions
+A GPS fix has an error, and many records give only a grid square. Look those up as rectangles, in the same index. A reserve is **doubtful** if the rectangle `is_on_boundary`, however slightly, and otherwise it's **sure**: all of the rectangle is inside it. NOTES.md has the exact rule.
+
+```stet
+import field/reserves { Index, Point, Rectangle, Reserve }
+
+fn at(x: i32, y: i32) -> Point { Point { x, y } }
+
+fn main() {
+  marsh = Reserve([at(0, 0), at(24, 0), at(24, 12), at(0, 12)])
+  ridge = Reserve([at(14, 6), at(30, 0), at(30, 12)])
+  index = Index([marsh, ridge])
+
+  for (animal, fix, error) in [("otter", at(2, 2), -1), ("lynx", at(23, 6), 1)] {
+    area = Rectangle.around(fix, error, error) catch reason {
+      Console.print("{animal}: skipped, as {reason}")
+      continue
+    }
+
+    for found in index.find_rectangle(area) {
+      verdict = if found.is_on_boundary { "doubtful" } else { "sure" }
+      Console.print("{animal}: reserve {found.reserve} is {verdict}")
+    }
+  }
+}
+```
+```text
+otter: skipped, as a margin is negative
+lynx: reserve 0 is doubtful
+lynx: reserve 1 is sure
+```
+
+| Call | What it does |
+|-|-|
+| `Rectangle(southwest, northeast)` | Makes a rectangle, which includes its sides and may have no width or no height. It fails with `BadRectangle` if the corners are in the wrong order. |
+| `Rectangle.around(point, east_west, north_south)` | Makes one whose margins reach both ways from a point, and are cut off at the ends of the range of coordinates. It fails with `BadRectangle` if either is negative. |
+| `index.find_rectangle(rectangle)` | Returns a `Match` for each reserve that's sure or doubtful, in the order that the reserves were given. |
+| `index.tag_rectangles(rectangles)` | Does the same for many, of any sizes, on all cores. Its tags are read and stored like those of points, and outlive the index too. |
+
+### From meters to margins
+A degree of latitude is at least 110,574 m, and a degree of longitude is at least that times the cosine of the latitude. Round up, since a margin that's too small can make a doubtful reserve sure. On a map in degrees times 10,000,000:
+
+```stet
+const units_per_degree = 10_000_000.0
+
+// Returns the east-west and north-south margins, or none if the error isn't a usable number.
+fn margins(fix: Point, meters: F64) -> (Int, Int)? {
+  north_south = meters / 110_574.0
+
+  // A degree of longitude is shortest on the side that's nearer the pole.
+  latitude = F64(fix.y).abs() / units_per_degree + north_south
+  east_west = if latitude < 90.0 { north_south / latitude.to_radians().cos() } else { 360.0 }
+  (try in_units(east_west), try in_units(north_south))
+}
+
+fn in_units(degrees: F64) -> Int? { (degrees * units_per_degree).ceil().to_int() }
+```
+So 30 m at 60° north is 5,427 east-west and 2,714 north-south. The map doesn't wrap around, so look up a record that crosses the 180th meridian once on each side.
+
 ## How it works
 A polygon that several reserves have, vertex for vertex, is kept once. The map is quartered until each cell has at most 56 edges, or has reached a depth limit. The tree's shape is three bits for each cell, which also say where its leaf is, and its top levels are flattened into a grid (core/cell_tree.stet). Leaves name their reserves by lists in one table. Each part of the map is built on its own core, and adds one copy of each list that it needs.
 
 A lookup descends to its leaf, and counts crossings on just the edges that pass through it, starting from the known status of the leaf's corner (core/runs.stet). A leaf has each of its vertices rounded to a byte each way, so all of its edges are tested at once, and only one that's too near the point to tell has its real vertices read (core/sketch.stet). All of the arithmetic is in whole numbers, and no answer is rounded.
+
+The cells only keep what decides a whole-number point, so rectangles go by trees of boxes over the same vertices (core/borders.stet). Those find the polygons and the holes that are near a rectangle, and then the stretches of 16 edges that are. The rest of a ring is passed over in long pieces, of which only the ends are read (core/stretches.stet). The options have no effect on that.
 
 `Index(reserves, Options { max_edges: 200, max_depth: 12 })` changes the limits, which never changes an answer.
 
@@ -59,34 +120,42 @@ bench/main.stet makes up a large job: 100,000 reserves with 15 million vertices,
 
 | Step | Time | Memory |
 |-|-:|-:|
-| Building the index | 0.18 s | 160 MB, of which 91 MB is the vertices |
+| Building the index | 0.23 s | 181 MB, of which 91 MB is the vertices and 21 MB is for rectangles |
 | `tag` on 50 million points | 0.7 s, or 2.2 s on one core | 220 MB |
 | Reading all of their tags | 0.35 s | |
 | `find` on 5 million more | 0.9 s | |
+| `tag_rectangles` on a million, up to 1 km wide (bench/inexact.stet) | 0.7 s | |
+| The same beside one outline of a million vertices | 0.1 s | |
 
 `find` mostly waits for memory, so use `tag` wherever the points are known in advance.
+
+A rectangle takes longer for each polygon whose box it overlaps, and for each time that a ring winds around it. Within a spiral of 1,000 turns and a million vertices, one takes 18 µs. Within a square coil of 250,000 turns, it has to read every edge, and takes 7 ms.
 
 To build the benchmark, run `stet build bench/main.stet -o tmp/bench`. bench/unusual.stet times tiny maps, deep overlaps and borders that run together.
 
 ## What's proved
-These hold for any reserves, options and points, once `Index(…)` has returned an index. The proofs go through the code that runs, from the outlines to the tags, and assume nothing.
+These hold for any reserves, options, points and rectangles, once `Index(…)` has returned an index. The proofs go through the code that runs, from the outlines to the tags, and assume nothing.
 
 - **Every answer is exact.** `find` and `tag` name just the reserves that an exact test against the full outlines gives, each of them once and in order. They flag just those that have the point on a boundary. That test is core/exact.stet, and the claims are in reserves.stet.
-- **`tag` and `find` always agree,** and the options never change an answer (proved.stet).
-- **Three mistakes can't happen,** which are stated apart from the exact test to catch a slip in it (proved.stet). No answer repeats a reserve, or names one that wasn't given. A point on the outline of a polygon with no holes is never missed or left unflagged. A rectangle with a rectangular hole has just the points that you'd expect.
-- **`find` and `tag` always end, and never panic or overflow,** unless memory runs out. Nor does `at` panic, given a position that's in range.
+- **So is every answer for a rectangle.** `find_rectangle` and `tag_rectangles` give just the sure and the doubtful reserves that testing every edge of every ring does, each of them once and in order.
+- **`tag` and `find` always agree,** as do `tag_rectangles` and `find_rectangle`, and the options never change an answer (proved.stet).
+- **A rectangle agrees with its points** (proved.stet). If a reserve is sure, a point lookup anywhere in the rectangle names it, unflagged. If such a lookup names a reserve, it's never left out. A rectangle that's a single point gets just that point's answer.
+- **A rectangle is the one that was asked for** (core/rectangles.stet). It has the corners that were given, or just the points that are within the margins. It's refused exactly when the corners are in the wrong order, or a margin is negative.
+- **Three mistakes can't happen to a point,** which are stated apart from the exact test to catch a slip in it (proved.stet). No answer repeats a reserve, or names one that wasn't given. A point on the outline of a polygon with no holes is never missed or left unflagged. A rectangle with a rectangular hole has just the points that you'd expect.
+- **Lookups and tagging always end, and never panic or overflow,** for points or rectangles, unless memory runs out. Nor does `at` panic, given a position that's in range.
 - **Splitting stops at the limits.** No leaf is deeper than `max_depth`. A cell becomes a leaf if it's at that depth, or is one point wide, or has reached `long_edge_depth` and no more than half of its edges start inside it. Any other is split if it has more than `max_edges` edges.
-- **A lookup tests few edges.** Every edge in a leaf passes through its cell. There are at most `max_edges` of them, unless the leaf is one point wide, or is as deep as `max_depth` or `long_edge_depth`.
+- **A point lookup tests few edges.** Every edge in a leaf passes through its cell. There are at most `max_edges` of them, unless the leaf is one point wide, or is as deep as `max_depth` or `long_edge_depth`.
 
 ## What's only tested
-- **The formulas for one edge.** The exact test shares two with the code: whether a point is on an edge, and whether a ray crosses it. They're proved never to overflow, but that they mean what they say for a slanting edge is tested. So is the formula for whether an edge passes through a cell, though it's proved that leaving out an edge which fails it changes no answer.
+- **The formulas for one edge.** The exact test shares two with the code: whether a point is on an edge, and whether a ray crosses it. They're proved never to overflow, but that they mean what they say for a slanting edge is tested. So is the formula for whether an edge passes through a cell or a rectangle, though it's proved that leaving out an edge which fails it changes no point's answer. So it's only tested that a sliver between a rectangle's whole-number points makes it doubtful, and that a near miss doesn't.
 - **That building succeeds.** It isn't proved to end, or to fail with `TooLarge` only when it must. Its positions and sums are checked at run time, so a slip there would be a panic, and never a wrong answer.
 - **That the index and the tags are small.** A map with few edges has few leaves, a repeated polygon is kept once, and leaves and tags share their lists.
+- **That a rectangle doesn't read a ring's distant edges.**
 - **That tags outlive their index,** and that either can be a constant.
 
 Speed and memory are measured by hand.
 
-The tests compare answers with a second exact test, which shares no formula with the first (tests/plain.stet). They do so at every point of small random maps, beside long rings and edges that span the whole range, on maps that are built on several cores, under piles of up to 300 reserves, and at 300 of three million points that are tagged against two million vertices. A model of the limits checks each split on the way to a leaf.
+The tests compare answers with a second exact test, which shares no formula with the first (tests/plain.stet). They do so at every point of small random maps, beside long rings and edges that span the whole range, on maps that are built on several cores, under piles of up to 300 reserves, and at 300 of three million points that are tagged against two million vertices. Rectangles are compared with it on small random maps, beside the longest edges, among many holes and long slanting edges, and at 100 of two million on the large map. A model of the limits checks each split on the way to a leaf.
 
 `stet add` counts one call of `panic` and some unproved guards in this package. The claims above rule out all that a lookup can reach, and the rest are in building. A program that imports the package doesn't redo its proofs.
 
@@ -94,7 +163,7 @@ The tests compare answers with a second exact test, which shares no formula with
 | Files | What they have |
 |-|-|
 | core/exact.stet | What a right answer is. |
-| core/leaves.stet | What a right index is. Building claims to make one, and a lookup relies on nothing else. |
+| core/leaves.stet, core/specs/borders.stet | What a right index is, for points and for rectangles. Building claims to make one, and a lookup relies on nothing else. |
 | core/counting.stet | What it means to count a cell's edges, which each step of building claims to keep. |
 | core/laws.stet | The geometry that lets a lookup ignore most of the map. |
 | core/specs/ | What each of the other structures means. |
