@@ -13,6 +13,8 @@ None.
 7. If a reserve is sure for a rectangle, a point lookup anywhere in the rectangle names it, unflagged.
 8. If a point lookup anywhere in a rectangle names a reserve, the rectangle never leaves it out.
 9. A rectangle that's a single point gets that point's reserves, and just the flagged ones are doubtful.
+10. A reserve that a rectangle reaches, on either side of the 180th meridian, is never left out.
+11. Giving the meridian never changes the answer for a rectangle that doesn't cross it.
 
 ## Other rules
 - A coordinate is any 32-bit signed number. That holds the whole world in ten-millionths of a degree, which is about a centimeter.
@@ -23,5 +25,10 @@ None.
 - A rectangle runs along the axes, and includes its sides and everything between them, not just whole-number points. It may have no width or no height.
 - A polygon counts for a rectangle unless the rectangle is wholly outside its outline, or wholly within a single hole, without touching that ring. So it counts for one that takes two overlapping holes to cover, though it holds none of its points.
 - A reserve is left out if none of its polygons counts, doubtful if the rectangle touches any ring of one that counts, and otherwise sure.
+- A rectangle may be given M, the x of the 180th meridian, and its world then runs from -M to M. M is a coordinate like any other. It's refused unless it's positive, and so is a point or a corner whose x is outside that world.
+- Such a rectangle crosses if its southwest x is greater than its northeast x, or if its east-west margin passes M or -M. Ending on the meridian isn't crossing it. A margin of M or more gives the ordinary rectangle from -M to M.
+- A rectangle that crosses has two parts, from its west side to M and from -M to its east side, and one answer. A reserve is left out if both parts leave it out, sure if it's sure for both, and otherwise doubtful. So one that's sure for one part and left out of the other is doubtful, as rule 7 demands.
+- Reserves don't wrap. A rectangle that's given M never reaches what's drawn beyond M or -M.
+- A rectangle's lookup may pay for each time that a ring winds around it. README.md warns of that.
 - Building has no limit on memory. README.md warns of the maps that need a lot, and names the options that help.
 - Tags stay valid after their index is dropped, and an index or its tags can be a constant.
