@@ -116,6 +116,14 @@ pub spec fn Verdict.with_polygon(self, is_held: Bool, is_on_boundary: Bool) -> V
   }
 }
 
+// What a rectangle's two parts say together. A reserve is only sure if it's sure for both.
+pub spec fn Verdict.with_part(self, other: Verdict) -> Verdict {
+  Verdict {
+    is_found: @is_found or other.is_found,
+    is_flagged: @is_flagged or other.is_flagged or @is_found != other.is_found,
+  }
+}
+
 pub spec fn verdict(matches: [Match], reserve: u32) -> Verdict {
   opaque
 
@@ -198,6 +206,37 @@ internal inline fn unite(a: [Match], b: [Match], edit out: List<Match>) {
   out.extend(b)
   tidy(edit out)
   proof tidying_keeps_the_names(a + b, out)
+}
+
+// Returns the answer for a rectangle, given those for its two parts. A reserve that only one of
+// them has is doubtful, since the other part is outside it.
+internal fn join_parts(a: [Match], b: [Match]) -> List<Match> {
+  proved require is_tidy(a) and is_tidy(b)
+  claim never panics
+  claim terminates
+  claim is_tidy(result)
+  claim every reserve: u32 {
+    verdict(result, reserve) == verdict(a, reserve).with_part(verdict(b, reserve))
+  }
+
+  var joined = List<Match>(), i = 0, j = 0
+  while i < a.size or j < b.size {
+    decreases a.size - i + b.size - j
+
+    if j == b.size or (i < a.size and a[i].reserve < b[j].reserve) {
+      joined.push(Match { ..a[i], is_on_boundary: true })
+      i += 1
+    } else if i == a.size or b[j].reserve < a[i].reserve {
+      joined.push(Match { ..b[j], is_on_boundary: true })
+      j += 1
+    } else {
+      joined.push(Match { ..a[i], is_on_boundary: a[i].is_on_boundary or b[j].is_on_boundary })
+      i += 1
+      j += 1
+    }
+  }
+
+  joined
 }
 
 // Puts matches in order of reserve. A reserve that's there several times is left there once, and is

@@ -24,3 +24,21 @@ test "a tidy list has each reserve once and in order, flagged if it ever was" (
   tidy(edit matches)
   expect matches == expected
 }
+
+test "two parts give the reserves of either, and just those that are sure for both are sure" (
+  given: List<(Bool?, Bool?)>,
+) {
+  var a = List<Match>(), b = List<Match>(), expected = List<Match>()
+  for number, (in_a, in_b) in given {
+    reserve = u32(number)
+    if in_a is some(is_on_boundary) { a.push(Match { reserve, is_on_boundary }) }
+    if in_b is some(is_on_boundary) { b.push(Match { reserve, is_on_boundary }) }
+    match (in_a, in_b) {
+      (none, none) => {}
+      (some(false), some(false)) => expected.push(inside(reserve))
+      else => expected.push(Match { reserve, is_on_boundary: true })
+    }
+  }
+
+  expect join_parts(a, b) == expected
+}
