@@ -70,8 +70,18 @@ pub spec fn is_rectangle_answer(
   opaque
 
   is_tidy(matches) and every reserve: u32 {
-    lists.verdict(matches, reserve) == rectangle_verdict(reserves, rectangle.bounds(), reserve)
+    lists.verdict(matches, reserve) == whole_verdict(reserves, rectangle, reserve)
   }
+}
+
+// A rectangle that crosses the 180th meridian is tested on each side of it.
+pub spec fn whole_verdict(reserves: [Reserve], rectangle: Rectangle, reserve: u32) -> Verdict {
+  (low, high) = (rectangle.southwest, rectangle.northeast)
+  meridian =
+    rectangle.crossing else return rectangle_verdict(reserves, Bounds { low, high }, reserve)
+  west = Bounds { low, high: Point { x: meridian, y: high.y } }
+  east = Bounds { low: Point { x: -meridian, y: low.y }, high }
+  rectangle_verdict(reserves, west, reserve).with_part(rectangle_verdict(reserves, east, reserve))
 }
 
 pub spec fn rectangle_verdict(reserves: [Reserve], area: Bounds, reserve: u32) -> Verdict {

@@ -208,5 +208,6 @@ pub fn Contents.find_rectangle(self, rectangle: Rectangle) -> List<Match> {
   claim never panics
   claim is_rectangle_answer(result, @given, rectangle)
 
-  @borders.find(@vertices, @lists, rectangle.bounds())
+  (west, east) = rectangle.parts() else return @borders.find(@vertices, @lists, rectangle.bounds())
+  lists.join_parts(@borders.find(@vertices, @lists, west), @borders.find(@vertices, @lists, east))
 }

@@ -6,30 +6,70 @@ import ./geometry { Bounds, Point }
 
 // It runs along the axes, and includes its sides and everything between them. It may have no width
 // or no height.
-pub type Rectangle { pub readonly southwest: Point, pub readonly northeast: Point }
-  where southwest.x <= northeast.x and southwest.y <= northeast.y
+pub type Rectangle {
+  pub readonly southwest: Point,
+  pub readonly northeast: Point,
+  // The x of the 180th meridian, if the rectangle crosses it.
+  pub readonly crossing: Meridian? = none,
+}
+  where southwest.y <= northeast.y and match crossing {
+    some(meridian) => -meridian <= northeast.x < southwest.x <= meridian
+    none => southwest.x <= northeast.x
+  }
 
 Rectangle is Equal
 
-pub type BadRectangle = corners_out_of_order | negative_margin
+// The x of the 180th meridian. The world runs from `-meridian` to `meridian`.
+pub type Meridian = i32 where it > 0
+
+pub type BadRectangle =
+  | corners_out_of_order
+  | negative_margin
+  | meridian_not_positive
+  | outside_world
 
 BadRectangle is Shown {
   fn text(self) -> Text {
     match self {
       :corners_out_of_order => "the southwest corner is east or north of the northeast one"
       :negative_margin => "a margin is negative"
+      :meridian_not_positive => "the x of the 180th meridian isn't positive"
+      :outside_world => "a point or a corner is beyond the 180th meridian"
     }
   }
 }
 
-pub fn Rectangle.new(southwest: Point, northeast: Point) -> Rectangle fails BadRectangle {
-  claim fails == (southwest.x > northeast.x or southwest.y > northeast.y)
+// Given the x of the 180th meridian, the rectangle crosses it if the southwest x is the greater.
+pub fn Rectangle.new(southwest: Point, northeast: Point, meridian: i32? = none) -> Rectangle
+    fails BadRectangle {
+  claim fails
+    == (southwest.y > northeast.y or match meridian {
+      some(end) => end <= 0 or not (-end <= southwest.x <= end and -end <= northeast.x <= end)
+      none => southwest.x > northeast.x
+    })
+
   claim if succeeds {
     result.southwest == southwest and result.northeast == northeast
   }
 
+  claim if succeeds and result.crossing is some(end) { meridian == end }
+
+  if meridian is some(x) {
+    crossing = check_world(x, [southwest, northeast])
+    if southwest.x > northeast.x and southwest.y <= northeast.y {
+      return Rectangle { southwest, northeast, crossing }
+    }
+  }
+
   if southwest.x > northeast.x or southwest.y > northeast.y { fail :corners_out_of_order }
   Rectangle { southwest, northeast }
+}
+
+// Refuses a meridian unless it's positive, and its world has all of the points.
+fn check_world(meridian: i32, points: [Point]) -> Meridian fails BadRectangle {
+  if meridian <= 0 { fail :meridian_not_positive }
+  if not points.all(point => -meridian <= point.x <= meridian) { fail :outside_world }
+  meridian
 }
 
 // Each margin reaches both ways from the middle. What would pass the range of coordinates is cut
@@ -60,6 +100,25 @@ fn reach(middle: i32, margin: Int) -> (i32, i32) {
   (i32(middle - below), i32(middle + above))
 }
 
-internal fn Rectangle.bounds(self) -> Bounds { Bounds { low: @southwest, high: @northeast } }
+internal fn Rectangle.bounds(self) -> Bounds {
+  require @crossing is none
 
-pub spec fn Rectangle.holds(self, point: Point) -> Bool { @bounds().holds(point) }
+  Bounds { low: @southwest, high: @northeast }
+}
+
+// If it crosses the meridian, returns the part that ends there and the one that goes on from there.
+internal fn Rectangle.parts(self) -> (Bounds, Bounds)? {
+  meridian = try @crossing
+  (
+    Bounds { low: @southwest, high: Point { ..@northeast, x: meridian } },
+    Bounds { low: Point { ..@southwest, x: -meridian }, high: @northeast },
+  )
+}
+
+// This doesn't use `parts`, so that the claims about a rectangle's points can catch a slip there.
+pub spec fn Rectangle.holds(self, point: Point) -> Bool {
+  @southwest.y <= point.y <= @northeast.y and match @crossing {
+    some(meridian) => @southwest.x <= point.x <= meridian or -meridian <= point.x <= @northeast.x
+    none => @southwest.x <= point.x <= @northeast.x
+  }
+}

@@ -57,23 +57,37 @@ fn place_in_ring(ring: [Point], point: Point) -> Place {
 }
 
 pub fn find_rectangle(all: [Reserve], area: Rectangle) -> List<Match> {
+  parts = cut_at_meridian(area) catch _ { panic("each part's corners are in order") }
   var matches = List<Match>()
   for number, reserve in all {
-    var counts = false, is_doubtful = false
-    for polygon in reserve.polygons {
-      outline = place_rectangle(polygon.outline, area)
-      holes = polygon.holes.map(hole => place_rectangle(hole, area))
-      if outline == :outside or holes.has(:inside) { continue }
-      counts = true
-      if outline == :boundary or holes.has(:boundary) { is_doubtful = true }
-    }
-
-    if counts {
-      matches.push(Match { reserve: u32(number), is_on_boundary: is_doubtful })
-    }
+    places = parts.map(part => place_in_reserve(reserve, part))
+    if places.all(place => place == :outside) { continue }
+    is_sure = places.all(place => place == :inside)
+    matches.push(Match { reserve: u32(number), is_on_boundary: not is_sure })
   }
 
   matches
+}
+
+fn cut_at_meridian(area: Rectangle) -> List<Rectangle> {
+  meridian = area.crossing else return [area]
+  [
+    Rectangle(area.southwest, Point { x: meridian, y: area.northeast.y }),
+    Rectangle(Point { x: -meridian, y: area.southwest.y }, area.northeast),
+  ]
+}
+
+fn place_in_reserve(reserve: Reserve, area: Rectangle) -> Place {
+  var place = Place.outside
+  for polygon in reserve.polygons {
+    outline = place_rectangle(polygon.outline, area)
+    holes = polygon.holes.map(hole => place_rectangle(hole, area))
+    if outline == :outside or holes.has(:inside) { continue }
+    if outline == :boundary or holes.has(:boundary) { return :boundary }
+    place = :inside
+  }
+
+  place
 }
 
 // A rectangle that doesn't touch a ring is all on one side of it, so any of its points will do.

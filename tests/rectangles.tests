@@ -1,7 +1,7 @@
 // Examples of rectangles, and of their answers.
 
-import reserves { Index, Match, Options, Polygon, Rectangle, Reserve }
-import ./shapes { at, box, rectangle }
+import reserves { Index, Polygon, Rectangle, Reserve }
+import ./shapes { all_options, at, box, doubtful, rectangle, sure }
 
 const least = Int(i32.min_value())
 const most = Int(i32.max_value())
@@ -46,11 +46,6 @@ test "a caller goes on past a bad record" {
   expect kept == [rectangle(-1, -1, 1, 1), rectangle(-2, -2, 2, 2)]
   expect reasons == ["a margin is negative"]
 }
-
-fn sure(reserve: u32) -> Match { Match { reserve, is_on_boundary: false } }
-fn doubtful(reserve: u32) -> Match { Match { reserve, is_on_boundary: true } }
-
-const all_options = [Options {}, Options { max_depth: 0 }, Options { max_edges: 0, max_depth: 8 }]
 
 fn marsh_and_ridge() -> List<Reserve> {
   [Reserve(box(0, 0, 24, 12), [box(4, 4, 10, 8)]), Reserve([at(14, 6), at(30, 0), at(30, 12)])]

@@ -1,7 +1,7 @@
 // Helpers that make outlines and answers for the other tests.
 
 import random { Rng }
-import reserves { Match, Point, Polygon, Rectangle, Reserve }
+import reserves { Match, Options, Point, Polygon, Rectangle, Reserve }
 
 pub fn at(x: Int, y: Int) -> Point { Point { x: i32(x), y: i32(y) } }
 
@@ -15,6 +15,15 @@ pub fn rectangle(west: Int, south: Int, east: Int, north: Int) -> Rectangle {
 
 pub fn inside(reserve: u32) -> Match { Match { reserve, is_on_boundary: false } }
 pub fn on_boundary(reserve: u32) -> Match { Match { reserve, is_on_boundary: true } }
+
+pub fn sure(reserve: u32) -> Match { Match { reserve, is_on_boundary: false } }
+pub fn doubtful(reserve: u32) -> Match { Match { reserve, is_on_boundary: true } }
+
+pub const all_options = [
+  Options {},
+  Options { max_depth: 0 },
+  Options { max_edges: 0, max_depth: 8 },
+]
 
 // Returns a few reserves whose vertices are wherever `place` puts them. Their rings may be empty,
 // flat or tangled, and their holes may be anywhere. Some have a polygon in common.
