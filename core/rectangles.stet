@@ -73,22 +73,46 @@ fn check_world(meridian: i32, points: [Point]) -> Meridian fails BadRectangle {
 }
 
 // Each margin reaches both ways from the middle. What would pass the range of coordinates is cut
-// off.
-pub fn Rectangle.around(middle: Point, east_west: Int, north_south: Int) -> Rectangle
-    fails BadRectangle {
-  claim fails == (east_west < 0 or north_south < 0)
+// off. But given the x of the 180th meridian, what passes that goes on from the world's other end.
+pub fn Rectangle.around(
+  middle: Point,
+  east_west: Int,
+  north_south: Int,
+  meridian: i32? = none,
+) -> Rectangle fails BadRectangle {
+  claim fails
+    == (east_west < 0
+      or north_south < 0
+      or (meridian is some(end) and not (end > 0 and -end <= middle.x <= end)))
+
   claim every point: Point {
     if succeeds {
       result.holds(point)
-        == (-east_west <= point.x - middle.x <= east_west
+        == (reaches(middle.x, east_west, meridian, point.x)
           and -north_south <= point.y - middle.y <= north_south)
     }
   }
 
+  claim if succeeds and result.crossing is some(end) {
+    meridian == end and east_west < end < Int(middle.x).abs() + east_west
+  }
+
   if east_west < 0 or north_south < 0 { fail :negative_margin }
-  (west, east) = reach(middle.x, east_west)
+  (west, east) = match meridian {
+    some(x) => wrapped_reach(middle.x, east_west, check_world(x, [middle]))
+    none => reach(middle.x, east_west)
+  }
+
   (south, north) = reach(middle.y, north_south)
-  Rectangle { southwest: Point { x: west, y: south }, northeast: Point { x: east, y: north } }
+  Rectangle(Point { x: west, y: south }, Point { x: east, y: north }, meridian)
+}
+
+// Whether an east-west margin reaches an x, either directly or by passing the meridian.
+pub spec fn reaches(middle: Int, margin: Int, meridian: i32?, x: Int) -> Bool {
+  distance = (x - middle).abs()
+  end = meridian else return distance <= margin
+  passes = middle.abs() + margin > end
+  -end <= x <= end and (distance <= margin or (passes and 2 * end - distance <= margin))
 }
 
 // Returns the least and the greatest coordinates that are within a margin of another.
@@ -98,6 +122,18 @@ fn reach(middle: i32, margin: Int) -> (i32, i32) {
   below = min(margin, Int(middle) - i32.min_value())
   above = min(margin, i32.max_value() - Int(middle))
   (i32(middle - below), i32(middle + above))
+}
+
+// Returns the west and east ends of a margin, in a world that wraps around.
+fn wrapped_reach(middle: i32, margin: Int, meridian: Meridian) -> (i32, i32) {
+  require margin >= 0, -meridian <= middle <= meridian
+
+  if margin >= meridian { return (-meridian, meridian) }
+  world_width = 2 * Int(meridian)
+  var west = middle - margin, east = middle + margin
+  if west < -meridian { west += world_width }
+  if east > meridian { east -= world_width }
+  (i32(west), i32(east))
 }
 
 internal fn Rectangle.bounds(self) -> Bounds {

@@ -9,6 +9,10 @@ fn corners(west: Int, south: Int, east: Int, north: Int) -> Rectangle {
   Rectangle(at(west, south), at(east, north), meridian: 180)
 }
 
+fn around(x: Int, y: Int, east_west: Int, north_south: Int, meridian: i32 = 180) -> Rectangle {
+  Rectangle.around(at(x, y), east_west, north_south, meridian)
+}
+
 fn islands() -> List<Reserve> {
   [Reserve(box(-178, 0, -170, 10)), Reserve(box(170, 0, 179, 10)), Reserve(box(-10, 0, 10, 10))]
 }
@@ -97,4 +101,81 @@ test "corners anywhere in a small world get the exact answer, which agrees with 
       }
     }
   }
+}
+
+test "a margin that passes the meridian going east goes on from the west" {
+  index = Index(islands(), each(all_options))
+  expect index.find_rectangle(around(179, 5, 3, 1)) == [doubtful(0), doubtful(1)]
+  expect index.find_rectangle(around(179, 5, 2, 1)) == [doubtful(1)]
+  expect index.find_rectangle(Rectangle.around(at(179, 5), 3, 1)) == [doubtful(1)]
+}
+
+test "a margin that passes the meridian going west goes on from the east" {
+  index = Index(islands(), each(all_options))
+  expect index.find_rectangle(around(-179, 5, 2, 1)) == [doubtful(0), doubtful(1)]
+  expect index.find_rectangle(around(-179, 5, 1, 1)) == [doubtful(0)]
+}
+
+test "a wide margin reaches around the world, and at most covers it once" {
+  index = Index(islands(), each(all_options))
+  expect index.find_rectangle(around(175, 5, 164, 1)) == [doubtful(0), doubtful(1)]
+  for margin in [165, 180, 10_000_000_000, Int.max_value()] {
+    area = around(175, 5, margin, 1)
+    expect index.find_rectangle(area) == [doubtful(0), doubtful(1), doubtful(2)]
+    expect (area == rectangle(-180, 4, 180, 6)) == (margin >= 180)
+  }
+}
+
+test "a margin that ends on the meridian doesn't cross it" {
+  sign = each(1, -1)
+  index = Index([Reserve(box(-180 * sign, 0, -170 * sign, 10))], each(all_options))
+  expect index.find_rectangle(around(178 * sign, 5, 2, 1)) == []
+  expect index.find_rectangle(around(178 * sign, 5, 3, 1)) == [doubtful(0)]
+  expect index.find_rectangle(around(180 * sign, 5, 0, 0)) == []
+}
+
+test "margins wrap in real units, where the world is wider than a coordinate can say" {
+  fiji = Reserve(box(-1_799_980_000, -168_100_000, -1_799_000_000, -167_900_000))
+  index = Index([fiji, Reserve(box(-1_300_000_000, 0, -1_200_000_000, 10))], each(all_options))
+  meridian: i32 = 1_800_000_000
+  fix = around(1_799_990_000, -168_000_000, 47_000, 45_000, meridian)
+  expect index.find_rectangle(fix) == [doubtful(0)]
+  expect index.find_rectangle(around(1_700_000_000, 5, 600_000_000, 0, meridian)) == [doubtful(1)]
+  expect index.find_rectangle(around(1_700_000_000, 5, 599_999_999, 0, meridian)) == []
+}
+
+test "in the widest world, east and west wrap while north and south are cut off" {
+  most = i32.max_value()
+  expect around(most, most, most - 1, 5, most) == Rectangle(at(1, most - 5), at(-1, most), most)
+  expect around(-most, 0, 3, Int.max_value(), most)
+    == Rectangle(at(most - 3, i32.min_value()), at(3 - most, most), most)
+}
+
+test "a caller goes on past each bad record, and is told why" {
+  records = [
+    (181, 1, 1, 180),
+    (-181, 1, 1, 180),
+    (179, -1, 1, 180),
+    (179, 1, -1, 180),
+    (0, 1, 1, 0),
+    (179, 3, 1, 180),
+  ]
+  var kept = List<Rectangle>(), reasons = List<Text>()
+  for (x, east_west, north_south, meridian) in records {
+    made = around(x, 0, east_west, north_south, i32(meridian)) catch reason {
+      reasons.push("{reason}")
+      continue
+    }
+
+    kept.push(made)
+  }
+
+  expect kept == [corners(176, -1, -178, 1)]
+  expect reasons == [
+    "a point or a corner is beyond the 180th meridian",
+    "a point or a corner is beyond the 180th meridian",
+    "a margin is negative",
+    "a margin is negative",
+    "the x of the 180th meridian isn't positive",
+  ]
 }
