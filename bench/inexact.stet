@@ -2,7 +2,7 @@
 
 import math { tau }
 import random { Rng }
-import reserves { Index, Options, Point, Reserve }
+import reserves { Index, Options, Point, Rectangle, Reserve }
 import ./observations
 import ./world { Spot, meter, ragged_ring }
 
@@ -43,11 +43,17 @@ fn main() {
   time("a million long slanting edges", [Reserve(teeth)], anywhere, edit rng, Options {
     long_edge_depth: 4,
   })
+
+  across = observations.blur_across(observations.make(all, million, edit rng), edit rng)
+  time_lookups("100,000 reserves, across the meridian", Index(all), across)
 }
 
 fn time(name: Str, all: [Reserve], points: [Point], edit rng: Rng, options: Options = Options {}) {
   areas = observations.blur(points, edit rng)
-  index = Index(all, options)
+  time_lookups(name, Index(all, options), areas)
+}
+
+fn time_lookups(name: Str, index: Index, areas: [Rectangle]) {
   start = Clock.monotonic()
   tags = index.tag_rectangles(areas)
   tagged = Clock.monotonic()

@@ -34,6 +34,17 @@ pub fn blur(points: [Point], edit rng: Rng) -> List<Rectangle> {
   points.map(point => Rectangle.around(point, rng.between(0, widest), rng.between(0, widest)))
 }
 
+// The same, but each rectangle is given a meridian of its own, which is near enough for it to
+// cross.
+pub fn blur_across(points: [Point], edit rng: Rng) -> List<Rectangle> {
+  widest = (500.0 * meter).to_int() else panic("it's finite")
+  points.map(point => {
+    east_west = rng.between(2, widest)
+    meridian = i32(Int(point.x).abs() + rng.between(1, east_west - 1))
+    Rectangle.around(point, east_west, rng.between(0, widest), meridian)
+  })
+}
+
 fn any_outline(all: [Reserve], edit rng: Rng) -> [Point] {
   from all
 

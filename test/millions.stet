@@ -23,6 +23,7 @@ fn main() {
     }
 
     check_rectangles(all, index, observations.blur(points[..1_000_000], edit rng))
+    check_rectangles(all, index, observations.blur_across(points[..200_000], edit rng))
   }
 }
 
