@@ -13,8 +13,6 @@ import ./core/outlines
 import ./core/rectangles
 import ./core/tagging
 
-pub type Meridian = rectangles.Meridian
-
 pub type Point = geometry.Point
 pub type Rectangle = rectangles.Rectangle
 pub type BadRectangle = rectangles.BadRectangle

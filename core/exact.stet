@@ -78,7 +78,7 @@ pub spec fn is_rectangle_answer(
 pub spec fn whole_verdict(reserves: [Reserve], rectangle: Rectangle, reserve: u32) -> Verdict {
   (low, high) = (rectangle.southwest, rectangle.northeast)
   meridian =
-    rectangle.crossing else return rectangle_verdict(reserves, Bounds { low, high }, reserve)
+    rectangle.crossing() else return rectangle_verdict(reserves, Bounds { low, high }, reserve)
   west = Bounds { low, high: Point { x: meridian, y: high.y } }
   east = Bounds { low: Point { x: -meridian, y: low.y }, high }
   rectangle_verdict(reserves, west, reserve).with_part(rectangle_verdict(reserves, east, reserve))

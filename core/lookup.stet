@@ -2,6 +2,7 @@
 
 part proofs/lookup
 
+import hint
 import ./borders { Borders }
 import ./building { Options }
 import ./cell_tree { CellTree, Place }
@@ -208,6 +209,17 @@ pub fn Contents.find_rectangle(self, rectangle: Rectangle) -> List<Match> {
   claim never panics
   claim is_rectangle_answer(result, @given, rectangle)
 
-  (west, east) = rectangle.parts() else return @borders.find(@vertices, @lists, rectangle.bounds())
+  if rectangle.crosses() { return @find_across(rectangle) }
+  @borders.find(@vertices, @lists, rectangle.bounds())
+}
+
+// Inlining this would slow the lookup of ordinary rectangles.
+fn Contents.find_across(self, rectangle: Rectangle) -> List<Match> {
+  require rectangle.crosses()
+  claim never panics
+  claim is_rectangle_answer(result, @given, rectangle)
+
+  hint.no_inline()
+  (west, east) = rectangle.parts()
   lists.join_parts(@borders.find(@vertices, @lists, west), @borders.find(@vertices, @lists, east))
 }

@@ -9,18 +9,20 @@ import ./geometry { Bounds, Point }
 pub type Rectangle {
   pub readonly southwest: Point,
   pub readonly northeast: Point,
-  // The x of the 180th meridian, if the rectangle crosses it.
-  pub readonly crossing: Meridian? = none,
+  // This is 0 unless it crosses. An optional would make every rectangle 4 bytes larger.
+  meridian: i32 = 0,
 }
-  where southwest.y <= northeast.y and match crossing {
-    some(meridian) => -meridian <= northeast.x < southwest.x <= meridian
-    none => southwest.x <= northeast.x
-  }
+  where southwest.y <= northeast.y
+    and if southwest.x <= northeast.x {
+      meridian == 0
+    } else {
+      -Int(meridian) <= northeast.x and southwest.x <= meridian
+    }
 
 Rectangle is Equal
 
 // The x of the 180th meridian. The world runs from `-meridian` to `meridian`.
-pub type Meridian = i32 where it > 0
+type Meridian = i32 where it > 0
 
 pub type BadRectangle =
   | corners_out_of_order
@@ -52,12 +54,12 @@ pub fn Rectangle.new(southwest: Point, northeast: Point, meridian: i32? = none) 
     result.southwest == southwest and result.northeast == northeast
   }
 
-  claim if succeeds and result.crossing is some(end) { meridian == end }
+  claim if succeeds and result.crossing() is some(end) { meridian == end }
 
   if meridian is some(x) {
-    crossing = check_world(x, [southwest, northeast])
+    checked = check_world(x, [southwest, northeast])
     if southwest.x > northeast.x and southwest.y <= northeast.y {
-      return Rectangle { southwest, northeast, crossing }
+      return Rectangle { southwest, northeast, meridian: checked }
     }
   }
 
@@ -93,7 +95,7 @@ pub fn Rectangle.around(
     }
   }
 
-  claim if succeeds and result.crossing is some(end) {
+  claim if succeeds and result.crossing() is some(end) {
     meridian == end and east_west < end < Int(middle.x).abs() + east_west
   }
 
@@ -136,24 +138,32 @@ fn wrapped_reach(middle: i32, margin: Int, meridian: Meridian) -> (i32, i32) {
   (i32(west), i32(east))
 }
 
+internal fn Rectangle.crosses(self) -> Bool { @southwest.x > @northeast.x }
+
+// Returns the x of the 180th meridian, if the rectangle crosses it.
+pub fn Rectangle.crossing(self) -> i32? {
+  if @crosses() { @meridian } else { none }
+}
+
 internal fn Rectangle.bounds(self) -> Bounds {
-  require @crossing is none
+  require not @crosses()
 
   Bounds { low: @southwest, high: @northeast }
 }
 
-// If it crosses the meridian, returns the part that ends there and the one that goes on from there.
-internal fn Rectangle.parts(self) -> (Bounds, Bounds)? {
-  meridian = try @crossing
+// Returns the part that ends at the meridian, and the one that goes on from the world's other end.
+internal fn Rectangle.parts(self) -> (Bounds, Bounds) {
+  require @crosses()
+
   (
-    Bounds { low: @southwest, high: Point { ..@northeast, x: meridian } },
-    Bounds { low: Point { ..@southwest, x: -meridian }, high: @northeast },
+    Bounds { low: @southwest, high: Point { ..@northeast, x: @meridian } },
+    Bounds { low: Point { ..@southwest, x: -@meridian }, high: @northeast },
   )
 }
 
 // This doesn't use `parts`, so that the claims about a rectangle's points can catch a slip there.
 pub spec fn Rectangle.holds(self, point: Point) -> Bool {
-  @southwest.y <= point.y <= @northeast.y and match @crossing {
+  @southwest.y <= point.y <= @northeast.y and match @crossing() {
     some(meridian) => @southwest.x <= point.x <= meridian or -meridian <= point.x <= @northeast.x
     none => @southwest.x <= point.x <= @northeast.x
   }

@@ -28,7 +28,7 @@ test "corners cross the meridian if the southwest x is the greater" {
 test "corners that don't cross make an ordinary rectangle, even on the meridian" {
   (west, east) = each((-180, 180), (180, 180), (-180, -180), (5, 5))
   expect corners(west, 4, east, 6) == rectangle(west, 4, east, 6)
-  expect corners(180, 4, -180, 6).crossing == 180
+  expect corners(180, 4, -180, 6).crossing() == 180
 }
 
 test "a rectangle that crosses takes one position among the tags of ordinary ones" {

@@ -70,7 +70,7 @@ pub fn find_rectangle(all: [Reserve], area: Rectangle) -> List<Match> {
 }
 
 fn cut_at_meridian(area: Rectangle) -> List<Rectangle> {
-  meridian = area.crossing else return [area]
+  meridian = area.crossing() else return [area]
   [
     Rectangle(area.southwest, Point { x: meridian, y: area.northeast.y }),
     Rectangle(Point { x: -meridian, y: area.southwest.y }, area.northeast),
