@@ -46,6 +46,33 @@ pub fn tag_agrees_with_find_rectangle(
   tags.at(position) == found
 }
 
+// Rule 11. Unless it crosses, a rectangle that's given the meridian is the very one that isn't.
+pub fn corners_that_dont_cross_are_ordinary(
+  southwest: Point,
+  northeast: Point,
+  meridian: i32,
+) -> Bool {
+  require meridian > 0,
+    -meridian <= southwest.x <= northeast.x <= meridian,
+    southwest.y <= northeast.y
+  claim succeeds and result
+
+  Rectangle(southwest, northeast, meridian) == Rectangle(southwest, northeast)
+}
+
+pub fn margins_that_dont_cross_are_ordinary(
+  middle: Point,
+  east_west: Size,
+  north_south: Int,
+  meridian: i32,
+) -> Bool {
+  require meridian > 0, Int(middle.x).abs() + east_west <= meridian, north_south >= 0
+  claim succeeds and result
+
+  Rectangle.around(middle, east_west, north_south, meridian)
+    == Rectangle.around(middle, east_west, north_south)
+}
+
 // The rest are mistakes that a user would notice. They're stated without counting crossings, so
 // they can catch a slip in the exact test itself.
 
@@ -83,6 +110,38 @@ pub proof fn a_rectangle_agrees_with_its_points(
 
   lists.a_tidy_list_has_its_verdicts(for_rectangle)
   lists.a_tidy_list_has_its_verdicts(for_point)
+}
+
+// Rule 10. Wherever an animal is within a fix's margins, its reserves are never left out. It's
+// `east` of the fix, or west if that's negative, which may take it past the meridian.
+pub fn a_fix_never_misses_a_reserve(
+  all: [Reserve],
+  options: Options,
+  meridian: i32,
+  fix: Point,
+  margins: (Int, Int),
+  animal: Point,
+  east: Int,
+) -> Bool {
+  spec is_in_reach = -margins.0 <= east <= margins.0 and (Int(animal.y) - fix.y).abs() <= margins.1
+  spec is_there = animal.x == wrapped(fix.x + east, meridian) and -meridian <= animal.x <= meridian
+
+  claim if succeeds and is_in_reach and is_there { result }
+
+  index = Index(all, options)
+  area = Rectangle.around(fix, margins.0, margins.1, meridian)
+  (for_fix, for_animal) = (index.find_rectangle(area), index.find(animal))
+  proof {
+    if area.holds(animal) {
+      a_rectangle_agrees_with_its_points(for_fix, for_animal, all, area, animal)
+    }
+  }
+
+  for_animal.all(found => for_fix.any(named => named.reserve == found.reserve))
+}
+
+spec fn wrapped(x: Int, meridian: Int) -> Int {
+  if x > meridian { x - 2 * meridian } else if x < -meridian { x + 2 * meridian } else { x }
 }
 
 // Rule 9.

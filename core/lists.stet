@@ -221,6 +221,16 @@ internal fn join_parts(a: [Match], b: [Match]) -> List<Match> {
 
   var joined = List<Match>(), i = 0, j = 0
   while i < a.size or j < b.size {
+    invariant 0 <= i <= a.size and 0 <= j <= b.size and is_tidy(joined)
+    invariant every found in joined {
+      (i == a.size or found.reserve < a[i].reserve)
+        and (j == b.size or found.reserve < b[j].reserve)
+    }
+
+    invariant every reserve: u32 {
+      verdict(joined, reserve) == verdict(a[..i], reserve).with_part(verdict(b[..j], reserve))
+    }
+
     decreases a.size - i + b.size - j
 
     if j == b.size or (i < a.size and a[i].reserve < b[j].reserve) {

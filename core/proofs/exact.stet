@@ -8,7 +8,23 @@ pub proof fn the_verdicts_agree(
   point: Point,
   reserve: u32,
 ) {
-  spec area = rectangle.bounds()
+  spec for_rectangle = whole_verdict(reserves, rectangle, reserve)
+  spec for_point = verdict(reserves, point, reserve)
+
+  require rectangle.holds(point)
+
+  claim if for_point.is_found { for_rectangle.is_found }
+  claim for_rectangle.is_flagged or for_point == for_rectangle
+
+  if rectangle.crosses() {
+    (west, east) = rectangle.parts()
+    a_part_agrees(reserves, if west.holds(point) { west } else { east }, point, reserve)
+  } else {
+    a_part_agrees(reserves, rectangle.bounds(), point, reserve)
+  }
+}
+
+proof fn a_part_agrees(reserves: [Reserve], area: Bounds, point: Point, reserve: u32) {
   spec for_area = rectangle_verdict(reserves, area, reserve)
   spec for_point = verdict(reserves, point, reserve)
 
