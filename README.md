@@ -94,7 +94,45 @@ fn margins(fix: Point, meters: F64) -> (Int, Int)? {
 
 fn in_units(degrees: F64) -> Int? { (degrees * units_per_degree).ceil().to_int() }
 ```
-So 30 m at 60° north is 5,427 east-west and 2,714 north-south. The map doesn't wrap around, so look up a record that crosses the 180th meridian once on each side.
+So 30 m at 60° north is 5,427 east-west and 2,714 north-south.
+
+### Across the 180th meridian
+Give either call `meridian`, the x of the 180th meridian. The world then runs from `-meridian` to `meridian`, and the rectangle may cross from one end to the other. It's still one record with one answer, whether it's looked up alone or tagged among others, and the index needn't be told.
+
+```stet
+import field/reserves { Index, Point, Rectangle, Reserve }
+
+const meridian: i32 = 1_800_000_000
+
+fn at(x: i32, y: i32) -> Point { Point { x, y } }
+
+fn main() {
+  reef = Reserve([
+    at(-1_799_980_000, -168_100_000),
+    at(-1_799_000_000, -168_000_000),
+    at(-1_799_980_000, -167_900_000),
+  ])
+
+  // This fix is 100 m short of the meridian, with an error of 500 m. The reef is 200 m beyond it.
+  area = Rectangle.around(at(1_799_990_000, -168_000_000), 47_000, 45_000, meridian)
+  for found in Index([reef]).find_rectangle(area) {
+    Console.print("reserve {found.reserve}, doubtful: {found.is_on_boundary}")
+  }
+}
+```
+```text
+reserve 0, doubtful: true
+```
+
+| Call | What it does |
+|-|-|
+| `Rectangle(southwest, northeast, meridian)` | Crosses if the southwest x is greater than the northeast x. |
+| `Rectangle.around(point, east_west, north_south, meridian)` | Crosses if the east-west margin passes the meridian, and not if it just ends there. A margin of `meridian` or more gives the ordinary rectangle that's as wide as the world. |
+| `rectangle.crossing()` | Returns the meridian if the rectangle crosses it, in which case `southwest.x` is greater than `northeast.x`. Otherwise it returns none. |
+
+The first two also fail with `BadRectangle` if `meridian` isn't positive, or if the point or a corner is outside the world.
+
+A reserve is only sure if it's sure on both sides, so one that was cut at the meridian is doubtful. Reserves don't wrap: whatever is drawn beyond the meridian is outside the world, and such a rectangle never reaches it.
 
 ## How it works
 A polygon that several reserves have, vertex for vertex, is kept once. The map is quartered until each cell has at most 56 edges, or has reached a depth limit. The tree's shape is three bits for each cell, which also say where its leaf is, and its top levels are flattened into a grid (core/cell_tree.stet). Leaves name their reserves by lists in one table. Each part of the map is built on its own core, and adds one copy of each list that it needs.
@@ -126,6 +164,7 @@ bench/main.stet makes up a large job: 100,000 reserves with 15 million vertices,
 | `find` on 5 million more | 0.9 s | |
 | `tag_rectangles` on a million, up to 1 km wide (bench/inexact.stet) | 0.7 s | |
 | The same beside one outline of a million vertices | 0.1 s | |
+| A million that cross the meridian, on the large map | 0.8 s | |
 
 `find` mostly waits for memory, so use `tag` wherever the points are known in advance.
 
@@ -137,10 +176,11 @@ To build the benchmark, run `stet build bench/main.stet -o tmp/bench`. bench/unu
 These hold for any reserves, options, points and rectangles, once `Index(…)` has returned an index. The proofs go through the code that runs, from the outlines to the tags, and assume nothing.
 
 - **Every answer is exact.** `find` and `tag` name just the reserves that an exact test against the full outlines gives, each of them once and in order. They flag just those that have the point on a boundary. That test is core/exact.stet, and the claims are in reserves.stet.
-- **So is every answer for a rectangle.** `find_rectangle` and `tag_rectangles` give just the sure and the doubtful reserves that testing every edge of every ring does, each of them once and in order.
+- **So is every answer for a rectangle.** `find_rectangle` and `tag_rectangles` give just the sure and the doubtful reserves that testing every edge of every ring does, each of them once and in order. For one that crosses the 180th meridian, that's the reserves of both parts, and just those that are sure for both are sure.
 - **`tag` and `find` always agree,** as do `tag_rectangles` and `find_rectangle`, and the options never change an answer (proved.stet).
-- **A rectangle agrees with its points** (proved.stet). If a reserve is sure, a point lookup anywhere in the rectangle names it, unflagged. If such a lookup names a reserve, it's never left out. A rectangle that's a single point gets just that point's answer.
-- **A rectangle is the one that was asked for** (core/rectangles.stet). It has the corners that were given, or just the points that are within the margins. It's refused exactly when the corners are in the wrong order, or a margin is negative.
+- **A rectangle agrees with its points** (proved.stet). If a reserve is sure, a point lookup anywhere in the rectangle names it, unflagged. If such a lookup names a reserve, on either side of the meridian, it's never left out. A rectangle that's a single point gets just that point's answer.
+- **A rectangle is the one that was asked for** (core/rectangles.stet). It has the corners that were given, or just the points that are within the margins, which wrap if they pass a meridian that was given. It's refused exactly when a margin is negative, the meridian isn't positive, the point or a corner is outside the world, or the corners are in the wrong order. With a meridian, only south and north have an order.
+- **Giving the meridian changes nothing for a rectangle that doesn't pass it** (proved.stet). It's the same rectangle as the one that's made without it.
 - **Three mistakes can't happen to a point,** which are stated apart from the exact test to catch a slip in it (proved.stet). No answer repeats a reserve, or names one that wasn't given. A point on the outline of a polygon with no holes is never missed or left unflagged. A rectangle with a rectangular hole has just the points that you'd expect.
 - **Lookups and tagging always end, and never panic or overflow,** for points or rectangles, unless memory runs out. Nor does `at` panic, given a position that's in range.
 - **Splitting stops at the limits.** No leaf is deeper than `max_depth`. A cell becomes a leaf if it's at that depth, or is one point wide, or has reached `long_edge_depth` and no more than half of its edges start inside it. Any other is split if it has more than `max_edges` edges.
@@ -155,7 +195,7 @@ These hold for any reserves, options, points and rectangles, once `Index(…)` h
 
 Speed and memory are measured by hand.
 
-The tests compare answers with a second exact test, which shares no formula with the first (tests/plain.stet). They do so at every point of small random maps, beside long rings and edges that span the whole range, on maps that are built on several cores, under piles of up to 300 reserves, and at 300 of three million points that are tagged against two million vertices. Rectangles are compared with it on small random maps, beside the longest edges, among many holes and long slanting edges, and at 100 of two million on the large map. A model of the limits checks each split on the way to a leaf.
+The tests compare answers with a second exact test, which shares no formula with the first (tests/plain.stet). They do so at every point of small random maps, beside long rings and edges that span the whole range, on maps that are built on several cores, under piles of up to 300 reserves, and at 300 of three million points that are tagged against two million vertices. Rectangles are compared with it on small random maps, beside the longest edges, among many holes and long slanting edges, and at 100 of two million on the large map. So are those that cross the meridian, in small random worlds and at 20 of 400,000 on the large map. A model of the limits checks each split on the way to a leaf.
 
 `stet add` counts one call of `panic` and some unproved guards in this package. The claims above rule out all that a lookup can reach, and the rest are in building. A program that imports the package doesn't redo its proofs.
 
