@@ -81,7 +81,12 @@ fn border_of(shape: Shape, outlines: Outlines, edit all_holes: List<Hole>) -> Bo
 }
 
 // Returns the reserves that a rectangle may be in, in order, and flags the doubtful ones.
-internal fn Borders.find(self, vertices: [Point], table: [Match], area: Bounds) -> List<Match> {
+internal inline fn Borders.find(
+  self,
+  vertices: [Point],
+  table: [Match],
+  area: Bounds,
+) -> List<Match> {
   proved require @are_sound(vertices, table) and area.holds(area.low)
   claim never panics
   claim terminates

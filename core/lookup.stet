@@ -2,7 +2,6 @@
 
 part proofs/lookup
 
-import hint
 import ./borders { Borders }
 import ./building { Options }
 import ./cell_tree { CellTree, Place }
@@ -205,7 +204,8 @@ fn Contents.find_listed(self, leaf: Listed, cell: Cell, point: Point) -> List<Ma
   matches
 }
 
-pub fn Contents.find_rectangle(self, rectangle: Rectangle) -> List<Match> {
+// This and `Borders.find` are inline, so that the crossing case adds no call to the ordinary one.
+pub inline fn Contents.find_rectangle(self, rectangle: Rectangle) -> List<Match> {
   claim never panics
   claim is_rectangle_answer(result, @given, rectangle)
 
@@ -213,13 +213,11 @@ pub fn Contents.find_rectangle(self, rectangle: Rectangle) -> List<Match> {
   @borders.find(@vertices, @lists, rectangle.bounds())
 }
 
-// Inlining this would slow the lookup of ordinary rectangles.
 fn Contents.find_across(self, rectangle: Rectangle) -> List<Match> {
   require rectangle.crosses()
   claim never panics
   claim is_rectangle_answer(result, @given, rectangle)
 
-  hint.no_inline()
   (west, east) = rectangle.parts()
   lists.join_parts(@borders.find(@vertices, @lists, west), @borders.find(@vertices, @lists, east))
 }
