@@ -173,31 +173,32 @@ A rectangle takes longer for each polygon whose box it overlaps, and for each ti
 To build the benchmark, run `stet build bench/main.stet -o tmp/bench`. bench/unusual.stet times tiny maps, deep overlaps and borders that run together.
 
 ## What's proved
-These hold for any reserves, options, points and rectangles, once `Index(…)` has returned an index. The proofs go through the code that runs, from the outlines to the tags, and assume nothing.
+These hold for any reserves, options, points and rectangles, once `Index(…)` has returned an index. The proofs go through the code that runs, from the outlines to the tags. They take the outlines as they're drawn on a flat map, so cutting a reserve at the 180th meridian is up to you. They also rest on three formulas for one edge, which are only tested (see below).
 
-- **Every answer is exact.** `find` and `tag` name just the reserves that an exact test against the full outlines gives, each of them once and in order. They flag just those that have the point on a boundary. That test is core/exact.stet, and the claims are in reserves.stet.
-- **So is every answer for a rectangle.** `find_rectangle` and `tag_rectangles` give just the sure and the doubtful reserves that testing every edge of every ring does, each of them once and in order. For one that crosses the 180th meridian, that's the reserves of both parts, and just those that are sure for both are sure.
+- **Every answer for a point is exact** (reserves.stet). `find` and `tag` name the same reserves as the exact test, which tries every edge of every outline and hole (core/exact.stet). Each comes once, in order, and is flagged just if the point is on its boundary.
+- **So is every answer for a rectangle.** `find_rectangle` and `tag_rectangles` give the same sure and doubtful reserves as the exact test, each once and in order. A rectangle that crosses the meridian gets the reserves of both sides, and a reserve is sure just if it's sure on both.
 - **`tag` and `find` always agree,** as do `tag_rectangles` and `find_rectangle`, and the options never change an answer (proved.stet).
-- **A rectangle agrees with its points** (proved.stet). If a reserve is sure, a point lookup anywhere in the rectangle names it, unflagged. If such a lookup names a reserve, on either side of the meridian, it's never left out. A rectangle that's a single point gets just that point's answer.
-- **A rectangle is the one that was asked for** (core/rectangles.stet). It has the corners that were given, or just the points that are within the margins, which wrap if they pass a meridian that was given. It's refused exactly when a margin is negative, the meridian isn't positive, the point or a corner is outside the world, or the corners are in the wrong order. With a meridian, only south and north have an order.
-- **Giving the meridian changes nothing for a rectangle that doesn't pass it** (proved.stet). It's the same rectangle as the one that's made without it.
-- **Three mistakes can't happen to a point,** which are stated apart from the exact test to catch a slip in it (proved.stet). No answer repeats a reserve, or names one that wasn't given. A point on the outline of a polygon with no holes is never missed or left unflagged. A rectangle with a rectangular hole has just the points that you'd expect.
-- **Lookups and tagging always end, and never panic or overflow,** for points or rectangles, unless memory runs out. Nor does `at` panic, given a position that's in range.
-- **Splitting stops at the limits.** No leaf is deeper than `max_depth`. A cell becomes a leaf if it's at that depth, or is one point wide, or has reached `long_edge_depth` and no more than half of its edges start inside it. Any other is split if it has more than `max_edges` edges.
-- **A point lookup tests few edges.** Every edge in a leaf passes through its cell. There are at most `max_edges` of them, unless the leaf is one point wide, or is as deep as `max_depth` or `long_edge_depth`.
+- **A rectangle agrees with its points** (proved.stet). If a reserve is sure, a point lookup anywhere in the rectangle names it, unflagged. If such a lookup names a reserve, on either side of the meridian, the rectangle never leaves it out. A rectangle that's a single point gets that point's answer.
+- **A rectangle is the one that you asked for** (core/rectangles.stet). It has your corners, or just the points within your margins, which wrap if you gave a meridian and they pass it.
+- **Bad rectangles are refused, and no others** (core/rectangles.stet). A rectangle is bad if it has a negative margin or its corners are in the wrong order. With a meridian, east and west may be in either order, but the meridian has to be positive, and the point or the corners inside the world.
+- **Giving the meridian changes nothing for a rectangle that doesn't pass it** (proved.stet).
+- **Three plain facts hold for points,** as a check on the exact test itself (proved.stet). No answer repeats a reserve, or names one that wasn't given. A point on the outline of a polygon with no holes is always found and flagged. A map of one box-shaped reserve with a box-shaped hole gives just the answers that you'd expect.
+- **Lookups and tagging always end, and never panic or overflow,** for points or rectangles, unless memory runs out. Nor does `tags.at` panic, given a position that's in range.
+- **Splitting stops at the limits.** A cell is never split if it's at `max_depth`, or is one point wide, or has reached `long_edge_depth` and at most half of its edges start inside it. Any other is split if it has more than `max_edges` edges.
+- **A leaf keeps few edges, short of those limits.** A leaf is a cell that wasn't split, and it keeps only edges that pass through it. There are at most `max_edges`, unless it's one point wide, or is as deep as `max_depth` or `long_edge_depth`. Then there may be any number. How much work a lookup does isn't proved.
 
 ## What's only tested
-- **The formulas for one edge.** The exact test shares two with the code: whether a point is on an edge, and whether a ray crosses it. They're proved never to overflow, but that they mean what they say for a slanting edge is tested. So is the formula for whether an edge passes through a cell or a rectangle, though it's proved that leaving out an edge which fails it changes no point's answer. So it's only tested that a sliver between a rectangle's whole-number points makes it doubtful, and that a near miss doesn't.
+- **The three formulas for one edge:** whether a point is on it, whether a ray crosses it, and whether it passes through a cell or a rectangle. They're proved never to overflow. But the exact test shares them with the code, so the proofs could miss a mistake in one. It's only tested that they're right for a slanting edge, that a sliver between a rectangle's whole-number points makes a reserve doubtful, and that a near miss doesn't.
 - **That building succeeds.** It isn't proved to end, or to fail with `TooLarge` only when it must. Its positions and sums are checked at run time, so a slip there would be a panic, and never a wrong answer.
 - **That the index and the tags are small.** A map with few edges has few leaves, a repeated polygon is kept once, and leaves and tags share their lists.
 - **That a rectangle doesn't read a ring's distant edges.**
 - **That tags outlive their index,** and that either can be a constant.
 
-Speed and memory are measured by hand.
+Speed and memory are measured by hand. The sample above that turns meters into margins isn't part of the package, and has no proof or test.
 
 The tests compare answers with a second exact test, which shares no formula with the first (tests/plain.stet). They do so at every point of small random maps, beside long rings and edges that span the whole range, on maps that are built on several cores, under piles of up to 300 reserves, and at 300 of three million points that are tagged against two million vertices. Rectangles are compared with it on small random maps, beside the longest edges, among many holes and long slanting edges, and at 100 of two million on the large map. So are those that cross the meridian, in small random worlds and at 20 of 400,000 on the large map. A model of the limits checks each split on the way to a leaf.
 
-`stet add` counts one call of `panic` and some unproved guards in this package. The claims above rule out all that a lookup can reach, and the rest are in building. A program that imports the package doesn't redo its proofs.
+`stet add` counts one call of `panic`, some unproved guards and one loop that may not end in this package. The claims above rule out all that a lookup can reach, and the rest are in building. A program that imports the package doesn't redo its proofs.
 
 ## Where the proofs are
 | Files | What they have |
