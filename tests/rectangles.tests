@@ -1,7 +1,8 @@
 // Examples of rectangles, and of their answers.
 
-import reserves { Index, Polygon, Rectangle, Reserve }
+import reserves { Index, Options, Polygon, Rectangle, Reserve }
 import ./shapes { all_options, at, box, doubtful, rectangle, sure }
+import ./wetlands
 
 const least = Int(i32.min_value())
 const most = Int(i32.max_value())
@@ -139,4 +140,15 @@ test "tangled, flat and empty rings mean what they do for a point" {
   star = Index([Reserve([at(10, 20), at(16, 0), at(0, 13), at(20, 13), at(4, 0)])])
   expect star.find_rectangle(rectangle(9, 8, 11, 10)) == []
   expect star.find_rectangle(rectangle(9, 14, 11, 15)) == [sure(0)]
+}
+
+// A rectangle doesn't use the cells, which would take long to build.
+const no_cells = Options { max_depth: 0 }
+
+test "among 2,000 slanting canals, one step decides the answer" {
+  index = Index([wetlands.with_canals(9_000_000)], no_cells)
+  expect index.find_rectangle(Rectangle.around(at(4_500_000, 8_900_000), 450, 450)) == [sure(0)]
+  expect index.find_rectangle(Rectangle.around(at(4_501_351, 4_500_000), 450, 450)) == [sure(0)]
+  expect index.find_rectangle(Rectangle.around(at(4_501_350, 4_500_000), 450, 450)) == [doubtful(0)]
+  expect index.find_rectangle(Rectangle.around(at(4_500_225, 4_500_000), 100, 100)) == []
 }

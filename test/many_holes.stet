@@ -1,0 +1,80 @@
+// Checks that a rectangle is quick among many holes. Each time is a multiple of that for a reserve
+// with no holes, so it means the same on any machine.
+
+import random { Rng }
+import reserves { Index, Point, Rectangle, Reserve }
+import ../tests/plain
+import ../tests/wetlands
+
+// That's about a million rectangles a second, on four cores.
+const max_slowdown = 150
+
+const batch_size = 1000
+
+fn main() -> u8 {
+  var rng = random.new(1), timings = Timings {}
+  timings.try_canals(edit rng)
+  u8(timings.has_slow)
+}
+
+type Timings { has_slow: Bool = false }
+
+fn Timings.check(edit self, name: Str, map: [Reserve], areas: [Rectangle]) {
+  index = Index(map)
+  tags = index.tag_rectangles(areas)
+  for i in 0..areas.size by 25 {
+    if tags.at(i) != plain.find_rectangle(map, areas[i]) { panic("{name}: answer {i} is wrong") }
+  }
+
+  bare = Index([Reserve(map[0].polygons[0].outline)])
+  slowdown = seconds_for(index, areas) / seconds_for(bare, areas)
+  is_slow = slowdown > F64(max_slowdown)
+  Console.print("{name}: {slowdown.to_fixed(0)} times{if is_slow { ", TOO SLOW" } else { "" }}")
+  if is_slow { @has_slow = true }
+}
+
+// The best of many short runs is steady, even on a busy machine.
+fn seconds_for(index: Index, areas: [Rectangle]) -> F64 {
+  expected = areas.sum(area => index.find_rectangle(area).size)
+  var best = F64.infinity()
+  for _ in 0..20 {
+    start = Clock.monotonic()
+    found = areas.sum(area => index.find_rectangle(area).size)
+    best = min(best, (Clock.monotonic() - start).float_seconds())
+    if found != expected { panic("the answers changed") }
+  }
+
+  best
+}
+
+// Returns squares from anywhere in a box-shaped reserve.
+fn squares_in(reserve: Reserve, margin: Int, edit rng: Rng) -> List<Rectangle> {
+  [low, _, high, _] = reserve.polygons[0].outline else panic("it's a box")
+  List.filled_by(batch_size, _ => {
+    middle = Point { x: i32(rng.between(low.x, high.x)), y: i32(rng.between(low.y, high.y)) }
+    Rectangle.around(middle, margin, margin)
+  })
+}
+
+fn Timings.try_canals(edit self, edit rng: Rng) {
+  for lean in [9_000_000, 3_000_000, 0] {
+    map = [wetlands.with_canals(lean)]
+    for margin in [450, 45_000] {
+      areas = squares_in(map[0], margin, edit rng)
+      @check("canals that lean {lean}, margins of {margin}", map, areas)
+    }
+  }
+
+  reserve = wetlands.with_canals(9_000_000)
+  far = Rectangle.around(Point { x: 4_500_000, y: 8_900_000 }, 450, 450)
+  @check("far from any canal", [reserve], List.filled(batch_size, far))
+
+  polygon = reserve.polygons[0]
+  mirror = Reserve(mirrored(polygon.outline), polygon.holes.map(hole => mirrored(hole)))
+  @check("mirrored canals", [mirror], squares_in(mirror, 450, edit rng))
+}
+
+// Mirrors a four-sided ring east to west. It still starts in the southwest.
+fn mirrored(ring: [Point]) -> List<Point> {
+  [1, 0, 3, 2].map(i => Point { x: -ring[i].x, y: ring[i].y })
+}
