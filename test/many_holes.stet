@@ -2,9 +2,9 @@
 // with no holes, so it means the same on any machine.
 
 import random { Rng }
-import reserves { Index, Point, Rectangle, Reserve }
+import reserves { Index, Options, Point, Rectangle, Reserve }
 import ../tests/plain
-import ../tests/wetlands
+import ../tests/wetlands { Layout }
 
 // That's about a million rectangles a second, on four cores.
 const max_slowdown = 150
@@ -14,13 +14,18 @@ const batch_size = 1000
 fn main() -> u8 {
   var rng = random.new(1), timings = Timings {}
   timings.try_canals(edit rng)
+  for layout in Layout.all {
+    for _ in 0..3 { timings.try_layout(layout, edit rng) }
+  }
+
   u8(timings.has_slow)
 }
 
 type Timings { has_slow: Bool = false }
 
 fn Timings.check(edit self, name: Str, map: [Reserve], areas: [Rectangle]) {
-  index = Index(map)
+  // A rectangle doesn't use the cells, which would take long to build.
+  index = Index(map, Options { max_depth: 0 })
   tags = index.tag_rectangles(areas)
   for i in 0..areas.size by 25 {
     if tags.at(i) != plain.find_rectangle(map, areas[i]) { panic("{name}: answer {i} is wrong") }
@@ -77,4 +82,16 @@ fn Timings.try_canals(edit self, edit rng: Rng) {
 // Mirrors a four-sided ring east to west. It still starts in the southwest.
 fn mirrored(ring: [Point]) -> List<Point> {
   [1, 0, 3, 2].map(i => Point { x: -ring[i].x, y: ring[i].y })
+}
+
+fn Timings.try_layout(edit self, layout: Layout, edit rng: Rng) {
+  reserve = wetlands.with_any_canals(layout, 2000, 9_000_000, edit rng)
+  fixes = squares_in(reserve, 450, edit rng)
+  @check("{layout} canals", [reserve], fixes)
+
+  // README.md warns that a polygon which bends is paid for by the rectangles within its bend.
+  if layout is :bent | :curved { return }
+  polygon = reserve.polygons[0]
+  strips = polygon.holes.map(hole => Reserve(hole))
+  @check("{layout} strips, each a reserve", [Reserve(polygon.outline)].list() + strips, fixes)
 }
