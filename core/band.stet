@@ -1,7 +1,7 @@
 // The space between two parallel lines that have a path between them. Where long edges slant side
 // by side, it's much narrower than the box around any one of them.
 
-import ./geometry { Bounds, Point, side }
+import ./geometry { Bounds, Point, distance, side }
 import ./laws { Direction, passes_by }
 
 // The points whose `side` of the line from a to b is between `least` and `most`.
@@ -19,15 +19,24 @@ pub fn Band.around(path: [Point]) -> Band {
     if distance(path[i - 1], path[i]) > distance(a, b) { (a, b) = (path[i - 1], path[i]) }
   }
 
-  var least: i128 = 0, most: i128 = 0
-  for vertex in path {
-    (least, most) = (min(least, side(a, b, vertex)), max(most, side(a, b, vertex)))
-  }
-
-  Band { a, b, least, most }
+  var around = Band.along(a, b)
+  around.widen(path)
+  around
 }
 
-fn distance(a: Point, b: Point) -> Int { (Int(a.x) - b.x).abs() + (Int(a.y) - b.y).abs() }
+// Returns a band that has no width yet.
+pub fn Band.along(a: Point, b: Point) -> Band { Band { a, b, least: 0, most: 0 } }
+
+pub fn Band.widen(edit self, path: [Point]) {
+  claim every vertex in path { @holds(vertex) }
+  claim every point: Point {
+    if (old self).holds(point) { @holds(point) }
+  }
+
+  for vertex in path {
+    (@least, @most) = (min(@least, side(@a, @b, vertex)), max(@most, side(@a, @b, vertex)))
+  }
+}
 
 pub fn Band.misses(self, area: Bounds) -> Bool {
   sides = [

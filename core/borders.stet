@@ -6,35 +6,29 @@
 
 part specs/borders, proofs/borders
 
-import ./box_tree { BoxTree, sort_key }
+import parallel
+import ./arranging { arrange }
 import ./exact
 import ./geometry { Bounds, Point }
 import ./ids { Span, TooLarge }
 import ./lists { Match, Verdict, is_list, is_tidy, owns }
 import ./outlines { Outlines, Reserve, Shape, is_ring }
-import ./stretches { Relation, Stretches, a_ring_is_in_its_box, relation_to }
+import ./piece_tree { PieceTree }
+import ./pieces { Piece }
+import ./stretches { Relation, Stretches, relation_to }
 
 // It refers to the index's vertices and its table of lists.
 pub type Borders {
-  // These are in order of `sort_key`, and so are the holes of each.
+  // Each of these has a piece at the same position in its tree.
   borders: List<Border>,
-  border_boxes: BoxTree,
-  holes: List<Hole>,
-  hole_boxes: BoxTree,
+  border_tree: PieceTree,
+  holes: List<Span>,
+  hole_tree: PieceTree,
   stretches: Stretches,
 }
 
 // The rings of one polygon, and all of the reserves that have it.
-type Border { bounds: Bounds, outline: Span, holes: Span, reserves: Span }
-
-type Hole { bounds: Bounds, ring: Span }
-
-fn Hole.new(ring: Span, vertices: [Point]) -> Hole {
-  claim result.ring == ring
-  claim every at in ring.start..ring.start + ring.count { result.bounds.holds(vertices[at]) }
-
-  Hole { bounds: Bounds.of_points(ring.of(vertices)), ring }
-}
+type Border { outline: Span, holes: Span, reserves: Span }
 
 internal fn Borders.new(outlines: Outlines) -> Borders fails TooLarge {
   proved require outlines.answers_rectangles()
@@ -45,39 +39,51 @@ internal fn Borders.new(outlines: Outlines) -> Borders fails TooLarge {
     the_borders_are_exact(result, outlines)
   }
 
-  var borders = List<Border>(), holes = List<Hole>()
-  borders.reserve_exact(outlines.shapes.size)
-  for i, shape in outlines.shapes {
-    invariant borders.size == i and every hole in holes { hole.is_sound(outlines.vertices) }
-    invariant every k in 0..i { borders[k].is_of(outlines.shapes[k], outlines, holes) }
+  var border_pieces = parallel.filled_by(outlines.shapes.size, i => outline_piece(i, outlines))
+  arrange(edit border_pieces, 0)
 
-    borders.push(border_of(shape, outlines, edit holes))
+  var borders = List<Border>(), hole_pieces = List<Piece>()
+  borders.reserve_exact(border_pieces.size)
+  for i, piece in border_pieces {
+    invariant borders.size == i
+    invariant every k in 0..i {
+      borders[k].is_of(outlines.shapes[border_pieces[k].owner], outlines, hole_pieces)
+    }
+
+    borders.push(border_of(outlines.shapes[piece.owner], outlines, edit hole_pieces))
   }
 
-  borders.sort_by_int(border => sort_key(border.bounds))
-  holes.shrink_to_fit()
-  border_boxes = BoxTree(borders.map(border => border.bounds))
-  hole_boxes = BoxTree(holes.map(hole => hole.bounds))
-  Borders { borders, border_boxes, holes, hole_boxes, stretches: Stretches(outlines.vertices) }
+  Borders {
+    borders,
+    border_tree: PieceTree(border_pieces),
+    holes: hole_pieces.map(piece => outlines.rings[piece.owner]),
+    hole_tree: PieceTree(hole_pieces),
+    stretches: Stretches(outlines.vertices),
+  }
+}
+
+fn outline_piece(number: Size, outlines: Outlines) -> Piece {
+  shape = outlines.shapes[number]
+  Piece(number, outlines.vertices, outlines.rings[shape.rings.start], shape.bounds)
 }
 
 // Returns a shape's border, after adding its holes to the others.
-fn border_of(shape: Shape, outlines: Outlines, edit all_holes: List<Hole>) -> Border
+fn border_of(shape: Shape, outlines: Outlines, edit all_holes: List<Piece>) -> Border
     fails TooLarge {
   proved require outlines.has_shape(shape)
-  proved require every hole in all_holes { hole.is_sound(outlines.vertices) }
   claim (old all_holes).is_prefix_of(all_holes)
-  claim every hole in all_holes { hole.is_sound(outlines.vertices) }
   claim if succeeds { result.is_of(shape, outlines, all_holes) }
 
-  rings = shape.rings.of(outlines.rings)
-  var holes = rings[1..].map(ring => Hole(ring, outlines.vertices))
-  prove every i, hole in holes { hole.ring == outlines.ring(shape, i + 1) }
+  var holes = List<Piece>()
+  for number in Int(shape.rings.start) + 1..Int(shape.rings.start) + shape.rings.count {
+    ring = outlines.rings[number]
+    holes.push(Piece(number, outlines.vertices, ring, Bounds.of_points(ring.of(outlines.vertices))))
+  }
 
-  holes.sort_by_int(hole => sort_key(hole.bounds))
+  arrange(edit holes, all_holes.size)
   span = Span(all_holes.size, holes.size)
-  all_holes.extend(holes)
-  Border { bounds: shape.bounds, outline: rings[0], holes: span, reserves: shape.reserves }
+  all_holes.append(holes)
+  Border { outline: outlines.rings[shape.rings.start], holes: span, reserves: shape.reserves }
 }
 
 // Returns the reserves that a rectangle may be in, in order, and flags the doubtful ones.
@@ -95,16 +101,8 @@ internal inline fn Borders.find(
     lists.verdict(result, reserve) == @verdict(@borders.size, vertices, table, area, reserve)
   }
 
-  prove every i, border in @borders {
-    @border_boxes.boxes()[i].overlaps(area) or @exact_relation(vertices, border, area) == :outside
-  } by {
-    if not border.bounds.overlaps(area) {
-      a_ring_is_in_its_box(vertices, border.outline, border.bounds, area)
-    }
-  }
-
   var matches = List<Match>(), next = 0
-  while @border_boxes.find(next, @borders.size, area) is some(position) {
+  while @border_tree.find(next, @borders.size, area) is some(position) {
     invariant every reserve: u32 {
       lists.verdict(matches, reserve) == @verdict(next, vertices, table, area, reserve)
     }
@@ -126,25 +124,19 @@ internal inline fn Borders.find(
 
 // A rectangle is outside a polygon that doesn't count for it, even if it touches one of its rings.
 fn Borders.relation(self, vertices: [Point], border: Border, area: Bounds) -> Relation {
-  proved require @have_boxes(vertices) and @has_rings(border, vertices) and area.holds(area.low)
+  proved require @stretches.are_around(vertices)
+    and @has_rings(border, vertices)
+    and area.holds(area.low)
   claim never panics
   claim terminates
   claim result == @exact_relation(vertices, border, area)
-
-  prove every i, hole in @holes {
-    @hole_boxes.boxes()[i].overlaps(area) or relation_to(vertices, hole.ring, area) == :outside
-  } by {
-    if not hole.bounds.overlaps(area) {
-      a_ring_is_in_its_box(vertices, hole.ring, hole.bounds, area)
-    }
-  }
 
   var relation = @stretches.relation(vertices, border.outline, area)
   if relation == :outside { return :outside }
 
   var next = Int(border.holes.start)
   end = next + border.holes.count
-  while @hole_boxes.find(next, end, area) is some(position) {
+  while @hole_tree.find(next, end, area) is some(position) {
     invariant border.holes.start <= next <= end
     invariant not @has_hole(border.holes.start, next, vertices, area, :within)
     invariant relation
@@ -156,7 +148,7 @@ fn Borders.relation(self, vertices: [Point], border: Border, area: Bounds) -> Re
 
     decreases end - next
 
-    match @stretches.relation(vertices, @holes[position].ring, area) {
+    match @stretches.relation(vertices, @holes[position], area) {
       :within => return :outside
       :touching => relation = :touching
       :outside => {}

@@ -1,4 +1,4 @@
-// Finds the boxes of a list that overlap an area, without reading most of the others.
+// Passes over the boxes of a list that miss an area, without reading most of them.
 //
 // Each four consecutive boxes have a box around them, each four of those have another, and so on.
 // Any order gives the right answers, but they're only quick if boxes that are near each other in
@@ -85,7 +85,7 @@ internal inline fn BoxTree.skip(self, position: Size, area: Bounds) -> Size {
   position
 }
 
-proof fn a_box_has_its_positions(position: Size, level: Size) {
+pub proof fn a_box_has_its_positions(position: Size, level: Size) {
   spec number = position >> (2 * level)
   spec end = (number + 1) << (2 * level)
 
@@ -93,27 +93,6 @@ proof fn a_box_has_its_positions(position: Size, level: Size) {
 
   claim position < end <= position + (1 << 54)
   claim every i in position..end { i >> (2 * level) == number }
-}
-
-// Returns the position of the first box from `start` up to `end` that overlaps the area.
-internal fn BoxTree.find(self, start: Size, end: Size, area: Bounds) -> Size? {
-  proved require end <= @boxes().size
-  claim never panics
-  claim terminates
-  claim if result is some(found) { start <= found < end }
-  claim every i in start..(result else end) { not @boxes()[i].overlaps(area) }
-
-  var position = start
-  while position < end {
-    invariant every i in start..min(position, end) { not @boxes()[i].overlaps(area) }
-    decreases max(end - position, 0)
-
-    next = @skip(position, area)
-    if next == position { return position }
-    position = next
-  }
-
-  none
 }
 
 // Sorting boxes by this puts most of them near their neighbors on the map. It's the place of a

@@ -1,24 +1,4 @@
-import random { Rng }
-import ../tests/shapes { at, near }
-
-fn any_box(edit rng: Rng) -> Bounds {
-  corner = near(edit rng, at(0, 0), 40)
-  Bounds.of_points([corner, near(edit rng, corner, 1 << rng.below(6))])
-}
-
-test "a search of any part of the list finds its first box that overlaps" (seed: Int) {
-  var rng = random.new(seed)
-  var boxes = List.filled_by(rng.below(1 << rng.below(10)), _ => any_box(edit rng))
-  if rng.below(4) > 0 { boxes.sort_by_int(sort_key) }
-  tree = BoxTree(boxes)
-  for _ in 0..50 {
-    area = any_box(edit rng)
-    end = rng.between(0, boxes.size)
-    start = rng.between(0, end)
-    first = boxes[start..end].find_where(box => box.overlaps(area))
-    expect tree.find(start, end, area) == first.map(i => start + i)
-  }
-}
+import ../tests/shapes { at }
 
 test "one test passes over many boxes that are far from the area" {
   boxes = List.filled_by(1000, x => Bounds.of_points([at(x, 0)]))

@@ -4,6 +4,9 @@ must not panic
 
 pub data Point { x: i32, y: i32 }
 
+// How far it is from a to b, going along the axes.
+pub fn distance(a: Point, b: Point) -> Int { (Int(a.x) - b.x).abs() + (Int(a.y) - b.y).abs() }
+
 // A rectangle, from its southwest corner to its northeast one.
 pub data Bounds { low: Point, high: Point }
 

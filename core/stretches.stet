@@ -9,7 +9,7 @@ import parallel
 import ./band { Band }
 import ./box_tree { BoxTree }
 import ./geometry { Bounds, Point, crosses_ray }
-import ./ids { Span }
+import ./ids { Span, has_at }
 import ./laws { passes_by }
 import ./outlines { count_path, is_ring }
 
@@ -23,6 +23,14 @@ pub spec fn relation_to(vertices: [Point], ring: Span, area: Bounds) -> Relation
   last = ring.start + ring.count - 1
   if path_meets(vertices, ring.start, last, area) { return :touching }
   if count_path(vertices, ring.start, last, area.low).is_odd { :within } else { :outside }
+}
+
+// Whether a rectangle is wholly outside a closed path.
+pub spec fn is_clear(path: [Point], area: Bounds) -> Bool {
+  opaque
+
+  not path_meets(path, 0, path.size - 1, area)
+    and not count_path(path, 0, path.size - 1, area.low).is_odd
 }
 
 pub spec fn path_meets(vertices: [Point], first: Int, last: Int, area: Bounds) -> Bool {

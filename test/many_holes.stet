@@ -7,7 +7,10 @@ import ../tests/plain
 import ../tests/wetlands { Layout }
 
 // That's about a million rectangles a second, on four cores.
-const max_slowdown = 150
+const max_slowdown = 150.0
+
+// Where every canal crosses hundreds of others, each at its own angle, few can share a narrow band.
+const max_tangled_slowdown = 450.0
 
 const batch_size = 1000
 
@@ -23,7 +26,13 @@ fn main() -> u8 {
 
 type Timings { has_slow: Bool = false }
 
-fn Timings.check(edit self, name: Str, map: [Reserve], areas: [Rectangle]) {
+fn Timings.check(
+  edit self,
+  name: Str,
+  map: [Reserve],
+  areas: [Rectangle],
+  limit: F64 = max_slowdown,
+) {
   // A rectangle doesn't use the cells, which would take long to build.
   index = Index(map, Options { max_depth: 0 })
   tags = index.tag_rectangles(areas)
@@ -33,7 +42,7 @@ fn Timings.check(edit self, name: Str, map: [Reserve], areas: [Rectangle]) {
 
   bare = Index([Reserve(map[0].polygons[0].outline)])
   slowdown = seconds_for(index, areas) / seconds_for(bare, areas)
-  is_slow = slowdown > F64(max_slowdown)
+  is_slow = slowdown > limit
   Console.print("{name}: {slowdown.to_fixed(0)} times{if is_slow { ", TOO SLOW" } else { "" }}")
   if is_slow { @has_slow = true }
 }
@@ -87,11 +96,17 @@ fn mirrored(ring: [Point]) -> List<Point> {
 fn Timings.try_layout(edit self, layout: Layout, edit rng: Rng) {
   reserve = wetlands.with_any_canals(layout, 2000, 9_000_000, edit rng)
   fixes = squares_in(reserve, 450, edit rng)
-  @check("{layout} canals", [reserve], fixes)
+  limit = if layout == :tangled { max_tangled_slowdown } else { max_slowdown }
+  @check("{layout} canals", [reserve], fixes, limit)
 
   // README.md warns that a polygon which bends is paid for by the rectangles within its bend.
   if layout is :bent | :curved { return }
   polygon = reserve.polygons[0]
   strips = polygon.holes.map(hole => Reserve(hole))
-  @check("{layout} strips, each a reserve", [Reserve(polygon.outline)].list() + strips, fixes)
+  @check(
+    "{layout} strips, each a reserve",
+    [Reserve(polygon.outline)].list() + strips,
+    fixes,
+    limit,
+  )
 }

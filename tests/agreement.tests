@@ -4,6 +4,7 @@ import random { Rng }
 import reserves { Index, Options, Point, Reserve }
 import ./plain
 import ./shapes { at, box, inexact_sightings, landscape, near, scribbles, spanning, wander }
+import ./wetlands { Layout }
 
 // With so few points, vertices and edges often fall on each other and on the sides of cells.
 test "every point of a small map gets the exact answer" (seed: Int) {
@@ -186,6 +187,21 @@ test "rectangles get the exact answer among many polygons, some with many holes"
   }
 
   index = Index(map, Options { max_depth: rng.below(8) })
+  for area in inexact_sightings(edit rng, map, 60) {
+    expect index.find_rectangle(area) == plain.find_rectangle(map, area)
+  }
+}
+
+test "rectangles get the exact answer among thin holes and polygons of any length" (seed: Int) {
+  var rng = random.new(seed)
+  length = 1 << rng.between(3, 30)
+  var map = List.filled_by(3, _ => {
+    layout = Layout.all[rng.below(Layout.all.size)]
+    wetlands.with_any_canals(layout, rng.below(70), length, edit rng)
+  })
+
+  map.append(map[0].polygons[0].holes.map(hole => Reserve(hole)))
+  index = Index(map, Options { max_depth: 0 })
   for area in inexact_sightings(edit rng, map, 60) {
     expect index.find_rectangle(area) == plain.find_rectangle(map, area)
   }

@@ -10,26 +10,40 @@ proof fn a_border_is_its_shape(
   area: Bounds,
   reserve: u32,
 ) {
-  require border.is_of(shape, outlines, all.holes)
+  require border.is_of(shape, outlines, all.hole_tree.pieces), all.have_holes_of(outlines)
   claim outlines.relation(shape, area, reserve)
     == if owns(outlines.lists, border.reserves, reserve) {
       all.exact_relation(outlines.vertices, border, area)
     } else {
       :outside
     }
+
+  (start, end) = (border.holes.start, border.holes.start + border.holes.count)
+  unfold are_holes_of(all.hole_tree.pieces[start..end], shape, outlines)
+  prove every i in start..end {
+    number = all.hole_tree.pieces[i].owner - shape.rings.start
+    1 <= number < shape.rings.count and all.holes[i] == outlines.ring(shape, number)
+  }
+
+  prove every number in 1..shape.rings.count {
+    any i in start..end { all.holes[i] == outlines.ring(shape, number) }
+  } by {
+    owner = shape.rings.start + number
+    prove has_piece(all.hole_tree.pieces[start..end], owner)
+  }
 }
 
 proof fn the_borders_are_exact(all: Borders, outlines: Outlines) {
   spec (vertices, table) = (outlines.vertices, outlines.lists)
 
-  require outlines.answers_rectangles(), all.have_boxes(vertices)
+  require outlines.answers_rectangles(), all.are_sound(vertices, table), all.have_holes_of(outlines)
   require every shape in outlines.shapes {
     outlines.has_shape(shape)
-      and any border in all.borders { border.is_of(shape, outlines, all.holes) }
+      and any border in all.borders { border.is_of(shape, outlines, all.hole_tree.pieces) }
   }
 
   require every border in all.borders {
-    any shape in outlines.shapes { border.is_of(shape, outlines, all.holes) }
+    any shape in outlines.shapes { border.is_of(shape, outlines, all.hole_tree.pieces) }
   }
 
   claim all.are_exact(vertices, table, outlines.given)
@@ -42,7 +56,7 @@ proof fn the_borders_are_exact(all: Borders, outlines: Outlines) {
   } by {
     prove every border in all.borders {
       every shape in outlines.shapes {
-        if border.is_of(shape, outlines, all.holes) {
+        if border.is_of(shape, outlines, all.hole_tree.pieces) {
           outlines.relation(shape, area, reserve)
             == if owns(table, border.reserves, reserve) {
               all.exact_relation(vertices, border, area)

@@ -140,3 +140,61 @@ pub proof fn a_ring_is_in_its_box(vertices: [Point], ring: Span, box: Bounds, ar
   a_boxed_path_is_apart(vertices, ring.start, last, box, area)
   a_path_apart_is_like_one_edge(vertices, ring.start, ring.start, last, area)
 }
+
+pub proof fn a_ring_is_in_its_band(path: [Point], around: Band, area: Bounds) {
+  require not path.is_empty(), path[0] == path[path.size - 1]
+  require area.holds(area.low), around.misses(area), every vertex in path { around.holds(vertex) }
+  claim is_clear(path, area)
+
+  prove every a in path {
+    every b in path { passes_by(area, a, b, around.is_west_of(area)) }
+  } by {
+    band.a_band_keeps_an_edge_apart(around, area, a, b)
+  }
+
+  a_path_apart_is_like_one_edge(path, 0, 0, path.size - 1, area)
+}
+
+pub proof fn a_clear_ring_is_outside(vertices: [Point], ring: Span, path: [Point], area: Bounds) {
+  require path.size == ring.count, ring.count > 0, has_at(vertices, path, ring.start)
+  claim is_clear(path, area) == (relation_to(vertices, ring, area) == :outside)
+
+  a_copy_counts_the_same(vertices, ring.start, path, 0, path.size - 1, area)
+  a_count_has_two_parts(vertices, ring.start, ring.start + ring.count - 1, area.low)
+}
+
+pub spec fn is_odd_up_to(path: [Point], last: Int, point: Point) -> Bool {
+  count_path(path, 0, last, point).is_odd
+}
+
+proof fn a_count_has_two_parts(path: [Point], first: Int, last: Int, point: Point) {
+  require 0 <= first <= last < path.size
+  decreases last
+  claim count_path(path, first, last, point).is_odd
+    == (is_odd_up_to(path, first, point) != is_odd_up_to(path, last, point))
+
+  if last > first { a_count_has_two_parts(path, first, last - 1, point) }
+}
+
+// Two paths have `count` edges in common, from the positions i and j.
+pub proof fn a_copy_counts_the_same(
+  a: [Point],
+  i: Int,
+  b: [Point],
+  j: Int,
+  count: Int,
+  area: Bounds,
+) {
+  require 0 <= i <= i + count < a.size, 0 <= j <= j + count < b.size
+  require every k in 0..count + 1 { a[i + k] == b[j + k] }
+  decreases count
+  claim path_meets(a, i, i + count, area) == path_meets(b, j, j + count, area)
+  claim (is_odd_up_to(a, i, area.low) != is_odd_up_to(a, i + count, area.low))
+    == (is_odd_up_to(b, j, area.low) != is_odd_up_to(b, j + count, area.low))
+
+  if count > 0 {
+    a_copy_counts_the_same(a, i, b, j, count - 1, area)
+    prove a[i + count] == b[j + count] and a[i + (count - 1)] == b[j + (count - 1)]
+    prove edge_meets(a, i + count - 1, area) == edge_meets(b, j + count - 1, area)
+  }
+}

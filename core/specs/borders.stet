@@ -15,27 +15,27 @@ pub spec fn Borders.are_exact(self, vertices: [Point], table: [Match], given: [R
 }
 
 pub spec fn Borders.are_sound(self, vertices: [Point], table: [Match]) -> Bool {
-  @have_boxes(vertices) and every border in @borders {
-    @has_rings(border, vertices) and is_list(table, border.reserves)
-  }
-}
-
-spec fn Borders.have_boxes(self, vertices: [Point]) -> Bool {
   @stretches.are_around(vertices)
-    and @border_boxes.boxes() == @borders.map(border => border.bounds)
-    and @hole_boxes.boxes() == @holes.map(hole => hole.bounds)
-    and every hole in @holes { hole.is_sound(vertices) }
+    and @border_tree.pieces.size == @borders.size
+    and every i, border in @borders {
+      @border_tree.pieces[i].stands_for(vertices, border.outline)
+        and @has_rings(border, vertices)
+        and is_list(table, border.reserves)
+    }
 }
 
 spec fn Borders.has_rings(self, border: Border, vertices: [Point]) -> Bool {
-  is_ring(border.outline, border.bounds, vertices)
-    and border.holes.start + border.holes.count <= @holes.size
+  (start, end) = (border.holes.start, border.holes.start + border.holes.count)
+  is_path(border.outline, vertices)
+    and end <= @holes.size
+    and @hole_tree.pieces.size == @holes.size
+    and every i in start..end {
+      is_path(@holes[i], vertices) and @hole_tree.pieces[i].stands_for(vertices, @holes[i])
+    }
 }
 
-spec fn Hole.is_sound(self, vertices: [Point]) -> Bool {
-  opaque
-
-  is_ring(@ring, @bounds, vertices)
+spec fn is_path(ring: Span, vertices: [Point]) -> Bool {
+  ring.count > 0 and ring.start + ring.count <= vertices.size
 }
 
 // What the first `count` borders say about a reserve.
@@ -80,28 +80,40 @@ spec fn Borders.has_hole(
   relation: Relation,
 ) -> Bool {
   any i, hole in @holes {
-    start <= i < end and relation_to(vertices, hole.ring, area) == relation
+    start <= i < end and relation_to(vertices, hole, area) == relation
   }
 }
 
 // Whether it has a shape's rings and reserves, though its holes may be in another order.
-spec fn Border.is_of(self, shape: Shape, outlines: Outlines, all_holes: [Hole]) -> Bool {
+spec fn Border.is_of(self, shape: Shape, outlines: Outlines, all_holes: [Piece]) -> Bool {
   opaque
 
-  @bounds == shape.bounds
-    and @outline == outlines.ring(shape, 0)
+  @outline == outlines.ring(shape, 0)
     and @reserves == shape.reserves
     and @holes.start + @holes.count <= all_holes.size
     and are_holes_of(all_holes[@holes.start..@holes.start + @holes.count], shape, outlines)
 }
 
-spec fn are_holes_of(holes: [Hole], shape: Shape, outlines: Outlines) -> Bool {
+// A hole's piece is owned by its position among all of the rings.
+spec fn are_holes_of(holes: [Piece], shape: Shape, outlines: Outlines) -> Bool {
   opaque
 
-  (every hole in holes {
-    any number in 1..shape.rings.count { hole.ring == outlines.ring(shape, number) }
-  })
-    and every number in 1..shape.rings.count {
-      any hole in holes { hole.ring == outlines.ring(shape, number) }
-    }
+  (first, end) = (shape.rings.start + 1, shape.rings.start + shape.rings.count)
+  end <= outlines.rings.size
+    and (every hole in holes {
+      first <= hole.owner < end and hole.stands_for(outlines.vertices, outlines.rings[hole.owner])
+    })
+    and every number in first..end { has_piece(holes, number) }
+}
+
+spec fn has_piece(holes: [Piece], owner: Int) -> Bool {
+  opaque
+
+  any hole in holes { hole.owner == owner }
+}
+
+spec fn Borders.have_holes_of(self, outlines: Outlines) -> Bool {
+  @holes.size == @hole_tree.pieces.size and every i, piece in @hole_tree.pieces {
+    piece.owner < outlines.rings.size and @holes[i] == outlines.rings[piece.owner]
+  }
 }

@@ -1,0 +1,57 @@
+// Puts pieces in an order that's quick to search. Any order gives the right answers.
+
+import ./axis { Axis }
+import ./box_tree { sort_key }
+import ./pieces { Piece }
+
+// They'll be in a tree from the position `start` on. The thin ones come first.
+pub fn arrange(edit all: [Piece], start: Size) {
+  claim is_permutation(all, old all)
+
+  all.sort_by_int(piece => if piece.is_thin() { -1 } else { sort_key(piece.bounds) })
+  thin_count = all.count(piece => piece.is_thin())
+  line_up(edit all[..thin_count], start)
+}
+
+// Groups thin pieces with those that run close beside them, so that each group's band is narrow.
+fn line_up(edit group: [Piece], start: Size) {
+  claim is_permutation(group, old group)
+
+  if group.size <= 4 { return }
+  axes = group.map(piece => piece.axis)
+  mean = Axis.mean(axes)
+  widest = Stray.all.max_by(stray => stray.spread(axes, mean)) else panic("there are three")
+  group.sort_by(piece => widest.of(piece.axis, mean))
+
+  // This is where the largest of the tree's groups meet.
+  last = start + group.size - 1
+  split = last - last % (1 << ((start ^ last).bit_width() - 1))
+
+  // allow(may-not-terminate): the positions in each part have one more leading bit in common.
+  line_up(edit group[..split - start], start)
+  line_up(edit group[split - start..], split)
+}
+
+// The ways in which one axis may stray from another.
+type Stray = aside | ahead | tilt
+
+fn Stray.of(self, own: Axis, mean: Axis) -> i128 {
+  Axis { from, to } = own.facing(mean)
+  match self {
+    :aside => mean.aside(from) + mean.aside(to)
+    :ahead => mean.ahead(from) + mean.ahead(to)
+    :tilt => mean.aside(to) - mean.aside(from)
+  }
+}
+
+// How much there is to gain by dividing some axes in this way.
+fn Stray.spread(self, axes: [Axis], mean: Axis) -> i128 {
+  var least = @of(axes[0], mean)
+  var most = least
+  for own in axes {
+    (least, most) = (min(least, @of(own, mean)), max(most, @of(own, mean)))
+  }
+
+  // One that's ahead of another by less than its length is still beside it.
+  most - least - if self == :ahead { 2 * mean.ahead(mean.to) } else { 0 }
+}

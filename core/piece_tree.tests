@@ -1,0 +1,49 @@
+import random { Rng }
+import ./arranging { arrange }
+import ./box_tree { sort_key }
+import ./geometry { Point }
+import ./ids { Span }
+import ../tests/shapes { at, box, near }
+import ../tests/wetlands
+
+fn piece_of(ring: [Point]) -> Piece {
+  Piece(0, ring.list() + [ring[0]], Span { count: u32(ring.size + 1) }, Bounds.of_points(ring))
+}
+
+fn any_box(edit rng: Rng) -> Bounds {
+  corner = near(edit rng, at(0, 0), 40)
+  Bounds.of_points([corner, near(edit rng, corner, 1 << rng.below(6))])
+}
+
+test "a search of any part of the list finds its first box that overlaps" (seed: Int) {
+  var rng = random.new(seed)
+  var boxes = List.filled_by(rng.below(1 << rng.below(10)), _ => any_box(edit rng))
+  if rng.below(4) > 0 { boxes.sort_by_int(sort_key) }
+  tree = PieceTree(boxes.map(one => piece_of(box(one.low.x, one.low.y, one.high.x, one.high.y))))
+  for _ in 0..50 {
+    area = any_box(edit rng)
+    end = rng.between(0, boxes.size)
+    start = rng.between(0, end)
+    first = boxes[start..end].find_where(one => one.overlaps(area))
+    expect tree.find(start, end, area) == first.map(i => start + i)
+  }
+}
+
+test "a search takes a few steps for each level, however 2,000 canals lean" (seed: Int) {
+  var rng = random.new(seed)
+  var all = wetlands.with_canals(rng.between(-9_000_000, 9_000_000)).polygons[0].holes
+    .map(hole => piece_of(hole))
+  rng.shuffle(edit all)
+  arrange(edit all, 0)
+  tree = PieceTree(all)
+  for _ in 0..20 {
+    area = Bounds.of_points([near(edit rng, at(4_500_000, 4_500_000), 4_500_000)])
+    var position = 0, steps = 0
+    while position < all.size {
+      position = max(tree.skip(position, area), position + 1)
+      steps += 1
+    }
+
+    expect steps <= 30
+  }
+}
