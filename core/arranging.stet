@@ -4,16 +4,16 @@ import ./axis { Axis }
 import ./box_tree { sort_key }
 import ./pieces { Piece }
 
-// They'll be in a tree from the position `start` on. The thin ones come first.
+// They'll be in a tree from the position `start` on. Those that need bands come first.
 pub fn arrange(edit all: [Piece], start: Size) {
   claim is_permutation(all, old all)
 
-  all.sort_by_int(piece => if piece.is_thin() { -1 } else { sort_key(piece.bounds) })
-  thin_count = all.count(piece => piece.is_thin())
-  line_up(edit all[..thin_count], start)
+  all.sort_by_int(piece => if piece.needs_band() { -1 } else { sort_key(piece.bounds) })
+  count = all.count(piece => piece.needs_band())
+  line_up(edit all[..count], start)
 }
 
-// Groups thin pieces with those that run close beside them, so that each group's band is narrow.
+// Groups pieces with those that run close beside them, so that each group's band is narrow.
 fn line_up(edit group: [Piece], start: Size) {
   claim is_permutation(group, old group)
 

@@ -1,5 +1,6 @@
 // The line along which something thin runs. A poor choice of one costs time, and changes no answer.
 
+import arrays
 import ./geometry { Point, distance, side }
 
 pub data Axis { from: Point, to: Point }
@@ -38,3 +39,15 @@ pub fn Axis.ahead(self, point: Point) -> i128 {
 
 // How far to its left a point is, times its length.
 pub fn Axis.aside(self, point: Point) -> i128 { side(@from, @to, point) }
+
+// Returns the positions of the vertices that are farthest to its left and right, ahead and behind.
+pub fn Axis.find_extremes(self, path: [Point]) -> [Size; 4] {
+  found = [
+    path.find_max_by(vertex => @aside(vertex)),
+    path.find_min_by(vertex => @aside(vertex)),
+    path.find_max_by(vertex => @ahead(vertex)),
+    path.find_min_by(vertex => @ahead(vertex)),
+  ]
+
+  arrays.map(found, position => Size(position else panic("a path has vertices")))
+}

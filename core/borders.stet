@@ -6,7 +6,6 @@
 
 part specs/borders, proofs/borders
 
-import parallel
 import ./arranging { arrange }
 import ./exact
 import ./geometry { Bounds, Point }
@@ -14,12 +13,13 @@ import ./ids { Span, TooLarge }
 import ./lists { Match, Verdict, is_list, is_tidy, owns }
 import ./outlines { Outlines, Reserve, Shape, is_ring }
 import ./piece_tree { PieceTree }
-import ./pieces { Piece }
+import ./pieces { Piece, pieces_of }
 import ./stretches { Relation, Stretches, relation_to }
 
 // It refers to the index's vertices and its table of lists.
 pub type Borders {
-  // Each of these has a piece at the same position in its tree.
+  // Each of these has a piece at the same position in its tree. So a hole that was cut up is here
+  // once for each of its pieces.
   borders: List<Border>,
   border_tree: PieceTree,
   holes: List<Span>,
@@ -39,32 +39,64 @@ internal fn Borders.new(outlines: Outlines) -> Borders fails TooLarge {
     the_borders_are_exact(result, outlines)
   }
 
-  var border_pieces = parallel.filled_by(outlines.shapes.size, i => outline_piece(i, outlines))
+  var border_pieces = outline_pieces(outlines)
   arrange(edit border_pieces, 0)
 
-  var borders = List<Border>(), hole_pieces = List<Piece>()
+  var borders = List<Border>(), holes = List<Piece>()
   borders.reserve_exact(border_pieces.size)
   for i, piece in border_pieces {
     invariant borders.size == i
     invariant every k in 0..i {
-      borders[k].is_of(outlines.shapes[border_pieces[k].owner], outlines, hole_pieces)
+      borders[k].is_of(outlines.shapes[border_pieces[k].owner], outlines, holes)
     }
 
-    borders.push(border_of(outlines.shapes[piece.owner], outlines, edit hole_pieces))
+    borders.push(border_of(outlines.shapes[piece.owner], outlines, edit holes))
   }
 
   Borders {
     borders,
     border_tree: PieceTree(border_pieces),
-    holes: hole_pieces.map(piece => outlines.rings[piece.owner]),
-    hole_tree: PieceTree(hole_pieces),
+    holes: holes.map(piece => outlines.rings[piece.owner]),
+    hole_tree: PieceTree(holes),
     stretches: Stretches(outlines.vertices),
   }
 }
 
-fn outline_piece(number: Size, outlines: Outlines) -> Piece {
-  shape = outlines.shapes[number]
-  Piece(number, outlines.vertices, outlines.rings[shape.rings.start], shape.bounds)
+// An outline isn't cut up, or a wide rectangle would try its polygon again for each piece.
+fn outline_pieces(outlines: Outlines) -> List<Piece> {
+  rings = outlines.shapes.map(shape => outlines.rings[shape.rings.start])
+  pieces_of(0, rings, outlines.shapes.map(shape => shape.bounds), outlines.vertices)
+}
+
+fn hole_pieces(shape: Shape, outlines: Outlines) -> List<Piece> {
+  proved require outlines.has_shape(shape)
+  claim are_holes_of(result, shape, outlines)
+
+  rings = shape.rings.of(outlines.rings)[1..]
+  boxes = rings.map(ring => Bounds.of_points(ring.of(outlines.vertices)))
+  prove every i, ring in rings {
+    ring == outlines.ring(shape, i + 1) and is_ring(ring, boxes[i], outlines.vertices)
+  }
+
+  whole = pieces_of(Int(shape.rings.start) + 1, rings, boxes, outlines.vertices)
+  var all = List<Piece>()
+  for i, hole in take whole {
+    invariant every piece in all { shape.rings.start < piece.owner <= shape.rings.start + i }
+    invariant every number in shape.rings.start + 1..shape.rings.start + 1 + i {
+      has_pieces(all, number, outlines)
+    }
+
+    spec (before, owner) = (all, hole.owner)
+    prove hole.stands_for(outlines.vertices, outlines.rings[owner])
+    cut = hole.cut_up()
+    spec added = cut
+    prove has_pieces(cut, owner, outlines)
+    all.append(cut)
+    proof more_pieces_will_do(before, all, outlines)
+    proof more_pieces_will_do(added, all, outlines)
+  }
+
+  all
 }
 
 // Returns a shape's border, after adding its holes to the others.
@@ -74,13 +106,11 @@ fn border_of(shape: Shape, outlines: Outlines, edit all_holes: List<Piece>) -> B
   claim (old all_holes).is_prefix_of(all_holes)
   claim if succeeds { result.is_of(shape, outlines, all_holes) }
 
-  var holes = List<Piece>()
-  for number in Int(shape.rings.start) + 1..Int(shape.rings.start) + shape.rings.count {
-    ring = outlines.rings[number]
-    holes.push(Piece(number, outlines.vertices, ring, Bounds.of_points(ring.of(outlines.vertices))))
-  }
-
+  var holes = hole_pieces(shape, outlines)
+  spec unarranged = holes
   arrange(edit holes, all_holes.size)
+  proof more_pieces_will_do(unarranged, holes, outlines)
+  prove are_holes_of(holes, shape, outlines)
   span = Span(all_holes.size, holes.size)
   all_holes.append(holes)
   Border { outline: outlines.rings[shape.rings.start], holes: span, reserves: shape.reserves }
@@ -138,13 +168,11 @@ fn Borders.relation(self, vertices: [Point], border: Border, area: Bounds) -> Re
   end = next + border.holes.count
   while @hole_tree.find(next, end, area) is some(position) {
     invariant border.holes.start <= next <= end
-    invariant not @has_hole(border.holes.start, next, vertices, area, :within)
-    invariant relation
-      == if @has_hole(border.holes.start, next, vertices, area, :touching) {
-        :touching
-      } else {
-        relation_to(vertices, border.outline, area)
-      }
+    invariant @finds_none(border.holes.start, next, vertices, area, :within, area)
+    invariant relation == :touching
+      or @finds_none(border.holes.start, next, vertices, area, :touching, area)
+    invariant relation == relation_to(vertices, border.outline, area)
+      or (relation == :touching and @has_hole(border.holes.start, end, vertices, area, :touching))
 
     decreases end - next
 

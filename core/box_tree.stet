@@ -15,6 +15,8 @@ pub spec fn BoxTree.boxes(self) -> [Bounds] {
   if @levels.is_empty() { [] } else { @levels[0] }
 }
 
+pub fn BoxTree.size(self) -> Size { @levels[0].size }
+
 spec fn is_level(level: [Bounds], number: Size, boxes: [Bounds]) -> Bool {
   every i, box in boxes {
     i >> (2 * number) < level.size and level[i >> (2 * number)].covers(box)

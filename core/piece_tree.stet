@@ -1,6 +1,7 @@
 // Finds the pieces of a list that may reach an area, without reading most of the others.
 //
-// It's a tree of boxes in which each group of thin pieces has a band around it as well.
+// It's a tree of boxes in which a group has a band around it as well, if all of its pieces need
+// one.
 
 import parallel
 import ./axis { Axis }
@@ -13,7 +14,7 @@ import ./stretches { a_ring_is_in_its_band }
 pub type PieceTree {
   pub readonly pieces: ProofOnly<List<Piece>>,
   boxes: BoxTree,
-  // A band at level n is around 4^n pieces. No level goes past the last thin one.
+  // A band at level n is around 4^n pieces. No level goes past the last that needs one.
   bands: List<List<Band?>>,
 }
   claim @boxes.boxes() == @pieces.map(piece => piece.bounds)
@@ -28,13 +29,13 @@ spec fn is_level(level: [Band?], number: Size, all: [Piece]) -> Bool {
 }
 
 spec fn is_around(around: Band, piece: Piece) -> Bool {
-  piece.is_thin() and every vertex in piece.path { around.holds(vertex) }
+  piece.needs_band() and every vertex in piece.path { around.holds(vertex) }
 }
 
 pub fn PieceTree.new(all: [Piece]) -> PieceTree {
   claim result.pieces == all
 
-  end = (all.find_last_where(piece => piece.is_thin()) else -1) + 1
+  end = (all.find_last_where(piece => piece.needs_band()) else -1) + 1
   bands = List.filled_by(end.bit_width().ceil_div(2), level => make_level(all, end, level))
   PieceTree { pieces: proof_only(all), boxes: BoxTree(all.map(piece => piece.bounds)), bands }
 }
@@ -55,7 +56,7 @@ fn band_around(group: [Piece]) -> Band? {
     every piece in group { is_around(around, piece) }
   }
 
-  if not group.all(piece => piece.is_thin()) { return none }
+  if not group.all(piece => piece.needs_band()) { return none }
   Axis { from, to } = Axis.mean(group.map(piece => piece.axis))
   var around = Band.along(from, to)
   for piece in group { around.widen(piece.path) }

@@ -6,8 +6,14 @@ import ./ids { Span }
 import ../tests/shapes { at, box, near }
 import ../tests/wetlands
 
-fn piece_of(ring: [Point]) -> Piece {
-  Piece(0, ring.list() + [ring[0]], Span { count: u32(ring.size + 1) }, Bounds.of_points(ring))
+fn piece_of(ring: [Point], needs_band: Bool) -> Piece {
+  Piece(
+    0,
+    ring.list() + [ring[0]],
+    Span { count: u32(ring.size + 1) },
+    Bounds.of_points(ring),
+    needs_band,
+  )
 }
 
 fn any_box(edit rng: Rng) -> Bounds {
@@ -19,7 +25,14 @@ test "a search of any part of the list finds its first box that overlaps" (seed:
   var rng = random.new(seed)
   var boxes = List.filled_by(rng.below(1 << rng.below(10)), _ => any_box(edit rng))
   if rng.below(4) > 0 { boxes.sort_by_int(sort_key) }
-  tree = PieceTree(boxes.map(one => piece_of(box(one.low.x, one.low.y, one.high.x, one.high.y))))
+  tree = PieceTree(
+    boxes.map(
+      one => piece_of(
+        box(one.low.x, one.low.y, one.high.x, one.high.y),
+        needs_band: rng.chance(0.8),
+      )
+    )
+  )
   for _ in 0..50 {
     area = any_box(edit rng)
     end = rng.between(0, boxes.size)
@@ -32,7 +45,7 @@ test "a search of any part of the list finds its first box that overlaps" (seed:
 test "a search takes a few steps for each level, however 2,000 canals lean" (seed: Int) {
   var rng = random.new(seed)
   var all = wetlands.with_canals(rng.between(-9_000_000, 9_000_000)).polygons[0].holes
-    .map(hole => piece_of(hole))
+    .map(hole => piece_of(hole, needs_band: true))
   rng.shuffle(edit all)
   arrange(edit all, 0)
   tree = PieceTree(all)

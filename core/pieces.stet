@@ -1,10 +1,12 @@
 // What a search needs to know of a ring, to pass over it unread.
 //
 // A box will do for most rings. But the box around a long, thin one may be nearly empty, and
-// thousands of those can overlap where none of the rings do.
+// thousands of those can overlap where none of the rings do. One that bends is cut into pieces that
+// are nearly straight, so that a narrow band will go around each.
 
 import ./axis { Axis }
-import ./geometry { Bounds, Point }
+import ./crowds { find_crowded, rough_area }
+import ./geometry { Bounds, Point, distance }
 import ./ids { Span }
 import ./outlines { is_ring }
 import ./stretches { is_clear, relation_to }
@@ -13,17 +15,17 @@ pub type Piece {
   // The caller's number for the ring.
   pub readonly owner: Size,
   pub readonly bounds: Bounds,
-  // These only describe it if it's thin. Otherwise the path is empty.
+  // These only describe it if it needs a band. Otherwise the path is empty.
   pub readonly path: List<Point>,
   pub readonly axis: Axis,
 } where path.is_empty() or path[0] == path[path.size - 1]
 
-pub fn Piece.is_thin(self) -> Bool { not @path.is_empty() }
+pub fn Piece.needs_band(self) -> Bool { not @path.is_empty() }
 
 pub spec fn Piece.misses(self, area: Bounds) -> Bool {
   opaque
 
-  not @bounds.overlaps(area) or (@is_thin() and is_clear(@path, area))
+  not @bounds.overlaps(area) or (@needs_band() and is_clear(@path, area))
 }
 
 // Whether a ring needn't be read for any rectangle that the piece misses.
@@ -35,10 +37,31 @@ pub spec fn Piece.stands_for(self, vertices: [Point], ring: Span) -> Bool {
   }
 }
 
-// A ring is thin if the square around it has over this many times its area.
-const thinness = 32.0
+// Returns a piece for each ring. Their owners count up from `first`.
+internal fn pieces_of(
+  first: Size,
+  rings: [Span],
+  boxes: [Bounds],
+  vertices: [Point],
+) -> List<Piece> {
+  require boxes.size == rings.size
+  claim result.size == rings.size
+  claim every i, piece in result {
+    piece.owner == first + i
+      and if is_ring(rings[i], boxes[i], vertices) { piece.stands_for(vertices, rings[i]) }
+  }
 
-internal fn Piece.new(owner: Size, vertices: [Point], ring: Span, bounds: Bounds) -> Piece {
+  crowded = find_crowded(rings, boxes, vertices)
+  List.filled_by(rings.size, i => Piece(first + i, vertices, rings[i], boxes[i], crowded[i]))
+}
+
+internal fn Piece.new(
+  owner: Size,
+  vertices: [Point],
+  ring: Span,
+  bounds: Bounds,
+  needs_band: Bool,
+) -> Piece {
   claim result.owner == owner
   claim if is_ring(ring, bounds, vertices) { result.stands_for(vertices, ring) } by {
     prove every area: Bounds {
@@ -54,21 +77,99 @@ internal fn Piece.new(owner: Size, vertices: [Point], ring: Span, bounds: Bounds
     }
   }
 
-  path = ring.of(vertices)
-  width = F64(max(Int(bounds.high.x) - bounds.low.x, Int(bounds.high.y) - bounds.low.y))
-  if thinness * area_of(path) < width * width {
+  if needs_band {
+    path = ring.of(vertices)
     Piece { owner, bounds, path, axis: Axis.of_path(path) }
   } else {
     Piece { owner, bounds, path: [], axis: Axis { from: bounds.low, to: bounds.high } }
   }
 }
 
-// It only chooses between ways that give the same answers, so it may be rounded.
-fn area_of(path: [Point]) -> F64 {
-  var doubled = 0.0
-  for i in 1..path.size {
-    doubled += F64(Int(path[i].x) - path[i - 1].x) * F64(Int(path[i].y) + path[i - 1].y)
+// A piece is straight enough if the band around it has at most this many times its area.
+const straightness = 8.0
+
+// So a ring has at most 32 pieces.
+const max_cut_depth = 5
+
+// Returns nearly straight pieces, one of which reaches each rectangle that this one does.
+internal fn Piece.cut_up(take self, depth: Size = max_cut_depth) -> List<Piece> {
+  claim not result.is_empty() and every piece in result { piece.owner == (old self).owner }
+  claim every area: Bounds {
+    if area.holds(area.low) and every piece in result { piece.misses(area) } {
+      (old self).misses(area)
+    }
   }
 
-  doubled.abs() / 2.0
+  decreases depth
+
+  if depth == 0 or not @needs_band() { return [self] }
+  (i, j) = @find_cut() else return [self]
+  (inner, outer) = @cut(i, j)
+
+  // allow(deep-input): it starts from `max_cut_depth`.
+  inner.cut_up(depth - 1) + outer.cut_up(depth - 1)
+}
+
+// Cuts it along the line between two of its vertices. Any two give the right answers.
+fn Piece.cut(self, i: Size, j: Size) -> (Piece, Piece) {
+  require i < j < @path.size
+  claim result.0.owner == @owner and result.1.owner == @owner
+  claim every area: Bounds {
+    if area.holds(area.low) and result.0.misses(area) and result.1.misses(area) { @misses(area) }
+  }
+
+  inner = @path[i..j + 1] + [@path[i]]
+  outer = @path[..i + 1] + @path[j..]
+  prove every area: Bounds {
+    if is_clear(inner, area) and is_clear(outer, area) { is_clear(@path, area) }
+  } by {
+    stretches.a_ring_is_in_its_halves(@path, i, j, inner, outer, area)
+  }
+
+  (Piece.of_path(@owner, inner), Piece.of_path(@owner, outer))
+}
+
+fn Piece.of_path(owner: Size, path: [Point]) -> Piece {
+  require path.size >= 2, path[0] == path[path.size - 1]
+  claim result.owner == owner
+  claim every area: Bounds {
+    if area.holds(area.low) and result.misses(area) { is_clear(path, area) }
+  } by {
+    stretches.a_clear_ring_is_outside(path, Span { count: u32(path.size) }, path, area)
+  }
+
+  Piece(owner, path, Span { count: u32(path.size) }, Bounds.of_points(path), needs_band: true)
+}
+
+// Returns the positions of two vertices that face each other across a bend, if it has one.
+fn Piece.find_cut(self) -> (Size, Size)? {
+  [left, right, front, back] = @axis.find_extremes(@path)
+  band_area = @axis.aside(@path[left]) - @axis.aside(@path[right])
+  if F64(band_area) <= straightness * rough_area(@path) { return none }
+
+  // Two of these may be its tips, where there's no shortcut.
+  shortcuts = [left, right, front, back].map(from => best_shortcut(@path, from))
+  best = shortcuts.max_by(shortcut => shortcut.gain) else panic("there are four")
+  if best.gain < straightness { return none }
+  (min(best.from, best.to), max(best.from, best.to))
+}
+
+// Going around a ring, either way, is at least `gain` times as far.
+type Shortcut { from: Size, to: Size, gain: F64 }
+
+fn best_shortcut(path: [Point], from: Size) -> Shortcut {
+  var walked: List<F64> = [0.0]
+  for i in 1..path.size {
+    walked.push(walked[i - 1] + F64(distance(path[i - 1], path[i])))
+  }
+
+  var best = Shortcut { from, to: from, gain: 0.0 }
+  for to, vertex in path {
+    one_way = (walked[to] - walked[from]).abs()
+    around = min(one_way, walked[path.size - 1] - one_way)
+    gain = around / F64(distance(path[from], vertex) + 1)
+    if gain > best.gain { best = Shortcut { from, to, gain } }
+  }
+
+  best
 }

@@ -197,7 +197,7 @@ test "rectangles get the exact answer among thin holes and polygons of any lengt
   length = 1 << rng.between(3, 30)
   var map = List.filled_by(3, _ => {
     layout = Layout.all[rng.below(Layout.all.size)]
-    wetlands.with_any_canals(layout, rng.below(70), length, edit rng)
+    wetlands.with_any_canals(layout, rng.below(160), length, edit rng)
   })
 
   map.append(map[0].polygons[0].holes.map(hole => Reserve(hole)))

@@ -2,6 +2,31 @@
 
 part of borders
 
+proof fn more_pieces_will_do(some_pieces: [Piece], more: [Piece], outlines: Outlines) {
+  require every piece in some_pieces { more.has(piece) }
+  claim every owner: Int {
+    if has_pieces(some_pieces, owner, outlines) { has_pieces(more, owner, outlines) }
+  }
+}
+
+proof fn a_border_has_its_rings(all: Borders, border: Border, shape: Shape, outlines: Outlines) {
+  require border.is_of(shape, outlines, all.hole_tree.pieces), all.have_holes_of(outlines)
+  require outlines.has_shape(shape)
+  claim all.has_rings(border, outlines.vertices)
+
+  (start, end) = (border.holes.start, border.holes.start + border.holes.count)
+  unfold are_holes_of(all.hole_tree.pieces[start..end], shape, outlines)
+  prove every i in start..end {
+    is_path(all.holes[i], outlines.vertices)
+      and all.can_find(border.holes, outlines.vertices, all.holes[i])
+  } by {
+    owner = all.hole_tree.pieces[i].owner
+    prove all.holes[i] == outlines.ring(shape, owner - shape.rings.start)
+    prove has_pieces(all.hole_tree.pieces[start..end], owner, outlines)
+    unfold has_pieces(all.hole_tree.pieces[start..end], owner, outlines)
+  }
+}
+
 proof fn a_border_is_its_shape(
   all: Borders,
   border: Border,
@@ -29,14 +54,21 @@ proof fn a_border_is_its_shape(
     any i in start..end { all.holes[i] == outlines.ring(shape, number) }
   } by {
     owner = shape.rings.start + number
-    prove has_piece(all.hole_tree.pieces[start..end], owner)
+    prove has_pieces(all.hole_tree.pieces[start..end], owner, outlines)
   }
 }
 
 proof fn the_borders_are_exact(all: Borders, outlines: Outlines) {
   spec (vertices, table) = (outlines.vertices, outlines.lists)
 
-  require outlines.answers_rectangles(), all.are_sound(vertices, table), all.have_holes_of(outlines)
+  require outlines.answers_rectangles(),
+    all.stretches.are_around(vertices),
+    all.have_holes_of(outlines)
+  require all.border_tree.pieces.size == all.borders.size
+  require every i, border in all.borders {
+    all.border_tree.pieces[i].stands_for(vertices, border.outline)
+  }
+
   require every shape in outlines.shapes {
     outlines.has_shape(shape)
       and any border in all.borders { border.is_of(shape, outlines, all.hole_tree.pieces) }
@@ -47,6 +79,14 @@ proof fn the_borders_are_exact(all: Borders, outlines: Outlines) {
   }
 
   claim all.are_exact(vertices, table, outlines.given)
+
+  prove every border in all.borders {
+    every shape in outlines.shapes {
+      if border.is_of(shape, outlines, all.hole_tree.pieces) { all.has_rings(border, vertices) }
+    }
+  } by {
+    a_border_has_its_rings(all, border, shape, outlines)
+  }
 
   prove every area: Bounds {
     every reserve: u32 {

@@ -163,7 +163,31 @@ pub proof fn a_clear_ring_is_outside(vertices: [Point], ring: Span, path: [Point
   a_count_has_two_parts(vertices, ring.start, ring.start + ring.count - 1, area.low)
 }
 
-pub spec fn is_odd_up_to(path: [Point], last: Int, point: Point) -> Bool {
+// The line between the halves is an edge of each, so their crossings of it cancel.
+pub proof fn a_ring_is_in_its_halves(
+  path: [Point],
+  i: Size,
+  j: Size,
+  inner: [Point],
+  outer: [Point],
+  area: Bounds,
+) {
+  require i < j < path.size
+  require inner == path[i..j + 1] + [path[i]], outer == path[..i + 1] + path[j..]
+  require is_clear(inner, area), is_clear(outer, area)
+  claim is_clear(path, area)
+
+  a_copy_counts_the_same(path, 0, outer, 0, i, area)
+  a_copy_counts_the_same(path, i, inner, 0, j - i, area)
+  a_copy_counts_the_same(path, j, outer, i + 1, path.size - 1 - j, area)
+  prove crosses_ray(path[i], path[j], area.low) == crosses_ray(path[j], path[i], area.low)
+  prove is_odd_up_to(outer, i + 1, area.low)
+    == (is_odd_up_to(outer, i, area.low) != crosses_ray(path[i], path[j], area.low))
+  prove is_odd_up_to(inner, j - i + 1, area.low)
+    == (is_odd_up_to(inner, j - i, area.low) != crosses_ray(path[j], path[i], area.low))
+}
+
+spec fn is_odd_up_to(path: [Point], last: Int, point: Point) -> Bool {
   count_path(path, 0, last, point).is_odd
 }
 
@@ -177,14 +201,7 @@ proof fn a_count_has_two_parts(path: [Point], first: Int, last: Int, point: Poin
 }
 
 // Two paths have `count` edges in common, from the positions i and j.
-pub proof fn a_copy_counts_the_same(
-  a: [Point],
-  i: Int,
-  b: [Point],
-  j: Int,
-  count: Int,
-  area: Bounds,
-) {
+proof fn a_copy_counts_the_same(a: [Point], i: Int, b: [Point], j: Int, count: Int, area: Bounds) {
   require 0 <= i <= i + count < a.size, 0 <= j <= j + count < b.size
   require every k in 0..count + 1 { a[i + k] == b[j + k] }
   decreases count

@@ -30,8 +30,23 @@ spec fn Borders.has_rings(self, border: Border, vertices: [Point]) -> Bool {
     and end <= @holes.size
     and @hole_tree.pieces.size == @holes.size
     and every i in start..end {
-      is_path(@holes[i], vertices) and @hole_tree.pieces[i].stands_for(vertices, @holes[i])
+      is_path(@holes[i], vertices) and @can_find(border.holes, vertices, @holes[i])
     }
+}
+
+// Whether a search of some holes comes to this ring, for any rectangle that isn't outside it.
+spec fn Borders.can_find(self, holes: Span, vertices: [Point], ring: Span) -> Bool {
+  opaque
+
+  every area: Bounds {
+    if area.holds(area.low) and relation_to(vertices, ring, area) != :outside {
+      any i, piece in @hole_tree.pieces {
+        holes.start <= i < holes.start + holes.count
+          and @holes.get(i) == ring
+          and not piece.misses(area)
+      }
+    }
+  }
 }
 
 spec fn is_path(ring: Span, vertices: [Point]) -> Bool {
@@ -84,6 +99,23 @@ spec fn Borders.has_hole(
   }
 }
 
+// Whether a rectangle has this relation to none of those that a search for `searched` comes to.
+spec fn Borders.finds_none(
+  self,
+  start: Int,
+  end: Int,
+  vertices: [Point],
+  area: Bounds,
+  relation: Relation,
+  searched: Bounds,
+) -> Bool {
+  every i, piece in @hole_tree.pieces {
+    if start <= i < min(end, @holes.size) {
+      piece.misses(searched) or relation_to(vertices, @holes[i], area) != relation
+    }
+  }
+}
+
 // Whether it has a shape's rings and reserves, though its holes may be in another order.
 spec fn Border.is_of(self, shape: Shape, outlines: Outlines, all_holes: [Piece]) -> Bool {
   opaque
@@ -94,22 +126,27 @@ spec fn Border.is_of(self, shape: Shape, outlines: Outlines, all_holes: [Piece])
     and are_holes_of(all_holes[@holes.start..@holes.start + @holes.count], shape, outlines)
 }
 
-// A hole's piece is owned by its position among all of the rings.
+// A hole's pieces are owned by its position among all of the rings.
 spec fn are_holes_of(holes: [Piece], shape: Shape, outlines: Outlines) -> Bool {
   opaque
 
   (first, end) = (shape.rings.start + 1, shape.rings.start + shape.rings.count)
   end <= outlines.rings.size
-    and (every hole in holes {
-      first <= hole.owner < end and hole.stands_for(outlines.vertices, outlines.rings[hole.owner])
-    })
-    and every number in first..end { has_piece(holes, number) }
+    and (every hole in holes { first <= hole.owner < end })
+    and every number in first..end { has_pieces(holes, number, outlines) }
 }
 
-spec fn has_piece(holes: [Piece], owner: Int) -> Bool {
+spec fn has_pieces(holes: [Piece], owner: Int, outlines: Outlines) -> Bool {
   opaque
 
-  any hole in holes { hole.owner == owner }
+  0 <= owner < outlines.rings.size
+    and (any hole in holes { hole.owner == owner })
+    and every area: Bounds {
+      if area.holds(area.low)
+          and relation_to(outlines.vertices, outlines.rings[owner], area) != :outside {
+        any hole in holes { hole.owner == owner and not hole.misses(area) }
+      }
+    }
 }
 
 spec fn Borders.have_holes_of(self, outlines: Outlines) -> Bool {
