@@ -2,7 +2,7 @@
 // with no holes, so it means the same on any machine.
 
 import random { Rng }
-import reserves { Index, Options, Point, Rectangle, Reserve }
+import reserves { Index, Match, Options, Point, Rectangle, Reserve }
 import ../tests/plain
 import ../tests/wetlands { Layout }
 
@@ -17,6 +17,7 @@ const batch_size = 1000
 fn main() -> u8 {
   var rng = random.new(1), timings = Timings {}
   timings.try_canals(edit rng)
+  timings.try_ponds(edit rng)
   for layout in Layout.all {
     for _ in 0..3 { timings.try_layout(layout, edit rng) }
   }
@@ -91,6 +92,20 @@ fn Timings.try_canals(edit self, edit rng: Rng) {
 // Mirrors a four-sided ring east to west. It still starts in the southwest.
 fn mirrored(ring: [Point]) -> List<Point> {
   [1, 0, 3, 2].map(i => Point { x: -ring[i].x, y: ring[i].y })
+}
+
+fn Timings.try_ponds(edit self, edit rng: Rng) {
+  map = [wetlands.with_ponds()]
+  index = Index(map)
+  for margin in [2_250_000, 450_000] {
+    areas = squares_in(map[0], margin, edit rng)
+    @check("ponds, margins of {margin}", map, areas)
+    if areas.any(
+      area => index.find_rectangle(area) != [Match { reserve: 0, is_on_boundary: true }]
+    ) {
+      panic("a wide square among the ponds isn't doubtful")
+    }
+  }
 }
 
 fn Timings.try_layout(edit self, layout: Layout, edit rng: Rng) {

@@ -152,3 +152,21 @@ test "among 2,000 slanting canals, one step decides the answer" {
   expect index.find_rectangle(Rectangle.around(at(4_501_350, 4_500_000), 450, 450)) == [doubtful(0)]
   expect index.find_rectangle(Rectangle.around(at(4_500_225, 4_500_000), 100, 100)) == []
 }
+
+test "among 90,000 ponds, a rectangle is doubtful if it touches or covers any" {
+  index = Index([wetlands.with_ponds()], no_cells)
+  expect index.find_rectangle(rectangle(2_250_000, 2_250_000, 6_750_000, 6_750_000))
+    == [doubtful(0)]
+  expect index.find_rectangle(rectangle(1, 1, 8_999_999, 9999)) == [sure(0)]
+  expect index.find_rectangle(rectangle(1, 1, 8_999_999, 10_000)) == [doubtful(0)]
+  expect index.find_rectangle(rectangle(10_001, 10_001, 19_999, 19_999)) == []
+}
+
+test "a rectangle within a lake gets nothing, though it covers thousands of ponds" {
+  var reserve = wetlands.with_ponds()
+  reserve.polygons[0].holes.insert(each(0, 90_000), box(1_000_000, 1_000_000, 8_000_000, 8_000_000))
+  index = Index([reserve], no_cells)
+  expect index.find_rectangle(rectangle(2_250_000, 2_250_000, 6_750_000, 6_750_000)) == []
+  expect index.find_rectangle(rectangle(1_000_000, 2_250_000, 6_750_000, 6_750_000))
+    == [doubtful(0)]
+}

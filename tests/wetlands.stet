@@ -21,6 +21,16 @@ pub fn with_canals(lean: Int) -> Reserve {
   Reserve(box(-9000, -9000, 18_009_000, 9_009_000), canals)
 }
 
+// It's 100 km wide, and has 90,000 square holes.
+pub fn with_ponds() -> Reserve {
+  ponds = List.filled_by(300 * 300, i => {
+    (x, y) = (30_000 * (i / 300) + 10_000, 30_000 * (i % 300) + 10_000)
+    box(x, y, x + 10_000, y + 10_000)
+  })
+
+  Reserve(box(0, 0, 9_000_000, 9_000_000), ponds)
+}
+
 pub type Layout =
   | side_by_side
   | staggered
