@@ -22,6 +22,15 @@ fn main() -> u8 {
     for _ in 0..3 { timings.try_layout(layout, edit rng) }
   }
 
+  for lake_count in [0, 1, 5, 20] {
+    map = [wetlands.with_any_ponds(40_000, lake_count, 9_000_000, edit rng)]
+    timings.check(
+      "any rectangles, ponds and {lake_count} lakes",
+      map,
+      any_rectangles_in(map[0], edit rng),
+    )
+  }
+
   u8(timings.has_slow)
 }
 
@@ -62,12 +71,20 @@ fn seconds_for(index: Index, areas: [Rectangle]) -> F64 {
   best
 }
 
-// Returns squares from anywhere in a box-shaped reserve.
-fn squares_in(reserve: Reserve, margin: Int, edit rng: Rng) -> List<Rectangle> {
+fn anywhere_in(reserve: Reserve, edit rng: Rng) -> Point {
   [low, _, high, _] = reserve.polygons[0].outline else panic("it's a box")
+  Point { x: i32(rng.between(low.x, high.x)), y: i32(rng.between(low.y, high.y)) }
+}
+
+fn squares_in(reserve: Reserve, margin: Int, edit rng: Rng) -> List<Rectangle> {
+  List.filled_by(batch_size, _ => Rectangle.around(anywhere_in(reserve, edit rng), margin, margin))
+}
+
+// Each side may be anything from a few meters long to longer than the reserve.
+fn any_rectangles_in(reserve: Reserve, edit rng: Rng) -> List<Rectangle> {
   List.filled_by(batch_size, _ => {
-    middle = Point { x: i32(rng.between(low.x, high.x)), y: i32(rng.between(low.y, high.y)) }
-    Rectangle.around(middle, margin, margin)
+    margins = List.filled_by(2, _ => rng.below(1 << rng.between(10, 24)))
+    Rectangle.around(anywhere_in(reserve, edit rng), margins[0], margins[1])
   })
 }
 
@@ -113,6 +130,7 @@ fn Timings.try_layout(edit self, layout: Layout, edit rng: Rng) {
   fixes = squares_in(reserve, 450, edit rng)
   limit = if layout == :tangled { max_tangled_slowdown } else { max_slowdown }
   @check("{layout} canals", [reserve], fixes, limit)
+  @check("any rectangles, {layout} canals", [reserve], any_rectangles_in(reserve, edit rng), limit)
 
   // README.md warns that a polygon which bends is paid for by the rectangles within its bend.
   if layout is :bent | :curved { return }

@@ -192,7 +192,9 @@ test "rectangles get the exact answer among many polygons, some with many holes"
   }
 }
 
-test "rectangles get the exact answer among thin holes and polygons of any length" (seed: Int) {
+test "rectangles get the exact answer among canals, strips, ponds and lakes of any size" (
+  seed: Int,
+) {
   var rng = random.new(seed)
   length = 1 << rng.between(3, 30)
   var map = List.filled_by(3, _ => {
@@ -201,6 +203,7 @@ test "rectangles get the exact answer among thin holes and polygons of any lengt
   })
 
   map.append(map[0].polygons[0].holes.map(hole => Reserve(hole)))
+  map.push(wetlands.with_any_ponds(rng.below(60), rng.below(5), length / 4, edit rng))
   index = Index(map, Options { max_depth: 0 })
   for area in inexact_sightings(edit rng, map, 60) {
     expect index.find_rectangle(area) == plain.find_rectangle(map, area)

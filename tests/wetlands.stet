@@ -3,7 +3,9 @@
 import math { tau }
 import random { Rng }
 import reserves { Point, Reserve }
-import ../bench/world { Spot }
+import ../bench/world { Spot, ragged_ring }
+
+const origin = Spot { x: 0.0, y: 0.0 }
 
 fn at(x: Int, y: Int) -> Point { Point { x: i32(x), y: i32(y) } }
 
@@ -31,6 +33,23 @@ pub fn with_ponds() -> Reserve {
   Reserve(box(0, 0, 9_000_000, 9_000_000), ponds)
 }
 
+// Returns a reserve with ragged ponds anywhere, and lakes of any size that may lie over them.
+pub fn with_any_ponds(pond_count: Size, lake_count: Size, width: Int, edit rng: Rng) -> Reserve {
+  half = F64(width) / 2.0
+  var holes = List.filled_by(pond_count + lake_count, i => {
+    largest = if i < pond_count { half / F64(pond_count).sqrt() } else { half }
+    ragged_ring(
+      origin.scattered(half, edit rng),
+      largest * rng.float(),
+      rng.between(3, 40),
+      edit rng,
+    )
+  })
+
+  rng.shuffle(edit holes)
+  Reserve(box(-width / 2, -width / 2, width / 2, width / 2), holes)
+}
+
 pub type Layout =
   | side_by_side
   | staggered
@@ -40,8 +59,6 @@ pub type Layout =
   | among_ponds
   | bent
   | curved
-
-const origin = Spot { x: 0.0, y: 0.0 }
 
 // Returns a reserve whose canals are up to `length` long, and in no order. The whole layout may
 // face any way.
