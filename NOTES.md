@@ -15,6 +15,7 @@ None.
 9. A rectangle that's a single point gets that point's reserves, and just the flagged ones are doubtful.
 10. A reserve that a rectangle reaches, on either side of the 180th meridian, is never left out.
 11. Giving the meridian never changes the answer for a rectangle that doesn't cross it.
+12. A rectangle doesn't pay for each hole that's far from it, or for each small hole that it covers, except on the contrived maps that README.md names.
 
 ## Other rules
 - A coordinate is any 32-bit signed number. That holds the whole world in ten-millionths of a degree, which is about a centimeter.
@@ -29,6 +30,5 @@ None.
 - Such a rectangle crosses if its southwest x is greater than its northeast x, or if its east-west margin passes M or -M. Ending on the meridian isn't crossing it. A margin of M or more gives the ordinary rectangle from -M to M.
 - A rectangle that crosses has two parts, from its west side to M and from -M to its east side, and one answer. A reserve is left out if both parts leave it out, sure if it's sure for both, and otherwise doubtful. So one that's sure for one part and left out of the other is doubtful, as rule 7 demands.
 - Reserves don't wrap. A rectangle that's given M never reaches what's drawn beyond M or -M.
-- A rectangle's lookup may pay for each time that a ring winds around it. README.md warns of that.
 - Building has no limit on memory. README.md warns of the maps that need a lot, and names the options that help.
 - Tags stay valid after their index is dropped, and an index or its tags can be a constant.

@@ -164,11 +164,17 @@ fn Borders.relation(self, vertices: [Point], border: Border, area: Bounds) -> Re
   var relation = @stretches.relation(vertices, border.outline, area)
   if relation == :outside { return :outside }
 
+  // Once it touches a ring, only a hole that's around all of it can change the answer. Such a hole
+  // is around its corner, so that's all that's left to search.
+  corner = Bounds { low: area.low, high: area.low }
+  proof the_corner_will_do(self, vertices, area)
+
   var next = Int(border.holes.start)
   end = next + border.holes.count
-  while @hole_tree.find(next, end, area) is some(position) {
+  while @hole_tree.find(next, end, if relation == :touching { corner } else { area })
+      is some(position) {
     invariant border.holes.start <= next <= end
-    invariant @finds_none(border.holes.start, next, vertices, area, :within, area)
+    invariant @finds_none(border.holes.start, next, vertices, area, :within, corner)
     invariant relation == :touching
       or @finds_none(border.holes.start, next, vertices, area, :touching, area)
     invariant relation == relation_to(vertices, border.outline, area)

@@ -111,6 +111,24 @@ proof fn the_borders_are_exact(all: Borders, outlines: Outlines) {
   }
 }
 
+proof fn the_corner_will_do(all: Borders, vertices: [Point], area: Bounds) {
+  spec corner = Bounds { low: area.low, high: area.low }
+
+  require area.holds(area.low)
+
+  claim every piece in all.hole_tree.pieces {
+    if piece.misses(area) { piece.misses(corner) }
+  } by {
+    stretches.a_corner_is_clear_too(piece.path, area)
+  }
+
+  claim every hole in all.holes {
+    if relation_to(vertices, hole, area) == :within {
+      relation_to(vertices, hole, corner) != :outside
+    }
+  }
+}
+
 // The cells add their own lists to the table after the borders are made.
 pub proof fn a_longer_table_will_do(
   all: Borders,

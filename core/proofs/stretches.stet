@@ -163,6 +163,20 @@ pub proof fn a_clear_ring_is_outside(vertices: [Point], ring: Span, path: [Point
   a_count_has_two_parts(vertices, ring.start, ring.start + ring.count - 1, area.low)
 }
 
+pub proof fn a_corner_is_clear_too(path: [Point], area: Bounds) {
+  spec corner = Bounds { low: area.low, high: area.low }
+
+  require area.holds(area.low)
+
+  claim if is_clear(path, area) { is_clear(path, corner) }
+
+  prove every at in 0..path.size - 1 {
+    if not edge_meets(path, at, area) { not edge_meets(path, at, corner) }
+  } by {
+    laws.only_the_ends_matter(area, path[at], path[at + 1], area.low)
+  }
+}
+
 // The line between the halves is an edge of each, so their crossings of it cancel.
 pub proof fn a_ring_is_in_its_halves(
   path: [Point],
