@@ -68,11 +68,15 @@ pub fn build(reserves: [Reserve], options: Options) -> Contents fails TooLarge {
   claim if succeeds { reserves.size <= u32.max_value() }
 
   outlines = Outlines.new(reserves)
-  borders = Borders(outlines)
   root = outlines.extent()
   top_depth = cell_tree.grid_depth(root, outlines.vertices.size / vertices_per_square)
   var whole = Clipped.whole(outlines)
-  built = build_tiles(root, 0, top_depth, edit whole, outlines, options)
+
+  // Much of the work on the borders only uses one core.
+  (borders, built) = parallel.both_complete(
+    () => Borders(outlines),
+    () => build_tiles(root, 0, top_depth, edit whole, outlines, options),
+  )
 
   // The tiles' lists and runs go end to end.
   spec (given, tiles) = (outlines, built)

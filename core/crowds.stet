@@ -14,6 +14,8 @@ const steps_to_read = 4
 
 // Says of each ring whether it's thin, and among so many thin ones that their boxes are slow.
 pub fn find_crowded(rings: [Span], boxes: [Bounds], vertices: [Point]) -> List<Bool> {
+  require boxes.size == rings.size
+
   if rings.size * steps_to_read <= max_steps { return List.filled(rings.size, false) }
 
   are_thin = parallel.filled_by(rings.size, i => is_thin(rings[i].of(vertices), boxes[i]))
@@ -35,13 +37,15 @@ fn is_thin(path: [Point], box: Bounds) -> Bool {
   thinness * rough_area(path) < width * width
 }
 
+// Where a ring crosses itself, the areas of its loops may cancel.
 pub fn rough_area(path: [Point]) -> F64 {
-  var doubled = 0.0
+  var doubled: i128 = 0
   for i in 1..path.size {
-    doubled += F64(Int(path[i].x) - path[i - 1].x) * F64(Int(path[i].y) + path[i - 1].y)
+    (a, b) = (path[i - 1], path[i])
+    doubled += i128(Int(a.x) * b.y - Int(b.x) * a.y)
   }
 
-  doubled.abs() / 2.0
+  F64(doubled).abs() / 2.0
 }
 
 fn middle_of(box: Bounds) -> Point {
