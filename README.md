@@ -139,7 +139,9 @@ A polygon that several reserves have, vertex for vertex, is kept once. The map i
 
 A lookup descends to its leaf, and counts crossings on just the edges that pass through it, starting from the known status of the leaf's corner (core/runs.stet). A leaf has each of its vertices rounded to a byte each way, so all of its edges are tested at once, and only one that's too near the point to tell has its real vertices read (core/sketch.stet). All of the arithmetic is in whole numbers, and no answer is rounded.
 
-The cells only keep what decides a whole-number point, so rectangles go by trees of boxes over the same vertices (core/borders.stet). Those find the polygons and the holes that are near a rectangle, and then the stretches of 16 edges that are. The rest of a ring is passed over in long pieces, of which only the ends are read (core/stretches.stet). The options have no effect on that.
+The cells only keep what decides a whole-number point, so rectangles go by trees of boxes over the same vertices (core/borders.stet). Those find the polygons and the holes that are near a rectangle, and then the stretches of 16 edges that are. The rest of a ring is passed over in long pieces, of which only the ends are read (core/stretches.stet). Once a rectangle has touched one of a polygon's rings, only the holes at its corner are tried, in case one holds all of it. The options have no effect on any of that.
+
+Where long, thin rings crowd together, their boxes overlap and say little (core/crowds.stet). Those rings are grouped with the ones that run beside them, and each group gets a slanting band as well (core/piece_tree.stet). A hole among them that bends is first cut into as many as 32 straighter pieces (core/pieces.stet).
 
 `Index(reserves, Options { max_edges: 200, max_depth: 12 })` changes the limits, which never changes an answer.
 
@@ -158,17 +160,25 @@ bench/main.stet makes up a large job: 100,000 reserves with 15 million vertices,
 
 | Step | Time | Memory |
 |-|-:|-:|
-| Building the index | 0.23 s | 181 MB, of which 91 MB is the vertices and 21 MB is for rectangles |
+| Building the index | 0.23 s | 180 MB, of which 91 MB is the vertices and 20 MB is for rectangles |
 | `tag` on 50 million points | 0.7 s, or 2.2 s on one core | 220 MB |
 | Reading all of their tags | 0.35 s | |
 | `find` on 5 million more | 0.9 s | |
 | `tag_rectangles` on a million, up to 1 km wide (bench/inexact.stet) | 0.7 s | |
 | The same beside one outline of a million vertices | 0.1 s | |
 | A million that cross the meridian, on the large map | 0.8 s | |
+| A million 10 m or 1 km squares, among 2,000 slanting canals that are holes | 0.1 s | |
+| A million 10 km or 50 km squares, among 90,000 ponds that are holes | 0.3 s | |
 
 `find` mostly waits for memory, so use `tag` wherever the points are known in advance.
 
-A rectangle takes longer for each polygon whose box it overlaps, and for each time that a ring winds around it. Within a spiral of 1,000 turns and a million vertices, one takes 18 µs. Within a square coil of 250,000 turns, it has to read every edge, and takes 7 ms.
+A rectangle doesn't pay for each hole that's far from it, or for each small one that it covers. These do make it slow:
+- **Many polygons.** It pays for each one whose box it overlaps, even if it only lies within the polygon's bend. A crowd of straight, thin strips is the exception, where it pays for those that are near.
+- **Many holes that it only just misses,** or that overlap at its southwest corner.
+- **Long holes that cross each other at every angle.** Among 2,000 of them, a million rectangles take 1 to 2 s.
+- **Holes that are nested in each other's bends, with dozens of bends each.** It pays for every hole whose zigzags it's among. With 2,000 canals that are 50 m apart, and swing 1 km each way 50 times, a million take 4 s. If they swing 10 km, a million take a minute.
+- **One ring that winds around it.** Within a spiral of 1,000 turns and a million vertices, one rectangle takes 18 µs. Within a square coil of 250,000 turns, it has to read every edge, and takes 7 ms.
+- **One ring with very many long edges that slant in different directions,** even if they're far from it. Beside an outline of 160,000 nested chevrons, a million take three minutes. Holes that are joined to the outline by lines, to make a single ring, do that too, so give them as holes.
 
 To build the benchmark, run `stet build bench/main.stet -o tmp/bench`. bench/unusual.stet times tiny maps, deep overlaps and borders that run together.
 
@@ -191,12 +201,12 @@ These hold for any reserves, options, points and rectangles, once `Index(…)` h
 - **The three formulas for one edge:** whether a point is on it, whether a ray crosses it, and whether it passes through a cell or a rectangle. They're proved never to overflow. But the exact test shares them with the code, so the proofs could miss a mistake in one. It's only tested that they're right for a slanting edge, that a sliver between a rectangle's whole-number points makes a reserve doubtful, and that a near miss doesn't.
 - **That building succeeds.** It isn't proved to end, or to fail with `TooLarge` only when it must. Its positions and sums are checked at run time, so a slip there would be a panic, and never a wrong answer.
 - **That the index and the tags are small.** A map with few edges has few leaves, a repeated polygon is kept once, and leaves and tags share their lists.
-- **That a rectangle doesn't read a ring's distant edges.**
+- **That a rectangle doesn't read a ring's distant edges,** and that it's quick among many holes. test/many_holes.stet times it among ponds, lakes and eight layouts of canals, against a reserve with no holes.
 - **That tags outlive their index,** and that either can be a constant.
 
-Speed and memory are measured by hand. The sample above that turns meters into margins isn't part of the package, and has no proof or test.
+Other times and sizes are measured by hand. The sample above that turns meters into margins isn't part of the package, and has no proof or test.
 
-The tests compare answers with a second exact test, which shares no formula with the first (tests/plain.stet). They do so at every point of small random maps, beside long rings and edges that span the whole range, on maps that are built on several cores, under piles of up to 300 reserves, and at 300 of three million points that are tagged against two million vertices. Rectangles are compared with it on small random maps, beside the longest edges, among many holes and long slanting edges, and at 100 of two million on the large map. So are those that cross the meridian, in small random worlds and at 20 of 400,000 on the large map. A model of the limits checks each split on the way to a leaf.
+The tests compare answers with a second exact test, which shares no formula with the first (tests/plain.stet). They do so at every point of small random maps, beside long rings and edges that span the whole range, on maps that are built on several cores, under piles of up to 300 reserves, and at 300 of three million points that are tagged against two million vertices. Rectangles are compared with it on small random maps, beside the longest edges, among many holes, canals and long slanting edges, and at 100 of two million on the large map. So are those that cross the meridian, in small random worlds and at 20 of 400,000 on the large map. A model of the limits checks each split on the way to a leaf.
 
 `stet add` counts one call of `panic`, some unproved guards and one loop that may not end in this package. The claims above rule out all that a lookup can reach, and the rest are in building. A program that imports the package doesn't redo its proofs.
 

@@ -1,10 +1,12 @@
-// Times a million rectangles up to a kilometer wide, on the large map and on some awkward ones.
+// Times a million rectangles, on the large map and on some awkward ones. They're up to a kilometer
+// wide, unless a margin is given.
 
 import math { tau }
 import random { Rng }
 import reserves { Index, Options, Point, Rectangle, Reserve }
 import ./observations
 import ./world { Spot, meter, ragged_ring }
+import ../tests/wetlands
 
 const origin = Spot { x: 0.0, y: 0.0 }
 const million = 1_000_000
@@ -46,6 +48,25 @@ fn main() {
 
   across = observations.blur_across(observations.make(all, million, edit rng), edit rng)
   time_lookups("100,000 reserves, across the meridian", Index(all), across)
+
+  for margin in [450, 45_000] {
+    time_squares("2,000 slanting canals", wetlands.with_canals(9_000_000), margin, edit rng)
+  }
+
+  for margin in [450_000, 2_250_000] {
+    time_squares("90,000 ponds", wetlands.with_ponds(), margin, edit rng)
+  }
+
+  tangle = wetlands.with_any_canals(:tangled, 2000, 9_000_000, edit rng)
+  time_squares("2,000 tangled canals", tangle, 450, edit rng)
+}
+
+fn time_squares(name: Str, reserve: Reserve, margin: Int, edit rng: Rng) {
+  areas = List.filled_by(million, _ => {
+    Rectangle.around(wetlands.anywhere_in(reserve, edit rng), margin, margin)
+  })
+
+  time_lookups("{name}, margins of {margin}", Index([reserve]), areas)
 }
 
 fn time(name: Str, all: [Reserve], points: [Point], edit rng: Rng, options: Options = Options {}) {

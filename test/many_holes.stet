@@ -4,7 +4,7 @@
 import random { Rng }
 import reserves { Index, Match, Options, Point, Rectangle, Reserve }
 import ../tests/plain
-import ../tests/wetlands { Layout }
+import ../tests/wetlands { Layout, anywhere_in }
 
 // That's about a million rectangles a second, on four cores.
 const max_slowdown = 150.0
@@ -69,11 +69,6 @@ fn seconds_for(index: Index, areas: [Rectangle]) -> F64 {
   }
 
   best
-}
-
-fn anywhere_in(reserve: Reserve, edit rng: Rng) -> Point {
-  [low, _, high, _] = reserve.polygons[0].outline else panic("it's a box")
-  Point { x: i32(rng.between(low.x, high.x)), y: i32(rng.between(low.y, high.y)) }
 }
 
 fn squares_in(reserve: Reserve, margin: Int, edit rng: Rng) -> List<Rectangle> {

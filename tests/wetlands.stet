@@ -13,6 +13,12 @@ fn box(west: Int, south: Int, east: Int, north: Int) -> List<Point> {
   [at(west, south), at(east, south), at(east, north), at(west, north)]
 }
 
+// Returns a point within the outline of one of these reserves.
+pub fn anywhere_in(reserve: Reserve, edit rng: Rng) -> Point {
+  [low, _, high, _] = reserve.polygons[0].outline else panic("it's a box")
+  at(rng.between(low.x, high.x), rng.between(low.y, high.y))
+}
+
 // Each of its 2,000 thin holes goes `lean` to the east on its way north.
 pub fn with_canals(lean: Int) -> Reserve {
   canals = List.filled_by(2000, i => {
