@@ -35,7 +35,17 @@ Point 0 is in the village, which is a hole, so it's in no reserve. demo/main.ste
 | `index.find(point)` | Returns a `Match` for each reserve that contains the point, in the order that the reserves were given. `reserve` is its position in that list, and `is_on_boundary` flags a point on its outline or on the edge of a hole. |
 | `index.tag(points)` | Does the same for many points, much faster and on all cores. `at(i)` gives point i's matches. The tags take 4 bytes a point, since the points in each part of the work share one copy of each answer. |
 
+## Giving outlines
 Coordinates are any i32s on a flat map, such as degrees times 10,000,000. Cut a reserve that crosses the 180th meridian into two polygons. A ring may go either way round, and needn't repeat its first point. NOTES.md says what tangled rings and overlapping holes mean.
+
+**Some exported outlines lose land.** They're accepted with no error, and an observation on that land gets no tag for the reserve. So check an export for these four:
+
+| What loses its land | How to draw it |
+|-|-|
+| An island that's given as one more hole in its lake. Whatever is within any hole is outside. | Keep the lake as a hole, and give the island as another `Polygon` of the reserve. |
+| A second piece that's given as a hole, as when all of a shapefile's rings after the first are taken for holes. | Give each piece as a `Polygon` of the reserve, with its own holes. |
+| An outline whose vertices are listed twice over. A ring that goes around twice encloses nothing. | List them once. Repeating just the first, at the end, is fine. |
+| A polar cap that's drawn as just its parallel, which is a line on a flat map. | Close it along the pole. In degrees, the cap south of 60° S is (-180, -60), (180, -60), (180, -90), (-180, -90). |
 
 ## Inexact positions
 A GPS fix has an error, and many records give only a grid square. Look those up as rectangles, in the same index. A reserve is **doubtful** if the rectangle `is_on_boundary`, however slightly, and otherwise it's **sure**: all of the rectangle is inside it. NOTES.md has the exact rule.

@@ -1,4 +1,4 @@
-import reserves { Index, Match, Options, Polygon, Reserve }
+import reserves { Index, Match, Options, Point, Polygon, Reserve }
 import ./shapes { at, box, inside, on_boundary, rectangle }
 
 test "a point gets each reserve that contains it, in the order given" {
@@ -27,6 +27,31 @@ test "a hole is outside, its edge is a boundary, and an island in it is inside" 
 test "holes that overlap or stick out add no land" {
   index = Index([Reserve(box(0, 0, 20, 20), [box(2, 2, 10, 10), box(6, 6, 30, 14)])])
   expect index.find(each(at(8, 8), at(10, 8), at(20, 10), at(25, 10), at(30, 10))) == []
+}
+
+test "an island or a second piece is lost if it's given as a hole, and found as a polygon" {
+  (outline, lake) = (box(0, 0, 10, 10), box(1, 1, 9, 9))
+  (holes, land, point) = each(
+    ([lake].list(), box(3, 3, 7, 7), at(5, 5)),
+    (List<List<Point>>(), box(20, 0, 30, 10), at(25, 5)),
+  )
+
+  expect Index([Reserve(outline, holes + [land])]).find(point) == []
+
+  redrawn = Reserve { polygons: [Polygon { outline, holes }, Polygon { outline: land }] }
+  expect Index([redrawn]).find(point) == [inside(0)]
+}
+
+test "an outline whose vertices are listed twice over encloses nothing" {
+  ring = box(0, 0, 10, 10)
+  expect Index([Reserve(ring + ring)]).find(at(5, 5)) == []
+  expect Index([Reserve(ring)]).find(at(5, 5)) == [inside(0)]
+}
+
+test "a polar cap has no land until its outline goes along the pole" {
+  parallel = [at(-180, -60), at(180, -60)].list()
+  expect Index([Reserve(parallel)]).find(at(0, -75)) == []
+  expect Index([Reserve(parallel + [at(180, -90), at(-180, -90)])]).find(at(0, -75)) == [inside(0)]
 }
 
 test "a reserve whose polygons overlap is listed once" {
