@@ -1,0 +1,52 @@
+// Checks that each `Options { … }` in README.md is safe to copy: on a map like the large
+// benchmark's, it tags about as fast as the defaults do.
+
+import io
+import random
+import reserves { Index, Options, Point }
+import ../bench/observations
+import ../bench/world
+
+const max_slowdown = 5
+
+fn main() {
+  var rng = random.new(1)
+  all = world.make_reserves(15_000, edit rng)
+  points = observations.make(all, 4000, edit rng)
+  usual = Index(all)
+
+  examples = io.read("README.md").utf8_lossy().split_text("Options \{").map(text => Text(text))
+  if examples.size < 2 { panic("README.md has no example of options") }
+  for example in examples[1..] {
+    options = parse_fields(example.cut('}').0)
+    (time, usual_time) = (time_to_tag(Index(all, options), points), time_to_tag(usual, points))
+    if time > usual_time * max_slowdown { panic("{options} takes {time}, against {usual_time}") }
+  }
+}
+
+fn parse_fields(fields: Str) -> Options {
+  var options = Options {}
+  for field in fields.split(',') {
+    (name, rest) = field.cut(':')
+    value = (rest else "").trim().to_int() else panic("{field} has no number")
+    match name.trim() {
+      "max_edges" => options.max_edges = value
+      "max_depth" => options.max_depth = value
+      "long_edge_depth" => options.long_edge_depth = value
+      else => panic("{field} isn't an option")
+    }
+  }
+
+  options
+}
+
+// The best of many short runs is steady, even on a busy machine.
+fn time_to_tag(index: Index, points: [Point]) -> Duration {
+  times = List.filled_by(50, _ => {
+    start = Clock.monotonic()
+    if index.tag(points).size != points.size { panic("a point has no tag") }
+    Clock.monotonic() - start
+  })
+
+  times.min() else panic("there are 50")
+}
