@@ -153,17 +153,40 @@ The cells only keep what decides a whole-number point, so rectangles go by trees
 
 Where long, thin rings crowd together, their boxes overlap and say little (core/crowds.stet). Those rings are grouped with the ones that run beside them, and each group gets a slanting band as well (core/piece_tree.stet). A hole among them that bends is first cut into as many as 32 straighter pieces (core/pieces.stet).
 
-`Index(reserves, Options { max_edges: 200, max_depth: 12 })` changes the limits, which never changes an answer.
+## Options
+Keep the defaults unless an index is too large, or too slow to build. Then start with `Index(reserves, Options { long_edge_depth: 14 })`. The options never change an answer, or the time for a rectangle, but whatever they save makes points slower.
 
 | Option | Default | What it does |
 |-|-:|-|
-| `max_edges` | 56 | A cell with more edges is split. A leaf with more than about 60, or with over a dozen separate borders, has them tested one by one, which is slower. |
+| `max_edges` | 56 | A cell with more edges is split. A leaf with more than about 60, or with over a dozen separate borders, has them tested one by one, which is ten times as slow or more. |
 | `max_depth` | 24 | No cell is quartered more often than this. On a map of the world, that's a cell 3 m wide. |
 | `long_edge_depth` | 16 | Nor is a cell split at this depth or below it, unless most of its edges start inside it. |
 
-Where more than `max_edges` borders of different polygons run together, their whole length is split to `long_edge_depth`. So if a build is slow or large, lower that, or raise `max_edges` above their number. With the defaults, 100 triangles that share a side across the whole map take a second to build.
+Where more than `max_edges` borders of different polygons run together, their whole length is split to `long_edge_depth`. With the defaults, 100 triangles that share a side across the whole map take a second to build.
 
-An index also grows with the square of the number of long borders that lie side by side, or of reserves that are nested. 20,000 strips across a map take 2.5 GB, and 3,000 nested circles 1.5 GB. A lower `max_depth` bounds that. Nothing checks for it, so memory runs out long before `TooLarge`.
+An index also grows with the square of the number of long borders that lie side by side, or of reserves that are nested. 20,000 strips across a map take 2.5 GB, and 3,000 nested circles 1.5 GB. Nothing checks for it, so memory runs out long before `TooLarge`.
+
+Try the options in this order, one at a time, and time some of your own points after each change:
+1. **Lower `long_edge_depth`,** a step at a time, until the index is small enough. That only slows the points where long borders crowd together, and saves nothing on a map that has no such place.
+2. **Raise `max_edges`,** to 100 and then 200, or above the number of borders that run together. That shrinks most indexes, and slows most points.
+3. **Lower `max_depth`** last. It bounds the number of cells, but not the edges that a point has to test, so it can make tagging thousands of times slower and save little.
+
+Here are the index's size and the time to `tag` a million points, from bench/options.stet. The first map is the large one under Speed. The second adds 10,000 long strips to it, and has all of its points on them.
+
+| Options | Large map | Time | With strips | Time |
+|-|-:|-:|-:|-:|
+| The defaults | 180 MB | 0.01 s | 596 MB | 0.01 s |
+| `long_edge_depth: 14` | 180 MB | 0.01 s | 191 MB | 0.25 s |
+| `long_edge_depth: 12` | 180 MB | 0.01 s | 187 MB | 0.6 s |
+| `long_edge_depth: 10` | 180 MB | 0.01 s | 188 MB | 2 s |
+| `max_edges: 100` | 150 MB | 0.15 s | 160 MB | 0.2 s |
+| `max_edges: 200` | 130 MB | 0.25 s | 137 MB | 0.35 s |
+| `max_depth: 16` | 163 MB | 0.03 s | 579 MB | 0.01 s |
+| `max_depth: 14` | 129 MB | 0.45 s | 139 MB | 0.25 s |
+| `max_depth: 12` | 117 MB | 3 s | 123 MB | 0.6 s |
+| `max_depth: 10` | 115 MB | 30 s | 120 MB | 2 s |
+
+A depth counts from the square around all of the reserves, and these maps span the world. On a map that's half as wide, the same cells are one level less deep.
 
 ## Speed
 bench/main.stet makes up a large job: 100,000 reserves with 15 million vertices, and observations of which half follow tracks and a tenth are beside a border. These times are from a shared four-core Xeon, which takes up to half as long again when it's busy.

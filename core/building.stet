@@ -22,7 +22,8 @@ import ./runs { Run, are_closed, are_in_cell, edge_total }
 import ./sides { row_size }
 import ./sketch { Drawing, Sketch, polygon_count }
 
-// These trade an index's size against its speed. They never change an answer.
+// These trade an index's size against its speed. They never change an answer. README.md gives the
+// price of each, which can be steep.
 pub data Options {
   // A cell with more edges than this is split. If it's under 64, so is a cell with over 16 edges
   // that are in too many separate stretches to be tested all at once, as long as that helps.
