@@ -33,7 +33,7 @@ Point 0 is in the village, which is a hole, so it's in no reserve. demo/main.ste
 | `Reserve(outline, holes)` | Makes a reserve in one piece. For several, write `Reserve { polygons: [Polygon { outline, holes }, …] }`. |
 | `Index(reserves)` | Builds the index. It fails only with `TooLarge`, at about 2^32 reserves, vertices or cells. |
 | `index.find(point)` | Returns a `Match` for each reserve that contains the point, in the order that the reserves were given. `reserve` is its position in that list, and `is_on_boundary` flags a point on its outline or on the edge of a hole. |
-| `index.tag(points)` | Does the same for many points, much faster and on all cores. `at(i)` gives point i's matches. The tags take 4 bytes a point, since the points in each part of the work share one copy of each answer. |
+| `index.tag(points)` | Does the same for many points, much faster and on all cores. `at(i)` gives point i's matches. The tags take from 4 bytes a point to hundreds, so see "Memory for tags" before a large job. |
 
 ## Giving outlines
 Coordinates are any i32s on a flat map, such as degrees times 10,000,000. Cut a reserve that crosses the 180th meridian into two polygons. A ring may go either way round, and needn't repeat its first point. NOTES.md says what tangled rings and overlapping holes mean.
@@ -215,6 +215,24 @@ A rectangle doesn't pay for each hole that's far from it, or for each small one 
 
 To build the benchmark, run `stet build bench/main.stet -o tmp/bench`. bench/unusual.stet times tiny maps, deep overlaps and borders that run together.
 
+## Memory for tags
+Tags hold three things:
+- 4 bytes for each point or rectangle.
+- The lists of matches, at 8 bytes a match. A large job is done in 16 parts or more, and each part keeps its own copy of every different answer that it had to put together. Those are all of the answers for rectangles. For points, they're mostly those on a boundary, in overlapping sites, or in a site that over 12 wider reserves cover.
+- For many points, a copy of the index's table of lists, which has their other answers. It never comes to more than about 32 bytes a point.
+
+So their size depends on how many different answers there are, and how long those are. These are bytes for each observation, from bench/tag_sizes.stet. The rectangles are up to 1 km wide, and wider ones have more matches.
+
+| Map | A million points | 10 million | A million rectangles | 10 million |
+|-|-:|-:|-:|-:|
+| The large map above | 8 | 5 | 21 | 12 |
+| 100,000 adjoining sites, each 1 km wide | 5 | 4 | 21 | 14 |
+| The same under 12 wide reserves | 18 | 6 | 114 | 68 |
+| Under 13 | 100 | 26 | 121 | 72 |
+| Under 50 | 352 | 82 | 406 | 238 |
+
+At worst, when no two answers are alike, allow 48 bytes for each point or 6 for each rectangle, and 12 for each of their matches. That covers the third by which a block of memory may be rounded up, though not the spare room that a list has as it grows. If it's too much, tag a batch at a time, and drop its tags once you've read them.
+
 ## What's proved
 These hold for any reserves, options, points and rectangles, once `Index(…)` has returned an index. The proofs go through the code that runs, from the outlines to the tags. They take the outlines as they're drawn on a flat map, so cutting a reserve at the 180th meridian is up to you. They also rest on three formulas for one edge, which are only tested (see below).
 
@@ -233,7 +251,8 @@ These hold for any reserves, options, points and rectangles, once `Index(…)` h
 ## What's only tested
 - **The three formulas for one edge:** whether a point is on it, whether a ray crosses it, and whether it passes through a cell or a rectangle. They're proved never to overflow. But the exact test shares them with the code, so the proofs could miss a mistake in one. It's only tested that they're right for a slanting edge, that a sliver between a rectangle's whole-number points makes a reserve doubtful, and that a near miss doesn't.
 - **That building succeeds.** It isn't proved to end, or to fail with `TooLarge` only when it must. Its positions and sums are checked at run time, so a slip there would be a panic, and never a wrong answer.
-- **That the index and the tags are small.** A map with few edges has few leaves, a repeated polygon is kept once, and leaves and tags share their lists.
+- **The sizes of the index and the tags.** A map with few edges has few leaves, a repeated polygon is kept once, leaves and tags share their lists, and tags stay within the allowance above.
+- **That the example of options above is safe to copy,** on a map like the large one (test/readme_options.stet).
 - **That a rectangle doesn't read a ring's distant edges,** and that it's quick among many holes. test/many_holes.stet times it among ponds, lakes and eight layouts of canals, against a reserve with no holes.
 - **That tags outlive their index,** and that either can be a constant.
 

@@ -5,7 +5,9 @@ import random
 import ./core/geometry { Cell }
 import ./core/inspecting
 import ./tests/plain
-import ./tests/shapes { at, box, landscape, near, rectangle, scribbles, sightings, wander }
+import ./tests/shapes {
+  at, box, inexact_sightings, landscape, near, rectangle, scribbles, sightings, wander,
+}
 
 fn Index.leaf_at(self, point: Point) -> (Cell, List<(Point, Point)>) {
   inspecting.leaf_at(@contents, point)
@@ -257,3 +259,29 @@ test "the tags of rectangles that have the same few answers take a word each" {
   expect tags.at(63).count(found => found.is_on_boundary) == height
   expect tags.memory_size() < 5 * tags.size
 }
+
+// README.md's allowance for the worst case, and a little for the empty tables.
+fn Tags.allowance(self, bytes_each: Int) -> Int {
+  List.filled_by(@size, i => bytes_each + 12 * @at(i).size).sum() + 300
+}
+
+fn check_allowance(seed: Int) {
+  var rng = random.new(seed)
+  sites = landscape(edit rng, 300)
+  (least, most) = (Int(i32.min_value()), Int(i32.max_value()))
+  wide = List.filled(rng.below(1 << rng.below(8)), Reserve(box(least, least, most, most)))
+  index = Index(wide + sites, Options { long_edge_depth: 6 })
+  count = 1 << rng.below(9)
+
+  for_points = index.tag(sightings(edit rng, sites, count))
+  expect for_points.memory_size() <= for_points.allowance(48)
+
+  for_rectangles = index.tag_rectangles(inexact_sightings(edit rng, sites, count))
+  expect for_rectangles.memory_size() <= for_rectangles.allowance(6)
+}
+
+test "tags stay within README.md's allowance, under any number of wide reserves" (seed: Int) {
+  check_allowance(seed)
+}
+
+test "the allowance covers a table whose memory is rounded up by a third" { check_allowance(-88) }
