@@ -210,6 +210,26 @@ test "rectangles get the exact answer among canals, strips, ponds and lakes of a
   }
 }
 
+// Each ring goes out and nearly retraces its steps, so it's thin, and may be flat or tangled.
+test "rectangles get the exact answer in a crowd of thin rings that span the whole range" (
+  seed: Int,
+) {
+  var rng = random.new(seed)
+  rings = List.filled_by(rng.between(60, 120), _ => {
+    bank = List.filled_by(rng.between(1, 5), _ => near_grid(edit rng))
+    bank + bank.reversed().map(vertex => near(edit rng, vertex, rng.below(4)))
+  })
+
+  world = box(i32.min_value(), i32.min_value(), i32.max_value(), i32.max_value())
+  map = rings.map(ring => Reserve(ring)) + [Reserve(world, rings), Reserve(world, rings[3..])]
+  index = Index(map, Options { max_depth: 0 })
+  for _ in 0..40 {
+    corner = near(edit rng, near_grid(edit rng), 3)
+    area = spanning(corner, near(edit rng, corner, [0, 1, 1 << 30][rng.below(3)]))
+    expect index.find_rectangle(area) == plain.find_rectangle(map, area)
+  }
+}
+
 test "tagging many rectangles gives each its exact answer, on both sides of a batch's end" {
   count = each(1, 4095, 4096, 4097, 8300)
   var rng = random.new(count)

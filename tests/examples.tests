@@ -125,3 +125,19 @@ test "the tags of rectangles outlive their index, and can be a constant" {
   tags = two_boxes().tag_rectangles([rectangle(6, 6, 9, 7)])
   expect tags.at(0) == [on_boundary(0), inside(1)] and rectangles_tagged_in.at(0) == tags.at(0)
 }
+
+fn bent_canals() -> Index {
+  canals = List.filled_by(40, i => {
+    bank = [at(9 * i, 0), at(9 * i + 900, 900), at(9 * i, 1800)].list()
+    bank + bank.reversed().map(vertex => at(vertex.x + 4, vertex.y))
+  })
+
+  Index([Reserve(box(-9, -9, 2000, 2000), canals)]) catch _ { panic("it's small") }
+}
+
+const with_bands = bent_canals()
+
+test "an index whose holes are crowded can be a constant" {
+  expect with_bands.find_rectangle(rectangle(502, 500, 503, 501)) == []
+  expect with_bands.find_rectangle(rectangle(506, 500, 507, 501)) == [inside(0)]
+}
