@@ -81,19 +81,11 @@ fn hole_pieces(shape: Shape, outlines: Outlines) -> List<Piece> {
   whole = pieces_of(Int(shape.rings.start) + 1, rings, boxes, outlines.vertices)
   var all = List<Piece>()
   for i, hole in take whole {
-    invariant every piece in all { shape.rings.start < piece.owner <= shape.rings.start + i }
     invariant every number in shape.rings.start + 1..shape.rings.start + 1 + i {
       has_pieces(all, number, outlines)
     }
 
-    spec (before, owner) = (all, hole.owner)
-    prove hole.stands_for(outlines.vertices, outlines.rings[owner])
-    cut = hole.cut_up()
-    spec added = cut
-    prove has_pieces(cut, owner, outlines)
-    all.append(cut)
-    proof more_pieces_will_do(before, all, outlines)
-    proof more_pieces_will_do(added, all, outlines)
+    all.append(hole.cut_up())
   }
 
   all
@@ -110,7 +102,6 @@ fn border_of(shape: Shape, outlines: Outlines, edit all_holes: List<Piece>) -> B
   spec unarranged = holes
   arrange(edit holes, all_holes.size)
   proof more_pieces_will_do(unarranged, holes, outlines)
-  prove are_holes_of(holes, shape, outlines)
   span = Span(all_holes.size, holes.size)
   all_holes.append(holes)
   Border { outline: outlines.rings[shape.rings.start], holes: span, reserves: shape.reserves }

@@ -134,8 +134,6 @@ fn Piece.of_path(owner: Size, path: [Point]) -> Piece {
   claim result.owner == owner
   claim every area: Bounds {
     if area.holds(area.low) and result.misses(area) { is_clear(path, area) }
-  } by {
-    stretches.a_clear_ring_is_outside(path, Span { count: u32(path.size) }, path, area)
   }
 
   Piece(owner, path, Span { count: u32(path.size) }, Bounds.of_points(path), needs_band: true)

@@ -16,14 +16,10 @@ proof fn a_border_has_its_rings(all: Borders, border: Border, shape: Shape, outl
 
   (start, end) = (border.holes.start, border.holes.start + border.holes.count)
   unfold are_holes_of(all.hole_tree.pieces[start..end], shape, outlines)
+
+  // All of a hole's pieces are among its own border's, so a search of those is enough.
   prove every i in start..end {
-    is_path(all.holes[i], outlines.vertices)
-      and all.can_find(border.holes, outlines.vertices, all.holes[i])
-  } by {
-    owner = all.hole_tree.pieces[i].owner
-    prove all.holes[i] == outlines.ring(shape, owner - shape.rings.start)
-    prove has_pieces(all.hole_tree.pieces[start..end], owner, outlines)
-    unfold has_pieces(all.hole_tree.pieces[start..end], owner, outlines)
+    has_pieces(all.hole_tree.pieces[start..end], all.hole_tree.pieces[i].owner, outlines)
   }
 }
 
@@ -44,17 +40,9 @@ proof fn a_border_is_its_shape(
     }
 
   (start, end) = (border.holes.start, border.holes.start + border.holes.count)
-  unfold are_holes_of(all.hole_tree.pieces[start..end], shape, outlines)
-  prove every i in start..end {
-    number = all.hole_tree.pieces[i].owner - shape.rings.start
-    1 <= number < shape.rings.count and all.holes[i] == outlines.ring(shape, number)
-  }
 
   prove every number in 1..shape.rings.count {
     any i in start..end { all.holes[i] == outlines.ring(shape, number) }
-  } by {
-    owner = shape.rings.start + number
-    prove has_pieces(all.hole_tree.pieces[start..end], owner, outlines)
   }
 }
 

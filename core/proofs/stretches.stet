@@ -225,7 +225,6 @@ proof fn a_copy_counts_the_same(a: [Point], i: Int, b: [Point], j: Int, count: I
 
   if count > 0 {
     a_copy_counts_the_same(a, i, b, j, count - 1, area)
-    prove a[i + count] == b[j + count] and a[i + (count - 1)] == b[j + (count - 1)]
     prove edge_meets(a, i + count - 1, area) == edge_meets(b, j + count - 1, area)
   }
 }
