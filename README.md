@@ -151,7 +151,7 @@ A lookup descends to its leaf, and counts crossings on just the edges that pass 
 
 The cells only keep what decides a whole-number point, so rectangles go by trees of boxes over the same vertices (core/borders.stet). Those find the polygons and the holes that are near a rectangle, and then the stretches of 16 edges that are. The rest of a ring is passed over in long pieces, of which only the ends are read (core/stretches.stet). Once a rectangle has touched one of a polygon's rings, only the holes at its corner are tried, in case one holds all of it. The options have no effect on any of that.
 
-Where long, thin rings crowd together, their boxes overlap and say little (core/crowds.stet). Those rings are grouped with the ones that run beside them, and each group gets a slanting band as well (core/piece_tree.stet). A hole among them that bends is first cut into as many as 32 straighter pieces (core/pieces.stet).
+Where long, thin rings crowd together, their boxes overlap and say little (core/crowds.stet). Those rings are grouped with the ones that run beside them, and each group gets a slanting band as well (core/section_tree.stet). A hole among them that bends is first cut into as many as 32 straighter sections (core/sections.stet).
 
 ## Options
 Keep the defaults unless an index is too large, or too slow to build. Then start with `Index(reserves, Options { long_edge_depth: 14 })`. The options never change an answer, or the time for a rectangle, but whatever they save makes points slower.

@@ -1,27 +1,27 @@
-// Puts pieces in an order that's quick to search. Any order gives the right answers.
+// Puts sections in an order that's quick to search. Any order gives the right answers.
 
 import ./axis { Axis }
 import ./box_tree { sort_key }
-import ./pieces { Piece }
+import ./sections { Section }
 
 // They'll be in a tree from the position `start` on. Those that need bands come first.
-pub fn arrange(edit all: [Piece], start: Size) {
+pub fn arrange(edit all: [Section], start: Size) {
   claim is_permutation(all, old all)
 
-  all.sort_by_int(piece => if piece.needs_band() { -1 } else { sort_key(piece.bounds) })
-  count = all.count(piece => piece.needs_band())
+  all.sort_by_int(section => if section.needs_band() { -1 } else { sort_key(section.bounds) })
+  count = all.count(section => section.needs_band())
   line_up(edit all[..count], start)
 }
 
-// Groups pieces with those that run close beside them, so that each group's band is narrow.
-fn line_up(edit group: [Piece], start: Size) {
+// Groups sections with those that run close beside them, so that each group's band is narrow.
+fn line_up(edit group: [Section], start: Size) {
   claim is_permutation(group, old group)
 
   if group.size <= 4 { return }
-  axes = group.map(piece => piece.axis)
+  axes = group.map(section => section.axis)
   mean = Axis.mean(axes)
   widest = Stray.all.max_by(stray => stray.spread(axes, mean)) else panic("there are three")
-  group.sort_by(piece => widest.of(piece.axis, mean))
+  group.sort_by(section => widest.of(section.axis, mean))
 
   // This is where the largest of the tree's groups meet.
   last = start + group.size - 1

@@ -12,18 +12,18 @@ import ./geometry { Bounds, Point }
 import ./ids { Span, TooLarge }
 import ./lists { Match, Verdict, is_list, is_tidy, owns }
 import ./outlines { Outlines, Reserve, Shape, is_ring }
-import ./piece_tree { PieceTree }
-import ./pieces { Piece, pieces_of }
+import ./section_tree { SectionTree }
+import ./sections { Section, sections_of }
 import ./stretches { Relation, Stretches, relation_to }
 
 // It refers to the index's vertices and its table of lists.
 pub type Borders {
-  // Each of these has a piece at the same position in its tree. So a hole that was cut up is here
-  // once for each of its pieces.
+  // Each of these has a section at the same position in its tree. So a hole that was cut up is here
+  // once for each of its sections.
   borders: List<Border>,
-  border_tree: PieceTree,
+  border_tree: SectionTree,
   holes: List<Span>,
-  hole_tree: PieceTree,
+  hole_tree: SectionTree,
   stretches: Stretches,
 }
 
@@ -39,36 +39,36 @@ internal fn Borders.new(outlines: Outlines) -> Borders fails TooLarge {
     the_borders_are_exact(result, outlines)
   }
 
-  var border_pieces = outline_pieces(outlines)
-  arrange(edit border_pieces, 0)
+  var border_sections = outline_sections(outlines)
+  arrange(edit border_sections, 0)
 
-  var borders = List<Border>(), holes = List<Piece>()
-  borders.reserve_exact(border_pieces.size)
-  for i, piece in border_pieces {
+  var borders = List<Border>(), holes = List<Section>()
+  borders.reserve_exact(border_sections.size)
+  for i, section in border_sections {
     invariant borders.size == i
     invariant every k in 0..i {
-      borders[k].is_of(outlines.shapes[border_pieces[k].owner], outlines, holes)
+      borders[k].is_of(outlines.shapes[border_sections[k].owner], outlines, holes)
     }
 
-    borders.push(border_of(outlines.shapes[piece.owner], outlines, edit holes))
+    borders.push(border_of(outlines.shapes[section.owner], outlines, edit holes))
   }
 
   Borders {
     borders,
-    border_tree: PieceTree(border_pieces),
-    holes: holes.map(piece => outlines.rings[piece.owner]),
-    hole_tree: PieceTree(holes),
+    border_tree: SectionTree(border_sections),
+    holes: holes.map(section => outlines.rings[section.owner]),
+    hole_tree: SectionTree(holes),
     stretches: Stretches(outlines.vertices),
   }
 }
 
-// An outline isn't cut up, or a wide rectangle would try its polygon again for each piece.
-fn outline_pieces(outlines: Outlines) -> List<Piece> {
+// An outline isn't cut up, or a wide rectangle would try its polygon again for each section.
+fn outline_sections(outlines: Outlines) -> List<Section> {
   rings = outlines.shapes.map(shape => outlines.rings[shape.rings.start])
-  pieces_of(0, rings, outlines.shapes.map(shape => shape.bounds), outlines.vertices)
+  sections_of(0, rings, outlines.shapes.map(shape => shape.bounds), outlines.vertices)
 }
 
-fn hole_pieces(shape: Shape, outlines: Outlines) -> List<Piece> {
+fn hole_sections(shape: Shape, outlines: Outlines) -> List<Section> {
   proved require outlines.has_shape(shape)
   claim are_holes_of(result, shape, outlines)
 
@@ -78,11 +78,11 @@ fn hole_pieces(shape: Shape, outlines: Outlines) -> List<Piece> {
     ring == outlines.ring(shape, i + 1) and is_ring(ring, boxes[i], outlines.vertices)
   }
 
-  whole = pieces_of(Int(shape.rings.start) + 1, rings, boxes, outlines.vertices)
-  var all = List<Piece>()
+  whole = sections_of(Int(shape.rings.start) + 1, rings, boxes, outlines.vertices)
+  var all = List<Section>()
   for i, hole in take whole {
     invariant every number in shape.rings.start + 1..shape.rings.start + 1 + i {
-      has_pieces(all, number, outlines)
+      has_sections(all, number, outlines)
     }
 
     all.append(hole.cut_up())
@@ -92,16 +92,16 @@ fn hole_pieces(shape: Shape, outlines: Outlines) -> List<Piece> {
 }
 
 // Returns a shape's border, after adding its holes to the others.
-fn border_of(shape: Shape, outlines: Outlines, edit all_holes: List<Piece>) -> Border
+fn border_of(shape: Shape, outlines: Outlines, edit all_holes: List<Section>) -> Border
     fails TooLarge {
   proved require outlines.has_shape(shape)
   claim (old all_holes).is_prefix_of(all_holes)
   claim if succeeds { result.is_of(shape, outlines, all_holes) }
 
-  var holes = hole_pieces(shape, outlines)
+  var holes = hole_sections(shape, outlines)
   spec unarranged = holes
   arrange(edit holes, all_holes.size)
-  proof more_pieces_will_do(unarranged, holes, outlines)
+  proof more_sections_will_do(unarranged, holes, outlines)
   span = Span(all_holes.size, holes.size)
   all_holes.append(holes)
   Border { outline: outlines.rings[shape.rings.start], holes: span, reserves: shape.reserves }

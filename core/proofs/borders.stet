@@ -2,24 +2,24 @@
 
 part of borders
 
-proof fn more_pieces_will_do(some_pieces: [Piece], more: [Piece], outlines: Outlines) {
-  require every piece in some_pieces { more.has(piece) }
+proof fn more_sections_will_do(some_sections: [Section], more: [Section], outlines: Outlines) {
+  require every section in some_sections { more.has(section) }
   claim every owner: Int {
-    if has_pieces(some_pieces, owner, outlines) { has_pieces(more, owner, outlines) }
+    if has_sections(some_sections, owner, outlines) { has_sections(more, owner, outlines) }
   }
 }
 
 proof fn a_border_has_its_rings(all: Borders, border: Border, shape: Shape, outlines: Outlines) {
-  require border.is_of(shape, outlines, all.hole_tree.pieces), all.have_holes_of(outlines)
+  require border.is_of(shape, outlines, all.hole_tree.sections), all.have_holes_of(outlines)
   require outlines.has_shape(shape)
   claim all.has_rings(border, outlines.vertices)
 
   (start, end) = (border.holes.start, border.holes.start + border.holes.count)
-  unfold are_holes_of(all.hole_tree.pieces[start..end], shape, outlines)
+  unfold are_holes_of(all.hole_tree.sections[start..end], shape, outlines)
 
-  // All of a hole's pieces are among its own border's, so a search of those is enough.
+  // All of a hole's sections are among its own border's, so a search of those is enough.
   prove every i in start..end {
-    has_pieces(all.hole_tree.pieces[start..end], all.hole_tree.pieces[i].owner, outlines)
+    has_sections(all.hole_tree.sections[start..end], all.hole_tree.sections[i].owner, outlines)
   }
 }
 
@@ -31,7 +31,7 @@ proof fn a_border_is_its_shape(
   area: Bounds,
   reserve: u32,
 ) {
-  require border.is_of(shape, outlines, all.hole_tree.pieces), all.have_holes_of(outlines)
+  require border.is_of(shape, outlines, all.hole_tree.sections), all.have_holes_of(outlines)
   claim outlines.relation(shape, area, reserve)
     == if owns(outlines.lists, border.reserves, reserve) {
       all.exact_relation(outlines.vertices, border, area)
@@ -52,25 +52,25 @@ proof fn the_borders_are_exact(all: Borders, outlines: Outlines) {
   require outlines.answers_rectangles(),
     all.stretches.are_around(vertices),
     all.have_holes_of(outlines)
-  require all.border_tree.pieces.size == all.borders.size
+  require all.border_tree.sections.size == all.borders.size
   require every i, border in all.borders {
-    all.border_tree.pieces[i].stands_for(vertices, border.outline)
+    all.border_tree.sections[i].stands_for(vertices, border.outline)
   }
 
   require every shape in outlines.shapes {
     outlines.has_shape(shape)
-      and any border in all.borders { border.is_of(shape, outlines, all.hole_tree.pieces) }
+      and any border in all.borders { border.is_of(shape, outlines, all.hole_tree.sections) }
   }
 
   require every border in all.borders {
-    any shape in outlines.shapes { border.is_of(shape, outlines, all.hole_tree.pieces) }
+    any shape in outlines.shapes { border.is_of(shape, outlines, all.hole_tree.sections) }
   }
 
   claim all.are_exact(vertices, table, outlines.given)
 
   prove every border in all.borders {
     every shape in outlines.shapes {
-      if border.is_of(shape, outlines, all.hole_tree.pieces) { all.has_rings(border, vertices) }
+      if border.is_of(shape, outlines, all.hole_tree.sections) { all.has_rings(border, vertices) }
     }
   } by {
     a_border_has_its_rings(all, border, shape, outlines)
@@ -84,7 +84,7 @@ proof fn the_borders_are_exact(all: Borders, outlines: Outlines) {
   } by {
     prove every border in all.borders {
       every shape in outlines.shapes {
-        if border.is_of(shape, outlines, all.hole_tree.pieces) {
+        if border.is_of(shape, outlines, all.hole_tree.sections) {
           outlines.relation(shape, area, reserve)
             == if owns(table, border.reserves, reserve) {
               all.exact_relation(vertices, border, area)
@@ -104,10 +104,10 @@ proof fn the_corner_will_do(all: Borders, vertices: [Point], area: Bounds) {
 
   require area.holds(area.low)
 
-  claim every piece in all.hole_tree.pieces {
-    if piece.misses(area) { piece.misses(corner) }
+  claim every section in all.hole_tree.sections {
+    if section.misses(area) { section.misses(corner) }
   } by {
-    stretches.a_corner_is_clear_too(piece.path, area)
+    stretches.a_corner_is_clear_too(section.path, area)
   }
 
   claim every hole in all.holes {

@@ -16,9 +16,9 @@ pub spec fn Borders.are_exact(self, vertices: [Point], table: [Match], given: [R
 
 pub spec fn Borders.are_sound(self, vertices: [Point], table: [Match]) -> Bool {
   @stretches.are_around(vertices)
-    and @border_tree.pieces.size == @borders.size
+    and @border_tree.sections.size == @borders.size
     and every i, border in @borders {
-      @border_tree.pieces[i].stands_for(vertices, border.outline)
+      @border_tree.sections[i].stands_for(vertices, border.outline)
         and @has_rings(border, vertices)
         and is_list(table, border.reserves)
     }
@@ -28,7 +28,7 @@ spec fn Borders.has_rings(self, border: Border, vertices: [Point]) -> Bool {
   (start, end) = (border.holes.start, border.holes.start + border.holes.count)
   is_path(border.outline, vertices)
     and end <= @holes.size
-    and @hole_tree.pieces.size == @holes.size
+    and @hole_tree.sections.size == @holes.size
     and every i in start..end {
       is_path(@holes[i], vertices) and @can_find(border.holes, vertices, @holes[i])
     }
@@ -40,10 +40,10 @@ spec fn Borders.can_find(self, holes: Span, vertices: [Point], ring: Span) -> Bo
 
   every area: Bounds {
     if area.holds(area.low) and relation_to(vertices, ring, area) != :outside {
-      any i, piece in @hole_tree.pieces {
+      any i, section in @hole_tree.sections {
         holes.start <= i < holes.start + holes.count
           and @holes.get(i) == ring
-          and not piece.misses(area)
+          and not section.misses(area)
       }
     }
   }
@@ -109,15 +109,15 @@ spec fn Borders.finds_none(
   relation: Relation,
   searched: Bounds,
 ) -> Bool {
-  every i, piece in @hole_tree.pieces {
+  every i, section in @hole_tree.sections {
     if start <= i < min(end, @holes.size) {
-      piece.misses(searched) or relation_to(vertices, @holes[i], area) != relation
+      section.misses(searched) or relation_to(vertices, @holes[i], area) != relation
     }
   }
 }
 
 // Whether it has a shape's rings and reserves, though its holes may be in another order.
-spec fn Border.is_of(self, shape: Shape, outlines: Outlines, all_holes: [Piece]) -> Bool {
+spec fn Border.is_of(self, shape: Shape, outlines: Outlines, all_holes: [Section]) -> Bool {
   opaque
 
   @outline == outlines.ring(shape, 0)
@@ -126,17 +126,17 @@ spec fn Border.is_of(self, shape: Shape, outlines: Outlines, all_holes: [Piece])
     and are_holes_of(all_holes[@holes.start..@holes.start + @holes.count], shape, outlines)
 }
 
-// A hole's pieces are owned by its position among all of the rings.
-spec fn are_holes_of(holes: [Piece], shape: Shape, outlines: Outlines) -> Bool {
+// A hole's sections are owned by its position among all of the rings.
+spec fn are_holes_of(holes: [Section], shape: Shape, outlines: Outlines) -> Bool {
   opaque
 
   (first, end) = (shape.rings.start + 1, shape.rings.start + shape.rings.count)
   end <= outlines.rings.size
     and (every hole in holes { first <= hole.owner < end })
-    and every number in first..end { has_pieces(holes, number, outlines) }
+    and every number in first..end { has_sections(holes, number, outlines) }
 }
 
-spec fn has_pieces(holes: [Piece], owner: Int, outlines: Outlines) -> Bool {
+spec fn has_sections(holes: [Section], owner: Int, outlines: Outlines) -> Bool {
   opaque
 
   0 <= owner < outlines.rings.size
@@ -150,7 +150,7 @@ spec fn has_pieces(holes: [Piece], owner: Int, outlines: Outlines) -> Bool {
 }
 
 spec fn Borders.have_holes_of(self, outlines: Outlines) -> Bool {
-  @holes.size == @hole_tree.pieces.size and every i, piece in @hole_tree.pieces {
-    piece.owner < outlines.rings.size and @holes[i] == outlines.rings[piece.owner]
+  @holes.size == @hole_tree.sections.size and every i, section in @hole_tree.sections {
+    section.owner < outlines.rings.size and @holes[i] == outlines.rings[section.owner]
   }
 }

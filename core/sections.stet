@@ -1,8 +1,8 @@
 // What a search needs to know of a ring, to pass over it unread.
 //
 // A box will do for most rings. But the box around a long, thin one may be nearly empty, and
-// thousands of those can overlap where none of the rings do. One that bends is cut into pieces that
-// are nearly straight, so that a narrow band will go around each.
+// thousands of those can overlap where none of the rings do. One that bends is cut into sections
+// that are nearly straight, so that a narrow band will go around each.
 
 import ./axis { Axis }
 import ./crowds { find_crowded, rough_area }
@@ -11,7 +11,7 @@ import ./ids { Span }
 import ./outlines { is_ring }
 import ./stretches { is_clear, relation_to }
 
-pub type Piece {
+pub type Section {
   // The caller's number for the ring.
   pub readonly owner: Size,
   pub readonly bounds: Bounds,
@@ -20,16 +20,16 @@ pub type Piece {
   pub readonly axis: Axis,
 } where path.is_empty() or path[0] == path[path.size - 1]
 
-pub fn Piece.needs_band(self) -> Bool { not @path.is_empty() }
+pub fn Section.needs_band(self) -> Bool { not @path.is_empty() }
 
-pub spec fn Piece.misses(self, area: Bounds) -> Bool {
+pub spec fn Section.misses(self, area: Bounds) -> Bool {
   opaque
 
   not @bounds.overlaps(area) or (@needs_band() and is_clear(@path, area))
 }
 
-// Whether a ring needn't be read for any rectangle that the piece misses.
-pub spec fn Piece.stands_for(self, vertices: [Point], ring: Span) -> Bool {
+// Whether a ring needn't be read for any rectangle that the section misses.
+pub spec fn Section.stands_for(self, vertices: [Point], ring: Span) -> Bool {
   opaque
 
   every area: Bounds {
@@ -37,31 +37,31 @@ pub spec fn Piece.stands_for(self, vertices: [Point], ring: Span) -> Bool {
   }
 }
 
-// Returns a piece for each ring. Their owners count up from `first`.
-internal fn pieces_of(
+// Returns a section for each ring. Their owners count up from `first`.
+internal fn sections_of(
   first: Size,
   rings: [Span],
   boxes: [Bounds],
   vertices: [Point],
-) -> List<Piece> {
+) -> List<Section> {
   require boxes.size == rings.size
   claim result.size == rings.size
-  claim every i, piece in result {
-    piece.owner == first + i
-      and if is_ring(rings[i], boxes[i], vertices) { piece.stands_for(vertices, rings[i]) }
+  claim every i, section in result {
+    section.owner == first + i
+      and if is_ring(rings[i], boxes[i], vertices) { section.stands_for(vertices, rings[i]) }
   }
 
   crowded = find_crowded(rings, boxes, vertices)
-  List.filled_by(rings.size, i => Piece(first + i, vertices, rings[i], boxes[i], crowded[i]))
+  List.filled_by(rings.size, i => Section(first + i, vertices, rings[i], boxes[i], crowded[i]))
 }
 
-internal fn Piece.new(
+internal fn Section.new(
   owner: Size,
   vertices: [Point],
   ring: Span,
   bounds: Bounds,
   needs_band: Bool,
-) -> Piece {
+) -> Section {
   claim result.owner == owner
   claim if is_ring(ring, bounds, vertices) { result.stands_for(vertices, ring) } by {
     prove every area: Bounds {
@@ -79,23 +79,23 @@ internal fn Piece.new(
 
   if needs_band {
     path = ring.of(vertices)
-    Piece { owner, bounds, path, axis: Axis.of_path(path) }
+    Section { owner, bounds, path, axis: Axis.of_path(path) }
   } else {
-    Piece { owner, bounds, path: [], axis: Axis { from: bounds.low, to: bounds.high } }
+    Section { owner, bounds, path: [], axis: Axis { from: bounds.low, to: bounds.high } }
   }
 }
 
-// A piece is straight enough if the band around it has at most this many times its area.
+// A section is straight enough if the band around it has at most this many times its area.
 const straightness = 8.0
 
-// So a ring has at most 32 pieces.
+// So a ring has at most 32 sections.
 const max_cut_depth = 5
 
-// Returns nearly straight pieces, one of which reaches each rectangle that this one does.
-internal fn Piece.cut_up(take self, depth: Size = max_cut_depth) -> List<Piece> {
-  claim not result.is_empty() and every piece in result { piece.owner == (old self).owner }
+// Returns nearly straight sections, one of which reaches each rectangle that this one does.
+internal fn Section.cut_up(take self, depth: Size = max_cut_depth) -> List<Section> {
+  claim not result.is_empty() and every section in result { section.owner == (old self).owner }
   claim every area: Bounds {
-    if area.holds(area.low) and every piece in result { piece.misses(area) } {
+    if area.holds(area.low) and every section in result { section.misses(area) } {
       (old self).misses(area)
     }
   }
@@ -111,7 +111,7 @@ internal fn Piece.cut_up(take self, depth: Size = max_cut_depth) -> List<Piece> 
 }
 
 // Cuts it along the line between two of its vertices. Any two give the right answers.
-fn Piece.cut(self, i: Size, j: Size) -> (Piece, Piece) {
+fn Section.cut(self, i: Size, j: Size) -> (Section, Section) {
   require i < j < @path.size
   claim result.0.owner == @owner and result.1.owner == @owner
   claim every area: Bounds {
@@ -126,21 +126,21 @@ fn Piece.cut(self, i: Size, j: Size) -> (Piece, Piece) {
     stretches.a_ring_is_in_its_halves(@path, i, j, inner, outer, area)
   }
 
-  (Piece.of_path(@owner, inner), Piece.of_path(@owner, outer))
+  (Section.of_path(@owner, inner), Section.of_path(@owner, outer))
 }
 
-fn Piece.of_path(owner: Size, path: [Point]) -> Piece {
+fn Section.of_path(owner: Size, path: [Point]) -> Section {
   require path.size >= 2, path[0] == path[path.size - 1]
   claim result.owner == owner
   claim every area: Bounds {
     if area.holds(area.low) and result.misses(area) { is_clear(path, area) }
   }
 
-  Piece(owner, path, Span { count: u32(path.size) }, Bounds.of_points(path), needs_band: true)
+  Section(owner, path, Span { count: u32(path.size) }, Bounds.of_points(path), needs_band: true)
 }
 
 // Returns the positions of two vertices that face each other across a bend, if it has one.
-fn Piece.find_cut(self) -> (Size, Size)? {
+fn Section.find_cut(self) -> (Size, Size)? {
   [left, right, front, back] = @axis.find_extremes(@path)
   band_area = @axis.aside(@path[left]) - @axis.aside(@path[right])
   if F64(band_area) <= straightness * rough_area(@path) { return none }

@@ -6,8 +6,8 @@ import ./ids { Span }
 import ../tests/shapes { at, box, near }
 import ../tests/wetlands
 
-fn piece_of(ring: [Point], needs_band: Bool) -> Piece {
-  Piece(
+fn section_of(ring: [Point], needs_band: Bool) -> Section {
+  Section(
     0,
     ring.list() + [ring[0]],
     Span { count: u32(ring.size + 1) },
@@ -25,9 +25,9 @@ test "a search of any part of the list finds its first box that overlaps" (seed:
   var rng = random.new(seed)
   var boxes = List.filled_by(rng.below(1 << rng.below(10)), _ => any_box(edit rng))
   if rng.below(4) > 0 { boxes.sort_by_int(sort_key) }
-  tree = PieceTree(
+  tree = SectionTree(
     boxes.map(
-      one => piece_of(
+      one => section_of(
         box(one.low.x, one.low.y, one.high.x, one.high.y),
         needs_band: rng.chance(0.8),
       )
@@ -45,10 +45,10 @@ test "a search of any part of the list finds its first box that overlaps" (seed:
 test "a search takes a few steps for each level, however 2,000 canals lean" (seed: Int) {
   var rng = random.new(seed)
   var all = wetlands.with_canals(rng.between(-9_000_000, 9_000_000)).polygons[0].holes
-    .map(hole => piece_of(hole, needs_band: true))
+    .map(hole => section_of(hole, needs_band: true))
   rng.shuffle(edit all)
   arrange(edit all, 0)
-  tree = PieceTree(all)
+  tree = SectionTree(all)
   for _ in 0..20 {
     area = Bounds.of_points([near(edit rng, at(4_500_000, 4_500_000), 4_500_000)])
     var position = 0, steps = 0

@@ -1,0 +1,118 @@
+// Finds the sections of a list that may reach an area, without reading most of the others.
+//
+// It's a tree of boxes in which a group has a band around it as well, if all of its sections need
+// one.
+
+import parallel
+import ./axis { Axis }
+import ./band { Band }
+import ./box_tree { BoxTree, a_box_has_its_positions }
+import ./geometry { Bounds }
+import ./sections { Section }
+import ./stretches { a_ring_is_in_its_band }
+
+pub type SectionTree {
+  pub readonly sections: ProofOnly<List<Section>>,
+  boxes: BoxTree,
+  // A band at level n is around 4^n sections. No level goes past the last that needs one.
+  bands: List<List<Band?>>,
+}
+  claim @boxes.boxes() == @sections.map(section => section.bounds)
+  claim @bands.size <= 28 and every number, level in @bands { is_level(level, number, @sections) }
+
+spec fn is_level(level: [Band?], number: Size, all: [Section]) -> Bool {
+  every i, section in all {
+    if i >> (2 * number) < level.size and level[i >> (2 * number)] is some(around) {
+      is_around(around, section)
+    }
+  }
+}
+
+spec fn is_around(around: Band, section: Section) -> Bool {
+  section.needs_band() and every vertex in section.path { around.holds(vertex) }
+}
+
+pub fn SectionTree.new(all: [Section]) -> SectionTree {
+  claim result.sections == all
+
+  end = (all.find_last_where(section => section.needs_band()) else -1) + 1
+  bands = List.filled_by(end.bit_width().ceil_div(2), level => make_level(all, end, level))
+  SectionTree {
+    sections: proof_only(all),
+    boxes: BoxTree(all.map(section => section.bounds)),
+    bands,
+  }
+}
+
+fn make_level(all: [Section], end: Size, level: Size) -> List<Band?> {
+  require level < 28
+  claim is_level(result, level, all)
+
+  shift = 2 * level
+  parallel.filled_by(
+    end >> shift,
+    number => band_around(all[number << shift..(number + 1) << shift]),
+  )
+}
+
+fn band_around(group: [Section]) -> Band? {
+  claim if result is some(around) {
+    every section in group { is_around(around, section) }
+  }
+
+  if not group.all(section => section.needs_band()) { return none }
+  Axis { from, to } = Axis.mean(group.map(section => section.axis))
+  var around = Band.along(from, to)
+  for section in group { around.widen(section.path) }
+
+  around
+}
+
+// Passes over as many sections from a position on as one box or band can rule out, and returns the
+// position after them.
+inline fn SectionTree.skip(self, position: Size, area: Bounds) -> Size {
+  proved require position < @sections.size and area.holds(area.low)
+  claim never panics
+  claim result >= position
+  claim every i in position..min(result, @sections.size) { @sections[i].misses(area) }
+
+  next = @boxes.skip(position, area)
+  for level in reverse 0..min(position.trailing_zeros() / 2 + 1, @bands.size) {
+    number = position >> (2 * level)
+    proof a_box_has_its_positions(position, level)
+    end = (number + 1) << (2 * level)
+    if end <= next { break }
+    if number < @bands[level].size
+        and @bands[level][number] is some(around)
+        and around.misses(area) {
+      prove every i in position..min(end, @sections.size) { @sections[i].misses(area) } by {
+        a_ring_is_in_its_band(@sections[i].path, around, area)
+      }
+
+      return end
+    }
+  }
+
+  next
+}
+
+// Returns the position of the first section from `start` up to `end` that may reach the area.
+internal fn SectionTree.find(self, start: Size, end: Size, area: Bounds) -> Size? {
+  proved require end <= @sections.size and area.holds(area.low)
+  claim never panics
+  claim terminates
+  claim if result is some(found) { start <= found < end }
+  claim every i in start..(result else end) { @sections[i].misses(area) }
+
+  var position = start
+  while position < end {
+    invariant every i in start..min(position, end) { @sections[i].misses(area) }
+    decreases max(end - position, 0)
+
+    next = @skip(position, area)
+    if next == position { return position }
+    position = next
+  }
+
+  none
+}
