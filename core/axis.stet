@@ -1,6 +1,5 @@
 // The line along which something thin runs. A poor choice of one costs time, and changes no answer.
 
-import arrays
 import ./geometry { Point, distance, side }
 
 pub data Axis { from: Point, to: Point }
@@ -41,7 +40,7 @@ pub fn Axis.ahead(self, point: Point) -> i128 {
 pub fn Axis.aside(self, point: Point) -> i128 { side(@from, @to, point) }
 
 // Returns the positions of the vertices that are farthest to its left and right, ahead and behind.
-pub fn Axis.find_extremes(self, path: [Point]) -> [Size; 4] {
+pub fn Axis.find_extremes(self, path: [Point]) -> List<Size> {
   found = [
     path.find_max_by(vertex => @aside(vertex)),
     path.find_min_by(vertex => @aside(vertex)),
@@ -49,5 +48,5 @@ pub fn Axis.find_extremes(self, path: [Point]) -> [Size; 4] {
     path.find_min_by(vertex => @ahead(vertex)),
   ]
 
-  arrays.map(found, position => Size(position else panic("a path has vertices")))
+  found.map(position => Size(position else panic("a path has vertices")))
 }

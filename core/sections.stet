@@ -141,12 +141,13 @@ fn Section.of_path(owner: Size, path: [Point]) -> Section {
 
 // Returns the positions of two vertices that face each other across a bend, if it has one.
 fn Section.find_cut(self) -> (Size, Size)? {
-  [left, right, front, back] = @axis.find_extremes(@path)
+  extremes = @axis.find_extremes(@path)
+  (left, right) = (extremes[0], extremes[1])
   band_area = @axis.aside(@path[left]) - @axis.aside(@path[right])
   if F64(band_area) <= straightness * rough_area(@path) { return none }
 
-  // Two of these may be its tips, where there's no shortcut.
-  shortcuts = [left, right, front, back].map(from => best_shortcut(@path, from))
+  // Two of the extremes may be its tips, where there's no shortcut.
+  shortcuts = extremes.map(from => best_shortcut(@path, from))
   best = shortcuts.max_by(shortcut => shortcut.gain) else panic("there are four")
   if best.gain < straightness { return none }
   (min(best.from, best.to), max(best.from, best.to))
