@@ -1,4 +1,5 @@
 # Reviews
+Each is of the commit that it names. Both bugs have since been fixed, and README.md now covers the second review's first three points.
 
 ## 2027-01-08, of commit 8117965
 No wrong answer or panic was found. There's one bug, of speed. Below, "(a, b)–(c, d)" is a box with those corners.
