@@ -1,4 +1,5 @@
 // What a caller can rely on, as claims about the real calls. This file is only here for its proofs.
+// The rules are numbered as in NOTES.md.
 
 import ./core/exact { is_answer, is_rectangle_answer }
 import ./core/geometry { Bounds, crosses_ray, is_on_edge }
@@ -46,7 +47,7 @@ pub fn tag_agrees_with_find_rectangle(
   tags.at(position) == found
 }
 
-// Rule 11. Unless it crosses, a rectangle that's given the meridian is the very one that isn't.
+// Rule 9. A rectangle that stays within the world is the very same, with the meridian or without.
 pub fn corners_that_dont_cross_are_ordinary(
   southwest: Point,
   northeast: Point,
@@ -88,7 +89,7 @@ pub proof fn only_given_reserves_are_named(matches: [Match], all: [Reserve], poi
   }
 }
 
-// Rules 7 and 8. A point lookup anywhere in a rectangle names each of its sure reserves, unflagged,
+// Rules 6 and 7. A point lookup anywhere in a rectangle names each of its sure reserves, unflagged,
 // and names none that the rectangle leaves out.
 pub proof fn a_rectangle_agrees_with_its_points(
   for_rectangle: [Match],
@@ -112,7 +113,7 @@ pub proof fn a_rectangle_agrees_with_its_points(
   lists.a_tidy_list_has_its_verdicts(for_point)
 }
 
-// Rule 10. Wherever an animal is within a fix's margins, its reserves are never left out. It's
+// Rule 7. Wherever an animal is within a fix's margins, its reserves are never left out. It's
 // `east` of the fix, or west if that's negative, which may take it past the meridian.
 pub fn a_fix_never_misses_a_reserve(
   all: [Reserve],
@@ -144,7 +145,7 @@ spec fn wrapped(x: Int, meridian: Int) -> Int {
   if x > meridian { x - 2 * meridian } else if x < -meridian { x + 2 * meridian } else { x }
 }
 
-// Rule 9.
+// Rule 8.
 pub proof fn a_single_point_gets_its_own_answer(
   for_rectangle: [Match],
   for_point: [Match],

@@ -2,7 +2,7 @@
 
 part of building
 
-// Whether rule 5 in NOTES.md says that splitting stops at a cell.
+// Whether rule 4 in NOTES.md says that splitting stops at a cell.
 spec fn Options.is_limit(
   self,
   cell: Cell,
