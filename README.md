@@ -258,7 +258,7 @@ These hold for any reserves, options, points and rectangles, once `Index(…)` h
 
 Other times and sizes are measured by hand. The sample above that turns meters into margins isn't part of the package, and has no proof or test.
 
-The tests compare answers with a second exact test, which shares no formula with the first (tests/plain.stet). They do so at every point of small random maps, beside long rings and edges that span the whole range, on maps that are built on several cores, under piles of up to 300 reserves, and at 300 of three million points that are tagged against two million vertices. Rectangles are compared with it on small random maps, beside the longest edges, among many holes, canals and long slanting edges, and at 100 of two million on the large map. So are those that cross the meridian, in small random worlds and at 20 of 400,000 on the large map. A model of the limits checks each split on the way to a leaf.
+The tests compare answers with a second exact test, which shares no formula with the first (support/plain.stet). They do so at every point of small random maps, beside long rings and edges that span the whole range, on maps that are built on several cores, under piles of up to 300 reserves, and at 300 of three million points that are tagged against two million vertices. Rectangles are compared with it on small random maps, beside the longest edges, among many holes, canals and long slanting edges, and at 100 of two million on the large map. So are those that cross the meridian, in small random worlds and at 20 of 400,000 on the large map. A model of the limits checks each split on the way to a leaf.
 
 `stet add` counts a few calls of `panic`, some unproved guards and one loop that may not end in this package. The claims above rule out all that a lookup can reach, and the rest are in building. A program that imports the package doesn't redo its proofs.
 

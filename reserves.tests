@@ -1,11 +1,11 @@
-// Tests of the tree's shape. Those in tests/ are of its answers.
+// Tests of the tree's shape. Those in test/ are of its answers.
 
 import bytes
 import random
 import ./core/geometry { Cell }
 import ./core/inspecting
-import ./tests/plain
-import ./tests/shapes {
+import ./support/plain
+import ./support/shapes {
   at, box, inexact_sightings, landscape, near, rectangle, scribbles, sightings, wander,
 }
 

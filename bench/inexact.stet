@@ -4,9 +4,9 @@
 import math { tau }
 import random { Rng }
 import reserves { Index, Options, Point, Rectangle, Reserve }
-import ./observations
-import ./world { Spot, meter, ragged_ring }
-import ../tests/wetlands
+import ../support/observations
+import ../support/world { Spot, meter, ragged_ring }
+import ../support/wetlands
 
 const origin = Spot { x: 0.0, y: 0.0 }
 const million = 1_000_000

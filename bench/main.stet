@@ -3,8 +3,8 @@
 import bytes
 import random
 import reserves { Index, Match }
-import ./observations
-import ./world
+import ../support/observations
+import ../support/world
 
 fn main() {
   var rng = random.new(1)

@@ -3,8 +3,8 @@
 import bytes
 import random
 import reserves { Index, Options, Point, Reserve }
-import ./observations
-import ./world
+import ../support/observations
+import ../support/world
 
 const million = 1_000_000
 

@@ -3,8 +3,8 @@
 import bytes
 import random { Rng }
 import reserves { Index, Point, Reserve, Tags }
-import ./observations
-import ./world
+import ../support/observations
+import ../support/world
 
 const counts = [1_000_000, 10_000_000]
 

@@ -3,7 +3,7 @@
 import math { tau }
 import random { Rng }
 import reserves { Index, Point, Reserve }
-import ./world { Spot }
+import ../support/world { Spot }
 
 const origin = Spot { x: 0.0, y: 0.0 }
 

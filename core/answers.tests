@@ -2,7 +2,7 @@ import random
 import ./building { Options }
 import ./outlines { Reserve }
 import ./tagging
-import ../tests/shapes { landscape, sightings }
+import ../support/shapes { landscape, sightings }
 
 test "a word leads to its list, in the index's table or its own part's, however long it is" {
   shared = lists.new_table(5)

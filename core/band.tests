@@ -1,5 +1,5 @@
 import random
-import ../tests/shapes { at, near, spanning }
+import ../support/shapes { at, near, spanning }
 
 test "a band runs along its path's longest edge, and is no wider than it has to be" {
   band = Band.around([at(2, 0), at(0, 0), at(90, 90), at(90, 93)])

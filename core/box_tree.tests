@@ -1,4 +1,4 @@
-import ../tests/shapes { at }
+import ../support/shapes { at }
 
 test "one test passes over many boxes that are far from the area" {
   boxes = List.filled_by(1000, x => Bounds.of_points([at(x, 0)]))

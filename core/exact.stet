@@ -1,5 +1,5 @@
 // The exact test against the full outlines, which is what the proofs mean by a right answer. None
-// of this is compiled. tests/plain.stet is a second version, which shares no formula with it.
+// of this is compiled. support/plain.stet is a second version, which shares no formula with it.
 
 part proofs/exact
 

@@ -3,8 +3,8 @@ import ./arranging { arrange }
 import ./box_tree { sort_key }
 import ./geometry { Point }
 import ./ids { Span }
-import ../tests/shapes { at, box, near }
-import ../tests/wetlands
+import ../support/shapes { at, box, near }
+import ../support/wetlands
 
 fn section_of(ring: [Point], needs_band: Bool) -> Section {
   Section(

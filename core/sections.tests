@@ -1,8 +1,8 @@
 import random
 import ./outlines { Outlines, Reserve }
-import ../tests/plain
-import ../tests/shapes { at, box, inexact_sightings, wander }
-import ../tests/wetlands
+import ../support/plain
+import ../support/shapes { at, box, inexact_sightings, wander }
+import ../support/wetlands
 
 fn sections_for(rings: [List<Point>]) -> List<Section> {
   flat = Outlines(rings.map(ring => Reserve(ring)))

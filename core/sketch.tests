@@ -2,7 +2,7 @@ import random
 import ./clipping { Clipped, Halves }
 import ./lists { Match }
 import ./outlines { Outlines }
-import ../tests/shapes { at, scribbles }
+import ../support/shapes { at, scribbles }
 
 test "the groups that have a bit, or an odd number of them" (mask: u64, ends: u64) {
   var with_any: u64 = 0, with_odd: u64 = 0, count = 0

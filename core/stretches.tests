@@ -1,7 +1,7 @@
 import random { Rng }
 import ./outlines { Outlines, Reserve }
-import ../tests/plain
-import ../tests/shapes { at, inexact_sightings, near, rectangle, wander }
+import ../support/plain
+import ../support/shapes { at, inexact_sightings, near, rectangle, wander }
 
 fn check_relations(rings: [List<Point>], edit rng: Rng) {
   map = rings.map(ring => Reserve(ring))

@@ -3,8 +3,8 @@
 
 import random { Rng }
 import reserves { Index, Match, Options, Point, Rectangle, Reserve }
-import ../tests/plain
-import ../tests/wetlands { Layout, anywhere_in }
+import ../support/plain
+import ../support/wetlands { Layout, anywhere_in }
 
 // That's about a million rectangles a second, on four cores.
 const max_slowdown = 150.0

@@ -2,9 +2,9 @@
 
 import random
 import reserves { Index, Rectangle, Reserve }
-import ../bench/observations
-import ../bench/world
-import ../tests/plain
+import ../support/observations
+import ../support/world
+import ../support/plain
 
 fn main() {
   var rng = random.new(2)

@@ -4,8 +4,8 @@
 import io
 import random
 import reserves { Index, Options, Point }
-import ../bench/observations
-import ../bench/world
+import ../support/observations
+import ../support/world
 
 const max_slowdown = 5
 

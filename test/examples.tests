@@ -1,5 +1,5 @@
 import reserves { Index, Match, Options, Point, Polygon, Reserve }
-import ./shapes { at, box, inside, on_boundary, rectangle }
+import ../support/shapes { at, box, inside, on_boundary, rectangle }
 
 test "a point gets each reserve that contains it, in the order given" {
   index = Index([Reserve(box(4, 4, 20, 20)), Reserve(box(30, 0, 40, 9)), Reserve(box(0, 0, 9, 9))])

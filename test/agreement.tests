@@ -2,9 +2,11 @@
 
 import random { Rng }
 import reserves { Index, Options, Point, Reserve }
-import ./plain
-import ./shapes { at, box, inexact_sightings, landscape, near, scribbles, spanning, wander }
-import ./wetlands { Layout }
+import ../support/plain
+import ../support/shapes {
+  at, box, inexact_sightings, landscape, near, scribbles, spanning, wander,
+}
+import ../support/wetlands { Layout }
 
 // With so few points, vertices and edges often fall on each other and on the sides of cells.
 test "every point of a small map gets the exact answer" (seed: Int) {

@@ -1,8 +1,8 @@
 // Examples of rectangles, and of their answers.
 
 import reserves { Index, Options, Polygon, Rectangle, Reserve }
-import ./shapes { all_options, at, box, doubtful, rectangle, sure }
-import ./wetlands
+import ../support/shapes { all_options, at, box, doubtful, rectangle, sure }
+import ../support/wetlands
 
 const least = Int(i32.min_value())
 const most = Int(i32.max_value())

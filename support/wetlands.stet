@@ -3,7 +3,7 @@
 import math { tau }
 import random { Rng }
 import reserves { Point, Reserve }
-import ../bench/world { Spot, ragged_ring }
+import ./world { Spot, ragged_ring }
 
 const origin = Spot { x: 0.0, y: 0.0 }
 

@@ -2,8 +2,8 @@
 
 import random
 import reserves { Index, Polygon, Rectangle, Reserve }
-import ./plain
-import ./shapes { all_options, at, box, doubtful, near, rectangle, scribbles, sure }
+import ../support/plain
+import ../support/shapes { all_options, at, box, doubtful, near, rectangle, scribbles, sure }
 
 fn corners(west: Int, south: Int, east: Int, north: Int) -> Rectangle {
   Rectangle(at(west, south), at(east, north), meridian: 180)
