@@ -1,12 +1,12 @@
 // Tests of the tree's shape. Those in test/ are of its answers.
 
-import bytes
 import random
 import ./core/geometry { Cell }
 import ./core/inspecting
+import ./support/measuring { memory_size }
 import ./support/plain
 import ./support/shapes {
-  at, box, inexact_sightings, landscape, near, rectangle, scribbles, sightings, wander,
+  at, box, inexact_sightings, landscape, near, rectangle, scribbles, sightings, wander, whole_range,
 }
 
 fn Index.leaf_at(self, point: Point) -> (Cell, List<(Point, Point)>) {
@@ -239,8 +239,6 @@ test "long rings in several tiles get the exact answer, from `find` and from `ta
   }
 }
 
-fn Tags.memory_size(self) -> Int { bytes.memory_size(self) else panic("it's only numbers") }
-
 // The first height is the least that a tag's word can't name. Under the second, each point is in
 // too many of its leaf's polygons to be given a union.
 test "the tags of points that are all in the same reserves take a word each" {
@@ -248,7 +246,7 @@ test "the tags of points that are all in the same reserves take a word each" {
   map = List.filled_by(height, i => Reserve(box(-1 - i, -1 - i, 64 + i, 64 + i)))
   tags = Index(map).tag(List.filled_by(4096, i => at(i % 64, i / 64)))
   expect tags.at(0).size == height
-  expect tags.memory_size() < 5 * tags.size
+  expect memory_size(tags) < 5 * tags.size
 }
 
 test "the tags of rectangles that have the same few answers take a word each" {
@@ -257,7 +255,7 @@ test "the tags of rectangles that have the same few answers take a word each" {
   tags = Index(map).tag_rectangles(List.filled_by(4096, i => rectangle(0, 0, 32 + i % 64, i / 64)))
   expect tags.at(0).count(found => not found.is_on_boundary) == height
   expect tags.at(63).count(found => found.is_on_boundary) == height
-  expect tags.memory_size() < 5 * tags.size
+  expect memory_size(tags) < 5 * tags.size
 }
 
 // README.md's allowance for the worst case, and a little for the empty tables.
@@ -268,16 +266,15 @@ fn Tags.allowance(self, bytes_each: Int) -> Int {
 fn check_allowance(seed: Int) {
   var rng = random.new(seed)
   sites = landscape(edit rng, 300)
-  (least, most) = (Int(i32.min_value()), Int(i32.max_value()))
-  wide = List.filled(rng.below(1 << rng.below(8)), Reserve(box(least, least, most, most)))
+  wide = List.filled(rng.below(1 << rng.below(8)), Reserve(whole_range()))
   index = Index(wide + sites, Options { long_edge_depth: 6 })
   count = 1 << rng.below(9)
 
   for_points = index.tag(sightings(edit rng, sites, count))
-  expect for_points.memory_size() <= for_points.allowance(48)
+  expect memory_size(for_points) <= for_points.allowance(48)
 
   for_rectangles = index.tag_rectangles(inexact_sightings(edit rng, sites, count))
-  expect for_rectangles.memory_size() <= for_rectangles.allowance(6)
+  expect memory_size(for_rectangles) <= for_rectangles.allowance(6)
 }
 
 test "tags stay within README.md's allowance, under any number of wide reserves" (seed: Int) {

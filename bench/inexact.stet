@@ -5,10 +5,9 @@ import math { tau }
 import random { Rng }
 import reserves { Index, Options, Point, Rectangle, Reserve }
 import ../support/observations
-import ../support/world { Spot, meter, ragged_ring }
+import ../support/world { Spot, meter, origin, ragged_ring }
 import ../support/wetlands
 
-const origin = Spot { x: 0.0, y: 0.0 }
 const million = 1_000_000
 const radius = 500e3 * meter
 

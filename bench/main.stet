@@ -1,8 +1,8 @@
 // Times a conservation group's whole job, as TICKET.md describes it.
 
-import bytes
 import random
 import reserves { Index, Match }
+import ../support/measuring { memory_size }
 import ../support/observations
 import ../support/world
 
@@ -35,7 +35,7 @@ fn main() {
       + "in all {(end - start).ms()} ms"
   )
   Console.print(
-    "index {megabytes(bytes.memory_size(index))} MB, tags {megabytes(bytes.memory_size(tags))} MB"
+    "index {memory_size(index) / 1_000_000} MB, tags {memory_size(tags) / 1_000_000} MB"
   )
 }
 
@@ -48,5 +48,3 @@ fn mix(checksum: u64, matches: [Match]) -> u64 {
 
   mixed
 }
-
-fn megabytes(size: Int?) -> Int { (size else panic("it's only numbers")) / 1_000_000 }

@@ -1,9 +1,10 @@
 // Measures what each option saves and what it costs, for README.md's table.
 
-import bytes
 import random
 import reserves { Index, Options, Point, Reserve }
+import ../support/measuring { memory_size }
 import ../support/observations
+import ../support/shapes { at, box }
 import ../support/world
 
 const million = 1_000_000
@@ -21,8 +22,6 @@ const choices = [
   Options { max_depth: 10 },
 ]
 
-fn at(x: Int, y: Int) -> Point { Point { x: i32(x), y: i32(y) } }
-
 fn main() {
   var rng = random.new(1)
   all = world.make_reserves(100_000, edit rng)
@@ -30,11 +29,7 @@ fn main() {
 
   // Each is about 100 m wide.
   width = 100_000_000
-  strips = List.filled_by(10_000, i => {
-    (west, east) = (10_000 * i, 10_000 * (i + 1))
-    Reserve([at(west, 0), at(east, 0), at(east, width), at(west, width)])
-  })
-
+  strips = List.filled_by(10_000, i => Reserve(box(10_000 * i, 0, 10_000 * (i + 1), width)))
   on_strips = List.filled_by(million, _ => at(rng.below(width), rng.below(width)))
   compare("with 10,000 strips", all + strips, on_strips)
 }
@@ -47,9 +42,8 @@ fn compare(name: Str, all: [Reserve], points: [Point]) {
     tags = index.tag(points)
     tagged = Clock.monotonic()
 
-    size = bytes.memory_size(index) else panic("it's only numbers")
     Console.print(
-      "{name}, {options}: {size / million} MB, build {(built - start).ms()} ms, "
+      "{name}, {options}: {memory_size(index) / million} MB, build {(built - start).ms()} ms, "
         + "tag {tags.size} in {(tagged - built).ms()} ms"
     )
   }

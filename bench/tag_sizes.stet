@@ -1,9 +1,10 @@
 // Measures the memory that tags take, for README.md's table.
 
-import bytes
 import random { Rng }
 import reserves { Index, Point, Reserve, Tags }
+import ../support/measuring { memory_size }
 import ../support/observations
+import ../support/shapes { at, box }
 import ../support/world
 
 const counts = [1_000_000, 10_000_000]
@@ -13,11 +14,8 @@ const site_width = 90_000
 const sites_across = 316
 const width = site_width * sites_across
 
-fn at(x: Int, y: Int) -> Point { Point { x: i32(x), y: i32(y) } }
-
 fn square(west: Int, south: Int, side: Int) -> Reserve {
-  (east, north) = (west + side, south + side)
-  Reserve([at(west, south), at(east, south), at(east, north), at(west, north)])
+  Reserve(box(west, south, west + side, south + side))
 }
 
 fn main() {
@@ -48,7 +46,4 @@ fn measure(name: Str, all: [Reserve], points: [Point], edit rng: Rng) {
   Console.print("{name}, {points.size}: {for_point} bytes a point, {for_rectangle} a rectangle")
 }
 
-fn bytes_each(tags: Tags) -> Text {
-  size = bytes.memory_size(tags) else panic("it's only numbers")
-  (F64(size) / F64(tags.size)).to_fixed(1)
-}
+fn bytes_each(tags: Tags) -> Text { (F64(memory_size(tags)) / F64(tags.size)).to_fixed(1) }

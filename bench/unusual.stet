@@ -3,9 +3,8 @@
 import math { tau }
 import random { Rng }
 import reserves { Index, Point, Reserve }
-import ../support/world { Spot }
-
-const origin = Spot { x: 0.0, y: 0.0 }
+import ../support/shapes { at }
+import ../support/world { Spot, origin }
 
 fn regular_ring(middle: Spot, radius: F64, count: Size) -> List<Point> {
   List.filled_by(count, i => middle.moved(radius, tau * F64(i) / F64(count)).point())
@@ -16,9 +15,7 @@ fn main() {
   tiny = [Reserve(regular_ring(origin, 90.0, 3))]
   start = Clock.monotonic()
   var found = 0
-  for i in 0..100_000 {
-    found += Index(tiny).tag([Point { x: i32(i % 90), y: 9 }]).at(0).size
-  }
+  for i in 0..100_000 { found += Index(tiny).tag([at(i % 90, 9)]).at(0).size }
 
   Console.print("100,000 maps of a triangle: {found} in {(Clock.monotonic() - start).ms()} ms")
 

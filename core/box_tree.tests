@@ -1,4 +1,4 @@
-import ../support/shapes { at }
+import ../support/shapes { at, least }
 
 test "one test passes over many boxes that are far from the area" {
   boxes = List.filled_by(1000, x => Bounds.of_points([at(x, 0)]))
@@ -9,9 +9,7 @@ test "one test passes over many boxes that are far from the area" {
 
 test "the sort key goes through the map a quarter at a time, at any scale" {
   step = 1 << each(1..31)
-  corners = List.filled_by(16, i => {
-    at(i32.min_value() + step * (i % 4), i32.min_value() + step * (i / 4))
-  })
+  corners = List.filled_by(16, i => { at(least + step * (i % 4), least + step * (i / 4)) })
 
   order = List.filled_by(16, i => i).sorted_by(i => sort_key(Bounds.of_points([corners[i]])))
   expect order == [0, 1, 4, 5, 2, 3, 6, 7, 8, 9, 12, 13, 10, 11, 14, 15]

@@ -1,7 +1,4 @@
-const least = i32.min_value()
-const most = i32.max_value()
-
-fn at(x: i32, y: i32) -> Point { Point { x, y } }
+import ../support/shapes { at, least, most }
 
 test Cell.around {
   at(3, 4), at(3, 4)               => Cell { corner: at(3, 4), scale: 0 }
@@ -28,7 +25,7 @@ test "a ray crosses an edge at its southern end, but not its northern one" {
 // These edges are at most 5 long, so they cross a rectangle's sides at multiples of 1/60 of the
 // way.
 fn short_edges() -> List<(Point, Point)> {
-  points = List.filled_by(36, i => at(i32(i % 6), i32(i / 6)))
+  points = List.filled_by(36, i => at(i % 6, i / 6))
   points.flat_map(a => points.map(b => (a, b)))
 }
 

@@ -3,15 +3,8 @@
 import math { tau }
 import random { Rng }
 import reserves { Point, Reserve }
-import ./world { Spot, ragged_ring }
-
-const origin = Spot { x: 0.0, y: 0.0 }
-
-fn at(x: Int, y: Int) -> Point { Point { x: i32(x), y: i32(y) } }
-
-fn box(west: Int, south: Int, east: Int, north: Int) -> List<Point> {
-  [at(west, south), at(east, south), at(east, north), at(west, north)]
-}
+import ./shapes { at, box }
+import ./world { Spot, origin, ragged_ring }
 
 // Returns a point within the outline of one of these reserves.
 pub fn anywhere_in(reserve: Reserve, edit rng: Rng) -> Point {

@@ -9,6 +9,8 @@ pub const meter = 90.0
 // A position, before it's rounded to a Point.
 pub data Spot { x: F64, y: F64 }
 
+pub const origin = Spot { x: 0.0, y: 0.0 }
+
 pub fn Spot.of(point: Point) -> Spot { Spot { x: F64(point.x), y: F64(point.y) } }
 pub fn Spot.point(self) -> Point { Point { x: i32(whole(@x)), y: i32(whole(@y)) } }
 

@@ -4,7 +4,8 @@ import random { Rng }
 import reserves { Index, Options, Point, Reserve }
 import ../support/plain
 import ../support/shapes {
-  at, box, inexact_sightings, landscape, near, scribbles, spanning, wander,
+  at, box, inexact_sightings, landscape, least, most, near, scribbles, spanning, wander,
+  whole_range,
 }
 import ../support/wetlands { Layout }
 
@@ -12,8 +13,7 @@ import ../support/wetlands { Layout }
 test "every point of a small map gets the exact answer" (seed: Int) {
   var rng = random.new(seed)
   width = rng.between(1, 20)
-  origin =
-    rng.choice([-7, Int(i32.min_value()) + 1, i32.max_value() - width]) else panic("no origin")
+  origin = rng.choice([-7, least + 1, most - width]) else panic("no origin")
   map = scribbles(
     edit rng,
     (edit dice) => at(origin + dice.below(width), origin + dice.below(width)),
@@ -43,7 +43,7 @@ test "every point beside a long ring and its long hole gets the exact answer" (s
 // Returns a point within one step of a coarse grid that spans the whole range.
 fn near_grid(edit rng: Rng) -> Point {
   [x, y] = List.filled_by(2, _ => {
-    (rng.between(-4, 4) * (1 << 29) + rng.between(-1, 1)).clamp(i32.min_value(), i32.max_value())
+    (rng.between(-4, 4) * (1 << 29) + rng.between(-1, 1)).clamp(least, most)
   }) else panic("two were made")
 
   at(x, y)
@@ -61,8 +61,7 @@ test "points on and beside the longest edges get the exact answer" (seed: Int) {
 
 // Only the cells beside a vertex have two edges, so the tree is narrow as well as deep.
 test "a tree of the greatest depth gets the exact answer" (a: Point, b: Point) {
-  (least, most) = (Int(i32.min_value()), Int(i32.max_value()))
-  map = [Reserve([a]), Reserve([b]), Reserve([b]), Reserve(box(least, least, most, most))]
+  map = [Reserve([a]), Reserve([b]), Reserve([b]), Reserve(whole_range())]
   index = Index(map, Options { max_edges: 1, max_depth: 99, long_edge_depth: 99 })
   for vertex in [a, b, at(least, least), at(most, most)] {
     for x in max(Int(vertex.x) - 2, least)..=min(Int(vertex.x) + 2, most) {
@@ -142,7 +141,7 @@ test "rectangles on a small map get the exact answer, which agrees with each of 
 ) {
   var rng = random.new(seed)
   reach = rng.between(2, 10)
-  origin = [0, i32.min_value() + reach, i32.max_value() - reach][rng.below(3)]
+  origin = [0, least + reach, most - reach][rng.below(3)]
   middle = at(origin, origin)
   map = scribbles(edit rng, (edit dice) => near(edit dice, middle, reach - 1))
   index = Index(map, Options { max_edges: rng.below(10), max_depth: rng.below(7) })
@@ -183,9 +182,7 @@ test "rectangles get the exact answer among many polygons, some with many holes"
     areas = inexact_sightings(edit rng, map, rng.below(80))
     holes =
       areas.map(area => box(area.southwest.x, area.southwest.y, area.northeast.x, area.northeast.y))
-    map.push(
-      Reserve(box(i32.min_value(), i32.min_value(), i32.max_value(), i32.max_value()), holes)
-    )
+    map.push(Reserve(whole_range(), holes))
   }
 
   index = Index(map, Options { max_depth: rng.below(8) })
@@ -222,7 +219,7 @@ test "rectangles get the exact answer in a crowd of thin rings that span the who
     bank + bank.reversed().map(vertex => near(edit rng, vertex, rng.below(4)))
   })
 
-  world = box(i32.min_value(), i32.min_value(), i32.max_value(), i32.max_value())
+  world = whole_range()
   map = rings.map(ring => Reserve(ring)) + [Reserve(world, rings), Reserve(world, rings[3..])]
   index = Index(map, Options { max_depth: 0 })
   for _ in 0..40 {

@@ -1,5 +1,5 @@
 import reserves { Index, Match, Options, Point, Polygon, Reserve }
-import ../support/shapes { at, box, inside, on_boundary, rectangle }
+import ../support/shapes { at, box, inside, least, most, on_boundary, rectangle }
 
 test "a point gets each reserve that contains it, in the order given" {
   index = Index([Reserve(box(4, 4, 20, 20)), Reserve(box(30, 0, 40, 9)), Reserve(box(0, 0, 9, 9))])
@@ -74,7 +74,6 @@ test "a ring that winds around a point twice leaves it out" {
 }
 
 test "one step decides the answer beside an edge that spans the whole range" {
-  (least, most) = (Int(i32.min_value()), Int(i32.max_value()))
   index = Index([Reserve([at(least, least), at(most, most - 1), at(most, least)])])
   expect index.find(at(most - 1, most - 2)) == [inside(0)]
   expect index.find(at(most, most - 1)) == [on_boundary(0)]

@@ -3,7 +3,9 @@
 
 import random { Rng }
 import reserves { Index, Match, Options, Point, Rectangle, Reserve }
+import ../support/measuring { best_time }
 import ../support/plain
+import ../support/shapes { at }
 import ../support/wetlands { Layout, anywhere_in }
 
 // That's about a million rectangles a second, on four cores.
@@ -57,18 +59,14 @@ fn Timings.check(
   if is_slow { @has_slow = true }
 }
 
-// The best of many short runs is steady, even on a busy machine.
 fn seconds_for(index: Index, areas: [Rectangle]) -> F64 {
   expected = areas.sum(area => index.find_rectangle(area).size)
-  var best = F64.infinity()
-  for _ in 0..20 {
-    start = Clock.monotonic()
+  time = best_time(20, () => {
     found = areas.sum(area => index.find_rectangle(area).size)
-    best = min(best, (Clock.monotonic() - start).float_seconds())
     if found != expected { panic("the answers changed") }
-  }
+  })
 
-  best
+  time.float_seconds()
 }
 
 fn squares_in(reserve: Reserve, margin: Int, edit rng: Rng) -> List<Rectangle> {
@@ -93,7 +91,7 @@ fn Timings.try_canals(edit self, edit rng: Rng) {
   }
 
   reserve = wetlands.with_canals(9_000_000)
-  far = Rectangle.around(Point { x: 4_500_000, y: 8_900_000 }, 450, 450)
+  far = Rectangle.around(at(4_500_000, 8_900_000), 450, 450)
   @check("far from any canal", [reserve], List.filled(batch_size, far))
 
   polygon = reserve.polygons[0]
@@ -102,9 +100,7 @@ fn Timings.try_canals(edit self, edit rng: Rng) {
 }
 
 // Mirrors a four-sided ring east to west. It still starts in the southwest.
-fn mirrored(ring: [Point]) -> List<Point> {
-  [1, 0, 3, 2].map(i => Point { x: -ring[i].x, y: ring[i].y })
-}
+fn mirrored(ring: [Point]) -> List<Point> { [1, 0, 3, 2].map(i => at(-ring[i].x, ring[i].y)) }
 
 fn Timings.try_ponds(edit self, edit rng: Rng) {
   map = [wetlands.with_ponds()]

@@ -3,7 +3,9 @@
 import random
 import reserves { Index, Polygon, Rectangle, Reserve }
 import ../support/plain
-import ../support/shapes { all_options, at, box, doubtful, near, rectangle, scribbles, sure }
+import ../support/shapes {
+  all_options, at, box, doubtful, least, most, near, rectangle, scribbles, sure,
+}
 
 fn corners(west: Int, south: Int, east: Int, north: Int) -> Rectangle {
   Rectangle(at(west, south), at(east, north), meridian: 180)
@@ -61,7 +63,7 @@ test "a reserve that's drawn beyond the meridian doesn't wrap, and isn't reached
 }
 
 test "corners outside the world or upside down are refused, as is a world with no width" {
-  beyond = each(181, -181, Int(i32.min_value()))
+  beyond = each(181, -181, least)
   expect corners(175, 4, beyond, 6) fails :outside_world
   expect corners(beyond, 4, 175, 6) fails :outside_world
   expect corners(175, 6, -175, 4) fails :corners_out_of_order
@@ -145,10 +147,11 @@ test "margins wrap in real units, where the world is wider than a coordinate can
 }
 
 test "in the widest world, east and west wrap while north and south are cut off" {
-  most = i32.max_value()
-  expect around(most, most, most - 1, 5, most) == Rectangle(at(1, most - 5), at(-1, most), most)
-  expect around(-most, 0, 3, Int.max_value(), most)
-    == Rectangle(at(most - 3, i32.min_value()), at(3 - most, most), most)
+  meridian = i32(most)
+  expect around(most, most, most - 1, 5, meridian)
+    == Rectangle(at(1, most - 5), at(-1, most), meridian)
+  expect around(-most, 0, 3, Int.max_value(), meridian)
+    == Rectangle(at(most - 3, least), at(3 - most, most), meridian)
 }
 
 test "a caller goes on past each bad record, and is told why" {

@@ -4,6 +4,7 @@
 import io
 import random
 import reserves { Index, Options, Point }
+import ../support/measuring { best_time }
 import ../support/observations
 import ../support/world
 
@@ -40,13 +41,8 @@ fn parse_fields(fields: Str) -> Options {
   options
 }
 
-// The best of many short runs is steady, even on a busy machine.
 fn time_to_tag(index: Index, points: [Point]) -> Duration {
-  times = List.filled_by(50, _ => {
-    start = Clock.monotonic()
+  best_time(50, () => {
     if index.tag(points).size != points.size { panic("a point has no tag") }
-    Clock.monotonic() - start
   })
-
-  times.min() else panic("there are 50")
 }

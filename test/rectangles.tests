@@ -1,11 +1,8 @@
 // Examples of rectangles, and of their answers.
 
 import reserves { Index, Options, Polygon, Rectangle, Reserve }
-import ../support/shapes { all_options, at, box, doubtful, rectangle, sure }
+import ../support/shapes { all_options, at, box, doubtful, least, most, rectangle, sure }
 import ../support/wetlands
-
-const least = Int(i32.min_value())
-const most = Int(i32.max_value())
 
 test "a rectangle has the corners that it was given, even with no width or no height" {
   northeast = at(each(3, 9), each(4, 9))

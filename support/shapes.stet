@@ -1,13 +1,19 @@
-// Helpers that make outlines and answers for the other tests.
+// Makes outlines, observations and answers, for tests and benchmarks.
 
 import random { Rng }
 import reserves { Match, Options, Point, Polygon, Rectangle, Reserve }
+
+// The ends of the range of coordinates.
+pub const least = Int(i32.min_value())
+pub const most = Int(i32.max_value())
 
 pub fn at(x: Int, y: Int) -> Point { Point { x: i32(x), y: i32(y) } }
 
 pub fn box(west: Int, south: Int, east: Int, north: Int) -> List<Point> {
   [at(west, south), at(east, south), at(east, north), at(west, north)]
 }
+
+pub fn whole_range() -> List<Point> { box(least, least, most, most) }
 
 pub fn rectangle(west: Int, south: Int, east: Int, north: Int) -> Rectangle {
   Rectangle(at(west, south), at(east, north)) catch _ { panic("the corners are in order") }
@@ -16,8 +22,9 @@ pub fn rectangle(west: Int, south: Int, east: Int, north: Int) -> Rectangle {
 pub fn inside(reserve: u32) -> Match { Match { reserve, is_on_boundary: false } }
 pub fn on_boundary(reserve: u32) -> Match { Match { reserve, is_on_boundary: true } }
 
-pub fn sure(reserve: u32) -> Match { Match { reserve, is_on_boundary: false } }
-pub fn doubtful(reserve: u32) -> Match { Match { reserve, is_on_boundary: true } }
+// What those two are called for a rectangle.
+pub fn sure(reserve: u32) -> Match { inside(reserve) }
+pub fn doubtful(reserve: u32) -> Match { on_boundary(reserve) }
 
 pub const all_options = [
   Options {},
@@ -53,7 +60,6 @@ pub fn wander(edit rng: Rng, from: Point, stride: Int, size: Size) -> List<Point
 
 // Returns a point that's up to `reach` from another each way, or else at the end of the range.
 pub fn near(edit rng: Rng, point: Point, reach: Int) -> Point {
-  (least, most) = (Int(i32.min_value()), Int(i32.max_value()))
   x = (point.x + rng.between(-reach, reach)).clamp(least, most)
   at(x, (point.y + rng.between(-reach, reach)).clamp(least, most))
 }
