@@ -3,6 +3,7 @@
 import random
 import ./core/geometry { Cell }
 import ./core/inspecting
+import ./support/checks { check_points }
 import ./support/measuring { memory_size }
 import ./support/plain
 import ./support/shapes {
@@ -211,11 +212,7 @@ test "a map of many tiles gets the exact answers, from lists that each tile made
 
   var rng = random.new(1)
   points = List.filled_by(300, _ => at(rng.between(-20, 3620), rng.between(-20, 3620)))
-  tags = index.tag(points)
-  for i, point in points {
-    expected = plain.find(map, point)
-    expect index.find(point) == expected and tags.at(i) == expected
-  }
+  check_points(index, map, points)
 }
 
 test "long rings in several tiles get the exact answer, from `find` and from `tag`" (seed: Int) {

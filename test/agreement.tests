@@ -2,6 +2,7 @@
 
 import random { Rng }
 import reserves { Index, Options, Point, Reserve }
+import ../support/checks { check_points, check_rectangle_agrees }
 import ../support/plain
 import ../support/shapes {
   at, box, inexact_sightings, landscape, least, most, near, scribbles, spanning, wander,
@@ -33,11 +34,7 @@ test "every point beside a long ring and its long hole gets the exact answer" (s
   map = [Reserve(rings[0], [rings[1]]), Reserve(rings[1])]
   index = Index(map, Options { max_edges: rng.below(70), long_edge_depth: rng.below(6) })
   points = List.filled_by(17 * 17, i => at(i % 17 - 8, i / 17 - 8))
-  tags = index.tag(points)
-  for i, point in points {
-    expected = plain.find(map, point)
-    expect index.find(point) == expected and tags.at(i) == expected
-  }
+  check_points(index, map, points)
 }
 
 // Returns a point within one step of a coarse grid that spans the whole range.
@@ -98,11 +95,7 @@ test "a pile of any height gets the exact answer, under a few sites or as one of
 
   index = Index(map, Options { max_edges: 12 })
   points = List.filled_by(196, i => at(18 + 2 * (i % 14), 18 + 2 * (i / 14)))
-  tags = index.tag(points)
-  for i, point in points {
-    expected = plain.find(map, point)
-    expect index.find(point) == expected and tags.at(i) == expected
-  }
+  check_points(index, map, points)
 }
 
 // A pixel is many points wide here, and the points are a step from a vertex or an edge's middle.
@@ -129,11 +122,7 @@ test "tracks and scattered points beside ragged borders get the exact answer" (s
   }
 
   index = Index(map, Options { max_edges: rng.between(8, 70), max_depth: rng.below(7) })
-  tags = index.tag(points)
-  for i, point in points {
-    expected = plain.find(map, point)
-    expect index.find(point) == expected and tags.at(i) == expected
-  }
+  check_points(index, map, points)
 }
 
 test "rectangles on a small map get the exact answer, which agrees with each of their points" (
@@ -154,9 +143,7 @@ test "rectangles on a small map get the exact answer, which agrees with each of 
 
     for x in Int(area.southwest.x)..=area.northeast.x {
       for y in Int(area.southwest.y)..=area.northeast.y {
-        at_point = index.find(at(x, y))
-        expect found.all(ours => ours.is_on_boundary or at_point.has(ours))
-        expect at_point.all(theirs => found.any(ours => ours.reserve == theirs.reserve))
+        check_rectangle_agrees(found, index.find(at(x, y)))
       }
     }
   }

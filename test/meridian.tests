@@ -2,6 +2,7 @@
 
 import random
 import reserves { Index, Polygon, Rectangle, Reserve }
+import ../support/checks { check_rectangle_agrees }
 import ../support/plain
 import ../support/shapes {
   all_options, at, box, doubtful, least, most, near, rectangle, scribbles, sure,
@@ -97,9 +98,7 @@ test "corners anywhere in a small world get the exact answer, which agrees with 
       is_reached = if west <= east { west <= x <= east } else { west <= x or x <= east }
       if not is_reached { continue }
       for y in Int(area.southwest.y)..=area.northeast.y {
-        at_point = index.find(at(x, y))
-        expect found.all(ours => ours.is_on_boundary or at_point.has(ours))
-        expect at_point.all(theirs => found.any(ours => ours.reserve == theirs.reserve))
+        check_rectangle_agrees(found, index.find(at(x, y)))
       }
     }
   }
