@@ -58,7 +58,7 @@ fn Index.check_splits(self, all_edges: [(Point, Point)], options: Options, point
   (leaf, tested) = @leaf_at(point)
   var edges = copy all_edges
   for depth in 0..=root.scale - leaf.scale {
-    cell = root.part_holding(point, root.scale - depth)
+    cell = root.subcell_holding(point, root.scale - depth)
     had = edges.size
     edges.retain(((a, b)) => cell.meets(a, b))
     most_start_inside = 2 * edges.count(((a, _)) => cell.holds(a)) > edges.size
@@ -131,7 +131,7 @@ test "a map that has few edges has few leaves, however its borders run" (seed: I
   expect Index(map, options).leaf_count() < 500
 }
 
-test "a huddle of small sites is split until each part can be tested all at once" {
+test "a huddle of small sites is split until each leaf can be tested all at once" {
   sites = List.filled_by(18, i => Reserve([at(10 * i, 0), at(10 * i + 5, 0), at(10 * i, 5)]))
   index = Index(sites + [Reserve([at(1_000_000, 1_000_000)])])
   expect index.contents.runs.is_empty()

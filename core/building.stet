@@ -145,7 +145,7 @@ fn build_tiles(
 
   is_crowded = clipped.edge_count() > max(tile_edges, options.max_edges)
   if not (is_crowded and depth < top_depth and options.may_split(cell, depth, clipped)) {
-    proof laws.a_cell_is_its_own_part(cell)
+    proof laws.a_cell_is_its_own_subcell(cell)
     return [build_tile(cell, depth, edit clipped, outlines, options)]
   }
 
@@ -160,16 +160,16 @@ fn build_tiles(
   }
 
   for quarter, in_quarter in take quarters {
-    invariant are_parts(built, cell, outlines, options, cell.scale + depth)
+    invariant are_tiles_within(built, cell, outlines, options, cell.scale + depth)
     invariant every point: Point {
       if cell.has_in_quarters(point, quarter) { have_point(built, point) }
     }
 
     tiles = take in_quarter else fail TooLarge {}
-    prove every tile in tiles { cell.has_part(tile.subtree.cell) } by {
-      laws.a_cell_is_its_own_part(cell)
-      laws.a_quarter_is_a_part(cell, cell, quarter)
-      laws.a_part_of_a_part(cell, cell.quarter(quarter), tile.subtree.cell)
+    prove every tile in tiles { cell.has_subcell(tile.subtree.cell) } by {
+      laws.a_cell_is_its_own_subcell(cell)
+      laws.a_quarter_is_a_subcell(cell, cell, quarter)
+      laws.a_subcell_of_a_subcell(cell, cell.quarter(quarter), tile.subtree.cell)
     }
 
     built.append(tiles)

@@ -65,24 +65,24 @@ inline fn Grid.position(self, offset: Offset) -> Int {
   ((Int(offset.y) >> @scale) << @depth) + (Int(offset.x) >> @scale)
 }
 
-// Sets the squares in a part of the grid's cell.
-fn Grid.fill(self, edit squares: [u32], whole: Cell, part: Cell, value: u32) {
-  proved require @covers(whole, squares) and whole.has_part(part)
+// Sets the squares in a subcell of the grid's cell.
+fn Grid.fill(self, edit squares: [u32], whole: Cell, subcell: Cell, value: u32) {
+  proved require @covers(whole, squares) and whole.has_subcell(subcell)
   claim every point: Point {
     if whole.holds(point) {
       @square(squares, whole, point)
-        == if part.holds(point) { value } else { @square(old squares, whole, point) }
+        == if subcell.holds(point) { value } else { @square(old squares, whole, point) }
     }
   } by {
-    a_part_has_its_squares(self, whole, part, point)
+    a_subcell_has_its_squares(self, whole, subcell, point)
   }
 
-  corner = whole.offset_of(part.corner)
+  corner = whole.offset_of(subcell.corner)
   @fill_squares(
     edit squares,
     Int(corner.x) >> @scale,
     Int(corner.y) >> @scale,
-    1 << (part.scale - @scale),
+    1 << (subcell.scale - @scale),
     value,
   )
 }
@@ -391,7 +391,7 @@ fn Subtree.add_shortcuts(edit self, cell: Cell, number: u32) {
   proved require @has_nodes()
     and number < @nodes.size
     and @nodes[number].cell == cell
-    and @cell.has_part(cell)
+    and @cell.has_subcell(cell)
   decreases cell.scale
   claim self == Subtree { ..old self, shortcuts: @shortcuts }
     and @shortcuts.size == (old @shortcuts).size
@@ -419,7 +419,7 @@ fn Subtree.add_shortcuts(edit self, cell: Cell, number: u32) {
       }
     }
 
-    proof laws.a_quarter_is_a_part(@cell, cell, quarter)
+    proof laws.a_quarter_is_a_subcell(@cell, cell, quarter)
     @add_shortcuts(cell.quarter(quarter), u32(block.first_quarter_of(number) + quarter))
   }
 }
@@ -429,7 +429,7 @@ fn Subtree.add_shortcuts(edit self, cell: Cell, number: u32) {
 internal fn CellTree.new(root: Cell, depth: Size, subtrees: [Subtree], moves: [Move]) -> CellTree
     fails TooLarge {
   require moves.size == subtrees.size
-  proved require every subtree in subtrees { subtree.is_sound() and root.has_part(subtree.cell) }
+  proved require every subtree in subtrees { subtree.is_sound() and root.has_subcell(subtree.cell) }
   claim if succeeds { result.root == root and result.ends_in_zeros() }
   claim every point: Point {
     if succeeds and any subtree in subtrees { subtree.cell.holds(point) } {
@@ -465,10 +465,10 @@ internal fn CellTree.new(root: Cell, depth: Size, subtrees: [Subtree], moves: [M
   _ = to_id(64 * blocks.size)
   proof the_starts_grow(subtrees, subtrees.size)
   var bytes = List.filled(starts[subtrees.size] + max_leaf_size, u8(0))
-  parallel.parts(edit bytes, starts, (i, edit part) => {
+  parallel.parts(edit bytes, starts, (i, edit out) => {
     invariant every k in 0..i { subtrees[k].is_placed_at(bytes, starts[k], moves[k]) }
 
-    subtrees[i].place(moves[i], edit part)
+    subtrees[i].place(moves[i], edit out)
   })
 
   CellTree { root, top, squares, tiles, shortcuts, blocks, bytes }
@@ -477,7 +477,7 @@ internal fn CellTree.new(root: Cell, depth: Size, subtrees: [Subtree], moves: [M
 // Returns the position of the tile that holds each square.
 inline fn Grid.place_tiles(self, root: Cell, subtrees: [Subtree]) -> List<u32> fails TooLarge {
   proved require @depth + @scale == root.scale
-    and every subtree in subtrees { root.has_part(subtree.cell) }
+    and every subtree in subtrees { root.has_subcell(subtree.cell) }
   claim if succeeds { result.size == 1 << (2 * @depth) }
   claim every point: Point {
     if succeeds and any subtree in subtrees { subtree.cell.holds(point) } {
@@ -525,25 +525,25 @@ inline fn Subtree.join(
   Tile { origin, first_number, grid: @grid }
 }
 
-// Copies a tile's leaves to their part of the tree's bytes, and moves their spans.
-fn Subtree.place(self, move: Move, edit part: [u8]) {
-  claim @is_placed_in(part, move)
+// Copies a tile's leaves to their place in the tree's bytes, and moves their spans.
+fn Subtree.place(self, move: Move, edit out: [u8]) {
+  claim @is_placed_in(out, move)
 
-  part.copy_from(@bytes)
+  out.copy_from(@bytes)
   var start = 0
   for number, size in @sizes {
-    invariant 0 <= start <= part.size and every at in start..part.size { part[at] == @bytes[at] }
+    invariant 0 <= start <= out.size and every at in start..out.size { out[at] == @bytes[at] }
     invariant if @is_sound() {
-      start == bytes_in(@nodes[..number]) and @is_placed(part[..start], move, number)
+      start == bytes_in(@nodes[..number]) and @is_placed(out[..start], move, number)
     }
 
     proof if @is_sound() { a_node_is_stored(@nodes, @sizes, @bytes, @leaves, number) }
     end = start + unit * size
-    spec before = part
-    if size > 0 { move.apply(edit part[start..end]) }
+    spec before = out
+    if size > 0 { move.apply(edit out[start..end]) }
 
     proof if @is_sound() {
-      the_leaves_stay_placed(self, before[..start], part[..end], move, number)
+      the_leaves_stay_placed(self, before[..start], out[..end], move, number)
     }
 
     start = end

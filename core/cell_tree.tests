@@ -40,7 +40,7 @@ test "every point is led to the leaf that holds it, and to all of that leaf's by
       bytes = tree.bytes[tree.start_of(place)..]
       spans = Listed.read(bytes)
       (cell, size) = leaves[spans.covering.count]
-      expect cell.holds(point) and cell == root.part_holding(point, place.scale)
+      expect cell.holds(point) and cell == root.subcell_holding(point, place.scale)
       expect tiles[spans.runs.start].holds(point)
       expect bytes.size >= max_leaf_size and bytes.load_le16(size - 2) == spans.covering.count
     }
@@ -68,6 +68,6 @@ test "the bits, worked by hand" {
     Block { ones: 0b1111_1001_0, twos: 0b0100_0, fours: 0b1000_0, first_quarter: 1, first_unit: 0 },
   ]
 
-  expect tree.bytes.chunks(32).map(part => part[0])[..12]
+  expect tree.bytes.chunks(32).map(chunk => chunk[0])[..12]
     == [10, 12, 12, 13, 13, 13, 13, 13, 20, 21, 22, 23]
 }

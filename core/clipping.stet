@@ -16,7 +16,7 @@ import ./sides {
   ones_are_counted, ones_below, row_size,
 }
 
-// The polygons that a cell has any part of.
+// The polygons that reach into a cell.
 pub data Clipped {
   // The reserves with a polygon that covers all of the cell, in order.
   covering: List<Match> = [],
@@ -260,20 +260,20 @@ internal simd fn Clipped.clip(
   proved require whole.is_exact(cell, outlines) and whole.is_halved(halves, cell, outlines.vertices)
   claim @is_exact(cell.quarter(quarter), outlines)
 
-  part = cell.quarter(quarter)
+  subcell = cell.quarter(quarter)
   @covering.clear()
   @covering.extend(whole.covering)
   @pieces.clear()
   var open = Open {}
   for i, piece in whole.pieces {
-    invariant are_sound(@pieces, part, outlines)
+    invariant are_sound(@pieces, subcell, outlines)
       and is_unflagged(@covering)
       and open.fits(@pieces, if i > 0 { whole.pieces[i - 1].reserves } else { Span {} })
       and (not is_closed(whole.pieces[..i])
         or open == Open { ring_start: @pieces.size, polygon_start: @pieces.size })
 
     invariant every probe: Probe {
-      if probe.is_in(part, outlines.vertices, outlines.lists) {
+      if probe.is_in(subcell, outlines.vertices, outlines.lists) {
         @read(open, probe) == read_pieces(whole.pieces[..i], widened(probe, cell))
           .covered_if(names(whole.covering, probe.reserve))
       }
@@ -284,10 +284,10 @@ internal simd fn Clipped.clip(
     clipped = piece.clip(
       halves[i].sides_of(quarter, piece.sides),
       proof_only(cell),
-      part,
+      subcell,
       outlines.vertices,
     )
-    @add_piece(edit open, clipped, piece.ends, proof_only(part), outlines)
+    @add_piece(edit open, clipped, piece.ends, proof_only(subcell), outlines)
   }
 
   spec untidy = self
@@ -296,7 +296,7 @@ internal simd fn Clipped.clip(
   keep_shapes(whole.shapes, cell, quarter, outlines, edit @shapes)
 
   prove every probe: Probe {
-    if probe.is_in(part, outlines.vertices, outlines.lists) {
+    if probe.is_in(subcell, outlines.vertices, outlines.lists) {
       widened(probe, cell).is_in(cell, outlines.vertices, outlines.lists)
         and @verdict(outlines, probe) == whole.verdict(outlines, widened(probe, cell))
     }
@@ -311,7 +311,7 @@ inline fn keep_shapes(
   outlines: Outlines,
   edit out: List<Shape>,
 ) {
-  spec part = cell.quarter(quarter)
+  spec subcell = cell.quarter(quarter)
 
   require cell.scale > 0
   proved require every shape in shapes {
@@ -322,12 +322,14 @@ inline fn keep_shapes(
   }
 
   claim every shape in out {
-    outlines.has_shape(shape) and part.holds(shape.bounds.low) and part.holds(shape.bounds.high)
+    outlines.has_shape(shape)
+      and subcell.holds(shape.bounds.low)
+      and subcell.holds(shape.bounds.high)
   }
 
   claim every point: Point {
     every reserve: u32 {
-      if part.holds(point) {
+      if subcell.holds(point) {
         outlines.verdict(out, point, reserve) == outlines.verdict(shapes, point, reserve)
       }
     }
@@ -356,17 +358,17 @@ inline fn Clipped.add_piece(
   edit open: Open,
   piece: Piece,
   ends: Ending,
-  part: ProofOnly<Cell>,
+  subcell: ProofOnly<Cell>,
   outlines: Outlines,
 ) {
-  proved require are_sound(@pieces, part, outlines)
+  proved require are_sound(@pieces, subcell, outlines)
     and is_unflagged(@covering)
     and open.fits(@pieces, piece.reserves)
-    and is_row(piece.start, piece.edges, piece.sides, part, outlines.vertices)
+    and is_row(piece.start, piece.edges, piece.sides, subcell, outlines.vertices)
     and are_owners(outlines.lists, piece.reserves)
     and piece.ends is :nothing
   claim (old @covering).is_prefix_of(@covering)
-  claim are_sound(@pieces, part, outlines)
+  claim are_sound(@pieces, subcell, outlines)
     and is_unflagged(@covering)
     and open.fits(@pieces, piece.reserves)
 
@@ -391,25 +393,25 @@ inline fn Clipped.add_piece(
 
   if ends is :nothing { return }
 
-  @end_ring(edit open, proof_only(piece.reserves), part, outlines)
-  if ends is :polygon { @end_polygon(edit open, piece.reserves, part, outlines) }
+  @end_ring(edit open, proof_only(piece.reserves), subcell, outlines)
+  if ends is :polygon { @end_polygon(edit open, piece.reserves, subcell, outlines) }
 }
 
 inline fn Clipped.end_ring(
   edit self,
   edit open: Open,
   reserves: ProofOnly<Span>,
-  part: ProofOnly<Cell>,
+  subcell: ProofOnly<Cell>,
   outlines: Outlines,
 ) {
-  proved require are_sound(@pieces, part, outlines) and open.fits(@pieces, reserves)
+  proved require are_sound(@pieces, subcell, outlines) and open.fits(@pieces, reserves)
   claim open.ring_start == @pieces.size and not open.parity
-  claim are_sound(@pieces, part, outlines) and open.fits(@pieces, reserves)
+  claim are_sound(@pieces, subcell, outlines) and open.fits(@pieces, reserves)
   claim every probe: Probe {
     @read(open, probe) == (old self).read(old open, probe).end_ring()
   }
 
-  // A ring that misses the part admits all of it or none of it.
+  // A ring that misses the subcell admits all of it or none of it.
   if @pieces.size > open.ring_start {
     end_ring(edit @pieces[@pieces.size - 1], open.parity)
   } else if not open.parity {
@@ -423,10 +425,10 @@ inline fn Clipped.end_polygon(
   edit self,
   edit open: Open,
   reserves: Span,
-  part: ProofOnly<Cell>,
+  subcell: ProofOnly<Cell>,
   outlines: Outlines,
 ) {
-  proved require are_sound(@pieces, part, outlines)
+  proved require are_sound(@pieces, subcell, outlines)
     and is_unflagged(@covering)
     and open.fits(@pieces, reserves)
     and open.ring_start == @pieces.size
@@ -434,7 +436,7 @@ inline fn Clipped.end_polygon(
     and are_owners(outlines.lists, reserves)
   claim (old @covering).is_prefix_of(@covering)
   claim open == Open { ring_start: @pieces.size, polygon_start: @pieces.size }
-  claim are_sound(@pieces, part, outlines) and is_unflagged(@covering) and is_closed(@pieces)
+  claim are_sound(@pieces, subcell, outlines) and is_unflagged(@covering) and is_closed(@pieces)
   claim every probe: Probe {
     if outlines.lists.is_prefix_of(probe.table) {
       @read(open, probe) == (old self).read(old open, probe).end_polygon(probe.asks_about(reserves))
@@ -462,41 +464,41 @@ inline fn Halves.sides_of(self, quarter: Quarter, whole: Sides) -> Sides {
   Sides { west, east, south, north }
 }
 
-// Returns what's left of the piece in a part of its cell. An edge that's left out counts the same
-// for all of the part as for its corner, so that count goes into the parity.
+// Returns what's left of the piece in a subcell of its cell. An edge that's left out counts the
+// same for all of the subcell as for its corner, so that count goes into the parity.
 inline fn Piece.clip(
   self,
   sides: Sides,
   cell: ProofOnly<Cell>,
-  part: Cell,
+  subcell: Cell,
   vertices: [Point],
 ) -> Piece {
-  proved require is_within(part, cell)
+  proved require is_within(subcell, cell)
     and are_placed(@start, @edges, @sides, cell, vertices)
-    and are_placed(@start, @edges, sides, part, vertices)
+    and are_placed(@start, @edges, sides, subcell, vertices)
   claim result.start == @start and result.reserves == @reserves and result.ends is :nothing
-  claim is_row(@start, result.edges, result.sides, part, vertices)
+  claim is_row(@start, result.edges, result.sides, subcell, vertices)
   claim every probe: Probe {
-    if probe.sees(part, vertices) { result.count(probe) == @count(widened(probe, cell)) }
+    if probe.sees(subcell, vertices) { result.count(probe) == @count(widened(probe, cell)) }
   }
 
   var edges = @edges & ~sides.beyond()
 
-  // An end that's south of the cell gets a tail once it's west of the part.
+  // An end that's south of the cell gets a tail once it's west of the subcell.
   new_tails = loose_ends(@edges) & @sides.south & sides.west & ~@sides.west
   flipping = (@edges & sides.passing_under()) ^ new_tails
   var parity = @parity != is_odd(flipping)
   proof ones_are_counted(flipping, row_size)
   prove every probe: Probe {
-    if probe.sees(part, vertices) {
+    if probe.sees(subcell, vertices) {
       Piece { ..self, edges, parity }.count(probe) == @count(widened(probe, cell))
     }
   } by {
     the_masks_keep_the_count(self, sides, flipping, cell, probe, row_size)
   }
 
-  // An edge with neither end in the part may still cut across it.
-  proof an_edge_with_an_end_inside_is_met(@start, @edges, sides, part, vertices)
+  // An edge with neither end in the subcell may still cut across it.
+  proof an_edge_with_an_end_inside_is_met(@start, @edges, sides, subcell, vertices)
 
   outside = edges & ~(sides.inside() | (sides.inside() >> 1))
   spec var left = outside
@@ -508,17 +510,19 @@ inline fn Piece.clip(
     }
 
     invariant every slot in 0..row_size {
-      if has_bit(edges, slot) and not has_bit(left, slot) { is_met(part, vertices, @start + slot) }
+      if has_bit(edges, slot) and not has_bit(left, slot) {
+        is_met(subcell, vertices, @start + slot)
+      }
     }
 
     proof one_bit_is_visited(left, left, i)
     (a, b) = (vertices[@start + i], vertices[@start + i + 1])
-    if not part.meets(a, b) {
+    if not subcell.meets(a, b) {
       prove every probe: Probe {
-        if probe.sees(part, vertices) {
+        if probe.sees(subcell, vertices) {
           count_row(@start, edges, row_size, probe)
             == plus(count_row(@start, edges ^ (u64(1) << i), row_size, probe), Crossings {
-              is_odd: flips(part, a, b, part.corner),
+              is_odd: flips(subcell, a, b, subcell.corner),
               touches: false,
             })
         }
@@ -531,14 +535,15 @@ inline fn Piece.clip(
       }
 
       edges ^= u64(1) << i
-      parity = parity != flips(part, a, b, part.corner)
+      parity = parity != flips(subcell, a, b, subcell.corner)
     }
 
     spec left = all_but_first(left)
   }
 
   prove every slot in 0..row_size { not has_bit(left, slot) }
-  prove are_placed(@start, edges, sides, part, vertices) and are_met(@start, edges, part, vertices)
+  prove are_placed(@start, edges, sides, subcell, vertices)
+    and are_met(@start, edges, subcell, vertices)
 
   Piece { start: @start, edges, sides, reserves: @reserves, parity }
 }

@@ -55,7 +55,7 @@ pub fn Bounds.joined(self, other: Bounds) -> Bounds {
   }
 }
 
-// Whether any part of the edge from a to b is in the rectangle.
+// Whether any point of the edge from a to b is in the rectangle.
 pub inline fn Bounds.meets(self, a: Point, b: Point) -> Bool {
   Bounds { low, high } = self
   if max(a.x, b.x) < low.x or min(a.x, b.x) > high.x { return false }
@@ -134,10 +134,11 @@ pub fn Cell.quarter(self, quarter: Quarter) -> Cell {
   Cell { corner: Point { x: i32(x), y: i32(y) }, scale: @scale - 1 }
 }
 
-// Returns the cell of the given scale that holds a point, of those that splitting this one makes.
-pub fn Cell.part_holding(self, point: Point, scale: Scale) -> Cell {
+// Returns the subcell of the given scale that holds a point. A *subcell* is any cell that splitting
+// this one can make, by any number of splits or none.
+pub fn Cell.subcell_holding(self, point: Point, scale: Scale) -> Cell {
   require @holds(point), scale <= @scale
-  claim result == @part_at(point, scale)
+  claim result == @subcell_at(point, scale)
 
   x = @corner.x + (((Int(point.x) - @corner.x) >> scale) << scale)
   y = @corner.y + (((Int(point.y) - @corner.y) >> scale) << scale)
@@ -145,7 +146,7 @@ pub fn Cell.part_holding(self, point: Point, scale: Scale) -> Cell {
 }
 
 // The same for proofs, which need it to have a value for any point and scale.
-pub spec fn Cell.part_at(self, point: Point, scale: Scale) -> Cell {
+pub spec fn Cell.subcell_at(self, point: Point, scale: Scale) -> Cell {
   opaque
 
   claim if @holds(point) and scale <= @scale {
@@ -172,14 +173,13 @@ pub spec fn Cell.has_in_quarters(self, point: Point, count: Int) -> Bool {
       or (count > 3 and @quarter(3).holds(point)))
 }
 
-// Whether splitting this cell, any number of times, can make another.
-pub spec fn Cell.has_part(self, part: Cell) -> Bool {
+pub spec fn Cell.has_subcell(self, subcell: Cell) -> Bool {
   opaque
 
-  part.scale <= @scale
-    and @holds(part.corner)
-    and (part.corner.x - @corner.x) % (1 << part.scale) == 0
-    and (part.corner.y - @corner.y) % (1 << part.scale) == 0
+  subcell.scale <= @scale
+    and @holds(subcell.corner)
+    and (subcell.corner.x - @corner.x) % (1 << subcell.scale) == 0
+    and (subcell.corner.y - @corner.y) % (1 << subcell.scale) == 0
 }
 
 pub inline fn Cell.meets(self, a: Point, b: Point) -> Bool { @bounds().meets(a, b) }

@@ -22,5 +22,5 @@ pub fn leaf_at(contents: Contents, point: Point) -> (Cell, List<(Point, Point)>)
   }
 
   edges = starts.map(start => (contents.vertices[start], contents.vertices[start + 1]))
-  (tree.root.part_holding(point, leaf.scale), edges)
+  (tree.root.subcell_holding(point, leaf.scale), edges)
 }

@@ -17,30 +17,30 @@ pub proof fn a_point_is_in_the_quarter_of_its_offset(cell: Cell, point: Point, q
     == (cell.holds(point) and cell.offset_of(point).quarter(cell.scale) == quarter)
 }
 
-pub proof fn a_cell_is_its_own_part(cell: Cell) { claim cell.has_part(cell) }
+pub proof fn a_cell_is_its_own_subcell(cell: Cell) { claim cell.has_subcell(cell) }
 
-pub proof fn a_quarter_is_a_part(whole: Cell, part: Cell, quarter: Quarter) {
-  require whole.has_part(part), part.scale > 0
-  claim whole.has_part(part.quarter(quarter))
+pub proof fn a_quarter_is_a_subcell(whole: Cell, subcell: Cell, quarter: Quarter) {
+  require whole.has_subcell(subcell), subcell.scale > 0
+  claim whole.has_subcell(subcell.quarter(quarter))
 }
 
-pub proof fn a_part_holds_its_points(whole: Cell, part: Cell, point: Point) {
-  require whole.has_part(part), part.holds(point)
-  claim part.scale <= whole.scale
+pub proof fn a_subcell_holds_its_points(whole: Cell, subcell: Cell, point: Point) {
+  require whole.has_subcell(subcell), subcell.holds(point)
+  claim subcell.scale <= whole.scale
     and whole.holds(point)
-    and whole.part_at(point, part.scale) == part
+    and whole.subcell_at(point, subcell.scale) == subcell
 
-  a_multiple_leaves_room(part.corner.x - whole.corner.x, part.scale, whole.scale)
-  a_multiple_leaves_room(part.corner.y - whole.corner.y, part.scale, whole.scale)
+  a_multiple_leaves_room(subcell.corner.x - whole.corner.x, subcell.scale, whole.scale)
+  a_multiple_leaves_room(subcell.corner.y - whole.corner.y, subcell.scale, whole.scale)
 }
 
-pub proof fn a_part_of_a_part(whole: Cell, part: Cell, smaller: Cell) {
-  require whole.has_part(part), part.has_part(smaller)
-  claim whole.has_part(smaller)
+pub proof fn a_subcell_of_a_subcell(whole: Cell, subcell: Cell, smaller: Cell) {
+  require whole.has_subcell(subcell), subcell.has_subcell(smaller)
+  claim whole.has_subcell(smaller)
 
-  a_part_holds_its_points(whole, part, smaller.corner)
-  a_multiple_is_one_of_less(part.corner.x - whole.corner.x, smaller.scale, part.scale)
-  a_multiple_is_one_of_less(part.corner.y - whole.corner.y, smaller.scale, part.scale)
+  a_subcell_holds_its_points(whole, subcell, smaller.corner)
+  a_multiple_is_one_of_less(subcell.corner.x - whole.corner.x, smaller.scale, subcell.scale)
+  a_multiple_is_one_of_less(subcell.corner.y - whole.corner.y, smaller.scale, subcell.scale)
 }
 
 proof fn a_multiple_leaves_room(distance: Int, small: Scale, large: Scale) {
@@ -54,14 +54,18 @@ pub proof fn a_multiple_is_one_of_less(distance: Int, small: Scale, large: Scale
 }
 
 // A point's offset in the root picks its quarter at every level.
-pub proof fn an_offset_leads_down(root: Cell, part: Cell, point: Point) {
-  require root.has_part(part), part.holds(point), part.scale > 0
-  claim part.quarter(root.offset_of(point).quarter(part.scale)).holds(point)
+pub proof fn an_offset_leads_down(root: Cell, subcell: Cell, point: Point) {
+  require root.has_subcell(subcell), subcell.holds(point), subcell.scale > 0
+  claim subcell.quarter(root.offset_of(point).quarter(subcell.scale)).holds(point)
 
-  a_part_holds_its_points(root, part, point)
-  a_point_is_in_the_quarter_of_its_offset(part, point, part.offset_of(point).quarter(part.scale))
-  (outer, inner) = (root.offset_of(point), part.offset_of(point))
-  only_the_low_bits_pick(outer, inner, part.scale)
+  a_subcell_holds_its_points(root, subcell, point)
+  a_point_is_in_the_quarter_of_its_offset(
+    subcell,
+    point,
+    subcell.offset_of(point).quarter(subcell.scale),
+  )
+  (outer, inner) = (root.offset_of(point), subcell.offset_of(point))
+  only_the_low_bits_pick(outer, inner, subcell.scale)
 }
 
 proof fn only_the_low_bits_pick(outer: Offset, inner: Offset, scale: Scale) {
@@ -74,7 +78,7 @@ pub proof fn near_offsets_share_a_cell(root: Cell, known: Point, point: Point, s
 
   require root.holds(known), scale <= root.scale, theirs.apart(ours) >> scale == 0
 
-  claim root.holds(point) and root.part_at(point, scale) == root.part_at(known, scale)
+  claim root.holds(point) and root.subcell_at(point, scale) == root.subcell_at(known, scale)
 
   prove Int(ours.x) >> scale == Int(theirs.x) >> scale
     and Int(ours.y) >> scale == Int(theirs.y) >> scale

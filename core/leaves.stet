@@ -52,7 +52,7 @@ pub spec fn Tables.has_leaf(self, tree: CellTree, start: Size, scale: Scale, poi
 pub spec fn Tables.is_leaf_at(self, root: Cell, leaf: Sketch, scale: Scale, point: Point) -> Bool {
   opaque
 
-  root.holds(point) and scale <= root.scale and @is_leaf(leaf, root.part_at(point, scale))
+  root.holds(point) and scale <= root.scale and @is_leaf(leaf, root.subcell_at(point, scale))
 }
 
 // Whether reading the leaf's edges one by one gives the exact answer at each point of a cell, each
@@ -148,7 +148,7 @@ pub proof fn nothing_is_touched(slots: Slots, tally: Tally) {
 
 // A point's pixel can be found from its offset in the root.
 pub proof fn pixels_of_an_offset(root: Cell, point: Point, scale: Scale) {
-  spec cell = root.part_at(point, scale)
+  spec cell = root.subcell_at(point, scale)
   spec offset = root.offset_of(point)
 
   require root.holds(point), scale <= root.scale
@@ -169,7 +169,7 @@ pub proof fn a_sure_view_is_exact(
   holders: u64,
 ) {
   spec offset = root.offset_of(point)
-  spec cell = root.part_at(point, scale)
+  spec cell = root.subcell_at(point, scale)
 
   require root.holds(point), scale <= root.scale, tables.is_leaf(leaf, cell), view.unsure() == 0
   require leaf.is_view(view, sketch.pixel_at(offset.x, scale), sketch.pixel_at(offset.y, scale))

@@ -112,16 +112,16 @@ simd fn Contents.find_near_edge(self, drawn: Sketch, scale: Scale, point: Point)
   claim is_answer(result, @given, point)
 
   if is_listed(drawn.bytes) {
-    return @find_listed(Listed.read(drawn.bytes), @tree.root.part_holding(point, scale), point)
+    return @find_listed(Listed.read(drawn.bytes), @tree.root.subcell_holding(point, scale), point)
   }
 
   offset = @tree.root.offset_of(point)
   view = drawn.view(pixel_at(offset.x, scale), pixel_at(offset.y, scale))
-  proof sketch.a_drawn_sketch_has_vertices(drawn, @tree.root.part_at(point, scale), @vertices)
+  proof sketch.a_drawn_sketch_has_vertices(drawn, @tree.root.subcell_at(point, scale), @vertices)
   tally = drawn.exact_tally(view, point, @vertices)
   holders = view.slots.holders(tally)
   proof {
-    cell = @tree.root.part_at(point, scale)
+    cell = @tree.root.subcell_at(point, scale)
     leaves.pixels_of_an_offset(@tree.root, point, scale)
     touched = if tally.touches == 0 { 0 } else { view.slots.touched(tally) }
     if tally.touches == 0 { leaves.nothing_is_touched(view.slots, tally) }

@@ -109,7 +109,7 @@ proof fn a_point_is_led_to_its_leaf(
 ) {
   spec square = tree.top.square(tree.squares, tree.root, point)
 
-  require subtree.is_sound(), tree.root.has_part(subtree.cell), subtree.cell.holds(point)
+  require subtree.is_sound(), tree.root.has_subcell(subtree.cell), subtree.cell.holds(point)
   require tree.top.covers(tree.root, tree.squares),
     square < tree.tiles.size,
     64 * tree.blocks.size <= u32.max_value()
@@ -122,7 +122,7 @@ proof fn a_point_is_led_to_its_leaf(
   unfold subtree.is_sound()
   tile = tree.tiles[square]
   number = subtree.grid.square(subtree.shortcuts, subtree.cell, point) / 64
-  laws.a_part_of_a_part(tree.root, subtree.cell, subtree.nodes[number].cell)
+  laws.a_subcell_of_a_subcell(tree.root, subtree.cell, subtree.nodes[number].cell)
   a_shortcut_is_found(tree, subtree, start, point)
 
   a_descent_ends_at_a_leaf(tree, tile, subtree, start, move, point, number)
@@ -132,7 +132,7 @@ proof fn a_shortcut_is_found(tree: CellTree, subtree: Subtree, start: Size, poin
   spec (root, square) = (tree.root, tree.top.square(tree.squares, tree.root, point))
   spec shortcut = subtree.grid.square(subtree.shortcuts, subtree.cell, point)
 
-  require root.has_part(subtree.cell),
+  require root.has_subcell(subtree.cell),
     subtree.cell.holds(point),
     subtree.grid.covers(subtree.cell, subtree.shortcuts)
   require tree.top.covers(root, tree.squares), square < tree.tiles.size, shortcut % 64 <= 32
@@ -145,7 +145,7 @@ proof fn a_shortcut_is_found(tree: CellTree, subtree: Subtree, start: Size, poin
   claim tree.shortcut_to(root.offset_of(point))
     == Place { number: tree.tiles[square].first_number +% (shortcut / 64), scale: shortcut % 64 }
 
-  laws.a_part_holds_its_points(root, subtree.cell, point)
+  laws.a_subcell_holds_its_points(root, subtree.cell, point)
   a_point_has_a_square(tree.top, root.offset_of(point))
   a_point_has_a_square(subtree.grid, subtree.cell.offset_of(point))
   corner = root.offset_of(subtree.cell.corner)
@@ -179,7 +179,7 @@ proof fn a_descent_ends_at_a_leaf(
   require subtree.is_sound(),
     subtree.has_nodes(),
     number < subtree.nodes.size,
-    tree.root.has_part(node.cell),
+    tree.root.has_subcell(node.cell),
     node.cell.holds(point)
   require tile.is_joined(subtree, start, tree.root, tree.blocks, tree.shortcuts),
     64 * tree.blocks.size <= u32.max_value()
@@ -198,7 +198,7 @@ proof fn a_descent_ends_at_a_leaf(
   if node.bytes.is_empty() {
     quarter = offset.quarter(node.cell.scale)
     the_quarters_of_a_node(subtree.nodes, subtree.cell, number)
-    laws.a_quarter_is_a_part(tree.root, node.cell, quarter)
+    laws.a_quarter_is_a_subcell(tree.root, node.cell, quarter)
     laws.an_offset_leads_down(tree.root, node.cell, point)
     next = 1 + 4 * splits_in(subtree.nodes[..number]) + quarter
     prove subtree.nodes[next].cell == node.cell.quarter(quarter)
@@ -206,7 +206,7 @@ proof fn a_descent_ends_at_a_leaf(
       == Place { number: tile.first_number +% u32(next), scale: place.scale - 1 }
     a_descent_ends_at_a_leaf(tree, tile, subtree, start, move, point, u32(next))
   } else {
-    laws.a_part_holds_its_points(tree.root, node.cell, point)
+    laws.a_subcell_holds_its_points(tree.root, node.cell, point)
     prove tree.leaf_of(offset) == place
     prove if tree.can_descend(offset) { tree.leads_to(node, move, point) }
   }

@@ -211,23 +211,23 @@ proof fn the_bits_add_up(
   }
 }
 
-proof fn a_part_has_its_squares(grid: Grid, whole: Cell, part: Cell, point: Point) {
-  spec (corner, at) = (whole.offset_of(part.corner), grid.position(whole.offset_of(point)))
+proof fn a_subcell_has_its_squares(grid: Grid, whole: Cell, subcell: Cell, point: Point) {
+  spec (corner, at) = (whole.offset_of(subcell.corner), grid.position(whole.offset_of(point)))
   spec (west, south) = (Int(corner.x) >> grid.scale, Int(corner.y) >> grid.scale)
-  spec width = 1 << (part.scale - grid.scale)
+  spec width = 1 << (subcell.scale - grid.scale)
 
   require grid.depth + grid.scale == whole.scale,
-    whole.has_part(part),
-    part.scale >= grid.scale,
+    whole.has_subcell(subcell),
+    subcell.scale >= grid.scale,
     whole.holds(point)
 
   claim 0 <= at < 1 << (2 * grid.depth) and west + width <= 1 << grid.depth
-  claim grid.is_among(at, west, south, width, width) == part.holds(point)
+  claim grid.is_among(at, west, south, width, width) == subcell.holds(point)
 
   offset = whole.offset_of(point)
   a_point_has_a_square(grid, offset)
-  a_side_has_its_squares(corner.x, offset.x, grid.scale, part.scale, whole.scale)
-  a_side_has_its_squares(corner.y, offset.y, grid.scale, part.scale, whole.scale)
+  a_side_has_its_squares(corner.x, offset.x, grid.scale, subcell.scale, whole.scale)
+  a_side_has_its_squares(corner.y, offset.y, grid.scale, subcell.scale, whole.scale)
 }
 
 proof fn a_point_has_a_square(grid: Grid, offset: Offset) {
@@ -247,14 +247,14 @@ proof fn a_side_has_its_squares(
   corner: u32,
   offset: u32,
   square: Scale,
-  part: Scale,
+  subcell: Scale,
   whole: Scale,
 ) {
-  spec (first, width) = (Int(corner) >> square, 1 << (part - square))
+  spec (first, width) = (Int(corner) >> square, 1 << (subcell - square))
 
-  require square <= part <= whole, corner < 1 << whole, corner % (1 << part) == 0
+  require square <= subcell <= whole, corner < 1 << whole, corner % (1 << subcell) == 0
 
   claim first + width <= 1 << (whole - square) by bits
   claim (first <= Int(offset) >> square < first + width)
-    == (corner <= offset < corner + (1 << part)) by bits
+    == (corner <= offset < corner + (1 << subcell)) by bits
 }

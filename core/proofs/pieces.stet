@@ -40,14 +40,14 @@ proof fn the_other_shapes_are_elsewhere(
   point: Point,
   reserve: u32,
 ) {
-  spec part = cell.quarter(quarter)
+  spec subcell = cell.quarter(quarter)
 
-  require cell.scale > 0, part.holds(point), every shape in kept { shapes.has(shape) }
+  require cell.scale > 0, subcell.holds(point), every shape in kept { shapes.has(shape) }
   require every shape in shapes {
     outlines.has_shape(shape)
       and cell.holds(shape.bounds.low)
       and not shape.bounds.straddles(cell.quarter(3).corner)
-      and (kept.has(shape) or not part.holds(shape.bounds.low))
+      and (kept.has(shape) or not subcell.holds(shape.bounds.low))
   }
 
   claim outlines.verdict(kept, point, reserve) == outlines.verdict(shapes, point, reserve)

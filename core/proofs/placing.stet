@@ -167,7 +167,7 @@ proof fn the_index_is_exact(
     tree.ends_in_zeros(),
     moves.size == tiles.size,
     tables.given == outlines.given
-  require are_parts(tiles, tree.root, outlines, tables.options, tree.root.scale)
+  require are_tiles_within(tiles, tree.root, outlines, tables.options, tree.root.scale)
   require every i, tile in tiles {
     Placement { tables, move: moves[i] }.has(outlines, tile.lists, tile.runs)
   }

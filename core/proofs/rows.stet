@@ -1,8 +1,9 @@
-// Why clipping a row of edges to a part of its cell keeps the count of each point there.
+// Why clipping a row of edges to a subcell of its cell keeps the count of each point there.
 
 part of clipping
 
-// The probe of a whole cell that gives its vertices the same tails as a probe of one of its parts.
+// The probe of a whole cell that gives its vertices the same tails as a probe of one of its
+// subcells.
 spec fn widened(probe: Probe, cell: Cell) -> Probe {
   opaque
 
@@ -14,15 +15,15 @@ spec fn widened(probe: Probe, cell: Cell) -> Probe {
   Probe { ..probe, cell, tails: probe.vertices.filter(end => probe.has_tail(end)) }
 }
 
-spec fn is_within(part: Cell, cell: Cell) -> Bool {
-  cell.holds(part.corner) and cell.holds(part.bounds().high)
+spec fn is_within(subcell: Cell, cell: Cell) -> Bool {
+  cell.holds(subcell.corner) and cell.holds(subcell.bounds().high)
 }
 
-spec fn gets_a_tail(whole: Sides, part: Sides, slot: Int) -> Bool {
-  has_bit(whole.south, slot) and has_bit(part.west, slot) and not has_bit(whole.west, slot)
+spec fn gets_a_tail(whole: Sides, subcell: Sides, slot: Int) -> Bool {
+  has_bit(whole.south, slot) and has_bit(subcell.west, slot) and not has_bit(whole.west, slot)
 }
 
-// `flipping` has the edges that pass under the part, and the ends that get a tail.
+// `flipping` has the edges that pass under the subcell, and the ends that get a tail.
 proof fn the_masks_keep_the_count(
   piece: Piece,
   sides: Sides,
@@ -59,23 +60,24 @@ proof fn the_masks_keep_the_count(
   }
 }
 
-proof fn the_bits_of_a_clip(edges: u64, whole: Sides, part: Sides, slot: Int) {
-  spec flipping =
-    (edges & part.passing_under()) ^ (loose_ends(edges) & whole.south & part.west & ~whole.west)
+proof fn the_bits_of_a_clip(edges: u64, whole: Sides, subcell: Sides, slot: Int) {
+  spec flipping = (edges & subcell.passing_under())
+    ^ (loose_ends(edges) & whole.south & subcell.west & ~whole.west)
   spec is_loose = has_bit(edges, slot) != has_bit(edges, slot - 1)
 
   require 0 <= slot < row_size
 
-  claim has_bit(edges & ~part.beyond(), slot) == (has_bit(edges, slot) and not part.is_beyond(slot))
+  claim has_bit(edges & ~subcell.beyond(), slot)
+    == (has_bit(edges, slot) and not subcell.is_beyond(slot))
   claim has_bit(flipping, slot)
-    == ((has_bit(edges, slot) and part.passes_under(slot))
-      != (is_loose and gets_a_tail(whole, part, slot)))
+    == ((has_bit(edges, slot) and subcell.passes_under(slot))
+      != (is_loose and gets_a_tail(whole, subcell, slot)))
 }
 
 proof fn an_edge_is_clipped(
   at: Int,
   whole: Sides,
-  part: Sides,
+  subcell: Sides,
   slot: Int,
   cell: Cell,
   probe: Probe,
@@ -87,16 +89,16 @@ proof fn an_edge_is_clipped(
     probe.cell.holds(probe.point),
     0 <= at < probe.vertices.size - 1
   require is_placed(whole, slot, cell, a), is_placed(whole, slot + 1, cell, b)
-  require is_placed(part, slot, probe.cell, a), is_placed(part, slot + 1, probe.cell, b)
+  require is_placed(subcell, slot, probe.cell, a), is_placed(subcell, slot + 1, probe.cell, b)
 
   claim before.touches == after.touches
   claim (before.is_odd != after.is_odd)
-    == (gets_a_tail(whole, part, slot) != gets_a_tail(whole, part, slot + 1))
-  claim if part.is_beyond(slot) {
-    after == Crossings { is_odd: part.passes_under(slot), touches: false }
+    == (gets_a_tail(whole, subcell, slot) != gets_a_tail(whole, subcell, slot + 1))
+  claim if subcell.is_beyond(slot) {
+    after == Crossings { is_odd: subcell.passes_under(slot), touches: false }
   }
 
-  if part.is_beyond(slot) {
+  if subcell.is_beyond(slot) {
     laws.an_edge_beyond_a_side_counts_by_its_ends(probe.cell, a, b, probe.point)
   }
 }

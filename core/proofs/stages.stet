@@ -31,7 +31,7 @@ proof fn a_located_leaf_is_readable(contents: Contents, located: Located, i: Int
   }
 
   if contents.tree.root.holds(point) {
-    cell = contents.tree.root.part_at(point, located.leaves[i].scale)
+    cell = contents.tree.root.subcell_at(point, located.leaves[i].scale)
     if is_listed(leaf.bytes) {
       sketch.a_listed_leaf_has_one_entry(leaf)
     } else {
@@ -104,12 +104,12 @@ proof fn a_count_gives_the_holders(
   if root.holds(point) {
     lookup.a_near_leaf_will_do(contents, located.leaves[i], point)
     unfold contents.tables().is_leaf_at(contents.tree.root, leaf, scale, point)
-    unfold contents.tables().is_leaf(leaf, root.part_at(point, scale))
+    unfold contents.tables().is_leaf(leaf, root.subcell_at(point, scale))
     leaves.nothing_is_touched(view.slots, tally)
     leaves.a_tally_is_exact(
       contents.tables(),
       leaf,
-      root.part_at(point, scale),
+      root.subcell_at(point, scale),
       point,
       view,
       tally,

@@ -100,12 +100,12 @@ spec fn are_tiles(
   options: Options,
   root_scale: Int,
 ) -> Bool {
-  are_parts(tiles, cell, outlines, options, root_scale) and every point: Point {
+  are_tiles_within(tiles, cell, outlines, options, root_scale) and every point: Point {
     if cell.holds(point) { have_point(tiles, point) }
   }
 }
 
-spec fn are_parts(
+spec fn are_tiles_within(
   tiles: [BuiltTile],
   cell: Cell,
   outlines: Outlines,
@@ -114,7 +114,7 @@ spec fn are_parts(
 ) -> Bool {
   every tile in tiles {
     tile.subtree.is_sound()
-      and cell.has_part(tile.subtree.cell)
+      and cell.has_subcell(tile.subtree.cell)
       and tile.is_right(outlines, options, root_scale)
   }
 }

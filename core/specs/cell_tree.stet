@@ -109,7 +109,7 @@ pub spec fn CellTree.leads_to(self, leaf: Node, move: Move, point: Point) -> Boo
   start = @start_at(place)
   @can_descend(@root.offset_of(point))
     and place.scale <= @root.scale
-    and leaf.cell == @root.part_at(point, place.scale)
+    and leaf.cell == @root.subcell_at(point, place.scale)
     and leaf.bytes.size <= max_leaf_size
     and start + max_leaf_size <= @bytes.size
     and move.leads(leaf.bytes, @bytes[start..start + leaf.bytes.size])

@@ -105,7 +105,7 @@ spec fn Subtree.has_shortcut(self, point: Point) -> Bool {
   number < @nodes.size
     and @nodes[number].cell.scale == shortcut % 64
     and @nodes[number].cell.holds(point)
-    and @cell.has_part(@nodes[number].cell)
+    and @cell.has_subcell(@nodes[number].cell)
 }
 
 pub spec fn Subtree.is_sound(self) -> Bool {
