@@ -218,7 +218,7 @@ To build the benchmark, run `stet build bench/main.stet -o tmp/bench`. bench/unu
 ## Memory for tags
 Tags hold three things:
 - 4 bytes for each point or rectangle.
-- The lists of matches, at 8 bytes a match. A large job is done in 16 parts or more, and each part keeps its own copy of every different answer that it had to put together. Those are all of the answers for rectangles. For points, they're mostly those on a boundary, in overlapping sites, or in a site that over 12 wider reserves cover.
+- The lists of matches, at 8 bytes a match. A large job is done in 16 batches or more, and each batch keeps its own copy of every different answer that it had to put together. Those are all of the answers for rectangles. For points, they're mostly those on a boundary, in overlapping sites, or in a site that over 12 wider reserves cover.
 - For many points, a copy of the index's table of lists, which has their other answers. It never comes to more than about 32 bytes a point.
 
 So their size depends on how many different answers there are, and how long those are. These are bytes for each observation, from bench/tag_sizes.stet. The rectangles are up to 1 km wide, and wider ones have more matches.

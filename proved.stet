@@ -175,13 +175,15 @@ pub proof fn a_border_is_never_missed(
   all: [Reserve],
   point: Point,
   reserve: u32,
-  part: Size,
+  polygon_number: Size,
   edge: Size,
 ) {
-  spec ring = all[reserve].polygons[part].outline
+  spec ring = all[reserve].polygons[polygon_number].outline
 
-  require is_answer(matches, all, point), reserve < all.size, part < all[reserve].polygons.size
-  require all[reserve].polygons[part].holes.is_empty()
+  require is_answer(matches, all, point),
+    reserve < all.size,
+    polygon_number < all[reserve].polygons.size
+  require all[reserve].polygons[polygon_number].holes.is_empty()
   require edge < ring.size, is_on_edge(ring[edge], exact.after(ring, edge), point)
 
   claim matches.has(Match { reserve, is_on_boundary: true })

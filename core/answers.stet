@@ -1,7 +1,7 @@
 // The answers for many points, as one word each. Those for rectangles are kept in the same way.
 //
 // A word is a packed span. Most are of the index's own table. If the top bit is set, it's of the
-// table that the point's part has for the lists that the index doesn't, such as those where
+// table that the point's batch has for the lists that the index doesn't, such as those where
 // reserves overlap.
 
 import ./ids { Packed, Span, count_bits, count_mask }
@@ -11,7 +11,7 @@ pub type Word = u32
 
 const own_bit: Word = 1 << 31
 
-// The lists that were made for one part of the points, with only one copy of each.
+// The lists that were made for one batch of the points, with only one copy of each.
 pub type OwnLists {
   table: List<Match> = [],
   // Where each list starts and ends, if that couldn't be packed. Its word has a position here in
@@ -133,14 +133,14 @@ internal fn OwnLists.adopt(edit self, shared: [Match], edit words: [Word]) {
   }
 }
 
-// A word has to have room for three positions in `unpacked` for each point of a part.
-pub const max_part_bits = 29 - count_bits
+// A word has to have room for three positions in `unpacked` for each point of a batch.
+pub const max_batch_bits = 29 - count_bits
 
 pub type Answers {
   words: List<Word>,
-  // Each part has 2^part_bits points.
-  part_bits: Size,
-  // A copy of the index's table if any word needs it, and then each part's.
+  // Each batch has 2^batch_bits points.
+  batch_bits: Size,
+  // A copy of the index's table if any word needs it, and then each batch's.
   tables: List<List<Match>>,
   unpacked: List<List<(Size, Size)>>,
 }
@@ -148,39 +148,41 @@ pub type Answers {
 
 internal fn Answers.new(
   take words: List<Word>,
-  part_bits: Size,
+  batch_bits: Size,
   take shared: List<Match>,
-  take parts: List<OwnLists>,
+  take batches: List<OwnLists>,
 ) -> Answers {
-  proved require part_bits <= max_part_bits
+  proved require batch_bits <= max_batch_bits
   proved require every i, word in words {
-    i >> part_bits < parts.size and parts[i >> part_bits].list(word, shared) is not none
+    i >> batch_bits < batches.size and batches[i >> batch_bits].list(word, shared) is not none
   }
 
   claim result.size() == words.size
-  claim every i, word in words { result.list(i) == parts[i >> part_bits].list(word, shared) }
+  claim every i, word in words {
+    result.list(i) == batches[i >> batch_bits].list(word, shared)
+  }
 
-  spec (given, table_0) = (parts, shared)
+  spec (given, table_0) = (batches, shared)
   var tables: List<List<Match>> = [shared], all_unpacked = List<List<(Size, Size)>>()
-  for i, part in take parts {
+  for i, batch in take batches {
     invariant tables.size == i + 1 and all_unpacked.size == i and tables[0] == table_0
 
-    OwnLists { table, unpacked, .. } = take part
+    OwnLists { table, unpacked, .. } = take batch
     tables.push(table)
     all_unpacked.push(unpacked)
   }
 
-  Answers { words, part_bits, tables, unpacked: all_unpacked }
+  Answers { words, batch_bits, tables, unpacked: all_unpacked }
 }
 
 pub fn Answers.size(self) -> Size { @words.size }
 
 // The list of the point at a position.
 pub spec fn Answers.list(self, position: Int) -> [Match]? {
-  if position < 0 or position >= @words.size or @part_bits > max_part_bits { return none }
-  part = position >> @part_bits
-  if part + 1 >= @tables.size or part >= @unpacked.size { return none }
-  OwnLists { table: @tables[part + 1], unpacked: @unpacked[part] }.list(
+  if position < 0 or position >= @words.size or @batch_bits > max_batch_bits { return none }
+  batch = position >> @batch_bits
+  if batch + 1 >= @tables.size or batch >= @unpacked.size { return none }
+  OwnLists { table: @tables[batch + 1], unpacked: @unpacked[batch] }.list(
     @words[position],
     @tables[0],
   )
@@ -192,20 +194,20 @@ pub inline fn Answers.at(self, position: Size) -> [Match] {
   claim if @list(position) is some(list) { result == list }
 
   proof {
-    at = position >> @part_bits
+    at = position >> @batch_bits
     unfold OwnLists { table: @tables[at + 1], unpacked: @unpacked[at] }.list(
       @words[position],
       @tables[0],
     )
   }
 
-  (word, part) = (@words[position], position >> @part_bits)
+  (word, batch) = (@words[position], position >> @batch_bits)
 
   // This has no branch, since it would go either way.
-  table = @tables[(part + 1) * Int(word >> 31)][..]
+  table = @tables[(batch + 1) * Int(word >> 31)][..]
   span = Span.unpack(word & ~own_bit)
   if span.count != count_mask { return span.of(table) }
 
-  (start, end) = @unpacked[part][span.start]
+  (start, end) = @unpacked[batch][span.start]
   table[start..end]
 }

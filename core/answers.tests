@@ -4,18 +4,18 @@ import ./outlines { Reserve }
 import ./tagging
 import ../support/shapes { landscape, sightings }
 
-test "a word leads to its list, in the index's table or its own part's, however long it is" {
+test "a word leads to its list, in the index's table or its own batch's, however long it is" {
   shared = lists.new_table(5)
   given = [0, 1, 62, 63, 200].map(size => lists.new_table(size).reversed())
-  var words = List<Word>(), parts = List<OwnLists>(), expected = List<List<Match>>()
+  var words = List<Word>(), batches = List<OwnLists>(), expected = List<List<Match>>()
   for list in given {
     var own = OwnLists()
     words.extend([own.add(given[3]), own.add(list), ids.pack(2, 3) else panic("it's short"), 0])
     expected.extend([given[3], list, shared[2..].list(), []])
-    parts.push(own)
+    batches.push(own)
   }
 
-  answers = Answers(words, 2, shared, parts)
+  answers = Answers(words, 2, shared, batches)
   for i, list in expected { expect answers.at(i) == list }
 }
 
@@ -29,7 +29,7 @@ test "lists that have only a hash in common stay apart" {
 }
 
 // These have points on boundaries, under piles of any height and in leaves of every kind. They're
-// few enough to be one part of `tag`, and most are there several times.
+// few enough to be one batch of `tag`, and most are there several times.
 test "tagging stores at most one copy of each different answer" (seed: Int) {
   var rng = random.new(seed)
   var map = landscape(edit rng, 200)

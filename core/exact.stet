@@ -81,7 +81,7 @@ pub spec fn whole_verdict(reserves: [Reserve], rectangle: Rectangle, reserve: u3
     rectangle.crossing() else return rectangle_verdict(reserves, Bounds { low, high }, reserve)
   west = Bounds { low, high: Point { x: meridian, y: high.y } }
   east = Bounds { low: Point { x: -meridian, y: low.y }, high }
-  rectangle_verdict(reserves, west, reserve).with_part(rectangle_verdict(reserves, east, reserve))
+  rectangle_verdict(reserves, west, reserve).across(rectangle_verdict(reserves, east, reserve))
 }
 
 pub spec fn rectangle_verdict(reserves: [Reserve], area: Bounds, reserve: u32) -> Verdict {

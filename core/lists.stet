@@ -116,8 +116,8 @@ pub spec fn Verdict.with_polygon(self, is_held: Bool, is_on_boundary: Bool) -> V
   }
 }
 
-// What a rectangle's two parts say together. A reserve is only sure if it's sure for both.
-pub spec fn Verdict.with_part(self, other: Verdict) -> Verdict {
+// What the two sides of the meridian say together. A reserve is only sure if it's sure on both.
+pub spec fn Verdict.across(self, other: Verdict) -> Verdict {
   Verdict {
     is_found: @is_found or other.is_found,
     is_flagged: @is_flagged or other.is_flagged or @is_found != other.is_found,
@@ -208,15 +208,15 @@ internal inline fn unite(a: [Match], b: [Match], edit out: List<Match>) {
   proof tidying_keeps_the_names(a + b, out)
 }
 
-// Returns the answer for a rectangle, given those for its two parts. A reserve that only one of
-// them has is doubtful, since the other part is outside it.
-internal fn join_parts(a: [Match], b: [Match]) -> List<Match> {
+// Returns the answer for a rectangle, given those on each side of the meridian. A reserve that only
+// one of them has is doubtful, since the rectangle is outside it on the other side.
+internal fn join_across(a: [Match], b: [Match]) -> List<Match> {
   proved require is_tidy(a) and is_tidy(b)
   claim never panics
   claim terminates
   claim is_tidy(result)
   claim every reserve: u32 {
-    verdict(result, reserve) == verdict(a, reserve).with_part(verdict(b, reserve))
+    verdict(result, reserve) == verdict(a, reserve).across(verdict(b, reserve))
   }
 
   var joined = List<Match>(), i = 0, j = 0
@@ -228,7 +228,7 @@ internal fn join_parts(a: [Match], b: [Match]) -> List<Match> {
     }
 
     invariant every reserve: u32 {
-      verdict(joined, reserve) == verdict(a[..i], reserve).with_part(verdict(b[..j], reserve))
+      verdict(joined, reserve) == verdict(a[..i], reserve).across(verdict(b[..j], reserve))
     }
 
     decreases a.size - i + b.size - j

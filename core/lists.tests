@@ -25,7 +25,7 @@ test "a tidy list has each reserve once and in order, flagged if it ever was" (
   expect matches == expected
 }
 
-test "two parts give the reserves of either, and just those that are sure for both are sure" (
+test "a reserve on either side of the meridian is named, and is sure just if it's sure on both" (
   given: List<(Bool?, Bool?)>,
 ) {
   var a = List<Match>(), b = List<Match>(), expected = List<Match>()
@@ -40,5 +40,5 @@ test "two parts give the reserves of either, and just those that are sure for bo
     }
   }
 
-  expect join_parts(a, b) == expected
+  expect join_across(a, b) == expected
 }

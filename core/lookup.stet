@@ -218,6 +218,6 @@ fn Contents.find_across(self, rectangle: Rectangle) -> List<Match> {
   claim never panics
   claim is_rectangle_answer(result, @given, rectangle)
 
-  (west, east) = rectangle.parts()
-  lists.join_parts(@borders.find(@vertices, @lists, west), @borders.find(@vertices, @lists, east))
+  (west, east) = rectangle.bounds_across()
+  lists.join_across(@borders.find(@vertices, @lists, west), @borders.find(@vertices, @lists, east))
 }

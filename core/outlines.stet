@@ -83,13 +83,19 @@ pub fn Outlines.extent(self) -> Cell {
 }
 
 // One polygon of one reserve.
-type Listing { reserve: u32, part: Size, fingerprint: u64, ring_count: Size, vertex_count: Size }
+type Listing {
+  reserve: u32,
+  polygon_number: Size,
+  fingerprint: u64,
+  ring_count: Size,
+  vertex_count: Size,
+}
 
 fn Listing.polygon(self, reserves: [Reserve]) -> read Polygon {
   from reserves
-  claim if is_listable(reserves, @reserve, @part) { result == @given(reserves) }
+  claim if is_listable(reserves, @reserve, @polygon_number) { result == @given(reserves) }
 
-  reserves[@reserve].polygons[@part]
+  reserves[@reserve].polygons[@polygon_number]
 }
 
 fn list_all(reserves: [Reserve]) -> List<Listing> {
@@ -117,27 +123,27 @@ fn list_polygons(reserves: [Reserve], batch: Size) -> List<Listing> {
   var listings = List<Listing>()
   for reserve in batch * batch_size..min((batch + 1) * batch_size, reserves.size) {
     invariant every done in first..reserve {
-      every part: Size {
-        if is_listable(reserves, done, part) { is_among(listings, done, part) }
+      every polygon_number: Size {
+        if is_listable(reserves, done, polygon_number) { is_among(listings, done, polygon_number) }
       }
     }
 
     spec before = listings
-    for part, polygon in reserves[reserve].polygons {
+    for polygon_number, polygon in reserves[reserve].polygons {
       invariant before.is_prefix_of(listings)
         and every listing in listings { listing.is_right(reserves) }
 
       if polygon.outline.is_empty() { continue }
       vertex_count = closed_size(polygon.outline) + polygon.holes.sum(hole => closed_size(hole))
       proof {
-        unfold polygon_at(reserves, reserve, part)
+        unfold polygon_at(reserves, reserve, polygon_number)
         unfold all_rings(polygon)
         the_rings_are_counted(polygon, polygon.holes.size + 1)
       }
 
       listings.push(Listing {
         reserve: u32(reserve),
-        part,
+        polygon_number,
         fingerprint: fingerprint(polygon.outline, vertex_count),
         ring_count: 1 + polygon.holes.count(hole => not hole.is_empty()),
         vertex_count,
@@ -394,7 +400,7 @@ fn copy_all(plans: [Plan], reserves: [Reserve], edit vertices: List<Point>) -> C
 
   vertices = List.filled(Int(to_id(starts[batch_count])) + row_size, Point { x: 0, y: 0 })
   spec var made: List<Copied> = []
-  parts = parallel.map_parts(edit vertices, starts, (batch, edit part) => {
+  batches = parallel.map_parts(edit vertices, starts, (batch, edit out) => {
     invariant made.size == batch
     invariant every k in 0..batch {
       if are_planned(plans, reserves) {
@@ -402,21 +408,21 @@ fn copy_all(plans: [Plan], reserves: [Reserve], edit vertices: List<Point>) -> C
       }
     }
 
-    copied = copy_batch(plans, batch, reserves, starts[batch], edit part)
+    copied = copy_batch(plans, batch, reserves, starts[batch], edit out)
     spec made = made + [copied]
     copied
   })
 
-  prove parts == made
+  prove batches == made
   var all = Copied {}
   all.shapes.reserve_exact(plans.size)
-  for batch, part in parts {
+  for batch, copied in batches {
     invariant all.shapes.size == min(batch * batch_size, plans.size)
       and all.rings.size == first_ring(plans, all.shapes.size)
 
     proof a_batch_is_appended(
       all,
-      part,
+      copied,
       plans,
       batch,
       reserves,
@@ -424,31 +430,31 @@ fn copy_all(plans: [Plan], reserves: [Reserve], edit vertices: List<Point>) -> C
       starts[batch],
       starts[batch + 1],
     )
-    all.shapes.extend(part.shapes)
-    all.rings.extend(part.rings)
+    all.shapes.extend(copied.shapes)
+    all.rings.extend(copied.rings)
   }
 
   all
 }
 
-// Fills the part of the vertices that begins at `start`.
+// Fills `out`, which is the vertices from `start` on.
 fn copy_batch(
   plans: [Plan],
   batch: Size,
   reserves: [Reserve],
   start: Size,
-  edit part: [Point],
+  edit out: [Point],
 ) -> Copied {
   spec first = batch * batch_size
   spec is_ready = are_planned(plans, reserves) and first <= plans.size
 
-  claim if is_ready { result.is_batch(plans, batch, reserves, part, start) } by {
-    unfold result.is_batch(plans, batch, reserves, part, start)
+  claim if is_ready { result.is_batch(plans, batch, reserves, out, start) } by {
+    unfold result.is_batch(plans, batch, reserves, out, start)
   }
 
   var copied = Copied {}, at: Size = 0
   for i in batch * batch_size..min((batch + 1) * batch_size, plans.size) {
-    invariant at <= part.size and copied.shapes.size == i - first
+    invariant at <= out.size and copied.shapes.size == i - first
     invariant if is_ready {
       copied.rings.size == first_ring(plans, i) - first_ring(plans, first)
     }
@@ -456,12 +462,12 @@ fn copy_batch(
     spec before = Window {
       rings: copied.rings,
       first_ring: first_ring(plans, first),
-      vertices: part[..at],
+      vertices: out[..at],
       first_vertex: start,
     }
 
-    shape = copy_shape(plans[i], reserves, start, edit part, edit at, edit copied.rings)
-    spec after = Window { ..before, rings: copied.rings, vertices: part[..at] }
+    shape = copy_shape(plans[i], reserves, start, edit out, edit at, edit copied.rings)
+    spec after = Window { ..before, rings: copied.rings, vertices: out[..at] }
     prove every k, other in copied.shapes {
       if is_ready { after.has_copy(other, plans[first + k], reserves) }
     } by {
@@ -474,24 +480,24 @@ fn copy_batch(
   copied
 }
 
-// Copies a polygon's rings to `part`, from `at` on, and moves that past them.
+// Copies a polygon's rings to `out`, from `at` on, and moves that past them.
 inline fn copy_shape(
   plan: Plan,
   reserves: [Reserve],
   start: Size,
-  edit part: [Point],
+  edit out: [Point],
   edit at: Size,
   edit rings: List<Span>,
 ) -> Shape {
   spec earlier = plan.rings.start - (old rings).size
 
-  proved require at <= part.size
-  claim old at <= at <= part.size
-    and (old part)[..old at].is_prefix_of(part[..at])
+  proved require at <= out.size
+  claim old at <= at <= out.size
+    and (old out)[..old at].is_prefix_of(out[..at])
     and (old rings).is_prefix_of(rings)
   claim if plan.is_right(reserves) {
     rings.size == (old rings).size + plan.rings.count
-      and Window { rings, first_ring: earlier, vertices: part[..at], first_vertex: start }.has_copy(
+      and Window { rings, first_ring: earlier, vertices: out[..at], first_vertex: start }.has_copy(
         result, plan, reserves,
       )
   } by {
@@ -506,20 +512,20 @@ inline fn copy_shape(
       span = rings[(old rings).size + k]
       span.count == closed(done).size
         and span.start - start >= first
-        and has_at(part[..at], closed(done), span.start - start)
+        and has_at(out[..at], closed(done), span.start - start)
     }
 
     ring = if number == 0 { polygon.outline[..] } else { polygon.holes[number - 1][..] }
     if ring.is_empty() { continue }
     size = closed_size(ring)
-    part[at..at + ring.size].copy_from(ring)
-    part[at + size - 1] = ring[0]
+    out[at..at + ring.size].copy_from(ring)
+    out[at + size - 1] = ring[0]
     rings.push(Span { start: u32(start + at), count: u32(size) })
     at += size
   }
 
   edge_count = u32(plan.listing.vertex_count - plan.listing.ring_count)
-  bounds = Bounds.of_points(part[first..at])
+  bounds = Bounds.of_points(out[first..at])
 
   Shape { bounds, reserves: plan.reserves, rings: plan.rings, edge_count }
 }

@@ -151,8 +151,8 @@ internal fn Rectangle.bounds(self) -> Bounds {
   Bounds { low: @southwest, high: @northeast }
 }
 
-// Returns the part that ends at the meridian, and the one that goes on from the world's other end.
-internal fn Rectangle.parts(self) -> (Bounds, Bounds) {
+// Returns the box that ends at the meridian, and the one that goes on from the world's other end.
+internal fn Rectangle.bounds_across(self) -> (Bounds, Bounds) {
   require @crosses()
 
   (
@@ -161,7 +161,7 @@ internal fn Rectangle.parts(self) -> (Bounds, Bounds) {
   )
 }
 
-// This doesn't use `parts`, so that the claims about a rectangle's points can catch a slip there.
+// This doesn't use `bounds_across`, so that claims about a rectangle's points catch a slip there.
 pub spec fn Rectangle.holds(self, point: Point) -> Bool {
   @southwest.y <= point.y <= @northeast.y and match @crossing() {
     some(meridian) => @southwest.x <= point.x <= meridian or -meridian <= point.x <= @northeast.x

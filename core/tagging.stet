@@ -24,22 +24,23 @@ import ./sides { Bits, Sides, Slot, all_but_first }
 import ./sketch { Entry, Pixel, Sketch, Slots, Tally, View, pixel_at }
 import ./unions { Union, Unions }
 
-// There are enough parts to keep the cores evenly busy. More would each store the same unions
+// There are enough batches to keep the cores evenly busy. More would each store the same unions
 // again.
-const part_count = 16
-const min_part_bits = 12
+const batch_count = 16
+const min_batch_bits = 12
 
-// Divides some observations into parts of 2^n each. Returns n, and where the parts start and end.
+// Divides some observations into batches of 2^n each. Returns n, and where the batches start and
+// end.
 fn divide(count: Size) -> (Size, List<Int>) {
-  claim result.0 <= answers.max_part_bits and result.1.first() == 0 and result.1.last() == count
-  claim every part in 0..result.1.size - 1 {
-    (start, end) = (result.1[part], result.1[part + 1])
-    0 <= start <= end <= min(start + (1 << answers.max_part_bits), count)
-      and every i in start..end { i >> result.0 == part }
+  claim result.0 <= answers.max_batch_bits and result.1.first() == 0 and result.1.last() == count
+  claim every batch in 0..result.1.size - 1 {
+    (start, end) = (result.1[batch], result.1[batch + 1])
+    0 <= start <= end <= min(start + (1 << answers.max_batch_bits), count)
+      and every i in start..end { i >> result.0 == batch }
   }
 
-  bits = (count / part_count / 2).bit_width().clamp(min_part_bits, answers.max_part_bits)
-  (bits, List.filled_by(count.ceil_div(1 << bits) + 1, part => min(part << bits, count)))
+  bits = (count / batch_count / 2).bit_width().clamp(min_batch_bits, answers.max_batch_bits)
+  (bits, List.filled_by(count.ceil_div(1 << bits) + 1, batch => min(batch << bits, count)))
 }
 
 pub fn tag_rectangles(contents: Contents, areas: [Rectangle]) -> Answers {
@@ -49,21 +50,22 @@ pub fn tag_rectangles(contents: Contents, areas: [Rectangle]) -> Answers {
     result.list(i) is some(list) and is_rectangle_answer(list, contents.given, area)
   }
 
-  (part_bits, bounds) = divide(areas.size)
+  (batch_bits, bounds) = divide(areas.size)
   var words = List.filled(areas.size, Word(0))
   spec var made: List<OwnLists> = []
-  parts = parallel.map_parts(edit words, bounds, (part, edit part_words) => {
-    // Each word of the earlier parts stands for its answer, in its own part's lists.
-    invariant made.size == part
-    invariant every i in 0..bounds[part] {
-      i >> part_bits < part and is_rectangle_tag(words[i], made[i >> part_bits], contents, areas[i])
+  batches = parallel.map_parts(edit words, bounds, (batch, edit batch_words) => {
+    // Each word of the earlier batches stands for its answer, in its own batch's lists.
+    invariant made.size == batch
+    invariant every i in 0..bounds[batch] {
+      i >> batch_bits < batch
+        and is_rectangle_tag(words[i], made[i >> batch_bits], contents, areas[i])
     }
 
-    prove every i in bounds[part]..bounds[part + 1] { i >> part_bits == part }
-    own = tag_each(contents, areas[bounds[part]..bounds[part + 1]], edit part_words)
+    prove every i in bounds[batch]..bounds[batch + 1] { i >> batch_bits == batch }
+    own = tag_each(contents, areas[bounds[batch]..bounds[batch + 1]], edit batch_words)
     spec made = made + [own]
-    prove every i in bounds[part]..bounds[part + 1] {
-      is_rectangle_tag(part_words[i - bounds[part]], own, contents, areas[i])
+    prove every i in bounds[batch]..bounds[batch + 1] {
+      is_rectangle_tag(batch_words[i - bounds[batch]], own, contents, areas[i])
     }
 
     own
@@ -71,22 +73,22 @@ pub fn tag_rectangles(contents: Contents, areas: [Rectangle]) -> Answers {
 
   // These keep the proof quick and steady.
   proof {
-    prove parts == made
+    prove batches == made
     prove every i, area in areas {
-      i >> part_bits < parts.size
-        and parts[i >> part_bits].list(words[i], []) is some(list)
+      i >> batch_bits < batches.size
+        and batches[i >> batch_bits].list(words[i], []) is some(list)
         and is_rectangle_answer(list, contents.given, area)
     } by {
-      unfold is_rectangle_tag(words[i], made[i >> part_bits], contents, area)
+      unfold is_rectangle_tag(words[i], made[i >> batch_bits], contents, area)
     }
   }
 
-  Answers(words, part_bits, [], parts)
+  Answers(words, batch_bits, [], batches)
 }
 
 fn tag_each(contents: Contents, areas: [Rectangle], edit words: [Word]) -> OwnLists {
   require words.size == areas.size
-  proved require areas.size <= 1 << answers.max_part_bits
+  proved require areas.size <= 1 << answers.max_batch_bits
   claim never panics
   claim every i, area in areas { is_rectangle_tag(words[i], result, contents, area) }
 
@@ -112,7 +114,7 @@ pub fn tag(contents: Contents, points: [Point]) -> Answers {
     result.list(i) is some(list) and is_answer(list, contents.given, point)
   }
 
-  (part_bits, bounds) = divide(points.size)
+  (batch_bits, bounds) = divide(points.size)
   var words = List.filled(points.size, Word(0))
 
   // The answers outlive the index, so they copy its table, or for a few points just their own
@@ -120,24 +122,24 @@ pub fn tag(contents: Contents, points: [Point]) -> Answers {
   copies_table = points.size >= contents.lists.size / 4
   spec shared = if copies_table { contents.lists } else { [] }
   spec var made: List<OwnLists> = []
-  parts = parallel.map_parts(edit words, bounds, (part, edit part_words) => {
-    // Each word of the earlier parts stands for its answer, in its own part's lists.
-    invariant made.size == part
-    invariant every i in 0..bounds[part] {
-      i >> part_bits < part
-        and is_final_tag(words[i], made[i >> part_bits], shared, contents, points[i])
+  batches = parallel.map_parts(edit words, bounds, (batch, edit batch_words) => {
+    // Each word of the earlier batches stands for its answer, in its own batch's lists.
+    invariant made.size == batch
+    invariant every i in 0..bounds[batch] {
+      i >> batch_bits < batch
+        and is_final_tag(words[i], made[i >> batch_bits], shared, contents, points[i])
     }
 
-    prove every i in bounds[part]..bounds[part + 1] { i >> part_bits == part }
+    prove every i in bounds[batch]..bounds[batch + 1] { i >> batch_bits == batch }
     own = tag_and_adopt(
       contents,
-      points[bounds[part]..bounds[part + 1]],
+      points[bounds[batch]..bounds[batch + 1]],
       copies_table,
-      edit part_words,
+      edit batch_words,
     )
     spec made = made + [own]
-    prove every i in bounds[part]..bounds[part + 1] {
-      is_final_tag(part_words[i - bounds[part]], own, shared, contents, points[i])
+    prove every i in bounds[batch]..bounds[batch + 1] {
+      is_final_tag(batch_words[i - bounds[batch]], own, shared, contents, points[i])
     }
 
     own
@@ -145,17 +147,17 @@ pub fn tag(contents: Contents, points: [Point]) -> Answers {
 
   // These keep the proof quick and steady.
   proof {
-    prove parts == made
+    prove batches == made
     prove every i, point in points {
-      i >> part_bits < parts.size
-        and parts[i >> part_bits].list(words[i], shared) is some(list)
+      i >> batch_bits < batches.size
+        and batches[i >> batch_bits].list(words[i], shared) is some(list)
         and is_answer(list, contents.given, point)
     } by {
-      unfold is_final_tag(words[i], made[i >> part_bits], shared, contents, point)
+      unfold is_final_tag(words[i], made[i >> batch_bits], shared, contents, point)
     }
   }
 
-  Answers(words, part_bits, if copies_table { contents.lists } else { [] }, parts)
+  Answers(words, batch_bits, if copies_table { contents.lists } else { [] }, batches)
 }
 
 fn tag_and_adopt(
@@ -165,13 +167,13 @@ fn tag_and_adopt(
   edit words: [Word],
 ) -> OwnLists {
   require words.size == points.size
-  proved require points.size <= 1 << answers.max_part_bits
+  proved require points.size <= 1 << answers.max_batch_bits
   claim never panics
   claim every i, point in points {
     is_final_tag(words[i], result, if copies_table { contents.lists } else { [] }, contents, point)
   }
 
-  var own = tag_part(contents, points, edit words)
+  var own = tag_batch(contents, points, edit words)
 
   if not copies_table { own.adopt(contents.lists, edit words) }
   own
@@ -180,9 +182,9 @@ fn tag_and_adopt(
 // Fewer points than this aren't worth setting up a group for.
 const min_group_size = 16
 
-fn tag_part(contents: Contents, points: [Point], edit words: [Word]) -> OwnLists {
+fn tag_batch(contents: Contents, points: [Point], edit words: [Word]) -> OwnLists {
   require words.size == points.size
-  proved require points.size <= 1 << answers.max_part_bits
+  proved require points.size <= 1 << answers.max_batch_bits
   claim never panics
   claim every i, point in points { is_tag(words[i], result, contents, point) }
   claim result.count() <= 2 * points.size
@@ -233,8 +235,8 @@ inline fn Stages.tag_group(
 ) {
   require words.size == points.size <= group_size
   proved require are_stored(unions, own, contents)
-  proved require own.count() <= 2 << answers.max_part_bits
-    and unions.count <= 1 << answers.max_part_bits
+  proved require own.count() <= 2 << answers.max_batch_bits
+    and unions.count <= 1 << answers.max_batch_bits
   claim never panics
   claim own.count() <= (old own).count() + 2 * points.size
     and unions.count <= (old unions).count + points.size
@@ -260,7 +262,7 @@ inline fn Stages.tag_group(
 }
 
 simd fn find_alone(contents: Contents, point: Point, edit own: OwnLists) -> Word {
-  proved require own.count() < 3 << answers.max_part_bits
+  proved require own.count() < 3 << answers.max_batch_bits
   claim never panics
   claim own.keeps(old own)
   claim own.count() <= (old own).count() + 1
@@ -283,7 +285,7 @@ type Stages {
   unsure: Each<u64> = [0; group_size],
   doubts: List<Doubt> = [],
   holders: Each<u64> = [0; group_size],
-  // The polygons up to the first holder, and the two parts of that holder's entry.
+  // The polygons up to the first holder, and the two batches of that holder's entry.
   through: Each<u64> = [0; group_size],
   entry_starts: Each<u32> = [0; group_size],
   entry_sizes: Each<u8> = [0; group_size],
@@ -584,8 +586,8 @@ simd fn Stages.unite(
     and @have_words(contents, points, words, own, chosen)
     and are_stored(known, own, contents)
   proved require @are_readable(contents, points.size)
-    and own.count() <= 2 << answers.max_part_bits
-    and known.count <= 1 << answers.max_part_bits
+    and own.count() <= 2 << answers.max_batch_bits
+    and known.count <= 1 << answers.max_batch_bits
   claim never panics
   claim own.keeps(old own)
   claim own.count() <= (old own).count() + (old chosen).count
@@ -658,7 +660,7 @@ inline fn word_for(
 ) -> Word {
   proved require are_stored(known, own, contents)
     and any point: Point { is_union_for(union, contents, point) }
-  proved require known.has_room_for(1) and own.count() < 3 << answers.max_part_bits
+  proved require known.has_room_for(1) and own.count() < 3 << answers.max_batch_bits
   claim never panics
   claim own.keeps(old own)
   claim own.count() <= (old own).count() + 1 and known.count <= (old known).count + 1
@@ -701,7 +703,7 @@ simd fn Stages.find_rare(
   edit words: [Word],
 ) {
   proved require @have_words(contents, points, words, own, Chosen {})
-  proved require own.count() + points.size <= 3 << answers.max_part_bits
+  proved require own.count() + points.size <= 3 << answers.max_batch_bits
   claim never panics
   claim own.keeps(old own)
   claim every i, point in points { is_tag(words[i], own, contents, point) }

@@ -57,10 +57,10 @@ fn place_in_ring(ring: [Point], point: Point) -> Place {
 }
 
 pub fn find_rectangle(all: [Reserve], area: Rectangle) -> List<Match> {
-  parts = cut_at_meridian(area) catch _ { panic("each part's corners are in order") }
+  uncrossed = cut_at_meridian(area) catch _ { panic("the corners are in order") }
   var matches = List<Match>()
   for number, reserve in all {
-    places = parts.map(part => place_in_reserve(reserve, part))
+    places = uncrossed.map(one => place_in_reserve(reserve, one))
     if places.all(place => place == :outside) { continue }
     is_sure = places.all(place => place == :inside)
     matches.push(Match { reserve: u32(number), is_on_boundary: not is_sure })

@@ -48,7 +48,7 @@ test "a rectangle that crosses takes one position among the tags of ordinary one
   expect tags.at(3) == [doubtful(0), doubtful(1), doubtful(2)] and tags.at(4) == [sure(2)]
 }
 
-test "a reserve is named once, and is only sure if both parts are inside it" {
+test "a reserve is named once, and is only sure if it's sure on both sides of the meridian" {
   (west, east) = (box(170, 0, 190, 10), box(-190, 0, -170, 10))
   (cut_west, cut_east) = (box(170, 0, 180, 10), box(-180, 0, -170, 10))
   pairs = [[west, east], [west, cut_east], [cut_west, east], [cut_west, cut_east]]

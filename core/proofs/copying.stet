@@ -49,7 +49,7 @@ proof fn an_owner_has_the_polygon(
 
 proof fn a_batch_is_appended(
   all: Copied,
-  part: Copied,
+  copied: Copied,
   plans: [Plan],
   batch: Size,
   reserves: [Reserve],
@@ -58,17 +58,17 @@ proof fn a_batch_is_appended(
   end: Size,
 ) {
   spec before = Window { rings: all.rings, first_ring: 0, vertices, first_vertex: 0 }
-  spec after = Window { ..before, rings: all.rings + part.rings }
+  spec after = Window { ..before, rings: all.rings + copied.rings }
 
   require start <= end <= vertices.size,
-    part.is_batch(plans, batch, reserves, vertices[start..end], start)
+    copied.is_batch(plans, batch, reserves, vertices[start..end], start)
   require all.shapes.size == batch * batch_size <= plans.size,
     all.rings.size == first_ring(plans, all.shapes.size)
   require every i, shape in all.shapes { before.has_copy(shape, plans[i], reserves) }
 
-  claim all.shapes.size + part.shapes.size == min((batch + 1) * batch_size, plans.size)
-  claim after.rings.size == first_ring(plans, all.shapes.size + part.shapes.size)
-  claim every i, shape in all.shapes + part.shapes { after.has_copy(shape, plans[i], reserves) }
+  claim all.shapes.size + copied.shapes.size == min((batch + 1) * batch_size, plans.size)
+  claim after.rings.size == first_ring(plans, all.shapes.size + copied.shapes.size)
+  claim every i, shape in all.shapes + copied.shapes { after.has_copy(shape, plans[i], reserves) }
 }
 
 proof fn a_copy_is_kept(
@@ -232,10 +232,10 @@ proof fn the_outlines_are_valid(outlines: Outlines, plans: [Plan], listings: [Li
 
     // Nor does any polygon say more than the shapes.
     if reserve < reserves.size {
-      prove every part, polygon in reserves[reserve].polygons {
+      prove every polygon_number, polygon in reserves[reserve].polygons {
         ours.with_polygon(exact.holds(polygon, point), exact.borders(polygon, point)) == ours
       } by {
-        a_polygon_has_a_shape(outlines, plans, listings, reserve, part, point)
+        a_polygon_has_a_shape(outlines, plans, listings, reserve, polygon_number, point)
       }
     }
   }
@@ -246,14 +246,14 @@ proof fn a_polygon_has_a_shape(
   plans: [Plan],
   listings: [Listing],
   reserve: u32,
-  part: Size,
+  polygon_number: Size,
   point: Point,
 ) {
   spec reserves = outlines.given
   spec (polygon, ours) =
-    (reserves[reserve].polygons[part], outlines.verdict(outlines.shapes, point, reserve))
+    (reserves[reserve].polygons[polygon_number], outlines.verdict(outlines.shapes, point, reserve))
 
-  require reserve < reserves.size, part < reserves[reserve].polygons.size
+  require reserve < reserves.size, polygon_number < reserves[reserve].polygons.size
   require outlines.shapes.size == plans.size, are_listed(listings, reserves, 0, reserves.size)
   require every i, plan in plans {
     plan.is_right(reserves)
@@ -270,7 +270,9 @@ proof fn a_polygon_has_a_shape(
   if not polygon.outline.is_empty() {
     prove every listing in listings {
       every i, plan in plans {
-        if listing.reserve == reserve and listing.part == part and plan.serves(listing, reserves) {
+        if listing.reserve == reserve
+            and listing.polygon_number == polygon_number
+            and plan.serves(listing, reserves) {
           ours.with_polygon(exact.holds(polygon, point), exact.borders(polygon, point)) == ours
         }
       }

@@ -17,14 +17,14 @@ pub proof fn the_verdicts_agree(
   claim for_rectangle.is_flagged or for_point == for_rectangle
 
   if rectangle.crosses() {
-    (west, east) = rectangle.parts()
-    a_part_agrees(reserves, if west.holds(point) { west } else { east }, point, reserve)
+    (west, east) = rectangle.bounds_across()
+    a_box_agrees(reserves, if west.holds(point) { west } else { east }, point, reserve)
   } else {
-    a_part_agrees(reserves, rectangle.bounds(), point, reserve)
+    a_box_agrees(reserves, rectangle.bounds(), point, reserve)
   }
 }
 
-proof fn a_part_agrees(reserves: [Reserve], area: Bounds, point: Point, reserve: u32) {
+proof fn a_box_agrees(reserves: [Reserve], area: Bounds, point: Point, reserve: u32) {
   spec for_area = rectangle_verdict(reserves, area, reserve)
   spec for_point = verdict(reserves, point, reserve)
 

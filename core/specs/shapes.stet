@@ -26,34 +26,36 @@ spec fn closed(ring: [Point]) -> [Point] {
 
 spec fn vertices_in(rings: [List<Point>]) -> Int { rings.sum(ring => closed(ring).size) }
 
-spec fn polygon_at(reserves: [Reserve], reserve: Int, part: Int) -> Polygon {
+spec fn polygon_at(reserves: [Reserve], reserve: Int, polygon_number: Int) -> Polygon {
   opaque
 
-  if is_listable(reserves, reserve, part) {
-    reserves[reserve].polygons[part]
+  if is_listable(reserves, reserve, polygon_number) {
+    reserves[reserve].polygons[polygon_number]
   } else {
     Polygon { outline: [] }
   }
 }
 
-spec fn is_listable(reserves: [Reserve], reserve: Int, part: Int) -> Bool {
+spec fn is_listable(reserves: [Reserve], reserve: Int, polygon_number: Int) -> Bool {
   0 <= reserve < reserves.size
-    and 0 <= part < reserves[reserve].polygons.size
-    and not reserves[reserve].polygons[part].outline.is_empty()
+    and 0 <= polygon_number < reserves[reserve].polygons.size
+    and not reserves[reserve].polygons[polygon_number].outline.is_empty()
 }
 
 spec fn Listing.given(self, reserves: [Reserve]) -> Polygon {
-  polygon_at(reserves, @reserve, @part)
+  polygon_at(reserves, @reserve, @polygon_number)
 }
 
 spec fn Listing.is_right(self, reserves: [Reserve]) -> Bool {
-  is_listable(reserves, @reserve, @part)
+  is_listable(reserves, @reserve, @polygon_number)
     and @ring_count == all_rings(@given(reserves)).size
     and @vertex_count == vertices_in(all_rings(@given(reserves)))
 }
 
-spec fn is_among(listings: [Listing], reserve: Int, part: Int) -> Bool {
-  any listing in listings { listing.reserve == reserve and listing.part == part }
+spec fn is_among(listings: [Listing], reserve: Int, polygon_number: Int) -> Bool {
+  any listing in listings {
+    listing.reserve == reserve and listing.polygon_number == polygon_number
+  }
 }
 
 // Whether the listings are right, and have each polygon of the reserves from `first` up to `end`.
@@ -61,8 +63,10 @@ spec fn are_listed(listings: [Listing], reserves: [Reserve], first: Int, end: In
   opaque
 
   (every listing in listings { listing.is_right(reserves) }) and every reserve in first..end {
-    every part: Size {
-      if is_listable(reserves, reserve, part) { is_among(listings, reserve, part) }
+    every polygon_number: Size {
+      if is_listable(reserves, reserve, polygon_number) {
+        is_among(listings, reserve, polygon_number)
+      }
     }
   }
 }
