@@ -153,7 +153,7 @@ pub proof fn a_single_point_gets_its_own_answer(
   rectangle: Rectangle,
   point: Point,
 ) {
-  spec area = Bounds { low: point, high: point }
+  spec box = Bounds { low: point, high: point }
 
   require rectangle.southwest == point, rectangle.northeast == point
   require is_rectangle_answer(for_rectangle, all, rectangle), is_answer(for_point, all, point)
@@ -161,7 +161,7 @@ pub proof fn a_single_point_gets_its_own_answer(
   claim for_rectangle == for_point
 
   prove every reserve: u32 {
-    exact.rectangle_verdict(all, area, reserve) == exact.verdict(all, point, reserve)
+    exact.box_verdict(all, box, reserve) == exact.verdict(all, point, reserve)
   } by {
     exact.a_single_point_has_one_verdict(all, point, reserve)
   }
@@ -212,8 +212,8 @@ pub proof fn a_village_is_outside(
   only_given_reserves_are_named(matches, all, point)
   if not matches.is_empty() { prove matches.has(matches[0]) }
   unfold exact.verdict(all, point, 0)
-  a_rectangle_is_tested(land, point)
-  a_rectangle_is_tested(village, point)
+  a_box_is_tested(land, point)
+  a_box_is_tested(village, point)
 }
 
 spec fn corners(box: Bounds) -> [Point] {
@@ -224,7 +224,7 @@ spec fn is_within(box: Bounds, point: Point) -> Bool {
   box.low.x < point.x < box.high.x and box.low.y < point.y < box.high.y
 }
 
-proof fn a_rectangle_is_tested(box: Bounds, point: Point) {
+proof fn a_box_is_tested(box: Bounds, point: Point) {
   spec ring = corners(box)
 
   require box.holds(box.low)

@@ -38,31 +38,31 @@ pub fn Band.widen(edit self, path: [Point]) {
   }
 }
 
-pub fn Band.misses(self, area: Bounds) -> Bool {
+pub fn Band.misses(self, target: Bounds) -> Bool {
   sides = [
-    side(@a, @b, area.low),
-    side(@a, @b, Point { x: area.high.x, y: area.low.y }),
-    side(@a, @b, area.high),
-    side(@a, @b, Point { x: area.low.x, y: area.high.y }),
+    side(@a, @b, target.low),
+    side(@a, @b, Point { x: target.high.x, y: target.low.y }),
+    side(@a, @b, target.high),
+    side(@a, @b, Point { x: target.low.x, y: target.high.y }),
   ]
 
   sides.all(corner => corner < @least) or sides.all(corner => corner > @most)
 }
 
-// Whether it passes west of an area that it misses.
-pub spec fn Band.is_west_of(self, area: Bounds) -> Bool { @direction_from(area).x < 0 }
+// Whether it passes west of a target that it misses.
+pub spec fn Band.is_west_of(self, target: Bounds) -> Bool { @direction_from(target).x < 0 }
 
-spec fn Band.direction_from(self, area: Bounds) -> Direction {
-  if side(@a, @b, area.low) < @least {
+spec fn Band.direction_from(self, target: Bounds) -> Direction {
+  if side(@a, @b, target.low) < @least {
     Direction { x: @a.y - @b.y, y: @b.x - @a.x }
   } else {
     Direction { x: @b.y - @a.y, y: @a.x - @b.x }
   }
 }
 
-pub proof fn a_band_keeps_an_edge_apart(around: Band, area: Bounds, a: Point, b: Point) {
-  require area.holds(area.low), around.misses(area), around.holds(a), around.holds(b)
-  claim passes_by(area, a, b, around.is_west_of(area))
+pub proof fn a_band_keeps_an_edge_apart(around: Band, target: Bounds, a: Point, b: Point) {
+  require target.holds(target.low), around.misses(target), around.holds(a), around.holds(b)
+  claim passes_by(target, a, b, around.is_west_of(target))
 
-  laws.a_line_keeps_an_edge_apart(around.direction_from(area), area, a, b)
+  laws.a_line_keeps_an_edge_apart(around.direction_from(target), target, a, b)
 }

@@ -9,14 +9,14 @@ test "a band runs along its path's longest edge, and is no wider than it has to 
   expect not band.misses(spanning(at(50, 53), at(40, 60)).bounds())
 }
 
-test "a band never misses a rectangle that its path meets" (seed: Int) {
+test "a band never misses a target that its path meets" (seed: Int) {
   var rng = random.new(seed)
   reach = 1 << rng.below(34)
   path = List.filled_by(rng.between(2, 4), _ => near(edit rng, at(0, 0), reach))
   for _ in 0..50 {
-    area = spanning(near(edit rng, at(0, 0), reach), near(edit rng, at(0, 0), reach)).bounds()
-    if Band.around(path).misses(area) {
-      for i in 1..path.size { expect not area.meets(path[i - 1], path[i]) }
+    target = spanning(near(edit rng, at(0, 0), reach), near(edit rng, at(0, 0), reach)).bounds()
+    if Band.around(path).misses(target) {
+      for i in 1..path.size { expect not target.meets(path[i - 1], path[i]) }
     }
   }
 }

@@ -3,6 +3,9 @@
 // The cells can't answer for a rectangle, as they only keep what decides a whole-number point. They
 // leave out an edge that passes between two of them, and all of a polygon where one of its rings
 // rules it out. Yet a rectangle may touch just those edges.
+//
+// The box that's being looked up is the *target*. A rectangle is one, or two if it crosses the
+// meridian.
 
 part specs/borders, proofs/borders
 
@@ -31,7 +34,7 @@ pub type Borders {
 type Border { outline: Span, holes: Span, reserves: Span }
 
 internal fn Borders.new(outlines: Outlines) -> Borders fails TooLarge {
-  proved require outlines.answers_rectangles()
+  proved require outlines.answers_boxes()
   proved require every shape in outlines.shapes { outlines.has_shape(shape) }
   claim if succeeds {
     result.are_exact(outlines.vertices, outlines.lists, outlines.given)
@@ -62,7 +65,7 @@ internal fn Borders.new(outlines: Outlines) -> Borders fails TooLarge {
   }
 }
 
-// An outline isn't cut up, or a wide rectangle would try its polygon again for each section.
+// An outline isn't cut up, or a wide target would try its polygon again for each section.
 fn outline_sections(outlines: Outlines) -> List<Section> {
   rings = outlines.shapes.map(shape => outlines.rings[shape.rings.start])
   sections_of(0, rings, outlines.shapes.map(shape => shape.bounds), outlines.vertices)
@@ -107,31 +110,31 @@ fn border_of(shape: Shape, outlines: Outlines, edit all_holes: List<Section>) ->
   Border { outline: outlines.rings[shape.rings.start], holes: span, reserves: shape.reserves }
 }
 
-// Returns the reserves that a rectangle may be in, in order, and flags the doubtful ones.
+// Returns the reserves that a target may be in, in order, and flags the doubtful ones.
 internal inline fn Borders.find(
   self,
   vertices: [Point],
   table: [Match],
-  area: Bounds,
+  target: Bounds,
 ) -> List<Match> {
-  proved require @are_sound(vertices, table) and area.holds(area.low)
+  proved require @are_sound(vertices, table) and target.holds(target.low)
   claim never panics
   claim terminates
   claim is_tidy(result)
   claim every reserve: u32 {
-    lists.verdict(result, reserve) == @verdict(@borders.size, vertices, table, area, reserve)
+    lists.verdict(result, reserve) == @verdict(@borders.size, vertices, table, target, reserve)
   }
 
   var matches = List<Match>(), next = 0
-  while @border_tree.find(next, @borders.size, area) is some(position) {
+  while @border_tree.find(next, @borders.size, target) is some(position) {
     invariant every reserve: u32 {
-      lists.verdict(matches, reserve) == @verdict(next, vertices, table, area, reserve)
+      lists.verdict(matches, reserve) == @verdict(next, vertices, table, target, reserve)
     }
 
     decreases @borders.size - next
 
     border = @borders[position]
-    relation = @relation(vertices, border, area)
+    relation = @relation(vertices, border, target)
     if relation != :outside {
       lists.add(table, border.reserves, relation == :touching, edit matches)
     }
@@ -143,37 +146,37 @@ internal inline fn Borders.find(
   matches
 }
 
-// A rectangle is outside a polygon that doesn't count for it, even if it touches one of its rings.
-fn Borders.relation(self, vertices: [Point], border: Border, area: Bounds) -> Relation {
+// A target is outside a polygon that doesn't count for it, even if it touches one of its rings.
+fn Borders.relation(self, vertices: [Point], border: Border, target: Bounds) -> Relation {
   proved require @stretches.are_around(vertices)
     and @has_rings(border, vertices)
-    and area.holds(area.low)
+    and target.holds(target.low)
   claim never panics
   claim terminates
-  claim result == @exact_relation(vertices, border, area)
+  claim result == @exact_relation(vertices, border, target)
 
-  var relation = @stretches.relation(vertices, border.outline, area)
+  var relation = @stretches.relation(vertices, border.outline, target)
   if relation == :outside { return :outside }
 
   // Once it touches a ring, only a hole that's around all of it can change the answer. Such a hole
   // is around its corner, so that's all that's left to search.
-  corner = Bounds { low: area.low, high: area.low }
-  proof the_corner_will_do(self, vertices, area)
+  corner = Bounds { low: target.low, high: target.low }
+  proof the_corner_will_do(self, vertices, target)
 
   var next = Int(border.holes.start)
   end = next + border.holes.count
-  while @hole_tree.find(next, end, if relation == :touching { corner } else { area })
+  while @hole_tree.find(next, end, if relation == :touching { corner } else { target })
       is some(position) {
     invariant border.holes.start <= next <= end
-    invariant @finds_none(border.holes.start, next, vertices, area, :within, corner)
+    invariant @finds_none(border.holes.start, next, vertices, target, :within, corner)
     invariant relation == :touching
-      or @finds_none(border.holes.start, next, vertices, area, :touching, area)
-    invariant relation == relation_to(vertices, border.outline, area)
-      or (relation == :touching and @has_hole(border.holes.start, end, vertices, area, :touching))
+      or @finds_none(border.holes.start, next, vertices, target, :touching, target)
+    invariant relation == relation_to(vertices, border.outline, target)
+      or (relation == :touching and @has_hole(border.holes.start, end, vertices, target, :touching))
 
     decreases end - next
 
-    match @stretches.relation(vertices, @holes[position], area) {
+    match @stretches.relation(vertices, @holes[position], target) {
       :within => return :outside
       :touching => relation = :touching
       :outside => {}

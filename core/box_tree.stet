@@ -1,4 +1,4 @@
-// Passes over the boxes of a list that miss an area, without reading most of them.
+// Passes over the boxes of a list that miss a target, without reading most of them.
 //
 // Each four consecutive boxes have a box around them, each four of those have another, and so on.
 // Any order gives the right answers, but they're only quick if boxes that are near each other in
@@ -66,14 +66,14 @@ fn join_all(boxes: [Bounds]) -> Bounds {
 }
 
 // Passes over as many boxes from a position on as one test can rule out, and returns the position
-// after them. They're all beyond the same side of the area. There are none if the first overlaps
+// after them. They're all beyond the same side of the target. There are none if the first overlaps
 // it.
-internal inline fn BoxTree.skip(self, position: Size, area: Bounds) -> Size {
+internal inline fn BoxTree.skip(self, position: Size, target: Bounds) -> Size {
   proved require position < @boxes().size
   claim never panics
   claim result >= position
   claim result == position or any around: Bounds {
-    not around.overlaps(area) and @are_within(position, result, around)
+    not around.overlaps(target) and @are_within(position, result, around)
   }
 
   // A higher box would start before the position, so a search from there has tried it already.
@@ -81,7 +81,7 @@ internal inline fn BoxTree.skip(self, position: Size, area: Bounds) -> Size {
   for level in reverse 0..highest + 1 {
     number = position >> (2 * level)
     proof a_box_has_its_positions(position, level)
-    if not @levels[level][number].overlaps(area) { return (number + 1) << (2 * level) }
+    if not @levels[level][number].overlaps(target) { return (number + 1) << (2 * level) }
   }
 
   position

@@ -1,6 +1,6 @@
 import ../support/shapes { at, least }
 
-test "one test passes over many boxes that are far from the area" {
+test "one test passes over many boxes that are far from the target" {
   boxes = List.filled_by(1000, x => Bounds.of_points([at(x, 0)]))
   tree = BoxTree(boxes)
   expect [0, 256, 512, 576, 592, 596, 600, 601].map(start => tree.skip(start, boxes[601]))

@@ -70,43 +70,42 @@ pub spec fn is_rectangle_answer(
   opaque
 
   is_tidy(matches) and every reserve: u32 {
-    lists.verdict(matches, reserve) == whole_verdict(reserves, rectangle, reserve)
+    lists.verdict(matches, reserve) == rectangle_verdict(reserves, rectangle, reserve)
   }
 }
 
 // A rectangle that crosses the 180th meridian is tested on each side of it.
-pub spec fn whole_verdict(reserves: [Reserve], rectangle: Rectangle, reserve: u32) -> Verdict {
+pub spec fn rectangle_verdict(reserves: [Reserve], rectangle: Rectangle, reserve: u32) -> Verdict {
   (low, high) = (rectangle.southwest, rectangle.northeast)
-  meridian =
-    rectangle.crossing() else return rectangle_verdict(reserves, Bounds { low, high }, reserve)
+  meridian = rectangle.crossing() else return box_verdict(reserves, Bounds { low, high }, reserve)
   west = Bounds { low, high: Point { x: meridian, y: high.y } }
   east = Bounds { low: Point { x: -meridian, y: low.y }, high }
-  rectangle_verdict(reserves, west, reserve).across(rectangle_verdict(reserves, east, reserve))
+  box_verdict(reserves, west, reserve).across(box_verdict(reserves, east, reserve))
 }
 
-pub spec fn rectangle_verdict(reserves: [Reserve], area: Bounds, reserve: u32) -> Verdict {
+pub spec fn box_verdict(reserves: [Reserve], box: Bounds, reserve: u32) -> Verdict {
   opaque
 
   if reserve >= reserves.size { return Verdict { is_found: false, is_flagged: false } }
   polygons = reserves[reserve].polygons
   Verdict {
-    is_found: any polygon in polygons { counts(polygon, area) },
-    is_flagged: any polygon in polygons { counts(polygon, area) and is_touched(polygon, area) },
+    is_found: any polygon in polygons { counts(polygon, box) },
+    is_flagged: any polygon in polygons { counts(polygon, box) and is_touched(polygon, box) },
   }
 }
 
-// A rectangle that doesn't meet a ring is all on the same side of it as its corner.
-pub spec fn counts(polygon: Polygon, area: Bounds) -> Bool {
-  (encloses(polygon.outline, area.low) or meets(polygon.outline, area))
-    and every hole in polygon.holes { meets(hole, area) or not encloses(hole, area.low) }
+// A box that doesn't meet a ring is all on the same side of it as its corner.
+pub spec fn counts(polygon: Polygon, box: Bounds) -> Bool {
+  (encloses(polygon.outline, box.low) or meets(polygon.outline, box))
+    and every hole in polygon.holes { meets(hole, box) or not encloses(hole, box.low) }
 }
 
-pub spec fn is_touched(polygon: Polygon, area: Bounds) -> Bool {
-  meets(polygon.outline, area) or any hole in polygon.holes { meets(hole, area) }
+pub spec fn is_touched(polygon: Polygon, box: Bounds) -> Bool {
+  meets(polygon.outline, box) or any hole in polygon.holes { meets(hole, box) }
 }
 
-pub spec fn meets(ring: [Point], area: Bounds) -> Bool {
-  any i in 0..ring.size { area.meets(ring[i], after(ring, i)) }
+pub spec fn meets(ring: [Point], box: Bounds) -> Bool {
+  any i in 0..ring.size { box.meets(ring[i], after(ring, i)) }
 }
 
 pub proof fn rectangle_answers_are_unique(

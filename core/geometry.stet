@@ -7,10 +7,11 @@ pub data Point { x: i32, y: i32 }
 // How far it is from a to b, going along the axes.
 pub fn distance(a: Point, b: Point) -> Int { (Int(a.x) - b.x).abs() + (Int(a.y) - b.y).abs() }
 
-// A rectangle, from its southwest corner to its northeast one.
+// A *box*, from its southwest corner to its northeast one. Unlike the Rectangle that a caller looks
+// up, it can't cross the meridian.
 pub data Bounds { low: Point, high: Point }
 
-// Returns the smallest rectangle that holds all of the points.
+// Returns the smallest box that holds all of the points.
 pub simd fn Bounds.of_points(points: [Point]) -> Bounds {
   require not points.is_empty()
   claim every point in points { result.holds(point) }
@@ -55,7 +56,7 @@ pub fn Bounds.joined(self, other: Bounds) -> Bounds {
   }
 }
 
-// Whether any point of the edge from a to b is in the rectangle.
+// Whether any point of the edge from a to b is in the box.
 pub inline fn Bounds.meets(self, a: Point, b: Point) -> Bool {
   Bounds { low, high } = self
   if max(a.x, b.x) < low.x or min(a.x, b.x) > high.x { return false }

@@ -22,7 +22,7 @@ test "a ray crosses an edge at its southern end, but not its northern one" {
   expect not crosses_ray(a, b, at(1, 4)) and not crosses_ray(a, b, at(-1, 2))
 }
 
-// These edges are at most 5 long, so they cross a rectangle's sides at multiples of 1/60 of the
+// These edges are at most 5 long, so they cross a box's sides at multiples of 1/60 of the
 // way.
 fn short_edges() -> List<(Point, Point)> {
   points = List.filled_by(36, i => at(i % 6, i / 6))
@@ -46,7 +46,7 @@ test "a cell meets exactly the edges that can be walked into it" {
   }
 }
 
-test "a rectangle of any width and height meets exactly the edges that can be walked into it" {
+test "a box of any width and height meets exactly the edges that can be walked into it" {
   (low, high) = (at(1, 2), at(each(1, 2, 4), each(2, 3, 4)))
   for (a, b) in short_edges() {
     expect Bounds { low, high }.meets(a, b) == walks_into(a, b, low, high)

@@ -105,25 +105,25 @@ pub proof fn no_crossing_is_left_out(cell: Cell, a: Point, b: Point, point: Poin
   only_the_ends_matter(cell.bounds(), a, b, point)
 }
 
-// Whether a vertex is west of an area, between the rays from its corner and from one of its points.
-pub spec fn is_between_rays(area: Bounds, point: Point, vertex: Point) -> Bool {
-  vertex.x < area.low.x and area.low.y < vertex.y <= point.y
+// Whether a vertex is west of a box, between the rays from its corner and from one of its points.
+pub spec fn is_between_rays(box: Bounds, point: Point, vertex: Point) -> Bool {
+  vertex.x < box.low.x and box.low.y < vertex.y <= point.y
 }
 
-// An edge that misses an area crosses just one of those rays only if it ends between them.
-pub proof fn only_the_ends_matter(area: Bounds, a: Point, b: Point, point: Point) {
-  require area.holds(point), not area.meets(a, b)
+// An edge that misses a box crosses just one of those rays only if it ends between them.
+pub proof fn only_the_ends_matter(box: Bounds, a: Point, b: Point, point: Point) {
+  require box.holds(point), not box.meets(a, b)
   claim not is_on_edge(a, b, point)
-  claim (crosses_ray(a, b, point) != crosses_ray(a, b, area.low))
-    == (is_between_rays(area, point, a) != is_between_rays(area, point, b))
+  claim (crosses_ray(a, b, point) != crosses_ray(a, b, box.low))
+    == (is_between_rays(box, point, a) != is_between_rays(box, point, b))
 
-  is_on_the_corners_side(area, a, b, point)
-  is_on_the_corners_side(area, a, b, area.low)
-  if is_beside(area, a, b) {
-    // The area is all on one side of the edge. So if the ray passes an end on its way north from
+  is_on_the_corners_side(box, a, b, point)
+  is_on_the_corners_side(box, a, b, box.low)
+  if is_beside(box, a, b) {
+    // The box is all on one side of the edge. So if the ray passes an end on its way north from
     // the corner, that side says whether the end has a tail.
-    passing_an_end(area, a, b, a)
-    passing_an_end(area, a, b, b)
+    passing_an_end(box, a, b, a)
+    passing_an_end(box, a, b, b)
   } else {
     // Neither ray can reach an edge to the east, and the tails cancel a crossing to the west.
     is_clear_of(a, b, point)
@@ -144,22 +144,22 @@ pub proof fn an_edge_beyond_a_side_counts_by_its_ends(
     == (max(a.y, b.y) < cell.corner.y and (a.x < cell.corner.x) != (b.x < cell.corner.x))
 }
 
-// Whether the smallest rectangle around the edge overlaps the area.
-spec fn is_beside(area: Bounds, a: Point, b: Point) -> Bool {
-  max(a.x, b.x) >= area.low.x
-    and min(a.x, b.x) <= area.high.x
-    and max(a.y, b.y) >= area.low.y
-    and min(a.y, b.y) <= area.high.y
+// Whether a box overlaps the smallest one around an edge.
+spec fn is_beside(box: Bounds, a: Point, b: Point) -> Bool {
+  max(a.x, b.x) >= box.low.x
+    and min(a.x, b.x) <= box.high.x
+    and max(a.y, b.y) >= box.low.y
+    and min(a.y, b.y) <= box.high.y
 }
 
-proof fn is_on_the_corners_side(area: Bounds, a: Point, b: Point, point: Point) {
-  require area.holds(point), not area.meets(a, b)
-  claim if is_beside(area, a, b) {
-    side(a, b, point) != 0 and (side(a, b, point) > 0) == (side(a, b, area.low) > 0)
+proof fn is_on_the_corners_side(box: Bounds, a: Point, b: Point, point: Point) {
+  require box.holds(point), not box.meets(a, b)
+  claim if is_beside(box, a, b) {
+    side(a, b, point) != 0 and (side(a, b, point) > 0) == (side(a, b, box.low) > 0)
   }
 
-  spec low = area.low
-  spec high = area.high
+  spec low = box.low
+  spec high = box.high
   spec left = Point {
     x: if a.y < b.y { low.x } else { high.x },
     y: if a.x < b.x { high.y } else { low.y },
@@ -181,15 +181,15 @@ proof fn is_no_farther_left(a: Point, b: Point, point: Point, other: Point) {
   claim side(a, b, point) <= side(a, b, other)
 }
 
-proof fn passing_an_end(area: Bounds, a: Point, b: Point, end: Point) {
-  require area.holds(area.low), is_beside(area, a, b), not area.meets(a, b), end == a or end == b
-  claim if area.low.y <= end.y <= area.high.y {
-    a.y != b.y and (end.x < area.low.x) == ((side(a, b, area.low) < 0) == (a.y < b.y))
+proof fn passing_an_end(box: Bounds, a: Point, b: Point, end: Point) {
+  require box.holds(box.low), is_beside(box, a, b), not box.meets(a, b), end == a or end == b
+  claim if box.low.y <= end.y <= box.high.y {
+    a.y != b.y and (end.x < box.low.x) == ((side(a, b, box.low) < 0) == (a.y < b.y))
   }
 
-  if area.low.y <= end.y <= area.high.y {
-    spec level = Point { x: area.low.x, y: end.y }
-    is_on_the_corners_side(area, a, b, level)
+  if box.low.y <= end.y <= box.high.y {
+    spec level = Point { x: box.low.x, y: end.y }
+    is_on_the_corners_side(box, a, b, level)
     level_with_an_end(a, b, end, level)
   }
 }
@@ -209,18 +209,18 @@ pub proof fn is_clear_of(a: Point, b: Point, point: Point) {
   }
 }
 
-// Whether an edge misses an area, and is west of its corner wherever the two are level, or else
-// east of it. That's so of every edge that one straight line keeps apart from the area.
-pub spec fn passes_by(area: Bounds, a: Point, b: Point, is_west: Bool) -> Bool {
+// Whether an edge misses a box, and is west of its corner wherever the two are level, or else
+// east of it. That's so of every edge that one straight line keeps apart from the box.
+pub spec fn passes_by(box: Bounds, a: Point, b: Point, is_west: Bool) -> Bool {
   opaque
 
-  not area.meets(a, b)
-    and crosses_ray(a, b, area.low) == (is_west and (a.y <= area.low.y) != (b.y <= area.low.y))
+  not box.meets(a, b)
+    and crosses_ray(a, b, box.low) == (is_west and (a.y <= box.low.y) != (b.y <= box.low.y))
 }
 
-pub proof fn a_box_keeps_an_edge_apart(box: Bounds, area: Bounds, a: Point, b: Point) {
-  require area.holds(area.low), not box.overlaps(area), box.holds(a), box.holds(b)
-  claim passes_by(area, a, b, box.high.x < area.low.x)
+pub proof fn a_box_keeps_an_edge_apart(around: Bounds, box: Bounds, a: Point, b: Point) {
+  require box.holds(box.low), not around.overlaps(box), around.holds(a), around.holds(b)
+  claim passes_by(box, a, b, around.high.x < box.low.x)
 }
 
 // A direction on the map, of any length.
@@ -231,26 +231,26 @@ pub spec fn Direction.lead(self, point: Point, x: Int, y: Int) -> Int {
   @x * (point.x - x) + @y * (point.y - y)
 }
 
-pub spec fn Direction.is_past(self, point: Point, area: Bounds) -> Bool {
-  @lead(point, area.low.x, area.low.y) > 0
-    and @lead(point, area.high.x, area.low.y) > 0
-    and @lead(point, area.high.x, area.high.y) > 0
-    and @lead(point, area.low.x, area.high.y) > 0
+pub spec fn Direction.is_past(self, point: Point, box: Bounds) -> Bool {
+  @lead(point, box.low.x, box.low.y) > 0
+    and @lead(point, box.high.x, box.low.y) > 0
+    and @lead(point, box.high.x, box.high.y) > 0
+    and @lead(point, box.low.x, box.high.y) > 0
 }
 
-pub proof fn a_line_keeps_an_edge_apart(away: Direction, area: Bounds, a: Point, b: Point) {
-  require area.holds(area.low), away.is_past(a, area), away.is_past(b, area)
-  claim passes_by(area, a, b, away.x < 0)
+pub proof fn a_line_keeps_an_edge_apart(away: Direction, box: Bounds, a: Point, b: Point) {
+  require box.holds(box.low), away.is_past(a, box), away.is_past(b, box)
+  claim passes_by(box, a, b, away.x < 0)
 
-  // The edge is past the area's farthest corner, which is one of the two that `meets` tries.
+  // The edge is past the box's farthest corner, which is one of the two that `meets` tries.
   farthest = Point {
-    x: if away.x > 0 { area.high.x } else { area.low.x },
-    y: if away.y > 0 { area.high.y } else { area.low.y },
+    x: if away.x > 0 { box.high.x } else { box.low.x },
+    y: if away.y > 0 { box.high.y } else { box.low.y },
   }
 
   passing_a_point(away, a, b, farthest)
-  prove not area.meets(a, b)
-  passing_a_point(away, a, b, area.low)
+  prove not box.meets(a, b)
+  passing_a_point(away, a, b, box.low)
 }
 
 // An edge that's past a point in some direction goes by it on that side.

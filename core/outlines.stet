@@ -45,7 +45,7 @@ const batch_size = 256
 
 pub fn Outlines.new(reserves: [Reserve]) -> Outlines fails TooLarge {
   claim if succeeds { result.given == reserves and result.is_valid() }
-  claim if succeeds { result.answers_rectangles() }
+  claim if succeeds { result.answers_boxes() }
 
   var table = lists.new_table(reserves.size)
   listings = list_all(reserves)
@@ -59,7 +59,7 @@ pub fn Outlines.new(reserves: [Reserve]) -> Outlines fails TooLarge {
   Copied { shapes, rings } = copy_all(plans, reserves, edit vertices)
   outlines = Outlines { shapes, rings, vertices, lists: table, given: proof_only(reserves) }
   proof the_outlines_are_valid(outlines, plans, listings)
-  proof the_outlines_answer_rectangles(outlines, plans, listings)
+  proof the_outlines_answer_boxes(outlines, plans, listings)
   outlines
 }
 

@@ -1,4 +1,4 @@
-// Finds the sections of a list that may reach an area, without reading most of the others.
+// Finds the sections of a list that may reach a target, without reading most of the others.
 //
 // It's a tree of boxes in which a group has a band around it as well, if all of its sections need
 // one.
@@ -70,13 +70,13 @@ fn band_around(group: [Section]) -> Band? {
 
 // Passes over as many sections from a position on as one box or band can rule out, and returns the
 // position after them.
-inline fn SectionTree.skip(self, position: Size, area: Bounds) -> Size {
-  proved require position < @sections.size and area.holds(area.low)
+inline fn SectionTree.skip(self, position: Size, target: Bounds) -> Size {
+  proved require position < @sections.size and target.holds(target.low)
   claim never panics
   claim result >= position
-  claim every i in position..min(result, @sections.size) { @sections[i].misses(area) }
+  claim every i in position..min(result, @sections.size) { @sections[i].misses(target) }
 
-  next = @boxes.skip(position, area)
+  next = @boxes.skip(position, target)
   for level in reverse 0..min(position.trailing_zeros() / 2 + 1, @bands.size) {
     number = position >> (2 * level)
     proof a_box_has_its_positions(position, level)
@@ -84,9 +84,9 @@ inline fn SectionTree.skip(self, position: Size, area: Bounds) -> Size {
     if end <= next { break }
     if number < @bands[level].size
         and @bands[level][number] is some(around)
-        and around.misses(area) {
-      prove every i in position..min(end, @sections.size) { @sections[i].misses(area) } by {
-        a_ring_is_in_its_band(@sections[i].path, around, area)
+        and around.misses(target) {
+      prove every i in position..min(end, @sections.size) { @sections[i].misses(target) } by {
+        a_ring_is_in_its_band(@sections[i].path, around, target)
       }
 
       return end
@@ -96,20 +96,20 @@ inline fn SectionTree.skip(self, position: Size, area: Bounds) -> Size {
   next
 }
 
-// Returns the position of the first section from `start` up to `end` that may reach the area.
-internal fn SectionTree.find(self, start: Size, end: Size, area: Bounds) -> Size? {
-  proved require end <= @sections.size and area.holds(area.low)
+// Returns the position of the first section from `start` up to `end` that may reach the target.
+internal fn SectionTree.find(self, start: Size, end: Size, target: Bounds) -> Size? {
+  proved require end <= @sections.size and target.holds(target.low)
   claim never panics
   claim terminates
   claim if result is some(found) { start <= found < end }
-  claim every i in start..(result else end) { @sections[i].misses(area) }
+  claim every i in start..(result else end) { @sections[i].misses(target) }
 
   var position = start
   while position < end {
-    invariant every i in start..min(position, end) { @sections[i].misses(area) }
+    invariant every i in start..min(position, end) { @sections[i].misses(target) }
     decreases max(end - position, 0)
 
-    next = @skip(position, area)
+    next = @skip(position, target)
     if next == position { return position }
     position = next
   }

@@ -34,11 +34,11 @@ test "a search of any part of the list finds its first box that overlaps" (seed:
     )
   )
   for _ in 0..50 {
-    area = any_box(edit rng)
+    target = any_box(edit rng)
     end = rng.between(0, boxes.size)
     start = rng.between(0, end)
-    first = boxes[start..end].find_where(one => one.overlaps(area))
-    expect tree.find(start, end, area) == first.map(i => start + i)
+    first = boxes[start..end].find_where(one => one.overlaps(target))
+    expect tree.find(start, end, target) == first.map(i => start + i)
   }
 }
 
@@ -50,10 +50,10 @@ test "a search takes a few steps for each level, however 2,000 canals lean" (see
   arrange(edit all, 0)
   tree = SectionTree(all)
   for _ in 0..20 {
-    area = Bounds.of_points([near(edit rng, at(4_500_000, 4_500_000), 4_500_000)])
+    target = Bounds.of_points([near(edit rng, at(4_500_000, 4_500_000), 4_500_000)])
     var position = 0, steps = 0
     while position < all.size {
-      position = max(tree.skip(position, area), position + 1)
+      position = max(tree.skip(position, target), position + 1)
       steps += 1
     }
 

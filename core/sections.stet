@@ -22,18 +22,20 @@ pub type Section {
 
 pub fn Section.needs_band(self) -> Bool { not @path.is_empty() }
 
-pub spec fn Section.misses(self, area: Bounds) -> Bool {
+pub spec fn Section.misses(self, target: Bounds) -> Bool {
   opaque
 
-  not @bounds.overlaps(area) or (@needs_band() and is_clear(@path, area))
+  not @bounds.overlaps(target) or (@needs_band() and is_clear(@path, target))
 }
 
-// Whether a ring needn't be read for any rectangle that the section misses.
+// Whether a ring needn't be read for any target that the section misses.
 pub spec fn Section.stands_for(self, vertices: [Point], ring: Span) -> Bool {
   opaque
 
-  every area: Bounds {
-    if area.holds(area.low) and @misses(area) { relation_to(vertices, ring, area) == :outside }
+  every target: Bounds {
+    if target.holds(target.low) and @misses(target) {
+      relation_to(vertices, ring, target) == :outside
+    }
   }
 }
 
@@ -64,15 +66,15 @@ internal fn Section.new(
 ) -> Section {
   claim result.owner == owner
   claim if is_ring(ring, bounds, vertices) { result.stands_for(vertices, ring) } by {
-    prove every area: Bounds {
-      if area.holds(area.low) and result.misses(area) {
-        relation_to(vertices, ring, area) == :outside
+    prove every target: Bounds {
+      if target.holds(target.low) and result.misses(target) {
+        relation_to(vertices, ring, target) == :outside
       }
     } by {
-      if bounds.overlaps(area) {
-        stretches.a_clear_ring_is_outside(vertices, ring, result.path, area)
+      if bounds.overlaps(target) {
+        stretches.a_clear_ring_is_outside(vertices, ring, result.path, target)
       } else {
-        stretches.a_ring_is_in_its_box(vertices, ring, bounds, area)
+        stretches.a_ring_is_in_its_box(vertices, ring, bounds, target)
       }
     }
   }
@@ -91,12 +93,12 @@ const straightness = 8.0
 // So a ring has at most 32 sections.
 const max_cut_depth = 5
 
-// Returns nearly straight sections, one of which reaches each rectangle that this one does.
+// Returns nearly straight sections, one of which reaches each target that this one does.
 internal fn Section.cut_up(take self, depth: Size = max_cut_depth) -> List<Section> {
   claim not result.is_empty() and every section in result { section.owner == (old self).owner }
-  claim every area: Bounds {
-    if area.holds(area.low) and every section in result { section.misses(area) } {
-      (old self).misses(area)
+  claim every target: Bounds {
+    if target.holds(target.low) and every section in result { section.misses(target) } {
+      (old self).misses(target)
     }
   }
 
@@ -114,16 +116,18 @@ internal fn Section.cut_up(take self, depth: Size = max_cut_depth) -> List<Secti
 fn Section.cut(self, i: Size, j: Size) -> (Section, Section) {
   require i < j < @path.size
   claim result.0.owner == @owner and result.1.owner == @owner
-  claim every area: Bounds {
-    if area.holds(area.low) and result.0.misses(area) and result.1.misses(area) { @misses(area) }
+  claim every target: Bounds {
+    if target.holds(target.low) and result.0.misses(target) and result.1.misses(target) {
+      @misses(target)
+    }
   }
 
   inner = @path[i..j + 1] + [@path[i]]
   outer = @path[..i + 1] + @path[j..]
-  prove every area: Bounds {
-    if is_clear(inner, area) and is_clear(outer, area) { is_clear(@path, area) }
+  prove every target: Bounds {
+    if is_clear(inner, target) and is_clear(outer, target) { is_clear(@path, target) }
   } by {
-    stretches.a_ring_is_in_its_halves(@path, i, j, inner, outer, area)
+    stretches.a_ring_is_in_its_halves(@path, i, j, inner, outer, target)
   }
 
   (Section.of_path(@owner, inner), Section.of_path(@owner, outer))
@@ -132,8 +136,8 @@ fn Section.cut(self, i: Size, j: Size) -> (Section, Section) {
 fn Section.of_path(owner: Size, path: [Point]) -> Section {
   require path.size >= 2, path[0] == path[path.size - 1]
   claim result.owner == owner
-  claim every area: Bounds {
-    if area.holds(area.low) and result.misses(area) { is_clear(path, area) }
+  claim every target: Bounds {
+    if target.holds(target.low) and result.misses(target) { is_clear(path, target) }
   }
 
   Section(owner, path, Span { count: u32(path.size) }, Bounds.of_points(path), needs_band: true)

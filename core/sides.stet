@@ -1,4 +1,4 @@
-// Tests up to 63 edges against a rectangle at once, with a bit for each.
+// Tests up to 63 edges against a box at once, with a bit for each.
 //
 // A *row* is 64 vertices. In a mask of vertices, bit i is for vertex i, and in a mask of edges it's
 // for the edge from vertex i to the next.
@@ -10,18 +10,18 @@ pub const row_size = 64
 // A position in a row.
 pub type Slot = Int where 0 <= it < row_size
 
-// The vertices of a row that are beyond each side of a rectangle.
+// The vertices of a row that are beyond each side of a box.
 pub data Sides { west: u64 = 0, east: u64 = 0, south: u64 = 0, north: u64 = 0 }
 
 pub inline fn Sides.inside(self) -> u64 { ~(@west | @east | @south | @north) }
 
-// The edges that are wholly beyond one side, and so miss the rectangle.
+// The edges that are wholly beyond one side, and so miss the box.
 pub inline fn Sides.beyond(self) -> u64 {
   both_ends(@west) | both_ends(@east) | both_ends(@south) | both_ends(@north)
 }
 
-// The edges that pass under the rectangle's southwest corner. Of the edges that are `beyond` the
-// rectangle, these are the ones that flip the count of a point in it (see runs.stet).
+// The edges that pass under the box's southwest corner. Of the edges that are `beyond` the
+// box, these are the ones that flip the count of a point in it (see runs.stet).
 pub inline fn Sides.passing_under(self) -> u64 { both_ends(@south) & (@west ^ (@west >> 1)) }
 
 // What `beyond` and `passing_under` say of one edge.

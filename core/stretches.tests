@@ -72,6 +72,6 @@ test "long slanting edges beside a rectangle aren't read, though it's in the box
     if i % band_edges != 0 { vertices[i] = at(7_000_000, 50) }
   }
 
-  area = rectangle(7_000_000, 49, 7_000_001, 51).bounds()
-  expect stretches.relation(vertices, Span(0, vertices.size), area) == :outside
+  target = rectangle(7_000_000, 49, 7_000_001, 51).bounds()
+  expect stretches.relation(vertices, Span(0, vertices.size), target) == :outside
 }

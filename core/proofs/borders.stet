@@ -28,13 +28,13 @@ proof fn a_border_is_its_shape(
   border: Border,
   shape: Shape,
   outlines: Outlines,
-  area: Bounds,
+  target: Bounds,
   reserve: u32,
 ) {
   require border.is_of(shape, outlines, all.hole_tree.sections), all.have_holes_of(outlines)
-  claim outlines.relation(shape, area, reserve)
+  claim outlines.relation(shape, target, reserve)
     == if owns(outlines.lists, border.reserves, reserve) {
-      all.exact_relation(outlines.vertices, border, area)
+      all.exact_relation(outlines.vertices, border, target)
     } else {
       :outside
     }
@@ -49,9 +49,7 @@ proof fn a_border_is_its_shape(
 proof fn the_borders_are_exact(all: Borders, outlines: Outlines) {
   spec (vertices, table) = (outlines.vertices, outlines.lists)
 
-  require outlines.answers_rectangles(),
-    all.stretches.are_around(vertices),
-    all.have_holes_of(outlines)
+  require outlines.answers_boxes(), all.stretches.are_around(vertices), all.have_holes_of(outlines)
   require all.border_tree.sections.size == all.borders.size
   require every i, border in all.borders {
     all.border_tree.sections[i].stands_for(vertices, border.outline)
@@ -76,42 +74,42 @@ proof fn the_borders_are_exact(all: Borders, outlines: Outlines) {
     a_border_has_its_rings(all, border, shape, outlines)
   }
 
-  prove every area: Bounds {
+  prove every target: Bounds {
     every reserve: u32 {
-      all.verdict(all.borders.size, vertices, table, area, reserve)
-        == outlines.rectangle_verdict(area, reserve)
+      all.verdict(all.borders.size, vertices, table, target, reserve)
+        == outlines.box_verdict(target, reserve)
     }
   } by {
     prove every border in all.borders {
       every shape in outlines.shapes {
         if border.is_of(shape, outlines, all.hole_tree.sections) {
-          outlines.relation(shape, area, reserve)
+          outlines.relation(shape, target, reserve)
             == if owns(table, border.reserves, reserve) {
-              all.exact_relation(vertices, border, area)
+              all.exact_relation(vertices, border, target)
             } else {
               :outside
             }
         }
       }
     } by {
-      a_border_is_its_shape(all, border, shape, outlines, area, reserve)
+      a_border_is_its_shape(all, border, shape, outlines, target, reserve)
     }
   }
 }
 
-proof fn the_corner_will_do(all: Borders, vertices: [Point], area: Bounds) {
-  spec corner = Bounds { low: area.low, high: area.low }
+proof fn the_corner_will_do(all: Borders, vertices: [Point], target: Bounds) {
+  spec corner = Bounds { low: target.low, high: target.low }
 
-  require area.holds(area.low)
+  require target.holds(target.low)
 
   claim every section in all.hole_tree.sections {
-    if section.misses(area) { section.misses(corner) }
+    if section.misses(target) { section.misses(corner) }
   } by {
-    stretches.a_corner_is_clear_too(section.path, area)
+    stretches.a_corner_is_clear_too(section.path, target)
   }
 
   claim every hole in all.holes {
-    if relation_to(vertices, hole, area) == :within {
+    if relation_to(vertices, hole, target) == :within {
       relation_to(vertices, hole, corner) != :outside
     }
   }

@@ -8,7 +8,7 @@ pub proof fn the_verdicts_agree(
   point: Point,
   reserve: u32,
 ) {
-  spec for_rectangle = whole_verdict(reserves, rectangle, reserve)
+  spec for_rectangle = rectangle_verdict(reserves, rectangle, reserve)
   spec for_point = verdict(reserves, point, reserve)
 
   require rectangle.holds(point)
@@ -24,52 +24,52 @@ pub proof fn the_verdicts_agree(
   }
 }
 
-proof fn a_box_agrees(reserves: [Reserve], area: Bounds, point: Point, reserve: u32) {
-  spec for_area = rectangle_verdict(reserves, area, reserve)
+proof fn a_box_agrees(reserves: [Reserve], box: Bounds, point: Point, reserve: u32) {
+  spec for_box = box_verdict(reserves, box, reserve)
   spec for_point = verdict(reserves, point, reserve)
 
-  require area.holds(point)
+  require box.holds(point)
 
-  claim if for_point.is_found { for_area.is_found }
-  claim for_area.is_flagged or for_point == for_area
+  claim if for_point.is_found { for_box.is_found }
+  claim for_box.is_flagged or for_point == for_box
 
   if reserve < reserves.size {
-    prove every polygon in reserves[reserve].polygons { agrees(polygon, area, point) } by {
-      a_polygon_agrees(polygon, area, point)
+    prove every polygon in reserves[reserve].polygons { agrees(polygon, box, point) } by {
+      a_polygon_agrees(polygon, box, point)
     }
   }
 }
 
-spec fn agrees(polygon: Polygon, area: Bounds, point: Point) -> Bool {
-  if is_touched(polygon, area) {
-    counts(polygon, area) or not holds(polygon, point)
+spec fn agrees(polygon: Polygon, box: Bounds, point: Point) -> Bool {
+  if is_touched(polygon, box) {
+    counts(polygon, box) or not holds(polygon, point)
   } else {
-    counts(polygon, area) == holds(polygon, point) and not borders(polygon, point)
+    counts(polygon, box) == holds(polygon, point) and not borders(polygon, point)
   }
 }
 
-proof fn a_polygon_agrees(polygon: Polygon, area: Bounds, point: Point) {
-  require area.holds(point)
-  claim agrees(polygon, area, point)
+proof fn a_polygon_agrees(polygon: Polygon, box: Bounds, point: Point) {
+  require box.holds(point)
+  claim agrees(polygon, box, point)
 
-  a_ring_is_met_or_missed(polygon.outline, area, point)
-  prove every hole in polygon.holes { meets(hole, area) or is_like_corner(hole, area, point) }
+  a_ring_is_met_or_missed(polygon.outline, box, point)
+  prove every hole in polygon.holes { meets(hole, box) or is_like_corner(hole, box, point) }
 }
 
-spec fn is_like_corner(ring: [Point], area: Bounds, point: Point) -> Bool {
-  not touches(ring, point) and encloses(ring, point) == encloses(ring, area.low)
+spec fn is_like_corner(ring: [Point], box: Bounds, point: Point) -> Bool {
+  not touches(ring, point) and encloses(ring, point) == encloses(ring, box.low)
 }
 
-proof fn a_ring_is_met_or_missed(ring: [Point], area: Bounds, point: Point) {
-  require area.holds(point)
-  claim meets(ring, area) or is_like_corner(ring, area, point)
+proof fn a_ring_is_met_or_missed(ring: [Point], box: Bounds, point: Point) {
+  require box.holds(point)
+  claim meets(ring, box) or is_like_corner(ring, box, point)
 
-  if not meets(ring, area) and not ring.is_empty() {
+  if not meets(ring, box) and not ring.is_empty() {
     prove every i in 0..ring.size { not is_on_edge(ring[i], after(ring, i), point) } by {
-      laws.only_the_ends_matter(area, ring[i], after(ring, i), point)
+      laws.only_the_ends_matter(box, ring[i], after(ring, i), point)
     }
 
-    the_counts_differ_by_the_ends(ring, area, point, ring.size)
+    the_counts_differ_by_the_ends(ring, box, point, ring.size)
   }
 }
 
@@ -79,26 +79,25 @@ spec fn is_crossed_oddly(ring: [Point], count: Int, point: Point) -> Bool {
   range_list(0, count).count(i => crosses_ray(ring[i], after(ring, i), point)) % 2 == 1
 }
 
-proof fn the_counts_differ_by_the_ends(ring: [Point], area: Bounds, point: Point, count: Int) {
-  require area.holds(point), not meets(ring, area), 0 < count <= ring.size
+proof fn the_counts_differ_by_the_ends(ring: [Point], box: Bounds, point: Point, count: Int) {
+  require box.holds(point), not meets(ring, box), 0 < count <= ring.size
   decreases count
-  claim (is_crossed_oddly(ring, count, point) != is_crossed_oddly(ring, count, area.low))
-    == (is_between_rays(area, point, ring[0])
-      != is_between_rays(area, point, after(ring, count - 1)))
+  claim (is_crossed_oddly(ring, count, point) != is_crossed_oddly(ring, count, box.low))
+    == (is_between_rays(box, point, ring[0]) != is_between_rays(box, point, after(ring, count - 1)))
 
-  laws.only_the_ends_matter(area, ring[count - 1], after(ring, count - 1), point)
-  if count > 1 { the_counts_differ_by_the_ends(ring, area, point, count - 1) }
+  laws.only_the_ends_matter(box, ring[count - 1], after(ring, count - 1), point)
+  if count > 1 { the_counts_differ_by_the_ends(ring, box, point, count - 1) }
 }
 
 pub proof fn a_single_point_has_one_verdict(reserves: [Reserve], point: Point, reserve: u32) {
-  spec area = Bounds { low: point, high: point }
+  spec box = Bounds { low: point, high: point }
 
-  claim rectangle_verdict(reserves, area, reserve) == verdict(reserves, point, reserve)
+  claim box_verdict(reserves, box, reserve) == verdict(reserves, point, reserve)
 
   if reserve < reserves.size {
     prove every polygon in reserves[reserve].polygons {
-      counts(polygon, area) == holds(polygon, point)
-        and is_touched(polygon, area) == borders(polygon, point)
+      counts(polygon, box) == holds(polygon, point)
+        and is_touched(polygon, box) == borders(polygon, point)
     }
   }
 }

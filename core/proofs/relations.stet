@@ -1,47 +1,41 @@
-// Why the shapes give a rectangle the answer that the polygons they were copied from do.
+// Why the shapes give a box the answer that the polygons they were copied from do.
 
 part of outlines
 
-spec fn exact_relation(ring: [Point], area: Bounds) -> Relation {
+spec fn exact_relation(ring: [Point], box: Bounds) -> Relation {
   opaque
 
-  if exact.meets(ring, area) { return :touching }
-  if exact.encloses(ring, area.low) { :within } else { :outside }
+  if exact.meets(ring, box) { return :touching }
+  if exact.encloses(ring, box.low) { :within } else { :outside }
 }
 
-proof fn a_closed_path_has_its_relation(
-  vertices: [Point],
-  span: Span,
-  ring: [Point],
-  area: Bounds,
-) {
+proof fn a_closed_path_has_its_relation(vertices: [Point], span: Span, ring: [Point], box: Bounds) {
   require not ring.is_empty(),
     has_at(vertices, closed(ring), span.start),
     span.count == closed(ring).size
-  claim relation_to(vertices, span, area) == exact_relation(ring, area)
+  claim relation_to(vertices, span, box) == exact_relation(ring, box)
 
-  a_closed_path_is_its_ring(vertices, span.start, ring, area.low)
+  a_closed_path_is_its_ring(vertices, span.start, ring, box.low)
   prove every i in 0..span.count - 1 {
-    edge_meets(vertices, span.start + i, area) == area.meets(ring[i], exact.after(ring, i))
+    edge_meets(vertices, span.start + i, box) == box.meets(ring[i], exact.after(ring, i))
   }
 
-  prove path_meets(vertices, span.start, span.start + span.count - 1, area)
-    == exact.meets(ring, area)
+  prove path_meets(vertices, span.start, span.start + span.count - 1, box) == exact.meets(ring, box)
 }
 
 // What a polygon's rings say together.
-spec fn polygon_relation(polygon: Polygon, area: Bounds) -> Relation {
+spec fn polygon_relation(polygon: Polygon, box: Bounds) -> Relation {
   opaque
 
-  if not exact.counts(polygon, area) { return :outside }
-  if exact.is_touched(polygon, area) { :touching } else { :within }
+  if not exact.counts(polygon, box) { return :outside }
+  if exact.is_touched(polygon, box) { :touching } else { :within }
 }
 
 proof fn a_copy_has_its_relation(
   outlines: Outlines,
   shape: Shape,
   plan: Plan,
-  area: Bounds,
+  box: Bounds,
   reserve: u32,
 ) {
   spec polygon = plan.listing.given(outlines.given)
@@ -49,38 +43,38 @@ proof fn a_copy_has_its_relation(
   require plan.is_right(outlines.given), plan.is_in(outlines.lists)
   require outlines.window().has_copy(shape, plan, outlines.given)
 
-  claim outlines.relation(shape, area, reserve)
-    == if lists.names(plan.owners, reserve) { polygon_relation(polygon, area) } else { :outside }
+  claim outlines.relation(shape, box, reserve)
+    == if lists.names(plan.owners, reserve) { polygon_relation(polygon, box) } else { :outside }
 
   rings = all_rings(polygon)
   the_rings_are_the_polygons(polygon, polygon.holes.size + 1)
   prove every number in 0..rings.size {
-    relation_to(outlines.vertices, outlines.ring(shape, number), area)
-      == exact_relation(rings[number], area)
+    relation_to(outlines.vertices, outlines.ring(shape, number), box)
+      == exact_relation(rings[number], box)
   } by {
     a_closed_path_has_its_relation(
       outlines.vertices,
       outlines.ring(shape, number),
       rings[number],
-      area,
+      box,
     )
   }
 
-  prove relation_to(outlines.vertices, outlines.ring(shape, 0), area)
-    == exact_relation(polygon.outline, area)
-  prove outlines.has_hole(shape, area, :within)
-    == any hole in polygon.holes { exact_relation(hole, area) == :within }
-  prove outlines.has_hole(shape, area, :touching)
-    == any hole in polygon.holes { exact_relation(hole, area) == :touching }
-  the_rings_decide(polygon, area)
+  prove relation_to(outlines.vertices, outlines.ring(shape, 0), box)
+    == exact_relation(polygon.outline, box)
+  prove outlines.has_hole(shape, box, :within)
+    == any hole in polygon.holes { exact_relation(hole, box) == :within }
+  prove outlines.has_hole(shape, box, :touching)
+    == any hole in polygon.holes { exact_relation(hole, box) == :touching }
+  the_rings_decide(polygon, box)
 }
 
-proof fn the_rings_decide(polygon: Polygon, area: Bounds) {
-  spec outline = exact_relation(polygon.outline, area)
-  spec is_in_hole = any hole in polygon.holes { exact_relation(hole, area) == :within }
-  spec touches_hole = any hole in polygon.holes { exact_relation(hole, area) == :touching }
+proof fn the_rings_decide(polygon: Polygon, box: Bounds) {
+  spec outline = exact_relation(polygon.outline, box)
+  spec is_in_hole = any hole in polygon.holes { exact_relation(hole, box) == :within }
+  spec touches_hole = any hole in polygon.holes { exact_relation(hole, box) == :touching }
 
-  claim polygon_relation(polygon, area)
+  claim polygon_relation(polygon, box)
     == if outline == :outside or is_in_hole {
       :outside
     } else if touches_hole {
@@ -90,7 +84,7 @@ proof fn the_rings_decide(polygon: Polygon, area: Bounds) {
     }
 }
 
-proof fn the_outlines_answer_rectangles(outlines: Outlines, plans: [Plan], listings: [Listing]) {
+proof fn the_outlines_answer_boxes(outlines: Outlines, plans: [Plan], listings: [Listing]) {
   spec reserves = outlines.given
 
   require outlines.shapes.size == plans.size, are_listed(listings, reserves, 0, reserves.size)
@@ -104,22 +98,22 @@ proof fn the_outlines_answer_rectangles(outlines: Outlines, plans: [Plan], listi
     any plan in plans { plan.serves(listing, reserves) }
   }
 
-  claim outlines.answers_rectangles()
+  claim outlines.answers_boxes()
 
-  prove every area: Bounds {
+  prove every box: Bounds {
     every reserve: u32 {
-      outlines.rectangle_verdict(area, reserve) == exact.rectangle_verdict(reserves, area, reserve)
+      outlines.box_verdict(box, reserve) == exact.box_verdict(reserves, box, reserve)
     }
   } by {
     prove every i, plan in plans {
-      outlines.relation(outlines.shapes[i], area, reserve)
+      outlines.relation(outlines.shapes[i], box, reserve)
         == if lists.names(plan.owners, reserve) {
-          polygon_relation(plan.listing.given(reserves), area)
+          polygon_relation(plan.listing.given(reserves), box)
         } else {
           :outside
         }
     } by {
-      a_copy_has_its_relation(outlines, outlines.shapes[i], plan, area, reserve)
+      a_copy_has_its_relation(outlines, outlines.shapes[i], plan, box, reserve)
     }
 
     the_plans_have_the_polygons(plans, listings, reserves, reserve)

@@ -2,23 +2,23 @@
 
 part of stretches
 
-// Whether every edge between any two of the vertices from `first` to `last` would pass an area on
+// Whether every edge between any two of the vertices from `first` to `last` would pass a target on
 // the same side.
-spec fn is_apart(vertices: [Point], first: Int, last: Int, area: Bounds) -> Bool {
-  is_to_one_side(vertices, first, last, area, true)
-    or is_to_one_side(vertices, first, last, area, false)
+spec fn is_apart(vertices: [Point], first: Int, last: Int, target: Bounds) -> Bool {
+  is_to_one_side(vertices, first, last, target, true)
+    or is_to_one_side(vertices, first, last, target, false)
 }
 
 spec fn is_to_one_side(
   vertices: [Point],
   first: Int,
   last: Int,
-  area: Bounds,
+  target: Bounds,
   is_west: Bool,
 ) -> Bool {
   every i, a in vertices {
     every j, b in vertices {
-      if first <= i <= j <= last { passes_by(area, a, b, is_west) }
+      if first <= i <= j <= last { passes_by(target, a, b, is_west) }
     }
   }
 }
@@ -28,38 +28,38 @@ proof fn a_boxed_path_is_apart(
   first: Int,
   last: Int,
   box: Bounds,
-  area: Bounds,
+  target: Bounds,
 ) {
-  require area.holds(area.low), not box.overlaps(area)
+  require target.holds(target.low), not box.overlaps(target)
   require every at, vertex in vertices {
     if first <= at <= last { box.holds(vertex) }
   }
 
-  claim is_apart(vertices, first, last, area)
+  claim is_apart(vertices, first, last, target)
 
   prove every i, a in vertices {
     every j, b in vertices {
-      if first <= i <= j <= last { passes_by(area, a, b, box.high.x < area.low.x) }
+      if first <= i <= j <= last { passes_by(target, a, b, box.high.x < target.low.x) }
     }
   } by {
     // One of the box's sides is the line between them.
-    laws.a_box_keeps_an_edge_apart(box, area, a, b)
+    laws.a_box_keeps_an_edge_apart(box, target, a, b)
   }
 }
 
-proof fn a_banded_path_is_apart(vertices: [Point], number: Size, around: Band, area: Bounds) {
+proof fn a_banded_path_is_apart(vertices: [Point], number: Size, around: Band, target: Bounds) {
   spec (first, last) = (number * band_edges, (number + 1) * band_edges)
 
-  require area.holds(area.low), around.misses(area), is_band_around(around, vertices, number)
+  require target.holds(target.low), around.misses(target), is_band_around(around, vertices, number)
 
-  claim is_apart(vertices, first, last, area)
+  claim is_apart(vertices, first, last, target)
 
   prove every i, a in vertices {
     every j, b in vertices {
-      if first <= i <= j <= last { passes_by(area, a, b, around.is_west_of(area)) }
+      if first <= i <= j <= last { passes_by(target, a, b, around.is_west_of(target)) }
     }
   } by {
-    band.a_band_keeps_an_edge_apart(around, area, a, b)
+    band.a_band_keeps_an_edge_apart(around, target, a, b)
   }
 }
 
@@ -68,32 +68,32 @@ proof fn skipped_stretches_are_apart(
   vertices: [Point],
   start: Size,
   end: Size,
-  area: Bounds,
+  target: Bounds,
 ) {
   spec (first, last) = (start * stretch_edges, end * stretch_edges)
   spec are_boxed = any box: Bounds {
-    not box.overlaps(area) and all.boxes.are_within(start, end, box)
+    not box.overlaps(target) and all.boxes.are_within(start, end, box)
   }
 
   spec number = start / band_stretches
 
-  require all.are_around(vertices), area.holds(area.low), start < end
+  require all.are_around(vertices), target.holds(target.low), start < end
   require are_boxed
     or (start % band_stretches == 0
       and end == start + band_stretches
       and number < all.bands.size
-      and all.bands[number].misses(area))
+      and all.bands[number].misses(target))
 
-  claim is_apart(vertices, first, last, area)
+  claim is_apart(vertices, first, last, target)
 
   unfold all.are_around(vertices)
   if not are_boxed {
-    a_banded_path_is_apart(vertices, number, all.bands[number], area)
+    a_banded_path_is_apart(vertices, number, all.bands[number], target)
   }
 
   prove every box: Bounds {
-    if not box.overlaps(area) and all.boxes.are_within(start, end, box) {
-      is_apart(vertices, first, last, area)
+    if not box.overlaps(target) and all.boxes.are_within(start, end, box) {
+      is_apart(vertices, first, last, target)
     }
   } by {
     prove every at, vertex in vertices {
@@ -104,7 +104,7 @@ proof fn skipped_stretches_are_apart(
     }
 
     // A box around the stretches' boxes is around their whole path.
-    a_boxed_path_is_apart(vertices, first, last, box, area)
+    a_boxed_path_is_apart(vertices, first, last, box, target)
   }
 }
 
@@ -113,67 +113,69 @@ proof fn a_path_apart_is_like_one_edge(
   start: Size,
   first: Size,
   last: Size,
-  area: Bounds,
+  target: Bounds,
 ) {
-  require start <= first <= last < vertices.size, is_apart(vertices, first, last, area)
+  require start <= first <= last < vertices.size, is_apart(vertices, first, last, target)
   decreases last
-  claim not path_meets(vertices, first, last, area)
-  claim count_path(vertices, start, last, area.low).is_odd
-    == (count_path(vertices, start, first, area.low).is_odd
-      != crosses_ray(vertices[first], vertices[last], area.low))
+  claim not path_meets(vertices, first, last, target)
+  claim count_path(vertices, start, last, target.low).is_odd
+    == (count_path(vertices, start, first, target.low).is_odd
+      != crosses_ray(vertices[first], vertices[last], target.low))
 
   if last > first {
-    a_path_apart_is_like_one_edge(vertices, start, first, last - 1, area)
-    is_west = is_to_one_side(vertices, first, last, area, true)
+    a_path_apart_is_like_one_edge(vertices, start, first, last - 1, target)
+    is_west = is_to_one_side(vertices, first, last, target, true)
     (a, b, c) = (vertices[first], vertices[last - 1], vertices[last])
-    prove passes_by(area, a, b, is_west)
-      and passes_by(area, b, c, is_west)
-      and passes_by(area, a, c, is_west)
+    prove passes_by(target, a, b, is_west)
+      and passes_by(target, b, c, is_west)
+      and passes_by(target, a, c, is_west)
   }
 }
 
-pub proof fn a_ring_is_in_its_box(vertices: [Point], ring: Span, box: Bounds, area: Bounds) {
-  require is_ring(ring, box, vertices), area.holds(area.low), not box.overlaps(area)
-  claim relation_to(vertices, ring, area) == :outside
+pub proof fn a_ring_is_in_its_box(vertices: [Point], ring: Span, box: Bounds, target: Bounds) {
+  require is_ring(ring, box, vertices), target.holds(target.low), not box.overlaps(target)
+  claim relation_to(vertices, ring, target) == :outside
 
   last = ring.start + ring.count - 1
-  a_boxed_path_is_apart(vertices, ring.start, last, box, area)
-  a_path_apart_is_like_one_edge(vertices, ring.start, ring.start, last, area)
+  a_boxed_path_is_apart(vertices, ring.start, last, box, target)
+  a_path_apart_is_like_one_edge(vertices, ring.start, ring.start, last, target)
 }
 
-pub proof fn a_ring_is_in_its_band(path: [Point], around: Band, area: Bounds) {
+pub proof fn a_ring_is_in_its_band(path: [Point], around: Band, target: Bounds) {
   require not path.is_empty(), path[0] == path[path.size - 1]
-  require area.holds(area.low), around.misses(area), every vertex in path { around.holds(vertex) }
-  claim is_clear(path, area)
+  require target.holds(target.low),
+    around.misses(target),
+    every vertex in path { around.holds(vertex) }
+  claim is_clear(path, target)
 
   prove every a in path {
-    every b in path { passes_by(area, a, b, around.is_west_of(area)) }
+    every b in path { passes_by(target, a, b, around.is_west_of(target)) }
   } by {
-    band.a_band_keeps_an_edge_apart(around, area, a, b)
+    band.a_band_keeps_an_edge_apart(around, target, a, b)
   }
 
-  a_path_apart_is_like_one_edge(path, 0, 0, path.size - 1, area)
+  a_path_apart_is_like_one_edge(path, 0, 0, path.size - 1, target)
 }
 
-pub proof fn a_clear_ring_is_outside(vertices: [Point], ring: Span, path: [Point], area: Bounds) {
+pub proof fn a_clear_ring_is_outside(vertices: [Point], ring: Span, path: [Point], target: Bounds) {
   require path.size == ring.count, ring.count > 0, has_at(vertices, path, ring.start)
-  claim is_clear(path, area) == (relation_to(vertices, ring, area) == :outside)
+  claim is_clear(path, target) == (relation_to(vertices, ring, target) == :outside)
 
-  a_copy_counts_the_same(vertices, ring.start, path, 0, path.size - 1, area)
-  a_count_has_two_parts(vertices, ring.start, ring.start + ring.count - 1, area.low)
+  a_copy_counts_the_same(vertices, ring.start, path, 0, path.size - 1, target)
+  a_count_has_two_parts(vertices, ring.start, ring.start + ring.count - 1, target.low)
 }
 
-pub proof fn a_corner_is_clear_too(path: [Point], area: Bounds) {
-  spec corner = Bounds { low: area.low, high: area.low }
+pub proof fn a_corner_is_clear_too(path: [Point], target: Bounds) {
+  spec corner = Bounds { low: target.low, high: target.low }
 
-  require area.holds(area.low)
+  require target.holds(target.low)
 
-  claim if is_clear(path, area) { is_clear(path, corner) }
+  claim if is_clear(path, target) { is_clear(path, corner) }
 
   prove every at in 0..path.size - 1 {
-    if not edge_meets(path, at, area) { not edge_meets(path, at, corner) }
+    if not edge_meets(path, at, target) { not edge_meets(path, at, corner) }
   } by {
-    laws.only_the_ends_matter(area, path[at], path[at + 1], area.low)
+    laws.only_the_ends_matter(target, path[at], path[at + 1], target.low)
   }
 }
 
@@ -184,21 +186,21 @@ pub proof fn a_ring_is_in_its_halves(
   j: Size,
   inner: [Point],
   outer: [Point],
-  area: Bounds,
+  target: Bounds,
 ) {
   require i < j < path.size
   require inner == path[i..j + 1] + [path[i]], outer == path[..i + 1] + path[j..]
-  require is_clear(inner, area), is_clear(outer, area)
-  claim is_clear(path, area)
+  require is_clear(inner, target), is_clear(outer, target)
+  claim is_clear(path, target)
 
-  a_copy_counts_the_same(path, 0, outer, 0, i, area)
-  a_copy_counts_the_same(path, i, inner, 0, j - i, area)
-  a_copy_counts_the_same(path, j, outer, i + 1, path.size - 1 - j, area)
-  prove crosses_ray(path[i], path[j], area.low) == crosses_ray(path[j], path[i], area.low)
-  prove is_odd_up_to(outer, i + 1, area.low)
-    == (is_odd_up_to(outer, i, area.low) != crosses_ray(path[i], path[j], area.low))
-  prove is_odd_up_to(inner, j - i + 1, area.low)
-    == (is_odd_up_to(inner, j - i, area.low) != crosses_ray(path[j], path[i], area.low))
+  a_copy_counts_the_same(path, 0, outer, 0, i, target)
+  a_copy_counts_the_same(path, i, inner, 0, j - i, target)
+  a_copy_counts_the_same(path, j, outer, i + 1, path.size - 1 - j, target)
+  prove crosses_ray(path[i], path[j], target.low) == crosses_ray(path[j], path[i], target.low)
+  prove is_odd_up_to(outer, i + 1, target.low)
+    == (is_odd_up_to(outer, i, target.low) != crosses_ray(path[i], path[j], target.low))
+  prove is_odd_up_to(inner, j - i + 1, target.low)
+    == (is_odd_up_to(inner, j - i, target.low) != crosses_ray(path[j], path[i], target.low))
 }
 
 spec fn is_odd_up_to(path: [Point], last: Int, point: Point) -> Bool {
@@ -215,16 +217,23 @@ proof fn a_count_has_two_parts(path: [Point], first: Int, last: Int, point: Poin
 }
 
 // Two paths have `count` edges in common, from the positions i and j.
-proof fn a_copy_counts_the_same(a: [Point], i: Int, b: [Point], j: Int, count: Int, area: Bounds) {
+proof fn a_copy_counts_the_same(
+  a: [Point],
+  i: Int,
+  b: [Point],
+  j: Int,
+  count: Int,
+  target: Bounds,
+) {
   require 0 <= i <= i + count < a.size, 0 <= j <= j + count < b.size
   require every k in 0..count + 1 { a[i + k] == b[j + k] }
   decreases count
-  claim path_meets(a, i, i + count, area) == path_meets(b, j, j + count, area)
-  claim (is_odd_up_to(a, i, area.low) != is_odd_up_to(a, i + count, area.low))
-    == (is_odd_up_to(b, j, area.low) != is_odd_up_to(b, j + count, area.low))
+  claim path_meets(a, i, i + count, target) == path_meets(b, j, j + count, target)
+  claim (is_odd_up_to(a, i, target.low) != is_odd_up_to(a, i + count, target.low))
+    == (is_odd_up_to(b, j, target.low) != is_odd_up_to(b, j + count, target.low))
 
   if count > 0 {
-    a_copy_counts_the_same(a, i, b, j, count - 1, area)
-    prove edge_meets(a, i + count - 1, area) == edge_meets(b, j + count - 1, area)
+    a_copy_counts_the_same(a, i, b, j, count - 1, target)
+    prove edge_meets(a, i + count - 1, target) == edge_meets(b, j + count - 1, target)
   }
 }

@@ -2,14 +2,14 @@
 
 part of borders
 
-// Whether reading every ring of every border gives the exact answer for each rectangle.
+// Whether reading every ring of every border gives the exact answer for each target.
 pub spec fn Borders.are_exact(self, vertices: [Point], table: [Match], given: [Reserve]) -> Bool {
   opaque
 
-  @are_sound(vertices, table) and every area: Bounds {
+  @are_sound(vertices, table) and every target: Bounds {
     every reserve: u32 {
-      @verdict(@borders.size, vertices, table, area, reserve)
-        == exact.rectangle_verdict(given, area, reserve)
+      @verdict(@borders.size, vertices, table, target, reserve)
+        == exact.box_verdict(given, target, reserve)
     }
   }
 }
@@ -34,16 +34,16 @@ spec fn Borders.has_rings(self, border: Border, vertices: [Point]) -> Bool {
     }
 }
 
-// Whether a search of some holes comes to this ring, for any rectangle that isn't outside it.
+// Whether a search of some holes comes to this ring, for any target that isn't outside it.
 spec fn Borders.can_find(self, holes: Span, vertices: [Point], ring: Span) -> Bool {
   opaque
 
-  every area: Bounds {
-    if area.holds(area.low) and relation_to(vertices, ring, area) != :outside {
+  every target: Bounds {
+    if target.holds(target.low) and relation_to(vertices, ring, target) != :outside {
       any i, section in @hole_tree.sections {
         holes.start <= i < holes.start + holes.count
           and @holes.get(i) == ring
-          and not section.misses(area)
+          and not section.misses(target)
       }
     }
   }
@@ -59,59 +59,64 @@ pub spec fn Borders.verdict(
   count: Int,
   vertices: [Point],
   table: [Match],
-  area: Bounds,
+  target: Bounds,
   reserve: u32,
 ) -> Verdict {
   Verdict {
     is_found: any i, border in @borders {
       i < count
         and owns(table, border.reserves, reserve)
-        and @exact_relation(vertices, border, area) != :outside
+        and @exact_relation(vertices, border, target) != :outside
     },
     is_flagged: any i, border in @borders {
       i < count
         and owns(table, border.reserves, reserve)
-        and @exact_relation(vertices, border, area) == :touching
+        and @exact_relation(vertices, border, target) == :touching
     },
   }
 }
 
-spec fn Borders.exact_relation(self, vertices: [Point], border: Border, area: Bounds) -> Relation {
+spec fn Borders.exact_relation(
+  self,
+  vertices: [Point],
+  border: Border,
+  target: Bounds,
+) -> Relation {
   opaque
 
   (start, end) = (border.holes.start, border.holes.start + border.holes.count)
-  outline = relation_to(vertices, border.outline, area)
-  if outline == :outside or @has_hole(start, end, vertices, area, :within) { return :outside }
-  if @has_hole(start, end, vertices, area, :touching) { :touching } else { outline }
+  outline = relation_to(vertices, border.outline, target)
+  if outline == :outside or @has_hole(start, end, vertices, target, :within) { return :outside }
+  if @has_hole(start, end, vertices, target, :touching) { :touching } else { outline }
 }
 
-// Whether a rectangle has this relation to any of the holes from `start` up to `end`.
+// Whether a target has this relation to any of the holes from `start` up to `end`.
 spec fn Borders.has_hole(
   self,
   start: Int,
   end: Int,
   vertices: [Point],
-  area: Bounds,
+  target: Bounds,
   relation: Relation,
 ) -> Bool {
   any i, hole in @holes {
-    start <= i < end and relation_to(vertices, hole, area) == relation
+    start <= i < end and relation_to(vertices, hole, target) == relation
   }
 }
 
-// Whether a rectangle has this relation to none of those that a search for `searched` comes to.
+// Whether a target has this relation to none of those that a search for `searched` comes to.
 spec fn Borders.finds_none(
   self,
   start: Int,
   end: Int,
   vertices: [Point],
-  area: Bounds,
+  target: Bounds,
   relation: Relation,
   searched: Bounds,
 ) -> Bool {
   every i, section in @hole_tree.sections {
     if start <= i < min(end, @holes.size) {
-      section.misses(searched) or relation_to(vertices, @holes[i], area) != relation
+      section.misses(searched) or relation_to(vertices, @holes[i], target) != relation
     }
   }
 }
@@ -141,10 +146,10 @@ spec fn has_sections(holes: [Section], owner: Int, outlines: Outlines) -> Bool {
 
   0 <= owner < outlines.rings.size
     and (any hole in holes { hole.owner == owner })
-    and every area: Bounds {
-      if area.holds(area.low)
-          and relation_to(outlines.vertices, outlines.rings[owner], area) != :outside {
-        any hole in holes { hole.owner == owner and not hole.misses(area) }
+    and every target: Bounds {
+      if target.holds(target.low)
+          and relation_to(outlines.vertices, outlines.rings[owner], target) != :outside {
+        any hole in holes { hole.owner == owner and not hole.misses(target) }
       }
     }
 }

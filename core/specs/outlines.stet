@@ -104,40 +104,40 @@ pub spec fn Outlines.verdict(self, shapes: [Shape], point: Point, reserve: u32) 
   }
 }
 
-// Whether the shapes give the exact answer for each rectangle too.
-pub spec fn Outlines.answers_rectangles(self) -> Bool {
+// Whether the shapes give the exact answer for each box too.
+pub spec fn Outlines.answers_boxes(self) -> Bool {
   opaque
 
-  every area: Bounds {
+  every box: Bounds {
     every reserve: u32 {
-      @rectangle_verdict(area, reserve) == exact.rectangle_verdict(@given, area, reserve)
+      @box_verdict(box, reserve) == exact.box_verdict(@given, box, reserve)
     }
   }
 }
 
-pub spec fn Outlines.rectangle_verdict(self, area: Bounds, reserve: u32) -> Verdict {
+pub spec fn Outlines.box_verdict(self, box: Bounds, reserve: u32) -> Verdict {
   opaque
 
   Verdict {
-    is_found: any shape in @shapes { @relation(shape, area, reserve) != :outside },
-    is_flagged: any shape in @shapes { @relation(shape, area, reserve) == :touching },
+    is_found: any shape in @shapes { @relation(shape, box, reserve) != :outside },
+    is_flagged: any shape in @shapes { @relation(shape, box, reserve) == :touching },
   }
 }
 
-// A rectangle is outside a shape that doesn't count for it, or that isn't this reserve's.
-pub spec fn Outlines.relation(self, shape: Shape, area: Bounds, reserve: u32) -> Relation {
+// A box is outside a shape that doesn't count for it, or that isn't this reserve's.
+pub spec fn Outlines.relation(self, shape: Shape, box: Bounds, reserve: u32) -> Relation {
   opaque
 
-  outline = relation_to(@vertices, @ring(shape, 0), area)
+  outline = relation_to(@vertices, @ring(shape, 0), box)
   if outline == :outside or not owns(@lists, shape.reserves, reserve) { return :outside }
-  if @has_hole(shape, area, :within) { return :outside }
-  if @has_hole(shape, area, :touching) { :touching } else { outline }
+  if @has_hole(shape, box, :within) { return :outside }
+  if @has_hole(shape, box, :touching) { :touching } else { outline }
 }
 
-// Whether a rectangle has this relation to any of a shape's holes.
-pub spec fn Outlines.has_hole(self, shape: Shape, area: Bounds, relation: Relation) -> Bool {
+// Whether a box has this relation to any of a shape's holes.
+pub spec fn Outlines.has_hole(self, shape: Shape, box: Bounds, relation: Relation) -> Bool {
   any number in 1..shape.rings.count {
-    relation_to(@vertices, @ring(shape, number), area) == relation
+    relation_to(@vertices, @ring(shape, number), box) == relation
   }
 }
 

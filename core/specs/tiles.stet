@@ -127,7 +127,7 @@ spec fn Grid.square(self, squares: [u32], cell: Cell, point: Point) -> u32 {
   squares.get(@position(cell.offset_of(point))) else 0
 }
 
-// Whether the square at a position is in a rectangle of them.
+// Whether the square at a position is in a box of them.
 spec fn Grid.is_among(self, at: Int, west: Int, south: Int, width: Int, height: Int) -> Bool {
   west <= at % (1 << @depth) < west + width and south <= at / (1 << @depth) < south + height
 }
