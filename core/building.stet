@@ -26,7 +26,7 @@ import ./sketch { Drawing, Sketch, polygon_count }
 // price of each, which can be steep.
 pub data Options {
   // A cell with more edges than this is split. If it's under 64, so is a cell with over 16 edges
-  // that are in too many separate stretches to be tested all at once, as long as that helps.
+  // that are in too many separate runs to be tested all at once, as long as that helps.
   max_edges: Size = 56,
   // A cell that took this many splits to make isn't split again, however many edges it has.
   max_depth: Size = 24,
@@ -45,7 +45,7 @@ fn Options.may_split(self, cell: Cell, depth: Int, clipped: Clipped) -> Bool {
 
   depth < @max_depth
     and cell.scale > 0
-    and (depth < @long_edge_depth or 2 * clipped.vertex_count() > clipped.edge_count())
+    and (depth < @long_edge_depth or clipped.most_start_inside())
 }
 
 // Whether a cell with few enough edges is split anyway, if they don't fit in a sketch. Up to 16
@@ -55,7 +55,7 @@ fn Options.splits_to_fit(self, clipped: Clipped, parent_edge_count: Int?) -> Boo
   edge_count = clipped.edge_count()
   @max_edges < row_size
     and edge_count > 16
-    and (parent_edge_count != edge_count or 2 * clipped.vertex_count() > edge_count)
+    and (parent_edge_count != edge_count or clipped.most_start_inside())
 }
 
 // A cell with no more edges than this is one tile, as more would cost more than they saved.

@@ -54,8 +54,10 @@ pub fn Clipped.edge_count(self) -> Int {
   @shapes.sum(shape => Int(shape.edge_count)) + @pieces.sum(piece => piece.edges.count_ones())
 }
 
-// The number of edges that start in the cell.
-pub fn Clipped.vertex_count(self) -> Int {
+// Whether over half of the edges start in the cell.
+pub fn Clipped.most_start_inside(self) -> Bool { 2 * @count_starting_inside() > @edge_count() }
+
+fn Clipped.count_starting_inside(self) -> Int {
   claim result == @inside_total()
 
   @shapes.sum(shape => Int(shape.edge_count))
@@ -183,8 +185,8 @@ inline fn add_rows(
     and last.reserves == reserves
 
   claim every probe: Probe {
-    read_pieces(pieces, probe)
-      == read_pieces(old pieces, probe).add(probe.stretch(ring.start, ring.start + ring.count - 1))
+    read_pieces(pieces, probe) == read_pieces(old pieces, probe)
+      .add(probe.count_run(ring.start, ring.start + ring.count - 1))
   }
 
   last = Int(ring.start) + ring.count - 1
@@ -199,7 +201,7 @@ inline fn add_rows(
 
     invariant every probe: Probe {
       read_pieces(pieces, probe)
-        == read_pieces(old pieces, probe).add(probe.stretch(ring.start, start))
+        == read_pieces(old pieces, probe).add(probe.count_run(ring.start, start))
     }
 
     count = min(last - start, row_size - 1)
@@ -210,11 +212,11 @@ inline fn add_rows(
     }
 
     prove every probe: Probe {
-      plus(probe.stretch(ring.start, start), piece.count(probe))
-        == probe.stretch(ring.start, start + count)
+      plus(probe.count_run(ring.start, start), piece.count(probe))
+        == probe.count_run(ring.start, start + count)
     } by {
-      a_row_is_a_stretch(piece.start, piece.edges, 0, count, row_size, probe)
-      counting.stretches_join(probe, ring.start, start, start + count)
+      a_row_is_a_run(piece.start, piece.edges, 0, count, row_size, probe)
+      counting.runs_join(probe, ring.start, start, start + count)
     }
 
     pieces.push(piece)
@@ -669,9 +671,9 @@ inline fn add_run(
   claim edge_total(out) == edge_total(old out) + count
   claim every probe: Probe {
     read_runs(out, out.size, probe)
-      == read_runs(old out, (old out).size, probe).add(probe.stretch(start, start + count))
+      == read_runs(old out, (old out).size, probe).add(probe.count_run(start, start + count))
   } by {
-    counting.stretches_join(probe, out[out.size - 1].start, start, start + count)
+    counting.runs_join(probe, out[out.size - 1].start, start, start + count)
   }
 
   if may_join and edit out.last() is some(last) and last.can_join(start, count) {

@@ -55,19 +55,19 @@ pub spec fn plus(a: Crossings, b: Crossings) -> Crossings {
 }
 
 // Counts the edges between the vertices at two positions.
-pub spec fn Probe.stretch(self, first: Int, last: Int) -> Crossings {
+pub spec fn Probe.count_run(self, first: Int, last: Int) -> Crossings {
   decreases last - first
 
-  if last <= first { no_crossings } else { plus(@stretch(first, last - 1), @edge(last - 1)) }
+  if last <= first { no_crossings } else { plus(@count_run(first, last - 1), @edge(last - 1)) }
 }
 
-pub proof fn stretches_join(probe: Probe, first: Int, middle: Int, last: Int) {
+pub proof fn runs_join(probe: Probe, first: Int, middle: Int, last: Int) {
   require first <= middle <= last
   decreases last - middle
-  claim probe.stretch(first, last)
-    == plus(probe.stretch(first, middle), probe.stretch(middle, last))
+  claim probe.count_run(first, last)
+    == plus(probe.count_run(first, middle), probe.count_run(middle, last))
 
-  if last > middle { stretches_join(probe, first, middle, last - 1) }
+  if last > middle { runs_join(probe, first, middle, last - 1) }
 }
 
 // How far a probe has got through a cell's polygons.

@@ -85,7 +85,7 @@ pub spec fn read_runs(runs: [Run], count: Int, probe: Probe) -> Reading {
   if count <= 0 or count > runs.size { return Reading {} }
   run = runs[count - 1]
   read_runs(runs, count - 1, probe)
-    .add(probe.stretch(run.start, run.start + run.edge_count))
+    .add(probe.count_run(run.start, run.start + run.edge_count))
     .close(run.parity, run.ends, probe.asks_about(run.reserves))
 }
 
@@ -134,10 +134,12 @@ internal inline fn add_holders(
 
     crossings = count_crossings(run.path(vertices), cell, point)
     prove every reserve: u32 {
-      Probe { vertices, table, cell, point, reserve }.stretch(run.start, run.start + run.edge_count)
-        == crossings
+      Probe { vertices, table, cell, point, reserve }.count_run(
+        run.start,
+        run.start + run.edge_count,
+      ) == crossings
     } by {
-      a_path_is_a_stretch(
+      a_path_is_a_run(
         Probe { vertices, table, cell, point, reserve },
         run.path(vertices),
         run.start,
@@ -172,17 +174,17 @@ spec fn flips_up_to(path: [Point], last: Int, cell: Cell, point: Point) -> Bool 
   flips_up_to(path, last - 1, cell, point) != flips(cell, path[last - 1], path[last], point)
 }
 
-proof fn a_path_is_a_stretch(probe: Probe, path: [Point], start: Int, last: Int) {
+proof fn a_path_is_a_run(probe: Probe, path: [Point], start: Int, last: Int) {
   require probe.tails.is_empty(), 0 <= last < path.size
   require every i in 0..path.size { path[i] == probe.vertex(start + i) }
   decreases last
-  claim probe.stretch(start, start + last).is_odd
+  claim probe.count_run(start, start + last).is_odd
     == flips_up_to(path, last, probe.cell, probe.point)
-  claim probe.stretch(start, start + last).touches
+  claim probe.count_run(start, start + last).touches
     == any i in 1..last + 1 { is_on_edge(path[i - 1], path[i], probe.point) }
 
   if last > 0 {
-    a_path_is_a_stretch(probe, path, start, last - 1)
+    a_path_is_a_run(probe, path, start, last - 1)
     unfold probe.edge(start + last - 1)
   }
 }

@@ -597,7 +597,7 @@ pub inline fn Slots.touched(self, tally: Tally) -> u64 {
 }
 
 // These two divide a mask into groups that each stop at one of `ends`, and return some of those
-// ends. Adding to a stretch of ones carries a bit to the end of its group.
+// ends. Adding to consecutive ones carries a bit to the end of its group.
 inline fn groups_with(mask: u64, ends: u64) -> u64 {
   claim every slot in 0..64 {
     has_bit(result, slot) == (has_bit(ends, slot) and has_any(mask, ends, slot))

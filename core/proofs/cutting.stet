@@ -35,32 +35,23 @@ proof fn the_tails_of_a_path_cancel(probe: Probe, first: Size, last: Int) {
   require first <= last < probe.vertices.size
   decreases last
 
-  claim probe.stretch(first, last) == plus(plain, Crossings { is_odd: one_tail, touches: false })
+  claim probe.count_run(first, last) == plus(plain, Crossings { is_odd: one_tail, touches: false })
 
   if last > first { the_tails_of_a_path_cancel(probe, first, last - 1) }
 }
 
 // Of the slots from `first` up to `count`, those before `end` have edges and the others don't.
-proof fn a_row_is_a_stretch(
-  start: Int,
-  edges: u64,
-  first: Int,
-  end: Int,
-  count: Int,
-  probe: Probe,
-) {
+proof fn a_row_is_a_run(start: Int, edges: u64, first: Int, end: Int, count: Int, probe: Probe) {
   require 0 <= first <= end,
     first <= count,
     every slot in first..count { has_bit(edges, slot) == (slot < end) }
   decreases count
   claim count_row(start, edges, count, probe) == plus(
     count_row(start, edges, first, probe),
-    probe.stretch(start + first, start + min(end, count)),
+    probe.count_run(start + first, start + min(end, count)),
   )
 
-  if count > first {
-    a_row_is_a_stretch(start, edges, first, end, count - 1, probe)
-  }
+  if count > first { a_row_is_a_run(start, edges, first, end, count - 1, probe) }
 }
 
 proof fn a_row_in_a_cell_is_met(piece: Piece, count: Int, cell: Cell, vertices: [Point]) {
@@ -81,8 +72,8 @@ proof fn a_run_is_taken(start: Int, edges: u64, done: Int, first: Int, end: Int)
   claim ones_below(edges, end) == ones_below(edges, done) + end - first
   claim every probe: Probe {
     count_row(start, edges, end, probe)
-      == plus(count_row(start, edges, done, probe), probe.stretch(start + first, start + end))
+      == plus(count_row(start, edges, done, probe), probe.count_run(start + first, start + end))
   } by {
-    a_row_is_a_stretch(start, edges, done, done, first, probe)
+    a_row_is_a_run(start, edges, done, done, first, probe)
   }
 }

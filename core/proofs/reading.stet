@@ -162,7 +162,7 @@ proof fn the_edges_are_read(
   decreases count
 
   claim sketch.read(first + count, probe)
-    == sketch.read(first, probe).add(probe.stretch(run.start, run.start + count))
+    == sketch.read(first, probe).add(probe.count_run(run.start, run.start + count))
 
   if count > 0 {
     the_edges_are_read(sketch, drawing, vertices, probe, number, count - 1)

@@ -162,7 +162,7 @@ pub proof fn a_clear_ring_is_outside(vertices: [Point], ring: Span, path: [Point
   claim is_clear(path, target) == (relation_to(vertices, ring, target) == :outside)
 
   a_copy_counts_the_same(vertices, ring.start, path, 0, path.size - 1, target)
-  a_count_has_two_parts(vertices, ring.start, ring.start + ring.count - 1, target.low)
+  a_count_is_a_difference(vertices, ring.start, ring.start + ring.count - 1, target.low)
 }
 
 pub proof fn a_corner_is_clear_too(path: [Point], target: Bounds) {
@@ -207,13 +207,13 @@ spec fn is_odd_up_to(path: [Point], last: Int, point: Point) -> Bool {
   count_path(path, 0, last, point).is_odd
 }
 
-proof fn a_count_has_two_parts(path: [Point], first: Int, last: Int, point: Point) {
+proof fn a_count_is_a_difference(path: [Point], first: Int, last: Int, point: Point) {
   require 0 <= first <= last < path.size
   decreases last
   claim count_path(path, first, last, point).is_odd
     == (is_odd_up_to(path, first, point) != is_odd_up_to(path, last, point))
 
-  if last > first { a_count_has_two_parts(path, first, last - 1, point) }
+  if last > first { a_count_is_a_difference(path, first, last - 1, point) }
 }
 
 // Two paths have `count` edges in common, from the positions i and j.
