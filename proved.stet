@@ -3,7 +3,7 @@
 
 import ./core/exact { is_answer, is_rectangle_answer }
 import ./core/geometry { Bounds, crosses_ray, is_on_edge }
-import ./core/lists
+import ./core/matching
 import ./reserves { Index, Match, Options, Point, Rectangle, Reserve }
 
 // Rules 1 to 3, for one point.
@@ -85,7 +85,7 @@ pub proof fn only_given_reserves_are_named(matches: [Match], all: [Reserve], poi
   }
 
   claim every found in matches { found.reserve < all.size } by {
-    lists.a_tidy_list_has_its_verdicts(matches)
+    matching.a_tidy_list_has_its_verdicts(matches)
   }
 }
 
@@ -105,12 +105,12 @@ pub proof fn a_rectangle_agrees_with_its_points(
     exact.the_verdicts_agree(all, rectangle, point, found.reserve)
   }
 
-  claim every found in for_point { lists.names(for_rectangle, found.reserve) } by {
+  claim every found in for_point { matching.names(for_rectangle, found.reserve) } by {
     exact.the_verdicts_agree(all, rectangle, point, found.reserve)
   }
 
-  lists.a_tidy_list_has_its_verdicts(for_rectangle)
-  lists.a_tidy_list_has_its_verdicts(for_point)
+  matching.a_tidy_list_has_its_verdicts(for_rectangle)
+  matching.a_tidy_list_has_its_verdicts(for_point)
 }
 
 // Rule 7. Wherever an animal is within a fix's margins, its reserves are never left out. It's
@@ -208,7 +208,7 @@ pub proof fn a_village_is_outside(
   claim matches.has(Match { reserve: 0, is_on_boundary }) == is_in
   claim is_in or matches.is_empty()
 
-  lists.a_tidy_list_has_its_verdicts(matches)
+  matching.a_tidy_list_has_its_verdicts(matches)
   only_given_reserves_are_named(matches, all, point)
   if not matches.is_empty() { prove matches.has(matches[0]) }
   unfold exact.verdict(all, point, 0)

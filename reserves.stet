@@ -7,8 +7,8 @@ import ./core/building
 import ./core/exact { is_answer, is_rectangle_answer }
 import ./core/geometry
 import ./core/ids
-import ./core/lists
 import ./core/lookup { Contents }
+import ./core/matching
 import ./core/outlines
 import ./core/rectangles
 import ./core/tagging
@@ -18,7 +18,7 @@ pub type Rectangle = rectangles.Rectangle
 pub type BadRectangle = rectangles.BadRectangle
 pub type Polygon = outlines.Polygon
 pub type Reserve = outlines.Reserve
-pub type Match = lists.Match
+pub type Match = matching.Match
 pub type Options = building.Options
 pub type TooLarge = ids.TooLarge
 

@@ -5,7 +5,8 @@
 // reserves overlap.
 
 import ./ids { Packed, Span, count_bits, count_mask }
-import ./lists { Match, list_at }
+import ./lists { list_at }
+import ./matching { Match }
 
 pub type Word = u32
 

@@ -1,5 +1,6 @@
 import random
 import ./building { Options }
+import ./lists
 import ./outlines { Reserve }
 import ./tagging
 import ../support/shapes { landscape, sightings }

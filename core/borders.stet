@@ -13,11 +13,13 @@ import ./arranging { arrange }
 import ./exact
 import ./geometry { Bounds, Point }
 import ./ids { Span, TooLarge }
-import ./lists { Match, Verdict, is_list, is_tidy, owns }
+import ./lists { is_list, owns }
+import ./matching { Match, is_tidy }
 import ./outlines { Outlines, Reserve, Shape, is_ring }
 import ./section_tree { SectionTree }
 import ./sections { Section, sections_of }
 import ./stretches { Relation, Stretches, relation_to }
+import ./verdicts { Verdict }
 
 // It refers to the index's vertices and its table of lists.
 pub type Borders {
@@ -122,13 +124,13 @@ internal inline fn Borders.find(
   claim terminates
   claim is_tidy(result)
   claim every reserve: u32 {
-    lists.verdict(result, reserve) == @verdict(@borders.size, vertices, table, target, reserve)
+    verdicts.verdict(result, reserve) == @verdict(@borders.size, vertices, table, target, reserve)
   }
 
   var matches = List<Match>(), next = 0
   while @border_tree.find(next, @borders.size, target) is some(position) {
     invariant every reserve: u32 {
-      lists.verdict(matches, reserve) == @verdict(next, vertices, table, target, reserve)
+      verdicts.verdict(matches, reserve) == @verdict(next, vertices, table, target, reserve)
     }
 
     decreases @borders.size - next
@@ -142,7 +144,7 @@ internal inline fn Borders.find(
     next = position + 1
   }
 
-  lists.tidy(edit matches)
+  matching.tidy(edit matches)
   matches
 }
 

@@ -14,13 +14,15 @@ import ./laws
 import ./leaves { Tables }
 import ./list_pool { ListPool }
 import ./listed { Listed }
-import ./lists { Match, NewLists }
+import ./lists { NewLists }
 import ./lookup { Contents }
+import ./matching { Match }
 import ./moving { Move }
 import ./outlines { Outlines, Reserve, a_shape_is_in_its_bounds }
 import ./runs { Run, are_closed, are_in_cell, edge_total }
 import ./sides { row_size }
 import ./sketch { Drawing, Sketch, polygon_count }
+import ./verdicts
 
 // These trade an index's size against its speed. They never change an answer. README.md gives the
 // price of each, which can be steep.
@@ -452,7 +454,7 @@ inline fn Builder.union_of(
   if @known_unions.get((covering, reserves)) is some(union) { return union }
 
   var matches = @matches.take()
-  lists.unite(covered_by, reserves.of(outlines.lists), edit matches)
+  matching.unite(covered_by, reserves.of(outlines.lists), edit matches)
   prove if outlines.has_table() { outlines.could_list(matches) }
   union = @add_list(matches, proof_only(outlines))
 

@@ -8,13 +8,15 @@ import ./exact
 import ./geometry { Cell, Point, Quarter }
 import ./ids { Span }
 import ./laws
-import ./lists { Match, Verdict, are_owners, is_plain, is_unflagged, names }
+import ./lists { are_owners }
+import ./matching { Match, is_plain, is_unflagged, names }
 import ./outlines { Outlines, Shape, a_shape_is_in_its_bounds, count_path, is_ring }
 import ./runs { Crossings, Ending, Run, are_closed, are_in_cell, edge_total, flips, read_runs }
 import ./sides {
   Bits, Sides, Slot, all_but_first, bits_below, is_odd, loose_ends, one_bit_is_visited,
   ones_are_counted, ones_below, row_size,
 }
+import ./verdicts { Verdict }
 
 // The polygons that reach into a cell.
 pub data Clipped {
@@ -293,8 +295,8 @@ internal simd fn Clipped.clip(
   }
 
   spec untidy = self
-  if @covering.size > whole.covering.size { lists.tidy(edit @covering) }
-  proof lists.tidying_keeps_the_names(untidy.covering, @covering)
+  if @covering.size > whole.covering.size { matching.tidy(edit @covering) }
+  proof matching.tidying_keeps_the_names(untidy.covering, @covering)
   keep_shapes(whole.shapes, cell, quarter, outlines, edit @shapes)
 
   prove every probe: Probe {

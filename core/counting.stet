@@ -5,8 +5,10 @@
 
 import ./geometry { Cell, Point, crosses_ray, is_on_edge }
 import ./ids { Span }
-import ./lists { Match, Verdict, owns }
+import ./lists { owns }
+import ./matching { Match }
 import ./runs { Crossings, Ending, tail_crosses_ray }
+import ./verdicts { Verdict }
 
 // Asks whether one reserve has one point of a cell.
 pub spec data Probe {

@@ -5,15 +5,16 @@ part proofs/exact
 
 import ./geometry { Bounds, Point, crosses_ray, is_on_edge }
 import ./laws { is_between_rays }
-import ./lists { Match, Verdict, is_tidy }
+import ./matching { Match, is_tidy }
 import ./outlines { Polygon, Reserve }
 import ./rectangles { Rectangle }
+import ./verdicts { Verdict }
 
 // Whether the matches are in order, with each reserve that holds the point once and no others, and
 // flag just those that have it on a boundary.
 pub spec fn is_answer(matches: [Match], reserves: [Reserve], point: Point) -> Bool {
   is_tidy(matches) and every reserve: u32 {
-    lists.verdict(matches, reserve) == verdict(reserves, point, reserve)
+    verdicts.verdict(matches, reserve) == verdict(reserves, point, reserve)
   }
 }
 
@@ -57,7 +58,7 @@ pub proof fn answers_are_unique(a: [Match], b: [Match], reserves: [Reserve], poi
   require is_answer(a, reserves, point), is_answer(b, reserves, point)
   claim a == b
 
-  lists.a_tidy_list_has_its_verdicts(a)
+  matching.a_tidy_list_has_its_verdicts(a)
 }
 
 // Whether the matches are in order, with each reserve that a rectangle may be in once and no
@@ -70,7 +71,7 @@ pub spec fn is_rectangle_answer(
   opaque
 
   is_tidy(matches) and every reserve: u32 {
-    lists.verdict(matches, reserve) == rectangle_verdict(reserves, rectangle, reserve)
+    verdicts.verdict(matches, reserve) == rectangle_verdict(reserves, rectangle, reserve)
   }
 }
 
@@ -80,7 +81,15 @@ pub spec fn rectangle_verdict(reserves: [Reserve], rectangle: Rectangle, reserve
   meridian = rectangle.crossing() else return box_verdict(reserves, Bounds { low, high }, reserve)
   west = Bounds { low, high: Point { x: meridian, y: high.y } }
   east = Bounds { low: Point { x: -meridian, y: low.y }, high }
-  box_verdict(reserves, west, reserve).across(box_verdict(reserves, east, reserve))
+  verdict_across(box_verdict(reserves, west, reserve), box_verdict(reserves, east, reserve))
+}
+
+// A reserve is only sure if it's sure on both sides of the meridian.
+pub spec fn verdict_across(west: Verdict, east: Verdict) -> Verdict {
+  Verdict {
+    is_found: west.is_found or east.is_found,
+    is_flagged: west.is_flagged or east.is_flagged or west.is_found != east.is_found,
+  }
 }
 
 pub spec fn box_verdict(reserves: [Reserve], box: Bounds, reserve: u32) -> Verdict {
@@ -117,5 +126,5 @@ pub proof fn rectangle_answers_are_unique(
   require is_rectangle_answer(a, reserves, rectangle), is_rectangle_answer(b, reserves, rectangle)
   claim a == b
 
-  lists.a_tidy_list_has_its_verdicts(a)
+  matching.a_tidy_list_has_its_verdicts(a)
 }

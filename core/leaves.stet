@@ -7,11 +7,13 @@ import ./exact
 import ./geometry { Cell, Point, Scale }
 import ./ids { Span }
 import ./listed { Listed, is_listed }
-import ./lists { Match, Verdict, is_list }
+import ./lists { is_list }
+import ./matching { Match }
 import ./outlines { Reserve }
 import ./runs { Run, are_in_cell, edge_total, read_runs }
 import ./sides { all_but_first }
 import ./sketch { Sketch, Slots, Tally, View }
+import ./verdicts { Verdict }
 
 // What a leaf's numbers refer to, and the reserves that its answers are about.
 pub spec data Tables {
@@ -198,7 +200,7 @@ pub proof fn a_whole_entry_is_the_answer(tables: Tables, leaf: Sketch, holders: 
   prove every k in 0..64 { has_bit(holders, k) == (k == slot) }
   lists.a_list_is_an_answer(tables.lists, list)
   prove every reserve: u32 {
-    lists.verdict(lists.list_at(tables.lists, list), reserve)
+    verdicts.verdict(lists.list_at(tables.lists, list), reserve)
       == leaf.verdict_of(holders, 0, 64, tables.lists, reserve)
   }
 }

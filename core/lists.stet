@@ -7,13 +7,9 @@ part proofs/lists
 
 import ./ids { Span, TooLarge, has_at, to_id }
 import ./list_pool { ListPool }
+import ./matching { Match, inside, is_plain, is_tidy, names }
 import ./moving { Move }
-
-// A reserve that contains a point, or that a rectangle may be in. It's named by its position in the
-// list that the index was given. For a rectangle, it's doubtful if `is_on_boundary`, or else sure.
-pub data Match { reserve: u32, is_on_boundary: Bool }
-
-pub fn inside(reserve: u32) -> Match { Match { reserve, is_on_boundary: false } }
+import ./verdicts { Verdict, verdict }
 
 // Whether a table begins with each of this many reserves, and has no others.
 pub spec fn is_table(table: [Match], reserve_count: Int) -> Bool {
@@ -87,51 +83,6 @@ pub fn NewLists.finish(take self) -> List<Match> {
   @pool.finish()
 }
 
-// Whether the reserves are in order, and so each is there once.
-pub spec fn is_tidy(matches: [Match]) -> Bool {
-  every j in 0..matches.size {
-    every i in 0..j { matches[i].reserve < matches[j].reserve }
-  }
-}
-
-pub spec fn names(matches: [Match], reserve: u32) -> Bool {
-  any found in matches { found.reserve == reserve }
-}
-
-pub spec fn flags(matches: [Match], reserve: u32) -> Bool {
-  any found in matches { found.reserve == reserve and found.is_on_boundary }
-}
-
-// What an answer says about one reserve.
-pub spec data Verdict { is_found: Bool, is_flagged: Bool }
-
-pub spec fn Verdict.plus(self, other: Verdict) -> Verdict {
-  Verdict { is_found: @is_found or other.is_found, is_flagged: @is_flagged or other.is_flagged }
-}
-
-pub spec fn Verdict.with_polygon(self, is_held: Bool, is_on_boundary: Bool) -> Verdict {
-  Verdict {
-    is_found: @is_found or is_held,
-    is_flagged: @is_flagged or (is_held and is_on_boundary),
-  }
-}
-
-// What the two sides of the meridian say together. A reserve is only sure if it's sure on both.
-pub spec fn Verdict.across(self, other: Verdict) -> Verdict {
-  Verdict {
-    is_found: @is_found or other.is_found,
-    is_flagged: @is_flagged or other.is_flagged or @is_found != other.is_found,
-  }
-}
-
-pub spec fn verdict(matches: [Match], reserve: u32) -> Verdict {
-  opaque
-
-  claim if matches.is_empty() { not result.is_found and not result.is_flagged }
-
-  Verdict { is_found: names(matches, reserve), is_flagged: flags(matches, reserve) }
-}
-
 pub spec fn list_at(table: [Match], list: Span) -> [Match] {
   if list.start + list.count > table.size { [] } else { table[list.start..list.start + list.count] }
 }
@@ -155,13 +106,6 @@ pub spec fn is_list(table: [Match], list: Span) -> Bool {
 // Whether it could be the list of the reserves that have a polygon.
 pub spec fn are_owners(table: [Match], list: Span) -> Bool {
   is_list(table, list) and list.count > 0
-}
-
-// Whether the matches are tidy, and none is flagged.
-pub spec fn is_plain(matches: [Match]) -> Bool { is_tidy(matches) and is_unflagged(matches) }
-
-pub spec fn is_unflagged(matches: [Match]) -> Bool {
-  every found in matches { not found.is_on_boundary }
 }
 
 pub spec fn is_union(table: [Match], list: Span, a: Span, b: Span) -> Bool {
@@ -188,134 +132,4 @@ internal inline fn add(table: [Match], list: Span, is_on_boundary: Bool, edit ou
   if is_on_boundary {
     for edit found in out.last_items(list.count) { found.is_on_boundary = true }
   }
-}
-
-// Sets `out` to the reserves that are in either of two lists.
-internal inline fn unite(a: [Match], b: [Match], edit out: List<Match>) {
-  proved require is_unflagged(a) and is_unflagged(b)
-  claim out.size <= a.size + b.size
-  claim is_plain(out)
-  claim every reserve: u32 {
-    names(out, reserve) == (names(a, reserve) or names(b, reserve))
-  }
-
-  claim every found in out { names(a, found.reserve) or names(b, found.reserve) }
-
-  out.clear()
-  out.extend(a)
-  out.extend(b)
-  tidy(edit out)
-  proof tidying_keeps_the_names(a + b, out)
-}
-
-// Returns the answer for a rectangle, given those on each side of the meridian. A reserve that only
-// one of them has is doubtful, since the rectangle is outside it on the other side.
-internal fn join_across(a: [Match], b: [Match]) -> List<Match> {
-  proved require is_tidy(a) and is_tidy(b)
-  claim never panics
-  claim terminates
-  claim is_tidy(result)
-  claim every reserve: u32 {
-    verdict(result, reserve) == verdict(a, reserve).across(verdict(b, reserve))
-  }
-
-  var joined = List<Match>(), i = 0, j = 0
-  while i < a.size or j < b.size {
-    invariant 0 <= i <= a.size and 0 <= j <= b.size and is_tidy(joined)
-    invariant every found in joined {
-      (i == a.size or found.reserve < a[i].reserve)
-        and (j == b.size or found.reserve < b[j].reserve)
-    }
-
-    invariant every reserve: u32 {
-      verdict(joined, reserve) == verdict(a[..i], reserve).across(verdict(b[..j], reserve))
-    }
-
-    decreases a.size - i + b.size - j
-
-    if j == b.size or (i < a.size and a[i].reserve < b[j].reserve) {
-      joined.push(Match { ..a[i], is_on_boundary: true })
-      i += 1
-    } else if i == a.size or b[j].reserve < a[i].reserve {
-      joined.push(Match { ..b[j], is_on_boundary: true })
-      j += 1
-    } else {
-      joined.push(Match { ..a[i], is_on_boundary: a[i].is_on_boundary or b[j].is_on_boundary })
-      i += 1
-      j += 1
-    }
-  }
-
-  joined
-}
-
-// Puts matches in order of reserve. A reserve that's there several times is left there once, and is
-// flagged if any of them was.
-pub fn tidy(edit matches: List<Match>) {
-  claim is_tidy(matches) and matches.size <= (old matches).size
-  claim every reserve: u32 { verdict(matches, reserve) == verdict(old matches, reserve) }
-  claim never panics
-  claim terminates
-
-  var tidy_size = min(matches.size, 1)
-  while tidy_size < matches.size and matches[tidy_size - 1].reserve < matches[tidy_size].reserve {
-    tidy_size += 1
-  }
-
-  if tidy_size == matches.size { return }
-  if matches.size > 64 {
-    matches.sort_by(found => found.reserve)
-    tidy_size = 1
-  }
-
-  // The rest is an insertion sort that leaves out repeats.
-  spec given = matches
-  var kept = tidy_size
-  for i in tidy_size..matches.size {
-    invariant kept <= i and matches.size == given.size
-    invariant every k in i..matches.size { matches[k] == given[k] }
-    invariant is_tidy(matches[..kept])
-    invariant every reserve: u32 {
-      names(matches[..kept], reserve) == names(given[..i], reserve)
-    }
-
-    invariant every reserve: u32 {
-      flags(matches[..kept], reserve) == flags(given[..i], reserve)
-    }
-
-    kept = insert(edit matches, kept, matches[i])
-  }
-
-  matches.truncate(kept)
-}
-
-// Adds a match to the first `kept`, which are tidy, and returns how many there are then.
-inline fn insert(edit matches: [Match], kept: Size, found: Match) -> Size {
-  require kept < matches.size
-  proved require is_tidy(matches[..kept])
-  claim kept <= result <= kept + 1
-  claim every k in kept + 1..matches.size { matches[k] == (old matches)[k] }
-  claim is_tidy(matches[..result])
-  claim every reserve: u32 {
-    names(matches[..result], reserve)
-      == (names((old matches)[..kept], reserve) or reserve == found.reserve)
-  }
-
-  claim every reserve: u32 {
-    flags(matches[..result], reserve)
-      == (flags((old matches)[..kept], reserve)
-        or (reserve == found.reserve and found.is_on_boundary))
-  }
-
-  var at = kept
-  while at > 0 and matches[at - 1].reserve > found.reserve { at -= 1 }
-  if at > 0 and matches[at - 1].reserve == found.reserve {
-    if found.is_on_boundary { matches[at - 1].is_on_boundary = true }
-    return kept
-  }
-
-  for later in reverse at..kept { matches[later + 1] = matches[later] }
-
-  matches[at] = found
-  kept + 1
 }

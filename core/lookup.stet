@@ -10,12 +10,15 @@ import ./geometry { Cell, Point, Scale }
 import ./laws
 import ./leaves { Tables }
 import ./listed { Listed, is_listed }
-import ./lists { Match, inside, is_tidy }
+import ./lists
+import ./matching { Match, inside, is_tidy }
+import ./meridian
 import ./outlines { Reserve }
 import ./rectangles { Rectangle }
 import ./runs { Run }
 import ./sides { Bits, all_but_first }
 import ./sketch { Sketch, pixel_at }
+import ./verdicts
 
 pub type Contents {
   pub readonly tree: CellTree,
@@ -165,7 +168,7 @@ simd fn Contents.merge(self, drawn: Sketch, holders: u64, touched: u64) -> List<
   claim never panics
   claim is_tidy(result)
   claim every reserve: u32 {
-    lists.verdict(result, reserve) == drawn.verdict_of(holders, touched, 64, @lists, reserve)
+    verdicts.verdict(result, reserve) == drawn.verdict_of(holders, touched, 64, @lists, reserve)
   }
 
   var matches = List<Match>()
@@ -175,7 +178,7 @@ simd fn Contents.merge(self, drawn: Sketch, holders: u64, touched: u64) -> List<
   for slot in Bits(holders) {
     invariant left == _rest.left and left & ~holders == 0
     invariant every reserve: u32 {
-      lists.verdict(matches, reserve)
+      verdicts.verdict(matches, reserve)
         == drawn.verdict_of(holders & ~left, touched, 64, @lists, reserve)
     }
 
@@ -187,7 +190,7 @@ simd fn Contents.merge(self, drawn: Sketch, holders: u64, touched: u64) -> List<
     spec left = all_but_first(left)
   }
 
-  lists.tidy(edit matches)
+  matching.tidy(edit matches)
   matches
 }
 
@@ -200,7 +203,7 @@ fn Contents.find_listed(self, leaf: Listed, cell: Cell, point: Point) -> List<Ma
   matches.reserve(Int(leaf.covering.count) + leaf.runs.count / 2)
   lists.add(@lists, leaf.covering, false, edit matches)
   runs.add_holders(leaf.runs.of(@runs), @vertices, @lists, cell, point, edit matches)
-  lists.tidy(edit matches)
+  matching.tidy(edit matches)
   matches
 }
 
@@ -219,5 +222,8 @@ fn Contents.find_across(self, rectangle: Rectangle) -> List<Match> {
   claim is_rectangle_answer(result, @given, rectangle)
 
   (west, east) = rectangle.bounds_across()
-  lists.join_across(@borders.find(@vertices, @lists, west), @borders.find(@vertices, @lists, east))
+  meridian.join_across(
+    @borders.find(@vertices, @lists, west),
+    @borders.find(@vertices, @lists, east),
+  )
 }

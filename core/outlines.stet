@@ -8,11 +8,13 @@ import ./exact
 import ./geometry { Bounds, Cell, Point, crosses_ray, is_on_edge }
 import ./ids { Span, TooLarge, has_at, to_id }
 import ./laws
-import ./lists { Match, NewLists, Verdict, are_owners, owns }
+import ./lists { NewLists, are_owners, owns }
+import ./matching { Match }
 import ./moving { Move }
 import ./runs { Crossings }
 import ./sides { row_size }
 import ./stretches { Relation, edge_meets, path_meets, relation_to }
+import ./verdicts { Verdict }
 
 // Each ring is closed for you, may go in either direction, and may repeat its first point at its
 // end.
@@ -341,13 +343,13 @@ inline fn list_owners(
     and are_chained(next, originals)
     and listings.size == originals.size
   proved require original < originals.size and originals[original] == original
-  claim lists.is_plain(owners) and not owners.is_empty()
+  claim matching.is_plain(owners) and not owners.is_empty()
   claim every k, listing in listings {
-    if originals[k] == original { lists.names(owners, listing.reserve) }
+    if originals[k] == original { matching.names(owners, listing.reserve) }
   }
 
   claim every owner in owners { is_owner(listings, originals, original, owner.reserve) } by {
-    prove lists.names(owners, owner.reserve)
+    prove matching.names(owners, owner.reserve)
   }
 
   claim terminates
@@ -355,22 +357,22 @@ inline fn list_owners(
   owners.clear()
   var at = original
   loop {
-    invariant at < listings.size and originals[at] == original and lists.is_unflagged(owners)
+    invariant at < listings.size and originals[at] == original and matching.is_unflagged(owners)
     invariant every k in 0..at {
-      if originals[k] == original { lists.names(owners, listings[k].reserve) }
+      if originals[k] == original { matching.names(owners, listings[k].reserve) }
     }
 
     decreases listings.size - at
 
-    owners.push(lists.inside(listings[at].reserve))
+    owners.push(matching.inside(listings[at].reserve))
     if next[at] <= at { break }  // That's only so of the 0 that ends a chain.
     at = next[at]
   }
 
   spec untidy = owners
-  lists.tidy(edit owners)
-  proof lists.tidying_keeps_the_names(untidy, owners)
-  prove lists.names(owners, listings[original].reserve)
+  matching.tidy(edit owners)
+  proof matching.tidying_keeps_the_names(untidy, owners)
+  prove matching.names(owners, listings[original].reserve)
 }
 
 type Copied { shapes: List<Shape> = [], rings: List<Span> = [] }

@@ -12,7 +12,9 @@
 import ./counting { Probe, Reading, is_met }
 import ./geometry { Cell, Point, crosses_ray, is_on_edge }
 import ./ids { Span }
-import ./lists { Match, are_owners, is_list, verdict }
+import ./lists { are_owners, is_list }
+import ./matching { Match }
+import ./verdicts { verdict }
 
 // The largest thing that a run is the last part of, in its cell.
 pub type Ending = nothing | ring | polygon

@@ -21,10 +21,12 @@ import ./geometry { Bounds, Cell, Point, Scale, crosses_ray, is_on_edge }
 import ./ids { Span }
 import ./laws
 import ./listed
-import ./lists { Match, Verdict, is_list, is_union, owns }
+import ./lists { is_list, is_union, owns }
+import ./matching { Match }
 import ./moving { Move }
 import ./runs { Crossings, Ending, Run, are_closed, are_in_cell, edge_total, read_runs }
 import ./sides { Bits, Sides, Slot, all_but_first, bits_below, loose_ends, ones_below, row_size }
+import ./verdicts { Verdict }
 
 const edges_at = 0
 const marks_at = 8

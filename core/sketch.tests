@@ -1,6 +1,7 @@
 import random
 import ./clipping { Clipped, Halves }
-import ./lists { Match }
+import ./lists
+import ./matching { Match }
 import ./outlines { Outlines }
 import ../support/shapes { at, scribbles }
 

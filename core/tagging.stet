@@ -16,13 +16,15 @@ import ./group { Chosen, Each, GroupSize, group_size }
 import ./ids { Span }
 import ./leaves
 import ./listed { is_listed }
-import ./lists { Match, Verdict, is_list, owns }
+import ./lists { is_list, owns }
 import ./locating { Located }
 import ./lookup { Contents }
+import ./matching { Match }
 import ./rectangles { Rectangle }
 import ./sides { Bits, Sides, Slot, all_but_first }
 import ./sketch { Entry, Pixel, Sketch, Slots, Tally, View, pixel_at }
 import ./unions { Union, Unions }
+import ./verdicts { Verdict }
 
 // There are enough batches to keep the cores evenly busy. More would each store the same unions
 // again.
@@ -679,7 +681,7 @@ inline fn word_for(
   lists.add(contents.lists, Span.unpack(union.first), false, edit matches)
   lists.add(contents.lists, Span.unpack(union.second), false, edit matches)
   lists.add(contents.lists, Span.unpack(union.third), false, edit matches)
-  lists.tidy(edit matches)
+  matching.tidy(edit matches)
   prove every point: Point {
     if is_union_for(union, contents, point) { is_answer(matches, contents.given, point) }
   }

@@ -173,7 +173,7 @@ proof fn a_copy_is_its_polygon(
 
   claim outlines.has_shape(shape)
   claim every reserve: u32 {
-    is_found = lists.names(plan.owners, reserve) and exact.holds(polygon, point)
+    is_found = matching.names(plan.owners, reserve) and exact.holds(polygon, point)
     outlines.shape_verdict(shape, point, reserve)
       == Verdict { is_found, is_flagged: is_found and exact.borders(polygon, point) }
   } by {

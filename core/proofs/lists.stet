@@ -1,4 +1,4 @@
-// What follows from a list of reserves being tidy.
+// What follows from a span being one of the table's lists.
 
 part of lists
 
@@ -19,15 +19,6 @@ pub proof fn a_list_is_kept(table: [Match], longer: [Match], list: Span) {
   claim every reserve: u32 { owns(longer, list, reserve) == owns(table, list, reserve) }
 }
 
-pub proof fn tidying_keeps_the_names(before: [Match], after: [Match]) {
-  require is_unflagged(before),
-    every reserve: u32 { verdict(after, reserve) == verdict(before, reserve) }
-  claim every reserve: u32 { names(after, reserve) == names(before, reserve) }
-  claim every found in after { not found.is_on_boundary } by {
-    unfold verdict(after, found.reserve)
-  }
-}
-
 proof fn tidy_reserves_are_spread(matches: [Match]) {
   require is_tidy(matches)
   claim every i in 0..matches.size { matches[0].reserve + i <= matches[i].reserve }
@@ -37,14 +28,5 @@ proof fn tidy_reserves_are_spread(matches: [Match]) {
 
   claim every i in 0..matches.size {
     matches[i].reserve + matches.size - 1 - i <= matches[matches.size - 1].reserve
-  }
-}
-
-pub proof fn a_tidy_list_has_its_verdicts(matches: [Match]) {
-  require is_tidy(matches)
-  claim every found: Match {
-    matches.has(found)
-      == (verdict(matches, found.reserve)
-        == Verdict { is_found: true, is_flagged: found.is_on_boundary })
   }
 }

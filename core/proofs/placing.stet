@@ -39,7 +39,7 @@ proof fn the_covering_reserves_exist(
   cell: Cell,
 ) {
   require are_exact(runs, covered_by, cell, outlines)
-  claim lists.is_plain(covered_by)
+  claim matching.is_plain(covered_by)
     and are_in_cell(runs, cell, outlines.vertices, outlines.lists)
     and are_closed(runs)
   claim every found in covered_by { found.reserve < outlines.given.size } by {
@@ -227,10 +227,10 @@ proof fn nothing_is_off_the_map(outlines: Outlines, root: Cell, point: Point) {
   claim exact.is_answer([], outlines.given, point)
 
   prove every reserve: u32 {
-    outlines.verdict(outlines.shapes, point, reserve) == lists.verdict([], reserve)
+    outlines.verdict(outlines.shapes, point, reserve) == verdicts.verdict([], reserve)
   } by {
     prove every shape in outlines.shapes {
-      outlines.shape_verdict(shape, point, reserve) == lists.verdict([], reserve)
+      outlines.shape_verdict(shape, point, reserve) == verdicts.verdict([], reserve)
     } by {
       a_shape_is_in_its_bounds(outlines, shape, point, reserve)
     }

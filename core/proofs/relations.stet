@@ -44,7 +44,7 @@ proof fn a_copy_has_its_relation(
   require outlines.window().has_copy(shape, plan, outlines.given)
 
   claim outlines.relation(shape, box, reserve)
-    == if lists.names(plan.owners, reserve) { polygon_relation(polygon, box) } else { :outside }
+    == if matching.names(plan.owners, reserve) { polygon_relation(polygon, box) } else { :outside }
 
   rings = all_rings(polygon)
   the_rings_are_the_polygons(polygon, polygon.holes.size + 1)
@@ -107,7 +107,7 @@ proof fn the_outlines_answer_boxes(outlines: Outlines, plans: [Plan], listings: 
   } by {
     prove every i, plan in plans {
       outlines.relation(outlines.shapes[i], box, reserve)
-        == if lists.names(plan.owners, reserve) {
+        == if matching.names(plan.owners, reserve) {
           polygon_relation(plan.listing.given(reserves), box)
         } else {
           :outside
@@ -136,12 +136,12 @@ proof fn the_plans_have_the_polygons(
   }
 
   claim every plan in plans {
-    if lists.names(plan.owners, reserve) { polygons.has(plan.listing.given(reserves)) }
+    if matching.names(plan.owners, reserve) { polygons.has(plan.listing.given(reserves)) }
   }
 
   claim every polygon in polygons {
     polygon.outline.is_empty() or any plan in plans {
-      lists.names(plan.owners, reserve) and plan.listing.given(reserves) == polygon
+      matching.names(plan.owners, reserve) and plan.listing.given(reserves) == polygon
     }
   }
 }

@@ -15,7 +15,7 @@ pub spec fn Outlines.has_table(self) -> Bool { lists.is_table(@lists, @given.siz
 
 // Whether some matches could be a list of its reserves.
 pub spec fn Outlines.could_list(self, matches: [Match]) -> Bool {
-  lists.is_plain(matches) and every found in matches { found.reserve < @given.size }
+  matching.is_plain(matches) and every found in matches { found.reserve < @given.size }
 }
 
 pub spec fn Outlines.is_within(self, cell: Cell) -> Bool {

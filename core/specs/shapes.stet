@@ -128,7 +128,7 @@ spec fn Plan.is_right(self, reserves: [Reserve]) -> Bool {
   @listing.is_right(reserves)
     and @rings.count == @listing.ring_count
     and @reserves.count > 0
-    and lists.is_plain(@owners)
+    and matching.is_plain(@owners)
     and every owner in @owners {
       owner.reserve < reserves.size
         and has_polygon(reserves, owner.reserve, @listing.given(reserves))
@@ -138,7 +138,7 @@ spec fn Plan.is_right(self, reserves: [Reserve]) -> Bool {
 spec fn Plan.serves(self, listing: Listing, reserves: [Reserve]) -> Bool {
   opaque
 
-  @listing.given(reserves) == listing.given(reserves) and lists.names(@owners, listing.reserve)
+  @listing.given(reserves) == listing.given(reserves) and matching.names(@owners, listing.reserve)
 }
 
 spec fn Plan.is_in(self, table: [Match]) -> Bool {
