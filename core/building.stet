@@ -81,34 +81,8 @@ pub fn build(reserves: [Reserve], options: Options) -> Contents fails TooLarge {
     () => build_tiles(root, 0, top_depth, edit whole, outlines, options),
   )
 
-  // The tiles' lists and runs go end to end.
   spec (given, tiles) = (outlines, built)
-  var table = take outlines.lists, all_runs = List<Run>()
-  var subtrees = List<Subtree>(), moves = List<Move>()
-  first_moved = table.size
-  for i, tile in take built {
-    invariant moves.size == i and subtrees.size == i and given.lists.is_prefix_of(table)
-    invariant every k in 0..i {
-      subtrees[k] == tiles[k].subtree
-        and moves[k].first_moved == first_moved
-        and has_at(table, tiles[k].lists, first_moved + moves[k].lists_by)
-        and has_at(all_runs, tiles[k].runs, moves[k].runs_by)
-    }
-
-    moves.push(Move {
-      first_moved,
-      lists_by: to_id(table.size - first_moved),
-      runs_by: to_id(all_runs.size),
-    })
-
-    table.extend(tile.lists)
-    all_runs.extend(tile.runs)
-    subtrees.push(tile.subtree)
-  }
-
-  _ = to_id(max(table.size, all_runs.size))
-  table.shrink_to_fit()
-  all_runs.shrink_to_fit()
+  Joined { table, all_runs, subtrees, moves } = join_tiles(built, take outlines.lists)
   tree = CellTree(root, top_depth, subtrees, moves)
   spec tables = Tables {
     vertices: given.vertices,
@@ -125,6 +99,38 @@ pub fn build(reserves: [Reserve], options: Options) -> Contents fails TooLarge {
 }
 
 type BuiltTile { subtree: Subtree, lists: List<Match>, runs: List<Run> }
+
+// The whole index's lists and runs, and each tile's cells with the move that its leaves need.
+type Joined { table: List<Match>, all_runs: List<Run>, subtrees: List<Subtree>, moves: List<Move> }
+
+// Puts the tiles' runs end to end, and their lists after the shapes'.
+fn join_tiles(take tiles: List<BuiltTile>, take shape_lists: List<Match>) -> Joined fails TooLarge {
+  claim if succeeds { result.has(old tiles, old shape_lists) }
+  claim if succeeds {
+    max(result.table.size, result.all_runs.size) <= u32.max_value()
+  }
+
+  first_moved = shape_lists.size
+  var joined = Joined { table: shape_lists, all_runs: [], subtrees: [], moves: [] }
+  for i, tile in take tiles {
+    invariant joined.has((old tiles)[..i], old shape_lists)
+
+    joined.moves.push(Move {
+      first_moved,
+      lists_by: to_id(joined.table.size - first_moved),
+      runs_by: to_id(joined.all_runs.size),
+    })
+
+    joined.table.extend(tile.lists)
+    joined.all_runs.extend(tile.runs)
+    joined.subtrees.push(tile.subtree)
+  }
+
+  _ = to_id(max(joined.table.size, joined.all_runs.size))
+  joined.table.shrink_to_fit()
+  joined.all_runs.shrink_to_fit()
+  joined
+}
 
 // Builds the tiles in a cell, on all cores.
 fn build_tiles(

@@ -92,6 +92,19 @@ spec fn BuiltTile.is_right(self, outlines: Outlines, options: Options, root_scal
   }
 }
 
+// Whether it has just these tiles, with the lists and runs of each where its move says.
+spec fn Joined.has(self, tiles: [BuiltTile], shape_lists: [Match]) -> Bool {
+  @moves.size == tiles.size
+    and @subtrees.size == tiles.size
+    and shape_lists.is_prefix_of(@table)
+    and every i, tile in tiles {
+      @subtrees[i] == tile.subtree
+        and @moves[i].first_moved == shape_lists.size
+        and has_at(@table, tile.lists, shape_lists.size + @moves[i].lists_by)
+        and has_at(@all_runs, tile.runs, @moves[i].runs_by)
+    }
+}
+
 // Whether some tiles make up a cell, and are right.
 spec fn are_tiles(
   tiles: [BuiltTile],
