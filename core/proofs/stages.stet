@@ -1,6 +1,6 @@
 // Why each stage of tagging does for a point what `find` does.
 
-part of tagging
+part of stages
 
 proof fn tags_are_kept(own: OwnLists, before: OwnLists, contents: Contents) {
   require own.keeps(before)

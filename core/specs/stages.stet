@@ -1,9 +1,9 @@
 // What each stage of tagging knows about a group's points when it's done.
 
-part of tagging
+part of stages
 
 // Whether a word stands for a point's exact answer.
-spec fn is_tag(word: Word, own: OwnLists, contents: Contents, point: Point) -> Bool {
+pub spec fn is_tag(word: Word, own: OwnLists, contents: Contents, point: Point) -> Bool {
   opaque
 
   own.list(word, contents.lists) is some(list) and is_answer(list, contents.given, point)
@@ -168,23 +168,4 @@ spec fn are_stored(known: Unions, own: OwnLists, contents: Contents) -> Bool {
       }
     }
   }
-}
-
-// Whether a word stands for a point's answer, given the table that the tags will keep.
-spec fn is_final_tag(
-  word: Word,
-  own: OwnLists,
-  shared: [Match],
-  contents: Contents,
-  point: Point,
-) -> Bool {
-  opaque
-
-  own.list(word, shared) is some(list) and is_answer(list, contents.given, point)
-}
-
-spec fn is_rectangle_tag(word: Word, own: OwnLists, contents: Contents, area: Rectangle) -> Bool {
-  opaque
-
-  own.list(word, []) is some(list) and is_rectangle_answer(list, contents.given, area)
 }
