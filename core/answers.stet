@@ -4,7 +4,7 @@
 // table that the point's batch has for the lists that the index doesn't, such as those where
 // reserves overlap.
 
-import ./ids { Packed, Span, count_bits, count_mask }
+import ./ids { Span, count_bits, count_mask, max_packed_start }
 import ./lists { list_at }
 import ./matching { Match }
 
@@ -58,8 +58,11 @@ pub proof fn a_packed_span_is_a_word(own: OwnLists, word: Word, shared: [Match])
   claim own.list(word, shared) == list_at(shared, span)
 }
 
-// A bound on the number of lists that have been added.
+// How much of its room is used. Adding a list uses one more at most.
 pub spec fn OwnLists.count(self) -> Int { @unpacked.size }
+
+// Whether this many more lists would each get a word, even if none could be packed.
+pub spec fn OwnLists.has_room_for(self, more: Int) -> Bool { @count() + more <= max_packed_start }
 
 pub spec fn is_own(word: Word) -> Bool { word >= own_bit }
 
@@ -70,7 +73,7 @@ pub proof fn an_own_word_needs_no_table(own: OwnLists, word: Word, shared: [Matc
 
 // Returns a list's word, after storing the list if it's new.
 internal fn OwnLists.add(edit self, list: [Match]) -> Word {
-  proved require @count() < 1 << (31 - count_bits)
+  proved require @has_room_for(1)
   claim never panics
   claim is_own(result) and @keeps(old self) and @count() <= (old self).count() + 1
   claim @list(result, []) == list
@@ -115,7 +118,7 @@ inline fn OwnLists.store(edit self, list: [Match]) -> Word {
 
 // Copies in the lists of the index's table that these words name, so that they no longer need it.
 internal fn OwnLists.adopt(edit self, shared: [Match], edit words: [Word]) {
-  proved require @count() + words.size <= 1 << (31 - count_bits)
+  proved require @has_room_for(words.size)
     and every word in words { @list(word, shared) is not none }
   claim never panics
   claim every i in 0..words.size {
@@ -134,8 +137,10 @@ internal fn OwnLists.adopt(edit self, shared: [Match], edit words: [Word]) {
   }
 }
 
-// A word has to have room for three positions in `unpacked` for each point of a batch.
-pub const max_batch_bits = 29 - count_bits
+// A batch's OwnLists needs room for three lists a point: two from the stages, and one from `adopt`.
+// So a batch has at most a quarter as many points as that has room for.
+pub const max_batch_size = max_packed_start / 4
+pub const max_batch_bits = max_batch_size.trailing_zeros()
 
 pub type Answers {
   words: List<Word>,

@@ -7,7 +7,7 @@
 part specs/stages, proofs/stages
 
 import cpu/simd512
-import ./answers { OwnLists, Word }
+import ./answers { OwnLists, Word, max_batch_size }
 import ./counting { no_crossings }
 import ./exact { is_answer }
 import ./geometry { Point }
@@ -27,12 +27,15 @@ import ./verdicts { Verdict }
 // Fewer points than this aren't worth setting up a group for.
 const min_group_size = 16
 
+// `unite` and `find_rare` each store at most one list for a point.
+const lists_per_point = 2
+
 internal fn tag_points(contents: Contents, points: [Point], edit words: [Word]) -> OwnLists {
   require words.size == points.size
-  proved require points.size <= 1 << answers.max_batch_bits
+  proved require points.size <= max_batch_size
   claim never panics
   claim every i, point in points { is_tag(words[i], result, contents, point) }
-  claim result.count() <= 2 * points.size
+  claim result.count() <= lists_per_point * points.size
 
   var own = OwnLists()
   if points.size < min_group_size {
@@ -49,7 +52,7 @@ internal fn tag_points(contents: Contents, points: [Point], edit words: [Word]) 
 
   var stages = Stages {}, chosen = Chosen {}, unions = Unions()
   for start in 0..points.size by group_size {
-    invariant own.count() <= 2 * start and unions.count <= start
+    invariant own.count() <= lists_per_point * start and unions.count <= start
 
     end = min(start + group_size, points.size)
     spec before = own
@@ -80,10 +83,9 @@ inline fn Stages.tag_group(
 ) {
   require words.size == points.size <= group_size
   proved require are_stored(unions, own, contents)
-  proved require own.count() <= 2 << answers.max_batch_bits
-    and unions.count <= 1 << answers.max_batch_bits
+  proved require own.has_room_for(lists_per_point * points.size) and unions.count <= max_batch_size
   claim never panics
-  claim own.count() <= (old own).count() + 2 * points.size
+  claim own.count() <= (old own).count() + lists_per_point * points.size
     and unions.count <= (old unions).count + points.size
   claim own.keeps(old own) and are_stored(unions, own, contents)
   claim every i, point in points { is_tag(words[i], own, contents, point) }
@@ -107,7 +109,7 @@ inline fn Stages.tag_group(
 }
 
 simd fn find_alone(contents: Contents, point: Point, edit own: OwnLists) -> Word {
-  proved require own.count() < 3 << answers.max_batch_bits
+  proved require own.has_room_for(1)
   claim never panics
   claim own.keeps(old own)
   claim own.count() <= (old own).count() + 1
@@ -431,8 +433,8 @@ simd fn Stages.unite(
     and @have_words(contents, points, words, own, chosen)
     and are_stored(known, own, contents)
   proved require @are_readable(contents, points.size)
-    and own.count() <= 2 << answers.max_batch_bits
-    and known.count <= 1 << answers.max_batch_bits
+    and own.has_room_for(chosen.count)
+    and known.count <= max_batch_size
   claim never panics
   claim own.keeps(old own)
   claim own.count() <= (old own).count() + (old chosen).count
@@ -505,7 +507,7 @@ inline fn word_for(
 ) -> Word {
   proved require are_stored(known, own, contents)
     and any point: Point { is_union_for(union, contents, point) }
-  proved require known.has_room_for(1) and own.count() < 3 << answers.max_batch_bits
+  proved require known.has_room_for(1) and own.has_room_for(1)
   claim never panics
   claim own.keeps(old own)
   claim own.count() <= (old own).count() + 1 and known.count <= (old known).count + 1
@@ -548,7 +550,7 @@ simd fn Stages.find_rare(
   edit words: [Word],
 ) {
   proved require @have_words(contents, points, words, own, Chosen {})
-  proved require own.count() + points.size <= 3 << answers.max_batch_bits
+  proved require own.has_room_for(points.size)
   claim never panics
   claim own.keeps(old own)
   claim every i, point in points { is_tag(words[i], own, contents, point) }

@@ -1,7 +1,7 @@
 // Looks up many points or rectangles at once.
 
 import parallel
-import ./answers { Answers, OwnLists, Word }
+import ./answers { Answers, OwnLists, Word, max_batch_size }
 import ./exact { is_answer, is_rectangle_answer }
 import ./geometry { Point }
 import ./lookup { Contents }
@@ -20,7 +20,7 @@ fn divide(count: Size) -> (Size, List<Int>) {
   claim result.0 <= answers.max_batch_bits and result.1.first() == 0 and result.1.last() == count
   claim every batch in 0..result.1.size - 1 {
     (start, end) = (result.1[batch], result.1[batch + 1])
-    0 <= start <= end <= min(start + (1 << answers.max_batch_bits), count)
+    0 <= start <= end <= min(start + max_batch_size, count)
       and every i in start..end { i >> result.0 == batch }
   }
 
@@ -73,7 +73,7 @@ pub fn tag_rectangles(contents: Contents, areas: [Rectangle]) -> Answers {
 
 fn tag_each(contents: Contents, areas: [Rectangle], edit words: [Word]) -> OwnLists {
   require words.size == areas.size
-  proved require areas.size <= 1 << answers.max_batch_bits
+  proved require areas.size <= max_batch_size
   claim never panics
   claim every i, area in areas { is_rectangle_tag(words[i], result, contents, area) }
 
@@ -152,7 +152,7 @@ fn tag_and_adopt(
   edit words: [Word],
 ) -> OwnLists {
   require words.size == points.size
-  proved require points.size <= 1 << answers.max_batch_bits
+  proved require points.size <= max_batch_size
   claim never panics
   claim every i, point in points {
     is_final_tag(words[i], result, if copies_table { contents.lists } else { [] }, contents, point)
