@@ -2,6 +2,7 @@
 
 import ./axis { Axis }
 import ./box_tree { sort_key }
+import ./clusters
 import ./sections { Section }
 
 // They'll be in a tree from the position `start` on. Those that need bands come first.
@@ -13,23 +14,21 @@ pub fn arrange(edit all: [Section], start: Size) {
   line_up(edit all[..count], start)
 }
 
-// Groups sections with those that run close beside them, so that each group's band is narrow.
-fn line_up(edit group: [Section], start: Size) {
-  claim is_permutation(group, old group)
+// Puts sections next to those that run close beside them, so that each cluster's band is narrow.
+fn line_up(edit crowd: [Section], start: Size) {
+  claim is_permutation(crowd, old crowd)
 
-  if group.size <= 4 { return }
-  axes = group.map(section => section.axis)
+  if crowd.size <= 4 { return }
+  axes = crowd.map(section => section.axis)
   mean = Axis.mean(axes)
   widest = Stray.all.max_by(stray => stray.spread(axes, mean)) else panic("there are three")
-  group.sort_by(section => widest.of(section.axis, mean))
+  crowd.sort_by(section => widest.of(section.axis, mean))
 
-  // This is where the largest of the tree's groups meet.
-  last = start + group.size - 1
-  split = last - last % (1 << ((start ^ last).bit_width() - 1))
+  split = clusters.dividing_position(start, start + crowd.size)
 
-  // allow(may-not-terminate): the positions in each part have one more leading bit in common.
-  line_up(edit group[..split - start], start)
-  line_up(edit group[split - start..], split)
+  // allow(may-not-terminate): the split leaves fewer sections on each side.
+  line_up(edit crowd[..split - start], start)
+  line_up(edit crowd[split - start..], split)
 }
 
 // The ways in which one axis may stray from another.

@@ -4,11 +4,12 @@
 // Any order gives the right answers, but they're only quick if boxes that are near each other in
 // the list are near each other on the map.
 
+import ./clusters { max_levels }
 import ./geometry { Bounds }
 
-// The first level is the boxes themselves. A box at level n is around 4^n of them.
+// Each level has a box around each of its clusters, so the first is the boxes themselves.
 pub type BoxTree { levels: List<List<Bounds>> }
-  claim 1 <= @levels.size <= 28
+  claim 1 <= @levels.size <= max_levels
   claim every number, level in @levels { is_level(level, number, @levels[0]) }
 
 pub spec fn BoxTree.boxes(self) -> [Bounds] {
@@ -35,7 +36,7 @@ pub fn BoxTree.new(take boxes: List<Bounds>) -> BoxTree {
 
   var levels: List<List<Bounds>> = [boxes]
   while levels[levels.size - 1].size > 4 {
-    invariant levels[levels.size - 1].size <= 1 << (56 - 2 * levels.size)
+    invariant levels[levels.size - 1].size <= 1 << (2 * (max_levels - levels.size))
 
     above = join_fours(levels[levels.size - 1])
     proof levels_stack(above, levels[levels.size - 1], levels.size - 1, levels[0])
@@ -46,7 +47,7 @@ pub fn BoxTree.new(take boxes: List<Bounds>) -> BoxTree {
 }
 
 proof fn levels_stack(above: [Bounds], level: [Bounds], number: Size, boxes: [Bounds]) {
-  require number < 28, is_level(level, number, boxes), is_level(above, 1, level)
+  require number < max_levels, is_level(level, number, boxes), is_level(above, 1, level)
   claim is_level(above, number + 1, boxes)
 }
 
@@ -76,25 +77,13 @@ internal inline fn BoxTree.skip(self, position: Size, target: Bounds) -> Size {
     not around.overlaps(target) and @are_within(position, result, around)
   }
 
-  // A higher box would start before the position, so a search from there has tried it already.
-  highest = min(position.trailing_zeros() / 2, @levels.size - 1)
-  for level in reverse 0..highest + 1 {
-    number = position >> (2 * level)
-    proof a_box_has_its_positions(position, level)
-    if not @levels[level][number].overlaps(target) { return (number + 1) << (2 * level) }
+  for level in reverse 0..clusters.levels_starting_at(position, @levels.size) {
+    number = clusters.number_at(position, level)
+    proof clusters.a_cluster_has_its_positions(position, level)
+    if not @levels[level][number].overlaps(target) { return clusters.start_of(number + 1, level) }
   }
 
   position
-}
-
-pub proof fn a_box_has_its_positions(position: Size, level: Size) {
-  spec number = position >> (2 * level)
-  spec end = (number + 1) << (2 * level)
-
-  require level < 28
-
-  claim position < end <= position + (1 << 54)
-  claim every i in position..end { i >> (2 * level) == number }
 }
 
 // Sorting boxes by this puts most of them near their neighbors on the map. It's the place of a

@@ -1,12 +1,13 @@
 // Finds the sections of a list that may reach a target, without reading most of the others.
 //
-// It's a tree of boxes in which a group has a band around it as well, if all of its sections need
+// It's a tree of boxes in which a cluster has a band around it as well, if all of its sections need
 // one.
 
 import parallel
 import ./axis { Axis }
 import ./band { Band }
-import ./box_tree { BoxTree, a_box_has_its_positions }
+import ./box_tree { BoxTree }
+import ./clusters { max_levels }
 import ./geometry { Bounds }
 import ./sections { Section }
 import ./stretches { a_ring_is_in_its_band }
@@ -14,11 +15,12 @@ import ./stretches { a_ring_is_in_its_band }
 pub type SectionTree {
   pub readonly sections: ProofOnly<List<Section>>,
   boxes: BoxTree,
-  // A band at level n is around 4^n sections. No level goes past the last that needs one.
+  // Each level's clusters, as far as the last section that needs a band.
   bands: List<List<Band?>>,
 }
   claim @boxes.boxes() == @sections.map(section => section.bounds)
-  claim @bands.size <= 28 and every number, level in @bands { is_level(level, number, @sections) }
+  claim @bands.size <= max_levels
+    and every number, level in @bands { is_level(level, number, @sections) }
 
 spec fn is_level(level: [Band?], number: Size, all: [Section]) -> Bool {
   every i, section in all {
@@ -45,25 +47,24 @@ pub fn SectionTree.new(all: [Section]) -> SectionTree {
 }
 
 fn make_level(all: [Section], end: Size, level: Size) -> List<Band?> {
-  require level < 28
+  require level < max_levels
   claim is_level(result, level, all)
 
-  shift = 2 * level
-  parallel.filled_by(
-    end >> shift,
-    number => band_around(all[number << shift..(number + 1) << shift]),
-  )
+  whole_count = clusters.number_at(end, level)
+  parallel.filled_by(whole_count, number => {
+    band_around(all[clusters.start_of(number, level)..clusters.start_of(number + 1, level)])
+  })
 }
 
-fn band_around(group: [Section]) -> Band? {
+fn band_around(cluster: [Section]) -> Band? {
   claim if result is some(around) {
-    every section in group { is_around(around, section) }
+    every section in cluster { is_around(around, section) }
   }
 
-  if not group.all(section => section.needs_band()) { return none }
-  Axis { from, to } = Axis.mean(group.map(section => section.axis))
+  if not cluster.all(section => section.needs_band()) { return none }
+  Axis { from, to } = Axis.mean(cluster.map(section => section.axis))
   var around = Band.along(from, to)
-  for section in group { around.widen(section.path) }
+  for section in cluster { around.widen(section.path) }
 
   around
 }
@@ -77,10 +78,10 @@ inline fn SectionTree.skip(self, position: Size, target: Bounds) -> Size {
   claim every i in position..min(result, @sections.size) { @sections[i].misses(target) }
 
   next = @boxes.skip(position, target)
-  for level in reverse 0..min(position.trailing_zeros() / 2 + 1, @bands.size) {
-    number = position >> (2 * level)
-    proof a_box_has_its_positions(position, level)
-    end = (number + 1) << (2 * level)
+  for level in reverse 0..clusters.levels_starting_at(position, @bands.size) {
+    number = clusters.number_at(position, level)
+    proof clusters.a_cluster_has_its_positions(position, level)
+    end = clusters.start_of(number + 1, level)
     if end <= next { break }
     if number < @bands[level].size
         and @bands[level][number] is some(around)
