@@ -19,10 +19,10 @@ fn line_up(edit crowd: [Section], start: Size) {
   claim is_permutation(crowd, old crowd)
 
   if crowd.size <= 4 { return }
-  axes = crowd.map(section => section.axis)
+  axes = crowd.map(section => section.require_strip().axis)
   mean = Axis.mean(axes)
   widest = Stray.all.max_by(stray => stray.spread(axes, mean)) else panic("there are three")
-  crowd.sort_by(section => widest.of(section.axis, mean))
+  crowd.sort_by(section => widest.of(section.require_strip().axis, mean))
 
   split = clusters.dividing_position(start, start + crowd.size)
 

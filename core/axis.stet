@@ -39,14 +39,18 @@ pub fn Axis.ahead(self, point: Point) -> i128 {
 // How far to its left a point is, times its length.
 pub fn Axis.aside(self, point: Point) -> i128 { side(@from, @to, point) }
 
-// Returns the positions of the vertices that are farthest to its left and right, ahead and behind.
-pub fn Axis.find_extremes(self, path: [Point]) -> List<Size> {
-  found = [
-    path.find_max_by(vertex => @aside(vertex)),
-    path.find_min_by(vertex => @aside(vertex)),
-    path.find_max_by(vertex => @ahead(vertex)),
-    path.find_min_by(vertex => @ahead(vertex)),
-  ]
+// The positions of a path's vertices that are farthest each way, looking along an axis.
+pub data Extremes { left: Size, right: Size, ahead: Size, behind: Size }
 
-  found.map(position => Size(position else panic("a path has vertices")))
+pub fn Axis.find_extremes(self, path: [Point]) -> Extremes {
+  Extremes {
+    left: find_greatest(path, vertex => @aside(vertex)),
+    right: find_greatest(path, vertex => -@aside(vertex)),
+    ahead: find_greatest(path, vertex => @ahead(vertex)),
+    behind: find_greatest(path, vertex => -@ahead(vertex)),
+  }
+}
+
+fn find_greatest(path: [Point], measure: fn(Point) -> i128) -> Size {
+  path.find_max_by(measure) else panic("a path has vertices")
 }

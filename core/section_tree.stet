@@ -31,7 +31,7 @@ spec fn is_level(level: [Band?], number: Size, all: [Section]) -> Bool {
 }
 
 spec fn is_around(around: Band, section: Section) -> Bool {
-  section.needs_band() and every vertex in section.path { around.holds(vertex) }
+  section.strip is some(strip) and every vertex in strip.path { around.holds(vertex) }
 }
 
 pub fn SectionTree.new(all: [Section]) -> SectionTree {
@@ -62,9 +62,9 @@ fn band_around(cluster: [Section]) -> Band? {
   }
 
   if not cluster.all(section => section.needs_band()) { return none }
-  Axis { from, to } = Axis.mean(cluster.map(section => section.axis))
+  Axis { from, to } = Axis.mean(cluster.map(section => section.require_strip().axis))
   var around = Band.along(from, to)
-  for section in cluster { around.widen(section.path) }
+  for section in cluster { around.widen(section.require_strip().path) }
 
   around
 }
@@ -87,7 +87,7 @@ inline fn SectionTree.skip(self, position: Size, target: Bounds) -> Size {
         and @bands[level][number] is some(around)
         and around.misses(target) {
       prove every i in position..min(end, @sections.size) { @sections[i].misses(target) } by {
-        a_ring_is_in_its_band(@sections[i].path, around, target)
+        if @sections[i].strip is some(strip) { a_ring_is_in_its_band(strip.path, around, target) }
       }
 
       return end

@@ -4,7 +4,7 @@
 // thousands of those can overlap where none of the rings do. One that bends is cut into sections
 // that are nearly straight, so that a narrow band will go around each.
 
-import ./axis { Axis }
+import ./axis { Axis, Extremes }
 import ./crowds { find_crowded, rough_area }
 import ./geometry { Bounds, Point, distance }
 import ./ids { Span }
@@ -15,17 +15,22 @@ pub type Section {
   // The caller's number for the ring.
   pub readonly owner: Size,
   pub readonly bounds: Bounds,
-  // These only describe it if it needs a band. Otherwise the path is empty.
-  pub readonly path: List<Point>,
-  pub readonly axis: Axis,
-} where path.is_empty() or path[0] == path[path.size - 1]
+  // It only has this if it needs a band.
+  pub readonly strip: Strip?,
+}
 
-pub fn Section.needs_band(self) -> Bool { not @path.is_empty() }
+// A thin, closed path, and the line along which it runs.
+pub data Strip { path: List<Point>, axis: Axis }
+  where not path.is_empty() and path[0] == path[path.size - 1]
+
+pub fn Section.needs_band(self) -> Bool { @strip is not none }
+
+pub inline fn Section.require_strip(self) -> read Strip { @strip else panic("it needs a band") }
 
 pub spec fn Section.misses(self, target: Bounds) -> Bool {
   opaque
 
-  not @bounds.overlaps(target) or (@needs_band() and is_clear(@path, target))
+  not @bounds.overlaps(target) or (@strip is some(strip) and is_clear(strip.path, target))
 }
 
 // Whether a ring needn't be read for any target that the section misses.
@@ -71,8 +76,8 @@ internal fn Section.new(
         relation_to(vertices, ring, target) == :outside
       }
     } by {
-      if bounds.overlaps(target) {
-        stretches.a_clear_ring_is_outside(vertices, ring, result.path, target)
+      if bounds.overlaps(target) and result.strip is some(strip) {
+        stretches.a_clear_ring_is_outside(vertices, ring, strip.path, target)
       } else {
         stretches.a_ring_is_in_its_box(vertices, ring, bounds, target)
       }
@@ -81,9 +86,9 @@ internal fn Section.new(
 
   if needs_band {
     path = ring.of(vertices)
-    Section { owner, bounds, path, axis: Axis.of_path(path) }
+    Section { owner, bounds, strip: Strip { path, axis: Axis.of_path(path) } }
   } else {
-    Section { owner, bounds, path: [], axis: Axis { from: bounds.low, to: bounds.high } }
+    Section { owner, bounds, strip: none }
   }
 }
 
@@ -105,7 +110,7 @@ internal fn Section.cut_up(take self, depth: Size = max_cut_depth) -> List<Secti
   decreases depth
 
   if depth == 0 or not @needs_band() { return [self] }
-  (i, j) = @find_cut() else return [self]
+  (i, j) = @require_strip().find_cut() else return [self]
   (inner, outer) = @cut(i, j)
 
   // allow(deep-input): it starts from `max_cut_depth`.
@@ -114,7 +119,7 @@ internal fn Section.cut_up(take self, depth: Size = max_cut_depth) -> List<Secti
 
 // Cuts it along the line between two of its vertices. Any two give the right answers.
 fn Section.cut(self, i: Size, j: Size) -> (Section, Section) {
-  require i < j < @path.size
+  require @strip is some(strip) and i < j < strip.path.size
   claim result.0.owner == @owner and result.1.owner == @owner
   claim every target: Bounds {
     if target.holds(target.low) and result.0.misses(target) and result.1.misses(target) {
@@ -122,12 +127,13 @@ fn Section.cut(self, i: Size, j: Size) -> (Section, Section) {
     }
   }
 
-  inner = @path[i..j + 1] + [@path[i]]
-  outer = @path[..i + 1] + @path[j..]
+  path = @require_strip().path[..]
+  inner = path[i..j + 1] + [path[i]]
+  outer = path[..i + 1] + path[j..]
   prove every target: Bounds {
-    if is_clear(inner, target) and is_clear(outer, target) { is_clear(@path, target) }
+    if is_clear(inner, target) and is_clear(outer, target) { is_clear(path, target) }
   } by {
-    stretches.a_ring_is_in_its_halves(@path, i, j, inner, outer, target)
+    stretches.a_ring_is_in_its_halves(path, i, j, inner, outer, target)
   }
 
   (Section.of_path(@owner, inner), Section.of_path(@owner, outer))
@@ -144,14 +150,13 @@ fn Section.of_path(owner: Size, path: [Point]) -> Section {
 }
 
 // Returns the positions of two vertices that face each other across a bend, if it has one.
-fn Section.find_cut(self) -> (Size, Size)? {
-  extremes = @axis.find_extremes(@path)
-  (left, right) = (extremes[0], extremes[1])
+fn Strip.find_cut(self) -> (Size, Size)? {
+  Extremes { left, right, ahead, behind } = @axis.find_extremes(@path)
   band_area = @axis.aside(@path[left]) - @axis.aside(@path[right])
   if F64(band_area) <= straightness * rough_area(@path) { return none }
 
   // Two of the extremes may be its tips, where there's no shortcut.
-  shortcuts = extremes.map(from => best_shortcut(@path, from))
+  shortcuts = [left, right, ahead, behind].map(from => best_shortcut(@path, from))
   best = shortcuts.max_by(shortcut => shortcut.gain) else panic("there are four")
   if best.gain < straightness { return none }
   (min(best.from, best.to), max(best.from, best.to))

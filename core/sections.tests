@@ -38,6 +38,6 @@ test "a rectangle that reaches a winding ring reaches one of its sections" (seed
   cut = Section.of_path(0, ring + [ring[0]]).cut_up()
   for area in inexact_sightings(edit rng, [Reserve(ring)], 60) {
     if plain.place_rectangle(ring, area) == :outside { continue }
-    expect cut.any(section => plain.place_rectangle(section.path, area) != :outside)
+    expect cut.any(section => plain.place_rectangle(section.require_strip().path, area) != :outside)
   }
 }

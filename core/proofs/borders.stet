@@ -105,7 +105,7 @@ proof fn the_corner_will_do(all: Borders, vertices: [Point], target: Bounds) {
   claim every section in all.hole_tree.sections {
     if section.misses(target) { section.misses(corner) }
   } by {
-    stretches.a_corner_is_clear_too(section.path, target)
+    if section.strip is some(strip) { stretches.a_corner_is_clear_too(strip.path, target) }
   }
 
   claim every hole in all.holes {
