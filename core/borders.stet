@@ -17,7 +17,7 @@ import ./lists { is_list, owns }
 import ./matching { Match, is_tidy }
 import ./outlines { Outlines, Reserve, Shape, is_ring }
 import ./section_tree { SectionTree }
-import ./sections { Section, sections_of }
+import ./sections { Section, Source, sections_of }
 import ./stretches { Relation, Stretches, relation_to }
 import ./verdicts { Verdict }
 
@@ -52,16 +52,16 @@ internal fn Borders.new(outlines: Outlines) -> Borders fails TooLarge {
   for i, section in border_sections {
     invariant borders.size == i
     invariant every k in 0..i {
-      borders[k].is_of(outlines.shapes[border_sections[k].owner], outlines, holes)
+      borders[k].is_of(outlines.shapes[border_sections[k].source.shape], outlines, holes)
     }
 
-    borders.push(border_of(outlines.shapes[section.owner], outlines, edit holes))
+    borders.push(border_of(section.source.shape, outlines, edit holes))
   }
 
   Borders {
     borders,
     border_tree: SectionTree(border_sections),
-    holes: holes.map(section => outlines.rings[section.owner]),
+    holes: holes.map(section => outlines.rings[section.source.ring]),
     hole_tree: SectionTree(holes),
     stretches: Stretches(outlines.vertices),
   }
@@ -69,21 +69,30 @@ internal fn Borders.new(outlines: Outlines) -> Borders fails TooLarge {
 
 // An outline isn't cut up, or a wide target would try its polygon again for each section.
 fn outline_sections(outlines: Outlines) -> List<Section> {
-  rings = outlines.shapes.map(shape => outlines.rings[shape.rings.start])
-  sections_of(0, rings, outlines.shapes.map(shape => shape.bounds), outlines.vertices)
+  sources = List.filled_by(outlines.shapes.size, number => {
+    Source { shape: u32(number), ring: outlines.shapes[number].rings.start }
+  })
+
+  sections_of(sources, outlines.shapes.map(shape => shape.bounds), outlines)
 }
 
-fn hole_sections(shape: Shape, outlines: Outlines) -> List<Section> {
-  proved require outlines.has_shape(shape)
-  claim are_holes_of(result, shape, outlines)
+fn hole_sections(shape_number: u32, outlines: Outlines) -> List<Section> {
+  require shape_number < outlines.shapes.size
+  proved require outlines.has_shape(outlines.shapes[shape_number])
+  claim are_holes_of(result, outlines.shapes[shape_number], outlines)
 
+  shape = outlines.shapes[shape_number]
   rings = shape.rings.of(outlines.rings)[1..]
   boxes = rings.map(ring => Bounds.of_points(ring.of(outlines.vertices)))
   prove every i, ring in rings {
     ring == outlines.ring(shape, i + 1) and is_ring(ring, boxes[i], outlines.vertices)
   }
 
-  whole = sections_of(Int(shape.rings.start) + 1, rings, boxes, outlines.vertices)
+  sources = List.filled_by(rings.size, i => {
+    Source { shape: shape_number, ring: shape.rings.start + 1 + u32(i) }
+  })
+
+  whole = sections_of(sources, boxes, outlines)
   var all = List<Section>()
   for i, hole in take whole {
     invariant every number in shape.rings.start + 1..shape.rings.start + 1 + i {
@@ -97,13 +106,17 @@ fn hole_sections(shape: Shape, outlines: Outlines) -> List<Section> {
 }
 
 // Returns a shape's border, after adding its holes to the others.
-fn border_of(shape: Shape, outlines: Outlines, edit all_holes: List<Section>) -> Border
+fn border_of(shape_number: u32, outlines: Outlines, edit all_holes: List<Section>) -> Border
     fails TooLarge {
-  proved require outlines.has_shape(shape)
+  require shape_number < outlines.shapes.size
+  proved require outlines.has_shape(outlines.shapes[shape_number])
   claim (old all_holes).is_prefix_of(all_holes)
-  claim if succeeds { result.is_of(shape, outlines, all_holes) }
+  claim if succeeds {
+    result.is_of(outlines.shapes[shape_number], outlines, all_holes)
+  }
 
-  var holes = hole_sections(shape, outlines)
+  shape = outlines.shapes[shape_number]
+  var holes = hole_sections(shape_number, outlines)
   spec unarranged = holes
   arrange(edit holes, all_holes.size)
   proof more_sections_will_do(unarranged, holes, outlines)

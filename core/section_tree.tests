@@ -3,12 +3,13 @@ import ./arranging { arrange }
 import ./box_tree { sort_key }
 import ./geometry { Point }
 import ./ids { Span }
+import ./sections { Source }
 import ../support/shapes { at, box, near }
 import ../support/wetlands
 
 fn section_of(ring: [Point], needs_band: Bool) -> Section {
   Section(
-    0,
+    Source {},
     ring.list() + [ring[0]],
     Span { count: u32(ring.size + 1) },
     Bounds.of_points(ring),

@@ -8,12 +8,14 @@ import ./axis { Axis, Extremes }
 import ./crowds { find_crowded, rough_area }
 import ./geometry { Bounds, Point, distance }
 import ./ids { Span }
-import ./outlines { is_ring }
+import ./outlines { Outlines, is_ring }
 import ./stretches { is_clear, relation_to }
 
+// Where a section came from, as positions among all of the outlines' shapes and all of their rings.
+pub data Source { shape: u32 = 0, ring: u32 = 0 }
+
 pub type Section {
-  // The caller's number for the ring.
-  pub readonly owner: Size,
+  pub readonly source: Source,
   pub readonly bounds: Bounds,
   // It only has this if it needs a band.
   pub readonly strip: Strip?,
@@ -44,32 +46,33 @@ pub spec fn Section.stands_for(self, vertices: [Point], ring: Span) -> Bool {
   }
 }
 
-// Returns a section for each ring. Their owners count up from `first`.
-internal fn sections_of(
-  first: Size,
-  rings: [Span],
-  boxes: [Bounds],
-  vertices: [Point],
-) -> List<Section> {
-  require boxes.size == rings.size
-  claim result.size == rings.size
+// Returns a section for the whole of each source's ring, given the box around each.
+internal fn sections_of(sources: [Source], boxes: [Bounds], outlines: Outlines) -> List<Section> {
+  require boxes.size == sources.size
+  claim result.size == sources.size
   claim every i, section in result {
-    section.owner == first + i
-      and if is_ring(rings[i], boxes[i], vertices) { section.stands_for(vertices, rings[i]) }
+    section.source == sources[i]
+      and if outlines.rings.get(sources[i].ring) is some(ring)
+          and is_ring(ring, boxes[i], outlines.vertices) {
+            section.stands_for(outlines.vertices, ring)
+          }
   }
 
-  crowded = find_crowded(rings, boxes, vertices)
-  List.filled_by(rings.size, i => Section(first + i, vertices, rings[i], boxes[i], crowded[i]))
+  rings = sources.map(source => outlines.rings[source.ring])
+  crowded = find_crowded(rings, boxes, outlines.vertices)
+  List.filled_by(rings.size, i => {
+    Section(sources[i], outlines.vertices, rings[i], boxes[i], crowded[i])
+  })
 }
 
 internal fn Section.new(
-  owner: Size,
+  source: Source,
   vertices: [Point],
   ring: Span,
   bounds: Bounds,
   needs_band: Bool,
 ) -> Section {
-  claim result.owner == owner
+  claim result.source == source
   claim if is_ring(ring, bounds, vertices) { result.stands_for(vertices, ring) } by {
     prove every target: Bounds {
       if target.holds(target.low) and result.misses(target) {
@@ -86,9 +89,9 @@ internal fn Section.new(
 
   if needs_band {
     path = ring.of(vertices)
-    Section { owner, bounds, strip: Strip { path, axis: Axis.of_path(path) } }
+    Section { source, bounds, strip: Strip { path, axis: Axis.of_path(path) } }
   } else {
-    Section { owner, bounds, strip: none }
+    Section { source, bounds, strip: none }
   }
 }
 
@@ -100,7 +103,7 @@ const max_cut_depth = 5
 
 // Returns nearly straight sections, one of which reaches each target that this one does.
 internal fn Section.cut_up(take self, depth: Size = max_cut_depth) -> List<Section> {
-  claim not result.is_empty() and every section in result { section.owner == (old self).owner }
+  claim not result.is_empty() and every section in result { section.source == (old self).source }
   claim every target: Bounds {
     if target.holds(target.low) and every section in result { section.misses(target) } {
       (old self).misses(target)
@@ -120,7 +123,7 @@ internal fn Section.cut_up(take self, depth: Size = max_cut_depth) -> List<Secti
 // Cuts it along the line between two of its vertices. Any two give the right answers.
 fn Section.cut(self, i: Size, j: Size) -> (Section, Section) {
   require @strip is some(strip) and i < j < strip.path.size
-  claim result.0.owner == @owner and result.1.owner == @owner
+  claim result.0.source == @source and result.1.source == @source
   claim every target: Bounds {
     if target.holds(target.low) and result.0.misses(target) and result.1.misses(target) {
       @misses(target)
@@ -136,17 +139,17 @@ fn Section.cut(self, i: Size, j: Size) -> (Section, Section) {
     stretches.a_ring_is_in_its_halves(path, i, j, inner, outer, target)
   }
 
-  (Section.of_path(@owner, inner), Section.of_path(@owner, outer))
+  (Section.of_path(@source, inner), Section.of_path(@source, outer))
 }
 
-fn Section.of_path(owner: Size, path: [Point]) -> Section {
+fn Section.of_path(source: Source, path: [Point]) -> Section {
   require path.size >= 2, path[0] == path[path.size - 1]
-  claim result.owner == owner
+  claim result.source == source
   claim every target: Bounds {
     if target.holds(target.low) and result.misses(target) { is_clear(path, target) }
   }
 
-  Section(owner, path, Span { count: u32(path.size) }, Bounds.of_points(path), needs_band: true)
+  Section(source, path, Span { count: u32(path.size) }, Bounds.of_points(path), needs_band: true)
 }
 
 // Returns the positions of two vertices that face each other across a bend, if it has one.

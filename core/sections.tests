@@ -6,7 +6,8 @@ import ../support/wetlands
 
 fn sections_for(rings: [List<Point>]) -> List<Section> {
   flat = Outlines(rings.map(ring => Reserve(ring)))
-  sections_of(0, flat.rings, flat.shapes.map(shape => shape.bounds), flat.vertices)
+  sources = List.filled_by(flat.rings.size, i => Source { shape: u32(i), ring: u32(i) })
+  sections_of(sources, flat.shapes.map(shape => shape.bounds), flat)
 }
 
 test "only thin rings whose boxes crowd each other need bands" {
@@ -22,7 +23,7 @@ test "a canal is cut at each bend and nowhere else, whichever vertex it starts f
   outer_bank = [at(0, 9000), at(0, 0), at(9000, 0), at(9000, 9000)].list()
   ring = outer_bank + [at(8990, 9000), at(8990, 10), at(10, 10), at(10, 9000)]
   start = each(0..8)
-  cut = Section.of_path(0, ring[start..] + ring[..start + 1]).cut_up()
+  cut = Section.of_path(Source {}, ring[start..] + ring[..start + 1]).cut_up()
   expect cut.size == 3
   for section in cut {
     Bounds { low, high } = section.bounds
@@ -35,7 +36,7 @@ test "a rectangle that reaches a winding ring reaches one of its sections" (seed
   stride = 1 << rng.below(25)
   bank = wander(edit rng, at(0, 0), stride, rng.between(1, 40))
   ring = bank + bank.reversed().map(vertex => at(vertex.x + stride / 200, vertex.y))
-  cut = Section.of_path(0, ring + [ring[0]]).cut_up()
+  cut = Section.of_path(Source {}, ring + [ring[0]]).cut_up()
   for area in inexact_sightings(edit rng, [Reserve(ring)], 60) {
     if plain.place_rectangle(ring, area) == :outside { continue }
     expect cut.any(section => plain.place_rectangle(section.require_strip().path, area) != :outside)

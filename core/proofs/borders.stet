@@ -4,8 +4,10 @@ part of borders
 
 proof fn more_sections_will_do(some_sections: [Section], more: [Section], outlines: Outlines) {
   require every section in some_sections { more.has(section) }
-  claim every owner: Int {
-    if has_sections(some_sections, owner, outlines) { has_sections(more, owner, outlines) }
+  claim every ring_number: Int {
+    if has_sections(some_sections, ring_number, outlines) {
+      has_sections(more, ring_number, outlines)
+    }
   }
 }
 
@@ -19,7 +21,11 @@ proof fn a_border_has_its_rings(all: Borders, border: Border, shape: Shape, outl
 
   // All of a hole's sections are among its own border's, so a search of those is enough.
   prove every i in start..end {
-    has_sections(all.hole_tree.sections[start..end], all.hole_tree.sections[i].owner, outlines)
+    has_sections(
+      all.hole_tree.sections[start..end],
+      all.hole_tree.sections[i].source.ring,
+      outlines,
+    )
   }
 }
 

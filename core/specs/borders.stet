@@ -131,31 +131,31 @@ spec fn Border.is_of(self, shape: Shape, outlines: Outlines, all_holes: [Section
     and are_holes_of(all_holes[@holes.start..@holes.start + @holes.count], shape, outlines)
 }
 
-// A hole's sections are owned by its position among all of the rings.
+// Whether they're sections of a shape's holes, and of each of them.
 spec fn are_holes_of(holes: [Section], shape: Shape, outlines: Outlines) -> Bool {
   opaque
 
   (first, end) = (shape.rings.start + 1, shape.rings.start + shape.rings.count)
   end <= outlines.rings.size
-    and (every hole in holes { first <= hole.owner < end })
+    and (every hole in holes { first <= hole.source.ring < end })
     and every number in first..end { has_sections(holes, number, outlines) }
 }
 
-spec fn has_sections(holes: [Section], owner: Int, outlines: Outlines) -> Bool {
+spec fn has_sections(holes: [Section], ring_number: Int, outlines: Outlines) -> Bool {
   opaque
 
-  0 <= owner < outlines.rings.size
-    and (any hole in holes { hole.owner == owner })
+  0 <= ring_number < outlines.rings.size
+    and (any hole in holes { hole.source.ring == ring_number })
     and every target: Bounds {
       if target.holds(target.low)
-          and relation_to(outlines.vertices, outlines.rings[owner], target) != :outside {
-        any hole in holes { hole.owner == owner and not hole.misses(target) }
+          and relation_to(outlines.vertices, outlines.rings[ring_number], target) != :outside {
+        any hole in holes { hole.source.ring == ring_number and not hole.misses(target) }
       }
     }
 }
 
 spec fn Borders.have_holes_of(self, outlines: Outlines) -> Bool {
   @holes.size == @hole_tree.sections.size and every i, section in @hole_tree.sections {
-    section.owner < outlines.rings.size and @holes[i] == outlines.rings[section.owner]
+    section.source.ring < outlines.rings.size and @holes[i] == outlines.rings[section.source.ring]
   }
 }
