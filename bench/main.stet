@@ -1,4 +1,5 @@
-// Times a conservation group's whole job, as TICKET.md describes it.
+// Times a conservation group's whole job: it builds an index of 100,000 reserves, tags 50 million
+// observations, and looks up 5 million more one at a time.
 
 import random
 import reserves { Index, Match }

@@ -1,4 +1,4 @@
-// Times maps that are unlike the ticket's, so that tuning for that one doesn't slow these down.
+// Times maps that are unlike main.stet's, so that tuning for that one doesn't slow these down.
 
 import math { tau }
 import random { Rng }

@@ -165,9 +165,7 @@ pub inline fn CellTree.quarter(self, place: Place, offset: Offset) -> Place {
   Place { number: u32(first + offset.quarter(place.scale)), scale: place.scale - 1 }
 }
 
-pub inline fn CellTree.prefetch(self, place: Place) { @blocks.prefetch(place.number >> 6) }
-
-// Does the same with no branch, or returns the cell itself if it's a leaf.
+// Does what `quarter` does with no branch, or returns the cell itself if it's a leaf.
 internal inline fn CellTree.quarter_or_self(self, place: Place, offset: Offset) -> Place {
   proved require @can_go_under(place, offset)
   claim never panics
@@ -179,6 +177,8 @@ internal inline fn CellTree.quarter_or_self(self, place: Place, offset: Offset) 
   number = if is_split { first + offset.quarter(place.scale) } else { place.number }
   Place { number: u32(number), scale: place.scale - u32(is_split) }
 }
+
+pub inline fn CellTree.prefetch(self, place: Place) { @blocks.prefetch(place.number >> 6) }
 
 // Returns the leaf that holds a point of the root.
 internal inline fn CellTree.locate(self, offset: Offset) -> Place {

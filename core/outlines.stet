@@ -7,7 +7,6 @@ import ./counting { no_crossings, plus }
 import ./exact
 import ./geometry { Bounds, Cell, Point, crosses_ray, is_on_edge }
 import ./ids { Span, TooLarge, has_at, to_id }
-import ./laws
 import ./lists { NewLists, are_owners, owns }
 import ./matching { Match }
 import ./moving { Move }

@@ -12,7 +12,7 @@
 import ./counting { Probe, Reading, is_met }
 import ./geometry { Cell, Point, crosses_ray, is_on_edge }
 import ./ids { Span }
-import ./lists { are_owners, is_list }
+import ./lists { are_owners }
 import ./matching { Match }
 import ./verdicts { verdict }
 

@@ -19,7 +19,6 @@ import masks
 import ./counting { Probe, Reading, is_met, no_crossings, plus }
 import ./geometry { Bounds, Cell, Point, Scale, crosses_ray, is_on_edge }
 import ./ids { Span }
-import ./laws
 import ./listed
 import ./lists { is_list, is_union, owns }
 import ./matching { Match }

@@ -28,8 +28,8 @@ pub fn Spot.scattered(self, spread: F64, edit rng: Rng) -> Spot {
 
 fn whole(number: F64) -> Int { number.round().to_int() else panic("the world is finite") }
 
-// Returns the reserves that TICKET.md describes, in no order. It has 100,000 of them, and a smaller
-// count gives a world with the same mix.
+// Returns reserves in no order. Most are small sites in crowded regions, and some of those are
+// listed several times. The rest are finely surveyed sites, coasts with islands, and sea areas.
 pub fn make_reserves(count: Size, edit rng: Rng) -> List<Reserve> {
   regions = List.filled_by(count.ceil_div(2500), _ => Region(edit rng))
   var all = List<Reserve>()
