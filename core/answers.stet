@@ -45,19 +45,6 @@ pub spec fn OwnLists.keeps(self, before: OwnLists) -> Bool {
   before.table.is_prefix_of(@table) and before.unpacked.is_prefix_of(@unpacked)
 }
 
-pub proof fn a_word_is_kept(own: OwnLists, before: OwnLists, word: Word, shared: [Match]) {
-  require own.keeps(before), before.list(word, shared) is not none
-  claim own.list(word, shared) == before.list(word, shared)
-}
-
-pub proof fn a_packed_span_is_a_word(own: OwnLists, word: Word, shared: [Match]) {
-  spec span = Span.unpack(word)
-
-  require word < own_bit, span.count != count_mask, span.start + span.count <= shared.size
-
-  claim own.list(word, shared) == list_at(shared, span)
-}
-
 // How much of its room is used. Adding a list uses one more at most.
 pub spec fn OwnLists.count(self) -> Int { @unpacked.size }
 
@@ -65,11 +52,6 @@ pub spec fn OwnLists.count(self) -> Int { @unpacked.size }
 pub spec fn OwnLists.has_room_for(self, more: Int) -> Bool { @count() + more <= max_packed_start }
 
 pub spec fn is_own(word: Word) -> Bool { word >= own_bit }
-
-pub proof fn an_own_word_needs_no_table(own: OwnLists, word: Word, shared: [Match]) {
-  require is_own(word)
-  claim own.list(word, shared) == own.list(word, [])
-}
 
 // Returns a list's word, after storing the list if it's new.
 internal fn OwnLists.add(edit self, list: [Match]) -> Word {

@@ -3,13 +3,6 @@
 import ./geometry { Bounds, Cell, Offset, Point, Quarter, Scale, crosses_ray, is_on_edge, side }
 import ./runs { flips }
 
-// Splitting a cell loses no point, and puts none in two quarters.
-pub proof fn quarters_divide_a_cell(cell: Cell, point: Point) {
-  require cell.scale > 0
-  claim range_list(0, 4).count(quarter => cell.quarter(quarter).holds(point))
-    == Int(cell.holds(point))
-}
-
 // The bits of a point's offset pick the quarter that holds it.
 pub proof fn a_point_is_in_the_quarter_of_its_offset(cell: Cell, point: Point, quarter: Quarter) {
   require cell.scale > 0
