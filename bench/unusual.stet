@@ -1,14 +1,9 @@
 // Times maps that are unlike main.stet's, so that tuning for that one doesn't slow these down.
 
-import math { tau }
 import random { Rng }
-import reserves { Index, Point, Reserve }
+import reserves { Index, Reserve }
 import ../support/shapes { at }
-import ../support/world { Spot, origin }
-
-fn regular_ring(middle: Spot, radius: F64, count: Size) -> List<Point> {
-  List.filled_by(count, i => middle.moved(radius, tau * F64(i) / F64(count)).point())
-}
+import ../support/world { Spot, origin, regular_ring }
 
 fn main() {
   var rng = random.new(1)

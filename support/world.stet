@@ -138,6 +138,10 @@ fn sea_area(region: Spot, edit rng: Rng) -> Reserve {
   }))
 }
 
+pub fn regular_ring(middle: Spot, radius: F64, count: Size) -> List<Point> {
+  List.filled_by(count, i => middle.moved(radius, tau * F64(i) / F64(count)).point())
+}
+
 pub fn ragged_ring(middle: Spot, radius: F64, count: Int, edit rng: Rng) -> List<Point> {
   phase = rng.float() * tau
   List.filled_by(count, i => {
