@@ -132,7 +132,7 @@ type Stages {
   unsure: Each<u64> = [0; group_size],
   doubts: List<Doubt> = [],
   holders: Each<u64> = [0; group_size],
-  // The polygons up to the first holder, and the two batches of that holder's entry.
+  // The polygons up to the first holder, and the two fields of that holder's entry.
   through: Each<u64> = [0; group_size],
   entry_starts: Each<u32> = [0; group_size],
   entry_sizes: Each<u8> = [0; group_size],
