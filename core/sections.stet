@@ -17,8 +17,8 @@ pub data Source { shape: u32 = 0, ring: u32 = 0 }
 pub type Section {
   pub readonly source: Source,
   pub readonly bounds: Bounds,
-  // It only has this if it needs a band.
-  pub readonly strip: Strip?,
+  // It only has this if it needs a band. Few do, and the Box keeps the rest small to sort.
+  pub readonly strip: Box<Strip>?,
 }
 
 // A thin, closed path, and the line along which it runs.
@@ -89,7 +89,7 @@ internal fn Section.new(
 
   if needs_band {
     path = ring.of(vertices)
-    Section { source, bounds, strip: Strip { path, axis: Axis.of_path(path) } }
+    Section { source, bounds, strip: Box.of(Strip { path, axis: Axis.of_path(path) }) }
   } else {
     Section { source, bounds, strip: none }
   }
