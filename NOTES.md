@@ -15,7 +15,7 @@ M is the x of the 180th meridian, which a rectangle may be given.
 7. A rectangle never leaves out a reserve that it reaches, on either side of the 180th meridian. So it has each one that a point lookup anywhere in it names.
 8. A rectangle that's a single point gets that point's reserves, and just the flagged ones are doubtful.
 9. Giving M never changes the answer for a rectangle that, without M, would pass neither M nor -M.
-10. A rectangle doesn't pay for each hole that's far from it, or for each small hole that it covers, except on the contrived maps that README.md names.
+10. A rectangle doesn't pay for each hole that's far from it, or for each small hole that it covers, except on the contrived maps that docs/costs.md names.
 
 ## Other rules
 - A hole wins where it overlaps another hole, or sticks out of its outline. A point strictly within any hole is outside that polygon, even if it lies on another of the polygon's rings, and so is a point on the part of a hole's edge that's outside the outline.

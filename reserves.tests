@@ -255,7 +255,7 @@ test "the tags of rectangles that have the same few answers take a word each" {
   expect memory_size(tags) < 5 * tags.size
 }
 
-// README.md's allowance for the worst case, and a little for the empty tables.
+// The allowance in docs/costs.md for the worst case, and a little for the empty tables.
 fn Tags.allowance(self, bytes_each: Int) -> Int {
   List.filled_by(@size, i => bytes_each + 12 * @at(i).size).sum() + 300
 }
@@ -274,7 +274,7 @@ fn check_allowance(seed: Int) {
   expect memory_size(for_rectangles) <= for_rectangles.allowance(6)
 }
 
-test "tags stay within README.md's allowance, under any number of wide reserves" (seed: Int) {
+test "tags stay within their allowance, under any number of wide reserves" (seed: Int) {
   check_allowance(seed)
 }
 

@@ -1,4 +1,4 @@
-// Measures what each option saves and what it costs, for README.md's table.
+// Measures what each option saves and what it costs, for the table in docs/costs.md.
 
 import random
 import reserves { Index, Options, Point, Reserve }

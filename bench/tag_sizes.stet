@@ -1,4 +1,4 @@
-// Measures the memory that tags take, for README.md's table.
+// Measures the memory that tags take, for the table in docs/costs.md.
 
 import random { Rng }
 import reserves { Index, Point, Reserve, Tags }

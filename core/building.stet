@@ -24,8 +24,8 @@ import ./sides { row_size }
 import ./sketch { Drawing, Sketch, polygon_count }
 import ./verdicts
 
-// These trade an index's size against its speed. They never change an answer. README.md gives the
-// price of each, which can be steep.
+// These trade an index's size against its speed. They never change an answer. docs/costs.md gives
+// the price of each, which can be steep.
 pub data Options {
   // A cell with more edges than this is split. If it's under 64, so is a cell with over 16 edges
   // that are in too many separate runs to be tested all at once, as long as that helps.

@@ -123,7 +123,7 @@ fn Timings.try_layout(edit self, layout: Layout, edit rng: Rng) {
   @check("{layout} canals", [reserve], fixes, limit)
   @check("any rectangles, {layout} canals", [reserve], any_rectangles_in(reserve, edit rng), limit)
 
-  // README.md warns that a polygon which bends is paid for by the rectangles within its bend.
+  // docs/costs.md warns that a polygon which bends is paid for by the rectangles within its bend.
   if layout is :bent | :curved { return }
   polygon = reserve.polygons[0]
   strips = polygon.holes.map(hole => Reserve(hole))

@@ -1,5 +1,5 @@
-// Checks that each `Options { … }` in README.md is safe to copy: on a map like the large
-// benchmark's, it tags about as fast as the defaults do.
+// Checks that each `Options { … }` in README.md and docs/costs.md is safe to copy: on a map like
+// the large benchmark's, it tags about as fast as the defaults do.
 
 import io
 import random
@@ -16,13 +16,18 @@ fn main() {
   points = observations.make(all, 4000, edit rng)
   usual = Index(all)
 
-  examples = io.read("README.md").utf8_lossy().split_text("Options \{").map(text => Text(text))
-  if examples.size < 2 { panic("README.md has no example of options") }
-  for example in examples[1..] {
-    options = parse_fields(example.cut('}').0)
+  for example in examples_in("README.md") + examples_in("docs/costs.md") {
+    options = parse_fields(example)
     (time, usual_time) = (time_to_tag(Index(all, options), points), time_to_tag(usual, points))
     if time > usual_time * max_slowdown { panic("{options} takes {time}, against {usual_time}") }
   }
+}
+
+// Returns what's between the braces of each example.
+fn examples_in(page: Path) -> List<Text> {
+  pieces = io.read(page).utf8_lossy().split_text("Options \{").map(text => Text(text.cut('}').0))
+  if pieces.size < 2 { panic("{page} has no example of options") }
+  pieces[1..]
 }
 
 fn parse_fields(fields: Str) -> Options {
