@@ -110,7 +110,6 @@ pub proof fn a_rectangle_agrees_with_its_points(
   }
 
   matching.a_tidy_list_has_its_verdicts(for_rectangle)
-  matching.a_tidy_list_has_its_verdicts(for_point)
 }
 
 // Rule 7. Wherever an animal is within a fix's margins, its reserves are never left out. It's

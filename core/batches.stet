@@ -44,19 +44,16 @@ internal fn tag_all<T: Tagger>(tagger: T, observations: [T.Observation]) -> Answ
   var words = List.filled(observations.size, Word(0))
   spec var made: List<OwnLists> = []
   batches = parallel.map_parts(edit words, starts, (batch, edit batch_words) => {
-    // Each word of the earlier batches stands for its answer, in its own batch's lists.
     invariant made.size == batch
+
+    // Each word of the earlier batches stands for its answer, in its own batch's lists.
     invariant every i in 0..starts[batch] {
       i >> batch_bits < batch
         and is_final_tag(words[i], made[i >> batch_bits], tagger, observations[i])
     }
 
-    prove every i in starts[batch]..starts[batch + 1] { i >> batch_bits == batch }
     own = tagger.tag_batch(observations[starts[batch]..starts[batch + 1]], edit batch_words)
     spec made = made + [own]
-    prove every i in starts[batch]..starts[batch + 1] {
-      is_final_tag(batch_words[i - starts[batch]], own, tagger, observations[i])
-    }
 
     own
   })

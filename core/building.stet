@@ -112,9 +112,7 @@ fn join_tiles(take tiles: List<BuiltTile>, take shape_lists: List<Match>) -> Joi
 
   first_moved = shape_lists.size
   var joined = Joined { table: shape_lists, all_runs: [], subtrees: [], moves: [] }
-  for i, tile in take tiles {
-    invariant joined.has((old tiles)[..i], old shape_lists)
-
+  for tile in take tiles {
     joined.moves.push(Move {
       first_moved,
       lists_by: to_id(joined.table.size - first_moved),
@@ -461,7 +459,6 @@ inline fn Builder.union_of(
 
   var matches = @matches.take()
   matching.unite(covered_by, reserves.of(outlines.lists), edit matches)
-  prove if outlines.has_table() { outlines.could_list(matches) }
   union = @add_list(matches, proof_only(outlines))
 
   @matches = matches

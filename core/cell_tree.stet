@@ -302,11 +302,7 @@ internal fn Draft.finish(self) -> Subtree fails TooLarge {
     invariant are_stored(nodes, sizes, bytes, @leaves)
       and cells_of(nodes) + cells_of(@nodes_at(depth)) == [@cell] + quarters_of(nodes)
 
-    proof {
-      a_finished_level(self, depth + 1)
-      stored_nodes_join(nodes, sizes, bytes, level.nodes, level.sizes, level.bytes, @leaves)
-      prove cells_of(nodes + level.nodes) == cells_of(nodes) + cells_of(level.nodes)
-    }
+    proof { a_finished_level(self, depth + 1) }
 
     sizes.extend(level.sizes)
     bytes.extend(level.bytes)
@@ -539,12 +535,7 @@ fn Subtree.place(self, move: Move, edit out: [u8]) {
 
     proof if @is_sound() { a_node_is_stored(@nodes, @sizes, @bytes, @leaves, number) }
     end = start + unit * size
-    spec before = out
     if size > 0 { move.apply(edit out[start..end]) }
-
-    proof if @is_sound() {
-      the_leaves_stay_placed(self, before[..start], out[..end], move, number)
-    }
 
     start = end
   }

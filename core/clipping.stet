@@ -451,7 +451,6 @@ inline fn Clipped.end_polygon(
 
   if open.is_ruled_out {
     @pieces.truncate(open.polygon_start)
-    proof if @pieces.size > 0 { the_last_piece_is_read(@pieces) }
   } else if @pieces.size > open.polygon_start {
     @pieces[@pieces.size - 1].ends = :polygon
   } else {
@@ -583,7 +582,6 @@ internal simd fn Clipped.list_runs(
       read_runs(out, out.size, probe) == read_pieces(@pieces[..i], probe)
     }
 
-    proof a_piece_is_read(@pieces[..i], piece)
     piece.add_runs(cell, outlines, edit out)
   }
 }

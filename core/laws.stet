@@ -111,6 +111,8 @@ pub proof fn only_the_ends_matter(box: Bounds, a: Point, b: Point, point: Point)
     == (is_between_rays(box, point, a) != is_between_rays(box, point, b))
 
   is_on_the_corners_side(box, a, b, point)
+
+  // The other ray starts from the corner, so the same goes for that.
   is_on_the_corners_side(box, a, b, box.low)
   if is_beside(box, a, b) {
     // The box is all on one side of the edge. So if the ray passes an end on its way north from
@@ -165,6 +167,8 @@ proof fn is_on_the_corners_side(box: Bounds, a: Point, b: Point, point: Point) {
 
   // `meets` found these two corners on the same side of the edge, and the point is between them.
   is_no_farther_left(a, b, point, left)
+
+  // This is the other half of being between them.
   is_no_farther_left(a, b, right, point)
 }
 

@@ -297,8 +297,6 @@ fn plan_shapes(
     prove every owner in owners {
       owner.reserve < reserves.size
         and has_polygon(reserves, owner.reserve, listing.given(reserves))
-    } by {
-      an_owner_has_the_polygon(listings, originals, reserves, i, owner.reserve)
     }
 
     rings = Span(ring_count, listing.ring_count)

@@ -356,12 +356,7 @@ inline fn add_own_entries(edit out: [u8], edit size: Size, runs: [Run], is_whole
     and agree(old out, out, 0, old size)
   claim if are_short { has_owners(out, old size, runs, runs.size, is_whole) }
 
-  for number, run in runs {
-    invariant size == old size + entry_size * polygon_count(runs, number)
-      and size <= out.size
-      and agree(old out, out, 0, old size)
-    invariant if are_short { has_owners(out, old size, runs, number, is_whole) }
-
+  for run in runs {
     if run.ends is :polygon { add_entry(edit out, edit size, run.reserves, is_whole) }
   }
 }
@@ -376,10 +371,8 @@ pub fn move_lists(edit bytes: [u8], move: Move) {
     invariant are_moved(old bytes, bytes, move, slots.entries_at(), number)
 
     at = slots.entries_at() + entry_size * number
-    spec earlier = bytes
     start = bytes.load_le32(at)
     if start >= move.first_moved { bytes.store_le32(at, start + move.lists_by) }
-    proof the_entries_are_kept(earlier, bytes, 0, at)
   }
 }
 

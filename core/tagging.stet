@@ -60,6 +60,10 @@ RectangleTagger is Tagger {
   fn shared_table(self) -> [Match] { [] }
 
   fn tag_batch(self, rectangles: [Rectangle], edit words: [Word]) -> OwnLists {
+    claim every i, rectangle in rectangles {
+      result.list(words[i], []) is some(list) and @is_answer(list, rectangle)
+    }
+
     var own = OwnLists()
     for i, rectangle in rectangles {
       invariant own.count() <= i

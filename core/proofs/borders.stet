@@ -17,7 +17,6 @@ proof fn a_border_has_its_rings(all: Borders, border: Border, shape: Shape, outl
   claim all.has_rings(border, outlines.vertices)
 
   (start, end) = (border.holes.start, border.holes.start + border.holes.count)
-  unfold are_holes_of(all.hole_tree.sections[start..end], shape, outlines)
 
   // All of a hole's sections are among its own border's, so a search of those is enough.
   prove every i in start..end {

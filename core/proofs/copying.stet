@@ -33,20 +33,6 @@ proof fn the_rings_are_the_polygons(polygon: Polygon, count: Int) {
   if count > 1 { the_rings_are_the_polygons(polygon, count - 1) }
 }
 
-proof fn an_owner_has_the_polygon(
-  listings: [Listing],
-  originals: [u32],
-  reserves: [Reserve],
-  original: Size,
-  reserve: u32,
-) {
-  require are_originals(originals, listings, reserves),
-    every listing in listings { listing.is_right(reserves) }
-  require original < listings.size, is_owner(listings, originals, original, reserve)
-  claim reserve < reserves.size
-    and has_polygon(reserves, reserve, listings[original].given(reserves))
-}
-
 proof fn a_batch_is_appended(
   all: Copied,
   copied: Copied,
@@ -181,7 +167,6 @@ proof fn a_copy_is_its_polygon(
   }
 
   unfold plan.is_right(reserves)
-  unfold outlines.window().has_copy(shape, plan, reserves)
   rings = all_rings(polygon)
   the_rings_are_the_polygons(polygon, polygon.holes.size + 1)
   the_rings_are_tested(outlines, shape, rings, rings.size, point)

@@ -95,11 +95,6 @@ proof fn the_starts_grow(subtrees: [Subtree], count: Int) {
   if count > 0 { the_starts_grow(subtrees, count - 1) }
 }
 
-proof fn the_leaves_stay_placed(subtree: Subtree, bytes: [u8], more: [u8], move: Move, count: Int) {
-  require subtree.is_placed(bytes, move, count), bytes.is_prefix_of(more)
-  claim subtree.is_placed(more, move, count)
-}
-
 proof fn a_point_is_led_to_its_leaf(
   tree: CellTree,
   subtree: Subtree,
@@ -150,7 +145,6 @@ proof fn a_shortcut_is_found(tree: CellTree, subtree: Subtree, start: Size, poin
   a_point_has_a_square(subtree.grid, subtree.cell.offset_of(point))
   corner = root.offset_of(subtree.cell.corner)
   laws.a_multiple_is_one_of_less(corner.x, subtree.grid.scale, subtree.cell.scale)
-  laws.a_multiple_is_one_of_less(corner.y, subtree.grid.scale, subtree.cell.scale)
   positions_add_up(subtree.grid, corner, subtree.cell.offset_of(point), root.offset_of(point))
 }
 

@@ -54,7 +54,6 @@ proof fn the_pixels_are_kept(drawing: Drawing, a: [u8], b: [u8], vertices: [Poin
   require agree(a, b, 0, drawing.entries_at()), drawing.has_pixels(a, vertices)
   claim drawing.has_pixels(b, vertices)
 
-  unfold drawing.has_pixels(b, vertices)
   prove a.load_le64(parities_at) == b.load_le64(parities_at)
 }
 

@@ -8,17 +8,6 @@ proof fn a_piece_is_read(pieces: [Piece], piece: Piece) {
   }
 }
 
-proof fn the_last_piece_is_read(pieces: [Piece]) {
-  spec last = pieces.size - 1
-
-  require last >= 0
-
-  claim every probe: Probe {
-    read_pieces(pieces, probe)
-      == read_piece(read_pieces(pieces[..last], probe), pieces[last], probe)
-  }
-}
-
 // Nothing is found between the ends of two polygons.
 proof fn an_open_polygon_finds_nothing(pieces: [Piece], start: Size, probe: Probe) {
   require start <= pieces.size, every i in start..pieces.size { pieces[i].ends is not :polygon }

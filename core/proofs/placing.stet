@@ -218,7 +218,6 @@ proof fn a_placed_leaf_is_found(
   claim tree.can_descend(tree.root.offset_of(point))
     and tables.has_leaf(tree, tree.start_at(leaf), leaf.scale, point)
 
-  unfold tree.leads_to(node, move, point)
   unfold placement.is_leaf(node)
 }
 

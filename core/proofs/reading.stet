@@ -34,11 +34,7 @@ pub proof fn a_sketch_has_its_runs(
   the_totals_agree(sketch, drawing, vertices)
   the_counts_grow(runs, runs.size)
   each_slot_is_right(sketch, drawing, vertices, table, runs.size)
-  prove every slot in 0..row_size { sketch.is_right_at(slot, drawing.cell, vertices, table) } by {
-    if slot >= drawing.slots() {
-      unfold sketch.is_right_at(slot, drawing.cell, vertices, table)
-    }
-  }
+  prove every slot in 0..row_size { sketch.is_right_at(slot, drawing.cell, vertices, table) }
 
   prove every slot in 0..row_size {
     has_bit(slots.ring_ends(), slot) or not has_bit(slots.polygon_ends(), slot)
@@ -215,9 +211,6 @@ proof fn the_run_ends_are_counted(slots: Slots, runs: [Run], number: Int, slot: 
   if number > 0 { the_ends_are_loose(slots, runs, number - 1, first - 1) }
   sides.ones_add_up(~slots.edges, first, slot)
   sides.ones_are_counted(~slots.edges, slot)
-  prove every k in 0..row_size {
-    has_bit(run_ends, k) == (k < slot and not has_bit(slots.edges, k))
-  }
 
   sides.the_last_bit_gives_the_width(run_ends, first)
 }

@@ -60,8 +60,6 @@ proof fn a_copy_has_its_relation(
     )
   }
 
-  prove relation_to(outlines.vertices, outlines.ring(shape, 0), box)
-    == exact_relation(polygon.outline, box)
   prove outlines.has_hole(shape, box, :within)
     == any hole in polygon.holes { exact_relation(hole, box) == :within }
   prove outlines.has_hole(shape, box, :touching)

@@ -158,8 +158,6 @@ proof fn an_edge_with_an_end_inside_is_met(
     if has_bit(edges, slot) and has_bit(sides.inside() | (sides.inside() >> 1), slot) {
       is_met(cell, vertices, start + slot)
     }
-  } by {
-    prove cell.holds(vertices[start + slot]) or cell.holds(vertices[start + slot + 1])
   }
 }
 

@@ -189,13 +189,6 @@ proof fn three_entries_are_a_union(
   a_packed_entry_is_whole(contents.lists, leaf, holders, union.first)
   a_packed_entry_is_whole(contents.lists, leaf, second, union.second)
   a_packed_entry_is_whole(contents.lists, leaf, third, union.third)
-  prove every reserve: u32 {
-    is_found = owns(contents.lists, Span.unpack(union.first), reserve)
-      or owns(contents.lists, Span.unpack(union.second), reserve)
-      or owns(contents.lists, Span.unpack(union.third), reserve)
-    leaf.verdict_of(holders, 0, 64, contents.lists, reserve)
-      == Verdict { is_found, is_flagged: false }
-  }
 }
 
 proof fn a_packed_entry_is_whole(table: [Match], leaf: Sketch, polygons: u64, word: Word) {

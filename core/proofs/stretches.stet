@@ -86,7 +86,6 @@ proof fn skipped_stretches_are_apart(
 
   claim is_apart(vertices, first, last, target)
 
-  unfold all.are_around(vertices)
   if not are_boxed {
     a_banded_path_is_apart(vertices, number, all.bands[number], target)
   }
@@ -232,8 +231,5 @@ proof fn a_copy_counts_the_same(
   claim (is_odd_up_to(a, i, target.low) != is_odd_up_to(a, i + count, target.low))
     == (is_odd_up_to(b, j, target.low) != is_odd_up_to(b, j + count, target.low))
 
-  if count > 0 {
-    a_copy_counts_the_same(a, i, b, j, count - 1, target)
-    prove edge_meets(a, i + count - 1, target) == edge_meets(b, j + count - 1, target)
-  }
+  if count > 0 { a_copy_counts_the_same(a, i, b, j, count - 1, target) }
 }
