@@ -5,8 +5,8 @@ import math { tau }
 import random { Rng }
 import reserves { Index, Options, Point, Rectangle, Reserve }
 import ../support/observations
-import ../support/world { Spot, meter, origin, ragged_ring }
 import ../support/wetlands
+import ../support/world { Spot, meter, origin, ragged_ring }
 
 const million = 1_000_000
 const radius = 500e3 * meter
