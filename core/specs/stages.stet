@@ -3,7 +3,7 @@
 part of stages
 
 // Whether a word stands for a point's exact answer.
-pub spec fn is_tag(word: Word, own: OwnLists, contents: Contents, point: Point) -> Bool {
+spec fn is_tag(word: Word, own: OwnLists, contents: Contents, point: Point) -> Bool {
   opaque
 
   own.list(word, contents.lists) is some(list) and is_answer(list, contents.given, point)
